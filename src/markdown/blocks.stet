@@ -1,0 +1,266 @@
+// Splits a page into CommonMark's blocks, to tell the text that can hold links from code.
+import ./tags
+
+pub type Kind = paragraph | heading | html
+pub data Block { kind: Kind, start: Size, end: Size }
+
+// `text` is the page with spaces in place of its quotes' > marks, so that a block of several lines
+// can be read straight through, at the page's own offsets.
+pub data Outline { text: List<u8>, blocks: List<Block> }
+
+// The lines of a list item or a footnote are indented by `width` columns.
+type Container = quote | item(width: Int)
+
+// The block that the next line may continue.
+type Open = nothing | empty_item | paragraph | fence(mark: u8, size: Size) | html(HtmlEnd)
+type HtmlEnd = blank_line | text(Text)
+
+type Parser { outline: Outline, containers: List<Container> = [], open: Open = :nothing }
+
+// A line, and how far it has been read. `text` is the page up to the line's end. `at` and `column`
+// are those of the next byte that isn't a space, and containers have used up `margin` columns.
+type Line { text: [u8], at: Size, column: Int = 0, margin: Int = 0 }
+
+const code_indent = 4
+const line_ends = ascii_set("\r\n")
+const blank = ascii_set(" \t")
+const digits = ascii_set("0123456789")
+const byte_order_mark: [u8] = [0xef, 0xbb, 0xbf]
+
+pub fn outline(page: [u8]) -> Outline {
+  var parser = Parser { outline: Outline { text: page, blocks: [] } }
+  var at = skip_front_matter(page, if page.starts_with(byte_order_mark) { 3 } else { 0 })
+  while at < page.size {
+    (end, next) = end_of_line(page, at)
+    var line = Line { text: page[..end], at }
+    line.skip_spaces()
+    parser.add_line(edit line)
+    at = next
+  }
+
+  take parser.outline
+}
+
+// Returns where the line's text ends, and where the next line starts.
+fn end_of_line(page: [u8], start: Size) -> (Size, Size) {
+  end = start + (page[start..].find_in(line_ends) else return (page.size, page.size))
+  (end, if page[end..].starts_with("\r\n") { end + 2 } else { end + 1 })
+}
+
+fn skip_front_matter(page: [u8], start: Size) -> Size {
+  (first_end, second) = end_of_line(page, start)
+  mark = page[start..first_end]
+  if mark != "---" and mark != "+++" { return start }
+
+  var at = second
+  while at < page.size {
+    (end, next) = end_of_line(page, at)
+    if at == second and end == at { break }  // The page begins with a horizontal rule.
+    if page[at..end].trim_end() == mark { return next }
+    at = next
+  }
+
+  start
+}
+
+fn Line.rest(self) -> [u8] { @text[@at..] }
+fn Line.indent(self) -> Int { @column - @margin }
+fn Line.is_blank(self) -> Bool { @at == @text.size }
+
+fn Line.skip_spaces(edit self) {
+  while @text.get(@at) is some(byte) and blank.has(byte) {
+    @column += if byte == '\t' { 4 - @column % 4 } else { 1 }
+    @at += 1
+  }
+}
+
+// Skips a container's marker, and the one space that belongs to it.
+fn Line.skip_marker(edit self, size: Size) {
+  @at += size
+  @column += size
+  @margin = @column
+  @skip_spaces()
+  if @indent() > 0 { @margin += 1 }
+}
+
+fn Parser.add_line(edit self, edit line: Line) {
+  depth = @continue_containers(edit line)
+  is_inside = depth == @containers.size
+  if is_inside and @continue_verbatim(line) { return }
+
+  follows_text = is_inside and @open is :paragraph
+  if follows_text and line.indent() < code_indent and is_underline(line.rest()) {
+    @open = :nothing
+    return
+  }
+
+  opened = @open_containers(edit line, follows_text)
+  may_continue = opened.is_empty() and @open is :paragraph
+  (kind, open) = start_block(line, may_continue)
+  if may_continue and open is :paragraph { return @extend_block(line) }
+
+  @containers.truncate(depth)
+  @containers.extend(opened)
+  @open = if line.is_blank() and opened.last() is some(:item(_)) { :empty_item } else { open }
+  if kind is some(new) {
+    @outline.blocks.push(Block { kind: new, start: line.at, end: line.text.size })
+  }
+}
+
+// Skips the marks and indents of the open containers, and returns how many the line is in.
+fn Parser.continue_containers(edit self, edit line: Line) -> Size {
+  for depth in 0..@containers.size {
+    match @containers[depth] {
+      :quote => if not @skip_quote_mark(edit line) { return depth }
+      :item(_) if line.is_blank() => {
+        if @open is :empty_item and depth == @containers.size - 1 { return depth }
+      }
+      :item(width) => if line.indent() >= width { line.margin += width } else { return depth }
+    }
+  }
+
+  @containers.size
+}
+
+fn Parser.skip_quote_mark(edit self, edit line: Line) -> Bool {
+  if line.indent() >= code_indent or not line.rest().starts_with(">") { return false }
+  @outline.text[line.at] = ' '
+  line.skip_marker(1)
+  true
+}
+
+// Returns true if the line belongs to an open block of fenced code or HTML.
+fn Parser.continue_verbatim(edit self, line: Line) -> Bool {
+  match @open {
+    :fence(mark, size) => {
+      run = line.rest().trim_end()
+      if line.indent() < code_indent and run.size >= size and run.all(byte => byte == mark) {
+        @open = :nothing
+      }
+    }
+    :html(end) => {
+      if ends_html(line, end) { @open = :nothing }
+      @extend_block(line)
+    }
+    :nothing | :empty_item | :paragraph => return false
+  }
+
+  true
+}
+
+fn Parser.extend_block(edit self, line: Line) {
+  @outline.blocks[@outline.blocks.size - 1].end = line.text.size
+}
+
+fn Parser.open_containers(edit self, edit line: Line, follows_text: Bool) -> List<Container> {
+  var opened = List<Container>()
+  while line.indent() < code_indent and not is_rule(line.rest()) {
+    if @skip_quote_mark(edit line) {
+      opened.push(:quote)
+    } else if footnote_marker(line.rest()) is some(size) {
+      line.skip_marker(size)
+      line.margin = line.column
+      opened.push(:item(code_indent))
+    } else {
+      size = list_marker(line.rest(), follows_text and opened.is_empty()) else break
+      (margin, marker_end) = (line.margin, line.column + size)
+      line.skip_marker(size)
+      if line.indent() < code_indent { line.margin = line.column }
+      opened.push(:item((if line.is_blank() { marker_end + 1 } else { line.margin }) - margin))
+    }
+  }
+
+  opened
+}
+
+// Returns the size of a marker such as "-" or "12.". Only some may interrupt a paragraph.
+fn list_marker(text: [u8], follows_text: Bool) -> Size? {
+  count = text.skip(0, digits)
+  mark = try text.get(count)
+  is_marker = if count == 0 { mark is '-' | '+' | '*' } else { count <= 9 and mark is '.' | ')' }
+  if not is_marker or not is_word_end(text, count + 1) { return none }
+
+  starts_at_one = count == 0 or text[..count].parse_digits(10) == 1
+  if follows_text and (not starts_at_one or text[count + 1..].trim().is_empty()) { return none }
+  count + 1
+}
+
+// Returns the size of a marker such as "[^note]:".
+fn footnote_marker(text: [u8]) -> Size? {
+  if not text.starts_with("[^") { return none }
+  close = try text.find(']')
+  if close > 2 and text.get(close + 1) == ':' { close + 2 } else { none }
+}
+
+// Returns the kind of block that the line would begin, if that can hold links, and what stays open.
+fn start_block(line: Line, follows_text: Bool) -> (Kind?, Open) {
+  text = line.rest()
+  if line.is_blank() { return (none, :nothing) }
+  if line.indent() >= code_indent {
+    return (none, if follows_text { :paragraph } else { :nothing })
+  }
+
+  if is_rule(text) { return (none, :nothing) }
+
+  mark = text[0]
+  run = text.find_where(byte => byte != mark) else text.size
+  if mark == '#' and run <= 6 and is_word_end(text, run) { return (:heading, :nothing) }
+  if run >= 3 and (mark == '~' or (mark == '`' and not text[run..].has('`'))) {
+    return (none, :fence(mark, run))
+  }
+
+  if mark == '<' and start_html(text, follows_text) is some(end) {
+    return (:html, if ends_html(line, end) { :nothing } else { :html(end) })
+  }
+
+  (:paragraph, :paragraph)
+}
+
+fn is_word_end(text: [u8], at: Size) -> Bool { at == text.size or blank.has(text[at]) }
+
+fn is_rule(text: [u8]) -> Bool {
+  mark = text.first() else return false
+  mark is '-' | '*' | '_'
+    and text.all(byte => byte == mark or blank.has(byte))
+    and text.count(byte => byte == mark) >= 3
+}
+
+fn is_underline(text: [u8]) -> Bool {
+  mark = text.first() else return false
+  mark is '-' | '=' and text.trim_end().all(byte => byte == mark)
+}
+
+const block_tags = """
+  address article aside base basefont blockquote body caption center col colgroup dd details dialog
+  dir div dl dt fieldset figcaption figure footer form frame frameset h1 h2 h3 h4 h5 h6 head header
+  hr html iframe legend li link main menu menuitem nav noframes ol optgroup option p param search
+  section summary table tbody td tfoot th thead title tr track ul
+  """
+
+// If the line begins a block of HTML, returns what will end that.
+fn start_html(text: [u8], follows_text: Bool) -> HtmlEnd? {
+  if text.starts_with("<!--") { return :text("-->") }
+  if text.starts_with("<?") { return :text("?>") }
+  if text.starts_with("<![CDATA[") { return :text("]]>") }
+  if text.starts_with("<!") and text.get(2)?.is_letter() == true { return :text(">") }
+
+  (bytes, end) = tags.read_name(text, 0)
+  name = bytes.utf8_lossy()
+  if is_word_end(text, end) or text[end] == '>' or text[end..].starts_with("/>") {
+    if not text.starts_with("</") and name is "pre" | "script" | "style" | "textarea" {
+      return :text("</{name}>")
+    }
+
+    if block_tags.words().has(name) { return :blank_line }
+  }
+
+  tag = try tags.read_tag(text, 0)
+  if follows_text or not text[tag.end..].trim().is_empty() { none } else { :blank_line }
+}
+
+fn ends_html(line: Line, end: HtmlEnd) -> Bool {
+  match end {
+    :blank_line => line.is_blank()
+    :text(closing) => line.rest().lower_ascii().contains(closing)
+  }
+}
