@@ -30,7 +30,7 @@ pub fn parse(destination: [u8], syntax: Syntax) -> UrlPath? {
   UrlPath { size, route: Route.parse(names.join("/")) }
 }
 
-fn has_scheme(path: [u8]) -> Bool {
+pub fn has_scheme(path: [u8]) -> Bool {
   path.first() is some(first) and first.is_letter() and path.get(path.skip(0, scheme_bytes)) == ':'
 }
 

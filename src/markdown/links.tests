@@ -1,0 +1,50 @@
+fn links(page: Str) -> Text {
+  find(page).map(link => page.bytes[link.span.start..link.span.end].utf8_lossy()).join("|")
+}
+
+test "inline links and pictures" {
+  expect links(`[a](a.md#x) ![b]( b.png "t)" ) [c](<c d.md> 't')`) == "a.md#x|b.png|c d.md"
+  expect links(`[a](a(1).md) [b](b\).md) [c [d] \]](c.md (t))`) == `a(1).md|b\).md|c.md`
+  expect links("# [a](a.md)\n> [b\n> c](\n> b.md\n> 't')") == "a.md|b.md"
+  expect links("| [a](a.md) | [![b](b.png)](c.md) |") == "a.md|b.png|c.md"
+}
+
+test "what only looks like a link is passed over" {
+  expect links(`\[a](a.md) [b] (b.md) [c](c d.md) e](e.md) [f](f(.md) [g](g.md`) == ""
+  expect links("[a\n\nb](a.md)") == ""
+  expect links("[a [b](b.md) c](c.md)") == "b.md"
+  expect links("a <!-- [a](a.md) --> <http://b/[b](b.md)> <i title='[c](c.md)'>") == ""
+  expect links("[a][b](c.md) [d][e](f.md)\n\n[B]: b.md") == "f.md|b.md"
+}
+
+test "code hides links, unless it's never closed" {
+  expect links("`[a](a.md)` `` ` [b](b.md) `` [`]`](c.md)") == "c.md"
+  expect links("[a `](a.md)` `` [b](b.md) `") == "b.md"
+  expect links("\\`[a](a.md)\\`") == "a.md"
+}
+
+test "definitions" {
+  expect links("[a]: a.md\n  [b]:\n  <b c.md>\n  'title'\n[d](d.md)") == "a.md|b c.md|d.md"
+  expect links("- [a]: a.md \"title\"\r\n") == "a.md"
+  expect links("text\n[a]: a.md\n\n[b]: some words\n\n[^c]: Ibid.\n\n[d]:") == ""
+  expect links("[^note]: [a](a.md)") == "a.md"
+}
+
+test "HTML has links of its own, and hides Markdown's in a block" {
+  expect links("[a](a.md) <img src=\"b.png\">\n\n<p>\n[c](c.md) <a href=d.md>") == "a.md|b.png|d.md"
+}
+
+const pieces: List<Text> = [
+  "[a]", "(a.md)", "[", "]", "(", ")", "<", ">", "!", "`", "```", "\\", "\"", ": ", " ", "\t", "\n",
+  "\r", "- ", "1. ", "[^", "<a href=", "<img srcset='", "'", ",", "<!--", "-->", "<pre>", "---",
+  "a",
+]
+
+test "destinations never overlap, whatever the page" (choices: List<u8>) {
+  page = choices.map(choice => pieces[choice % 30]).join("")
+  var end = 0
+  for link in find(page) {
+    expect end <= link.span.start <= link.span.end <= page.size
+    end = link.span.end
+  }
+}
