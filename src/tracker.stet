@@ -1,0 +1,178 @@
+// Follows files through the renames that the system reports, and tells a move from a save.
+//
+// A file's *origin* is its path when the tree was last settled, and its *place* is its path now.
+import system
+import unix
+import ./names
+
+// What stays the same when a file is renamed. A disk reuses inodes, so it includes a time.
+pub data Identity { device: Int, inode: Int, born: system.FileTime }
+
+// A name that a tracked file has left, and that may yet come back.
+data Vacancy { origin: Text, since: MonotonicTime }
+
+// The first half of a rename. `carried` has each file's origin, by its path below the renamed one.
+data Departure { from: Text, carried: Map<Text, Text> }
+
+pub type Tracker {
+  wait: Duration,
+  pub readonly identities: Map<Text, Identity>,  // by origin
+  pub readonly owners: Map<Identity, Text>,      // the reverse
+  // An editor's save may put a new file in a page's place. These are the latest ones, by origin.
+  pub readonly successors: Map<Text, Identity> = Map(),
+  successor_owners: Map<Identity, Text> = Map(),
+  pub readonly places: Map<Text, Text>,  // by origin, for the files that are still in sight
+  origins: Map<Text, Text>,              // the reverse
+  vacancies: Map<Text, Vacancy> = Map(),
+  departures: Map<Int, Departure> = Map(),  // by the number that both halves of a rename share
+  lost_events_at: MonotonicTime? = none,
+  // If this hasn't changed, every tracked file is still where it was.
+  pub readonly disturbances: Int = 0,
+}
+
+// Tracks the files at these paths. A name counts as having come back if it does so within `wait`.
+pub fn Tracker.new(take identities: Map<Text, Identity>, wait: Duration) -> Tracker {
+  places = Map.of(identities.keys(), path => (path, path))
+  owners = Map.of_pairs(identities.map((path, identity) => (identity, path)))
+  Tracker { wait, identities, owners, places, origins: places }
+}
+
+// Returns when no more names can come back, or none if there are none to wait for.
+pub fn Tracker.undecided_until(self) -> MonotonicTime? {
+  var latest = @lost_events_at
+  for _, vacancy in @vacancies { latest = max(latest else vacancy.since, vacancy.since) }
+  latest.map(time => time + @wait)
+}
+
+// `identify` says which file has a path now, which may be well after the change.
+pub fn Tracker.note(
+  edit self,
+  change: unix.Change,
+  now: MonotonicTime,
+  identify: fn(Str) -> Identity?,
+) {
+  path = system.decode_file_name(change.name)
+  match change.kind {
+    :moved_away => {
+      carried = @vacate(path, change.is_folder, now)
+      @departures[change.move_id] = Departure { from: path, carried }
+    }
+    :removed => _ = @vacate(path, false, now)
+    :moved_here => if @departures.swap_remove(change.move_id) is some(departure) {
+      @finish_rename(departure, path, change.is_folder, now, identify)
+    } else {
+      @recognize(path, change.is_folder, now, identify)
+    }
+    :created if change.was_listed => @recognize(path, change.is_folder, now, identify)
+    :created => if not change.is_folder { @welcome(path, identify(path), now) }
+    :events_lost => {
+      @lost_events_at = now
+      @disturbances += 1
+      for name in @vacancies.keys() {
+        if identify(name) is some(identity) { @welcome(name, identity, now) }
+      }
+    }
+    :written | :closed_after_write | :metadata_changed | :watch_ended | :unreadable => {}
+  }
+}
+
+// Records that a new file has taken the place of the one at `path`.
+pub fn Tracker.note_successor(edit self, path: Str, identity: Identity) {
+  origin = @origins.get(path) else return
+  if @owners.has(identity) or @successor_owners.has(identity) { return }
+  if @successors.get(origin) is some(previous) { @successor_owners.swap_remove(previous) }
+  @successors[origin] = identity
+  @successor_owners[identity] = origin
+}
+
+fn Tracker.vacate(edit self, path: Str, is_folder: Bool, now: MonotonicTime) -> Map<Text, Text> {
+  var left: List<Text> = [path]
+  if is_folder {
+    prefix = "{path}/"
+    for place, _ in @origins {
+      if place.starts_with(prefix) { left.push(place) }
+    }
+  }
+
+  var carried = Map<Text, Text>()
+  for place in left {
+    origin = @origins.swap_remove(place) else continue
+    @places.swap_remove(origin)
+    @vacancies[place] = Vacancy { origin, since: now }
+    carried[place.trim_prefix(path)] = origin
+  }
+
+  if not carried.is_empty() { @disturbances += 1 }
+  carried
+}
+
+fn Tracker.settle_at(edit self, origin: Str, place: Str) {
+  if @places.get(origin) is some(previous) { @origins.swap_remove(previous) }
+  if @origins.get(place) is some(replaced) { @places.swap_remove(replaced) }
+  @places[origin] = place
+  @origins[place] = origin
+  @vacancies.swap_remove(place)
+}
+
+fn Tracker.finish_rename(
+  edit self,
+  departure: Departure,
+  to: Str,
+  is_folder: Bool,
+  now: MonotonicTime,
+  identify: fn(Str) -> Identity?,
+) {
+  if names.is_draft(to) {
+    // A repair swapped the page with its draft, which Linux reports as two renames.
+    origin = departure.carried.get("") else return
+    @settle_at(origin, departure.from)
+    @disturbances -= 1
+  } else if names.is_ignored(to, is_folder) {
+    return
+  } else if departure.carried.is_empty() {
+    if not is_folder { @welcome(to, identify(to), now) }
+  } else {
+    for below, origin in departure.carried { @settle_at(origin, "{to}{below}") }
+  }
+}
+
+// Handles a file that came from nowhere that the watch could see. It may still be one of ours:
+// after `mkdir x; mv a.md x`, the second half of the rename is lost if x wasn't watched yet.
+fn Tracker.recognize(
+  edit self,
+  path: Str,
+  is_folder: Bool,
+  now: MonotonicTime,
+  identify: fn(Str) -> Identity?,
+) {
+  if names.is_ignored(path, is_folder) { return }
+  identity = identify(path) else return
+  origin = copy (@owner_of(identity) else {
+    if not is_folder { @welcome(path, identity, now) }
+    return
+  })
+
+  if @places.get(origin) is some(place) {
+    if identify(place) == identity { return }  // It hasn't moved, or this is a hard link to it.
+    _ = @vacate(copy place, false, now)
+  }
+
+  @settle_at(origin, path)
+}
+
+// Once a page has been saved, the file that it used to be is only a backup.
+fn Tracker.owner_of(self, identity: Identity) -> Str? {
+  if @successor_owners.get(identity) is some(origin) { return origin }
+  origin = try @owners.get(identity)
+  if @successors.has(origin) { none } else { origin }
+}
+
+// Handles a new file. If its name was only just left, that was a save and not a move.
+fn Tracker.welcome(edit self, path: Str, identity: Identity?, now: MonotonicTime) {
+  if @vacancies.get(path) is some(vacancy) {
+    is_in_time = now - vacancy.since <= @wait
+    if is_in_time or not @places.has(vacancy.origin) { @settle_at(copy vacancy.origin, path) }
+  }
+
+  if identity is some(new) { @note_successor(path, new) }
+}

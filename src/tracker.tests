@@ -1,0 +1,107 @@
+const start = MonotonicTime.distant_past()
+
+fn identity(inode: Int) -> Identity {
+  Identity { device: 1, inode, born: system.FileTime.from_seconds(0) }
+}
+
+// A tracker, and the inodes that it sees on the disk. Only the tests that need those set them.
+type Scene { tracker: Tracker, inodes: Map<Text, Int> = Map(), now: MonotonicTime = start }
+
+fn Scene.new() -> Scene {
+  files: List<(Text, Identity)> = [
+    ("a.md", identity(1)),
+    ("b.md", identity(2)),
+    ("d", identity(3)),
+    ("d/c.md", identity(4)),
+  ]
+  Scene { tracker: Tracker(Map.of_pairs(files), 1s) }
+}
+
+fn Scene.report(
+  edit self,
+  kind: unix.ChangeKind,
+  name: Str,
+  is_folder: Bool = false,
+  was_listed: Bool = false,
+) {
+  change = unix.Change { id: 1, kind, is_folder, move_id: 7, name: name.bytes, was_listed }
+  @tracker.note(change, @now, path => @inodes.get(path).map(inode => identity(inode)))
+}
+
+fn Scene.rename(edit self, from: Str, to: Str, is_folder: Bool = false) {
+  @report(:moved_away, from, is_folder)
+  @report(:moved_here, to, is_folder)
+}
+
+fn Scene.place(self, origin: Str) -> Str { @tracker.places.get(origin) else "nowhere" }
+
+test "a page is followed from rename to rename, and the wait runs from the last" {
+  var scene = Scene()
+  scene.rename("a.md", "d/a.md")
+  scene.now += 500ms
+  scene.rename("d", "e", is_folder: true)
+  expect scene.place("a.md") == "e/a.md" and scene.place("d/c.md") == "e/c.md"
+  expect scene.tracker.undecided_until() == start + 1500ms
+}
+
+test "it was a save if the old name comes back in time" {
+  var scene = Scene()
+  scene.rename("a.md", each("a.md~", "a-old.md", "d/a.md"))
+  scene.now += 1s
+  if each(true, false) { scene.report(:created, "a.md") } else { scene.rename("new", "a.md") }
+  expect scene.place("a.md") == "a.md" and scene.tracker.undecided_until() is none
+}
+
+test "a new page that takes the old name later is another page" {
+  var scene = Scene()
+  scene.rename("a.md", "z.md")
+  scene.now += 1001ms
+  scene.report(:created, "a.md")
+  expect scene.place("a.md") == "z.md"
+}
+
+test "a page isn't followed to a backup name" {
+  var scene = Scene()
+  scene.rename("a.md", "a.md~")
+  expect scene.place("a.md") == "nowhere"
+}
+
+test "two pages may trade names" {
+  var scene = Scene()
+  for (from, to) in [("a.md", "t.md"), ("b.md", "a.md"), ("t.md", "b.md")] {
+    scene.rename(from, to)
+  }
+
+  expect scene.place("a.md") == "b.md" and scene.place("b.md") == "a.md"
+}
+
+test "a page is recognized in a folder that was too new to be watched" {
+  var scene = Scene()
+  scene.inodes["x/a.md"] = 1
+  scene.report(:created, "x/a.md", was_listed: true)
+  scene.report(:moved_away, "a.md")
+  expect scene.place("a.md") == "x/a.md"
+}
+
+test "a hard link isn't a move" {
+  var scene = Scene()
+  for path in ["a.md", "x/a.md"] { scene.inodes[path] = 1 }
+  scene.report(:created, "x/a.md", was_listed: true)
+  expect scene.place("a.md") == "a.md"
+}
+
+test "a name that came back while events were lost was a save" {
+  var scene = Scene()
+  scene.rename("a.md", "a-old.md")
+  scene.inodes["a.md"] = 9
+  scene.report(:events_lost, "")
+  expect scene.place("a.md") == "a.md"
+}
+
+test "a repair's own swap disturbs nothing" {
+  var scene = Scene()
+  scene.rename(".relink-1", "a.md")
+  scene.rename("a.md", ".relink-1")
+  expect scene.place("a.md") == "a.md"
+  expect scene.tracker.disturbances == 0 and scene.tracker.undecided_until() is none
+}
