@@ -1,0 +1,38 @@
+// Trees and moves for the tests of the pure modules. Each file is written as its path and inode.
+import io
+import system
+import unix
+import ./routes { Top }
+import ./tracker { Identity, Tracker }
+import ./tree { Entry, Tree }
+
+// Reads a list such as "d/:1 d/a.md:2", where a final slash marks a folder.
+pub fn tree_of(files: Str) -> Tree {
+  time = system.FileTime.from_seconds(0)
+  var entries = Map<Text, Entry>()
+  for file in files.words() {
+    (path, digits) = file.cut(':')
+    inode = digits?.to_int() else panic("{file} has no inode")
+    kind: system.FileKind = if path.ends_with("/") { :folder } else { :file }
+    entries[path.trim_suffix("/")] = Entry {
+      identity: Identity { device: 1, inode, born: time },
+      stat: io.Stat { kind, size: 0, modified: time, device: 1, inode },
+    }
+  }
+
+  Tree { top: Top("/handbook"), entries }
+}
+
+// A tracker of these files, which has seen these renames.
+pub fn tracker_of(files: Str, renames: [(Str, Str)] = []) -> Tracker {
+  identities = Map.of_pairs(tree_of(files).entries.map((path, entry) => (path, entry.identity)))
+  var trails = Tracker(identities, 1s)
+  for (from, to) in renames {
+    for (kind, name) in [(unix.ChangeKind.moved_away, from), (unix.ChangeKind.moved_here, to)] {
+      change = unix.Change { id: 1, kind, name: name.bytes }
+      trails.note(change, MonotonicTime.distant_past(), _ => none)
+    }
+  }
+
+  trails
+}

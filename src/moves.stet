@@ -1,0 +1,95 @@
+// Decides where each tracked file has ended up, once the tree is quiet.
+//
+// The system's reports have gaps: a folder isn't watched for a moment after it's made or renamed,
+// and the queue can overflow. So the tracker's trail is checked against the disk, and a file that
+// isn't at the end of its trail is looked for by its identity.
+import ./routes { parent_of }
+import ./tracker { Identity, Tracker }
+import ./tree { Tree }
+
+// `paths` has the new path of each tracked file that's still in the tree, even if it didn't move.
+pub type Moves { paths: Map<Text, Text>, origins: Map<Text, Text> }
+
+pub data Move { from: Text, to: Text }
+
+pub fn decide(trails: Tracker, now: Tree) -> Moves {
+  var moves = Moves { paths: Map(), origins: Map() }
+  paths_by_identity = Map.of_pairs(now.entries.map((path, entry) => (entry.identity, path)))
+
+  // Editors don't save folders, so for a folder the identity counts before the trail.
+  for origin, identity in trails.identities {
+    path = paths_by_identity.get(identity) else continue
+    if now.is_folder(path) { moves.add(origin, path) }
+  }
+
+  for origin, place in trails.places {
+    if may_be_at(trails, origin, place, now) { moves.add(origin, place) }
+  }
+
+  for origin, identity in trails.identities {
+    if moves.paths.has(origin) { continue }
+    latest = trails.successors.get(origin) else identity
+    if may_be_at(trails, origin, origin, now) { moves.add(origin, origin) }
+    if paths_by_identity.get(latest) is some(path) { moves.add(origin, path) }
+  }
+
+  moves.keep_folders_of_saved_files()
+  moves
+}
+
+// A file that's new to us may be a saved version of this one, but another tracked file isn't.
+fn may_be_at(trails: Tracker, origin: Str, path: Str, now: Tree) -> Bool {
+  entry = now.entries.get(path) else return false
+  trails.identities.get(origin) == entry.identity or not trails.owners.has(entry.identity)
+}
+
+// The first answer for an origin, or for a path, is the one that counts.
+fn Moves.add(edit self, origin: Str, path: Str) {
+  if @paths.has(origin) or @origins.has(path) { return }
+  @paths[origin] = path
+  @origins[path] = origin
+}
+
+// A folder's name has come back only if one of its files' names has, as when a generator puts a new
+// copy in its place. An empty folder of the same name doesn't undo a move.
+fn Moves.keep_folders_of_saved_files(edit self) {
+  var kept = Set<Text>()
+  for origin, path in @paths {
+    if origin == path and parent_of(path) is some(folder) { kept.add(folder) }
+  }
+
+  for innermost in kept {
+    var next: Str? = innermost
+    while next is some(folder) {
+      if @paths.get(folder) is some(path) { @origins.swap_remove(path) }
+      @paths[folder] = folder
+      @origins[folder] = folder
+      next = parent_of(folder)
+    }
+  }
+}
+
+// Returns what `path` has become. What isn't tracked, or is gone, goes along with its folder.
+pub fn Moves.new_path(self, path: Str) -> Text {
+  var next: Str? = path
+  while next is some(prefix) {
+    if @paths.get(prefix) is some(moved) { return "{moved}{path.trim_prefix(prefix)}" }
+    next = parent_of(prefix)
+  }
+
+  path
+}
+
+// Returns none if the file at `path` is new.
+pub fn Moves.origin_of(self, path: Str) -> Str? { try @origins.get(path) }
+
+// Leaves out the files that only went along with their folders.
+pub fn Moves.list(self) -> List<Move> {
+  var listed = List<Move>()
+  for from, to in @paths {
+    folder = parent_of(from) else ""
+    if to != "{@new_path(folder)}{from.trim_prefix(folder)}" { listed.push(Move { from, to }) }
+  }
+
+  listed.sorted_by(move => move.from[..])
+}

@@ -1,0 +1,39 @@
+import ./helpers { tracker_of, tree_of }
+
+fn moved(before: Str, after: Str, renames: [(Str, Str)] = []) -> Text {
+  moves = decide(tracker_of(before, renames), tree_of(after))
+  moves.list().map(move => "{move.from}>{move.to}").join(" ")
+}
+
+test "a page that was saved after it moved is found by its trail" {
+  expect moved("a.md:1", "b.md:9", [("a.md", "b.md")]) == "a.md>b.md"
+  expect moved("a.md:1", "b.md:9") == ""
+}
+
+test "a move that wasn't reported is found by identity" {
+  expect moved("a.md:1 b.md:2", "a.md:2 b.md:1") == "a.md>b.md b.md>a.md"
+  expect moved("a.md:1", "c.md:1", [("a.md", "b.md")]) == "a.md>c.md"
+}
+
+test "a save that wasn't reported is no move, even if its backup is a page" {
+  expect moved("a.md:1", "a.md:9 a-old.md:1") == ""
+}
+
+test "a page that's moved over another takes its place" {
+  moves = decide(tracker_of("a.md:1 b.md:2", [("a.md", "b.md")]), tree_of("b.md:1"))
+  expect moves.origin_of("b.md") == "a.md"
+  expect moves.new_path("a.md") == "b.md" and moves.new_path("b.md") == "b.md"
+}
+
+test "a folder's move is listed once, and takes along what isn't tracked" {
+  (before, after) = ("d/:1 d/a.md:2", "e/:1 e/a.md:2")
+  expect moved(before, after) == "d>e"
+  moves = decide(tracker_of(before), tree_of(after))
+  expect moves.new_path("d/.pictures/a.png") == "e/.pictures/a.png"
+  expect moves.new_path("dd/a.md") == "dd/a.md" and moves.new_path("../d") == "../d"
+}
+
+test "a folder's name comes back only with its files" {
+  expect moved("d/:1 d/a.md:2", "e/:1 e/a.md:2 d/:8") == "d>e"
+  expect moved("d/:1 d/a.md:2", "e/:1 e/a.md:2 d/:8 d/a.md:9") == ""
+}
