@@ -1,0 +1,171 @@
+// A page's links, what each is meant to reach, and the repair that makes it do so.
+import ./markdown/links as markdown
+import ./moves { Moves }
+import ./routes { Route, Top }
+import ./splice { Edit }
+import ./tree { Tree }
+import ./urls
+
+// How much of the text before a link is kept to know it by.
+const max_lead_size = 80
+
+// A relative link, whose `path` is written at the offset `start`.
+pub data Link {
+  line: Int,
+  start: Size,
+  lead: List<u8>,  // what comes before it on its line, which usually ends with its label
+  path: List<u8>,
+  section: List<u8>,  // the rest of the destination, from any ? or #
+  route: Route,
+  reaches: Text,  // where it leads, as it's written
+  target: Text,   // where it should lead
+}
+
+// `replaced` has the targets of the links that have gone from the page, by lead and path, if they
+// were stale. An editor that had the page open during a repair will write them back.
+pub type Page {
+  pub readonly path: Text,
+  pub readonly links: List<Link> = [],
+  origin: Text,  // its path before the latest moves
+  replaced: Map<(List<u8>, List<u8>), Text> = Map(),
+}
+
+// A page's new bytes, and the links that they have.
+pub data Repair { bytes: List<u8>, links: List<Link> }
+
+// The new paths would change how the text around them is read, so the page is left alone.
+pub data Unrepairable {}
+
+pub fn Link.is_stale(self) -> Bool { @reaches != @target }
+pub fn Link.destination(self) -> List<u8> { @path + @section }
+
+pub fn Page.new(path: Str) -> Page { Page { path, origin: path } }
+pub fn Page.is_stale(self) -> Bool { @links.any(link => link.is_stale()) }
+
+fn parse(top: Top, page: Str, bytes: [u8]) -> List<Link> {
+  var links = List<Link>(), line = 1, previous_end: Size = 0
+  for found in markdown.find(bytes) {
+    (start, end) = (found.span.start, found.span.end)
+    before = bytes[previous_end..start]
+    line += bytes[previous_end..end].count(byte => byte == '\n')
+    previous_end = end
+
+    url = urls.parse(bytes[start..end], found.syntax) else continue
+    target = top.resolve(page, url.route)
+    links.push(Link {
+      line,
+      start,
+      lead: before[(before.find_last('\n') else -1) + 1..].last_items(max_lead_size),
+      path: bytes[start..start + url.size],
+      section: bytes[start + url.size..end],
+      route: url.route,
+      reaches: target,
+      target,
+    })
+  }
+
+  links
+}
+
+// Takes in the moves of the page, which is now at `path`, and of its links' targets.
+pub fn Page.follow(edit self, path: Str, moves: Moves, top: Top) {
+  @origin = replace(edit @path, path)
+  for edit link in @links {
+    link.target = moves.new_path(link.target)
+    if @path != @origin { link.reaches = top.resolve(path, link.route) }
+  }
+
+  for target in @replaced.entry_list() { @replaced[target.key] = moves.new_path(target.value) }
+}
+
+// Takes in the page's current bytes. A link that was already there keeps its target.
+pub fn Page.reread(edit self, bytes: [u8], moves: Moves, now: Tree) {
+  earlier = Earlier.of(@links)
+  var links = parse(now.top, @path, bytes)
+  for edit link in links {
+    link.target = earlier.target_of(link) else @new_target(link, moves, now)
+  }
+
+  @adopt(links)
+}
+
+// A page's links before it was edited.
+type Earlier {
+  by_lead_and_path: Map<(List<u8>, List<u8>), Text>,
+  leads_and_targets: Set<(List<u8>, Text)>,
+  by_path: Map<List<u8>, Text>,
+}
+
+fn Earlier.of(links: [Link]) -> Earlier {
+  Earlier {
+    by_lead_and_path: Map.of(links, link => ((link.lead, link.path), link.target)),
+    leads_and_targets: Set.of(links.map(link => (link.lead, link.target))),
+    by_path: Map.of(links, link => (link.path, link.target)),
+  }
+}
+
+fn Earlier.target_of(self, link: Link) -> Text? {
+  if @by_lead_and_path.get((link.lead, link.path)) is some(target) { return target }
+
+  // The writer or their editor has already repaired it. After chapters are renumbered, its new path
+  // may be another link's old one, and it mustn't be repaired twice.
+  if @leads_and_targets.has((link.lead, link.reaches)) { return link.reaches }
+  try @by_path.get(link.path)
+}
+
+// A new link means what it says, unless it leads nowhere and was written before a move.
+fn Page.new_target(self, link: Link, moves: Moves, now: Tree) -> Text {
+  if now.has(link.reaches) { return link.reaches }
+  before =
+    @replaced.get((link.lead, link.path)) else moves.new_path(now.top.resolve(@origin, link.route))
+  if now.has(before) { before } else { link.reaches }
+}
+
+// Makes these the page's links.
+pub fn Page.adopt(edit self, take links: List<Link>) {
+  for link in @links {
+    if link.is_stale() { @replaced[(link.lead, link.path)] = link.target }
+  }
+
+  @links = links
+}
+
+// Repairs `bytes`, which must be what the page last reread.
+pub fn Page.repair(self, bytes: [u8], top: Top) -> Repair {
+  // Read afresh, the new page's links reach the targets and sections that the old ones were for.
+  claim if succeeds { are_repaired(@links, parse(top, @path, result.bytes)) }
+  claim if succeeds {
+    result.bytes == splice.apply(bytes, edits_for(@path, @links))
+  }
+
+  repaired = splice.apply(bytes, edits_for(@path, @links))
+  links = parse(top, @path, repaired)
+  if not are_repaired(@links, links) { fail Unrepairable {} }
+  Repair { bytes: repaired, links }
+}
+
+fn are_repaired(before: [Link], after: [Link]) -> Bool {
+  before.size == after.size and every i in 0..before.size {
+    after[i].reaches == before[i].target and after[i].section == before[i].section
+  }
+}
+
+fn edits_for(page: Str, links: [Link]) -> List<Edit> {
+  // Only the path of a link that misses its target is ever replaced.
+  claim every change in result {
+    any link in links {
+      link.reaches != link.target
+        and change.start == link.start
+        and change.end == link.start + link.path.size
+    }
+  }
+
+  claim result.size == links.count(link => link.reaches != link.target)
+
+  folder = routes.folders_of(page)
+  links.filter(link => link.is_stale()).map(link => Edit {
+    start: link.start,
+    end: link.start + link.path.size,
+    bytes: urls.spell(routes.between(folder, Route.parse(link.target)), like: link.path),
+  })
+}

@@ -1,0 +1,57 @@
+import ./helpers { tracker_of, tree_of }
+
+const before = "index.md:1 a.md:2 b.md:3 x/:4"
+
+// Reads index.md, lets the tree become `after`, rereads the page as `edited`, and repairs it.
+fn repair_edited(text: Str, edited: Str, after: Str) -> Text {
+  (first, second) = (tree_of(before), tree_of(after))
+  var page = Page("index.md")
+  page.reread(text, moves.decide(tracker_of(before), first), first)
+
+  moved = moves.decide(tracker_of(before), second)
+  page.follow(moved.new_path("index.md"), moved, second.top)
+  page.reread(edited, moved, second)
+  page.repair(edited, second.top).bytes.utf8_lossy()
+}
+
+fn repair(text: Str, after: Str) -> Text { repair_edited(text, text, after) }
+
+const a_moved = "index.md:1 x/a.md:2 b.md:3 x/:4"
+const index_moved = "x/index.md:1 a.md:2 b.md:3 x/:4"
+const renumbered = "index.md:1 b.md:2 c.md:3 x/:4"
+
+test "links to a moved page keep their sections, titles and brackets" {
+  expect repair("[a](a.md#s 't') [a](<./a.md?q>) <a href=a.md>\r\n\r\n[a]: a.md\r\n", a_moved)
+    == "[a](x/a.md#s 't') [a](<./x/a.md?q>) <a href=x/a.md>\r\n\r\n[a]: x/a.md\r\n"
+}
+
+test "everything else stays" {
+  text =
+    "a.md `[a](a.md)` [a.md](x/../b.md) [a](/a.md) [a](http://h/a.md) [a](#a.md)\n\n    [a](a.md)"
+  expect repair(text, a_moved) == text
+}
+
+test "a moved page's links lead where they did, even if that's outside or nowhere" {
+  expect repair("[a](a.md) [x](x/) [i](index.md#s) [o](../out.c) [g](gone.md)", index_moved)
+    == "[a](../a.md) [x](./) [i](index.md#s) [o](../../out.c) [g](../gone.md)"
+}
+
+test "renumbered pages keep their links" {
+  expect repair("[a](a.md) [b](b.md)", renumbered) == "[a](b.md) [b](c.md)"
+  expect repair_edited("[b](b.md)", "See [B](b.md)", renumbered) == "See [B](c.md)"
+}
+
+test "links that the writer has already repaired aren't repaired twice" {
+  expect repair_edited("[a](a.md) [b](b.md)", "[a](b.md) [b](c.md)", renumbered)
+    == "[a](b.md) [b](c.md)"
+}
+
+test "a link that was added during the move may be for the old tree or the new" {
+  expect repair_edited("", "[a](a.md) [b](../b.md) [c](c.md)", index_moved)
+    == "[a](../a.md) [b](../b.md) [c](c.md)"
+}
+
+test "a repair that would change how the page is read is refused" {
+  // Without the quote in its old path, the link would become part of an HTML attribute.
+  expect repair("<i a='[a](x/'b/../../a.md)'>", a_moved) fails Unrepairable {}
+}
