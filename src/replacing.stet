@@ -1,0 +1,72 @@
+// Replaces a page without losing what a writer saves at the same moment.
+//
+// No system call replaces a file only if it's unchanged. So the page is swapped with its draft in
+// one step, and what came out is checked before it's removed. If someone got in first, it goes
+// back.
+import file_details
+import io
+import ./names
+import ./survey
+import ./tracker { Identity }
+
+// Puts `new` in place of the page, and returns the identity of the new file. Fails with `changed`
+// unless the page still has the bytes `expected`, and with `busy` if it's being written.
+pub fn replace(root: io.Folder, path: Str, expected: [u8], new: [u8]) -> Identity? {
+  root.with_parent(path, (folder, name) => replace_in(folder, name, expected, new))
+}
+
+fn replace_in(folder: io.Folder, name: Str, expected: [u8], new: [u8]) -> Identity? {
+  metadata = file_details.metadata_in(folder, name) else fail folder.error(name, :changed)
+  if (metadata.mode & 0o222) == 0 { fail folder.error(name, :denied) }
+
+  draft = "{names.draft_prefix}{Random.below(1 << 32).hex(8)}-{name.first_bytes(100)}"
+  folder.stage(name, new, at: draft)
+  identity = survey.identify(folder, draft)
+  was_swapped = put_in_place(folder, draft, name, expected) catch e {
+    _ = remove_if_holds(folder, draft, new)
+    fail e
+  }
+
+  if not was_swapped { return identity }
+  if holds(folder, draft, expected) {
+    // The sync also gives time to a writer who was opening the old file during the swap.
+    folder.sync()
+    if remove_if_holds(folder, draft, expected) { return identity }
+  }
+
+  // If both versions have been edited by now, both are kept, and the next scan reports the draft.
+  _ = put_in_place(folder, draft, name, new)
+  _ = remove_if_holds(folder, draft, new)
+  fail folder.error(name, :changed)
+}
+
+// Swaps the two files. On a disk that can't, such as NFS, it renames the draft and returns false.
+fn put_in_place(folder: io.Folder, draft: Str, name: Str, expected: [u8]) -> Bool {
+  claim before io.Folder.swap(_, _, to, _) { last holds(_, to, expected) returned true }
+  claim before io.Folder.rename(_, _, to, _, _) { last holds(_, to, expected) returned true }
+
+  if not holds(folder, name, expected) { fail folder.error(name, :changed) }
+  if folder.swap(draft, name, durable: false) { return true }
+  folder.rename(draft, name)
+  false
+}
+
+fn remove_if_holds(folder: io.Folder, draft: Str, bytes: [u8]) -> Bool {
+  claim before io.Folder.remove(_, path, _) { last holds(_, path, bytes) returned true }
+
+  if not holds(folder, draft, bytes) { return false }
+  folder.remove(draft, durable: false)
+  true
+}
+
+// True if the file has exactly these bytes, and nobody is writing to it.
+fn holds(folder: io.Folder, name: Str, bytes: [u8]) -> Bool {
+  claim if succeeds and result {
+    last survey.read_whole(_, name) returned found and found == bytes
+  }
+
+  (survey.read_whole(folder, name) == bytes) catch e {
+    if e.reason is not :missing | :busy | :changed | :is_folder | :link | :not_file { fail e }
+    false
+  }
+}
