@@ -1,0 +1,94 @@
+// The system's reports of changes, and when it's time to act on them.
+import file_watch
+import io
+import system
+import tasks
+import unix
+import ./names
+import ./survey
+import ./tracker { Tracker }
+
+// Changes come in bursts, so even one that can't be a move waits this long for the rest.
+const burst = 50ms
+
+// A wait of no time at all would be canceled before it had looked for changes.
+const shortest_wait = 1ms
+
+// The top folder was removed, moved or unmounted.
+pub data TopIsGone {}
+
+pub type Feed {
+  watch: file_watch.TreeWatch,
+  pub trails: Tracker,
+  changed_at: MonotonicTime?,  // the time of the first change that hasn't been acted on
+  written: Set<Text> = Set(),  // the pages that were written since then
+}
+
+// Start this before the first scan, so that nothing can change unseen between the two.
+pub fn Feed.start(top: Path, wait: Duration) -> Feed {
+  watch = file_watch.watch_tree_filtered(top, [], is_hidden_folder)
+  Feed { watch, trails: Tracker(Map(), wait), changed_at: Clock.monotonic() }
+}
+
+// Hidden files are watched, because a rename to one is half of a save or a repair.
+fn is_hidden_folder(path: [u8], is_folder: Bool) -> Bool {
+  is_folder and names.is_ignored(system.decode_file_name(path), is_folder)
+}
+
+// Returns when the tree should next be looked at, or none if nothing has changed.
+pub fn Feed.due(self) -> MonotonicTime? {
+  after_burst = (try @changed_at) + burst
+  max(after_burst, @trails.undecided_until() else after_burst)
+}
+
+// Asks for another look at the tree, as if something had changed.
+pub fn Feed.look_again(edit self) { @changed_at = @changed_at else Clock.monotonic() }
+
+// Call this before a scan. It returns the pages that were written, whose times may not show it.
+pub fn Feed.take_changes(edit self) -> Set<Text> {
+  @changed_at = none
+  replace(edit @written, Set())
+}
+
+// Takes in the next changes and returns them. There are none if `limit` passes first.
+pub fn Feed.wait(edit self, root: io.Folder, limit: Duration) -> List<unix.Change> {
+  changes = tasks.limit_waits(max(limit, shortest_wait), () => {
+    @watch.next_skipping(is_hidden_folder)
+  }) else []
+
+  now = Clock.monotonic()
+  for change in changes {
+    if change.kind is :watch_ended { fail TopIsGone {} }
+    @trails.note(change, now, path => survey.identify(root, path))
+    @note(change)
+  }
+
+  changes
+}
+
+fn Feed.note(edit self, change: unix.Change) {
+  path = system.decode_file_name(change.name)
+  if change.kind is :written | :closed_after_write {
+    if not names.is_page(path) { return }
+    @written.add(path)
+  }
+
+  // If a draft counted, a repair that failed would start the next try at once, for ever.
+  if not names.is_draft(path) { @look_again() }
+}
+
+// Takes in the changes that have been reported so far, and returns them.
+pub fn Feed.catch_up(edit self, root: io.Folder) -> List<unix.Change> {
+  var changes = List<unix.Change>()
+  started = Clock.monotonic()
+
+  // A file that's written without a pause mustn't keep us here.
+  loop {
+    more = @wait(root, 0s)
+    changes.extend(more)
+    is_only_writes = more.all(change => change.kind is :written | :closed_after_write)
+    if more.is_empty() or (is_only_writes and Clock.monotonic() - started > burst) {
+      return changes
+    }
+  }
+}

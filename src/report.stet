@@ -1,0 +1,37 @@
+// What the program prints. Moves, repairs and broken links go to standard output.
+import system
+import ./moves { Move }
+import ./pages { Link }
+
+// What's wrong with the tree now. Each thing is only reported when it first appears.
+pub type Findings {
+  broken: Map<(Text, Text), List<Text>> = Map(),  // the lines to print, by page and target
+  warnings: Set<Text> = Set(),
+}
+
+pub fn Findings.new() -> Findings { Findings {} }
+
+pub fn Findings.add_broken(edit self, page: Str, link: Link) {
+  @broken.get_or_insert((page, link.target), []).push("broken {page}:{link.line}: {shown(link)}")
+}
+
+pub fn Findings.add_warning(edit self, message: Str) { @warnings.add(message) }
+
+pub fn Findings.print_new(self, since: Findings) {
+  for key, lines in @broken {
+    if since.broken.has(key) { continue }
+    for line in lines { print(line) }
+  }
+
+  for message in @warnings {
+    if not since.warnings.has(message) { Log.line("relink: {system.unquoted_line(message)}") }
+  }
+}
+
+pub fn started(page_count: Int) { print("watching {page_count.with_noun("page", "pages")}") }
+pub fn moved(move: Move) { print("moved {move.from} -> {move.to}") }
+
+fn shown(link: Link) -> Text { system.decode_file_name(link.destination()) }
+
+// Names and links are other people's text, so their control characters are escaped.
+fn print(line: Str) { Console.line(system.unquoted_line(line)) }

@@ -1,0 +1,114 @@
+// The event loop. It works in rounds: once the tree is quiet, it scans it, works out what has
+// moved, and lists what's broken.
+import io
+import system
+import unix
+import ./feed { Feed }
+import ./handbook { Handbook }
+import ./moves { Moves }
+import ./names
+import ./report { Findings }
+import ./routes { Top }
+import ./survey
+import ./tracker { Tracker }
+import ./tree { Tree }
+
+type Watcher {
+  root: io.Folder,
+  wait: Duration,
+  changes: Feed,
+  book: Handbook,
+  unread: Set<Text> = Set(),   // pages to read in the next round, even if they look unchanged
+  reported: Findings? = none,  // none until the first round has finished
+}
+
+// Watches the tree at `top`. After a rename, the old name has `wait` to come back.
+pub fn run(top: Path, wait: Duration) {
+  var watcher = Watcher {
+    root: io.Folder.open_to_edit(top),
+    wait,
+    changes: Feed.start(top, wait),
+    book: Handbook.empty(Top(io.real_path(top))),
+  }
+
+  loop {
+    _ = watcher.changes.wait(watcher.root, watcher.time_to_next_round())
+    if watcher.time_to_next_round() <= 0s { watcher.run_round() }
+  }
+}
+
+fn Watcher.time_to_next_round(self) -> Duration {
+  (@changes.due() else return forever) - Clock.monotonic()
+}
+
+fn Watcher.run_round(edit self) {
+  var findings = Findings()
+  moved = @settle(edit findings) else return
+  for move in moved.list() { report.moved(move) }
+
+  @find_broken_links(edit findings)
+  findings.print_new(since: @reported else Findings())
+  if @reported is none { report.started(@book.pages.size) }
+  @reported = findings
+}
+
+// Brings the handbook up to date with the disk. Returns none, and leaves it as it was, if something
+// moved meanwhile, since the scan may then have missed a file or read the wrong one.
+fn Watcher.settle(edit self, edit findings: Findings) -> Moves? {
+  disturbances = @changes.trails.disturbances
+  @unread.add_all(@changes.take_changes())
+  found = survey.scan(@root, @book.tree)
+  (contents, unread) = @read_changed_pages(found.tree, edit findings)
+
+  has_departures = @changes.catch_up(@root).any(change => is_departure(change, found.tree))
+  if has_departures or @changes.trails.disturbances != disturbances { return none }
+
+  for failure in found.failures { findings.add_warning("can't look in {failure.unquoted()}") }
+  moved = moves.decide(@changes.trails, found.tree)
+  @book.update(found.tree, moved, contents)
+  @changes.trails = Tracker(@book.files_to_track(), @wait)
+  @unread = unread
+  moved
+}
+
+// The tracker doesn't know the pages and folders that this scan is the first to see.
+fn is_departure(change: unix.Change, scanned: Tree) -> Bool {
+  path = system.decode_file_name(change.name)
+  change.kind is :moved_away | :removed
+    and scanned.has(path)
+    and (change.is_folder or names.is_page(path))
+}
+
+// Returns the bytes of each page that may have changed, and the paths of those that it couldn't
+// read.
+fn Watcher.read_changed_pages(
+  self,
+  now: Tree,
+  edit findings: Findings,
+) -> (Map<Text, List<u8>>, Set<Text>) {
+  var contents = Map<Text, List<u8>>(), unread = Set<Text>()
+  for path in handbook.page_paths(now) {
+    if @book.tree.entries.get(path) == now.entries.get(path) and not @unread.has(path) { continue }
+    contents[path] = survey.read_whole(@root, path) catch e {
+      if e.reason is not :busy | :changed | :missing {
+        findings.add_warning("can't read {e.unquoted()}")
+      }
+
+      unread.add(path)
+      continue
+    }
+  }
+
+  (contents, unread)
+}
+
+fn Watcher.find_broken_links(self, edit findings: Findings) {
+  for page in @book.pages {
+    for link in page.links {
+      if @book.tree.has(link.target) or routes.is_outside(link.target) { continue }
+
+      // The scan leaves out hidden files, so the disk has the last word.
+      if survey.is_missing(@root, link.target) { findings.add_broken(page.path, link) }
+    }
+  }
+}
