@@ -1,4 +1,6 @@
 // These tests run the real main on a simulated machine, and play the writer.
+import file_details
+import sim
 import server/scenarios { HostProcess, read_file, run_command, start_command, write_file }
 
 const index = "[Setup](setup.md#linux) and [Style](guide/style.md)\n"
@@ -29,6 +31,10 @@ fn docs() -> io.Folder {
 
 fn move(from: Str, to: Str) {
   docs().rename(from, to) catch e { panic("{e}") }
+}
+
+fn set_mode(path: Str, mode: Int) {
+  file_details.set_metadata(docs(), path, mode) catch e { panic("{e}") }
 }
 
 fn page(path: Str) -> Text { read_file("docs/{path}") else "missing" }
@@ -75,5 +81,128 @@ test "the command line is checked" with scenarios {
   with_handbook(() => {
     expect run_command(each("", "docs --wait 0s", "docs --wait soon")).exit_code == 2
     expect run_command("--help").stdout.contains("--wait DURATION")
+  })
+}
+
+test "a page's move repairs the links to it and in it, and each is logged" with scenarios {
+  with_watcher(process => {
+    move("setup.md", "guide/install.md")
+    expect log(process) == """
+      moved setup.md -> guide/install.md
+      repaired guide/install.md:3: index.md -> ../index.md
+      repaired guide/install.md:3: guide/logo.png -> logo.png
+      repaired guide/style.md:1: ../setup.md -> install.md
+      repaired index.md:1: setup.md#linux -> guide/install.md#linux
+
+      """
+    expect page("index.md") == "[Setup](guide/install.md#linux) and [Style](guide/style.md)\n"
+    expect page("guide/install.md") == "# Setup\n\n[Home](../index.md) ![](logo.png)\n"
+    expect page("guide/style.md") == "[Setup](install.md) ![](logo.png)\n"
+  })
+}
+
+test "a folder's move leaves the links within it alone" with scenarios {
+  with_watcher(process => {
+    docs().make_folders("team") catch e { panic("{e}") }
+    move("guide", "team/rules")
+    expect log(process).starts_with("moved guide -> team/rules\nrepaired ")
+    expect page("team/rules/style.md") == "[Setup](../../setup.md) ![](logo.png)\n"
+    expect page("setup.md") == "# Setup\n\n[Home](index.md) ![](team/rules/logo.png)\n"
+  })
+}
+
+test "a save changes no links, whatever its backup is called" with scenarios {
+  with_watcher(process => {
+    backup = each("setup.md~", ".setup.md", "setup.md.1", "setup-old.md", "guide/setup.txt")
+    uses_temporary_file = each(false, true)
+    if uses_temporary_file { write_file("docs/sed1a2b", "{setup}More.") }
+    scenarios.wait(200ms)
+    move("setup.md", backup)
+    scenarios.wait(each(0s, 900ms))
+    if uses_temporary_file {
+      move("sed1a2b", "setup.md")
+    } else {
+      write_file("docs/setup.md", "{setup}More.")
+    }
+
+    expect log(process) == ""
+    expect page("index.md") == index
+      and page("setup.md") == "{setup}More."
+      and page(backup) == setup
+  })
+}
+
+test "a save that outlasts the wait still changes no links" with scenarios {
+  with_watcher(process => {
+    move("setup.md", "setup.md~")
+    scenarios.wait(1m)
+    write_file("docs/setup.md", setup)
+    expect not log(process).contains("repaired") and page("index.md") == index
+  })
+}
+
+test "saves that never pause don't hold up a repair" with scenarios {
+  with_watcher(_ => {
+    move("guide/logo.png", "logo.png")
+    for _ in 0..10 {
+      move("index.md", "index.md~")
+      write_file("docs/index.md", index)
+      scenarios.wait(300ms)
+    }
+
+    expect page("setup.md") == "# Setup\n\n[Home](index.md) ![](logo.png)\n"
+  })
+}
+
+test "a page that's edited at any point in a repair is reread" with scenarios {
+  with_watcher(process => {
+    move("guide/style.md", "guide/tone.md")
+    operation = each(1..=150)
+    (_, came_first) = sim.pause_at_file_operation(
+      operation,
+      1m,
+      () => scenarios.wait(2s),
+      _ => {
+        is_unrepaired = page("index.md") == index
+        write_file("docs/index.md", "[New](guide/style.md#new)\n{index}")
+        is_unrepaired
+      },
+    )
+
+    if operation == 150 { expect came_first is none }  // So no operation was left out.
+    first_line = match came_first {
+      none => ""
+      some(true) => "[New](guide/tone.md#new)\n"
+      // It's new since the repair, so it's only listed.
+      some(false) => "[New](guide/style.md#new)\n"
+    }
+
+    _ = log(process)
+    expect page("index.md") == "{first_line}[Setup](setup.md#linux) and [Style](guide/tone.md)\n"
+  })
+}
+
+test "old links that an editor writes back are repaired again" with scenarios {
+  with_watcher(process => {
+    move("guide/style.md", "guide/tone.md")
+    _ = log(process)
+    write_file("docs/index.md", "{index}[To come](guide/style.md)")
+    expect log(process).ends_with("broken index.md:2: guide/style.md\n")
+    expect page("index.md")
+      == "[Setup](setup.md#linux) and [Style](guide/tone.md)\n[To come](guide/style.md)"
+  })
+}
+
+test "a repair that fails is reported once, and made when it can be" with scenarios {
+  with_watcher(process => {
+    is_disk_full = each(false, true)
+    move("guide/style.md", "guide/tone.md")
+    if is_disk_full { scenarios.set_disk_fault(:full) } else { set_mode("index.md", 0o444) }
+    scenarios.wait(1m)
+    expect process.stderr().count("can't repair index.md yet") == 1 and page("index.md") == index
+
+    if is_disk_full { scenarios.set_disk_fault(:ok) } else { set_mode("index.md", 0o644) }
+    scenarios.wait(15s)
+    expect page("index.md") == "[Setup](setup.md#linux) and [Style](guide/tone.md)\n"
   })
 }

@@ -1,7 +1,7 @@
 // What the program prints. Moves, repairs and broken links go to standard output.
 import system
 import ./moves { Move }
-import ./pages { Link }
+import ./pages { Link, Page, Repair }
 
 // What's wrong with the tree now. Each thing is only reported when it first appears.
 pub type Findings {
@@ -30,6 +30,13 @@ pub fn Findings.print_new(self, since: Findings) {
 
 pub fn started(page_count: Int) { print("watching {page_count.with_noun("page", "pages")}") }
 pub fn moved(move: Move) { print("moved {move.from} -> {move.to}") }
+
+pub fn repaired(page: Page, repair: Repair) {
+  for index, link in page.links {
+    if not link.is_stale() { continue }
+    print("repaired {page.path}:{link.line}: {shown(link)} -> {shown(repair.links[index])}")
+  }
+}
 
 fn shown(link: Link) -> Text { system.decode_file_name(link.destination()) }
 

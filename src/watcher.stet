@@ -1,5 +1,5 @@
 // The event loop. It works in rounds: once the tree is quiet, it scans it, works out what has
-// moved, and lists what's broken.
+// moved, repairs the pages that need it, and lists what's still broken.
 import io
 import system
 import unix
@@ -7,11 +7,22 @@ import ./feed { Feed }
 import ./handbook { Handbook }
 import ./moves { Moves }
 import ./names
+import ./pages { Page }
+import ./replacing
 import ./report { Findings }
 import ./routes { Top }
 import ./survey
 import ./tracker { Tracker }
 import ./tree { Tree }
+
+// A page that keeps changing under its repair is left for the next round after this many tries.
+const tries_per_round = 3
+
+// No change may be reported when a full disk has room again, so a failed repair is also retried.
+const retry_interval = 10s
+
+// Files began to move again, so a path may no longer name the page that it did.
+data Interrupted {}
 
 type Watcher {
   root: io.Folder,
@@ -20,6 +31,7 @@ type Watcher {
   book: Handbook,
   unread: Set<Text> = Set(),   // pages to read in the next round, even if they look unchanged
   reported: Findings? = none,  // none until the first round has finished
+  retry_at: MonotonicTime? = none,
 }
 
 // Watches the tree at `top`. After a rename, the old name has `wait` to come back.
@@ -38,18 +50,22 @@ pub fn run(top: Path, wait: Duration) {
 }
 
 fn Watcher.time_to_next_round(self) -> Duration {
-  (@changes.due() else return forever) - Clock.monotonic()
+  ((@changes.due() else @retry_at) else return forever) - Clock.monotonic()
 }
 
 fn Watcher.run_round(edit self) {
   var findings = Findings()
   moved = @settle(edit findings) else return
   for move in moved.list() { report.moved(move) }
+  @repair_pages(moved, edit findings) catch Interrupted(_) { return }
 
   @find_broken_links(edit findings)
   findings.print_new(since: @reported else Findings())
   if @reported is none { report.started(@book.pages.size) }
   @reported = findings
+
+  has_work_left = not @unread.is_empty() or @book.pages.any(page => page.is_stale())
+  @retry_at = if has_work_left { Clock.monotonic() + retry_interval } else { none }
 }
 
 // Brings the handbook up to date with the disk. Returns none, and leaves it as it was, if something
@@ -64,6 +80,12 @@ fn Watcher.settle(edit self, edit findings: Findings) -> Moves? {
   if has_departures or @changes.trails.disturbances != disturbances { return none }
 
   for failure in found.failures { findings.add_warning("can't look in {failure.unquoted()}") }
+  for draft in found.drafts {
+    findings.add_warning(
+      "an interrupted repair left {draft}: compare it with the page, and remove it"
+    )
+  }
+
   moved = moves.decide(@changes.trails, found.tree)
   @book.update(found.tree, moved, contents)
   @changes.trails = Tracker(@book.files_to_track(), @wait)
@@ -100,6 +122,57 @@ fn Watcher.read_changed_pages(
   }
 
   (contents, unread)
+}
+
+fn Watcher.repair_pages(edit self, moved: Moves, edit findings: Findings) {
+  for edit page in @book.pages {
+    if not page.is_stale() { continue }
+    repair_page(edit page, @root, edit @changes, moved, @book.tree) catch e {
+      reason = match e {
+        Interrupted(stop) => fail stop
+        feed.TopIsGone(stop) => fail stop
+        io.Error(failure) => "{failure.reason}"
+        pages.Unrepairable(_) => "its new links would change how it's read"
+      }
+
+      findings.add_warning("can't repair {page.path} yet: {reason}")
+    }
+  }
+}
+
+fn repair_page(edit page: Page, root: io.Folder, edit changes: Feed, moved: Moves, now: Tree) {
+  claim after replacing.replace returned _ { report.repaired called }
+
+  for _ in 0..tries_per_round {
+    bytes = survey.read_whole(root, page.path) catch e {
+      fail_if_disturbed(root, edit changes)
+      fail e
+    }
+
+    // A rename is reported before anyone can see it, so this shows that the right file was read.
+    fail_if_disturbed(root, edit changes)
+    page.reread(bytes, moved, now)
+    if not page.is_stale() { return }
+
+    repair = page.repair(bytes, now.top)
+    identity = replacing.replace(
+      root, page.path, bytes, repair.bytes,
+    ) catch io.Error { reason: :changed, .. } {
+      continue
+    }
+
+    report.repaired(page, repair)
+    page.adopt(repair.links)
+    if identity is some(new) { changes.trails.note_successor(page.path, new) }
+    return
+  }
+
+  fail root.error(page.path, :changed)
+}
+
+fn fail_if_disturbed(root: io.Folder, edit changes: Feed) {
+  _ = changes.catch_up(root)
+  if changes.trails.disturbances > 0 { fail Interrupted {} }
 }
 
 fn Watcher.find_broken_links(self, edit findings: Findings) {

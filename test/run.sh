@@ -26,5 +26,30 @@ watcher=$!
 trap 'kill $watcher 2> /dev/null || true' EXIT
 wait_for has log 'watching 3 pages'
 
-mv docs/guide/style.md .
-wait_for has log 'broken index.md:1: guide/style.md'
+# A repair keeps the page's mode.
+chmod 640 docs/index.md
+mv docs/guide docs/manual
+wait_for has docs/index.md '[Setup](setup.md#linux) [Style](manual/style.md)'
+test "$(stat -c %a docs/index.md)" = 640
+
+# While the watcher is stopped it can't watch the new folder, so it gets only half of this rename.
+kill -STOP $watcher
+mkdir 'docs/first steps'
+mv docs/setup.md 'docs/first steps'
+kill -CONT $watcher
+wait_for has docs/index.md '[Setup](first%20steps/setup.md#linux) [Style](manual/style.md)'
+wait_for has 'docs/first steps/setup.md' '[Home](../index.md)'
+wait_for has docs/manual/style.md '[Setup](../first%20steps/setup.md)'
+
+# A page that's open for writing is left until it's closed.
+exec 3>> docs/index.md
+mv docs/manual/style.md docs/style.md
+wait_for grep -q "can't repair index.md yet" log
+echo 'The end.' >&3
+exec 3>&-
+wait_for has docs/index.md '[Setup](first%20steps/setup.md#linux) [Style](style.md)'
+has docs/index.md 'The end.'
+
+mv docs/style.md .
+wait_for has log 'broken index.md:1: style.md'
+test -z "$(find docs -name '.*')"
