@@ -1,6 +1,7 @@
 // relink FOLDER [--wait DURATION]
 import cli
 import io
+import sockets
 import ./feed
 import ./watcher
 
@@ -14,14 +15,25 @@ Options is cli.Cli { folder as "FOLDER", wait as "--wait DURATION" }
 
 type Wait = Duration where it > 0s, "has to be more than 0s"
 
-fn main() -> u8 {
-  Options { folder, wait } = cli.read<Options>("relink") catch e { return cli.report(e) }
+// After a signal, how long the last repairs may take before the program is ended anyway.
+const grace = 1m
+
+fn watch(folder: cli.File, wait: Duration) -> u8 {
   watcher.run(folder.path(), wait) catch e {
     return match e {
       io.Error(failure) => io.report(1, "relink: {failure}")
       feed.TopIsGone(_) => io.report(1, "relink: {folder} was moved or removed")
+      watcher.AlreadyWatched(_) => io.report(1, "relink: another relink is watching {folder}")
     }
   }
 
   0
+}
+
+fn main() -> u8 {
+  Options { folder, wait } = cli.read<Options>("relink") catch e { return cli.report(e) }
+  (exit_code, received) =
+    sockets.until_signal([:int, :term, :hup], wait + grace, () => watch(folder, wait))
+  if received is some(signal) { Signals.exit_with_signal(signal) }
+  exit_code
 }

@@ -206,3 +206,30 @@ test "a repair that fails is reported once, and made when it can be" with scenar
     expect page("index.md") == "[Setup](setup.md#linux) and [Style](guide/tone.md)\n"
   })
 }
+
+test "a move that's still waiting is repaired before a signal ends the run" with scenarios {
+  with_watcher(process => {
+    move("guide/style.md", "guide/tone.md")
+    scenarios.wait(each(0s, 500ms, 1s))
+    process.signal(:term)
+    expect process.wait_for_exit(5s) == 143
+    expect page("index.md") == "[Setup](setup.md#linux) and [Style](guide/tone.md)\n"
+  })
+}
+
+test "a signal in the middle of a save doesn't make it a move" with scenarios {
+  with_watcher(process => {
+    move("setup.md", "setup-old.md")
+    process.signal(:int)
+    scenarios.wait(500ms)
+    write_file("docs/setup.md", setup)
+    expect process.wait_for_exit(5s) == 130 and page("index.md") == index
+  })
+}
+
+test "a second watcher refuses to start" with scenarios {
+  with_watcher(_ => {
+    second = run_command("docs")
+    expect second.exit_code == 1 and second.stderr == "relink: another relink is watching docs\n"
+  })
+}

@@ -2,6 +2,7 @@
 // moved, repairs the pages that need it, and lists what's still broken.
 import io
 import system
+import tasks
 import unix
 import ./feed { Feed }
 import ./handbook { Handbook }
@@ -34,18 +35,34 @@ type Watcher {
   retry_at: MonotonicTime? = none,
 }
 
-// Watches the tree at `top`. After a rename, the old name has `wait` to come back.
+// Another watcher holds the tree's lock.
+pub data AlreadyWatched {}
+
+// Watches the tree at `top` until the task is canceled. After a rename, the old name has `wait` to
+// come back.
 pub fn run(top: Path, wait: Duration) {
+  root = io.Folder.open_to_edit(top)
+  _lock = root.lock(0s) catch io.Error { reason: :busy, .. } { fail AlreadyWatched {} }
   var watcher = Watcher {
-    root: io.Folder.open_to_edit(top),
+    root,
     wait,
     changes: Feed.start(top, wait),
     book: Handbook.empty(Top(io.real_path(top))),
   }
 
-  loop {
+  while not tasks.is_canceled() {
     _ = watcher.changes.wait(watcher.root, watcher.time_to_next_round())
-    if watcher.time_to_next_round() <= 0s { watcher.run_round() }
+    _ = tasks.uncanceled(forever, () => watcher.run_round_if_due())
+  }
+
+  tasks.uncanceled(forever, () => watcher.finish())
+}
+
+// The next run couldn't know what has moved, so this one repairs the moves that it has seen.
+fn Watcher.finish(edit self) {
+  _ = @changes.catch_up(@root)
+  while @changes.due() is not none and not @run_round_if_due() {
+    _ = @changes.wait(@root, @time_to_next_round())
   }
 }
 
@@ -53,11 +70,13 @@ fn Watcher.time_to_next_round(self) -> Duration {
   ((@changes.due() else @retry_at) else return forever) - Clock.monotonic()
 }
 
-fn Watcher.run_round(edit self) {
+// Returns true if it ran a round to the end.
+fn Watcher.run_round_if_due(edit self) -> Bool {
+  if @time_to_next_round() > 0s { return false }
   var findings = Findings()
-  moved = @settle(edit findings) else return
+  moved = @settle(edit findings) else return false
   for move in moved.list() { report.moved(move) }
-  @repair_pages(moved, edit findings) catch Interrupted(_) { return }
+  @repair_pages(moved, edit findings) catch Interrupted(_) { return false }
 
   @find_broken_links(edit findings)
   findings.print_new(since: @reported else Findings())
@@ -66,6 +85,7 @@ fn Watcher.run_round(edit self) {
 
   has_work_left = not @unread.is_empty() or @book.pages.any(page => page.is_stale())
   @retry_at = if has_work_left { Clock.monotonic() + retry_interval } else { none }
+  true
 }
 
 // Brings the handbook up to date with the disk. Returns none, and leaves it as it was, if something

@@ -53,3 +53,12 @@ has docs/index.md 'The end.'
 mv docs/style.md .
 wait_for has log 'broken index.md:1: style.md'
 test -z "$(find docs -name '.*')"
+
+if "$PROGRAM" docs; then echo "a second watcher started"; exit 1; fi
+
+mv docs/index.md docs/home.md
+kill -TERM $watcher
+status=0
+wait $watcher || status=$?
+test $status = 143  # This is how the shell reports SIGTERM.
+has 'docs/first steps/setup.md' '[Home](../home.md)'
