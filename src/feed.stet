@@ -14,6 +14,9 @@ const burst = 50ms
 // A wait of no time at all would be canceled before it had looked for changes.
 const shortest_wait = 1ms
 
+// A file that's written without a pause mustn't keep `catch_up` from returning.
+const max_batches = 8
+
 // The top folder was removed, moved or unmounted.
 pub data TopIsGone {}
 
@@ -52,9 +55,11 @@ pub fn Feed.take_changes(edit self) -> Set<Text> {
 
 // Takes in the next changes and returns them. There are none if `limit` passes first.
 pub fn Feed.wait(edit self, root: io.Folder, limit: Duration) -> List<unix.Change> {
-  changes = tasks.limit_waits(max(limit, shortest_wait), () => {
-    @watch.next_skipping(is_hidden_folder)
-  }) else []
+  // A deadline could pass before the watch was even read, if this process were held up.
+  changes = tasks.cancel_when(
+    () => @watch.next_skipping(is_hidden_folder),
+    () => { _ = tasks.sleep(max(limit, shortest_wait)) },
+  ) else []
 
   now = Clock.monotonic()
   for change in changes {
@@ -77,18 +82,15 @@ fn Feed.note(edit self, change: unix.Change) {
   if not names.is_draft(path) { @look_again() }
 }
 
-// Takes in the changes that have been reported so far, and returns them.
+// Takes in the changes that have been reported so far, and returns them. Only a wait that finds
+// nothing shows that there are no more, so this is too slow to call for each page.
 pub fn Feed.catch_up(edit self, root: io.Folder) -> List<unix.Change> {
   var changes = List<unix.Change>()
-  started = Clock.monotonic()
-
-  // A file that's written without a pause mustn't keep us here.
-  loop {
-    more = @wait(root, 0s)
+  for _ in 0..max_batches {
+    more = @wait(root, burst)
+    if more.is_empty() { break }
     changes.extend(more)
-    is_only_writes = more.all(change => change.kind is :written | :closed_after_write)
-    if more.is_empty() or (is_only_writes and Clock.monotonic() - started > burst) {
-      return changes
-    }
   }
+
+  changes
 }

@@ -37,10 +37,8 @@ pub fn decide(trails: Tracker, now: Tree) -> Moves {
   moves
 }
 
-// A file that's new to us may be a saved version of this one, but another tracked file isn't.
 fn may_be_at(trails: Tracker, origin: Str, path: Str, now: Tree) -> Bool {
-  entry = now.entries.get(path) else return false
-  trails.identities.get(origin) == entry.identity or not trails.owners.has(entry.identity)
+  now.entries.get(path) is some(entry) and trails.may_be(origin, entry.identity)
 }
 
 // The first answer for an origin, or for a path, is the one that counts.

@@ -17,7 +17,7 @@ data Departure { from: Text, carried: Map<Text, Text> }
 pub type Tracker {
   wait: Duration,
   pub readonly identities: Map<Text, Identity>,  // by origin
-  pub readonly owners: Map<Identity, Text>,      // the reverse
+  owners: Map<Identity, Text>,                   // the reverse
   // An editor's save may put a new file in a page's place. These are the latest ones, by origin.
   pub readonly successors: Map<Text, Identity> = Map(),
   successor_owners: Map<Identity, Text> = Map(),
@@ -42,6 +42,11 @@ pub fn Tracker.undecided_until(self) -> MonotonicTime? {
   var latest = @lost_events_at
   for _, vacancy in @vacancies { latest = max(latest else vacancy.since, vacancy.since) }
   latest.map(time => time + @wait)
+}
+
+// A file that's new to us may be a saved version of this one, but another tracked file isn't.
+pub fn Tracker.may_be(self, origin: Str, identity: Identity) -> Bool {
+  @identities.get(origin) == identity or not @owners.has(identity)
 }
 
 // `identify` says which file has a path now, which may be well after the change.

@@ -76,7 +76,10 @@ fn Watcher.run_round_if_due(edit self) -> Bool {
   var findings = Findings()
   moved = @settle(edit findings) else return false
   for move in moved.list() { report.moved(move) }
-  @repair_pages(moved, edit findings) catch Interrupted(_) { return false }
+  @repair_pages(moved, edit findings) catch Interrupted(_) {
+    @changes.look_again()
+    return false
+  }
 
   @find_broken_links(edit findings)
   findings.print_new(since: @reported else Findings())
@@ -164,13 +167,7 @@ fn repair_page(edit page: Page, root: io.Folder, edit changes: Feed, moved: Move
   claim after replacing.replace returned _ { report.repaired called }
 
   for _ in 0..tries_per_round {
-    bytes = survey.read_whole(root, page.path) catch e {
-      fail_if_disturbed(root, edit changes)
-      fail e
-    }
-
-    // A rename is reported before anyone can see it, so this shows that the right file was read.
-    fail_if_disturbed(root, edit changes)
+    bytes = read_in_place(page.path, root, edit changes)
     page.reread(bytes, moved, now)
     if not page.is_stale() { return }
 
@@ -190,9 +187,19 @@ fn repair_page(edit page: Page, root: io.Folder, edit changes: Feed, moved: Move
   fail root.error(page.path, :changed)
 }
 
-fn fail_if_disturbed(root: io.Folder, edit changes: Feed) {
-  _ = changes.catch_up(root)
+// Reads a page, unless files have begun to move again. The report of a move may not have come in
+// yet, so it also checks that the path still names this page and not another.
+fn read_in_place(path: Str, root: io.Folder, edit changes: Feed) -> List<u8> {
+  _ = changes.wait(root, 0s)
   if changes.trails.disturbances > 0 { fail Interrupted {} }
+
+  bytes = survey.read_whole(root, path) catch io.Error { reason: :missing, .. } {
+    fail Interrupted {}
+  }
+
+  is_same_page = survey.identify(root, path) is some(found) and changes.trails.may_be(path, found)
+  if not is_same_page { fail Interrupted {} }
+  bytes
 }
 
 fn Watcher.find_broken_links(self, edit findings: Findings) {
