@@ -53,6 +53,16 @@ pub fn Feed.take_changes(edit self) -> Set<Text> {
   replace(edit @written, Set())
 }
 
+// Starts again from a scan. The new tracker is told of the changes since then, or it wouldn't know
+// a page that one of them saved.
+pub fn Feed.restart(edit self, take trails: Tracker, since_scan: [unix.Change], root: io.Folder) {
+  @trails = trails
+  now = Clock.monotonic()
+  for change in since_scan {
+    @trails.note(change, now, path => survey.identify(root, path))
+  }
+}
+
 // Takes in the next changes and returns them. There are none if `limit` passes first.
 pub fn Feed.wait(edit self, root: io.Folder, limit: Duration) -> List<unix.Change> {
   // A deadline could pass before the watch was even read, if this process were held up.

@@ -233,3 +233,16 @@ test "a second watcher refuses to start" with scenarios {
     expect second.exit_code == 1 and second.stderr == "relink: another relink is watching docs\n"
   })
 }
+
+test "a page that's saved during a scan is still known when it moves to a new folder"
+    with scenarios {
+  with_watcher(process => {
+    write_file("docs/index.md", index)
+    scenarios.wait(Duration.from_ms(10 * each(0..15)))
+    write_file("docs/setup.md", setup)
+    scenarios.wait(20ms)
+    io.make_folders("docs/new/deep", durable: false) catch e { panic("{e}") }
+    docs().rename("setup.md", "new/deep/setup.md", durable: false) catch e { panic("{e}") }
+    expect log(process).starts_with("moved setup.md -> new/deep/setup.md\n")
+  })
+}

@@ -1,3 +1,4 @@
+import unix
 import ./helpers { tracker_of, tree_of }
 
 fn moved(before: Str, after: Str, renames: [(Str, Str)] = []) -> Text {
@@ -36,4 +37,18 @@ test "a folder's move is listed once, and takes along what isn't tracked" {
 test "a folder's name comes back only with its files" {
   expect moved("d/:1 d/a.md:2", "e/:1 e/a.md:2 d/:8") == "d>e"
   expect moved("d/:1 d/a.md:2", "e/:1 e/a.md:2 d/:8 d/a.md:9") == ""
+}
+
+test "pages that were saved or repaired, and then swapped while events were lost, are told apart" {
+  var trails = tracker_of("a.md:1 b.md:2")
+  (saved, now) = (tree_of("a.md:8 b.md:9"), MonotonicTime.distant_past())
+  is_repair = each(false, true)
+  for path, entry in saved.entries {
+    if is_repair { trails.note_repair(path, entry.identity) }
+    trails.note(unix.Change { id: 1, kind: :created, name: path.bytes }, now, _ => entry.identity)
+  }
+
+  trails.note(unix.Change { id: -1, kind: :events_lost }, now, _ => none)
+  moves = decide(trails, tree_of("a.md:9 b.md:8"))
+  expect moves.new_path("a.md") == "b.md" and moves.new_path("b.md") == "a.md"
 }

@@ -22,7 +22,7 @@ pub fn scan(root: io.Folder, previous: Tree) -> Survey {
     if names.is_ignored(found.name, found.stat.kind is :folder) { continue }
     entries[found.name] = match previous.entries.get(found.name) {
       some(entry) if entry.stat == found.stat => entry
-      else => Entry { identity: identity_of(root, found.name, found.stat), stat: found.stat }
+      else => examine(root, found.name, found.stat) else continue
     }
   }
 
@@ -32,25 +32,33 @@ pub fn scan(root: io.Folder, previous: Tree) -> Survey {
 // Returns none if nothing can be seen at `path`.
 pub fn identify(root: io.Folder, path: Str) -> Identity? {
   stat = try (root.stat(path) catch _ { none })
-  identity_of(root, path, stat)
+  examine(root, path, stat)?.identity
 }
 
-// Without a birth time, the modification time will do. A rename keeps that too, so the file is only
-// lost sight of if it's also edited while its move goes unreported.
-fn identity_of(root: io.Folder, path: Str, stat: io.Stat) -> Identity {
-  born = birth_time(root, path, stat.kind) catch _ { none }
-  Identity { device: stat.device, inode: stat.inode, born: born else stat.modified }
-}
+// Returns none if the file has gone since it was `seen`. Another may have taken its name, so the
+// whole answer comes from one open file.
+fn examine(root: io.Folder, path: Str, seen: io.Stat) -> Entry? {
+  if seen.kind is not :file | :folder { return entry_of(seen, none) }
+  {
+    file = if seen.kind is :file {
+      root.open(path)
+    } else {
+      io.File.of(root.subfolder(path).into_handle(), path)
+    }
 
-fn birth_time(root: io.Folder, path: Str, kind: system.FileKind) -> system.FileTime? {
-  handle = match kind {
-    :file => root.open(path).into_handle()
-    :folder => root.subfolder(path).into_handle()
-    else => return none
+    born = if FileInfo.id_of(file.handle) is :ok(details) { details.created } else { none }
+    entry_of(file.stat(), born.map(nanos => system.FileTime.from_nanos(nanos)))
+  } catch e {
+    if e.reason is :denied { entry_of(seen, none) } else { none }
   }
+}
 
-  :ok(details) = FileInfo.id_of(handle) else return none
-  system.FileTime.from_nanos(try details.created)
+// Without a birth time, the modification time will do, since a rename keeps that too.
+fn entry_of(stat: io.Stat, born: system.FileTime?) -> Entry {
+  Entry {
+    identity: Identity { device: stat.device, inode: stat.inode, born: born else stat.modified },
+    stat,
+  }
 }
 
 // Fails with `busy` while another program is writing the file, as it may be only half there.

@@ -46,7 +46,14 @@ pub fn Tracker.undecided_until(self) -> MonotonicTime? {
 
 // A file that's new to us may be a saved version of this one, but another tracked file isn't.
 pub fn Tracker.may_be(self, origin: Str, identity: Identity) -> Bool {
-  @identities.get(origin) == identity or not @owners.has(identity)
+  if @identities.get(origin) == identity { return true }
+
+  // A successor is identified a moment late, and may be wrong, so a whole trail counts for more.
+  if @lost_events_at is not none and @successor_owners.get(identity) is some(owner) {
+    return owner == origin
+  }
+
+  not @owners.has(identity)
 }
 
 // `identify` says which file has a path now, which may be well after the change.
@@ -77,12 +84,24 @@ pub fn Tracker.note(
         if identify(name) is some(identity) { @welcome(name, identity, now) }
       }
     }
+    // On a disk with no birth times, an edit changes a file's identity.
+    :closed_after_write if @origins.has(path) and not change.was_listed => {
+      if identify(path) is some(identity) { @note_successor(path, identity) }
+    }
     :written | :closed_after_write | :metadata_changed | :watch_ended | :unreadable => {}
   }
 }
 
+// Records the file that a repair has put in the place of the page at `path`.
+pub fn Tracker.note_repair(edit self, path: Str, identity: Identity) {
+  origin = @origins.get(path) else return
+  if @successors.swap_remove(origin) is some(previous) { @successor_owners.swap_remove(previous) }
+  @identities[origin] = identity
+  @owners[identity] = origin
+}
+
 // Records that a new file has taken the place of the one at `path`.
-pub fn Tracker.note_successor(edit self, path: Str, identity: Identity) {
+fn Tracker.note_successor(edit self, path: Str, identity: Identity) {
   origin = @origins.get(path) else return
   if @owners.has(identity) or @successor_owners.has(identity) { return }
   if @successors.get(origin) is some(previous) { @successor_owners.swap_remove(previous) }
@@ -132,7 +151,7 @@ fn Tracker.finish_rename(
     origin = departure.carried.get("") else return
     @settle_at(origin, departure.from)
     @disturbances -= 1
-  } else if names.is_ignored(to, is_folder) {
+  } else if names.is_ignored(to, is_folder) or names.is_draft(departure.from) {
     return
   } else if departure.carried.is_empty() {
     if not is_folder { @welcome(to, identify(to), now) }
@@ -169,7 +188,7 @@ fn Tracker.recognize(
 fn Tracker.owner_of(self, identity: Identity) -> Str? {
   if @successor_owners.get(identity) is some(origin) { return origin }
   origin = try @owners.get(identity)
-  if @successors.has(origin) { none } else { origin }
+  if @successors.has(origin) or @identities.get(origin) != identity { none } else { origin }
 }
 
 // Handles a new file. If its name was only just left, that was a save and not a move.

@@ -105,3 +105,12 @@ test "a repair's own swap disturbs nothing" {
   expect scene.place("a.md") == "a.md"
   expect scene.tracker.disturbances == 0 and scene.tracker.undecided_until() is none
 }
+
+test "a repair's swap doesn't bring back a page that has moved since" {
+  var scene = Scene()
+  scene.inodes["x/a.md"] = 1
+  scene.report(:created, "x/a.md", was_listed: true)
+  scene.rename(".relink-1", "a.md")
+  scene.rename("a.md", ".relink-1")
+  expect scene.place("a.md") == "x/a.md"
+}

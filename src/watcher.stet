@@ -99,7 +99,8 @@ fn Watcher.settle(edit self, edit findings: Findings) -> Moves? {
   found = survey.scan(@root, @book.tree)
   (contents, unread) = @read_changed_pages(found.tree, edit findings)
 
-  has_departures = @changes.catch_up(@root).any(change => is_departure(change, found.tree))
+  since_scan = @changes.catch_up(@root)
+  has_departures = since_scan.any(change => is_departure(change, found.tree))
   if has_departures or @changes.trails.disturbances != disturbances { return none }
 
   for failure in found.failures { findings.add_warning("can't look in {failure.unquoted()}") }
@@ -111,7 +112,7 @@ fn Watcher.settle(edit self, edit findings: Findings) -> Moves? {
 
   moved = moves.decide(@changes.trails, found.tree)
   @book.update(found.tree, moved, contents)
-  @changes.trails = Tracker(@book.files_to_track(), @wait)
+  @changes.restart(Tracker(@book.files_to_track(), @wait), since_scan, @root)
   @unread = unread
   moved
 }
@@ -154,6 +155,7 @@ fn Watcher.repair_pages(edit self, moved: Moves, edit findings: Findings) {
       reason = match e {
         Interrupted(stop) => fail stop
         feed.TopIsGone(stop) => fail stop
+        io.Error(failure) if failure.reason is :missing => fail Interrupted {}
         io.Error(failure) => "{failure.reason}"
         pages.Unrepairable(_) => "its new links would change how it's read"
       }
@@ -180,7 +182,7 @@ fn repair_page(edit page: Page, root: io.Folder, edit changes: Feed, moved: Move
 
     report.repaired(page, repair)
     page.adopt(repair.links)
-    if identity is some(new) { changes.trails.note_successor(page.path, new) }
+    if identity is some(new) { changes.trails.note_repair(page.path, new) }
     return
   }
 
@@ -193,9 +195,7 @@ fn read_in_place(path: Str, root: io.Folder, edit changes: Feed) -> List<u8> {
   _ = changes.wait(root, 0s)
   if changes.trails.disturbances > 0 { fail Interrupted {} }
 
-  bytes = survey.read_whole(root, path) catch io.Error { reason: :missing, .. } {
-    fail Interrupted {}
-  }
+  bytes = survey.read_whole(root, path)
 
   is_same_page = survey.identify(root, path) is some(found) and changes.trails.may_be(path, found)
   if not is_same_page { fail Interrupted {} }
