@@ -31,6 +31,13 @@ def read(path):
         return file.read()
 
 
+def is_right(number):
+    """A link that still works is left alone, even if there's now a shorter way."""
+    folder = os.path.dirname(paths[number])
+    shortest = lambda match: f"({os.path.relpath(os.path.join(folder, match[1]), folder)}#"
+    return re.sub(r"\((.*)#", shortest, read(paths[number])) == text_of(number)
+
+
 def write(path, text, mode="w"):
     os.makedirs(os.path.dirname(path), exist_ok=True)
     with open(path, mode) as file:
@@ -58,7 +65,7 @@ def wait_for_repairs(what):
     waiting = list(range(PAGES))
 
     def is_done():
-        while waiting and read(paths[waiting[-1]]) == text_of(waiting[-1]):
+        while waiting and is_right(waiting[-1]):
             waiting.pop()
         return not waiting
 
