@@ -246,3 +246,13 @@ test "a page that's saved during a scan is still known when it moves to a new fo
     expect log(process).starts_with("moved setup.md -> new/deep/setup.md\n")
   })
 }
+
+test "a link is listed if another page takes the place of its target" with scenarios {
+  with_watcher(process => {
+    scenarios.remove_file("docs/setup.md")
+    move("guide/style.md", "setup.md")
+    expect log(process)
+      .contains("broken index.md:1: setup.md#linux (another file has taken its place)\n")
+    expect page("index.md") == "[Setup](setup.md#linux) and [Style](setup.md)\n"
+  })
+}

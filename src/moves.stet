@@ -8,7 +8,7 @@ import ./tracker { Identity, Tracker }
 import ./tree { Tree }
 
 // `paths` has the new path of each tracked file that's still in the tree, even if it didn't move.
-pub type Moves { paths: Map<Text, Text>, origins: Map<Text, Text> }
+pub type Moves { paths: Map<Text, Text>, origins: Map<Text, Text>, gone: Set<Text> = Set() }
 
 pub data Move { from: Text, to: Text }
 
@@ -34,6 +34,7 @@ pub fn decide(trails: Tracker, now: Tree) -> Moves {
   }
 
   moves.keep_folders_of_saved_files()
+  moves.gone = Set.of(trails.identities.keys().filter(origin => not moves.paths.has(origin)))
   moves
 }
 
@@ -77,6 +78,13 @@ pub fn Moves.new_path(self, path: Str) -> Text {
 
   path
 }
+
+// True if the file that was at `path` is gone, and another has moved into its place.
+pub fn Moves.is_displaced(self, path: Str) -> Bool {
+  @gone.has(path) and @origins.has(@new_path(path))
+}
+
+pub fn Moves.is_gone(self, path: Str) -> Bool { @gone.has(path) }
 
 // Returns none if the file at `path` is new.
 pub fn Moves.origin_of(self, path: Str) -> Str? { try @origins.get(path) }

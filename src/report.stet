@@ -31,6 +31,10 @@ pub fn Findings.print_new(self, since: Findings) {
 pub fn started(page_count: Int) { print("watching {page_count.with_noun("page", "pages")}") }
 pub fn moved(move: Move) { print("moved {move.from} -> {move.to}") }
 
+pub fn displaced(page: Str, link: Link) {
+  print("broken {page}:{link.line}: {shown(link)} (another file has taken its place)")
+}
+
 pub fn repaired(page: Page, repair: Repair) {
   for index, link in page.links {
     if not link.is_stale() { continue }

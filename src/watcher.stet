@@ -75,7 +75,6 @@ fn Watcher.run_round_if_due(edit self) -> Bool {
   if @time_to_next_round() > 0s { return false }
   var findings = Findings()
   moved = @settle(edit findings) else return false
-  for move in moved.list() { report.moved(move) }
   @repair_pages(moved, edit findings) catch Interrupted(_) {
     @changes.look_again()
     return false
@@ -111,10 +110,23 @@ fn Watcher.settle(edit self, edit findings: Findings) -> Moves? {
   }
 
   moved = moves.decide(@changes.trails, found.tree)
+  @report_moves(moved)
   @book.update(found.tree, moved, contents)
   @changes.restart(Tracker(@book.files_to_track(), @wait), since_scan, @root)
   @unread = unread
   moved
+}
+
+// After `rm 2.md; mv 3.md 2.md`, a link to 2.md has lost its target but doesn't look broken. So
+// this is the only chance to list it.
+fn Watcher.report_moves(self, moved: Moves) {
+  for move in moved.list() { report.moved(move) }
+  for page in @book.pages {
+    if moved.is_gone(page.path) { continue }
+    for link in page.links {
+      if moved.is_displaced(link.target) { report.displaced(moved.new_path(page.path), link) }
+    }
+  }
 }
 
 // The tracker doesn't know the pages and folders that this scan is the first to see.
