@@ -153,8 +153,12 @@ fn Parser.extend_block(edit self, line: Line) {
 }
 
 fn Parser.open_containers(edit self, edit line: Line, follows_text: Bool) -> List<Container> {
-  var opened = List<Container>()
-  while line.indent() < code_indent and not is_rule(line.rest()) {
+  var opened = List<Container>(), previous_mark: u8? = none
+  while line.indent() < code_indent and line.rest().first() is some(mark) {
+    // If "- - a" isn't a rule then nor is "- a", and asking again would make such a line slow.
+    if previous_mark != mark and is_rule(line.rest()) { break }
+    previous_mark = mark
+
     if @skip_quote_mark(edit line) {
       opened.push(:quote)
     } else if footnote_marker(line.rest()) is some(size) {

@@ -41,3 +41,8 @@ test "front matter is left out" {
   expect blocks_of("\u{feff}---\ntitle: a\n---\nb") == "b"
   expect blocks_of("---\n\na\n\n---\nb") == "a|b"
 }
+
+test "a very long line of markers is read in good time" {
+  expect blocks_of("{"- ".repeat(200_000)}a") == "a"
+  expect blocks_of("- * * *\n- - -") == ""
+}
