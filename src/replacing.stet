@@ -16,6 +16,15 @@ pub fn replace(root: io.Folder, path: Str, expected: [u8], new: [u8]) -> Identit
 }
 
 fn replace_in(folder: io.Folder, name: Str, expected: [u8], new: [u8]) -> Identity? {
+  claim never uses files except [
+    files.read,
+    io.Folder.stage,
+    io.Folder.sync,
+    put_in_place,
+    remove_if_holds,
+  ]
+  claim before remove_if_holds(_, _, bytes) { bytes == expected or bytes == new }
+
   metadata = file_details.metadata_in(folder, name) else fail folder.error(name, :changed)
   if (metadata.mode & 0o222) == 0 { fail folder.error(name, :denied) }
 

@@ -41,6 +41,8 @@ pub data AlreadyWatched {}
 // Watches the tree at `top` until the task is canceled. After a rename, the old name has `wait` to
 // come back.
 pub fn run(top: Path, wait: Duration) {
+  claim never uses files except [files.read, io.Folder.open_to_edit, io.Folder.lock, repair_page]
+
   root = io.Folder.open_to_edit(top)
   _lock = root.lock(0s) catch io.Error { reason: :busy, .. } { fail AlreadyWatched {} }
   var watcher = Watcher {
@@ -178,6 +180,16 @@ fn Watcher.repair_pages(edit self, moved: Moves, edit findings: Findings) {
 }
 
 fn repair_page(edit page: Page, root: io.Folder, edit changes: Feed, moved: Moves, now: Tree) {
+  // What's replaced is what was last read, and what replaces it is the repair of just those bytes.
+  claim before replacing.replace(_, path, expected, new) {
+    last read_in_place(path) returned found
+      and found == expected
+      and last Page.reread(bytes: expected) returned _
+      and last Page.repair(bytes: expected) returned made
+      and made.bytes == new
+  }
+
+  claim never uses files except [files.read, replacing.replace]
   claim after replacing.replace returned _ { report.repaired called }
 
   for _ in 0..tries_per_round {
