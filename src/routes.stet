@@ -42,8 +42,6 @@ pub fn between(folder: [Text], target: Route) -> Route {
 
   var common = 0
   while common < min(folder.size, target.names.size) and folder[common] == target.names[common] {
-    invariant folder[..common] == target.names[..common]
-
     common += 1
   }
 

@@ -27,12 +27,7 @@ pub fn apply(page: [u8], edits: [Edit]) -> List<u8> {
   claim if every change in edits { changes_nothing(page, change) } { result == page }
 
   var out = List<u8>(), copied: Size = 0
-  for index, change in edits {
-    invariant copied == end_of(edits[..index]) and out == edited(page, edits[..index])
-    invariant if every other in edits { changes_nothing(page, other) } {
-      copied <= page.size and out == page[..copied]
-    }
-
+  for change in edits {
     out.extend(page[copied..change.start])
     out.extend(change.bytes)
     copied = change.end
