@@ -23,6 +23,8 @@ fn replace_in(folder: io.Folder, name: Str, expected: [u8], new: [u8]) -> Identi
     put_in_place,
     remove_if_holds,
   ]
+  claim before io.Folder.stage(_, _, bytes, _, _, _, _) { bytes == new }
+  claim before put_in_place(_, _, to, bytes) { to == name and (bytes == expected or bytes == new) }
   claim before remove_if_holds(_, _, bytes) { bytes == expected or bytes == new }
 
   metadata = file_details.metadata_in(folder, name) else fail folder.error(name, :changed)
@@ -51,6 +53,7 @@ fn replace_in(folder: io.Folder, name: Str, expected: [u8], new: [u8]) -> Identi
 
 // Swaps the two files. On a disk that can't, such as NFS, it renames the draft and returns false.
 fn put_in_place(folder: io.Folder, draft: Str, name: Str, expected: [u8]) -> Bool {
+  claim never uses files except [files.read, io.Folder.swap, io.Folder.rename]
   claim before io.Folder.swap(_, _, to, _) { last holds(_, to, expected) returned true }
   claim before io.Folder.rename(_, _, to, _, _) { last holds(_, to, expected) returned true }
 
@@ -61,6 +64,7 @@ fn put_in_place(folder: io.Folder, draft: Str, name: Str, expected: [u8]) -> Boo
 }
 
 fn remove_if_holds(folder: io.Folder, draft: Str, bytes: [u8]) -> Bool {
+  claim never uses files except [files.read, io.Folder.remove]
   claim before io.Folder.remove(_, path, _) { last holds(_, path, bytes) returned true }
 
   if not holds(folder, draft, bytes) { return false }

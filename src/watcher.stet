@@ -220,7 +220,6 @@ fn read_in_place(path: Str, root: io.Folder, edit changes: Feed) -> List<u8> {
   if changes.trails.disturbances > 0 { fail Interrupted {} }
 
   bytes = survey.read_whole(root, path)
-
   is_same_page = survey.identify(root, path) is some(found) and changes.trails.may_be(path, found)
   if not is_same_page { fail Interrupted {} }
   bytes
