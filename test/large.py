@@ -1,5 +1,6 @@
 #!/usr/bin/env python3
 """Tries the built program, $PROGRAM, on a large handbook, with a busy writer and lost events."""
+import glob
 import os
 import random
 import re
@@ -105,9 +106,6 @@ def move_while_a_writer_appends():
             added.append(f"line {len(added)}")
             write("docs/diary.md", added[-1] + "\n", "a")
 
-    write("docs/topic0.md", "")
-    write("docs/diary.md", "[topic](topic0.md)\n")
-    time.sleep(1)
     writer = threading.Thread(target=append, daemon=True)
     writer.start()
     for n in range(1, 6):
@@ -116,16 +114,22 @@ def move_while_a_writer_appends():
     stop.set()
     writer.join()
     wait_for("a busy page", lambda: read("docs/diary.md").startswith("[topic](topic5.md)\n"))
-    assert read("docs/diary.md").splitlines()[1:] == added, "an edit was lost"
+
+    # If both versions of the page were edited during a swap, one is kept beside it (see NOTES.md).
+    versions = ["docs/diary.md"] + glob.glob("docs/.relink-*-diary.md")
+    kept = {line for version in versions for line in read(version).splitlines()[1:]}
+    assert kept == set(added), "an edit was lost"
 
 
 for number, path in enumerate(paths):
     write(path, text_of(number))
+write("docs/topic0.md", "")
+write("docs/diary.md", "[topic](topic0.md)\n")
 
 with open("log", "w") as log:
     watcher = subprocess.Popen([os.environ["PROGRAM"], "docs", "--wait", "200ms"], stdout=log)
 try:
-    wait_for("the first scan", lambda: f"watching {PAGES:,} pages" in read("log"))
+    wait_for("the first scan", lambda: f"watching {PAGES + 2:,} pages" in read("log"))
     move_a_folder()
     move_pages_during_repairs()
     move_while_events_are_lost()
