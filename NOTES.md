@@ -27,6 +27,7 @@
 - If an editor writes back a link from before a repair, it's repaired again if it now leads nowhere. If another page has its old target's name by then, it's taken as meant.
 - A page that's read-only, is open for writing or can't be saved gets a warning, and is tried again at the next change or after 10 s.
 - A repair puts a new file in the page's place, with the same permissions, so the page's other hard links keep the old text.
-- A crash during a repair, or edits to both versions of a page at the instant of its swap, can leave a file named `.relink-…` beside the page. It may hold an edit, so it's reported and never removed.
+- If a step fails once the new page is in place, such as the sync, the repair stands. It's logged, with a warning.
+- A crash or a disk error during a repair, or edits to both versions of a page at the instant of its swap, can leave a file named `.relink-…` beside the page. It may hold an edit, so it's reported and never removed.
 - On a disk that can't swap two files, such as NFS, an edit in the instant between the last check and the rename can be lost.
 - Only one watcher runs on a folder. It ends if that folder is moved or removed.

@@ -207,6 +207,47 @@ test "a repair that fails is reported once, and made when it can be" with scenar
   })
 }
 
+// Both links have the same label, so a watcher that forgot its repair would make it a second time.
+test "a repair is made and logged just once, whichever of its writes fails" with scenarios {
+  files: List<(Str, [u8])> = [
+    ("docs/index.md", "![](1.png)\n![](2.png)\n"),
+    ("docs/other.md", ""),
+    ("docs/1.png", ""),
+    ("docs/2.png", ""),
+  ]
+  scenarios.run(main, autostart: false, files: files, () => {
+    process = start()
+    move("2.png", "3.png")
+    move("1.png", "2.png")
+    change = each(0..=12)
+    scenarios.main_host().edit_disk(disk => { disk.failing_changes = [change] })
+    scenarios.wait(15s)
+    is_unused = scenarios.main_host().edit_disk(disk => disk.failing_changes.pop() is not none)
+
+    if change == 12 { expect is_unused }  // So no write was left out.
+    expect page("index.md") == "![](2.png)\n![](3.png)\n"
+    expect log(process) == """
+      moved 1.png -> 2.png
+      moved 2.png -> 3.png
+      repaired index.md:1: 1.png -> 2.png
+      repaired index.md:2: 2.png -> 3.png
+
+      """
+    has_draft = docs().list_names().any(name => name.starts_with(".")) catch e { panic("{e}") }
+    expect has_draft == process.stderr().contains("an interrupted repair left .relink-")
+  })
+}
+
+test "a repair whose folder can't be synced is logged, with a warning" with scenarios {
+  with_watcher(process => {
+    move("guide/style.md", "guide/tone.md")
+    scenarios.set_disk_fault(:error_after(2), checks_next_run: false)  // The draft takes two.
+    expect log(process).ends_with("repaired index.md:1: guide/style.md -> guide/tone.md\n")
+    expect process.stderr()
+      == "relink: repaired index.md, but a later step failed: the system reported an error\n"
+  })
+}
+
 test "a move that's still waiting is repaired before a signal ends the run" with scenarios {
   with_watcher(process => {
     move("guide/style.md", "guide/tone.md")

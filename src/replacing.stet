@@ -9,13 +9,17 @@ import ./names
 import ./survey
 import ./tracker { Identity }
 
-// Puts `new` in place of the page, and returns the identity of the new file. Fails with `changed`
-// unless the page still has the bytes `expected`, and with `busy` if it's being written.
-pub fn replace(root: io.Folder, path: Str, expected: [u8], new: [u8]) -> Identity? {
+// `identity` is the new file's. `failure` is from a later step, such as the sync or the removal of
+// the draft, and doesn't undo the replacement.
+pub data Replaced { identity: Identity?, failure: io.Error? }
+
+// Puts `new` in place of the page. Fails with `changed` unless the page still has the bytes
+// `expected`, and with `busy` if it's being written.
+pub fn replace(root: io.Folder, path: Str, expected: [u8], new: [u8]) -> Replaced {
   root.with_parent(path, (folder, name) => replace_in(folder, name, expected, new))
 }
 
-fn replace_in(folder: io.Folder, name: Str, expected: [u8], new: [u8]) -> Identity? {
+fn replace_in(folder: io.Folder, name: Str, expected: [u8], new: [u8]) -> Replaced {
   claim never uses files except [
     files.read,
     io.Folder.stage,
@@ -26,6 +30,11 @@ fn replace_in(folder: io.Folder, name: Str, expected: [u8], new: [u8]) -> Identi
   claim before io.Folder.stage(_, _, bytes, _, _, _, _) { bytes == new }
   claim before put_in_place(_, _, to, bytes) { to == name and (bytes == expected or bytes == new) }
   claim before remove_if_holds(_, _, bytes) { bytes == expected or bytes == new }
+
+  // It only fails if the page was never replaced, or was put back. Otherwise a repair could go
+  // unlogged.
+  claim put_in_place.calls.size <= 2
+  claim succeeds == (put_in_place.calls.count(call => call.result is not none) == 1)
 
   metadata = file_details.metadata_in(folder, name) else fail folder.error(name, :changed)
   if (metadata.mode & 0o222) == 0 { fail folder.error(name, :denied) }
@@ -38,17 +47,26 @@ fn replace_in(folder: io.Folder, name: Str, expected: [u8], new: [u8]) -> Identi
     fail e
   }
 
-  if not was_swapped { return identity }
-  if holds(folder, draft, expected) {
+  if not was_swapped { return Replaced { identity, failure: try_sync(folder) } }
+  if (holds(folder, draft, expected) catch _ { false }) {
     // The sync also gives time to a writer who was opening the old file during the swap.
-    folder.sync()
-    if remove_if_holds(folder, draft, expected) { return identity }
+    failure = try_sync(folder)
+    was_removed = remove_if_holds(folder, draft, expected) catch e {
+      return Replaced { identity, failure: e }
+    }
+
+    if was_removed { return Replaced { identity, failure } }
   }
 
   // If both versions have been edited by now, both are kept, and the next scan reports the draft.
-  _ = put_in_place(folder, draft, name, new)
+  _ = put_in_place(folder, draft, name, new) catch e { return Replaced { identity, failure: e } }
   _ = remove_if_holds(folder, draft, new)
   fail folder.error(name, :changed)
+}
+
+fn try_sync(folder: io.Folder) -> io.Error? {
+  folder.sync() catch e { return e }
+  none
 }
 
 // Swaps the two files. On a disk that can't, such as NFS, it renames the draft and returns false.
@@ -56,10 +74,11 @@ fn put_in_place(folder: io.Folder, draft: Str, name: Str, expected: [u8]) -> Boo
   claim never uses files except [files.read, io.Folder.swap, io.Folder.rename]
   claim before io.Folder.swap(_, _, to, _) { last holds(_, to, expected) returned true }
   claim before io.Folder.rename(_, _, to, _, _) { last holds(_, to, expected) returned true }
+  claim succeeds == (io.Folder.swap returned true or io.Folder.rename returned _)
 
   if not holds(folder, name, expected) { fail folder.error(name, :changed) }
   if folder.swap(draft, name, durable: false) { return true }
-  folder.rename(draft, name)
+  folder.rename(draft, name, durable: false)
   false
 }
 

@@ -12,7 +12,7 @@ fn replace_once() -> u8 {
       "{e.reason.name}"
     }
 
-    Console.print("{outcome} {root.list_names().size}")
+    Console.print("{outcome} {root.list_names().size catch _ { -1 }}")
   } catch _ {
     return 1
   }
@@ -71,5 +71,17 @@ test "a kill or a power cut leaves the old page or the new one" with scenarios {
     )
 
     expect read_file("docs/a.md") is some("old" | "new")
+  })
+}
+
+test "whichever call fails, the answer says whether the page was replaced" with scenarios {
+  with_page(() => {
+    call = each(0..=80)
+    scenarios.main_host().edit_disk(disk => { disk.failing_calls = [call] })
+    printed = run_command("").stdout
+    is_unused = scenarios.main_host().edit_disk(disk => disk.failing_calls.pop() is not none)
+
+    if call == 80 { expect is_unused }  // So no call was left out.
+    expect read_file("docs/a.md") == if printed.starts_with("replaced") { "new" } else { "old" }
   })
 }

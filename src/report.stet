@@ -1,4 +1,5 @@
 // What the program prints. Moves, repairs and broken links go to standard output.
+import io
 import system
 import ./moves { Move }
 import ./pages { Link, Page, Repair }
@@ -24,7 +25,7 @@ pub fn Findings.print_new(self, since: Findings) {
   }
 
   for message in @warnings {
-    if not since.warnings.has(message) { Log.line("relink: {system.unquoted_line(message)}") }
+    if not since.warnings.has(message) { warn(message) }
   }
 }
 
@@ -42,7 +43,12 @@ pub fn repaired(page: Page, repair: Repair) {
   }
 }
 
+pub fn unfinished(page: Str, failure: io.Error) {
+  warn("repaired {page}, but a later step failed: {failure.reason}")
+}
+
 fn shown(link: Link) -> Text { system.decode_file_name(link.destination()) }
 
 // Names and links are other people's text, so their control characters are escaped.
 fn print(line: Str) { Console.line(system.unquoted_line(line)) }
+fn warn(message: Str) { Log.line("relink: {system.unquoted_line(message)}") }

@@ -198,15 +198,16 @@ fn repair_page(edit page: Page, root: io.Folder, edit changes: Feed, moved: Move
     if not page.is_stale() { return }
 
     repair = page.repair(bytes, now.top)
-    identity = replacing.replace(
+    replaced = replacing.replace(
       root, page.path, bytes, repair.bytes,
     ) catch io.Error { reason: :changed, .. } {
       continue
     }
 
     report.repaired(page, repair)
+    if replaced.failure is some(failure) { report.unfinished(page.path, failure) }
     page.adopt(repair.links)
-    if identity is some(new) { changes.trails.note_repair(page.path, new) }
+    if replaced.identity is some(new) { changes.trails.note_repair(page.path, new) }
     return
   }
 
