@@ -29,5 +29,5 @@
 - A repair puts a new file in the page's place, with the same permissions, so the page's other hard links keep the old text.
 - If a step fails once the new page is in place, such as the sync, the repair stands. It's logged, with a warning.
 - A crash or a disk error during a repair, or edits to both versions of a page at the instant of its swap, can leave a file named `.relink-…` beside the page. It may hold an edit, so it's reported and never removed.
-- On a disk that can't swap two files, such as NFS, an edit in the instant between the last check and the rename can be lost.
+- On a disk that can't swap two files, such as NFS, an edit in the instant between the last check and the rename can be lost, and a page that's moved or removed then comes back.
 - Only one watcher runs on a folder. It ends if that folder is moved or removed.

@@ -37,6 +37,12 @@ fn set_mode(path: Str, mode: Int) {
   file_details.set_metadata(docs(), path, mode) catch e { panic("{e}") }
 }
 
+// NFS is one of the disks that can't swap two files.
+fn try_with_and_without_swaps() {
+  can_swap = each(true, false)
+  scenarios.main_host().edit_disk(disk => { disk.supports_swaps = can_swap })
+}
+
 fn page(path: Str) -> Text { read_file("docs/{path}") else "missing" }
 
 // Lets the watcher finish, and returns all that it has printed since it started watching.
@@ -86,6 +92,7 @@ test "the command line is checked" with scenarios {
 
 test "a page's move repairs the links to it and in it, and each is logged" with scenarios {
   with_watcher(process => {
+    try_with_and_without_swaps()
     move("setup.md", "guide/install.md")
     expect log(process) == """
       moved setup.md -> guide/install.md
@@ -217,6 +224,7 @@ test "a repair is made and logged just once, whichever of its writes fails" with
   ]
   scenarios.run(main, autostart: false, files: files, () => {
     process = start()
+    try_with_and_without_swaps()
     move("2.png", "3.png")
     move("1.png", "2.png")
     change = each(0..=12)
