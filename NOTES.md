@@ -17,7 +17,7 @@
 - Repairs wait until the last rename's wait is over, so a long reorganization is repaired in one go.
 - A folder's old name comes back only if one of its files' names does too.
 - Copying a file and removing the original isn't a move, and nor is a move to another disk.
-- A move is also missed if a script makes a folder, moves a page into it and saves a new file over that page, all before the watcher gets a turn. Its links are listed as broken.
+- A move is also missed if, before the watcher gets a turn, a script both saves a page as a new file and moves it into or out of a folder that it makes or renames. Nothing then tells it from a new page, so it counts as having left the tree. On a disk with no birth times, any save makes a new file.
 - A link that still reaches its target isn't changed. A repaired one takes the shortest way, keeps its `./` and its final `/`, and has spaces and most punctuation percent-encoded.
 - A moved page's links to missing files, or to files outside the tree, go on pointing at the same places. Links to outside the tree are never listed as broken.
 - A link has to name its file exactly, so `setup` doesn't reach setup.md. Links with `{{` or `{%` in them are a template's, and are left alone.

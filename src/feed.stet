@@ -57,10 +57,7 @@ pub fn Feed.take_changes(edit self) -> Set<Text> {
 // a page that one of them saved.
 pub fn Feed.restart(edit self, take trails: Tracker, since_scan: [unix.Change], root: io.Folder) {
   @trails = trails
-  now = Clock.monotonic()
-  for change in since_scan {
-    @trails.note(change, now, path => survey.identify(root, path))
-  }
+  @trails.note_batch(since_scan, Clock.monotonic(), path => survey.identify(root, path))
 }
 
 // Takes in the next changes and returns them. There are none if `limit` passes first.
@@ -71,13 +68,9 @@ pub fn Feed.wait(edit self, root: io.Folder, limit: Duration) -> List<unix.Chang
     () => { _ = tasks.sleep(max(limit, shortest_wait)) },
   ) else []
 
-  now = Clock.monotonic()
-  for change in changes {
-    if change.kind is :watch_ended { fail TopIsGone {} }
-    @trails.note(change, now, path => survey.identify(root, path))
-    @note(change)
-  }
-
+  if changes.any(change => change.kind is :watch_ended) { fail TopIsGone {} }
+  @trails.note_batch(changes, Clock.monotonic(), path => survey.identify(root, path))
+  for change in changes { @note(change) }
   changes
 }
 

@@ -30,7 +30,7 @@ pub fn tracker_of(files: Str, renames: [(Str, Str)] = []) -> Tracker {
   for (from, to) in renames {
     for (kind, name) in [(unix.ChangeKind.moved_away, from), (unix.ChangeKind.moved_here, to)] {
       change = unix.Change { id: 1, kind, name: name.bytes }
-      trails.note(change, MonotonicTime.distant_past(), _ => none)
+      trails.note_batch([change], MonotonicTime.distant_past(), _ => none)
     }
   }
 

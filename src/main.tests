@@ -296,6 +296,51 @@ test "a page that's saved during a scan is still known when it moves to a new fo
   })
 }
 
+// The same reports would come from moving the page out of the tree, and making another.
+test "links are only listed if a page is saved and moved to a new folder in one go" with scenarios {
+  with_watcher(process => {
+    {
+      docs().save("setup.md", "Saved.", durable: false)
+      docs().make_folders("new", durable: false)
+      docs().rename("setup.md", "new/setup.md", durable: false)
+    } catch e {
+      panic("{e}")
+    }
+
+    expect log(process)
+      == "broken guide/style.md:1: ../setup.md\nbroken index.md:1: setup.md#linux\n"
+  })
+}
+
+test "a page isn't taken for another that's saved and moved to its name during a repair"
+    with scenarios {
+  with_watcher(process => {
+    move("guide/logo.png", "logo.png")
+    operation = each(1..=200)
+    (_, changed) = sim.pause_at_file_operation(
+      operation,
+      1m,
+      () => scenarios.wait(2s),
+      _ => {
+        {
+          docs().rename("guide/style.md", "guide/tone.md", durable: false)
+          docs().save("index.md", index, durable: false)
+          docs().rename("index.md", "guide/style.md", durable: false)
+        } catch e {
+          panic("{e}")
+        }
+      },
+    )
+
+    if operation == 200 { expect changed is none }  // So no operation was left out.
+    expect not log(process).contains("broken")
+    if changed is not none {
+      expect page("guide/tone.md") == "[Setup](../setup.md) ![](../logo.png)\n"
+      expect page("guide/style.md") == "[Setup](../setup.md#linux) and [Style](tone.md)\n"
+    }
+  })
+}
+
 test "a link is listed if another page takes the place of its target" with scenarios {
   with_watcher(process => {
     scenarios.remove_file("docs/setup.md")

@@ -33,6 +33,13 @@ pub fn decide(trails: Tracker, now: Tree) -> Moves {
     if paths_by_identity.get(latest) is some(path) { moves.add(origin, path) }
   }
 
+  // A page that was saved unseen is still known by its name, if its folder was found.
+  for origin, _ in trails.identities {
+    if moves.paths.has(origin) { continue }
+    path = moves.new_path(origin)
+    if may_be_at(trails, origin, path, now) { moves.add(origin, path) }
+  }
+
   moves.keep_folders_of_saved_files()
   moves.gone = Set.of(trails.identities.keys().filter(origin => not moves.paths.has(origin)))
   moves

@@ -34,6 +34,11 @@ test "a folder's move is listed once, and takes along what isn't tracked" {
   expect moves.new_path("dd/a.md") == "dd/a.md" and moves.new_path("../d") == "../d"
 }
 
+test "a page that was saved unseen is known by its name in a folder that moved" {
+  moves = decide(tracker_of("d/:1 d/a.md:2"), tree_of("new/:8 new/d/:1 new/d/a.md:9"))
+  expect moves.origin_of("new/d/a.md") == "d/a.md"
+}
+
 test "a folder's name comes back only with its files" {
   expect moved("d/:1 d/a.md:2", "e/:1 e/a.md:2 d/:8") == "d>e"
   expect moved("d/:1 d/a.md:2", "e/:1 e/a.md:2 d/:8 d/a.md:9") == ""
@@ -45,10 +50,14 @@ test "pages that were saved or repaired, and then swapped while events were lost
   is_repair = each(false, true)
   for path, entry in saved.entries {
     if is_repair { trails.note_repair(path, entry.identity) }
-    trails.note(unix.Change { id: 1, kind: :created, name: path.bytes }, now, _ => entry.identity)
+    trails.note_batch(
+      [unix.Change { id: 1, kind: :created, name: path.bytes }],
+      now,
+      _ => entry.identity,
+    )
   }
 
-  trails.note(unix.Change { id: -1, kind: :events_lost }, now, _ => none)
+  trails.note_batch([unix.Change { id: -1, kind: :events_lost }], now, _ => none)
   moves = decide(trails, tree_of("a.md:9 b.md:8"))
   expect moves.new_path("a.md") == "b.md" and moves.new_path("b.md") == "a.md"
 }

@@ -21,10 +21,12 @@ pub type Tracker {
   // An editor's save may put a new file in a page's place. These are the latest ones, by origin.
   pub readonly successors: Map<Text, Identity> = Map(),
   successor_owners: Map<Identity, Text> = Map(),
+  unidentified: Set<Text> = Set(),  // the origins that were saved, and may have a new successor
   pub readonly places: Map<Text, Text>,  // by origin, for the files that are still in sight
-  origins: Map<Text, Text>,              // the reverse
+  origins: Map<Text, Text>,  // the reverse
   vacancies: Map<Text, Vacancy> = Map(),
   departures: Map<Int, Departure> = Map(),  // by the number that both halves of a rename share
+  unsure: Set<Text> = Set(),  // paths to look at after this batch, as no trail accounts for them
   lost_events_at: MonotonicTime? = none,
   // If this hasn't changed, every tracked file is still where it was.
   pub readonly disturbances: Int = 0,
@@ -53,11 +55,36 @@ pub fn Tracker.may_be(self, origin: Str, identity: Identity) -> Bool {
     return owner == origin
   }
 
-  not @owners.has(identity)
+  not @is_taken(identity)
 }
 
-// `identify` says which file has a path now, which may be well after the change.
-pub fn Tracker.note(
+// A page that has been saved has let go of its file. A new one can get the same identity, since a
+// disk's times are coarse.
+fn Tracker.is_taken(self, identity: Identity) -> Bool {
+  @owners.get(identity) is some(origin) and not @successors.has(origin)
+}
+
+// Takes in changes that were reported together. `identify` says which file has a path now, which
+// may be well after a change. So the renames come first, and then what the disk shows.
+pub fn Tracker.note_batch(
+  edit self,
+  changes: [unix.Change],
+  now: MonotonicTime,
+  identify: fn(Str) -> Identity?,
+) {
+  for change in changes {
+    if not change.was_listed { @note(change, now, identify) }
+  }
+
+  @identify_saved_files(identify)
+  for change in changes {
+    if change.was_listed { @note(change, now, identify) }
+  }
+
+  for path in replace(edit @unsure, Set()) { @recognize(path, false, now, identify) }
+}
+
+fn Tracker.note(
   edit self,
   change: unix.Change,
   now: MonotonicTime,
@@ -70,43 +97,66 @@ pub fn Tracker.note(
       @departures[change.move_id] = Departure { from: path, carried }
     }
     :removed => _ = @vacate(path, false, now)
-    :moved_here => if @departures.swap_remove(change.move_id) is some(departure) {
+    :moved_here => {
+      departure = @departures.swap_remove(change.move_id)
+        else Departure { from: "", carried: Map() }
       @finish_rename(departure, path, change.is_folder, now, identify)
-    } else {
-      @recognize(path, change.is_folder, now, identify)
     }
     :created if change.was_listed => @recognize(path, change.is_folder, now, identify)
-    :created => if not change.is_folder { @welcome(path, identify(path), now) }
+    :created => if not change.is_folder { @welcome(path, now) }
     :events_lost => {
       @lost_events_at = now
       @disturbances += 1
       for name in @vacancies.keys() {
-        if identify(name) is some(identity) { @welcome(name, identity, now) }
+        if identify(name) is not none { @welcome(name, now) }
       }
     }
     // On a disk with no birth times, an edit changes a file's identity.
-    :closed_after_write if @origins.has(path) and not change.was_listed => {
-      if identify(path) is some(identity) { @note_successor(path, identity) }
-    }
+    :closed_after_write if not change.was_listed => @note_save(path)
     :written | :closed_after_write | :metadata_changed | :watch_ended | :unreadable => {}
   }
 }
 
 // Records the file that a repair has put in the place of the page at `path`.
 pub fn Tracker.note_repair(edit self, path: Str, identity: Identity) {
-  origin = @origins.get(path) else return
-  if @successors.swap_remove(origin) is some(previous) { @successor_owners.swap_remove(previous) }
+  origin = copy (@origins.get(path) else return)
+  @release_successor(origin)
+  @successors.swap_remove(origin)
   @identities[origin] = identity
   @owners[identity] = origin
 }
 
-// Records that a new file has taken the place of the one at `path`.
-fn Tracker.note_successor(edit self, path: Str, identity: Identity) {
-  origin = @origins.get(path) else return
-  if @owners.has(identity) or @successor_owners.has(identity) { return }
-  if @successors.get(origin) is some(previous) { @successor_owners.swap_remove(previous) }
+fn Tracker.note_save(edit self, path: Str) {
+  if @origins.get(path) is some(origin) { @unidentified.add(origin) }
+}
+
+// Looks for each saved page's new file at the end of its trail, since another may have the path
+// where it was saved by now. One that has moved on again is looked for after the next batch.
+fn Tracker.identify_saved_files(edit self, identify: fn(Str) -> Identity?) {
+  var found = Map<Text, Identity>()
+  for origin in @unidentified {
+    if @places.get(origin) is some(place) and identify(place) is some(identity) {
+      found[origin] = identity
+    }
+  }
+
+  // One page's new file may have the identity that another's has just given up.
+  for origin, _ in found { @release_successor(origin) }
+  for origin, identity in found { @note_successor(origin, identity) }
+}
+
+fn Tracker.note_successor(edit self, origin: Str, identity: Identity) {
+  @unidentified.swap_remove(origin)
+  @release_successor(origin)
+  if @is_taken(identity) or @successor_owners.has(identity) { return }
   @successors[origin] = identity
   @successor_owners[identity] = origin
+}
+
+fn Tracker.release_successor(edit self, origin: Str) {
+  if @successors.get(origin) is some(previous) and @successor_owners.get(previous) == origin {
+    @successor_owners.swap_remove(previous)
+  }
 }
 
 fn Tracker.vacate(edit self, path: Str, is_folder: Bool, now: MonotonicTime) -> Map<Text, Text> {
@@ -154,10 +204,36 @@ fn Tracker.finish_rename(
   } else if names.is_ignored(to, is_folder) or names.is_draft(departure.from) {
     return
   } else if departure.carried.is_empty() {
-    if not is_folder { @welcome(to, identify(to), now) }
+    is_unseen = departure.from.is_empty() or @unsure.has(departure.from)
+    if not is_folder { @note_stranger(to, is_unseen, identify(to), now) }
   } else {
     for below, origin in departure.carried { @settle_at(origin, "{to}{below}") }
+
+    if @unsure.has(departure.from) { @unsure.add(to) }
   }
+}
+
+// Handles the rename of a file that isn't on any trail. It's usually an editor's temporary file,
+// but one that came from out of sight may be a page of ours, and then no name has come back.
+fn Tracker.note_stranger(
+  edit self,
+  path: Str,
+  is_unseen: Bool,
+  identity: Identity?,
+  now: MonotonicTime,
+) {
+  if is_unseen {
+    @unsure.add(path)
+    if identity is some(found) and @owner_of(found) is not none { return }
+
+    // It has already moved on, so there's no telling. A page that's in sight keeps its trail.
+    if identity is none and @vacancies.get(path) is some(left) and @places.has(left.origin) {
+      return
+    }
+  }
+
+  @welcome(path, now)
+  if not @origins.has(path) { @unsure.add(path) }
 }
 
 // Handles a file that came from nowhere that the watch could see. It may still be one of ours:
@@ -172,7 +248,9 @@ fn Tracker.recognize(
   if names.is_ignored(path, is_folder) { return }
   identity = identify(path) else return
   origin = copy (@owner_of(identity) else {
-    if not is_folder { @welcome(path, identity, now) }
+    if is_folder { return }
+    @welcome(path, now)
+    if @origins.get(path) is some(saved) { @note_successor(copy saved, identity) }
     return
   })
 
@@ -192,11 +270,11 @@ fn Tracker.owner_of(self, identity: Identity) -> Str? {
 }
 
 // Handles a new file. If its name was only just left, that was a save and not a move.
-fn Tracker.welcome(edit self, path: Str, identity: Identity?, now: MonotonicTime) {
+fn Tracker.welcome(edit self, path: Str, now: MonotonicTime) {
   if @vacancies.get(path) is some(vacancy) {
     is_in_time = now - vacancy.since <= @wait
     if is_in_time or not @places.has(vacancy.origin) { @settle_at(copy vacancy.origin, path) }
   }
 
-  if identity is some(new) { @note_successor(path, new) }
+  @note_save(path)
 }

@@ -25,7 +25,7 @@ fn Scene.report(
   was_listed: Bool = false,
 ) {
   change = unix.Change { id: 1, kind, is_folder, move_id: 7, name: name.bytes, was_listed }
-  @tracker.note(change, @now, path => @inodes.get(path).map(inode => identity(inode)))
+  @tracker.note_batch([change], @now, path => @inodes.get(path).map(inode => identity(inode)))
 }
 
 fn Scene.rename(edit self, from: Str, to: Str, is_folder: Bool = false) {
@@ -88,6 +88,14 @@ test "a hard link isn't a move" {
   for path in ["a.md", "x/a.md"] { scene.inodes[path] = 1 }
   scene.report(:created, "x/a.md", was_listed: true)
   expect scene.place("a.md") == "a.md"
+}
+
+test "a saved page's new file may have the identity that another has given up" {
+  var scene = Scene()
+  scene.inodes["a.md"] = 9
+  scene.inodes["b.md"] = 1
+  for page in ["a.md", "b.md"] { scene.rename("unsaved", page) }
+  expect scene.tracker.may_be("b.md", identity(1))
 }
 
 test "a name that came back while events were lost was a save" {
