@@ -17,12 +17,12 @@
 - Repairs wait until the last rename's wait is over, so a long reorganization is repaired in one go.
 - A folder's old name comes back only if one of its files' names does too.
 - Copying a file and removing the original isn't a move, and nor is a move to another disk.
-- A move is also missed if, before the watcher gets a turn, a script both saves a page as a new file and moves it into or out of a folder that it makes or renames. Nothing then tells it from a new page, so it counts as having left the tree. On a disk with no birth times, any save makes a new file.
+- A move is also missed if, before the watcher gets a turn, a script both saves a page as a new file and moves it into or out of a folder that it makes or renames. Nothing then tells it from a new page, so it counts as having left the tree, or as having moved to its backup if that has an ordinary name. On a disk with no birth times, any save makes a new file.
 - A link that still reaches its target isn't changed. A repaired one takes the shortest way, keeps its `./` and its final `/`, and has spaces and most punctuation percent-encoded.
 - A moved page's links to missing files, or to files outside the tree, go on pointing at the same places. Links to outside the tree are never listed as broken.
 - A link has to name its file exactly, so `setup` doesn't reach setup.md. Links with `{{` or `{%` in them are a template's, and are left alone.
 - Symbolic links aren't followed. One can be a link's target, but what lies beyond it isn't repaired or listed.
-- A broken link is listed once, and again if its page moves or it breaks anew. A link whose target was removed and replaced by another moved page is listed too, and isn't changed.
+- A broken link is listed once, and again if its page moves, it breaks anew, or the page gets another like it. A link whose target was removed and replaced by another moved page is listed too, and isn't changed.
 - A link that the writer has already repaired isn't repaired again. A link that's added during a move means what it says if that exists, and otherwise what it meant before the move.
 - If an editor writes back a link from before a repair, it's repaired again if it now leads nowhere. If another page has its old target's name by then, it's taken as meant.
 - A page that's read-only, is open for writing or can't be saved gets a warning, and is tried again at the next change or after 10 s.

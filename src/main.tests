@@ -74,6 +74,24 @@ test "links to a page that leaves the tree are listed once, and left alone" with
   })
 }
 
+test "a second link to a missing page is listed too" with scenarios {
+  with_watcher(process => {
+    write_file("docs/faq.md", "[a](gone.md)\n")
+    expect log(process) == "broken faq.md:1: gone.md\n"
+    destination = each("gone.md", "gone.md#b")
+    write_file("docs/faq.md", "[a](gone.md)\n[b]({destination})\n")
+    expect log(process).ends_with("broken faq.md:2: {destination}\n")
+  })
+}
+
+test "a link is listed if a file has taken the place of its target's folder" with scenarios {
+  with_watcher(process => {
+    io.rename("docs/guide", "guide") catch e { panic("{e}") }
+    write_file("docs/guide", "")
+    expect log(process) == "broken index.md:1: guide/style.md\nbroken setup.md:3: guide/logo.png\n"
+  })
+}
+
 test "a folder that's missing, or goes missing, ends the run" with scenarios {
   with_watcher(process => {
     expect run_command("nowhere").exit_code == 1

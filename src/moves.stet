@@ -12,7 +12,8 @@ pub type Moves { paths: Map<Text, Text>, origins: Map<Text, Text>, gone: Set<Tex
 
 pub data Move { from: Text, to: Text }
 
-pub fn decide(trails: Tracker, now: Tree) -> Moves {
+// `unlisted` has files that left earlier, if their links haven't been listed as broken yet.
+pub fn decide(trails: Tracker, now: Tree, unlisted: [Text] = []) -> Moves {
   var moves = Moves { paths: Map(), origins: Map() }
   paths_by_identity = Map.of_pairs(now.entries.map((path, entry) => (entry.identity, path)))
 
@@ -26,11 +27,12 @@ pub fn decide(trails: Tracker, now: Tree) -> Moves {
     if may_be_at(trails, origin, place, now) { moves.add(origin, place) }
   }
 
-  for origin, identity in trails.identities {
+  for origin, _ in trails.identities {
     if moves.paths.has(origin) { continue }
-    latest = trails.successors.get(origin) else identity
     if may_be_at(trails, origin, origin, now) { moves.add(origin, origin) }
-    if paths_by_identity.get(latest) is some(path) { moves.add(origin, path) }
+    if trails.latest(origin) is some(latest) and paths_by_identity.get(latest) is some(path) {
+      moves.add(origin, path)
+    }
   }
 
   // A page that was saved unseen is still known by its name, if its folder was found.
@@ -42,6 +44,7 @@ pub fn decide(trails: Tracker, now: Tree) -> Moves {
 
   moves.keep_folders_of_saved_files()
   moves.gone = Set.of(trails.identities.keys().filter(origin => not moves.paths.has(origin)))
+  moves.gone.extend(unlisted)
   moves
 }
 
@@ -91,7 +94,10 @@ pub fn Moves.is_displaced(self, path: Str) -> Bool {
   @gone.has(path) and @origins.has(@new_path(path))
 }
 
-pub fn Moves.is_gone(self, path: Str) -> Bool { @gone.has(path) }
+// Returns where the files that are gone would be, if nothing has their names.
+pub fn Moves.gaps(self, now: Tree) -> List<Text> {
+  @gone.map(path => @new_path(path)).filter(path => not now.has(path))
+}
 
 // Returns none if the file at `path` is new.
 pub fn Moves.origin_of(self, path: Str) -> Str? { try @origins.get(path) }

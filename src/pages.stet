@@ -28,6 +28,7 @@ pub type Page {
   pub readonly links: List<Link> = [],
   origin: Text,  // its path before the latest moves
   replaced: Map<(List<u8>, List<u8>), Text> = Map(),
+  displaced: Set<List<u8>> = Set(),  // the paths whose targets those moves displaced
 }
 
 // A page's new bytes, and the links that they have.
@@ -41,6 +42,7 @@ pub fn Link.destination(self) -> List<u8> { @path + @section }
 
 pub fn Page.new(path: Str) -> Page { Page { path, origin: path } }
 pub fn Page.is_stale(self) -> Bool { @links.any(link => link.is_stale()) }
+pub fn Page.is_displaced(self, link: Link) -> Bool { @displaced.has(link.path) }
 
 fn parse(top: Top, page: Str, bytes: [u8]) -> List<Link> {
   var links = List<Link>(), line = 1, previous_end: Size = 0
@@ -70,7 +72,9 @@ fn parse(top: Top, page: Str, bytes: [u8]) -> List<Link> {
 // Takes in the moves of the page, which is now at `path`, and of its links' targets.
 pub fn Page.follow(edit self, path: Str, moves: Moves, top: Top) {
   @origin = replace(edit @path, path)
+  @displaced = Set()
   for edit link in @links {
+    if moves.is_displaced(link.target) { @displaced.add(link.path) }
     link.target = moves.new_path(link.target)
     if @path != @origin { link.reaches = top.resolve(path, link.route) }
   }

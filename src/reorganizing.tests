@@ -1,8 +1,8 @@
-// Reorganizes a handbook at random, and then follows its links as a reader would. Each page says
-// which one it is, and each link says which page it's for, so this needs none of the program's
-// code.
+// Reorganizes a handbook at random, and then follows its links and reads the log as a person would.
+// Each link's section says which page it's in and which it's for, so this needs none of the
+// program's code.
 import io
-import server/scenarios { read_file, start_command, write_file }
+import server/scenarios { HostProcess, read_file, start_command, write_file }
 import ./main
 
 table Folder | prefix: Str {
@@ -13,13 +13,16 @@ table Folder | prefix: Str {
 }
 
 type Name = a | b | c | d
-type PageNumber = Int where 0 <= it < 3
+type PageNumber = Int where 0 <= it < 4
+type Removable = Int where 2 <= it < 4  // Otherwise a long run would soon have no pages left.
 
 type Step =
   | move_page(PageNumber, Folder, Name)
   | move_folder(Folder, Folder)
   | save(PageNumber, Saving, Edit)
+  | remove(Removable, Removal)
 
+type Removal = delete | move_outside | hide
 type Saving = in_place | by_rename | with_backup(Backup)
 type Edit = unchanged | add_text
 
@@ -38,8 +41,25 @@ type Scripts = List<(Script, Pause)> where it.size <= 12
 
 // What the writer has written, apart from the paths of the links.
 type Line = text(Text) | link(target: Int)
-data Page { path: Text, lines: List<Line> }
+data Page { number: Int, path: Text, lines: List<Line>, is_removed: Bool = false }
 data Writer { docs: io.Folder, pages: List<Page>, burst: Burst = Burst {} }
+
+// What the log has said about a link.
+data Account {
+  path: Text,                       // its path after the repairs so far
+  listed_as: (Text, Text)? = none,  // its page and path when it was last listed as broken
+  // The rest are about the time since the log was last read.
+  was_broken: Bool = false,
+  was_listed: Bool = false,
+  positions: Set<Text> = Set(),  // each PAGE:LINE that it has had
+}
+
+data Reader {
+  process: HostProcess,
+  lines_read: Size = 0,
+  accounts: Map<Text, Account>,  // by section
+  has_anything_moved: Bool = false,
+}
 
 // What has happened since the watcher last caught up: the folders that were made or renamed, both
 // ends of each page's moves, and the pages that were saved.
@@ -69,12 +89,14 @@ fn BackupName.path_for(self, page: Str) -> Text {
   }
 }
 
+fn Page.section(self, target: Int) -> Text { "from{@number}to{target}" }
+
 fn Page.text(self, paths: [Text]) -> Text {
   var text = ""
   for index, line in @lines {
     text.add(match line {
       :text(words) => "{words}\n"
-      :link(target) => "[{target}]({paths[index]}#s{target})\n"
+      :link(target) => "[{target}]({paths[index]}#{@section(target)})\n"
     })
   }
 
@@ -100,12 +122,16 @@ fn follow_link(page: Str, link: Str) -> Text {
 
 fn Writer.start() -> Writer {
   var pages = List<Page>()
-  for number, path in ["a.md", "b.md", "x/a.md"] {
-    page = Page { path, lines: [:text("page {number}"), :link(0), :link(1), :link(2)] }
-    text = page.text(
-      if number < 2 { ["", "a.md", "b.md", "x/a.md"] } else { ["", "../a.md", "../b.md", "a.md"] }
-    )
+  from_top: List<Text> = ["", "a.md", "b.md", "x/a.md", "x/d.md"]
+  from_x: List<Text> = ["", "../a.md", "../b.md", "a.md", "d.md"]
+  for number, path in from_top[1..] {
+    page = Page {
+      number,
+      path,
+      lines: [:text("page {number}"), :link(0), :link(1), :link(2), :link(3)],
+    }
 
+    text = page.text(if number < 2 { from_top } else { from_x })
     write_file("docs/{path}", text)
     pages.push(page)
   }
@@ -157,6 +183,19 @@ fn Writer.prepare_for(edit self, next: Burst) {
 
 fn Writer.take_step(edit self, step: Step) {
   match step {
+    :move_page(number, _, _) | :save(number, _, _) if @pages[number].is_removed => {}
+    :remove(number, _) if @pages[number].is_removed => {}
+    :remove(number, removal) => {
+      path = copy @pages[number].path
+      @prepare_for(Burst { move_ends: [(number, path)] })
+      match removal {
+        :delete => @docs.remove(path, durable: false)
+        :move_outside => io.Folder.open_to_edit(".").rename("docs/{path}", "gone", durable: false)
+        :hide => @rename(path, ".gone")
+      }
+
+      @pages[number].is_removed = true
+    }
     :move_page(number, folder, name) => {
       to = "{folder.prefix}{name.name}.md"
       if @docs.exists(to) { return }
@@ -216,43 +255,117 @@ fn Writer.save(edit self, path: Str, text: Str, saving: Saving) {
   }
 }
 
-fn Writer.check_links(self) {
+// One link of a page that's still in the tree, as it's written now.
+data Link { section: Text, page: Text, line: Int, path: Text, target: Page }
+
+// It also checks that nothing but the paths of the links has changed.
+fn Writer.links(self) -> List<Link> {
+  var links = List<Link>()
   for page in @pages {
+    if page.is_removed { continue }
     text = read_page(page.path)
     paths = paths_in(text)
     expect paths.size == page.lines.size and text == page.text(paths)
     for index, line in page.lines {
-      if line is :link(target) {
-        expect follow_link(page.path, paths[index]) == @pages[target].path
-      }
+      :link(target) = line else continue
+      links.push(Link {
+        section: page.section(target),
+        page: page.path,
+        line: index + 1,
+        path: paths[index],
+        target: @pages[target],
+      })
     }
   }
+
+  links
+}
+
+fn Reader.note_positions(edit self, links: [Link]) {
+  for link in links {
+    @accounts[link.section].positions.add("{link.page}:{link.line}")
+  }
+}
+
+// Takes in a line such as "repaired a.md:2: b.md#s -> c.md#s" or "broken a.md:2: b.md#s".
+fn Reader.read_line(edit self, line: Str) {
+  words = line.words().list()
+  if words[0] is "watching" | "moved" { return }
+  position = words[1].trim_suffix(":")
+  page = position.cut(':').0
+  if page.ends_with("-old.md") { return }  // This backup is a new page, with another's sections.
+
+  (path, some(section)) = words[2].cut('#') else panic("{line} has no section")
+  edit account = @accounts[section]
+  expect account.positions.has(position) and path == account.path
+  if words[0] == "broken" {
+    account.listed_as = (page, path)
+    account.was_listed = true
+  } else {
+    account.path = words[4].cut('#').0
+    expect line == "repaired {position}: {path}#{section} -> {account.path}#{section}"
+    expect account.path != path
+  }
+}
+
+// Call this when the watcher has finished.
+fn Reader.check(edit self, links: [Link]) {
+  lines = @process.stdout().lines().map(line => copy line)
+  for line in lines[@lines_read..] { @read_line(line) }
+  expect @process.stderr() == ""
+
+  for link in links {
+    account = copy @accounts[link.section]
+    reaches = follow_link(link.page, link.path)
+    is_broken = read_file("docs/{reaches}") is none
+    if not link.target.is_removed { expect reaches == link.target.path }
+    expect link.path == account.path  // So the log has every change, and no other.
+
+    expect link.target.is_removed == (account.listed_as is not none)
+    if is_broken { expect account.listed_as == (link.page, link.path) }
+    if is_broken and not account.was_broken { expect account.was_listed }
+    if not @has_anything_moved { expect not account.was_listed }
+    @accounts[link.section] = Account {
+      path: link.path,
+      listed_as: account.listed_as,
+      was_broken: is_broken,
+    }
+  }
+
+  @lines_read = lines.size
+  @has_anything_moved = false
+  @note_positions(links)
 }
 
 fn play(scripts: [(Script, Pause)]) {
   var writer = Writer.start()
-  process = start_command("docs")
+  accounts = Map.of(writer.links(), link => (link.section, Account { path: link.path }))
+  var reader = Reader { process: start_command("docs"), accounts }
+  reader.note_positions(writer.links())
   scenarios.wait(1s)
+
   for (script, pause) in scripts {
-    for step in script { writer.take_step(step) }
+    for step in script {
+      writer.take_step(step)
+      reader.note_positions(writer.links())
+      if step is not :save(_, _, _) { reader.has_anything_moved = true }
+    }
+
     if pause is not :no_pause { writer.pause(pause.time()) }
+    if pause is :long { reader.check(writer.links()) }
   }
 
   scenarios.wait(5s)
-  writer.check_links()
-
-  // A backup that's named like a page is a new page, whose links may have been stale when it was
-  // made.
-  broken = process.stdout().lines().filter(line => line.starts_with("broken"))
-  expect broken.all(line => line.contains("-old.md:")) and process.stderr() == ""
+  reader.check(writer.links())
 }
 
 fn reorganize(scripts: [(Script, Pause)]) {
   scenarios.run(main.main, autostart: false, () => play(scripts) catch e { panic("{e}") })
 }
 
-test "every link reaches its page and section after any reorganization" (scripts: Scripts)
-    with scenarios {
+test "after any reorganization, each link reaches its page or is listed, and the log is true" (
+  scripts: Scripts,
+) with scenarios {
   reorganize(scripts)
 }
 
@@ -304,5 +417,36 @@ test "saves that reuse each other's inodes change no links" with scenarios {
   reorganize([
     ([:save(1, :in_place, :add_text), save(0)], :short),
     ([save(1), save(0), save_with(1, :other_page)], :short),
+  ])
+}
+
+test "links don't follow the backup of a page that's saved and then removed" with scenarios {
+  without_pauses([save_with(2, each(BackupName.all)), :remove(2, each(Removal.all))])
+}
+
+test "links don't follow a removed page's inode to a new folder" with scenarios {
+  reorganize([
+    ([save(2)], :short),
+    ([:remove(2, each(Removal.all)), :remove(3, :hide), :move_page(0, :xy, :c)], :long),
+  ])
+}
+
+test "a link whose target is displaced is listed on the line where it is now" with scenarios {
+  without_pauses([:remove(2, :delete), save(0), :move_page(0, :x, :a)])
+}
+
+test "a broken link is listed again if its page takes the name of another that had it"
+    with scenarios {
+  reorganize([
+    ([:remove(2, :delete)], :long),
+    ([:move_page(1, :top, :c), :move_page(0, :top, :b)], :long),
+  ])
+}
+
+test "a link is listed if its target is displaced during the repairs of other moves"
+    with scenarios {
+  reorganize([
+    ([:remove(2, :delete), :move_page(0, :top, :c)], :in_repairs(each(0..40))),
+    ([:move_page(1, :x, :a)], :long),
   ])
 }

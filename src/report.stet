@@ -1,26 +1,31 @@
 // What the program prints. Moves, repairs and broken links go to standard output.
 import io
 import system
-import ./moves { Move }
+import ./moves { Move, Moves }
 import ./pages { Link, Page, Repair }
 
 // What's wrong with the tree now. Each thing is only reported when it first appears.
 pub type Findings {
-  broken: Map<(Text, Text), List<Text>> = Map(),  // the lines to print, by page and target
+  broken: Map<(Text, Text), List<Text>> = Map(),  // the lines to print, by page and destination
   warnings: Set<Text> = Set(),
 }
 
 pub fn Findings.new() -> Findings { Findings {} }
 
 pub fn Findings.add_broken(edit self, page: Str, link: Link) {
-  @broken.get_or_insert((page, link.target), []).push("broken {page}:{link.line}: {shown(link)}")
+  @broken.get_or_insert((page, shown(link)), []).push("broken {page}:{link.line}: {shown(link)}")
 }
 
 pub fn Findings.add_warning(edit self, message: Str) { @warnings.add(message) }
 
+// A page's broken links are listed again if it moves, even to a name that had the same ones.
+pub fn Findings.forget_moved_pages(edit self, moves: Moves) {
+  @broken.retain((key, _) => moves.origin_of(key.0) == key.0)
+}
+
 pub fn Findings.print_new(self, since: Findings) {
   for key, lines in @broken {
-    if since.broken.has(key) { continue }
+    if lines.size <= (since.broken.get(key)?.size else 0) { continue }
     for line in lines { print(line) }
   }
 

@@ -56,7 +56,12 @@ fn examine(root: io.Folder, path: Str, seen: io.Stat) -> Entry? {
 // Without a birth time, the modification time will do, since a rename keeps that too.
 fn entry_of(stat: io.Stat, born: system.FileTime?) -> Entry {
   Entry {
-    identity: Identity { device: stat.device, inode: stat.inode, born: born else stat.modified },
+    identity: Identity {
+      device: stat.device,
+      inode: stat.inode,
+      born: born else stat.modified,
+      is_folder: stat.kind is :folder,
+    },
     stat,
   }
 }

@@ -6,7 +6,7 @@ import unix
 import ./names
 
 // What stays the same when a file is renamed. A disk reuses inodes, so it includes a time.
-pub data Identity { device: Int, inode: Int, born: system.FileTime }
+pub data Identity { device: Int, inode: Int, born: system.FileTime, is_folder: Bool = false }
 
 // A name that a tracked file has left, and that may yet come back.
 data Vacancy { origin: Text, since: MonotonicTime }
@@ -19,8 +19,9 @@ pub type Tracker {
   pub readonly identities: Map<Text, Identity>,  // by origin
   owners: Map<Identity, Text>,                   // the reverse
   // An editor's save may put a new file in a page's place. These are the latest ones, by origin.
-  pub readonly successors: Map<Text, Identity> = Map(),
+  successors: Map<Text, Identity> = Map(),
   successor_owners: Map<Identity, Text> = Map(),
+  outdated: Set<Text> = Set(),  // the origins whose first files are at most backups now
   unidentified: Set<Text> = Set(),  // the origins that were saved, and may have a new successor
   pub readonly places: Map<Text, Text>,  // by origin, for the files that are still in sight
   origins: Map<Text, Text>,  // the reverse
@@ -61,7 +62,12 @@ pub fn Tracker.may_be(self, origin: Str, identity: Identity) -> Bool {
 // A page that has been saved has let go of its file. A new one can get the same identity, since a
 // disk's times are coarse.
 fn Tracker.is_taken(self, identity: Identity) -> Bool {
-  @owners.get(identity) is some(origin) and not @successors.has(origin)
+  @owners.get(identity) is some(origin) and not @outdated.has(origin)
+}
+
+// Returns the file that a page was last known to be, or none if that has been replaced since.
+pub fn Tracker.latest(self, origin: Str) -> Identity? {
+  if @outdated.has(origin) { try @successors.get(origin) } else { try @identities.get(origin) }
 }
 
 // Takes in changes that were reported together. `identify` says which file has a path now, which
@@ -96,14 +102,21 @@ fn Tracker.note(
       carried = @vacate(path, change.is_folder, now)
       @departures[change.move_id] = Departure { from: path, carried }
     }
-    :removed => _ = @vacate(path, false, now)
+    :removed => {
+      // A successor may be so new that the next file to be made gets its inode and its time.
+      if @origins.get(path) is some(origin) { @forget_successor(copy origin) }
+      _ = @vacate(path, false, now)
+    }
     :moved_here => {
       departure = @departures.swap_remove(change.move_id)
         else Departure { from: "", carried: Map() }
       @finish_rename(departure, path, change.is_folder, now, identify)
     }
     :created if change.was_listed => @recognize(path, change.is_folder, now, identify)
-    :created => if not change.is_folder { @welcome(path, now) }
+    :created => if not change.is_folder {
+      @welcome(path, now)
+      @note_new_file(path)
+    }
     :events_lost => {
       @lost_events_at = now
       @disturbances += 1
@@ -120,10 +133,17 @@ fn Tracker.note(
 // Records the file that a repair has put in the place of the page at `path`.
 pub fn Tracker.note_repair(edit self, path: Str, identity: Identity) {
   origin = copy (@origins.get(path) else return)
-  @release_successor(origin)
-  @successors.swap_remove(origin)
+  @forget_successor(origin)
+  @outdated.swap_remove(origin)
   @identities[origin] = identity
   @owners[identity] = origin
+}
+
+// Links mustn't follow the page's old file from now on, even if the new one is never seen.
+fn Tracker.note_new_file(edit self, path: Str) {
+  origin = copy (@origins.get(path) else return)
+  @forget_successor(origin)
+  @outdated.add(origin)
 }
 
 fn Tracker.note_save(edit self, path: Str) {
@@ -141,22 +161,22 @@ fn Tracker.identify_saved_files(edit self, identify: fn(Str) -> Identity?) {
   }
 
   // One page's new file may have the identity that another's has just given up.
-  for origin, _ in found { @release_successor(origin) }
+  for origin, _ in found { @forget_successor(origin) }
   for origin, identity in found { @note_successor(origin, identity) }
 }
 
 fn Tracker.note_successor(edit self, origin: Str, identity: Identity) {
   @unidentified.swap_remove(origin)
-  @release_successor(origin)
+  @forget_successor(origin)
+  if @identities.get(origin) == identity { @outdated.swap_remove(origin) }
   if @is_taken(identity) or @successor_owners.has(identity) { return }
+  @outdated.add(origin)
   @successors[origin] = identity
   @successor_owners[identity] = origin
 }
 
-fn Tracker.release_successor(edit self, origin: Str) {
-  if @successors.get(origin) is some(previous) and @successor_owners.get(previous) == origin {
-    @successor_owners.swap_remove(previous)
-  }
+fn Tracker.forget_successor(edit self, origin: Str) {
+  if @successors.swap_remove(origin) is some(previous) { @successor_owners.swap_remove(previous) }
 }
 
 fn Tracker.vacate(edit self, path: Str, is_folder: Bool, now: MonotonicTime) -> Map<Text, Text> {
@@ -233,6 +253,7 @@ fn Tracker.note_stranger(
   }
 
   @welcome(path, now)
+  if not is_unseen { @note_new_file(path) }
   if not @origins.has(path) { @unsure.add(path) }
 }
 
@@ -266,7 +287,7 @@ fn Tracker.recognize(
 fn Tracker.owner_of(self, identity: Identity) -> Str? {
   if @successor_owners.get(identity) is some(origin) { return origin }
   origin = try @owners.get(identity)
-  if @successors.has(origin) or @identities.get(origin) != identity { none } else { origin }
+  if @latest(origin) == identity { origin } else { none }
 }
 
 // Handles a new file. If its name was only just left, that was a save and not a move.

@@ -31,6 +31,7 @@ type Watcher {
   changes: Feed,
   book: Handbook,
   unread: Set<Text> = Set(),   // pages to read in the next round, even if they look unchanged
+  unlisted: List<Text> = [],   // files that have left, and whose links haven't been listed yet
   reported: Findings? = none,  // none until the first round has finished
   retry_at: MonotonicTime? = none,
 }
@@ -111,9 +112,11 @@ fn Watcher.settle(edit self, edit findings: Findings) -> Moves? {
     )
   }
 
-  moved = moves.decide(@changes.trails, found.tree)
-  @report_moves(moved)
+  moved = moves.decide(@changes.trails, found.tree, @unlisted)
+  @unlisted = moved.gaps(found.tree)
   @book.update(found.tree, moved, contents)
+  @report_moves(moved)
+  if edit @reported is some(earlier) { earlier.forget_moved_pages(moved) }
   @changes.restart(Tracker(@book.files_to_track(), @wait), since_scan, @root)
   @unread = unread
   moved
@@ -124,9 +127,8 @@ fn Watcher.settle(edit self, edit findings: Findings) -> Moves? {
 fn Watcher.report_moves(self, moved: Moves) {
   for move in moved.list() { report.moved(move) }
   for page in @book.pages {
-    if moved.is_gone(page.path) { continue }
     for link in page.links {
-      if moved.is_displaced(link.target) { report.displaced(moved.new_path(page.path), link) }
+      if page.is_displaced(link) { report.displaced(page.path, link) }
     }
   }
 }
@@ -230,13 +232,21 @@ fn read_in_place(path: Str, root: io.Folder, edit changes: Feed) -> List<u8> {
   bytes
 }
 
-fn Watcher.find_broken_links(self, edit findings: Findings) {
+fn Watcher.find_broken_links(edit self, edit findings: Findings) {
+  var unscanned = Set<Text>()
   for page in @book.pages {
     for link in page.links {
       if @book.tree.has(link.target) or routes.is_outside(link.target) { continue }
 
       // The scan leaves out hidden files, so the disk has the last word.
-      if survey.is_missing(@root, link.target) { findings.add_broken(page.path, link) }
+      if survey.is_missing(@root, link.target) {
+        findings.add_broken(page.path, link)
+      } else {
+        unscanned.add(link.target)
+      }
     }
   }
+
+  // Another page may have just moved into one's place, which the next round will find.
+  @unlisted.retain(path => unscanned.has(path))
 }
