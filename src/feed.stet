@@ -14,6 +14,9 @@ const burst = 50ms
 // A wait of no time at all would be canceled before it had looked for changes.
 const shortest_wait = 1ms
 
+// While a name may come back, the tracker is told this often that it hasn't.
+const lull = 20ms
+
 // A file that's written without a pause mustn't keep `catch_up` from returning.
 const max_batches = 8
 
@@ -62,16 +65,24 @@ pub fn Feed.restart(edit self, take trails: Tracker, since_scan: [unix.Change], 
 
 // Takes in the next changes and returns them. There are none if `limit` passes first.
 pub fn Feed.wait(edit self, root: io.Folder, limit: Duration) -> List<unix.Change> {
+  started = Clock.monotonic()
+
   // A deadline could pass before the watch was even read, if this process were held up.
   changes = tasks.cancel_when(
     () => @watch.next_skipping(is_hidden_folder),
     () => { _ = tasks.sleep(max(limit, shortest_wait)) },
   ) else []
 
+  if changes.is_empty() and not tasks.is_canceled() { @trails.note_caught_up(started) }
   if changes.any(change => change.kind is :watch_ended) { fail TopIsGone {} }
   @trails.note_batch(changes, Clock.monotonic(), path => survey.identify(root, path))
   for change in changes { @note(change) }
   changes
+}
+
+// Waits between rounds. It may return before `limit` with nothing new.
+pub fn Feed.idle(edit self, root: io.Folder, limit: Duration) {
+  _ = @wait(root, if @trails.undecided_until() is none { limit } else { min(limit, lull) })
 }
 
 fn Feed.note(edit self, change: unix.Change) {

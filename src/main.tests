@@ -157,6 +157,30 @@ test "a save changes no links, whatever its backup is called" with scenarios {
   })
 }
 
+test "a save changes no links, even if the watcher is held up in the middle of it" with scenarios {
+  with_watcher(process => {
+    move("setup.md", "setup-old.md")
+    scenarios.wait(each(10ms, 800ms))
+    scenarios.main_host().pause(3s)
+    scenarios.wait(100ms)
+    write_file("docs/setup.md", setup)
+    scenarios.wait(3s)
+    expect log(process) == "" and page("index.md") == index
+  })
+}
+
+test "a new page that takes the old name after the wait doesn't take the links" with scenarios {
+  with_watcher(process => {
+    move("setup.md", "install.md")
+    scenarios.wait(900ms)
+    move("guide/logo.png", "logo.png")  // This puts off the repairs.
+    scenarios.wait(each(150ms, 900ms))
+    write_file("docs/setup.md", "Another page.")
+    _ = log(process)
+    expect page("index.md") == "[Setup](install.md#linux) and [Style](guide/style.md)\n"
+  })
+}
+
 test "a save that outlasts the wait still changes no links" with scenarios {
   with_watcher(process => {
     move("setup.md", "setup.md~")

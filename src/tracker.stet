@@ -28,6 +28,7 @@ pub type Tracker {
   vacancies: Map<Text, Vacancy> = Map(),
   departures: Map<Int, Departure> = Map(),  // by the number that both halves of a rename share
   unsure: Set<Text> = Set(),  // paths to look at after this batch, as no trail accounts for them
+  caught_up_at: MonotonicTime? = none,  // every change before this time has been taken in
   lost_events_at: MonotonicTime? = none,
   // If this hasn't changed, every tracked file is still where it was.
   pub readonly disturbances: Int = 0,
@@ -45,6 +46,15 @@ pub fn Tracker.undecided_until(self) -> MonotonicTime? {
   var latest = @lost_events_at
   for _, vacancy in @vacancies { latest = max(latest else vacancy.since, vacancy.since) }
   latest.map(time => time + @wait)
+}
+
+// Records that no change from before `time` is still to be reported.
+pub fn Tracker.note_caught_up(edit self, time: MonotonicTime) { @caught_up_at = time }
+
+// Reports carry no times, and this process may be held up. So a name only comes back too late if
+// it was seen to be still missing after its wait.
+fn Tracker.has_expired(self, vacancy: Vacancy) -> Bool {
+  @caught_up_at is some(time) and time - vacancy.since > @wait
 }
 
 // A file that's new to us may be a saved version of this one, but another tracked file isn't.
@@ -110,18 +120,18 @@ fn Tracker.note(
     :moved_here => {
       departure = @departures.swap_remove(change.move_id)
         else Departure { from: "", carried: Map() }
-      @finish_rename(departure, path, change.is_folder, now, identify)
+      @finish_rename(departure, path, change.is_folder, identify)
     }
     :created if change.was_listed => @recognize(path, change.is_folder, now, identify)
     :created => if not change.is_folder {
-      @welcome(path, now)
+      @welcome(path)
       @note_new_file(path)
     }
     :events_lost => {
       @lost_events_at = now
       @disturbances += 1
       for name in @vacancies.keys() {
-        if identify(name) is not none { @welcome(name, now) }
+        if identify(name) is not none { @welcome(name) }
       }
     }
     // On a disk with no birth times, an edit changes a file's identity.
@@ -213,7 +223,6 @@ fn Tracker.finish_rename(
   departure: Departure,
   to: Str,
   is_folder: Bool,
-  now: MonotonicTime,
   identify: fn(Str) -> Identity?,
 ) {
   if names.is_draft(to) {
@@ -225,7 +234,7 @@ fn Tracker.finish_rename(
     return
   } else if departure.carried.is_empty() {
     is_unseen = departure.from.is_empty() or @unsure.has(departure.from)
-    if not is_folder { @note_stranger(to, is_unseen, identify(to), now) }
+    if not is_folder { @note_stranger(to, is_unseen, identify(to)) }
   } else {
     for below, origin in departure.carried { @settle_at(origin, "{to}{below}") }
 
@@ -235,13 +244,7 @@ fn Tracker.finish_rename(
 
 // Handles the rename of a file that isn't on any trail. It's usually an editor's temporary file,
 // but one that came from out of sight may be a page of ours, and then no name has come back.
-fn Tracker.note_stranger(
-  edit self,
-  path: Str,
-  is_unseen: Bool,
-  identity: Identity?,
-  now: MonotonicTime,
-) {
+fn Tracker.note_stranger(edit self, path: Str, is_unseen: Bool, identity: Identity?) {
   if is_unseen {
     @unsure.add(path)
     if identity is some(found) and @owner_of(found) is not none { return }
@@ -252,7 +255,7 @@ fn Tracker.note_stranger(
     }
   }
 
-  @welcome(path, now)
+  @welcome(path)
   if not is_unseen { @note_new_file(path) }
   if not @origins.has(path) { @unsure.add(path) }
 }
@@ -270,7 +273,7 @@ fn Tracker.recognize(
   identity = identify(path) else return
   origin = copy (@owner_of(identity) else {
     if is_folder { return }
-    @welcome(path, now)
+    @welcome(path)
     if @origins.get(path) is some(saved) { @note_successor(copy saved, identity) }
     return
   })
@@ -291,10 +294,11 @@ fn Tracker.owner_of(self, identity: Identity) -> Str? {
 }
 
 // Handles a new file. If its name was only just left, that was a save and not a move.
-fn Tracker.welcome(edit self, path: Str, now: MonotonicTime) {
+fn Tracker.welcome(edit self, path: Str) {
   if @vacancies.get(path) is some(vacancy) {
-    is_in_time = now - vacancy.since <= @wait
-    if is_in_time or not @places.has(vacancy.origin) { @settle_at(copy vacancy.origin, path) }
+    if not @has_expired(vacancy) or not @places.has(vacancy.origin) {
+      @settle_at(copy vacancy.origin, path)
+    }
   }
 
   @note_save(path)

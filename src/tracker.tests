@@ -33,6 +33,11 @@ fn Scene.rename(edit self, from: Str, to: Str, is_folder: Bool = false) {
   @report(:moved_here, to, is_folder)
 }
 
+fn Scene.wait(edit self, time: Duration) {
+  @now += time
+  @tracker.note_caught_up(@now)
+}
+
 fn Scene.place(self, origin: Str) -> Str { @tracker.places.get(origin) else "nowhere" }
 
 test "a page is followed from rename to rename, and the wait runs from the last" {
@@ -47,7 +52,7 @@ test "a page is followed from rename to rename, and the wait runs from the last"
 test "it was a save if the old name comes back in time" {
   var scene = Scene()
   scene.rename("a.md", each("a.md~", "a-old.md", "d/a.md"))
-  scene.now += 1s
+  scene.wait(1s)
   if each(true, false) { scene.report(:created, "a.md") } else { scene.rename("new", "a.md") }
   expect scene.place("a.md") == "a.md" and scene.tracker.undecided_until() is none
 }
@@ -55,7 +60,7 @@ test "it was a save if the old name comes back in time" {
 test "a new page that takes the old name later is another page" {
   var scene = Scene()
   scene.rename("a.md", "z.md")
-  scene.now += 1001ms
+  scene.wait(1001ms)
   scene.report(:created, "a.md")
   expect scene.place("a.md") == "z.md"
 }

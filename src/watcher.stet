@@ -54,7 +54,7 @@ pub fn run(top: Path, wait: Duration) {
   }
 
   while not tasks.is_canceled() {
-    _ = watcher.changes.wait(watcher.root, watcher.time_to_next_round())
+    watcher.changes.idle(watcher.root, watcher.time_to_next_round())
     _ = tasks.uncanceled(forever, () => watcher.run_round_if_due())
   }
 
@@ -65,7 +65,7 @@ pub fn run(top: Path, wait: Duration) {
 fn Watcher.finish(edit self) {
   _ = @changes.catch_up(@root)
   while @changes.due() is not none and not @run_round_if_due() {
-    _ = @changes.wait(@root, @time_to_next_round())
+    @changes.idle(@root, @time_to_next_round())
   }
 }
 
