@@ -84,8 +84,8 @@ pub fn Page.follow(edit self, path: Str, moves: Moves, top: Top) {
 
 // Takes in the page's current bytes. A link that was already there keeps its target.
 pub fn Page.reread(edit self, bytes: [u8], moves: Moves, now: Tree) {
-  earlier = Earlier.of(@links)
   var links = parse(now.top, @path, bytes)
+  earlier = Earlier.of(@links, links)
   for edit link in links {
     link.target = earlier.target_of(link) else @new_target(link, moves, now)
   }
@@ -97,14 +97,21 @@ pub fn Page.reread(edit self, bytes: [u8], moves: Moves, now: Tree) {
 type Earlier {
   by_lead_and_path: Map<(List<u8>, List<u8>), Text>,
   leads_and_targets: Set<(List<u8>, Text)>,
-  by_path: Map<List<u8>, Text>,
+  by_path: Map<List<u8>, Text>,  // only those that may have been reworded
 }
 
-fn Earlier.of(links: [Link]) -> Earlier {
+fn Earlier.of(links: [Link], current: [Link]) -> Earlier {
+  var intact = Map<(List<u8>, List<u8>), Int>(), by_path = Map<List<u8>, Text>()
+  for link in current { intact.increment((link.lead, link.path)) }
+  for link in links {
+    edit count = intact.get_or_insert((link.lead, link.path), 0)
+    if count > 0 { count -= 1 } else { by_path[link.path] = link.target }
+  }
+
   Earlier {
     by_lead_and_path: Map.of(links, link => ((link.lead, link.path), link.target)),
     leads_and_targets: Set.of(links.map(link => (link.lead, link.target))),
-    by_path: Map.of(links, link => (link.path, link.target)),
+    by_path,
   }
 }
 

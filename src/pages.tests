@@ -39,6 +39,8 @@ test "a moved page's links lead where they did, even if that's outside or nowher
 test "renumbered pages keep their links" {
   expect repair("[a](a.md) [b](b.md)", renumbered) == "[a](b.md) [b](c.md)"
   expect repair_edited("[b](b.md)", "See [B](b.md)", renumbered) == "See [B](c.md)"
+  expect repair_edited("[b](b.md)\n[b](b.md)", "[b](b.md)\n[B](b.md)", renumbered)
+    == "[b](c.md)\n[B](c.md)"
 }
 
 test "links that the writer has already repaired aren't repaired twice" {
@@ -49,6 +51,11 @@ test "links that the writer has already repaired aren't repaired twice" {
 test "a link that was added during the move may be for the old tree or the new" {
   expect repair_edited("", "[a](a.md) [b](../b.md) [c](c.md)", index_moved)
     == "[a](../a.md) [b](../b.md) [c](c.md)"
+}
+
+test "a link that was added during the move isn't taken for an old one with the same path" {
+  expect repair_edited("[b](b.md)", "[b](b.md)\n[a](b.md)", renumbered) == "[b](c.md)\n[a](b.md)"
+  expect repair_edited("[a](a.md)", "[a](a.md)\n[A](a.md)", a_moved) == "[a](x/a.md)\n[A](x/a.md)"
 }
 
 test "a repair that would change how the page is read is refused" {

@@ -24,7 +24,7 @@ type Step =
 
 type Removal = delete | move_outside | hide
 type Saving = in_place | by_rename | with_backup(Backup)
-type Edit = unchanged | add_text
+type Edit = unchanged | add_text | reword_links
 
 // A slow editor takes most of the watcher's wait to bring the name back.
 data Backup { name: BackupName, is_slow: Bool, uses_temporary_file: Bool, is_kept: Bool }
@@ -41,7 +41,7 @@ type Scripts = List<(Script, Pause)> where it.size <= 12
 
 // What the writer has written, apart from the paths of the links.
 type Line = text(Text) | link(target: Int)
-data Page { number: Int, path: Text, lines: List<Line>, is_removed: Bool = false }
+data Page { number: Int, path: Text, lines: List<Line>, wording: Int = 0, is_removed: Bool = false }
 data Writer { docs: io.Folder, pages: List<Page>, burst: Burst = Burst {} }
 
 // What the log has said about a link.
@@ -96,7 +96,7 @@ fn Page.text(self, paths: [Text]) -> Text {
   for index, line in @lines {
     text.add(match line {
       :text(words) => "{words}\n"
-      :link(target) => "[{target}]({paths[index]}#{@section(target)})\n"
+      :link(target) => "[page {target}, wording {@wording}]({paths[index]}#{@section(target)})\n"
     })
   }
 
@@ -226,6 +226,7 @@ fn Writer.take_step(edit self, step: Step) {
       @prepare_for(Burst { saved: [number] })
       edit page = @pages[number]
       var paths = paths_in(read_page(page.path))
+      if change is :reword_links { page.wording += 1 }
       if change is :add_text {
         page.lines.insert(1, :text("line {page.lines.size}"))
         paths.insert(1, "")
