@@ -44,9 +44,39 @@ pub fn Page.new(path: Str) -> Page { Page { path, origin: path } }
 pub fn Page.is_stale(self) -> Bool { @links.any(link => link.is_stale()) }
 pub fn Page.is_displaced(self, link: Link) -> Bool { @displaced.has(link.path) }
 
+spec fn end_of(link: Link) -> Int { link.start + link.path.size + link.section.size }
+
+// The page has the link's path at its `start`, and then its section, and they end on its `line`.
+pub spec fn is_written_in(link: Link, bytes: [u8]) -> Bool {
+  path_end = link.start + link.path.size
+  end = end_of(link)
+  end <= bytes.size
+    and bytes[link.start..path_end] == link.path
+    and bytes[path_end..end] == link.section
+    and link.line == 1 + bytes[..end].count(byte => byte == '\n')
+}
+
+// Each is written there, after the one before it.
+pub spec fn are_written_in(links: [Link], bytes: [u8]) -> Bool {
+  (every link in links { is_written_in(link, bytes) })
+    and every i in 1..links.size { end_of(links[i - 1]) <= links[i].start }
+}
+
 fn parse(top: Top, page: Str, bytes: [u8]) -> List<Link> {
+  claim are_written_in(result, bytes)
+  claim every link in result {
+    any found in markdown.find(bytes) {
+      found.span.start == link.start and found.span.end == end_of(link)
+    }
+  }
+
   var links = List<Link>(), line = 1, previous_end: Size = 0
   for found in markdown.find(bytes) {
+    invariant previous_end <= bytes.size
+      and line == 1 + bytes[..previous_end].count(byte => byte == '\n')
+    invariant are_written_in(links, bytes)
+    invariant every link in links { end_of(link) <= previous_end }
+
     (start, end) = (found.span.start, found.span.end)
     before = bytes[previous_end..start]
     line += bytes[previous_end..end].count(byte => byte == '\n')
@@ -84,6 +114,8 @@ pub fn Page.follow(edit self, path: Str, moves: Moves, top: Top) {
 
 // Takes in the page's current bytes. A link that was already there keeps its target.
 pub fn Page.reread(edit self, bytes: [u8], moves: Moves, now: Tree) {
+  claim are_written_in(@links, bytes) and @path == old @path
+
   var links = parse(now.top, @path, bytes)
   earlier = Earlier.of(@links, links)
   for edit link in links {
@@ -143,11 +175,19 @@ pub fn Page.adopt(edit self, take links: List<Link>) {
 
 // Repairs `bytes`, which must be what the page last reread.
 pub fn Page.repair(self, bytes: [u8], top: Top) -> Repair {
+  proved require are_written_in(@links, bytes)
+
   // Read afresh, the new page's links reach the targets and sections that the old ones were for.
   claim if succeeds { are_repaired(@links, parse(top, @path, result.bytes)) }
   claim if succeeds {
     result.bytes == splice.apply(bytes, edits_for(@path, @links))
   }
+
+  claim if succeeds {
+    are_written_in(result.links, result.bytes) and are_repaired(@links, result.links)
+  }
+
+  claim if succeeds and not @is_stale() { result.bytes == bytes }
 
   repaired = splice.apply(bytes, edits_for(@path, @links))
   links = parse(top, @path, repaired)
@@ -179,4 +219,17 @@ fn edits_for(page: Str, links: [Link]) -> List<Edit> {
     end: link.start + link.path.size,
     bytes: urls.spell(routes.between(folder, Route.parse(link.target)), like: link.path),
   })
+}
+
+// With `repair`'s claims, this says that the only bytes that go are the paths of stale links.
+pub proof fn edits_replace_only_paths(page: Str, links: [Link], bytes: [u8]) {
+  require are_written_in(links, bytes)
+
+  claim every change in edits_for(page, links) {
+    change.end <= bytes.size and any link in links {
+      link.reaches != link.target
+        and change.start == link.start
+        and bytes[change.start..change.end] == link.path
+    }
+  }
 }
