@@ -16,6 +16,8 @@ pub data Replaced { identity: Identity?, failure: io.Error? }
 // Puts `new` in place of the page. Fails with `changed` unless the page still has the bytes
 // `expected`, and with `busy` if it's being written.
 pub fn replace(root: io.Folder, path: Str, expected: [u8], new: [u8]) -> Replaced {
+  claim succeeds == replace_in returned _
+
   root.with_parent(path, (folder, name) => replace_in(folder, name, expected, new))
 }
 

@@ -41,11 +41,30 @@ pub fn displaced(page: Str, link: Link) {
   print("broken {page}:{link.line}: {shown(link)} (another file has taken its place)")
 }
 
+// Call this before the page adopts the repair's links.
 pub fn repaired(page: Page, repair: Repair) {
-  for index, link in page.links {
-    if not link.is_stale() { continue }
-    print("repaired {page.path}:{link.line}: {shown(link)} -> {shown(repair.links[index])}")
+  proved require page.links.size == repair.links.size
+
+  // There's a line for each link that changed, and no other.
+  claim every i in 0..page.links.size {
+    if page.links[i].path != repair.links[i].path {
+      any print(line) returned _ {
+        line == repair_line(page.path, page.links[i], repair.links[i])
+      }
+    }
   }
+
+  claim print.calls.size
+    == range_list(0, page.links.size).count(i => page.links[i].path != repair.links[i].path)
+
+  for index, link in page.links {
+    new = repair.links[index]
+    if link.path != new.path { print(repair_line(page.path, link, new)) }
+  }
+}
+
+fn repair_line(page: Str, before: Link, after: Link) -> Text {
+  "repaired {page}:{before.line}: {shown(before)} -> {shown(after)}"
 }
 
 pub fn unfinished(page: Str, failure: io.Error) {
@@ -55,5 +74,11 @@ pub fn unfinished(page: Str, failure: io.Error) {
 fn shown(link: Link) -> Text { system.decode_file_name(link.destination()) }
 
 // Names and links are other people's text, so their control characters are escaped.
-fn print(line: Str) { Console.line(system.unquoted_line(line)) }
+fn print(line: Str) {
+  claim Console.line.calls.size == 1
+  claim before Console.line(printed) { printed == system.unquoted_line(line) }
+
+  Console.line(system.unquoted_line(line))
+}
+
 fn warn(message: Str) { Log.line("relink: {system.unquoted_line(message)}") }

@@ -192,7 +192,16 @@ fn repair_page(edit page: Page, root: io.Folder, edit changes: Feed, moved: Move
   }
 
   claim never uses files except [files.read, replacing.replace]
+
+  // Each replacement is logged once, with the links of the bytes that went and of those that came.
   claim after replacing.replace returned _ { report.repaired called }
+  claim report.repaired.calls.size <= 1
+  claim before report.repaired(logged, repair) {
+    last replacing.replace(_, path, expected, new) returned _
+      and path == logged.path
+      and pages.are_written_in(logged.links, expected)
+      and pages.are_written_in(repair.links, new)
+  }
 
   for _ in 0..tries_per_round {
     bytes = read_in_place(page.path, root, edit changes)
