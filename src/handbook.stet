@@ -8,9 +8,7 @@ import ./tree { Tree }
 
 pub type Handbook { pub readonly tree: Tree, pub pages: List<Page> }
 
-pub fn Handbook.empty(top: Top) -> Handbook {
-  Handbook { tree: Tree { top, entries: Map() }, pages: [] }
-}
+pub fn Handbook.empty(top: Top) -> Handbook { Handbook { tree: Tree(top), pages: [] } }
 
 // Brings it up to date. `contents` has the bytes of the pages that may have changed.
 pub fn Handbook.update(edit self, take now: Tree, moved: Moves, contents: Map<Text, List<u8>>) {

@@ -9,18 +9,18 @@ import ./tree { Entry, Tree }
 // Reads a list such as "d/:1 d/a.md:2", where a final slash marks a folder.
 pub fn tree_of(files: Str) -> Tree {
   time = system.FileTime.from_seconds(0)
-  var entries = Map<Text, Entry>()
+  var tree = Tree(Top("/handbook"))
   for file in files.words() {
     (path, digits) = file.cut(':')
     inode = digits?.to_int() else panic("{file} has no inode")
     kind: system.FileKind = if path.ends_with("/") { :folder } else { :file }
-    entries[path.trim_suffix("/")] = Entry {
-      identity: Identity { device: 1, inode, born: time },
+    tree.add(path.trim_suffix("/"), Entry {
+      identity: Identity { device: 1, inode, born: time, is_folder: kind is :folder },
       stat: io.Stat { kind, size: 0, modified: time, device: 1, inode },
-    }
+    })
   }
 
-  Tree { top: Top("/handbook"), entries }
+  tree
 }
 
 // A tracker of these files, which has seen these renames.

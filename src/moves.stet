@@ -3,7 +3,8 @@
 // The system's reports have gaps: a folder isn't watched for a moment after it's made or renamed,
 // and the queue can overflow. So the tracker's trail is checked against the disk, and a file that
 // isn't at the end of its trail is looked for by its identity.
-import ./routes { parent_of }
+import ./names
+import ./routes { name_of, parent_of }
 import ./tracker { Identity, Tracker }
 import ./tree { Tree }
 
@@ -12,22 +13,36 @@ pub type Moves { paths: Map<Text, Text>, origins: Map<Text, Text>, gone: Set<Tex
 
 pub data Move { from: Text, to: Text }
 
+spec fn lead_into(paths: Map<Text, Text>, now: Tree) -> Bool {
+  every origin, path in paths { path == origin or now.entries.has(path) }
+}
+
 // `unlisted` has files that left earlier, if their links haven't been listed as broken yet.
 pub fn decide(trails: Tracker, now: Tree, unlisted: [Text] = []) -> Moves {
+  // Nothing moves to a name that the scan left out, such as a backup's.
+  claim lead_into(result.paths, now)
+
   var moves = Moves { paths: Map(), origins: Map() }
   paths_by_identity = Map.of_pairs(now.entries.map((path, entry) => (entry.identity, path)))
+  prove every _, path in paths_by_identity { now.entries.has(path) }
 
   // Editors don't save folders, so for a folder the identity counts before the trail.
   for origin, identity in trails.identities {
+    invariant lead_into(moves.paths, now)
+
     path = paths_by_identity.get(identity) else continue
     if now.is_folder(path) { moves.add(origin, path) }
   }
 
   for origin, place in trails.places {
+    invariant lead_into(moves.paths, now)
+
     if may_be_at(trails, origin, place, now) { moves.add(origin, place) }
   }
 
   for origin, _ in trails.identities {
+    invariant lead_into(moves.paths, now)
+
     if moves.paths.has(origin) { continue }
     if may_be_at(trails, origin, origin, now) { moves.add(origin, origin) }
     if trails.latest(origin) is some(latest) and paths_by_identity.get(latest) is some(path) {
@@ -37,6 +52,8 @@ pub fn decide(trails: Tracker, now: Tree, unlisted: [Text] = []) -> Moves {
 
   // A page that was saved unseen is still known by its name, if its folder was found.
   for origin, _ in trails.identities {
+    invariant lead_into(moves.paths, now)
+
     if moves.paths.has(origin) { continue }
     path = moves.new_path(origin)
     if may_be_at(trails, origin, path, now) { moves.add(origin, path) }
@@ -62,6 +79,8 @@ fn Moves.add(edit self, origin: Str, path: Str) {
 // A folder's name has come back only if one of its files' names has, as when a generator puts a new
 // copy in its place. An empty folder of the same name doesn't undo a move.
 fn Moves.keep_folders_of_saved_files(edit self) {
+  claim every origin, path in @paths { path == origin or (old @paths).get(origin) == path }
+
   var kept = Set<Text>()
   for origin, path in @paths {
     if origin == path and parent_of(path) is some(folder) { kept.add(folder) }
@@ -80,9 +99,26 @@ fn Moves.keep_folders_of_saved_files(edit self) {
 
 // Returns what `path` has become. What isn't tracked, or is gone, goes along with its folder.
 pub fn Moves.new_path(self, path: Str) -> Text {
+  claim if @paths.get(path) is some(moved) { result == moved }
+  claim if not @paths.has(path) { name_of(result) == name_of(path) }
+
   var next: Str? = path
   while next is some(prefix) {
-    if @paths.get(prefix) is some(moved) { return "{moved}{path.trim_prefix(prefix)}" }
+    invariant if next is some(part) {
+      part == path or (path.starts_with(part) and path.get(part.size) == '/')
+    }
+
+    if @paths.get(prefix) is some(moved) {
+      below = path.trim_prefix(prefix)
+      new = "{moved}{below}"
+      prove if prefix != path { name_of(new) == name_of(path) } by {
+        routes.name_is_kept(new, below)
+        routes.name_is_kept(path, below)
+      }
+
+      return new
+    }
+
     next = parent_of(prefix)
   }
 
@@ -111,4 +147,12 @@ pub fn Moves.list(self) -> List<Move> {
   }
 
   listed.sorted_by(move => move.from[..])
+}
+
+// Whatever the system reports, a file is never followed to a hidden name or a backup's.
+pub proof fn never_followed_to_a_backup(trails: Tracker, now: Tree, unlisted: [Text], path: Str) {
+  claim if decide(trails, now, unlisted).new_path(path) returns to {
+    name_of(to) == name_of(path)
+      or (now.entries.has(to) and not names.is_ignored(to, now.is_folder(to)))
+  }
 }

@@ -20,6 +20,9 @@ pub fn is_draft(path: Str) -> Bool { name_of(path).starts_with(draft_prefix) }
 
 // Links never follow a file to such a name, however long it stays there.
 pub fn is_ignored(path: Str, is_folder: Bool) -> Bool {
+  claim if name_of(path).starts_with(".") { result }
+  claim if not is_folder and name_of(path).ends_with("~") { result }
+
   name_of(path).starts_with(".") or (not is_folder and is_backup(name_of(path)))
 }
 

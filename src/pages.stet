@@ -101,6 +101,12 @@ fn parse(top: Top, page: Str, bytes: [u8]) -> List<Link> {
 
 // Takes in the moves of the page, which is now at `path`, and of its links' targets.
 pub fn Page.follow(edit self, path: Str, moves: Moves, top: Top) {
+  claim @path == path and @links.size == (old @links).size
+  claim every i, link in old @links { @links[i].target == moves.new_path(link.target) }
+  claim if path == old @path {
+    every i, link in old @links { @links[i].reaches == link.reaches }
+  }
+
   @origin = replace(edit @path, path)
   @displaced = Set()
   for edit link in @links {
@@ -112,13 +118,26 @@ pub fn Page.follow(edit self, path: Str, moves: Moves, top: Top) {
   for target in @replaced.entry_list() { @replaced[target.key] = moves.new_path(target.value) }
 }
 
+spec fn is_target(path: Text, links: [Link]) -> Bool {
+  any link in links { link.target == path }
+}
+
 // Takes in the page's current bytes. A link that was already there keeps its target.
 pub fn Page.reread(edit self, bytes: [u8], moves: Moves, now: Tree) {
   claim are_written_in(@links, bytes) and @path == old @path
 
+  // An edit can't send a link anywhere that the scan left out, unless one was for there already.
+  claim every link in @links {
+    link.target == link.reaches or now.has(link.target) or is_target(link.target, old @links)
+  }
+
   var links = parse(now.top, @path, bytes)
   earlier = Earlier.of(@links, links)
-  for edit link in links {
+  for at, edit link in links {
+    invariant every done in links[..at] {
+      done.target == done.reaches or now.has(done.target) or is_target(done.target, @links)
+    }
+
     link.target = earlier.target_of(link) else @new_target(link, moves, now)
   }
 
@@ -133,6 +152,9 @@ type Earlier {
 }
 
 fn Earlier.of(links: [Link], current: [Link]) -> Earlier {
+  claim every _, target in result.by_lead_and_path { is_target(target, links) }
+  claim every _, target in result.by_path { is_target(target, links) }
+
   var intact = Map<(List<u8>, List<u8>), Int>(), by_path = Map<List<u8>, Text>()
   for link in current { intact.increment((link.lead, link.path)) }
   for link in links {
@@ -158,6 +180,8 @@ fn Earlier.target_of(self, link: Link) -> Text? {
 
 // A new link means what it says, unless it leads nowhere and was written before a move.
 fn Page.new_target(self, link: Link, moves: Moves, now: Tree) -> Text {
+  claim result == link.reaches or now.has(result)
+
   if now.has(link.reaches) { return link.reaches }
   before =
     @replaced.get((link.lead, link.path)) else moves.new_path(now.top.resolve(@origin, link.route))

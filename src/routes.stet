@@ -56,6 +56,13 @@ pub fn name_of(path: Str) -> Str {
   after else before
 }
 
+// A file's name doesn't depend on its folder.
+pub proof fn name_is_kept(path: Str, below: Str) {
+  require below.get(0) == '/' and path.ends_with(below)
+
+  claim name_of(path) == name_of(below)
+}
+
 // Returns none for a name in the top folder.
 pub fn parent_of(path: Str) -> Str? {
   (before, after) = path.cut_last('/')

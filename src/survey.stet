@@ -16,17 +16,19 @@ pub fn scan(root: io.Folder, previous: Tree) -> Survey {
     on_failure: (_, failure) => failures.push(failure),
   )
 
-  var entries = Map<Text, Entry>(), drafts = List<Text>()
+  var tree = Tree(previous.top), drafts = List<Text>()
   for found in listing {
     if names.is_draft(found.name) { drafts.push(found.name) }
     if names.is_ignored(found.name, found.stat.kind is :folder) { continue }
-    entries[found.name] = match previous.entries.get(found.name) {
-      some(entry) if entry.stat == found.stat => entry
+    entry = match previous.entries.get(found.name) {
+      some(known) if known.stat == found.stat => known
       else => examine(root, found.name, found.stat) else continue
     }
+
+    tree.add(found.name, entry)
   }
 
-  Survey { tree: Tree { top: previous.top, entries }, drafts, failures }
+  Survey { tree, drafts, failures }
 }
 
 // Returns none if nothing can be seen at `path`.
