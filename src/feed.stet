@@ -43,6 +43,8 @@ fn is_hidden_folder(path: [u8], is_folder: Bool) -> Bool {
 
 // Returns when the tree should next be looked at, or none if nothing has changed.
 pub fn Feed.due(self) -> MonotonicTime? {
+  claim if result is some(time) and @trails.undecided_until() is some(end) { time >= end }
+
   after_burst = (try @changed_at) + burst
   max(after_burst, @trails.undecided_until() else after_burst)
 }

@@ -17,10 +17,22 @@ spec fn lead_into(paths: Map<Text, Text>, now: Tree) -> Bool {
   every origin, path in paths { path == origin or now.entries.has(path) }
 }
 
+spec fn has_stayed(origin: Text, trails: Tracker, now: Tree) -> Bool {
+  trails.places.get(origin) == origin
+    and trails.identities.get(origin)?.is_folder == false
+    and not now.is_folder(origin)
+    and may_be_at(trails, origin, origin, now)
+}
+
 // `unlisted` has files that left earlier, if their links haven't been listed as broken yet.
 pub fn decide(trails: Tracker, now: Tree, unlisted: [Text] = []) -> Moves {
   // Nothing moves to a name that the scan left out, such as a backup's.
   claim lead_into(result.paths, now)
+
+  // A file whose trail ends at its old name hasn't moved, wherever its backup is.
+  claim every origin: Text {
+    if has_stayed(origin, trails, now) { result.paths.get(origin) == origin }
+  }
 
   var moves = Moves { paths: Map(), origins: Map() }
   paths_by_identity = Map.of_pairs(now.entries.map((path, entry) => (entry.identity, path)))
@@ -29,19 +41,34 @@ pub fn decide(trails: Tracker, now: Tree, unlisted: [Text] = []) -> Moves {
   // Editors don't save folders, so for a folder the identity counts before the trail.
   for origin, identity in trails.identities {
     invariant lead_into(moves.paths, now)
+    invariant every name: Text {
+      if has_stayed(name, trails, now) { not moves.paths.has(name) and not moves.origins.has(name) }
+    }
 
     path = paths_by_identity.get(identity) else continue
-    if now.is_folder(path) { moves.add(origin, path) }
+    if identity.is_folder and now.is_folder(path) { moves.add(origin, path) }
   }
 
   for origin, place in trails.places {
     invariant lead_into(moves.paths, now)
+    invariant every name: Text {
+      if has_stayed(name, trails, now) {
+        if _rest.has(name) {
+          not moves.paths.has(name) and not moves.origins.has(name)
+        } else {
+          moves.paths.get(name) == name
+        }
+      }
+    }
 
     if may_be_at(trails, origin, place, now) { moves.add(origin, place) }
   }
 
   for origin, _ in trails.identities {
     invariant lead_into(moves.paths, now)
+    invariant every name: Text {
+      if has_stayed(name, trails, now) { moves.paths.get(name) == name }
+    }
 
     if moves.paths.has(origin) { continue }
     if may_be_at(trails, origin, origin, now) { moves.add(origin, origin) }
@@ -53,6 +80,9 @@ pub fn decide(trails: Tracker, now: Tree, unlisted: [Text] = []) -> Moves {
   // A page that was saved unseen is still known by its name, if its folder was found.
   for origin, _ in trails.identities {
     invariant lead_into(moves.paths, now)
+    invariant every name: Text {
+      if has_stayed(name, trails, now) { moves.paths.get(name) == name }
+    }
 
     if moves.paths.has(origin) { continue }
     path = moves.new_path(origin)
@@ -80,6 +110,9 @@ fn Moves.add(edit self, origin: Str, path: Str) {
 // copy in its place. An empty folder of the same name doesn't undo a move.
 fn Moves.keep_folders_of_saved_files(edit self) {
   claim every origin, path in @paths { path == origin or (old @paths).get(origin) == path }
+  claim every origin, path in old @paths {
+    if path == origin { @paths.get(origin) == origin }
+  }
 
   var kept = Set<Text>()
   for origin, path in @paths {

@@ -5,6 +5,8 @@ import system
 import unix
 import ./names
 
+part proofs/saving
+
 // What stays the same when a file is renamed. A disk reuses inodes, so it includes a time.
 pub data Identity { device: Int, inode: Int, born: system.FileTime, is_folder: Bool = false }
 
@@ -33,6 +35,9 @@ pub type Tracker {
   // If this hasn't changed, every tracked file is still where it was.
   pub readonly disturbances: Int = 0,
 }
+  // No two files are ever thought to be in one place.
+  claim every origin, place in @places { @origins.get(place) == origin }
+  claim every place, origin in @origins { @places.get(origin) == place }
 
 // Tracks the files at these paths. A name counts as having come back if it does so within `wait`.
 pub fn Tracker.new(take identities: Map<Text, Identity>, wait: Duration) -> Tracker {
@@ -43,6 +48,8 @@ pub fn Tracker.new(take identities: Map<Text, Identity>, wait: Duration) -> Trac
 
 // Returns when no more names can come back, or none if there are none to wait for.
 pub fn Tracker.undecided_until(self) -> MonotonicTime? {
+  claim every _, vacancy in @vacancies { result is some(time) and time >= vacancy.since + @wait }
+
   var latest = @lost_events_at
   for _, vacancy in @vacancies { latest = max(latest else vacancy.since, vacancy.since) }
   latest.map(time => time + @wait)
@@ -55,6 +62,12 @@ pub fn Tracker.note_caught_up(edit self, time: MonotonicTime) { @caught_up_at = 
 // it was seen to be still missing after its wait.
 fn Tracker.has_expired(self, vacancy: Vacancy) -> Bool {
   @caught_up_at is some(time) and time - vacancy.since > @wait
+}
+
+// True if a tracked file has left this name, and it's still in time to come back.
+spec fn Tracker.is_awaited(self, path: Str) -> Bool {
+  @vacancies.get(path) is some(vacancy)
+    and (if @caught_up_at is some(time) { time - vacancy.since <= @wait })
 }
 
 // A file that's new to us may be a saved version of this one, but another tracked file isn't.
@@ -130,8 +143,8 @@ fn Tracker.note(
     :events_lost => {
       @lost_events_at = now
       @disturbances += 1
-      for name in @vacancies.keys() {
-        if identify(name) is not none { @welcome(name) }
+      for vacant in @vacancies.keys() {
+        if identify(vacant) is not none { @welcome(vacant) }
       }
     }
     // On a disk with no birth times, an edit changes a file's identity.
@@ -190,27 +203,48 @@ fn Tracker.forget_successor(edit self, origin: Str) {
 }
 
 fn Tracker.vacate(edit self, path: Str, is_folder: Bool, now: MonotonicTime) -> Map<Text, Text> {
-  var left: List<Text> = [path]
-  if is_folder {
-    prefix = "{path}/"
-    for place, _ in @origins {
-      if place.starts_with(prefix) { left.push(place) }
+  claim if not is_folder {
+    if (old @origins).get(path) is some(origin) {
+      @vacancies.get(path) == Vacancy { origin, since: now }
+        and result.size == 1
+        and result.get("") == origin
+    } else {
+      result.is_empty() and identical(@vacancies, old @vacancies)
     }
   }
 
   var carried = Map<Text, Text>()
-  for place in left {
-    origin = @origins.swap_remove(place) else continue
-    @places.swap_remove(origin)
-    @vacancies[place] = Vacancy { origin, since: now }
-    carried[place.trim_prefix(path)] = origin
+  if @leave(path, now) is some(origin) { carried[""] = origin }
+  if is_folder {
+    prefix = "{path}/"
+    var inside = List<Text>()
+    for place, _ in @origins {
+      if place.starts_with(prefix) { inside.push(place) }
+    }
+
+    for place in inside {
+      if @leave(place, now) is some(origin) { carried[place.trim_prefix(path)] = origin }
+    }
   }
 
   if not carried.is_empty() { @disturbances += 1 }
   carried
 }
 
+// Returns the origin of the file that was at `place`.
+fn Tracker.leave(edit self, place: Str, now: MonotonicTime) -> Text? {
+  origin = try @origins.swap_remove(place)
+  @places.swap_remove(origin)
+  @vacancies[place] = Vacancy { origin, since: now }
+  origin
+}
+
 fn Tracker.settle_at(edit self, origin: Str, place: Str) {
+  claim @places.get(origin) == place
+  claim every name: Text {
+    name == place or @vacancies.get(name) == (old @vacancies).get(name)
+  }
+
   if @places.get(origin) is some(previous) { @origins.swap_remove(previous) }
   if @origins.get(place) is some(replaced) { @places.swap_remove(replaced) }
   @places[origin] = place
@@ -295,6 +329,8 @@ fn Tracker.owner_of(self, identity: Identity) -> Str? {
 
 // Handles a new file. If its name was only just left, that was a save and not a move.
 fn Tracker.welcome(edit self, path: Str) {
+  claim if (old self).is_awaited(path) { @origins.get(path) == (old @vacancies).get(path)?.origin }
+
   if @vacancies.get(path) is some(vacancy) {
     if not @has_expired(vacancy) or not @places.has(vacancy.origin) {
       @settle_at(copy vacancy.origin, path)

@@ -1,0 +1,44 @@
+// An editor's save, replayed for the prover. Nothing calls this. It holds for any page and any
+// backup name, whatever the tracker has seen before.
+part of tracker
+
+// The page is renamed to `backup`, and at most a wait later a new file gets its name. That file is
+// made there, or is renamed from `temporary`. Returns true if the page's trail ends at its own
+// name, or if this isn't such a save.
+pub fn save_keeps_its_place(
+  take tracker: Tracker,
+  page: List<u8>,
+  backup: List<u8>,
+  temporary: List<u8>?,
+  left_at: MonotonicTime,
+  back_at: MonotonicTime,
+  identify: fn(Str) -> Identity?,
+) -> Bool {
+  claim result
+
+  var trails = tracker
+  (path, to) = (system.decode_file_name(page), system.decode_file_name(backup))
+  origin = copy (trails.origins.get(path) else return true)
+  if back_at - left_at > trails.wait or names.is_ignored(path, false) { return true }
+  if to == path or names.is_draft(to) or names.is_draft(path) { return true }
+
+  trails.note(unix.Change { id: 1, kind: :moved_away, move_id: 1, name: page }, left_at, identify)
+  trails.note(unix.Change { id: 1, kind: :moved_here, move_id: 1, name: backup }, left_at, identify)
+  trails.note_caught_up(back_at)
+  prove trails.is_awaited(path) and trails.vacancies.get(path)?.origin == origin
+
+  if temporary is some(name) {
+    if not trails.is_temporary(system.decode_file_name(name)) { return true }
+    trails.note(unix.Change { id: 1, kind: :moved_away, move_id: 2, name }, back_at, identify)
+    trails.note(unix.Change { id: 1, kind: :moved_here, move_id: 2, name: page }, back_at, identify)
+  } else {
+    trails.note(unix.Change { id: 1, kind: :created, name: page }, back_at, identify)
+  }
+
+  trails.places.get(origin) == path
+}
+
+// It isn't a tracked file, one that has just come from out of sight, or a repair's draft.
+fn Tracker.is_temporary(self, path: Str) -> Bool {
+  not (path.is_empty() or @origins.has(path) or @unsure.has(path) or names.is_draft(path))
+}
