@@ -24,15 +24,19 @@ spec fn has_stayed(origin: Text, trails: Tracker, now: Tree) -> Bool {
     and may_be_at(trails, origin, origin, now)
 }
 
+spec fn keep_what_stayed(paths: Map<Text, Text>, trails: Tracker, now: Tree) -> Bool {
+  every origin: Text {
+    if has_stayed(origin, trails, now) { paths.get(origin) == origin }
+  }
+}
+
 // `unlisted` has files that left earlier, if their links haven't been listed as broken yet.
 pub fn decide(trails: Tracker, now: Tree, unlisted: [Text] = []) -> Moves {
   // Nothing moves to a name that the scan left out, such as a backup's.
   claim lead_into(result.paths, now)
 
   // A file whose trail ends at its old name hasn't moved, wherever its backup is.
-  claim every origin: Text {
-    if has_stayed(origin, trails, now) { result.paths.get(origin) == origin }
-  }
+  claim keep_what_stayed(result.paths, trails, now)
 
   var moves = Moves { paths: Map(), origins: Map() }
   paths_by_identity = Map.of_pairs(now.entries.map((path, entry) => (entry.identity, path)))
@@ -65,10 +69,7 @@ pub fn decide(trails: Tracker, now: Tree, unlisted: [Text] = []) -> Moves {
   }
 
   for origin, _ in trails.identities {
-    invariant lead_into(moves.paths, now)
-    invariant every name: Text {
-      if has_stayed(name, trails, now) { moves.paths.get(name) == name }
-    }
+    invariant lead_into(moves.paths, now) and keep_what_stayed(moves.paths, trails, now)
 
     if moves.paths.has(origin) { continue }
     if may_be_at(trails, origin, origin, now) { moves.add(origin, origin) }
@@ -79,10 +80,7 @@ pub fn decide(trails: Tracker, now: Tree, unlisted: [Text] = []) -> Moves {
 
   // A page that was saved unseen is still known by its name, if its folder was found.
   for origin, _ in trails.identities {
-    invariant lead_into(moves.paths, now)
-    invariant every name: Text {
-      if has_stayed(name, trails, now) { moves.paths.get(name) == name }
-    }
+    invariant lead_into(moves.paths, now) and keep_what_stayed(moves.paths, trails, now)
 
     if moves.paths.has(origin) { continue }
     path = moves.new_path(origin)
@@ -146,7 +144,6 @@ pub fn Moves.new_path(self, path: Str) -> Text {
       new = "{moved}{below}"
       prove if prefix != path { name_of(new) == name_of(path) } by {
         routes.name_is_kept(new, below)
-        routes.name_is_kept(path, below)
       }
 
       return new
