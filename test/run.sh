@@ -41,6 +41,19 @@ wait_for has docs/index.md '[Setup](first%20steps/setup.md#linux) [Style](manual
 wait_for has 'docs/first steps/setup.md' '[Home](../index.md)'
 wait_for has docs/manual/style.md '[Setup](../first%20steps/setup.md)'
 
+# A page that's saved unseen is known by its folder. That takes birth times, which the simulated
+# disk lacks.
+if [ "$(stat -c %W docs/manual)" != 0 ]; then
+  kill -STOP $watcher
+  sed -i '$a Saved.' docs/manual/style.md
+  mkdir docs/archive
+  mv docs/manual docs/archive
+  kill -CONT $watcher
+  wait_for has docs/archive/manual/style.md '[Setup](../../first%20steps/setup.md)'
+  mv docs/archive/manual docs
+  wait_for has docs/manual/style.md '[Setup](../first%20steps/setup.md)'
+fi
+
 # A page that's open for writing is left until it's closed.
 exec 3>> docs/index.md
 mv docs/manual/style.md docs/style.md
