@@ -3,6 +3,8 @@
 ## Open questions
 - **What is a page?** The spec names no format. Here it's a Markdown file (`.md` or `.markdown`), read as CommonMark with GitHub's footnotes. Any other file or folder can be a link's target, but is never edited.
 - **Is it a save when another known page takes the old name?** Here it isn't. After `mv 2.md 3.md; mv 1.md 2.md`, links follow both pages, since they have to reach the same page as before. Only a new file counts as the old name coming back.
+- **Should it guess when the system's reports can't tell?** A page that a script saves and moves through a new folder in one go looks like one that left and another that was made (see below). Here it doesn't guess from the page's text, since a wrong guess would break rule 1.
+- **Should it refuse a disk that can't swap two files?** There rule 4 has a short window (see below). Here it repairs anyway.
 
 ## Rules that must always hold
 1. A repaired link reaches the same page and section as before.
