@@ -392,3 +392,26 @@ test "a link is listed if another page takes the place of its target" with scena
     expect page("index.md") == "[Setup](setup.md#linux) and [Style](setup.md)\n"
   })
 }
+
+test "links follow two pages that trade places through a backup name" with scenarios {
+  with_watcher(process => {
+    move("setup.md", "setup.md~")
+    move("guide/style.md", "setup.md")
+    move("setup.md~", "guide/style.md")
+    expect not log(process).contains("broken")
+    expect page("index.md") == "[Setup](guide/style.md#linux) and [Style](setup.md)\n"
+  })
+}
+
+test "a page isn't taken for the next file to use a temporary name that it had" with scenarios {
+  with_watcher(process => {
+    move("setup.md", "tmp")
+    move("tmp", "install.md")
+    scenarios.wait(100ms)
+    write_file("docs/tmp", style)
+    scenarios.wait(100ms)
+    move("tmp", "guide/style.md")
+    expect log(process).starts_with("moved setup.md -> install.md\n")
+    expect page("index.md") == "[Setup](install.md#linux) and [Style](guide/style.md)\n"
+  })
+}
