@@ -19,8 +19,12 @@ type Removable = Int where 2 <= it < 4  // Otherwise a long run would soon have 
 type Step =
   | move_page(PageNumber, Folder, Name)
   | move_folder(Folder, Folder)
+  | trade_places(PageNumber, PageNumber, Stopover)
   | save(PageNumber, Saving, Edit)
   | remove(Removable, Removal)
+
+// Where the first of two pages waits while the second takes its name.
+type Stopover = backup_name | hidden_name | temporary_name | page_name
 
 type Removal = delete | move_outside | hide
 type Saving = in_place | by_rename | with_backup(Backup)
@@ -86,6 +90,16 @@ fn BackupName.path_for(self, page: Str) -> Text {
     :other_file => "backup.txt"
     :other_page => "{page.trim_suffix(".md")}-old.md"
     :in_new_folder => "backups/page.txt"
+  }
+}
+
+// All but the last are names that saves use too.
+fn Stopover.path_for(self, page: Str) -> Text {
+  match self {
+    :backup_name => BackupName.tilde.path_for(page)
+    :hidden_name => BackupName.hidden.path_for(page)
+    :temporary_name => "unsaved"
+    :page_name => "spare.md"
   }
 }
 
@@ -203,6 +217,16 @@ fn Writer.take_step(edit self, step: Step) {
       @prepare_for(Burst { move_ends: [(number, @pages[number].path), (number, to)] })
       @rename(copy @pages[number].path, to)
       @pages[number].path = to
+    }
+    :trade_places(first, second, stopover) => {
+      if first == second or @pages[first].is_removed or @pages[second].is_removed { return }
+      (a, b) = (copy @pages[first].path, copy @pages[second].path)
+      @prepare_for(Burst { move_ends: [(first, a), (first, b), (second, a), (second, b)] })
+      @rename(a, stopover.path_for(a))
+      @rename(b, a)
+      @rename(stopover.path_for(a), b)
+      @pages[first].path = b
+      @pages[second].path = a
     }
     :move_folder(from, to) => {
       (source, target) = (from.prefix.trim_suffix("/"), to.prefix.trim_suffix("/"))
