@@ -26,6 +26,15 @@ pub fn is_ignored(path: Str, is_folder: Bool) -> Bool {
   name_of(path).starts_with(".") or (not is_folder and is_backup(name_of(path)))
 }
 
+// True if both are pages' names, or they have the same extension.
+pub fn are_of_one_kind(a: Str, b: Str) -> Bool {
+  claim if a == b or (is_page(a) and is_page(b)) { result }
+
+  (is_page(a) and is_page(b)) or extension_of(a) == extension_of(b)
+}
+
+fn extension_of(path: Str) -> Str { name_of(path).cut_last('.').1 else "" }
+
 fn is_backup(name: Str) -> Bool {
   if is_page(name) { return false }
   lower = name.lower_ascii()
@@ -39,6 +48,7 @@ fn has_suffix_after(name: Str, extension: Str) -> Bool {
 }
 
 expect is_page("x/a.md") and is_page("A.Markdown") and not is_page("a.md/b")
+expect are_of_one_kind("a.png", "x/b.png") and not are_of_one_kind("a.md", "x.md/tmp")
 
 test "backups and hidden files are ignored" {
   expect is_ignored(

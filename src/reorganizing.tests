@@ -475,3 +475,33 @@ test "a link is listed if its target is displaced during the repairs of other mo
     ([:move_page(1, :x, :a)], :long),
   ])
 }
+
+test "pages trade places through any name, even in a folder that was just made" with scenarios {
+  without_pauses([
+    :move_page(0, :y, :b),
+    :trade_places(each(0, 1), each(0, 1), each(Stopover.all)),
+    save(each(0, 1)),
+  ])
+}
+
+test "a saved page's file isn't forgotten when its trail runs into another's" with scenarios {
+  reorganize([
+    ([save(1), :remove(2, :hide)], :in_repairs(0)),
+    (
+      [:move_page(0, :xy, :c), :trade_places(0, 1, :temporary_name), :move_page(0, :top, :c)],
+      :long,
+    ),
+  ])
+}
+
+test "a removed page isn't brought back by a temporary name that it had" with scenarios {
+  without_pauses([:trade_places(2, 0, :temporary_name), :remove(2, each(Removal.all)), save(0)])
+}
+
+test "a saved page isn't taken for another that passes through its name and is removed"
+    with scenarios {
+  reorganize([
+    ([:save(0, :in_place, :add_text), :remove(2, :delete)], :one_wait),
+    ([:move_page(3, :y, :d), :trade_places(3, 0, each(Stopover.all)), :remove(3, :delete)], :long),
+  ])
+}

@@ -28,6 +28,8 @@ pub type Tracker {
   pub readonly places: Map<Text, Text>,  // by origin, for the files that are still in sight
   origins: Map<Text, Text>,  // the reverse
   vacancies: Map<Text, Vacancy> = Map(),
+  // The origins of the files that were renamed to hidden or backup names, by those names.
+  set_aside: Map<Text, Text> = Map(),
   departures: Map<Int, Departure> = Map(),  // by the number that both halves of a rename share
   unsure: Set<Text> = Set(),  // paths to look at after this batch, as no trail accounts for them
   caught_up_at: MonotonicTime? = none,  // every change before this time has been taken in
@@ -64,9 +66,10 @@ fn Tracker.has_expired(self, vacancy: Vacancy) -> Bool {
   @caught_up_at is some(time) and time - vacancy.since > @wait
 }
 
-// True if a tracked file has left this name, and it's still in time to come back.
+// True if a tracked file has left this name, which suits it, and it's still in time to come back.
 spec fn Tracker.is_awaited(self, path: Str) -> Bool {
   @vacancies.get(path) is some(vacancy)
+    and names.are_of_one_kind(vacancy.origin, path)
     and (if @caught_up_at is some(time) { time - vacancy.since <= @wait })
 }
 
@@ -120,14 +123,26 @@ fn Tracker.note(
   identify: fn(Str) -> Identity?,
 ) {
   path = system.decode_file_name(change.name)
+  set_aside = @set_aside.swap_remove(path)  // After any change but a rename, it's another file.
   match change.kind {
     :moved_away => {
-      carried = @vacate(path, change.is_folder, now)
+      var carried = @vacate(path, change.is_folder, now)
+
+      // Unless its name has come back, it wasn't a backup, and it's on its way somewhere else.
+      if set_aside is some(origin) and not @places.has(origin) {
+        carried[""] = origin
+        @disturbances += 1
+      }
+
       @departures[change.move_id] = Departure { from: path, carried }
     }
     :removed => {
       // A successor may be so new that the next file to be made gets its inode and its time.
-      if @origins.get(path) is some(origin) { @forget_successor(copy origin) }
+      // But if the trail is only a guess, it may be another file that has gone.
+      if @origins.get(path) is some(origin) and not @unsure.has(path) {
+        @forget_successor(copy origin)
+      }
+
       _ = @vacate(path, false, now)
     }
     :moved_here => {
@@ -182,6 +197,11 @@ fn Tracker.identify_saved_files(edit self, identify: fn(Str) -> Identity?) {
       found[origin] = identity
     }
   }
+
+  // A trail that ends at an unsaved page's file is wrong, and says nothing about the saved one.
+  found.retain((_, identity) => {
+    @owner_of(identity) is not some(owner) or @unidentified.has(owner)
+  })
 
   // One page's new file may have the identity that another's has just given up.
   for origin, _ in found { @forget_successor(origin) }
@@ -259,20 +279,23 @@ fn Tracker.finish_rename(
   is_folder: Bool,
   identify: fn(Str) -> Identity?,
 ) {
+  is_unseen = departure.from.is_empty() or @unsure.has(departure.from)
   if names.is_draft(to) {
     // A repair swapped the page with its draft, which Linux reports as two renames.
     origin = departure.carried.get("") else return
     @settle_at(origin, departure.from)
     @disturbances -= 1
-  } else if names.is_ignored(to, is_folder) or names.is_draft(departure.from) {
+  } else if names.is_ignored(to, is_folder) {
+    if departure.carried.get("") is some(origin) { @set_aside[to] = origin }
+    if is_unseen { @unsure.add(to) }
+  } else if names.is_draft(departure.from) {
     return
   } else if departure.carried.is_empty() {
-    is_unseen = departure.from.is_empty() or @unsure.has(departure.from)
     if not is_folder { @note_stranger(to, is_unseen, identify(to)) }
   } else {
     for below, origin in departure.carried { @settle_at(origin, "{to}{below}") }
 
-    if @unsure.has(departure.from) { @unsure.add(to) }
+    if is_unseen { @unsure.add(to) }
   }
 }
 
@@ -303,8 +326,12 @@ fn Tracker.recognize(
   now: MonotonicTime,
   identify: fn(Str) -> Identity?,
 ) {
-  if names.is_ignored(path, is_folder) { return }
   identity = identify(path) else return
+  if names.is_ignored(path, is_folder) {
+    if @owner_of(identity) is some(origin) { @set_aside[path] = copy origin }
+    return
+  }
+
   origin = copy (@owner_of(identity) else {
     if is_folder { return }
     @welcome(path)
@@ -331,7 +358,8 @@ fn Tracker.owner_of(self, identity: Identity) -> Str? {
 fn Tracker.welcome(edit self, path: Str) {
   claim if (old self).is_awaited(path) { @origins.get(path) == (old @vacancies).get(path)?.origin }
 
-  if @vacancies.get(path) is some(vacancy) {
+  // A page that left a name such as `tmp` was only passing through, and wasn't being saved there.
+  if @vacancies.get(path) is some(vacancy) and names.are_of_one_kind(vacancy.origin, path) {
     if not @has_expired(vacancy) or not @places.has(vacancy.origin) {
       @settle_at(copy vacancy.origin, path)
     }

@@ -21,6 +21,7 @@ pub fn save_keeps_its_place(
   origin = copy (trails.origins.get(path) else return true)
   if back_at - left_at > trails.wait or names.is_ignored(path, false) { return true }
   if to == path or names.is_draft(to) or names.is_draft(path) { return true }
+  if not names.are_of_one_kind(origin, path) { return true }
 
   trails.note(unix.Change { id: 1, kind: :moved_away, move_id: 1, name: page }, left_at, identify)
   trails.note(unix.Change { id: 1, kind: :moved_here, move_id: 1, name: backup }, left_at, identify)
@@ -41,4 +42,5 @@ pub fn save_keeps_its_place(
 // It isn't a tracked file, one that has just come from out of sight, or a repair's draft.
 fn Tracker.is_temporary(self, path: Str) -> Bool {
   not (path.is_empty() or @origins.has(path) or @unsure.has(path) or names.is_draft(path))
+    and not @set_aside.has(path)
 }
