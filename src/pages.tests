@@ -62,3 +62,10 @@ test "a repair that would change how the page is read is refused" {
   // Without the quote in its old path, the link would become part of an HTML attribute.
   expect repair("<i a='[a](x/'b/../../a.md)'>", a_moved) fails Unrepairable {}
 }
+
+test "renumbered links aren't repaired twice if their labels are alike, or are renumbered too" {
+  expect repair_edited("![](a.md)\n![](b.md)", "![](b.md)\n![](c.md)", renumbered)
+    == "![](b.md)\n![](c.md)"
+  expect repair_edited("[A](a.md)\n[B](b.md)", "[B](b.md)\n[C](c.md)", renumbered)
+    == "[B](b.md)\n[C](c.md)"
+}
