@@ -1,9 +1,9 @@
 import ./helpers { tracker_of, tree_of }
 
-const before = "index.md:1 a.md:2 b.md:3 x/:4"
+const handbook = "index.md:1 a.md:2 b.md:3 x/:4"
 
 // Reads index.md, lets the tree become `after`, rereads the page as `edited`, and repairs it.
-fn repair_edited(text: Str, edited: Str, after: Str) -> Text {
+fn repair_edited(text: Str, edited: Str, after: Str, before: Str = handbook) -> Text {
   (first, second) = (tree_of(before), tree_of(after))
   var page = Page("index.md")
   page.reread(text, moves.decide(tracker_of(before), first), first)
@@ -68,4 +68,73 @@ test "renumbered links aren't repaired twice if their labels are alike, or are r
     == "![](b.md)\n![](c.md)"
   expect repair_edited("[A](a.md)\n[B](b.md)", "[B](b.md)\n[C](c.md)", renumbered)
     == "[B](b.md)\n[C](c.md)"
+}
+
+// Pages 1.md to 4.md get new numbers, and the writer mends the links to some of them at once.
+type Chapter = Int where 1 <= it <= 4
+type Citations = List<Chapter> where it.size <= 6
+type Renumbering = insert_before(Chapter) | exchange(Chapter, Chapter) | rotate
+type Labels = alike | distinct
+
+fn Renumbering.apply(self, chapter: Int) -> Int {
+  match self {
+    :insert_before(first) => if chapter >= first { chapter + 1 } else { chapter }
+    :exchange(a, b) => if chapter == a { b } else if chapter == b { a } else { chapter }
+    :rotate => chapter % 4 + 1
+  }
+}
+
+fn repair_renumbered(text: Str, edited: Str, renumbering: Renumbering) -> Text {
+  first = "index.md:9 1.md:1 2.md:2 3.md:3 4.md:4"
+  second = [1, 2, 3, 4].map(chapter => "{renumbering.apply(chapter)}.md:{chapter}").join(" ")
+  repair_edited(text, edited, "index.md:9 {second}", first)
+}
+
+test "whichever links the writer has mended, each ends up at its page" (
+  cited: Citations,
+  mended: Set<Chapter>,
+  renumbering: Renumbering,
+  labels: Labels,
+) {
+  var text = "", edited = "", expected = ""
+  for index, chapter in cited {
+    label = if labels is :alike { "" } else { "{index}" }
+    new = renumbering.apply(chapter)
+    text.add("[{label}]({chapter}.md)\n")
+    edited.add("[{label}]({if mended.has(chapter) { new } else { chapter }}.md)\n")
+    expected.add("[{label}]({new}.md)\n")
+  }
+
+  expect repair_renumbered(text, edited, renumbering) == expected
+}
+
+// Such a page can't be told from a reordered one if chapters only trade numbers.
+test "a page that the writer has mended for a new chapter stays as it is, whatever else changed" (
+  cited: Citations,
+  first: Chapter,
+  has_numbered_labels: Bool,
+  adds_link: Bool,
+) {
+  renumbering = Renumbering.insert_before(first)
+  var text = "", edited = if adds_link { "[](index.md)\n" } else { "" }
+  for chapter in cited {
+    new = renumbering.apply(chapter)
+    text.add("[{if has_numbered_labels { chapter } else { 0 }}]({chapter}.md)\n")
+    edited.add("[{if has_numbered_labels { new } else { 0 }}]({new}.md)\n")
+  }
+
+  expect repair_renumbered(text, edited, renumbering) == edited
+}
+
+test "links that are only reordered or removed are all repaired" (
+  cited: Citations,
+  kept: Set<Chapter>,
+  renumbering: Renumbering,
+) {
+  remaining = cited.filter(chapter => kept.has(chapter)).reversed()
+  expect repair_renumbered(
+    cited.map(chapter => "[{chapter}]({chapter}.md)\n").join(""),
+    remaining.map(chapter => "[{chapter}]({chapter}.md)\n").join(""),
+    renumbering,
+  ) == remaining.map(chapter => "[{chapter}]({renumbering.apply(chapter)}.md)\n").join("")
 }
