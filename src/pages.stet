@@ -133,19 +133,52 @@ pub fn Page.reread(edit self, bytes: [u8], moves: Moves, now: Tree) {
 
   var links = parse(now.top, @path, bytes)
   earlier = Earlier.of(@links, links)
+  is_in_step = are_in_step(@links, links)
   for at, edit link in links {
     invariant every done in links[..at] {
       done.target == done.reaches or now.has(done.target) or is_target(done.target, @links)
     }
 
-    link.target = earlier.target_of(link) else @new_target(link, moves, now)
+    link.target = if is_in_step {
+      @links[at].target
+    } else {
+      earlier.target_of(link) else @new_target(link, moves, now)
+    }
   }
 
   @adopt(links)
 }
 
+// True if the page has the same links in the same order, though some may have been repaired.
+fn are_in_step(before: [Link], after: [Link]) -> Bool {
+  before.size == after.size and every i in 0..before.size {
+    after[i].lead == before[i].lead
+      and (after[i].path == before[i].path or after[i].reaches == before[i].target)
+  }
+}
+
+// After chapters are renumbered, a repaired link may look just like the next one did. It shows only
+// in the whole run: no link leads to the first old name, and each new name has its share of links.
+// Returns the targets in such runs.
+fn renumbered_targets(before: [Link], after: [Link]) -> Set<Text> {
+  var wanted = Map<Text, Int>(), found = Map<Text, Int>(), renumbered = Set<Text>()
+  var next = Map.of(before.filter(link => link.is_stale()), link => (link.reaches, link.target))
+  for link in before { wanted.increment(link.target) }
+  for link in after { found.increment(link.reaches) }
+
+  for first in next.keys() {
+    if found.has(first) { continue }
+    var run: List<Text> = [first]
+    while next.swap_remove(run[run.size - 1]) is some(target) { run.push(target) }
+    if run[1..].all(name => found.get(name) == wanted.get(name)) { renumbered.extend(run[1..]) }
+  }
+
+  renumbered
+}
+
 // A page's links before it was edited.
 type Earlier {
+  renumbered: Set<Text>,
   by_lead_and_path: Map<(List<u8>, List<u8>), Text>,
   leads_and_targets: Set<(List<u8>, Text)>,
   by_path: Map<List<u8>, Text>,  // only those that may have been reworded
@@ -163,6 +196,7 @@ fn Earlier.of(links: [Link], current: [Link]) -> Earlier {
   }
 
   Earlier {
+    renumbered: renumbered_targets(links, current),
     by_lead_and_path: Map.of(links, link => ((link.lead, link.path), link.target)),
     leads_and_targets: Set.of(links.map(link => (link.lead, link.target))),
     by_path,
@@ -170,6 +204,7 @@ fn Earlier.of(links: [Link], current: [Link]) -> Earlier {
 }
 
 fn Earlier.target_of(self, link: Link) -> Text? {
+  if @renumbered.has(link.reaches) { return link.reaches }
   if @by_lead_and_path.get((link.lead, link.path)) is some(target) { return target }
 
   // The writer or their editor has already repaired it. After chapters are renumbered, its new path
