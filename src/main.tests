@@ -415,3 +415,25 @@ test "a page isn't taken for the next file to use a temporary name that it had" 
     expect page("index.md") == "[Setup](install.md#linux) and [Style](guide/style.md)\n"
   })
 }
+
+test "a page that moves along with its hidden pictures keeps its links to them" with scenarios {
+  with_watcher(process => {
+    write_file("docs/.assets/map.png", "")
+    write_file("docs/faq.md", "![](.assets/map.png)")
+    _ = log(process)
+    move("faq.md", "guide/faq.md")
+    move(".assets", "guide/.assets")
+    expect log(process) == "moved faq.md -> guide/faq.md\n"
+    expect page("guide/faq.md") == "![](.assets/map.png)"
+  })
+}
+
+test "a page that's moved back to where its links work isn't changed" with scenarios {
+  with_handbook(() => {
+    move("setup.md", "guide/setup.md")
+    process = start()
+    move("guide/setup.md", "setup.md")
+    expect log(process) == "moved guide/setup.md -> setup.md\n"
+    expect page("setup.md") == setup and page("index.md") == index
+  })
+}
