@@ -437,3 +437,28 @@ test "a page that's moved back to where its links work isn't changed" with scena
     expect page("setup.md") == setup and page("index.md") == index
   })
 }
+
+type Fate = stays | moves_along | is_copied_along | is_removed
+
+test "a moved page's link reaches its file if that's beside either of the page's places"
+    with scenarios {
+  with_watcher(process => {
+    name = each("map.png", ".map.png", "map.png.old", "maps/a.png", ".maps/a.png")
+    write_file("docs/{name}", "map")
+    write_file("docs/faq.md", "![]({name})")
+    _ = log(process)
+
+    fate = each(Fate.all)
+    move("faq.md", "guide/faq.md")
+    if fate is :moves_along { move(name.cut('/').0, "guide/{name.cut('/').0}") }
+    if fate is :is_copied_along { write_file("docs/guide/{name}", "map") }
+    if fate is :is_copied_along | :is_removed { scenarios.remove_file("docs/{name}") }
+
+    // A link is listed if its target has left the tree, even if another file is there now.
+    was_in_tree = name is "map.png" | "maps/a.png"
+    is_listed = fate is :is_removed or (fate is :is_copied_along and was_in_tree)
+    expect log(process).count("broken guide/faq.md:1: ") == if is_listed { 1 } else { 0 }
+    expect page("guide/faq.md")
+      == if fate is :stays | :is_removed { "![](../{name})" } else { "![]({name})" }
+  })
+}
