@@ -223,6 +223,18 @@ fn Page.new_target(self, link: Link, moves: Moves, now: Tree) -> Text {
   if now.has(before) { before } else { link.reaches }
 }
 
+// A link that works as it's written isn't rewritten to lead nowhere. Its target may have moved
+// along unseen, as a hidden file does. `exists` returns none if it can't tell, and `gaps` has the
+// places of the files that have just left the tree.
+pub fn Page.keep_working_links(edit self, gaps: Set<Text>, exists: fn(Str) -> Bool?) {
+  for edit link in @links {
+    if link.is_stale() and exists(link.target) == false and exists(link.reaches) == true {
+      if gaps.has(link.target) { @displaced.add(link.path) }
+      link.target = link.reaches
+    }
+  }
+}
+
 // Makes these the page's links.
 pub fn Page.adopt(edit self, take links: List<Link>) {
   for link in @links {

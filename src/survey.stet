@@ -2,6 +2,7 @@
 import io
 import system
 import ./names
+import ./routes
 import ./tracker { Identity }
 import ./tree { Entry, Tree }
 
@@ -74,7 +75,13 @@ pub fn read_whole(folder: io.Folder, path: Str) -> List<u8> {
   folder.read(path)
 }
 
-// True only if it's certain. A path through a symbolic link or a closed folder may lead somewhere.
-pub fn is_missing(root: io.Folder, path: Str) -> Bool {
-  (root.stat(path) is none) catch _ { false }
+// Returns none if it isn't certain. A path that leaves the tree, or goes through a symbolic link or
+// a closed folder, may lead somewhere.
+pub fn exists(root: io.Folder, scanned: Tree, path: Str) -> Bool? {
+  if scanned.has(path) { return true }
+  if routes.is_outside(path) { return none }
+
+  // The scan leaves out hidden files, so the disk has the last word.
+  stat = root.stat(path) catch _ { return none }
+  stat is not none
 }

@@ -28,6 +28,7 @@ test "a file keeps its identity through a rename, but not through a save" {
 test "a path through a symbolic link isn't called missing" {
   root = folder_with(["x/a.md"])
   file_details.make_symlink_below(root, "shortcut", "x")
-  expect is_missing(root, "x/b.md") and not is_missing(root, "x/a.md")
-  expect not is_missing(root, "shortcut/a.md")
+  expect exists(root, tree_of(""), "x/b.md") == false
+  expect exists(root, tree_of(""), "x/a.md") == true
+  expect exists(root, tree_of(""), each("shortcut/a.md", "../a.md")) is none
 }

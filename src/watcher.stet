@@ -115,6 +115,11 @@ fn Watcher.settle(edit self, edit findings: Findings) -> Moves? {
   moved = moves.decide(@changes.trails, found.tree, @unlisted)
   @unlisted = moved.gaps(found.tree)
   @book.update(found.tree, moved, contents)
+  gaps = Set.of(@unlisted)
+  for edit page in @book.pages {
+    page.keep_working_links(gaps, path => survey.exists(@root, @book.tree, path))
+  }
+
   @report_moves(moved)
   if edit @reported is some(earlier) { earlier.forget_moved_pages(moved) }
   @changes.restart(Tracker(@book.files_to_track(), @wait), since_scan, @root)
@@ -245,10 +250,8 @@ fn Watcher.find_broken_links(edit self, edit findings: Findings) {
   var unscanned = Set<Text>()
   for page in @book.pages {
     for link in page.links {
-      if @book.tree.has(link.target) or routes.is_outside(link.target) { continue }
-
-      // The scan leaves out hidden files, so the disk has the last word.
-      if survey.is_missing(@root, link.target) {
+      if @book.tree.has(link.target) { continue }
+      if survey.exists(@root, @book.tree, link.target) == false {
         findings.add_broken(page.path, link)
       } else {
         unscanned.add(link.target)
