@@ -462,3 +462,25 @@ test "a moved page's link reaches its file if that's beside either of the page's
       == if fate is :stays | :is_removed { "![](../{name})" } else { "![]({name})" }
   })
 }
+
+test "a save changes no links if its temporary file has a page's name" with scenarios {
+  with_watcher(process => {
+    write_file("docs/setup.new.md", "{setup}More.")
+    scenarios.wait(300ms)
+    move("setup.md", "setup.old.md")
+    move("setup.new.md", "setup.md")
+    expect log(process) == "" and page("index.md") == index
+  })
+}
+
+fn exchange(a: Str, b: Str) {
+  expect docs().swap(a, b) catch e { panic("{e}") }
+}
+
+test "a save changes no links if it swaps the page with its new version" with scenarios {
+  with_watcher(process => {
+    write_file("docs/setup.prev", "{setup}More.")
+    exchange("setup.prev", "setup.md")
+    expect log(process) == "" and page("index.md") == index
+  })
+}
