@@ -484,3 +484,52 @@ test "a save changes no links if it swaps the page with its new version" with sc
     expect log(process) == "" and page("index.md") == index
   })
 }
+
+type Finish = replaces | after_backup | after_ordinary_backup | swaps_in | is_swapped_with
+
+test "no way of putting a new file in a page's place changes a link" with scenarios {
+  with_watcher(process => {
+    temporary = each("sed1a2b", ".setup.md", "setup.new.md", "guide/setup.md")
+    write_file("docs/{temporary}", "{setup}More.")
+    scenarios.wait(each(0s, 300ms))
+    finish = each(Finish.all)
+    if finish is :after_backup { move("setup.md", "setup.md~") }
+    if finish is :after_ordinary_backup { move("setup.md", "setup-old.md") }
+    match finish {
+      :replaces => move(temporary, "setup.md")
+      :after_backup | :after_ordinary_backup => {
+        scenarios.wait(each(0s, 900ms))
+        move(temporary, "setup.md")
+      }
+      :swaps_in => exchange(temporary, "setup.md")
+      :is_swapped_with => exchange("setup.md", temporary)
+    }
+
+    // The copy in another folder is a page whose own links lead nowhere.
+    expect log(process).lines().all(line => line.starts_with("broken guide/setup.md:"))
+    expect page("index.md") == index and page("setup.md") == "{setup}More."
+  })
+}
+
+test "nor does putting a new copy in a folder's place" with scenarios {
+  with_watcher(process => {
+    write_file("docs/next/style.md", style)
+    write_file("docs/next/logo.png", "")
+    scenarios.wait(each(0s, 300ms))
+    move("guide", "guide.old")
+    move("next", "guide")
+    expect log(process) == "" and page("index.md") == index and page("setup.md") == setup
+  })
+}
+
+test "a page that's older than the wait, or is linked to, isn't a temporary file" with scenarios {
+  with_watcher(process => {
+    is_linked = each(false, true)
+    write_file("docs/draft.md", "")
+    if is_linked { write_file("docs/guide/style.md", "[Draft](../draft.md)") }
+    scenarios.wait(if is_linked { 300ms } else { 2s })
+    move("setup.md", "install.md")
+    move("draft.md", "setup.md")
+    expect log(process).starts_with("moved draft.md -> setup.md\nmoved setup.md -> install.md\n")
+  })
+}
