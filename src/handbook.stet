@@ -6,7 +6,11 @@ import ./routes { Top }
 import ./tracker { Identity }
 import ./tree { Tree }
 
-pub type Handbook { pub readonly tree: Tree, pub pages: List<Page> }
+pub type Handbook {
+  pub readonly tree: Tree,
+  pub pages: List<Page>,
+  arrivals: Map<Text, MonotonicTime> = Map(),  // when each recent file or folder was first seen
+}
 
 pub fn Handbook.empty(top: Top) -> Handbook { Handbook { tree: Tree(top), pages: [] } }
 
@@ -23,6 +27,32 @@ pub fn Handbook.update(edit self, take now: Tree, moved: Moves, contents: Map<Te
   }
 
   @tree = now
+}
+
+// Call this before `update`. What was first seen more than `wait` ago is no longer recent.
+pub fn Handbook.note_arrivals(
+  edit self,
+  now: Tree,
+  moved: Moves,
+  time: MonotonicTime,
+  wait: Duration,
+) {
+  if @tree.entries.is_empty() { return }  // There's no telling how old the first scan's files are.
+  @arrivals.retain((path, first_seen) => time - first_seen <= wait and now.has(path))
+  for path, _ in now.entries {
+    if not @tree.has(path) and moved.origin_of(path) is none { @arrivals[path] = time }
+  }
+}
+
+// The recent arrivals that no older page links to. Any of them may be a save's temporary file.
+pub fn Handbook.newcomers(self) -> Map<Text, MonotonicTime> {
+  var newcomers = copy @arrivals
+  for page in @pages {
+    if newcomers.is_empty() or @arrivals.has(page.path) { continue }
+    for link in page.links { newcomers.swap_remove(link.target) }
+  }
+
+  newcomers
 }
 
 pub fn page_paths(now: Tree) -> List<Text> {

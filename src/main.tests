@@ -515,10 +515,12 @@ test "nor does putting a new copy in a folder's place" with scenarios {
   with_watcher(process => {
     write_file("docs/next/style.md", style)
     write_file("docs/next/logo.png", "")
-    scenarios.wait(each(0s, 300ms))
+    is_scanned = each(false, true)
+    if is_scanned { scenarios.wait(300ms) }
     move("guide", "guide.old")
     move("next", "guide")
-    expect log(process) == "" and page("index.md") == index and page("setup.md") == setup
+    expect log(process) == if is_scanned { "moved next -> guide\n" } else { "" }
+    expect page("index.md") == index and page("setup.md") == setup
   })
 }
 

@@ -19,7 +19,8 @@ data Departure { from: Text, carried: Map<Text, Text> }
 pub type Tracker {
   wait: Duration,
   pub readonly identities: Map<Text, Identity>,  // by origin
-  owners: Map<Identity, Text>,                   // the reverse
+  owners: Map<Identity, Text>,  // the reverse
+  newcomers: Map<Text, MonotonicTime>,  // when each file that may be a temporary one was first seen
   // An editor's save may put a new file in a page's place. These are the latest ones, by origin.
   successors: Map<Text, Identity> = Map(),
   successor_owners: Map<Identity, Text> = Map(),
@@ -42,10 +43,14 @@ pub type Tracker {
   claim every place, origin in @origins { @places.get(origin) == place }
 
 // Tracks the files at these paths. A name counts as having come back if it does so within `wait`.
-pub fn Tracker.new(take identities: Map<Text, Identity>, wait: Duration) -> Tracker {
+pub fn Tracker.new(
+  take identities: Map<Text, Identity>,
+  wait: Duration,
+  take newcomers: Map<Text, MonotonicTime> = Map(),
+) -> Tracker {
   places = Map.of(identities.keys(), path => (path, path))
   owners = Map.of_pairs(identities.map((path, identity) => (identity, path)))
-  Tracker { wait, identities, owners, places, origins: places }
+  Tracker { wait, identities, owners, newcomers, places, origins: places }
 }
 
 // Returns when no more names can come back, or none if there are none to wait for.
@@ -116,6 +121,16 @@ pub fn Tracker.note_batch(
   for path in replace(edit @unsure, Set()) { @recognize(path, false, now, identify) }
 }
 
+// A swap is reported as two renames, and the second seems to leave a name that's still there. So a
+// name has come back if a scan finds a new file there that no report accounts for.
+pub fn Tracker.note_scan(edit self, scanned: fn(Str) -> Identity?) {
+  for path in @vacancies.keys() {
+    identity = scanned(path) else continue
+    if identity.is_folder or @owner_of(identity) is not none { continue }
+    @settle_at(copy @vacancies[path].origin, path)
+  }
+}
+
 fn Tracker.note(
   edit self,
   change: unix.Change,
@@ -148,7 +163,7 @@ fn Tracker.note(
     :moved_here => {
       departure = @departures.swap_remove(change.move_id)
         else Departure { from: "", carried: Map() }
-      @finish_rename(departure, path, change.is_folder, identify)
+      @finish_rename(departure, path, change.is_folder, now, identify)
     }
     :created if change.was_listed => @recognize(path, change.is_folder, now, identify)
     :created => if not change.is_folder {
@@ -179,7 +194,11 @@ pub fn Tracker.note_repair(edit self, path: Str, identity: Identity) {
 
 // Links mustn't follow the page's old file from now on, even if the new one is never seen.
 fn Tracker.note_new_file(edit self, path: Str) {
-  origin = copy (@origins.get(path) else return)
+  if @origins.get(path) is some(origin) { @disown(copy origin) }
+}
+
+// Stops knowing a page by any file that it has been.
+fn Tracker.disown(edit self, origin: Str) {
   @forget_successor(origin)
   @outdated.add(origin)
 }
@@ -277,6 +296,7 @@ fn Tracker.finish_rename(
   departure: Departure,
   to: Str,
   is_folder: Bool,
+  now: MonotonicTime,
   identify: fn(Str) -> Identity?,
 ) {
   is_unseen = departure.from.is_empty() or @unsure.has(departure.from)
@@ -290,13 +310,39 @@ fn Tracker.finish_rename(
     if is_unseen { @unsure.add(to) }
   } else if names.is_draft(departure.from) {
     return
-  } else if departure.carried.is_empty() {
+  } else if departure.carried.is_empty() or @is_new_version(departure, to, now) {
+    for _, temporary in departure.carried { @disown(temporary) }
     if not is_folder { @note_stranger(to, is_unseen, identify(to)) }
   } else {
+    // This may be half of a swap with the page's new version.
+    if @origins.get(to) is some(other) and @is_newcomer(other, now) {
+      if not @are_newcomers(departure, now) { @disown(copy other) }
+    }
+
     for below, origin in departure.carried { @settle_at(origin, "{to}{below}") }
 
     if is_unseen { @unsure.add(to) }
   }
+}
+
+// True if what's renamed was only just made, and takes the name of something older. That's a save,
+// whether or not a scan happened to see its temporary file.
+fn Tracker.is_new_version(self, departure: Departure, to: Str, now: MonotonicTime) -> Bool {
+  (older, left_at) = match (@origins.get(to), @vacancies.get(to)) {
+    (some(origin), _) => (origin, now)
+    (none, some(vacancy)) if not @has_expired(vacancy) => (vacancy.origin, vacancy.since)
+    else => return false
+  }
+
+  @are_newcomers(departure, left_at) and not @is_newcomer(older, left_at)
+}
+
+fn Tracker.are_newcomers(self, departure: Departure, time: MonotonicTime) -> Bool {
+  departure.carried.all((_, origin) => @is_newcomer(origin, time))
+}
+
+fn Tracker.is_newcomer(self, origin: Str, time: MonotonicTime) -> Bool {
+  @newcomers.get(origin) is some(first_seen) and time - first_seen <= @wait
 }
 
 // Handles the rename of a file that isn't on any trail. It's usually an editor's temporary file,
@@ -365,5 +411,6 @@ fn Tracker.welcome(edit self, path: Str) {
     }
   }
 
+  @vacancies.swap_remove(path)
   @note_save(path)
 }

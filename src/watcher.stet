@@ -112,8 +112,10 @@ fn Watcher.settle(edit self, edit findings: Findings) -> Moves? {
     )
   }
 
+  @changes.trails.note_scan(path => found.tree.entries.get(path)?.identity)
   moved = moves.decide(@changes.trails, found.tree, @unlisted)
   @unlisted = moved.gaps(found.tree)
+  @book.note_arrivals(found.tree, moved, Clock.monotonic(), @wait)
   @book.update(found.tree, moved, contents)
   gaps = Set.of(@unlisted)
   for edit page in @book.pages {
@@ -122,7 +124,7 @@ fn Watcher.settle(edit self, edit findings: Findings) -> Moves? {
 
   @report_moves(moved)
   if edit @reported is some(earlier) { earlier.forget_moved_pages(moved) }
-  @changes.restart(Tracker(@book.files_to_track(), @wait), since_scan, @root)
+  @changes.restart(Tracker(@book.files_to_track(), @wait, @book.newcomers()), since_scan, @root)
   @unread = unread
   moved
 }
