@@ -505,3 +505,12 @@ test "a saved page isn't taken for another that passes through its name and is r
     ([:move_page(3, :y, :d), :trade_places(3, 0, each(Stopover.all)), :remove(3, :delete)], :long),
   ])
 }
+
+test "pages that trade places aren't lost if a new folder's listing is ahead of the reports"
+    with scenarios {
+  reorganize([
+    ([:remove(2, :move_outside)], :one_wait),
+    ([:move_page(1, :xy, :a), :move_page(1, :y, :c)], :short),
+    ([:trade_places(3, 0, each(Stopover.all)), :move_page(0, :y, :d)], :long),
+  ])
+}

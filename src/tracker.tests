@@ -127,3 +127,16 @@ test "a repair's swap doesn't bring back a page that has moved since" {
   scene.rename("a.md", ".relink-1")
   expect scene.place("a.md") == "x/a.md"
 }
+
+test "renames that are reported after a listing has shown their outcome aren't saves" {
+  var scene = Scene()
+  scene.inodes["x/a.md"] = 1
+  scene.inodes["a.md"] = 2
+  scene.report(:created, "x/a.md", was_listed: true)
+  for (from, to) in [("b.md", "t.md"), ("a.md", "b.md"), ("t.md", "a.md")] {
+    scene.rename(from, to)
+  }
+
+  scene.report(:moved_away, "b.md")
+  expect scene.place("a.md") == "x/a.md" and scene.place("b.md") == "a.md"
+}
