@@ -514,3 +514,24 @@ test "pages that trade places aren't lost if a new folder's listing is ahead of 
     ([:trade_places(3, 0, each(Stopover.all)), :move_page(0, :y, :d)], :long),
   ])
 }
+
+test "a page whose trail has a gap isn't taken for a new file later in the script" with scenarios {
+  without_pauses([
+    :move_page(2, :y, :a),
+    :trade_places(0, 2, :hidden_name),
+    :trade_places(2, 0, :temporary_name),
+    :trade_places(1, 0, :hidden_name),
+    :trade_places(2, 0, :page_name),
+    :remove(2, :move_outside),
+  ])
+}
+
+test "a page that's set aside isn't taken for an unknown file that passes through its name"
+    with scenarios {
+  reorganize([
+    ([:move_page(0, :y, :c)], :short),
+    ([:remove(2, :move_outside)], :one_wait),
+    ([:move_page(1, :xy, :a), :move_page(1, :y, :d), :trade_places(0, 1, :backup_name)], :no_pause),
+    ([:move_page(1, :top, :d), :save(0, :in_place, :add_text)], :long),
+  ])
+}

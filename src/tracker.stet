@@ -31,6 +31,8 @@ pub type Tracker {
   vacancies: Map<Text, Vacancy> = Map(),
   // The origins of the files that were renamed to hidden or backup names, by those names.
   set_aside: Map<Text, Text> = Map(),
+  // The names that may hold a tracked file, whatever the trails say. Any other file is surely new.
+  suspects: Set<Text>,
   departures: Map<Int, Departure> = Map(),  // by the number that both halves of a rename share
   unsure: Set<Text> = Set(),  // paths to look at after this batch, as no trail accounts for them
   caught_up_at: MonotonicTime? = none,  // every change before this time has been taken in
@@ -50,7 +52,8 @@ pub fn Tracker.new(
 ) -> Tracker {
   places = Map.of(identities.keys(), path => (path, path))
   owners = Map.of_pairs(identities.map((path, identity) => (identity, path)))
-  Tracker { wait, identities, owners, newcomers, places, origins: places }
+  suspects = Set.of(identities.keys())
+  Tracker { wait, identities, owners, newcomers, places, origins: places, suspects }
 }
 
 // Returns when no more names can come back, or none if there are none to wait for.
@@ -143,8 +146,8 @@ fn Tracker.note(
     :moved_away => {
       var carried = @vacate(path, change.is_folder, now)
 
-      // Unless its name has come back, it wasn't a backup, and it's on its way somewhere else.
-      if set_aside is some(origin) and not @places.has(origin) {
+      // Unless a new file took its name, it wasn't a backup, and it's on its way somewhere else.
+      if set_aside is some(origin) and not @is_at_new_file(origin) {
         carried[""] = origin
         @disturbances += 1
       }
@@ -165,8 +168,12 @@ fn Tracker.note(
         else Departure { from: "", carried: Map() }
       @finish_rename(departure, path, change.is_folder, now, identify)
     }
-    :created if change.was_listed => @recognize(path, change.is_folder, now, identify)
+    :created if change.was_listed => {
+      @suspects.add(path)
+      @recognize(path, change.is_folder, now, identify)
+    }
     :created => if not change.is_folder {
+      @suspects.swap_remove(path)
       @welcome(path)
       @note_new_file(path)
     }
@@ -241,6 +248,10 @@ fn Tracker.forget_successor(edit self, origin: Str) {
   if @successors.swap_remove(origin) is some(previous) { @successor_owners.swap_remove(previous) }
 }
 
+fn Tracker.is_at_new_file(self, origin: Str) -> Bool {
+  @places.get(origin) is some(place) and not @suspects.has(place)
+}
+
 fn Tracker.vacate(edit self, path: Str, is_folder: Bool, now: MonotonicTime) -> Map<Text, Text> {
   claim if not is_folder {
     if (old @origins).get(path) is some(origin) {
@@ -300,6 +311,9 @@ fn Tracker.finish_rename(
   identify: fn(Str) -> Identity?,
 ) {
   is_unseen = departure.from.is_empty() or @unsure.has(departure.from)
+  is_suspect = is_unseen or @suspects.has(departure.from)
+  if is_suspect { @suspects.add(to) } else { @suspects.swap_remove(to) }
+
   if names.is_draft(to) {
     // A repair swapped the page with its draft, which Linux reports as two renames.
     origin = departure.carried.get("") else return
@@ -310,9 +324,11 @@ fn Tracker.finish_rename(
     if is_unseen { @unsure.add(to) }
   } else if names.is_draft(departure.from) {
     return
-  } else if departure.carried.is_empty() or @is_new_version(departure, to, now) {
+  } else if departure.carried.is_empty() {
+    if not is_folder { @note_stranger(to, is_suspect, identify(to)) }
+  } else if @is_new_version(departure, to, now) {
     for _, temporary in departure.carried { @disown(temporary) }
-    if not is_folder { @note_stranger(to, is_unseen, identify(to)) }
+    if not is_folder { @note_stranger(to, false, identify(to)) }
   } else {
     // This may be half of a swap with the page's new version.
     if @origins.get(to) is some(other) and @is_newcomer(other, now) {
@@ -346,9 +362,9 @@ fn Tracker.is_newcomer(self, origin: Str, time: MonotonicTime) -> Bool {
 }
 
 // Handles the rename of a file that isn't on any trail. It's usually an editor's temporary file,
-// but one that came from out of sight may be a page of ours, and then no name has come back.
-fn Tracker.note_stranger(edit self, path: Str, is_unseen: Bool, identity: Identity?) {
-  if is_unseen {
+// but a suspect may be a page of ours whose trail has a gap, and then no name has come back.
+fn Tracker.note_stranger(edit self, path: Str, is_suspect: Bool, identity: Identity?) {
+  if is_suspect {
     @unsure.add(path)
     if identity is some(found) and @owner_of(found) is not none { return }
 
@@ -359,7 +375,7 @@ fn Tracker.note_stranger(edit self, path: Str, is_unseen: Bool, identity: Identi
   }
 
   @welcome(path)
-  if not is_unseen { @note_new_file(path) }
+  if not is_suspect { @note_new_file(path) }
   if not @origins.has(path) { @unsure.add(path) }
 }
 

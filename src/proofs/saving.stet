@@ -42,5 +42,5 @@ pub fn save_keeps_its_place(
 // It isn't a tracked file, one that has just come from out of sight, or a repair's draft.
 fn Tracker.is_temporary(self, path: Str) -> Bool {
   not (path.is_empty() or @origins.has(path) or @unsure.has(path) or names.is_draft(path))
-    and not @set_aside.has(path)
+    and not (@set_aside.has(path) or @suspects.has(path))
 }
