@@ -535,3 +535,11 @@ test "a page that's set aside isn't taken for an unknown file that passes throug
     ([:move_page(1, :top, :d), :save(0, :in_place, :add_text)], :long),
   ])
 }
+
+test "a page isn't given the new file of another that takes its name and is saved" with scenarios {
+  reorganize([
+    ([:move_page(0, :xy, :a)], :one_wait),
+    ([:move_page(0, :y, :b), :move_page(0, :top, :a)], :short),
+    ([:move_page(0, :y, :b), :move_page(1, :top, :a), save(1)], :long),
+  ])
+}
