@@ -543,3 +543,14 @@ test "a page isn't given the new file of another that takes its name and is save
     ([:move_page(0, :y, :b), :move_page(1, :top, :a), save(1)], :long),
   ])
 }
+
+test "a page that passes through a name isn't taken for the new file that ends up there"
+    with scenarios {
+  without_pauses([
+    :move_page(0, :y, :d),
+    :trade_places(0, 2, :hidden_name),
+    :trade_places(1, 0, :page_name),
+    save_with(1, :in_new_folder),
+    :trade_places(0, 1, :backup_name),
+  ])
+}

@@ -24,7 +24,7 @@ pub type Tracker {
   // An editor's save may put a new file in a page's place. These are the latest ones, by origin.
   successors: Map<Text, Identity> = Map(),
   successor_owners: Map<Identity, Text> = Map(),
-  outdated: Set<Text> = Set(),  // the origins whose first files are at most backups now
+  outdated: Set<Text> = Set(),  // the origins whose first files were seen to be replaced
   unidentified: Set<Text> = Set(),  // the origins that were saved, and may have a new successor
   pub readonly places: Map<Text, Text>,  // by origin, for the files that are still in sight
   origins: Map<Text, Text>,  // the reverse
@@ -96,12 +96,13 @@ pub fn Tracker.may_be(self, origin: Str, identity: Identity) -> Bool {
 // A page that has been saved has let go of its file. A new one can get the same identity, since a
 // disk's times are coarse.
 fn Tracker.is_taken(self, identity: Identity) -> Bool {
-  @owners.get(identity) is some(origin) and not @outdated.has(origin)
+  @owners.get(identity) is some(origin) and not (@outdated.has(origin) or @successors.has(origin))
 }
 
 // Returns the file that a page was last known to be, or none if that has been replaced since.
 pub fn Tracker.latest(self, origin: Str) -> Identity? {
-  if @outdated.has(origin) { try @successors.get(origin) } else { try @identities.get(origin) }
+  if @successors.get(origin) is some(successor) { return successor }
+  if @outdated.has(origin) { none } else { try @identities.get(origin) }
 }
 
 // Takes in changes that were reported together. `identify` says which file has a path now, which
@@ -112,8 +113,17 @@ pub fn Tracker.note_batch(
   now: MonotonicTime,
   identify: fn(Str) -> Identity?,
 ) {
-  for change in changes {
-    if not change.was_listed { @note(change, now, identify) }
+  var last_exits = Map<List<u8>, Int>()
+  for index, change in changes {
+    if change.kind is :moved_away | :removed { last_exits[change.name] = index }
+  }
+
+  for index, change in changes {
+    if change.was_listed { continue }
+
+    // If the file has left again since, any that has its name now is another.
+    has_left = last_exits.get(change.name) is some(exit) and exit > index
+    @note(change, now, path => if has_left { none } else { identify(path) })
   }
 
   @identify_saved_files(identify)
@@ -157,8 +167,8 @@ fn Tracker.note(
     :removed => {
       // A successor may be so new that the next file to be made gets its inode and its time.
       // But if the trail is only a guess, it may be another file that has gone.
-      if @origins.get(path) is some(origin) and not @unsure.has(path) {
-        @forget_successor(copy origin)
+      if @origins.get(path) is some(origin) and @successors.has(origin) and not @unsure.has(path) {
+        @disown(copy origin)
       }
 
       _ = @vacate(path, false, now)
@@ -224,9 +234,9 @@ fn Tracker.identify_saved_files(edit self, identify: fn(Str) -> Identity?) {
     }
   }
 
-  // A trail that ends at an unsaved page's file is wrong, and says nothing about the saved one.
-  found.retain((_, identity) => {
-    @owner_of(identity) is not some(owner) or @unidentified.has(owner)
+  // A guessed trail that ends at another page's file is wrong, and says nothing about this page.
+  found.retain((origin, identity) => {
+    @is_at_new_file(origin) or @owner_of(identity) is not some(owner) or @unidentified.has(owner)
   })
 
   // One page's new file may have the identity that another's has just given up.
@@ -238,8 +248,14 @@ fn Tracker.note_successor(edit self, origin: Str, identity: Identity) {
   @unidentified.swap_remove(origin)
   @forget_successor(origin)
   if @identities.get(origin) == identity { @outdated.swap_remove(origin) }
-  if @is_taken(identity) or @successor_owners.has(identity) { return }
-  @outdated.add(origin)
+  if @is_taken(identity) { return }
+
+  // A page that surely has a new file counts for more than one that was only guessed to.
+  if @successor_owners.get(identity) is some(other) {
+    if @outdated.has(other) or not @is_at_new_file(origin) { return }
+    @forget_successor(copy other)
+  }
+
   @successors[origin] = identity
   @successor_owners[identity] = origin
 }
