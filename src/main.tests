@@ -535,3 +535,21 @@ test "a page that's older than the wait, or is linked to, isn't a temporary file
     expect log(process).starts_with("moved draft.md -> setup.md\nmoved setup.md -> install.md\n")
   })
 }
+
+fn hold_open(path: Str) -> io.File {
+  docs().open_to_write(path) catch e { panic("{e}") }
+}
+
+test "a page that has been open for writing since the start is repaired once it's closed"
+    with scenarios {
+  with_handbook(() => {
+    file = hold_open("index.md")
+    process = start()
+    move("guide/style.md", "guide/tone.md")
+    _ = log(process)
+    expect process.stderr().contains("can't repair index.md yet")
+    file.close() catch e { panic("{e}") }
+    _ = log(process)
+    expect page("index.md") == "[Setup](setup.md#linux) and [Style](guide/tone.md)\n"
+  })
+}
