@@ -553,3 +553,38 @@ test "a page that has been open for writing since the start is repaired once it'
     expect page("index.md") == "[Setup](setup.md#linux) and [Style](guide/tone.md)\n"
   })
 }
+
+test "a link follows a move, however much of its page an open writer has written by then"
+    with scenarios {
+  with_handbook(() => {
+    text = "{index}[Tone](guide/style.md)\n"
+    is_started = each(false, true)
+    running = if is_started { some(start()) } else { none }
+    file = hold_open("index.md")
+    process = running else start()
+
+    // The writer starts the page again, and stops before, between or after its links.
+    written = text.first_bytes(each(0, 24, index.size, text.size))
+    {
+      file.resize(0)
+      file.write_at(0, written)
+      _ = log(process)
+      move("guide/style.md", "guide/tone.md")
+      _ = log(process)
+      expect page("index.md") == written
+      file.write_at(0, text)
+      file.close()
+    } catch e {
+      panic("{e}")
+    }
+
+    // A link that's written after the move means what it says.
+    _ = log(process)
+    expect page("index.md")
+      == if written == text {
+        text.replace("style.md", "tone.md")
+      } else {
+        "[Setup](setup.md#linux) and [Style](guide/tone.md)\n[Tone](guide/style.md)\n"
+      }
+  })
+}
