@@ -14,15 +14,27 @@ pub type Handbook {
 
 pub fn Handbook.empty(top: Top) -> Handbook { Handbook { tree: Tree(top), pages: [] } }
 
-// Brings it up to date. `contents` has the bytes of the pages that may have changed.
-pub fn Handbook.update(edit self, take now: Tree, moved: Moves, contents: Map<Text, List<u8>>) {
+// Brings it up to date. `contents` has the bytes of the pages that may have changed. Those that are
+// `unfinished` may be only half there, so they can gain links but not lose any.
+pub fn Handbook.update(
+  edit self,
+  take now: Tree,
+  moved: Moves,
+  contents: Map<Text, List<u8>>,
+  unfinished: Set<Text>,
+) {
   var earlier = Map<Text, Page>()
   for page in take replace(edit @pages, []) { earlier.put(copy page.path, page) }
 
   for path in page_paths(now) {
     var page = earlier.swap_remove(moved.origin_of(path) else "") else Page(path)
     page.follow(path, moved, now.top)
-    if contents.get(path) is some(bytes) { page.reread(bytes, moved, now) }
+    if contents.get(path) is some(bytes) {
+      if not unfinished.has(path) or page.has_all_links_in(bytes, now.top) {
+        page.reread(bytes, moved, now)
+      }
+    }
+
     @pages.push(page)
   }
 

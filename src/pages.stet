@@ -118,6 +118,14 @@ pub fn Page.follow(edit self, path: Str, moves: Moves, top: Top) {
   for target in @replaced.entry_list() { @replaced[target.key] = moves.new_path(target.value) }
 }
 
+// True if `bytes` still has each of the page's links, though it may have others too.
+pub fn Page.has_all_links_in(self, bytes: [u8], top: Top) -> Bool {
+  var missing = Map<List<u8>, Int>()
+  for link in @links { missing.increment(link.path) }
+  for link in parse(top, @path, bytes) { missing.get_or_insert(link.path, 0) -= 1 }
+  missing.all((_, count) => count <= 0)
+}
+
 spec fn is_target(path: Text, links: [Link]) -> Bool {
   any link in links { link.target == path }
 }

@@ -116,7 +116,7 @@ fn Watcher.settle(edit self, edit findings: Findings) -> Moves? {
   moved = moves.decide(@changes.trails, found.tree, @unlisted)
   @unlisted = moved.gaps(found.tree)
   @book.note_arrivals(found.tree, moved, Clock.monotonic(), @wait)
-  @book.update(found.tree, moved, contents)
+  @book.update(found.tree, moved, contents, unfinished: unread)
   gaps = Set.of(@unlisted)
   for edit page in @book.pages {
     page.keep_working_links(gaps, path => survey.exists(@root, @book.tree, path))
@@ -149,7 +149,7 @@ fn is_departure(change: unix.Change, scanned: Tree) -> Bool {
 }
 
 // Returns the bytes of each page that may have changed, and the paths of those that it couldn't
-// read.
+// read whole. A writer may keep a page open for hours, so what's there so far is returned too.
 fn Watcher.read_changed_pages(
   self,
   now: Tree,
@@ -164,7 +164,8 @@ fn Watcher.read_changed_pages(
       }
 
       unread.add(path)
-      continue
+      if e.reason is not :busy { continue }
+      @root.read(path) catch _ { continue }
     }
   }
 
