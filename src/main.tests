@@ -588,3 +588,13 @@ test "a link follows a move, however much of its page an open writer has written
       }
   })
 }
+
+test "a move isn't lost if a disk error hides its page from the scan" with scenarios {
+  with_watcher(process => {
+    move("guide/style.md", "guide/tone.md")
+    scenarios.wait(500ms)
+    scenarios.main_host().edit_disk(disk => { disk.failing_calls = [6] })
+    expect not log(process).contains("broken")
+    expect page("index.md") == "[Setup](setup.md#linux) and [Style](guide/tone.md)\n"
+  })
+}
