@@ -598,3 +598,20 @@ test "a move isn't lost if a disk error hides its page from the scan" with scena
     expect page("index.md") == "[Setup](setup.md#linux) and [Style](guide/tone.md)\n"
   })
 }
+
+test "a move is repaired, whichever one call of its round fails" with scenarios {
+  with_watcher(process => {
+    move("setup.md", "guide/install.md")
+    scenarios.wait(500ms)
+    call = each(0..=200)
+    scenarios.main_host().edit_disk(disk => { disk.failing_calls = [call] })
+    scenarios.wait(15s)
+    is_unused = scenarios.main_host().edit_disk(disk => disk.failing_calls.pop() is not none)
+
+    if call == 200 { expect is_unused }  // So no call was left out.
+    expect not log(process).contains("broken")
+    expect page("index.md") == "[Setup](guide/install.md#linux) and [Style](guide/style.md)\n"
+    expect page("guide/install.md") == "# Setup\n\n[Home](../index.md) ![](logo.png)\n"
+    expect page("guide/style.md") == "[Setup](install.md) ![](logo.png)\n"
+  })
+}
