@@ -603,12 +603,12 @@ test "a move is repaired, whichever one call of its round fails" with scenarios 
   with_watcher(process => {
     move("setup.md", "guide/install.md")
     scenarios.wait(500ms)
-    call = each(0..=200)
+    call = each(0..=300)
     scenarios.main_host().edit_disk(disk => { disk.failing_calls = [call] })
     scenarios.wait(15s)
     is_unused = scenarios.main_host().edit_disk(disk => disk.failing_calls.pop() is not none)
 
-    if call == 200 { expect is_unused }  // So no call was left out.
+    if call == 300 { expect is_unused }  // So no call was left out.
     expect not log(process).contains("broken")
     expect page("index.md") == "[Setup](guide/install.md#linux) and [Style](guide/style.md)\n"
     expect page("guide/install.md") == "# Setup\n\n[Home](../index.md) ![](logo.png)\n"

@@ -1,16 +1,31 @@
 // Reads the tree and its pages from the disk. It follows no symbolic links.
 import io
 import system
+import tasks
 import ./names
 import ./routes
 import ./tracker { Identity }
 import ./tree { Entry, Tree }
 
-// `drafts` are the files that earlier repairs left behind, and `failures` the unreadable folders.
+// `drafts` are the files that earlier repairs left behind, and `failures` what it couldn't see.
 pub data Survey { tree: Tree, drafts: List<Text>, failures: List<io.Error> }
 
-// Lists the tree. It opens only the files that have changed since `previous`.
+// A disk error may be over in this time.
+const pause_after_error = 1s
+
+// Lists the tree. It opens only the files that have changed since `previous`. What an error hides
+// would seem to have left the tree, so it then looks a second time.
 pub fn scan(root: io.Folder, previous: Tree) -> Survey {
+  first = scan_once(root, previous) catch _ { none }
+  if first is some(found) and found.failures.all(failure => failure.reason is :denied | :missing) {
+    return found
+  }
+
+  _ = tasks.sleep(pause_after_error)
+  scan_once(root, previous)
+}
+
+fn scan_once(root: io.Folder, previous: Tree) -> Survey {
   var failures = List<io.Error>()
   listing = root.walk(
     enter: path => not names.is_ignored(path, is_folder: true),
@@ -23,7 +38,14 @@ pub fn scan(root: io.Folder, previous: Tree) -> Survey {
     if names.is_ignored(found.name, found.stat.kind is :folder) { continue }
     entry = match previous.entries.get(found.name) {
       some(known) if known.stat == found.stat => known
-      else => examine(root, found.name, found.stat) else continue
+      else => {
+        examined = examine(root, found.name, found.stat) catch e {
+          failures.push(e)
+          none
+        }
+
+        examined else continue
+      }
     }
 
     tree.add(found.name, entry)
@@ -34,8 +56,7 @@ pub fn scan(root: io.Folder, previous: Tree) -> Survey {
 
 // Returns none if nothing can be seen at `path`.
 pub fn identify(root: io.Folder, path: Str) -> Identity? {
-  stat = try (root.stat(path) catch _ { none })
-  examine(root, path, stat)?.identity
+  examine(root, path, try root.stat(path))?.identity catch _ { none }
 }
 
 // Returns none if the file has gone since it was `seen`. Another may have taken its name, so the
@@ -52,7 +73,11 @@ fn examine(root: io.Folder, path: Str, seen: io.Stat) -> Entry? {
     born = if FileInfo.id_of(file.handle) is :ok(details) { details.created } else { none }
     entry_of(file.stat(), born.map(nanos => system.FileTime.from_nanos(nanos)))
   } catch e {
-    if e.reason is :denied { entry_of(seen, none) } else { none }
+    match e.reason {
+      :denied => entry_of(seen, none)
+      :missing | :changed | :link | :is_folder | :not_folder | :not_file => none
+      else => fail e
+    }
   }
 }
 

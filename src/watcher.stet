@@ -105,7 +105,7 @@ fn Watcher.settle(edit self, edit findings: Findings) -> Moves? {
   has_departures = since_scan.any(change => is_departure(change, found.tree))
   if has_departures or @changes.trails.disturbances != disturbances { return none }
 
-  for failure in found.failures { findings.add_warning("can't look in {failure.unquoted()}") }
+  for failure in found.failures { findings.add_warning("can't look at {failure.unquoted()}") }
   for draft in found.drafts {
     findings.add_warning(
       "an interrupted repair left {draft}: compare it with the page, and remove it"
