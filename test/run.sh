@@ -54,6 +54,25 @@ if [ "$(stat -c %W docs/manual)" != 0 ]; then
   wait_for has docs/manual/style.md '[Setup](../first%20steps/setup.md)'
 fi
 
+# A page that's restored from a copy may get its old inode, size and time, but it's a new file.
+# The first restore takes the lowest free inode, so that the second is likely to get it again.
+cp -p docs/manual/style.md style.copy
+for restore in 1 2; do
+  kill -STOP $watcher
+  echo "[Scanned]($restore.md)" > docs/marker.md
+  rm docs/manual/style.md
+  cp -p style.copy docs/manual/style.md
+  kill -CONT $watcher
+  wait_for has log "broken marker.md:1: $restore.md"
+done
+kill -STOP $watcher
+mkdir docs/rules
+mv docs/manual/style.md docs/rules
+kill -CONT $watcher
+wait_for has docs/index.md '[Setup](first%20steps/setup.md#linux) [Style](rules/style.md)'
+mv docs/rules/style.md docs/manual
+wait_for has docs/index.md '[Setup](first%20steps/setup.md#linux) [Style](manual/style.md)'
+
 # A page that's open for writing is left until it's closed.
 exec 3>> docs/index.md
 mv docs/manual/style.md docs/style.md
