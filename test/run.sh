@@ -54,24 +54,31 @@ if [ "$(stat -c %W docs/manual)" != 0 ]; then
   wait_for has docs/manual/style.md '[Setup](../first%20steps/setup.md)'
 fi
 
-# A page that's restored from a copy may get its old inode, size and time, but it's a new file.
-# The first restore takes the lowest free inode, so that the second is likely to get it again.
-cp -p docs/manual/style.md style.copy
-for restore in 1 2; do
+# What's restored from a copy may get its old inode, size and time, but it's a new file. The first
+# restore takes the lowest free inodes, so that the second is likely to get them again.
+mkdir docs/kit
+touch docs/kit/map.png docs/kit/list.md
+echo '[Kit](kit/list.md) ![](kit/map.png)' > docs/camp.md
+for restored in kit/map.png kit/list.md kit; do
+  cp -a docs/$restored copy
+  for turn in 1 2; do
+    kill -STOP $watcher
+    echo "[Scanned]($restored-$turn)" > docs/marker.md
+    rm -r docs/$restored
+    cp -a copy docs/$restored
+    kill -CONT $watcher
+    wait_for has log "broken marker.md:1: $restored-$turn"
+  done
+
   kill -STOP $watcher
-  echo "[Scanned]($restore.md)" > docs/marker.md
-  rm docs/manual/style.md
-  cp -p style.copy docs/manual/style.md
+  mkdir docs/bag
+  mv docs/kit/* docs/bag
   kill -CONT $watcher
-  wait_for has log "broken marker.md:1: $restore.md"
+  wait_for has docs/camp.md '[Kit](bag/list.md) ![](bag/map.png)'
+  mv docs/bag/* docs/kit
+  wait_for has docs/camp.md '[Kit](kit/list.md) ![](kit/map.png)'
+  rm -r copy docs/bag
 done
-kill -STOP $watcher
-mkdir docs/rules
-mv docs/manual/style.md docs/rules
-kill -CONT $watcher
-wait_for has docs/index.md '[Setup](first%20steps/setup.md#linux) [Style](rules/style.md)'
-mv docs/rules/style.md docs/manual
-wait_for has docs/index.md '[Setup](first%20steps/setup.md#linux) [Style](manual/style.md)'
 
 # A page that's open for writing is left until it's closed.
 exec 3>> docs/index.md
