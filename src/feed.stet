@@ -27,7 +27,7 @@ pub type Feed {
   watch: file_watch.TreeWatch,
   pub trails: Tracker,
   changed_at: MonotonicTime?,  // the time of the first change that hasn't been acted on
-  written: Set<Text> = Set(),  // the pages that were written since then
+  touched: Set<Text> = Set(),  // the pages that were written since then, and the new files
 }
 
 // Start this before the first scan, so that nothing can change unseen between the two.
@@ -52,10 +52,10 @@ pub fn Feed.due(self) -> MonotonicTime? {
 // Asks for another look at the tree, as if something had changed.
 pub fn Feed.look_again(edit self) { @changed_at = @changed_at else Clock.monotonic() }
 
-// Call this before a scan. It returns the pages that were written, whose times may not show it.
+// Call this before a scan. It returns the paths that have changed, whose times may not show it.
 pub fn Feed.take_changes(edit self) -> Set<Text> {
   @changed_at = none
-  replace(edit @written, Set())
+  replace(edit @touched, Set())
 }
 
 // Starts again from a scan. The new tracker is told of the changes since then, or it wouldn't know
@@ -91,8 +91,10 @@ fn Feed.note(edit self, change: unix.Change) {
   path = system.decode_file_name(change.name)
   if change.kind is :written | :closed_after_write {
     if not names.is_page(path) { return }
-    @written.add(path)
+    @touched.add(path)
   }
+
+  if change.kind is :created | :moved_here { @touched.add(path) }
 
   // If a draft counted, a repair that failed would start the next try at once, for ever.
   if not names.is_draft(path) { @look_again() }

@@ -13,19 +13,19 @@ pub data Survey { tree: Tree, drafts: List<Text>, failures: List<io.Error> }
 // A disk error may be over in this time.
 const pause_after_error = 1s
 
-// Lists the tree. It opens only the files that have changed since `previous`. What an error hides
-// would seem to have left the tree, so it then looks a second time.
-pub fn scan(root: io.Folder, previous: Tree) -> Survey {
-  first = scan_once(root, previous) catch _ { none }
+// Lists the tree. It opens only the files that differ from `previous`, or are known to be
+// `touched`. What an error hides would seem to have left the tree, so it then looks a second time.
+pub fn scan(root: io.Folder, previous: Tree, touched: Set<Text> = Set()) -> Survey {
+  first = scan_once(root, previous, touched) catch _ { none }
   if first is some(found) and found.failures.all(failure => failure.reason is :denied | :missing) {
     return found
   }
 
   _ = tasks.sleep(pause_after_error)
-  scan_once(root, previous)
+  scan_once(root, previous, touched)
 }
 
-fn scan_once(root: io.Folder, previous: Tree) -> Survey {
+fn scan_once(root: io.Folder, previous: Tree, touched: Set<Text>) -> Survey {
   var failures = List<io.Error>()
   listing = root.walk(
     enter: path => not names.is_ignored(path, is_folder: true),
@@ -37,7 +37,7 @@ fn scan_once(root: io.Folder, previous: Tree) -> Survey {
     if names.is_draft(found.name) { drafts.push(found.name) }
     if names.is_ignored(found.name, found.stat.kind is :folder) { continue }
     entry = match previous.entries.get(found.name) {
-      some(known) if known.stat == found.stat => known
+      some(known) if known.stat == found.stat and not touched.has(found.name) => known
       else => {
         examined = examine(root, found.name, found.stat) catch e {
           failures.push(e)

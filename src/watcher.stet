@@ -30,7 +30,7 @@ type Watcher {
   wait: Duration,
   changes: Feed,
   book: Handbook,
-  unread: Set<Text> = Set(),   // pages to read in the next round, even if they look unchanged
+  unread: Set<Text> = Set(),   // files to look at in the next round, even if they look unchanged
   unlisted: List<Text> = [],   // files that have left, and whose links haven't been listed yet
   reported: Findings? = none,  // none until the first round has finished
   retry_at: MonotonicTime? = none,
@@ -98,7 +98,7 @@ fn Watcher.run_round_if_due(edit self) -> Bool {
 fn Watcher.settle(edit self, edit findings: Findings) -> Moves? {
   disturbances = @changes.trails.disturbances
   @unread.add_all(@changes.take_changes())
-  found = survey.scan(@root, @book.tree)
+  found = survey.scan(@root, @book.tree, @unread)
   (contents, unread) = @read_changed_pages(found.tree, edit findings)
 
   since_scan = @changes.catch_up(@root)
