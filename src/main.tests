@@ -615,3 +615,14 @@ test "a move is repaired, whichever one call of its round fails" with scenarios 
     expect page("guide/style.md") == "[Setup](install.md) ![](logo.png)\n"
   })
 }
+
+test "an old link that's written back is repaired again, though its line was edited"
+    with scenarios {
+  with_watcher(process => {
+    move("guide/style.md", "guide/tone.md")
+    _ = log(process)
+    write_file("docs/index.md", "[Setup](setup.md#linux) or else [Style](guide/style.md)\n")
+    expect not log(process).contains("broken")
+    expect page("index.md") == "[Setup](setup.md#linux) or else [Style](guide/tone.md)\n"
+  })
+}
