@@ -138,3 +138,24 @@ test "links that are only reordered or removed are all repaired" (
     renumbering,
   ) == remaining.map(chapter => "[{chapter}]({renumbering.apply(chapter)}.md)\n").join("")
 }
+
+const link_forms: List<Text> = [
+  "[a](@)", "![](@)", "[a](<@>)", "<a href=\"@\">", "<img alt=a src=@>",
+]
+
+const sentences: List<Text> = ["", "See ", "See [b](b.md), [1] or ", "- > ", "a <b>b</b> "]
+
+test "any link that's written back is repaired again, whatever now comes before it" {
+  form = link_forms[each(0..link_forms.size)]
+  (first, second) = (tree_of(handbook), tree_of(a_moved))
+  var page = Page("index.md")
+  text = sentences[each(0..sentences.size)] + form.replace("@", "a.md")
+  page.reread(text, moves.decide(tracker_of(handbook), first), first)
+  page.follow("index.md", moves.decide(tracker_of(handbook), second), second.top)
+  page.adopt(page.repair(text, second.top).links)
+
+  saved = sentences[each(0..sentences.size)] + form
+  page.reread(saved.replace("@", "a.md"), moves.decide(tracker_of(a_moved), second), second)
+  expect page.repair(saved.replace("@", "a.md"), second.top).bytes.utf8_lossy()
+    == saved.replace("@", "x/a.md")
+}
