@@ -21,7 +21,7 @@ pub data Link {
   target: Text,   // where it should lead
 }
 
-// `replaced` has the targets of the links that have gone from the page, by lead and path, if they
+// `replaced` has the targets of the links that have gone from the page, by label and path, if they
 // were stale. An editor that had the page open during a repair will write them back.
 pub type Page {
   pub readonly path: Text,
@@ -39,6 +39,12 @@ pub data Unrepairable {}
 
 pub fn Link.is_stale(self) -> Bool { @reaches != @target }
 pub fn Link.destination(self) -> List<u8> { @path + @section }
+
+// The link's own part of its lead, from the [ of its label or the < of its tag.
+fn Link.label(self) -> List<u8> {
+  opening = @lead.strip_suffix("<") else @lead
+  opening[opening.find_last_where(byte => byte is '[' | '<') else 0..]
+}
 
 pub fn Page.new(path: Str) -> Page { Page { path, origin: path } }
 pub fn Page.is_stale(self) -> Bool { @links.any(link => link.is_stale()) }
@@ -226,8 +232,8 @@ fn Page.new_target(self, link: Link, moves: Moves, now: Tree) -> Text {
   claim result == link.reaches or now.has(result)
 
   if now.has(link.reaches) { return link.reaches }
-  before =
-    @replaced.get((link.lead, link.path)) else moves.new_path(now.top.resolve(@origin, link.route))
+  before = @replaced.get((link.label(), link.path))
+    else moves.new_path(now.top.resolve(@origin, link.route))
   if now.has(before) { before } else { link.reaches }
 }
 
@@ -246,7 +252,7 @@ pub fn Page.keep_working_links(edit self, gaps: Set<Text>, exists: fn(Str) -> Bo
 // Makes these the page's links.
 pub fn Page.adopt(edit self, take links: List<Link>) {
   for link in @links {
-    if link.is_stale() { @replaced[(link.lead, link.path)] = link.target }
+    if link.is_stale() { @replaced[(link.label(), link.path)] = link.target }
   }
 
   @links = links
