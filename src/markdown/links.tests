@@ -48,3 +48,8 @@ test "destinations never overlap, whatever the page" (choices: List<u8>) {
     end = link.span.end
   }
 }
+
+test "a block of HTML has the links that a browser would find, even with a slip in a tag" {
+  expect links(`<p><img src="a.png", width=3><img alt="b"src="b.png"><a href=c.md?x=1></p>`)
+    == "a.png|b.png|c.md?x=1"
+}
