@@ -53,3 +53,18 @@ test "a block of HTML has the links that a browser would find, even with a slip 
   expect links(`<p><img src="a.png", width=3><img alt="b"src="b.png"><a href=c.md?x=1></p>`)
     == "a.png|b.png|c.md?x=1"
 }
+
+test "a link in a block of HTML is found whichever attributes and gaps are around it" {
+  other = each(`hidden`, `alt="a > b"`, `@click='f()'`, `[x]="y"`, `rel=a=b`, `#top`)
+  link = each(`href="a.md"`, `SRC='a.md'`)
+  gap = each(" ", "\n", ", ", "; ", "")
+  expect links("<div><a {other} {link}{gap}{other}></div>") == "a.md"
+
+  // In a paragraph, a tag with a slip is only text.
+  expect links("b <a {link}, {other}>") == ""
+}
+
+test "a template's expression isn't a link" {
+  value = each(`{require('./a.png')}`, `{"a.png"}`, `{a + b}`, `<?=$a?>`)
+  expect links("<div><img src={value}></div>") == ""
+}
