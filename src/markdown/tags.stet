@@ -4,6 +4,12 @@ pub const space = ascii_set(" \t\r\n")
 const name_bytes = ascii_set_where(c => c.is_letter() or c.is_digit() or c == '-')
 const attribute_bytes = ascii_set_where(c => name_bytes.has(c) or c is '_' | ':' | '.')
 const bare_value_ends = ascii_set(" \t\r\n\"'=<>`")
+const loose_attribute_ends = ascii_set(" \t\r\n\"'=<>`/\{}")
+const loose_value_ends = ascii_set(" \t\r\n\"'<>`")
+
+// CommonMark only takes a well-formed tag for HTML. But it passes a whole block of HTML on to the
+// browser, which forgives a slip such as a comma or a missing space between attributes.
+pub type Rules = strict | loose
 
 // The bytes from `start` up to `end`.
 pub data Span { start: Size, end: Size }
@@ -19,7 +25,7 @@ pub fn read_name(text: [u8], start: Size) -> (List<u8>, Size) {
 }
 
 // Reads the tag whose < is at `start`, or returns none if it isn't well formed.
-pub fn read_tag(text: [u8], start: Size) -> Tag? {
+pub fn read_tag(text: [u8], start: Size, rules: Rules = :strict) -> Tag? {
   (name, name_end) = read_name(text, start)
   if not (try name.first()).is_letter() { return none }
   var tag = Tag { name, is_closing: text[start + 1] == '/', end: name_end, links: [] }
@@ -28,19 +34,23 @@ pub fn read_tag(text: [u8], start: Size) -> Tag? {
     if text[at..].starts_with(">") { return Tag { ..tag, end: at + 1 } }
     if tag.is_closing { return none }
     if text[at..].starts_with("/>") { return Tag { ..tag, end: at + 2 } }
-    if at == tag.end { return none }
-    tag.end = try read_attribute(text, at, edit tag.links)
+    if at == tag.end and not (rules is :loose and text[at - 1] is '"' | '\'') { return none }
+    tag.end = try read_attribute(text, at, rules, edit tag.links)
   }
 }
 
 // Returns where the attribute ends.
-fn read_attribute(text: [u8], start: Size, edit links: List<Span>) -> Size? {
-  name_end = text.skip(start, attribute_bytes)
+fn read_attribute(text: [u8], start: Size, rules: Rules, edit links: List<Span>) -> Size? {
+  name_end = match rules {
+    :strict => text.skip(start, attribute_bytes)
+    :loose => start + try text[start..].find_in(loose_attribute_ends)
+  }
+
   if name_end == start { return none }
   equals = text.skip(name_end, space)
   if text.get(equals) != '=' { return name_end }
 
-  (value, end) = try read_value(text, text.skip(equals + 1, space))
+  (value, end) = try read_value(text, text.skip(equals + 1, space), rules)
   name = text[start..name_end].lower_ascii()
   if name == "href" or name == "src" or name == "poster" { links.push(trim(text, value)) }
   if name == "srcset" {
@@ -51,14 +61,14 @@ fn read_attribute(text: [u8], start: Size, edit links: List<Span>) -> Size? {
 }
 
 // Returns the value without its quotes, and where it ends with them.
-fn read_value(text: [u8], start: Size) -> (Span, Size)? {
+fn read_value(text: [u8], start: Size, rules: Rules) -> (Span, Size)? {
   first = try text.get(start)
   if first is '"' | '\'' {
     end = start + 1 + try text[start + 1..].find(first)
     return (Span { start: start + 1, end }, end + 1)
   }
 
-  size = try text[start..].find_in(bare_value_ends)
+  size = try text[start..].find_in(if rules is :loose { loose_value_ends } else { bare_value_ends })
   if size == 0 { none } else { (Span { start, end: start + size }, start + size) }
 }
 
@@ -88,7 +98,7 @@ pub fn find_links(text: [u8], from: Size) -> List<Span> {
     start = at + distance
     if text[start..].starts_with("<!--") {
       at = start + 2 + (text[start + 2..].find_bytes("-->") else break)
-    } else if read_tag(text, start) is some(tag) {
+    } else if read_tag(text, start, :loose) is some(tag) {
       links.extend(tag.links)
       at = if holds_plain_text(tag) { find_closing(text, tag) } else { tag.end }
     } else {
