@@ -40,10 +40,11 @@ pub data Unrepairable {}
 pub fn Link.is_stale(self) -> Bool { @reaches != @target }
 pub fn Link.destination(self) -> List<u8> { @path + @section }
 
-// The link's own part of its lead, from the [ of its label or the < of its tag.
-fn Link.label(self) -> List<u8> {
+// The label runs from the link's own [, or the < of its tag, so it leaves out the text before that.
+fn Link.label_and_path(self) -> (List<u8>, List<u8>) {
   opening = @lead.strip_suffix("<") else @lead
-  opening[opening.find_last_where(byte => byte is '[' | '<') else 0..]
+  label_start = opening.find_last_where(byte => byte is '[' | '<') else 0
+  (opening[label_start..], @path)
 }
 
 pub fn Page.new(path: Str) -> Page { Page { path, origin: path } }
@@ -232,8 +233,8 @@ fn Page.new_target(self, link: Link, moves: Moves, now: Tree) -> Text {
   claim result == link.reaches or now.has(result)
 
   if now.has(link.reaches) { return link.reaches }
-  before = @replaced.get((link.label(), link.path))
-    else moves.new_path(now.top.resolve(@origin, link.route))
+  before =
+    @replaced.get(link.label_and_path()) else moves.new_path(now.top.resolve(@origin, link.route))
   if now.has(before) { before } else { link.reaches }
 }
 
@@ -252,7 +253,7 @@ pub fn Page.keep_working_links(edit self, gaps: Set<Text>, exists: fn(Str) -> Bo
 // Makes these the page's links.
 pub fn Page.adopt(edit self, take links: List<Link>) {
   for link in @links {
-    if link.is_stale() { @replaced[(link.label(), link.path)] = link.target }
+    if link.is_stale() { @replaced[link.label_and_path()] = link.target }
   }
 
   @links = links
