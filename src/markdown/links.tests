@@ -68,3 +68,11 @@ test "a template's expression isn't a link" {
   value = each(`{require('./a.png')}`, `{"a.png"}`, `{a + b}`, `<?=$a?>`)
   expect links("<div><img src={value}></div>") == ""
 }
+
+test "a page of unclosed code spans is read in good time" {
+  expect links("{"\\`` ".repeat(200_000)}[a](a.md)") == "a.md"
+}
+
+test "so is a deep list that's followed by many blank lines" {
+  expect links("{"- ".repeat(200_000)}a{"\n".repeat(200_000)}[a](a.md)") == "a.md"
+}
