@@ -76,3 +76,11 @@ test "a page of unclosed code spans is read in good time" {
 test "so is a deep list that's followed by many blank lines" {
   expect links("{"- ".repeat(200_000)}a{"\n".repeat(200_000)}[a](a.md)") == "a.md"
 }
+
+// At this size, time that grows with the square of the page is far beyond a test's limit.
+test "so is a long run of anything that opens, whatever follows it" {
+  opener = each("\\`` ", "- ", "1. ", "> ", "[^a]: ", "![", "[a](", "<a b='", "a <!--")
+  follower = each("\n", "\n>", "]")
+  page = "> {opener.repeat(150_000)}a{follower.repeat(150_000)}\n\n[a](a.md)"
+  expect links(page) == "a.md"
+}
