@@ -15,7 +15,12 @@ type Container = quote | item(width: Int)
 type Open = nothing | empty_item | paragraph | fence(mark: u8, size: Size) | html(HtmlEnd)
 type HtmlEnd = blank_line | text(Text)
 
-type Parser { outline: Outline, containers: List<Container> = [], open: Open = :nothing }
+type Parser {
+  outline: Outline,
+  containers: List<Container> = [],
+  quote_depths: List<Size> = [],  // the places of the quotes in `containers`
+  open: Open = :nothing,
+}
 
 // A line, and how far it has been read. `text` is the page up to the line's end. `at` and `column`
 // are those of the next byte that isn't a space, and containers have used up `margin` columns.
@@ -100,7 +105,12 @@ fn Parser.add_line(edit self, edit line: Line) {
   if may_continue and open is :paragraph { return @extend_block(line) }
 
   @containers.truncate(depth)
-  @containers.extend(opened)
+  @quote_depths.truncate(@quote_depths.partition_point(quote => quote < depth))
+  for container in opened {
+    if container is :quote { @quote_depths.push(@containers.size) }
+    @containers.push(container)
+  }
+
   @open = if line.is_blank() and opened.last() is some(:item(_)) { :empty_item } else { open }
   if kind is some(new) {
     @outline.blocks.push(Block { kind: new, start: line.at, end: line.text.size })
@@ -112,8 +122,10 @@ fn Parser.continue_containers(edit self, edit line: Line) -> Size {
   for depth in 0..@containers.size {
     match @containers[depth] {
       :quote => if not @skip_quote_mark(edit line) { return depth }
+      // A blank line is in every item up to the next quote, apart from one that has nothing yet.
       :item(_) if line.is_blank() => {
-        if @open is :empty_item and depth == @containers.size - 1 { return depth }
+        next_quote = @quote_depths.get(@quote_depths.partition_point(quote => quote < depth))
+        return next_quote else (@containers.size - if @open is :empty_item { 1 } else { 0 })
       }
       :item(width) => if line.indent() >= width { line.margin += width } else { return depth }
     }

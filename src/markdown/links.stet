@@ -23,7 +23,9 @@ type Finder {
   labels: Set<Text> = Set(),
   openers: List<Opener> = [],
   last_link: Size = 0,  // Links don't nest, so no [ before this offset can begin one.
+  // These save searching the rest of the block again for what isn't there.
   has_unclosed_comment: Bool = false,
+  unclosed_code_sizes: Set<Int> = Set(),
 }
 
 // Returns the destinations in the order that they're written.
@@ -82,11 +84,12 @@ fn normalize(label: [u8]) -> Text { unicode.lower(label.utf8_lossy()).words().li
 fn Finder.read_text(edit self, text: [u8], start: Size) {
   @openers.clear()
   @has_unclosed_comment = false
+  @unclosed_code_sizes = Set()
   var at = start
   while text[at..].find_in(special) is some(distance) {
     at += distance
     at = match text[at] {
-      '`' => skip_code(text, at)
+      '`' => @skip_code(text, at)
       '<' => @read_angle_bracket(text, at)
       '[' => @open(Opener { start: at + 1, is_picture: false })
       '!' if text.get(at + 1) == '[' => @open(Opener { start: at + 2, is_picture: true })
@@ -150,8 +153,10 @@ fn step(text: [u8], at: Size) -> Size {
 }
 
 // Skips a span of code, or just its opening backticks if nothing closes it.
-fn skip_code(text: [u8], start: Size) -> Size {
+fn Finder.skip_code(edit self, text: [u8], start: Size) -> Size {
   opening_end = text.skip(start, "`")
+  if @unclosed_code_sizes.has(opening_end - start) { return opening_end }
+
   var at = opening_end
   while text[at..].find('`') is some(distance) {
     run_start = at + distance
@@ -159,6 +164,7 @@ fn skip_code(text: [u8], start: Size) -> Size {
     if at - run_start == opening_end - start { return at }
   }
 
+  @unclosed_code_sizes.add(opening_end - start)
   opening_end
 }
 
