@@ -81,6 +81,14 @@ spec fn Tracker.is_awaited(self, path: Str) -> Bool {
     and (if @caught_up_at is some(time) { time - vacancy.since <= @wait })
 }
 
+spec fn keeps_other_vacancies(
+  before: Map<Text, Vacancy>,
+  after: Map<Text, Vacancy>,
+  path: Str,
+) -> Bool {
+  every name: Text { name == path or after.get(name) == before.get(name) }
+}
+
 // A file that's new to us may be a saved version of this one, but another tracked file isn't.
 pub fn Tracker.may_be(self, origin: Str, identity: Identity) -> Bool {
   if @identities.get(origin) == identity { return true }
@@ -264,6 +272,11 @@ fn Tracker.forget_successor(edit self, origin: Str) {
   if @successors.swap_remove(origin) is some(previous) { @successor_owners.swap_remove(previous) }
 }
 
+// True if the file at `path` may be a tracked one. "" stands for somewhere out of sight.
+fn Tracker.is_suspect(self, path: Str) -> Bool {
+  path.is_empty() or @unsure.has(path) or @suspects.has(path)
+}
+
 fn Tracker.is_at_new_file(self, origin: Str) -> Bool {
   @places.get(origin) is some(place) and not @suspects.has(place)
 }
@@ -307,9 +320,7 @@ fn Tracker.leave(edit self, place: Str, now: MonotonicTime) -> Text? {
 
 fn Tracker.settle_at(edit self, origin: Str, place: Str) {
   claim @places.get(origin) == place
-  claim every name: Text {
-    name == place or @vacancies.get(name) == (old @vacancies).get(name)
-  }
+  claim keeps_other_vacancies(old @vacancies, @vacancies, place)
 
   if @places.get(origin) is some(previous) { @origins.swap_remove(previous) }
   if @origins.get(place) is some(replaced) { @places.swap_remove(replaced) }
@@ -326,8 +337,23 @@ fn Tracker.finish_rename(
   now: MonotonicTime,
   identify: fn(Str) -> Identity?,
 ) {
+  claim if not names.is_draft(to) and (every below, _ in departure.carried { below == "" }) {
+    keeps_other_vacancies(old @vacancies, @vacancies, to)
+  }
+
+  // A file that's surely new brings back a name that's awaited.
+  claim if not is_folder
+      and departure.carried.is_empty()
+      and not (old self).is_suspect(departure.from)
+      and not names.is_draft(departure.from)
+      and not names.is_ignored(to, false)
+      and not names.is_draft(to)
+      and (old self).is_awaited(to) {
+    @origins.get(to) == (old @vacancies).get(to)?.origin
+  }
+
   is_unseen = departure.from.is_empty() or @unsure.has(departure.from)
-  is_suspect = is_unseen or @suspects.has(departure.from)
+  is_suspect = @is_suspect(departure.from)
   if is_suspect { @suspects.add(to) } else { @suspects.swap_remove(to) }
 
   if names.is_draft(to) {
@@ -380,6 +406,11 @@ fn Tracker.is_newcomer(self, origin: Str, time: MonotonicTime) -> Bool {
 // Handles the rename of a file that isn't on any trail. It's usually an editor's temporary file,
 // but a suspect may be a page of ours whose trail has a gap, and then no name has come back.
 fn Tracker.note_stranger(edit self, path: Str, is_suspect: Bool, identity: Identity?) {
+  claim keeps_other_vacancies(old @vacancies, @vacancies, path)
+  claim if not is_suspect and (old self).is_awaited(path) {
+    @origins.get(path) == (old @vacancies).get(path)?.origin
+  }
+
   if is_suspect {
     @unsure.add(path)
     if identity is some(found) and @owner_of(found) is not none { return }
@@ -435,6 +466,7 @@ fn Tracker.owner_of(self, identity: Identity) -> Str? {
 // Handles a new file. If its name was only just left, that was a save and not a move.
 fn Tracker.welcome(edit self, path: Str) {
   claim if (old self).is_awaited(path) { @origins.get(path) == (old @vacancies).get(path)?.origin }
+  claim keeps_other_vacancies(old @vacancies, @vacancies, path)
 
   // A page that left a name such as `tmp` was only passing through, and wasn't being saved there.
   if @vacancies.get(path) is some(vacancy) and names.are_of_one_kind(vacancy.origin, path) {

@@ -31,7 +31,14 @@ pub fn save_keeps_its_place(
   if temporary is some(name) {
     if not trails.is_temporary(system.decode_file_name(name)) { return true }
     trails.note(unix.Change { id: 1, kind: :moved_away, move_id: 2, name }, back_at, identify)
+    prove trails.is_awaited(path) and trails.vacancies.get(path)?.origin == origin
+    prove trails.departures.get(2) is some(departure)
+      and departure.carried.is_empty()
+      and not trails.is_suspect(departure.from)
+      and not names.is_draft(departure.from)
+
     trails.note(unix.Change { id: 1, kind: :moved_here, move_id: 2, name: page }, back_at, identify)
+    prove trails.origins.get(path) == origin
   } else {
     trails.note(unix.Change { id: 1, kind: :created, name: page }, back_at, identify)
   }
@@ -39,8 +46,7 @@ pub fn save_keeps_its_place(
   trails.places.get(origin) == path
 }
 
-// It isn't a tracked file, one that has just come from out of sight, or a repair's draft.
+// It isn't a repair's draft, or a name that may hold a tracked file.
 fn Tracker.is_temporary(self, path: Str) -> Bool {
-  not (path.is_empty() or @origins.has(path) or @unsure.has(path) or names.is_draft(path))
-    and not (@set_aside.has(path) or @suspects.has(path))
+  not (@origins.has(path) or @set_aside.has(path) or @is_suspect(path) or names.is_draft(path))
 }
