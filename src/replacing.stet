@@ -33,6 +33,10 @@ fn replace_in(folder: io.Folder, name: Str, expected: [u8], new: [u8]) -> Replac
   claim before put_in_place(_, _, to, bytes) { to == name and (bytes == expected or bytes == new) }
   claim before remove_if_holds(_, _, bytes) { bytes == expected or bytes == new }
 
+  // Only the name that the draft was written to is ever swapped in or removed.
+  claim before put_in_place(_, from, _, _) { last io.Folder.stage(at: from) returned _ }
+  claim before remove_if_holds(_, removed, _) { last io.Folder.stage(at: removed) returned _ }
+
   // It only fails if the page was never replaced, or was put back. Otherwise a repair could go
   // unlogged.
   claim put_in_place.calls.size <= 2
@@ -76,6 +80,8 @@ fn put_in_place(folder: io.Folder, draft: Str, name: Str, expected: [u8]) -> Boo
   claim never uses files except [files.read, io.Folder.swap, io.Folder.rename]
   claim before io.Folder.swap(_, _, to, _) { last holds(_, to, expected) returned true }
   claim before io.Folder.rename(_, _, to, _, _) { last holds(_, to, expected) returned true }
+  claim before io.Folder.swap(_, from, to, _) { from == draft and to == name }
+  claim before io.Folder.rename(_, from, to, _, _) { from == draft and to == name }
   claim succeeds == (io.Folder.swap returned true or io.Folder.rename returned _)
 
   if not holds(folder, name, expected) { fail folder.error(name, :changed) }
@@ -86,7 +92,9 @@ fn put_in_place(folder: io.Folder, draft: Str, name: Str, expected: [u8]) -> Boo
 
 fn remove_if_holds(folder: io.Folder, draft: Str, bytes: [u8]) -> Bool {
   claim never uses files except [files.read, io.Folder.remove]
-  claim before io.Folder.remove(_, path, _) { last holds(_, path, bytes) returned true }
+  claim before io.Folder.remove(_, path, _) {
+    path == draft and last holds(_, path, bytes) returned true
+  }
 
   if not holds(folder, draft, bytes) { return false }
   folder.remove(draft, durable: false)
