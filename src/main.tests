@@ -626,3 +626,23 @@ test "an old link that's written back is repaired again, though its line was edi
     expect page("index.md") == "[Setup](setup.md#linux) or else [Style](guide/tone.md)\n"
   })
 }
+
+test "links don't follow a backup that's renamed after the save, wherever the new file was made"
+    with scenarios {
+  with_watcher(process => {
+    temporary = each("new", "docs/new", "docs/.drafts/new")
+    write_file(temporary, "{setup}More.")
+    _ = log(process)
+    pause = each(0s, 100ms)
+    for (from, to) in [
+      ("docs/setup.md", "docs/setup.md~"),
+      (temporary, "docs/setup.md"),
+      ("docs/setup.md~", "docs/setup-old.md"),
+    ] {
+      io.Folder.open_to_edit(".").rename(from, to, durable: false) catch e { panic("{e}") }
+      if pause > 0s { scenarios.wait(pause) }
+    }
+
+    expect log(process) == "" and page("index.md") == index
+  })
+}
