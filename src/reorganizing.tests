@@ -554,3 +554,14 @@ test "a page that passes through a name isn't taken for the new file that ends u
     :trade_places(0, 1, :backup_name),
   ])
 }
+
+test "a saved page that trades places is still known when it moves to a new folder" with scenarios {
+  backup = Backup { name: :hidden, is_slow: false, uses_temporary_file: false, is_kept: false }
+  reorganize([
+    ([:remove(3, :delete)], :one_wait),
+    ([:move_page(0, :x, :d), :save(1, :with_backup(backup), :add_text)], :short),
+    ([:trade_places(1, 0, :backup_name)], :short),
+    ([:save(0, :in_place, :unchanged)], :one_wait),
+    ([:move_page(1, :xy, :c)], :long),
+  ])
+}

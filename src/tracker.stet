@@ -147,8 +147,9 @@ pub fn Tracker.note_batch(
 pub fn Tracker.note_scan(edit self, scanned: fn(Str) -> Identity?) {
   for path in @vacancies.keys() {
     identity = scanned(path) else continue
-    if identity.is_folder or @owner_of(identity) is not none { continue }
-    @settle_at(copy @vacancies[path].origin, path)
+    origin = copy @vacancies[path].origin
+    is_new = @owner_of(identity) is none or @successors.get(origin) == identity
+    if is_new and not identity.is_folder { @settle_at(origin, path) }
   }
 }
 
@@ -163,11 +164,8 @@ fn Tracker.note(
   match change.kind {
     :moved_away => {
       var carried = @vacate(path, change.is_folder, now)
-
-      // Unless a new file took its name, it wasn't a backup, and it's on its way somewhere else.
-      if set_aside is some(origin) and not @is_at_new_file(origin) {
+      if set_aside is some(origin) and carried.is_empty() and @pick_up(origin, now) {
         carried[""] = origin
-        @disturbances += 1
       }
 
       @departures[change.move_id] = Departure { from: path, carried }
@@ -206,6 +204,16 @@ fn Tracker.note(
     :closed_after_write if not change.was_listed => @note_save(path)
     :written | :closed_after_write | :metadata_changed | :watch_ended | :unreadable => {}
   }
+}
+
+// A file that was set aside is moving on. Unless a new file took its name, it wasn't a backup.
+fn Tracker.pick_up(edit self, origin: Str, now: MonotonicTime) -> Bool {
+  if @is_at_new_file(origin) { return false }
+
+  // If an unknown file took its name, and was new after all, the scan will find it there.
+  if @places.get(origin) is some(guess) { _ = @leave(copy guess, now) }
+  @disturbances += 1
+  true
 }
 
 // Records the file that a repair has put in the place of the page at `path`.
@@ -252,10 +260,14 @@ fn Tracker.identify_saved_files(edit self, identify: fn(Str) -> Identity?) {
   for origin, identity in found { @note_successor(origin, identity) }
 }
 
+// If the file is another page's, the look came too late, and this page stays unidentified.
 fn Tracker.note_successor(edit self, origin: Str, identity: Identity) {
-  @unidentified.swap_remove(origin)
   @forget_successor(origin)
-  if @identities.get(origin) == identity { @outdated.swap_remove(origin) }
+  if @identities.get(origin) == identity {
+    @outdated.swap_remove(origin)
+    @unidentified.swap_remove(origin)
+  }
+
   if @is_taken(identity) { return }
 
   // A page that surely has a new file counts for more than one that was only guessed to.
@@ -264,6 +276,7 @@ fn Tracker.note_successor(edit self, origin: Str, identity: Identity) {
     @forget_successor(copy other)
   }
 
+  @unidentified.swap_remove(origin)
   @successors[origin] = identity
   @successor_owners[identity] = origin
 }
