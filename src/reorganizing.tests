@@ -565,3 +565,13 @@ test "a saved page that trades places is still known when it moves to a new fold
     ([:move_page(1, :xy, :c)], :long),
   ])
 }
+
+test "two saved pages that trade places aren't left with each other's files" with scenarios {
+  backup = Backup { name: :tilde, is_slow: false, uses_temporary_file: false, is_kept: false }
+  reorganize([
+    ([:remove(3, :hide)], :one_wait),
+    ([:save(2, :with_backup(backup), :unchanged)], :short),
+    ([:trade_places(2, 0, :temporary_name), :save(0, :in_place, :reword_links)], :short),
+    ([:move_page(0, :xy, :d), :move_folder(:xy, :y)], :long),
+  ])
+}
