@@ -243,42 +243,35 @@ fn Tracker.note_save(edit self, path: Str) {
 // Looks for each saved page's new file at the end of its trail, since another may have the path
 // where it was saved by now. One that has moved on again is looked for after the next batch.
 fn Tracker.identify_saved_files(edit self, identify: fn(Str) -> Identity?) {
-  var found = Map<Text, Identity>()
-  for origin in @unidentified {
+  for origin in @unidentified.keys() {
     if @places.get(origin) is some(place) and identify(place) is some(identity) {
-      found[origin] = identity
+      @note_successor(origin, identity)
     }
   }
-
-  // A guessed trail that ends at another page's file is wrong, and says nothing about this page.
-  found.retain((origin, identity) => {
-    @is_at_new_file(origin) or @owner_of(identity) is not some(owner) or @unidentified.has(owner)
-  })
-
-  // One page's new file may have the identity that another's has just given up.
-  for origin, _ in found { @forget_successor(origin) }
-  for origin, identity in found { @note_successor(origin, identity) }
 }
 
-// If the file is another page's, the look came too late, and this page stays unidentified.
+// A look may come too late and find another page's file. Then this page stays unidentified.
 fn Tracker.note_successor(edit self, origin: Str, identity: Identity) {
-  @forget_successor(origin)
-  if @identities.get(origin) == identity {
-    @outdated.swap_remove(origin)
-    @unidentified.swap_remove(origin)
-  }
+  is_first_file = @identities.get(origin) == identity
+  if @is_taken(identity) and not is_first_file { return }
 
-  if @is_taken(identity) { return }
-
-  // A page that surely has a new file counts for more than one that was only guessed to.
-  if @successor_owners.get(identity) is some(other) {
-    if @outdated.has(other) or not @is_at_new_file(origin) { return }
+  // Of two pages that were found with one file, the earlier is looked for again. One that's out of
+  // sight can't be, so it keeps the file unless only this page was seen to be saved.
+  if @successor_owners.get(identity) is some(other) and other != origin {
+    is_surer = @is_at_new_file(origin) and not @outdated.has(other)
+    if not (@places.has(other) or is_surer) { return }
+    @unidentified.add(other)
     @forget_successor(copy other)
   }
 
   @unidentified.swap_remove(origin)
-  @successors[origin] = identity
-  @successor_owners[identity] = origin
+  @forget_successor(origin)
+  if is_first_file {
+    @outdated.swap_remove(origin)
+  } else {
+    @successors[origin] = identity
+    @successor_owners[identity] = origin
+  }
 }
 
 fn Tracker.forget_successor(edit self, origin: Str) {
