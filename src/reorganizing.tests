@@ -575,3 +575,17 @@ test "two saved pages that trade places aren't left with each other's files" wit
     ([:move_page(0, :xy, :d), :move_folder(:xy, :y)], :long),
   ])
 }
+
+test "a saved page isn't displaced because its new file has an inode that another gave up"
+    with scenarios {
+  backup = Backup { name: :other_file, is_slow: false, uses_temporary_file: false, is_kept: false }
+  reorganize([
+    (
+      [:move_page(1, :xy, :b), :trade_places(2, 0, :hidden_name), :save(0, :in_place, :add_text)],
+      :short,
+    ),
+    ([:remove(2, :hide)], :short),
+    ([save(1), :move_folder(:x, :y)], :short),
+    ([:move_folder(:y, :x), save(1), :save(0, :with_backup(backup), :add_text)], :long),
+  ])
+}
