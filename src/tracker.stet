@@ -447,7 +447,7 @@ fn Tracker.recognize(
     return
   }
 
-  origin = copy (@owner_of(identity) else {
+  origin = copy (@owner_at(path, identity, identify) else {
     if is_folder { return }
     @welcome(path)
     if @origins.get(path) is some(saved) { @note_successor(copy saved, identity) }
@@ -460,6 +460,17 @@ fn Tracker.recognize(
   }
 
   @settle_at(origin, path)
+}
+
+// A page that has a new file where its trail ends was saved there. So it hasn't moved over another
+// page, though that one's path has its backup, or a new file with the same identity.
+fn Tracker.owner_at(self, path: Str, identity: Identity, identify: fn(Str) -> Identity?) -> Str? {
+  origin = try @owner_of(identity)
+  if @origins.has(path) and @places.get(origin) is some(place) and identify(place) is some(found) {
+    if @owner_of(found) is none { return none }
+  }
+
+  origin
 }
 
 // Once a page has been saved, the file that it used to be is only a backup.
