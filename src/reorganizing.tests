@@ -589,3 +589,19 @@ test "a saved page isn't displaced because its new file has an inode that anothe
     ([:move_folder(:y, :x), save(1), :save(0, :with_backup(backup), :add_text)], :long),
   ])
 }
+
+test "a removed page whose trail is only guessed doesn't take a saved page's file" with scenarios {
+  reorganize([
+    ([:move_page(0, :y, :a), :trade_places(2, 0, :page_name)], :short),
+    ([:trade_places(2, 1, :page_name)], :one_wait),
+    (
+      [
+        :remove(2, :move_outside),
+        :save(0, :in_place, :add_text),
+        :trade_places(1, 0, :backup_name),
+      ],
+      :one_wait,
+    ),
+    ([:move_folder(:y, :xy), :trade_places(0, 1, :page_name)], :long),
+  ])
+}

@@ -25,6 +25,7 @@ pub type Tracker {
   successors: Map<Text, Identity> = Map(),
   successor_owners: Map<Identity, Text> = Map(),
   outdated: Set<Text> = Set(),  // the origins whose first files were seen to be replaced
+  saved: Set<Text> = Set(),  // those, and the ones that were seen to be written in place
   unidentified: Set<Text> = Set(),  // the origins that were saved, and may have a new successor
   pub readonly places: Map<Text, Text>,  // by origin, for the files that are still in sight
   origins: Map<Text, Text>,  // the reverse
@@ -201,17 +202,23 @@ fn Tracker.note(
       }
     }
     // On a disk with no birth times, an edit changes a file's identity.
-    :closed_after_write if not change.was_listed => @note_save(path)
+    :closed_after_write if not change.was_listed => {
+      if @origins.get(path) is some(origin) { @saved.add(origin) }
+      @note_save(path)
+    }
     :written | :closed_after_write | :metadata_changed | :watch_ended | :unreadable => {}
   }
 }
 
 // A file that was set aside is moving on. Unless a new file took its name, it wasn't a backup.
 fn Tracker.pick_up(edit self, origin: Str, now: MonotonicTime) -> Bool {
-  if @is_at_new_file(origin) { return false }
+  if @places.get(origin) is some(place) {
+    if not @suspects.has(place) { return false }
 
-  // If an unknown file took its name, and was new after all, the scan will find it there.
-  if @places.get(origin) is some(guess) { _ = @leave(copy guess, now) }
+    // If the unknown file that took its name was new after all, the scan will find it there.
+    _ = @leave(copy place, now)
+  }
+
   @disturbances += 1
   true
 }
@@ -234,6 +241,7 @@ fn Tracker.note_new_file(edit self, path: Str) {
 fn Tracker.disown(edit self, origin: Str) {
   @forget_successor(origin)
   @outdated.add(origin)
+  @saved.add(origin)
 }
 
 fn Tracker.note_save(edit self, path: Str) {
@@ -255,11 +263,10 @@ fn Tracker.note_successor(edit self, origin: Str, identity: Identity) {
   is_first_file = @identities.get(origin) == identity
   if @is_taken(identity) and not is_first_file { return }
 
-  // Of two pages that were found with one file, the earlier is looked for again. One that's out of
-  // sight can't be, so it keeps the file unless only this page was seen to be saved.
+  // A page that was seen to be saved takes the file from one that was found with it earlier, if
+  // that was only a guess or can be looked for again.
   if @successor_owners.get(identity) is some(other) and other != origin {
-    is_surer = @is_at_new_file(origin) and not @outdated.has(other)
-    if not (@places.has(other) or is_surer) { return }
+    if not @saved.has(origin) or (@saved.has(other) and not @places.has(other)) { return }
     @unidentified.add(other)
     @forget_successor(copy other)
   }
@@ -281,10 +288,6 @@ fn Tracker.forget_successor(edit self, origin: Str) {
 // True if the file at `path` may be a tracked one. "" stands for somewhere out of sight.
 fn Tracker.is_suspect(self, path: Str) -> Bool {
   path.is_empty() or @unsure.has(path) or @suspects.has(path)
-}
-
-fn Tracker.is_at_new_file(self, origin: Str) -> Bool {
-  @places.get(origin) is some(place) and not @suspects.has(place)
 }
 
 fn Tracker.vacate(edit self, path: Str, is_folder: Bool, now: MonotonicTime) -> Map<Text, Text> {
