@@ -1,8 +1,12 @@
 # Notes
 
 ## Open questions
-- **What is a page?** The spec names no format. Here it's a Markdown file (`.md` or `.markdown`), read as CommonMark with GitHub's footnotes. Any other file or folder can be a link's target, but is never edited.
-- **Is it a save when another known page takes the old name?** Here it isn't. After `mv 2.md 3.md; mv 1.md 2.md`, links follow both pages, since they have to reach the same page as before. Only a new file counts as the old name coming back.
+- **What is a page?** The spec names no format. Here it's a Markdown file (`.md` or `.markdown`), read as CommonMark with GitHub's footnotes. Any other file or folder can be a link's target, but is never edited. Other dialects' rules aren't known, so a link is silently passed over in MkDocs' indented notes, or in a GitHub table between two rows' stray backticks.
+- **Is it a save when another known page takes the old name?** Here it isn't. After `mv 2.md 3.md; mv 1.md 2.md`, links follow both pages, since they have to reach the same page as before. The old name comes back with a file that appeared within the wait and has no links from older pages, or with any file that isn't a page and has no links. So after `mv 2.png 3.png; mv 1.png 2.png`, with no link to 1.png, links to 2.png silently show the other picture. Going by a picture's age would mend that, but then `mv logo.png logo-old.png; mv logo-new.png logo.png` would send links to the old logo.
+- **Is it a save when a name that a page only passed through comes back?** Here it is, if that's a page's name, since a move and then a save look the same. So a script that does `mv a.md t.md; mv t.md b.md`, and saves c.md through t.md within the wait, sends a.md's links to c.md. Counting only a page's first name would send links to the backup of a page that's saved just after its move.
+- **Should a moved page's links to missing files be rewritten?** Here they are, so that `setup` or `setup.html` still works on a generated site. But so is text that only parses as a link, such as `$f[x](y)$` or `<img src={logo}>`. The alternative is to leave and list them.
+- **Should hidden folders be watched?** Here they aren't, so that .git costs nothing. If a link's target in one such as .assets is moved or removed, the link is only listed, and not until something else changes.
+- **What should happen if the log can't be written?** Here the repairs go on unlogged, and it only says so when it ends. A kill just after a swap also loses that page's lines. Rule 6 would take stopping at the first lost line, which forgets the moves that are waiting, and logging each repair before it's made as well.
 - **Should it guess when the system's reports can't tell?** A page that a script saves and moves through a new folder in one go looks like one that left and another that was made (see below). Here it doesn't guess from the page's text, since a wrong guess would break rule 1.
 - **Should it refuse a disk that can't swap two files?** There rule 4 has a short window (see below). Here it repairs anyway.
 
@@ -15,22 +19,26 @@
 6. Every repair is logged, and every link whose target has left the tree is listed.
 
 ## Other rules
-- Hidden files and folders, and backups, aren't pages. A move to such a name counts as leaving the tree. A backup is a file whose name ends in `~`, `#`, `.bak`, `.backup`, `.old`, `.orig`, `.save`, `.swp`, `.tmp`, `.temp` or JetBrains' suffixes, or is like `a.md.1`.
+- Hidden files and folders, and backups, aren't pages. A move to such a name counts as leaving the tree, unless the file moves on within the wait. A backup is a file whose name ends in `~`, `#`, `.bak`, `.backup`, `.old`, `.orig`, `.save`, `.swp`, `.tmp`, `.temp` or JetBrains' suffixes, or is like `a.md.1`.
 - Repairs wait until the last rename's wait is over, so a long reorganization is repaired in one go.
 - An old name's wait only ends once the watcher has caught up and found it still missing. So the wait is longer while the watcher is held up, or changes keep coming less than 20 ms apart.
+- A symbolic link that's left at the old name within the wait counts as that name coming back.
+- A name of another kind that a file passed through, such as `tmp` for a page, never comes back. So a page that's renamed to a.txt and saved by a backup within the wait is lost or followed to that backup.
+- A page that's made and moved while an earlier rename's wait is running counts as new, as does a picture that gets its first link and is moved then. Their links are listed, and not repaired.
 - A folder's old name comes back only if one of its files' names does too.
 - Copying a file and removing the original isn't a move, and nor is a move to another disk.
 - A move is also missed if, before the watcher gets a turn, a script both saves a page as a new file and moves it into or out of a folder that it makes or renames. Nothing then tells it from a new page, so it counts as having left the tree, or as having moved to its backup if that has an ordinary name. On a disk with no birth times, any save makes a new file.
 - A link that still reaches its target isn't changed. A repaired one takes the shortest way, keeps its `./` and its final `/`, and has spaces and most punctuation percent-encoded.
-- A moved page's links to missing files, or to files outside the tree, go on pointing at the same places. Links to outside the tree are never listed as broken.
+- A moved page's links to missing files, or to files outside the tree, go on pointing at the same places. But a link that works as it's written is never rewritten to lead to a missing file in the tree. Links to outside the tree are never listed as broken.
 - A link has to name its file exactly, so `setup` doesn't reach setup.md. Links with `{{` or `{%` in them are a template's, and are left alone.
 - Symbolic links aren't followed. One can be a link's target, but what lies beyond it isn't repaired or listed.
 - A broken link is listed once, and again if its page moves, it breaks anew, or the page gets another like it. A link whose target was removed and replaced by another moved page is listed too, and isn't changed.
-- A link that the writer has already repaired isn't repaired again. A link that's added during a move means what it says if that exists, and otherwise what it meant before the move.
-- If an editor writes back a link from before a repair, it's repaired again if it now leads nowhere. If another page has its old target's name by then, it's taken as meant.
-- A page that's read-only, is open for writing or can't be saved gets a warning, and is tried again at the next change or after 10 s.
+- A link that the writer has already repaired isn't repaired again, unless two pages traded numbers and their labels did too, which looks like reordering the links. A link that's added during a move means what it says if that exists, and otherwise what it meant before the move.
+- If an editor writes back a link from before a repair, with the same label, it's repaired again if it now leads nowhere. If another page has its old target's name by then, it's taken as meant.
+- A page that's read-only, is open for writing or can't be saved gets a warning, and is tried again at the next change or after 10 s. While it's open, links that are added to it are only noticed if none has been taken out.
+- A scan that meets a disk error is tried again after 1 s. What it still can't see gets a warning, and counts as having left the tree.
 - A repair puts a new file in the page's place, with the same permissions, so the page's other hard links keep the old text.
 - If a step fails once the new page is in place, such as the sync, the repair stands. It's logged, with a warning.
 - A crash or a disk error during a repair, or edits to both versions of a page at the instant of its swap, can leave a file named `.relink-…` beside the page. It may hold an edit, so it's reported and never removed.
 - On a disk that can't swap two files, such as NFS, an edit in the instant between the last check and the rename can be lost, and a page that's moved or removed then comes back.
-- Only one watcher runs on a folder. It ends if that folder is moved or removed.
+- Only one watcher runs on a folder. It ends if that folder is moved or removed, or at the next new folder if one above it was moved.

@@ -35,27 +35,28 @@ It only knows of moves that are made while it runs. At the start it lists the li
 ## What's proved
 **Saves**
 - Whatever the system reports, links never follow a file to a hidden name or a backup name. A file either keeps its name, or moves to one that's in the last scan, which can't hold such names. They include every name that begins with `.` and every file name that ends in `~`. The other backup names, and skipping hidden folders, are only tested.
-- If a page is renamed to a backup of any name, and a new file gets the old name within the wait, the page's trail of renames ends at its own name. That's proved for a save whose renames have no other change between them.
+- If a page is renamed to a backup of any name, and a new file gets the old name within the wait, the page's trail of renames ends at its own name. That's proved for a save whose renames have no other change between them, and whose new file is made at the old name or under one that no tracked file may have. A temporary file that a scan saw as a page, one from outside the tree, and a save that swaps two files, are only tested.
 - A file whose trail ends at its own name is taken not to have moved, unless the scan finds a folder or another known file there. Links to it keep their target. Correcting a trail by what's on the disk, and holding repairs back until the wait is over, are only tested.
 
 **Repairs**
 - The route that's worked out from a page's folder to a target leads to that target.
 - A repair is the old page with only the paths of its stale links replaced. Every other byte is kept. Each link's offset, path, section and line number are those of the bytes being repaired, at a place where the Markdown parser found a link. The parser, where a path ends, and deciding which links are stale, are only tested.
 - Nothing but a repair writes to the tree. A repair is made from the bytes last read from the page, and is put in place only just after the page was found to have those bytes still.
-- A file that a repair has swapped out is removed only after it was found to hold just the old page or the repaired one.
+- A repair removes nothing but the file at its draft's name, and that only after it was found to hold just the old page or the repaired one.
 
 **The log**
 - A repair only counts as failed if its new page was never put in place, or the old one was put back. That takes the system's word for whether a swap or a rename happened.
-- Every other repair is logged, with one line for each link whose path changed, and no other. The line's wording is only tested, and a kill just after the swap can lose it.
+- Every other repair is logged, with one line for each link whose path changed, and no other. The line's wording is only tested, and it's lost if standard output can't be written, or at a kill just after the swap.
 
 ## What's checked at run time
 Each repaired page is parsed again before it's saved. Unless it has as many links as before, each reaching its intended target with the same section, the page is left alone, with a warning.
 
 ## What's only tested
-- Following moves, what each link's target is, and listing broken links. Besides examples, random scripts move, edit, save and remove pages on a simulated machine, with and without pauses. Then every link is followed, and the log is set against the pages: its repairs against the paths that changed, and its broken links against the pages that left. The scripts only have to pause in the one case where NOTES.md says that a move is missed.
-- A watcher that's held up in the middle of a save.
+- Following moves, what each link's target is, and listing broken links. Besides examples, random scripts move, trade, edit, save and remove pages on a simulated machine, with and without pauses. Then every link is followed, and the log is set against the pages: its repairs against the paths that changed, and its broken links against the pages that left. The scripts only have to pause in the one case where NOTES.md says that a move is missed.
+- A watcher that's held up in the middle of a save, a page that's held open, and one failed call anywhere in a round.
+- Not repairing a link twice after a renumbering, and not breaking a link that works.
 - Markdown's syntax, and the escaping of file names.
 - An edit, a kill, a power cut or a disk error at each step of replacing a page, and a full disk. Each step is also tried on a simulated disk that can't swap two files, where an edit can be lost in the last three file operations. Real NFS isn't tested.
-- On a real disk: lost events, moves during repairs, a writer who never pauses, and signals.
+- On a real disk: lost events, moves during repairs, restored files, a writer who never pauses, and signals.
 
-With 20,000 pages and 200,000 links it starts in under 2 s and uses about 230 MB. It repairs some 500 pages a second, syncing each.
+With 20,000 pages and 200,000 links it starts in under 2 s and uses about 230 MB. It repairs a few hundred pages a second, syncing each.
