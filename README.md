@@ -35,8 +35,8 @@ It only knows of moves that are made while it runs. At the start it lists the li
 ## What's proved
 **Saves**
 - Whatever the system reports, links never follow a file to a hidden name or a backup name. A file either keeps its name, or moves to one that's in the last scan, which can't hold such names. They include every name that begins with `.` and every file name that ends in `~`. The other backup names, and skipping hidden folders, are only tested.
-- If a page is renamed to a backup of any name, and a new file gets the old name within the wait, the page's trail of renames ends at its own name. That's proved for a save whose renames have no other change between them, and whose new file is made at the old name or under one that no tracked file may have. A temporary file that a scan saw as a page, one from outside the tree, and a save that swaps two files, are only tested.
-- A file whose trail ends at its own name is taken not to have moved, unless the scan finds a folder or another known file there. Links to it keep their target. Correcting a trail by what's on the disk, and holding repairs back until the wait is over, are only tested.
+- If a page is renamed to a backup of any name, and a new file gets the old name within the wait, the page's trail of renames ends at its own name. That's proved for a file that was already a page at the last scan, and a save whose renames have no other change between them, and whose new file is made at the old name or under one that no tracked file may have. A temporary file that a scan saw as a page, one from outside the tree, and a save that swaps two files, are only tested.
+- A file whose trail ends at its own name is taken not to have moved, unless the scan finds a folder or another known file there. Links to it keep their target. Correcting a trail by what's on the disk, the later check that spares working links, and holding repairs back until the wait is over, are only tested.
 
 **Repairs**
 - The route that's worked out from a page's folder to a target leads to that target.
