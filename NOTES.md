@@ -22,6 +22,7 @@
 - Hidden files and folders, and backups, aren't pages. A move to such a name counts as leaving the tree, unless the file moves on within the wait. A backup is a file whose name ends in `~`, `#`, `.bak`, `.backup`, `.old`, `.orig`, `.save`, `.swp`, `.tmp`, `.temp` or JetBrains' suffixes, or is like `a.md.1`.
 - Repairs wait until the last rename's wait is over, so a long reorganization is repaired in one go.
 - An old name's wait only ends once the watcher has caught up and found it still missing. So the wait is longer while the watcher is held up, or changes keep coming less than 20 ms apart.
+- A page whose save outlasts the wait comes back as a new page, so its links to files that moved meanwhile are only listed.
 - A symbolic link that's left at the old name within the wait counts as that name coming back.
 - A name of another kind that a file passed through, such as `tmp` for a page, never comes back. So a page that's renamed to a.txt and saved by a backup within the wait is lost or followed to that backup.
 - A page that's made and moved while an earlier rename's wait is running counts as new, as does a picture that gets its first link and is moved then. Their links are listed, and not repaired.
