@@ -25,6 +25,14 @@ fn start() -> HostProcess {
 
 fn with_watcher(scene: fn(HostProcess)) { with_handbook(() => scene(start())) }
 
+// Watches a tree of just these files.
+fn with_files(files: [(Str, Str)], scene: fn(HostProcess)) {
+  scenarios.run(main, autostart: false, () => {
+    for (path, text) in files { write_file("docs/{path}", text) }
+    scene(start())
+  })
+}
+
 fn docs() -> io.Folder {
   io.Folder.open_to_edit("docs") catch e { panic("{e}") }
 }
@@ -644,5 +652,29 @@ test "links don't follow a backup that's renamed after the save, wherever the ne
     }
 
     expect log(process) == "" and page("index.md") == index
+  })
+}
+
+test "a moved page's formulas and expressions are neither changed nor listed" with scenarios {
+  text = "$f[x](y)$ <img src=\{logo}> [Home](@index.md) [Later](@later.md)\n\n$$\nE[X](t)\n$$\n"
+  with_files([("index.md", ""), ("a.md", text.replace("@", "")), ("guide/.keep", "")], process => {
+    expect process.stdout() == "broken a.md:1: later.md\nwatching 2 pages\n"
+    move("a.md", "guide/a.md")
+    expect log(process) == """
+      moved a.md -> guide/a.md
+      repaired guide/a.md:1: index.md -> ../index.md
+      repaired guide/a.md:1: later.md -> ../later.md
+      broken guide/a.md:1: ../later.md
+
+      """
+    expect page("guide/a.md") == text.replace("@", "../")
+  })
+}
+
+test "links between prices and shell variables are repaired" with scenarios {
+  text = "$5 for [a](a.md), or US$6. Set $HOME, see [a](a.md) ($PATH)."
+  with_files([("index.md", text), ("a.md", "")], process => {
+    move("a.md", "b.md")
+    expect log(process).count("repaired") == 2 and page("index.md") == text.replace("a.md", "b.md")
   })
 }
