@@ -159,3 +159,39 @@ test "any link that's written back is repaired again, whatever now comes before 
   expect page.repair(saved.replace("@", "a.md"), second.top).bytes.utf8_lossy()
     == saved.replace("@", "x/a.md")
 }
+
+// Each means the same beside any of the others. An @ marks the start of a real link's path.
+table Phrase             | text: Str {
+  link                   | "[a](@a.md)"
+  formula_in_label       | "[$f[x](y)$](@a.md)"
+  dollar_in_link         | "[a](@a.md#$x)"
+  picture                | "<img alt=\{logo} src=@a.png>"
+  formula                | "$f[x](y)$"
+  formula_with_tag       | "$a<b src=c>d$."
+  formula_with_escape    | "$\\$ f[x](y)$"
+  formula_with_openers   | "$[0, `1)$"
+  display                | "$$ E[X](t) $ $$"
+  display_on_lines       | "$$\nE[X](t)\n$$"
+  expression             | "<img src=\{logo}>"
+  expression_beside_link | "<video srcset=\{a,b} poster=@a.png>"
+  price                  | "$5"
+  price_with_country     | "US$6"
+  price_with_space       | "6 $ each"
+  variable               | "($PATH)"
+  escaped                | "\\$\\$"
+  code                   | "`$x [a](a.md)`"
+}
+
+table Gap   | text: Str {
+  space     | " "
+  line      | "\nand "
+  paragraph | "\n\nAnd "
+  item      | "\n- and "
+}
+
+test "a move changes just the links, in any mix of links, formulas, expressions and prices" (
+  phrases: List<(Gap, Phrase)>,
+) {
+  text = "See" + phrases.map(((gap, phrase)) => gap.text + phrase.text).join("")
+  expect repair(text.replace("@", ""), index_moved) == text.replace("@", "../")
+}
