@@ -4,7 +4,6 @@
 - **What is a page?** The spec names no format. Here it's a Markdown file (`.md` or `.markdown`), read as CommonMark with GitHub's footnotes. Any other file or folder can be a link's target, but is never edited. Other dialects' rules aren't known, so a link is silently passed over in MkDocs' indented notes, or in a GitHub table between two rows' stray backticks.
 - **Is it a save when another known page takes the old name?** Here it isn't. After `mv 2.md 3.md; mv 1.md 2.md`, links follow both pages, since they have to reach the same page as before. The old name comes back with a file that appeared within the wait and has no links from older pages, or with any file that isn't a page and has no links. So after `mv 2.png 3.png; mv 1.png 2.png`, with no link to 1.png, links to 2.png silently show the other picture. Going by a picture's age would mend that, but then `mv logo.png logo-old.png; mv logo-new.png logo.png` would send links to the old logo.
 - **Is it a save when a name that a page only passed through comes back?** Here it is, if that's a page's name, since a move and then a save look the same. So a script that does `mv a.md t.md; mv t.md b.md`, and saves c.md through t.md within the wait, sends a.md's links to c.md. Counting only a page's first name would send links to the backup of a page that's saved just after its move.
-- **Should a moved page's links to missing files be rewritten?** Here they are, so that `setup` or `setup.html` still works on a generated site. But so is text that only parses as a link, such as `$f[x](y)$` or `<img src={logo}>`. The alternative is to leave and list them.
 - **Should hidden folders be watched?** Here they aren't, so that .git costs nothing. If a link's target in one such as .assets is moved or removed, the link is only listed, and not until something else changes.
 - **What should happen if the log can't be written?** Here the repairs go on unlogged, and it only says so when it ends. A kill just after a swap also loses that page's lines. Rule 6 would take stopping at the first lost line, which forgets the moves that are waiting, and logging each repair before it's made as well.
 - **Should it guess when the system's reports can't tell?** A page that a script saves and moves through a new folder in one go looks like one that left and another that was made (see below). Here it doesn't guess from the page's text, since a wrong guess would break rule 1.
@@ -12,7 +11,7 @@
 
 ## Rules that must always hold
 1. A repaired link reaches the same page and section as before.
-2. Apart from the paths in repaired links, every byte of my page stays as it was.
+2. Apart from the paths in repaired links, every byte of my page stays as it was, formulas included.
 3. Saving a page changes no links, even if my editor first renames it to a backup name.
 4. A repair never overwrites what I've just written. A page that has changed is reread first.
 5. A crash or a full disk never leaves half a page.
@@ -31,7 +30,8 @@
 - A move is also missed if, before the watcher gets a turn, a script both saves a page as a new file and moves it into or out of a folder that it makes or renames. Nothing then tells it from a new page, so it counts as having left the tree, or as having moved to its backup if that has an ordinary name. On a disk with no birth times, any save makes a new file.
 - A link that still reaches its target isn't changed. A repaired one takes the shortest way, keeps its `./` and its final `/`, and has spaces and most punctuation percent-encoded.
 - A moved page's links to missing files, or to files outside the tree, go on pointing at the same places. But a link that works as it's written is never rewritten to lead to a missing file in the tree. Links to outside the tree are never listed as broken.
-- A link has to name its file exactly, so `setup` doesn't reach setup.md. Links with `{{` or `{%` in them are a template's, and are left alone.
+- A link has to name its file exactly, so `setup` doesn't reach setup.md. Links with `{{` or `{%` in them are a template's, and are left alone. So is an unquoted attribute value that begins with `{`.
+- Nothing in a formula is a link. One runs from `$$` to the next `$$` in its paragraph, or from a `$` with no space after it to the next `$` on its line, if that one has no space before it and no letter or digit, of any alphabet, after it. An escaped `$` doesn't count. One in code, a tag, or a link's path or title opens nothing, though it can close a formula. A block of HTML has no formulas.
 - Symbolic links aren't followed. One can be a link's target, but what lies beyond it isn't repaired or listed.
 - A broken link is listed once, and again if its page moves, it breaks anew, or the page gets another like it. A link whose target was removed and replaced by another moved page is listed too, and isn't changed.
 - A link that the writer has already repaired isn't repaired again, unless two pages traded numbers and their labels did too, which looks like reordering the links. A link that's added during a move means what it says if that exists, and otherwise what it meant before the move.

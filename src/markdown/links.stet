@@ -11,7 +11,7 @@ pub data Destination { span: Span, syntax: Syntax }
 const max_label_size = 999
 const max_parentheses = 32
 
-const special = ascii_set("\\`<[]!")
+const special = ascii_set("\\`<[]!$")
 const blank = ascii_set(" \t")
 const autolink_ends = ascii_set(" \t\r\n<>")
 
@@ -90,6 +90,7 @@ fn Finder.read_text(edit self, text: [u8], start: Size) {
     at += distance
     at = match text[at] {
       '`' => @skip_code(text, at)
+      '$' => skip_display_formula(text, at) else skip_inline_formula(text, at) else (at + 1)
       '<' => @read_angle_bracket(text, at)
       '[' => @open(Opener { start: at + 1, is_picture: false })
       '!' if text.get(at + 1) == '[' => @open(Opener { start: at + 2, is_picture: true })
@@ -166,6 +167,32 @@ fn Finder.skip_code(edit self, text: [u8], start: Size) -> Size {
 
   @unclosed_code_sizes.add(opening_end - start)
   opening_end
+}
+
+// Skips from $$ to just past the next $$ in the block.
+fn skip_display_formula(text: [u8], start: Size) -> Size? {
+  if not text[start..].starts_with("$$") { return none }
+  var at = start + 2
+  while at < text.size {
+    if text[at..].starts_with("$$") { return at + 2 }
+    at = step(text, at)
+  }
+
+  none
+}
+
+// Skips from $ to just past the next $ on the line, unless they look like prices or variables.
+fn skip_inline_formula(text: [u8], start: Size) -> Size? {
+  var close = start + 1
+  while (try text.get(close)) != '$' {
+    if text[close] is '\r' | '\n' { return none }
+    close = step(text, close)
+  }
+
+  formula = text[start + 1..close].utf8_lossy()
+  starts_word = text.decode_char(close + 1) is some((next, _))
+    and (unicode.is_letter(next) or unicode.is_digit(next))
+  if starts_word or unicode.trim(formula) != formula { none } else { close + 1 }
 }
 
 // Skips from `open` at `start` to just past `close`. Between them, either has to be escaped.

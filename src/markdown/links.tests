@@ -23,6 +23,29 @@ test "code hides links, unless it's never closed" {
   expect links("\\`[a](a.md)\\`") == "a.md"
 }
 
+test "a formula between two $ stays on its line, hugs its marks, and isn't followed by a word" {
+  expect links("$[a](a.md)${each("", " b", ".", "_", "$", "—")}") == ""
+  expect links("$[a](a.md)${each("b", "1", "é")}") == "a.md"
+  gap = each(" ", "\t", "\u{a0}", "b\nc", "b\rc")
+  expect links("${gap}[a](a.md)$") == "a.md" and links("$[a](a.md){gap}$") == "a.md"
+}
+
+test "only the next $ can close a formula" {
+  expect links("$5 [a](a.md) $f[x](y)$ [b](b.md)$") == "a.md|b.md"
+}
+
+test "a formula between two $$ stays in its paragraph" {
+  expect links("> a $$ [x](y)\n> [x](y) $$b [a](a.md) $$ [b](b.md)") == "a.md|b.md"
+  expect links("$$ [a](a.md){each("\n\n", "\n# ", "\n- ")}[b](b.md) $$") == "a.md|b.md"
+}
+
+test "an escaped $ doesn't count, and one in code or a path opens nothing" {
+  expect links(each(`\$[a](a.md)$`, `$[a](a.md)\$`, `$$ [a](a.md) \$$b`)) == "a.md"
+  expect links(`\\$[a](a.md)\\$`) == ""
+  expect links("`{each("$", "$$")}`[a](a.md)$$") == "a.md"
+  expect links("{each("[b]($b)", "<a href=$b>", "[b]: $b\n")}[a](a.md)$") == "$b|a.md"
+}
+
 test "definitions" {
   expect links("[a]: a.md\n  [b]:\n  <b c.md>\n  'title'\n[d](d.md)") == "a.md|b c.md|d.md"
   expect links("- [a]: a.md \"title\"\r\n") == "a.md"
@@ -37,11 +60,11 @@ test "HTML has links of its own, and hides Markdown's in a block" {
 const pieces: List<Text> = [
   "[a]", "(a.md)", "[", "]", "(", ")", "<", ">", "!", "`", "```", "\\", "\"", ": ", " ", "\t", "\n",
   "\r", "- ", "1. ", "[^", "<a href=", "<img srcset='", "'", ",", "<!--", "-->", "<pre>", "---",
-  "a",
+  "a", "$",
 ]
 
 test "destinations never overlap, whatever the page" (choices: List<u8>) {
-  page = choices.map(choice => pieces[choice % 30]).join("")
+  page = choices.map(choice => pieces[choice % 31]).join("")
   var end = 0
   for link in find(page) {
     expect end <= link.span.start <= link.span.end <= page.size
@@ -65,7 +88,7 @@ test "a link in a block of HTML is found whichever attributes and gaps are aroun
 }
 
 test "a template's expression isn't a link" {
-  value = each(`{require('./a.png')}`, `{"a.png"}`, `{a + b}`, `<?=$a?>`)
+  value = each(`{logo}`, `{require('./a.png')}`, `{"a.png"}`, `{a + b}`, `<?=$a?>`)
   expect links("<div><img src={value}></div>") == ""
 }
 
@@ -79,7 +102,8 @@ test "so is a deep list that's followed by many blank lines" {
 
 // At this size, time that grows with the square of the page is far beyond a test's limit.
 test "so is a long run of anything that opens, whatever follows it" {
-  opener = each("\\`` ", "- ", "1. ", "> ", "[^a]: ", "![", "[a](", "<a b='", "a <!--")
+  opener =
+    each("\\`` ", "- ", "1. ", "> ", "[^a]: ", "![", "[a](", "<a b='", "a <!--", "$a ", "$\\$")
   follower = each("\n", "\n>", "]")
   page = "> {opener.repeat(150_000)}a{follower.repeat(150_000)}\n\n[a](a.md)"
   expect links(page) == "a.md"

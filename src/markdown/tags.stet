@@ -50,7 +50,10 @@ fn read_attribute(text: [u8], start: Size, rules: Rules, edit links: List<Span>)
   equals = text.skip(name_end, space)
   if text.get(equals) != '=' { return name_end }
 
-  (value, end) = try read_value(text, text.skip(equals + 1, space), rules)
+  value_start = text.skip(equals + 1, space)
+  (value, end) = try read_value(text, value_start, rules)
+  if text[value_start] == '{' { return end }  // Without quotes, it's a template's expression.
+
   name = text[start..name_end].lower_ascii()
   if name == "href" or name == "src" or name == "poster" { links.push(trim(text, value)) }
   if name == "srcset" {

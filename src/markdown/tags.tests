@@ -14,3 +14,8 @@ test "what only looks like a link is passed over" {
   expect links(`<!-- <a href="a.md"> --><a href="b.md"><!-- <a href="c.md">`) == "b.md"
   expect links(`<script src="a.js">"<a href='b.md'>"</SCRIPT><a href="c.md">`) == "a.js|c.md"
 }
+
+test "a value that begins with a brace is only a link in quotes" {
+  expect links(`<img src={a} srcset = {b,c}><img src="{d}.png"><img src=e{f}.png>`)
+    == `{d}.png|e{f}.png`
+}
