@@ -678,3 +678,94 @@ test "links between prices and shell variables are repaired" with scenarios {
     expect log(process).count("repaired") == 2 and page("index.md") == text.replace("a.md", "b.md")
   })
 }
+
+fn with_pictures(scene: fn(HostProcess)) {
+  with_files([("index.md", "![two](2.png)"), ("a.md", ""), ("1.png", "1"), ("2.png", "2")], scene)
+}
+
+test "a link follows a renumbered picture, though nothing links to the one that takes its name"
+    with scenarios {
+  with_pictures(process => {
+    move("2.png", "3.png")
+    move("1.png", "2.png")
+    expect log(process) == "moved 2.png -> 3.png\nrepaired index.md:1: 2.png -> 3.png\n"
+    expect page("index.md") == "![two](3.png)"
+  })
+}
+
+test "replacing a picture with an unlinked one, or with a copy, changes and lists no links"
+    with scenarios {
+  with_pictures(process => {
+    match each(0..4) {
+      0 => move("1.png", "2.png")
+      1 => {
+        move("2.png", each("2.png.bak", ".2.png"))
+        move("1.png", "2.png")
+      }
+      2 => {
+        move("2.png", "2.png.bak")
+        scenarios.remove_file("docs/2.png.bak")
+        move("1.png", "2.png")
+      }
+      else => {
+        move("2.png", "2-old.png")
+        write_file("docs/2.png", "1")
+      }
+    }
+
+    expect log(process) == "" and page("index.md") == "![two](2.png)"
+  })
+}
+
+test "an unlinked file that keeps moving isn't logged, and doesn't hold up a repair"
+    with scenarios {
+  with_pictures(process => {
+    move("2.png", "3.png")
+    pause = each(10ms, 100ms)
+    for _ in 0..(1s).ms() / pause.ms() {
+      for (from, to) in [("1.png", "0.png"), ("0.png", "1.png")] {
+        move(from, to)
+        scenarios.wait(pause)
+      }
+    }
+
+    expect page("index.md") == "![two](3.png)"
+    expect log(process) == "moved 2.png -> 3.png\nrepaired index.md:1: 2.png -> 3.png\n"
+  })
+}
+
+test "a temporary file doesn't grow old by being renamed, or by having its name reused"
+    with scenarios {
+  with_watcher(process => {
+    first_name = each("unsaved", "partial")
+    for _ in 0..6 {
+      write_file("docs/{first_name}", setup)
+      scenarios.wait(200ms)
+      if first_name != "unsaved" { move(first_name, "unsaved") }
+      scenarios.wait(200ms)
+      move("setup.md", "backup.txt")
+      move("unsaved", "setup.md")
+    }
+
+    expect log(process) == "" and page("index.md") == index
+  })
+}
+
+test "a save by a backup name or a swap changes no links, however old its temporary file is"
+    with scenarios {
+  with_watcher(process => {
+    write_file("docs/unsaved", "{setup}More.")
+    _ = log(process)
+    move("setup.md", "install.md")
+    finish = each(Finish.replaces, :after_backup, :swaps_in, :is_swapped_with)
+    if finish is :after_backup { move("install.md", "install.md~") }
+    match finish {
+      :swaps_in => exchange("unsaved", "install.md")
+      :is_swapped_with => exchange("install.md", "unsaved")
+      else => move("unsaved", "install.md")
+    }
+
+    expect not log(process).contains("broken")
+    expect page("index.md") == index.replace("setup.md", "install.md")
+  })
+}
