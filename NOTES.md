@@ -2,7 +2,6 @@
 
 ## Open questions
 - **What is a page?** The spec names no format. Here it's a Markdown file (`.md` or `.markdown`), read as CommonMark with GitHub's footnotes. Any other file or folder can be a link's target, but is never edited. Other dialects' rules aren't known, so a link is silently passed over in MkDocs' indented notes, or in a GitHub table between two rows' stray backticks.
-- **Is it a save when another known page takes the old name?** Here it isn't. After `mv 2.md 3.md; mv 1.md 2.md`, links follow both pages, since they have to reach the same page as before. The old name comes back with a file that appeared within the wait and has no links from older pages, or with any file that isn't a page and has no links. So after `mv 2.png 3.png; mv 1.png 2.png`, with no link to 1.png, links to 2.png silently show the other picture. Going by a picture's age would mend that, but then `mv logo.png logo-old.png; mv logo-new.png logo.png` would send links to the old logo.
 - **Is it a save when a name that a page only passed through comes back?** Here it is, if that's a page's name, since a move and then a save look the same. So a script that does `mv a.md t.md; mv t.md b.md`, and saves c.md through t.md within the wait, sends a.md's links to c.md. Counting only a page's first name would send links to the backup of a page that's saved just after its move.
 - **Should hidden folders be watched?** Here they aren't, so that .git costs nothing. If a link's target in one such as .assets is moved or removed, the link is only listed, and not until something else changes.
 - **What should happen if the log can't be written?** Here the repairs go on unlogged, and it only says so when it ends. A kill just after a swap also loses that page's lines. Rule 6 would take stopping at the first lost line, which forgets the moves that are waiting, and logging each repair before it's made as well.
@@ -10,7 +9,7 @@
 - **Should it refuse a disk that can't swap two files?** There rule 4 has a short window (see below). Here it repairs anyway.
 
 ## Rules that must always hold
-1. A repaired link reaches the same page and section as before.
+1. A repaired link reaches the same page and section, or the same picture, as before.
 2. Apart from the paths in repaired links, every byte of my page stays as it was, formulas included.
 3. Saving a page changes no links, even if my editor first renames it to a backup name.
 4. A repair never overwrites what I've just written. A page that has changed is reread first.
@@ -22,10 +21,13 @@
 - Repairs wait until the last rename's wait is over, so a long reorganization is repaired in one go.
 - An old name's wait only ends once the watcher has caught up and found it still missing. So the wait is longer while the watcher is held up, or changes keep coming less than 20 ms apart.
 - A page whose save outlasts the wait comes back as a new page, so its links to files that moved meanwhile are only listed.
+- An old name comes back with a file of any kind that appeared within the wait and has no links from older pages. Any other file that takes it has moved, so after `mv 2.png 3.png; mv 1.png 2.png` links follow both.
+- An *unlinked* file is one that isn't a page and has no links to it. Its own moves aren't logged, and only hold up repairs if it goes to a backup name or replaces a linked file.
+- An unlinked file of any age is a new version of one that it's moved straight over, of one that went to a hidden or backup name, or of a page that it's swapped with. That changes and lists no links. But if a picture moves on from its backup name to an ordinary one within the wait, its links follow it.
 - A symbolic link that's left at the old name within the wait counts as that name coming back.
 - A name of another kind that a file passed through, such as `tmp` for a page, never comes back. So a page that's renamed to a.txt and saved by a backup within the wait is lost or followed to that backup.
 - A page that's made and moved while an earlier rename's wait is running counts as new, as does a picture that gets its first link and is moved then. Their links are listed, and not repaired.
-- A folder's old name comes back only if one of its files' names does too.
+- A folder's old name comes back only if the name of one of its pages or linked files does too.
 - Copying a file and removing the original isn't a move, and nor is a move to another disk.
 - A move is also missed if, before the watcher gets a turn, a script both saves a page as a new file and moves it into or out of a folder that it makes or renames. Nothing then tells it from a new page, so it counts as having left the tree, or as having moved to its backup if that has an ordinary name. On a disk with no birth times, any save makes a new file.
 - A link that still reaches its target isn't changed. A repaired one takes the shortest way, keeps its `./` and its final `/`, and has spaces and most punctuation percent-encoded.
@@ -33,7 +35,7 @@
 - A link has to name its file exactly, so `setup` doesn't reach setup.md. Links with `{{` or `{%` in them are a template's, and are left alone. So is an unquoted attribute value that begins with `{`.
 - Nothing in a formula is a link. One runs from `$$` to the next `$$` in its paragraph, or from a `$` with no space after it to the next `$` on its line, if that one has no space before it and no letter or digit, of any alphabet, after it. An escaped `$` doesn't count. One in code, a tag, or a link's path or title opens nothing, though it can close a formula. A block of HTML has no formulas.
 - Symbolic links aren't followed. One can be a link's target, but what lies beyond it isn't repaired or listed.
-- A broken link is listed once, and again if its page moves, it breaks anew, or the page gets another like it. A link whose target was removed and replaced by another moved page is listed too, and isn't changed.
+- A broken link is listed once, and again if its page moves, it breaks anew, or the page gets another like it. A link whose target was removed and replaced by another moved file is listed too, and isn't changed.
 - A link that the writer has already repaired isn't repaired again, unless two pages traded numbers and their labels did too, which looks like reordering the links. A link that's added during a move means what it says if that exists, and otherwise what it meant before the move.
 - If an editor writes back a link from before a repair, with the same label, it's repaired again if it now leads nowhere. If another page has its old target's name by then, it's taken as meant.
 - A page that's read-only, is open for writing or can't be saved gets a warning, and is tried again at the next change or after 10 s. While it's open, links that are added to it are only noticed if none has been taken out.

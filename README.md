@@ -26,7 +26,7 @@ prints
     repaired index.md:1: setup.md#linux -> guide/setup.md#linux
     broken index.md:1: rules.md
 
-After a rename it waits for the old name to come back, for 1s unless you pass `--wait`. If a new file takes the name in that time, it was a save, and no links change. Links never follow a page to a hidden name or a backup name such as `setup.md~`, however long the save takes.
+After a rename it waits for the old name to come back, for 1s unless you pass `--wait`. If a new file takes the name in that time, it was a save, and no links change. A file that was already in the tree isn't new, so links follow renumbered pictures, and follow logo.png after `mv logo.png logo-old.png; mv logo-new.png logo.png`. To replace a picture and keep its links, move the new one straight over it. Links never follow a page to a hidden name or a backup name such as `setup.md~`, however long the save takes.
 
 It repairs inline links, pictures, reference definitions, and HTML's `href`, `src`, `srcset` and `poster`. It leaves code, formulas in `$` or `$$`, expressions such as `src={logo}`, comments, front matter, URLs and paths that begin with `/` alone.
 
@@ -53,6 +53,7 @@ Each repaired page is parsed again before it's saved. Unless it has as many link
 
 ## What's only tested
 - Following moves, what each link's target is, and listing broken links. Besides examples, random scripts move, trade, edit, save and remove pages on a simulated machine, with and without pauses. Then every link is followed, and the log is set against the pages: its repairs against the paths that changed, and its broken links against the pages that left. The scripts only have to pause in the one case where NOTES.md says that a move is missed.
+- Telling a file that has moved from a new one. Random scripts rename, trade, replace and save pictures with and without links, and then every link is followed.
 - A watcher that's held up in the middle of a save, a page that's held open, and one failed call anywhere in a round.
 - Not repairing a link twice after a renumbering, and not breaking a link that works.
 - Markdown's syntax, and the escaping of file names. Random pages mix links with formulas, expressions and prices.

@@ -3,7 +3,7 @@ import ./moves { Moves }
 import ./names
 import ./pages { Page }
 import ./routes { Top }
-import ./tracker { Identity }
+import ./tracker { Identity, Tracker }
 import ./tree { Tree }
 
 pub type Handbook {
@@ -50,14 +50,19 @@ pub fn Handbook.note_arrivals(
   wait: Duration,
 ) {
   if @tree.entries.is_empty() { return }  // There's no telling how old the first scan's files are.
-  @arrivals.retain((path, first_seen) => time - first_seen <= wait and now.has(path))
+  earlier = replace(edit @arrivals, Map())
   for path, _ in now.entries {
-    if not @tree.has(path) and moved.origin_of(path) is none { @arrivals[path] = time }
+    first_seen = match moved.origin_of(path) {
+      some(origin) => earlier.get(origin) else continue
+      none => time
+    }
+
+    if time - first_seen <= wait { @arrivals[path] = first_seen }
   }
 }
 
 // The recent arrivals that no older page links to. Any of them may be a save's temporary file.
-pub fn Handbook.newcomers(self) -> Map<Text, MonotonicTime> {
+fn Handbook.newcomers(self) -> Map<Text, MonotonicTime> {
   var newcomers = copy @arrivals
   for page in @pages {
     if newcomers.is_empty() or @arrivals.has(page.path) { continue }
@@ -73,20 +78,17 @@ pub fn page_paths(now: Tree) -> List<Text> {
   })
 }
 
-// The files whose moves matter: pages, folders and the targets of links. Leaving out the rest means
-// that an editor's temporary file counts as new, even if a scan has seen it.
-pub fn Handbook.files_to_track(self) -> Map<Text, Identity> {
-  var linked = Set<Text>()
-  for page in @pages {
-    for link in page.links { linked.add(link.target) }
-  }
-
-  var tracked = Map<Text, Identity>()
+// Starts to track the tree's files from here.
+pub fn Handbook.tracker(self, wait: Duration) -> Tracker {
+  var identities = Map<Text, Identity>(), unlinked = Set<Text>()
   for path, entry in @tree.entries {
-    if entry.stat.kind is :folder or names.is_page(path) or linked.has(path) {
-      tracked[path] = entry.identity
-    }
+    identities[path] = entry.identity
+    if entry.stat.kind is not :folder and not names.is_page(path) { unlinked.add(path) }
   }
 
-  tracked
+  for page in @pages {
+    for link in page.links { unlinked.swap_remove(link.target) }
+  }
+
+  Tracker(identities, wait, @newcomers(), unlinked)
 }

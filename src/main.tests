@@ -769,3 +769,41 @@ test "a save by a backup name or a swap changes no links, however old its tempor
     expect page("index.md") == index.replace("setup.md", "install.md")
   })
 }
+
+test "a link is listed if its picture is removed, and an unlinked one takes the name"
+    with scenarios {
+  with_pictures(process => {
+    scenarios.remove_file("docs/2.png")
+    move("1.png", "2.png")
+    expect log(process) == "broken index.md:1: 2.png (another file has taken its place)\n"
+  })
+}
+
+test "a picture stays replaced if its backup is then put away" with scenarios {
+  with_pictures(process => {
+    move("2.png", "2.png.bak")
+    move("1.png", "2.png")
+    to = each("docs/2.png.old", "trash")
+    io.Folder.open_to_edit(".").rename("docs/2.png.bak", to) catch e { panic("{e}") }
+    expect log(process) == ""
+  })
+}
+
+test "pictures are renumbered or replaced in a folder that was only just renamed" with scenarios {
+  with_files(
+    [("index.md", "![](x/2.png)"), ("a.md", ""), ("x/1.png", ""), ("x/2.png", "")],
+    process => {
+      is_renumbered = each(false, true)
+      {
+        docs().rename("x", "y", durable: false)
+        if is_renumbered { docs().rename("y/2.png", "y/3.png", durable: false) }
+        docs().rename("y/1.png", "y/2.png", durable: false)
+      } catch e {
+        panic("{e}")
+      }
+
+      expect not log(process).contains("broken")
+      expect page("index.md") == if is_renumbered { "![](y/3.png)" } else { "![](y/2.png)" }
+    },
+  )
+}

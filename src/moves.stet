@@ -87,14 +87,22 @@ pub fn decide(trails: Tracker, now: Tree, unlisted: [Text] = []) -> Moves {
     if may_be_at(trails, origin, path, now) { moves.add(origin, path) }
   }
 
-  moves.keep_folders_of_saved_files()
-  moves.gone = Set.of(trails.identities.keys().filter(origin => not moves.paths.has(origin)))
+  moves.keep_folders_of_saved_files(trails.unlinked)
+  moves.gone = Set.of(trails.identities.keys().filter(origin => moves.has_lost(origin, trails)))
   moves.gone.extend(unlisted)
   moves
 }
 
 fn may_be_at(trails: Tracker, origin: Str, path: Str, now: Tree) -> Bool {
   now.entries.get(path) is some(entry) and trails.may_be(origin, entry.identity)
+}
+
+// A file isn't lost if an unlinked one has its name, and for all we know was moved straight over
+// it.
+fn Moves.has_lost(self, origin: Str, trails: Tracker) -> Bool {
+  if @paths.has(origin) { return false }
+  other = @origins.get(@new_path(origin)) else return true
+  trails.has_vanished(origin) or not trails.unlinked.has(other)
 }
 
 // The first answer for an origin, or for a path, is the one that counts.
@@ -106,7 +114,7 @@ fn Moves.add(edit self, origin: Str, path: Str) {
 
 // A folder's name has come back only if one of its files' names has, as when a generator puts a new
 // copy in its place. An empty folder of the same name doesn't undo a move.
-fn Moves.keep_folders_of_saved_files(edit self) {
+fn Moves.keep_folders_of_saved_files(edit self, unlinked: Set<Text>) {
   claim every origin, path in @paths { path == origin or (old @paths).get(origin) == path }
   claim every origin, path in old @paths {
     if path == origin { @paths.get(origin) == origin }
@@ -114,7 +122,9 @@ fn Moves.keep_folders_of_saved_files(edit self) {
 
   var kept = Set<Text>()
   for origin, path in @paths {
-    if origin == path and parent_of(path) is some(folder) { kept.add(folder) }
+    if origin == path and not unlinked.has(origin) and parent_of(path) is some(folder) {
+      kept.add(folder)
+    }
   }
 
   for innermost in kept {

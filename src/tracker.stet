@@ -1,6 +1,8 @@
 // Follows files through the renames that the system reports, and tells a move from a save.
 //
 // A file's *origin* is its path when the tree was last settled, and its *place* is its path now.
+// An *unlinked* file isn't a page or a link's target. It's only followed to tell it from a new
+// file.
 import system
 import unix
 import ./names
@@ -13,6 +15,12 @@ pub data Identity { device: Int, inode: Int, born: system.FileTime, is_folder: B
 // A name that a tracked file has left, and that may yet come back.
 data Vacancy { origin: Text, since: MonotonicTime }
 
+// An unlinked file that was moved in as another's new version.
+data StandIn { origin: Text, since: MonotonicTime }
+
+// How a file that has no place was seen to leave its last one.
+type Exit = vanished | set_aside
+
 // The first half of a rename. `carried` has each file's origin, by its path below the renamed one.
 data Departure { from: Text, carried: Map<Text, Text> }
 
@@ -21,6 +29,8 @@ pub type Tracker {
   pub readonly identities: Map<Text, Identity>,  // by origin
   owners: Map<Identity, Text>,  // the reverse
   newcomers: Map<Text, MonotonicTime>,  // when each file that may be a temporary one was first seen
+  pub readonly unlinked: Set<Text>,
+  stand_ins: Map<Text, StandIn> = Map(),  // by the origin of the file that each replaced
   // An editor's save may put a new file in a page's place. These are the latest ones, by origin.
   successors: Map<Text, Identity> = Map(),
   successor_owners: Map<Identity, Text> = Map(),
@@ -30,6 +40,7 @@ pub type Tracker {
   pub readonly places: Map<Text, Text>,  // by origin, for the files that are still in sight
   origins: Map<Text, Text>,  // the reverse
   vacancies: Map<Text, Vacancy> = Map(),
+  exits: Map<Text, Exit> = Map(),  // by origin
   // The origins of the files that were renamed to hidden or backup names, by those names.
   set_aside: Map<Text, Text> = Map(),
   // The names that may hold a tracked file, whatever the trails say. Any other file is surely new.
@@ -38,7 +49,7 @@ pub type Tracker {
   unsure: Set<Text> = Set(),  // paths to look at after this batch, as no trail accounts for them
   caught_up_at: MonotonicTime? = none,  // every change before this time has been taken in
   lost_events_at: MonotonicTime? = none,
-  // If this hasn't changed, every tracked file is still where it was.
+  // If this hasn't changed, every file is still where it was, apart from unlinked ones.
   pub readonly disturbances: Int = 0,
 }
   // No two files are ever thought to be in one place.
@@ -50,21 +61,48 @@ pub fn Tracker.new(
   take identities: Map<Text, Identity>,
   wait: Duration,
   take newcomers: Map<Text, MonotonicTime> = Map(),
+  take unlinked: Set<Text> = Set(),
 ) -> Tracker {
   places = Map.of(identities.keys(), path => (path, path))
-  owners = Map.of_pairs(identities.map((path, identity) => (identity, path)))
+  var owners = Map<Identity, Text>()
+  for path, identity in identities {
+    // Hard links share an identity, and it's the one with links that has to be recognized.
+    if not (owners.has(identity) and unlinked.has(path)) { owners[identity] = path }
+  }
+
   suspects = Set.of(identities.keys())
-  Tracker { wait, identities, owners, newcomers, places, origins: places, suspects }
+  Tracker { wait, identities, owners, newcomers, unlinked, places, origins: places, suspects }
 }
 
 // Returns when no more names can come back, or none if there are none to wait for.
 pub fn Tracker.undecided_until(self) -> MonotonicTime? {
-  claim every _, vacancy in @vacancies { result is some(time) and time >= vacancy.since + @wait }
+  claim every _, vacancy in @vacancies {
+    if not @unlinked.has(vacancy.origin) or @exits.get(vacancy.origin) == :set_aside {
+      result is some(time) and time >= vacancy.since + @wait
+    }
+  }
 
   var latest = @lost_events_at
-  for _, vacancy in @vacancies { latest = max(latest else vacancy.since, vacancy.since) }
+  for _, stand_in in @stand_ins { latest = max(latest else stand_in.since, stand_in.since) }
+  for _, vacancy in @vacancies {
+    if @is_missed(vacancy.origin) { latest = max(latest else vacancy.since, vacancy.since) }
+  }
+
   latest.map(time => time + @wait)
 }
+
+// Unlinked files may come and go all the time, so one's name is only awaited while it's set aside.
+fn Tracker.is_missed(self, origin: Str) -> Bool {
+  not @unlinked.has(origin) or @exits.get(origin) == :set_aside
+}
+
+// A page that left a name such as `tmp` was only passing through, and wasn't being saved there.
+fn Tracker.may_come_back(self, origin: Str, path: Str) -> Bool {
+  @is_missed(origin) and names.are_of_one_kind(origin, path)
+}
+
+// True if the file was seen to be removed, or to be moved out of sight.
+pub fn Tracker.has_vanished(self, origin: Str) -> Bool { @exits.get(origin) == :vanished }
 
 // Records that no change from before `time` is still to be reported.
 pub fn Tracker.note_caught_up(edit self, time: MonotonicTime) { @caught_up_at = time }
@@ -75,9 +113,11 @@ fn Tracker.has_expired(self, vacancy: Vacancy) -> Bool {
   @caught_up_at is some(time) and time - vacancy.since > @wait
 }
 
-// True if a tracked file has left this name, which suits it, and it's still in time to come back.
+// True if a page or a target has left this name, which suits it, and it's still in time to come
+// back.
 spec fn Tracker.is_awaited(self, path: Str) -> Bool {
   @vacancies.get(path) is some(vacancy)
+    and not @unlinked.has(vacancy.origin)
     and names.are_of_one_kind(vacancy.origin, path)
     and (if @caught_up_at is some(time) { time - vacancy.since <= @wait })
 }
@@ -93,6 +133,7 @@ spec fn keeps_other_vacancies(
 // A file that's new to us may be a saved version of this one, but another tracked file isn't.
 pub fn Tracker.may_be(self, origin: Str, identity: Identity) -> Bool {
   if @identities.get(origin) == identity { return true }
+  if @unlinked.has(origin) and not @places.has(origin) { return false }
 
   // A successor is identified a moment late, and may be wrong, so a whole trail counts for more.
   if @lost_events_at is not none and @successor_owners.get(identity) is some(owner) {
@@ -150,7 +191,7 @@ pub fn Tracker.note_scan(edit self, scanned: fn(Str) -> Identity?) {
     identity = scanned(path) else continue
     origin = copy @vacancies[path].origin
     is_new = @owner_of(identity) is none or @successors.get(origin) == identity
-    if is_new and not identity.is_folder { @settle_at(origin, path) }
+    if is_new and not identity.is_folder and @is_missed(origin) { @settle_at(origin, path) }
   }
 }
 
@@ -210,16 +251,21 @@ fn Tracker.note(
   }
 }
 
+fn Tracker.put_aside(edit self, origin: Str, path: Str) {
+  @set_aside[path] = origin
+  if not @places.has(origin) { @exits[origin] = :set_aside }
+}
+
 // A file that was set aside is moving on. Unless a new file took its name, it wasn't a backup.
 fn Tracker.pick_up(edit self, origin: Str, now: MonotonicTime) -> Bool {
-  if @places.get(origin) is some(place) {
+  if @places.get(origin) is some(place) and not @stand_ins.has(origin) {
     if not @suspects.has(place) { return false }
 
     // If the unknown file that took its name was new after all, the scan will find it there.
     _ = @leave(copy place, now)
   }
 
-  @disturbances += 1
+  if not @unlinked.has(origin) { @disturbances += 1 }
   true
 }
 
@@ -240,6 +286,7 @@ fn Tracker.note_new_file(edit self, path: Str) {
 // Stops knowing a page by any file that it has been.
 fn Tracker.disown(edit self, origin: Str) {
   @forget_successor(origin)
+  @stand_ins.swap_remove(origin)
   @outdated.add(origin)
   @saved.add(origin)
 }
@@ -315,7 +362,7 @@ fn Tracker.vacate(edit self, path: Str, is_folder: Bool, now: MonotonicTime) -> 
     }
   }
 
-  if not carried.is_empty() { @disturbances += 1 }
+  if carried.any((_, origin) => not @unlinked.has(origin)) { @disturbances += 1 }
   carried
 }
 
@@ -324,6 +371,7 @@ fn Tracker.leave(edit self, place: Str, now: MonotonicTime) -> Text? {
   origin = try @origins.swap_remove(place)
   @places.swap_remove(origin)
   @vacancies[place] = Vacancy { origin, since: now }
+  @exits[origin] = :vanished
   origin
 }
 
@@ -336,6 +384,7 @@ fn Tracker.settle_at(edit self, origin: Str, place: Str) {
   @places[origin] = place
   @origins[place] = origin
   @vacancies.swap_remove(place)
+  @exits.swap_remove(origin)
 }
 
 fn Tracker.finish_rename(
@@ -371,7 +420,7 @@ fn Tracker.finish_rename(
     @settle_at(origin, departure.from)
     @disturbances -= 1
   } else if names.is_ignored(to, is_folder) {
-    if departure.carried.get("") is some(origin) { @set_aside[to] = origin }
+    if departure.carried.get("") is some(origin) { @put_aside(origin, to) }
     if is_unseen { @unsure.add(to) }
   } else if names.is_draft(departure.from) {
     return
@@ -380,12 +429,14 @@ fn Tracker.finish_rename(
   } else if @is_new_version(departure, to, now) {
     for _, temporary in departure.carried { @disown(temporary) }
     if not is_folder { @note_stranger(to, false, identify(to)) }
+  } else if @replaced_by(departure, to) is some((older, newer)) {
+    @stand_in_for(older, StandIn { origin: newer, since: now }, to)
   } else {
-    // This may be half of a swap with the page's new version.
-    if @origins.get(to) is some(other) and @is_newcomer(other, now) {
-      if not @are_newcomers(departure, now) { @disown(copy other) }
+    if @origins.get(to) is some(other) and @may_be_swapping_in(departure, other, now) {
+      @disown(copy other)
     }
 
+    @release_stand_in(departure, to)
     for below, origin in departure.carried { @settle_at(origin, "{to}{below}") }
 
     if is_unseen { @unsure.add(to) }
@@ -401,7 +452,49 @@ fn Tracker.is_new_version(self, departure: Departure, to: Str, now: MonotonicTim
     else => return false
   }
 
-  @are_newcomers(departure, left_at) and not @is_newcomer(older, left_at)
+  @are_newcomers(departure, left_at)
+    and (@is_unlinked(departure) or not (@is_newcomer(older, left_at) or @unlinked.has(older)))
+}
+
+// True if a rename over `other` may be half of a swap that makes that the file's new version.
+fn Tracker.may_be_swapping_in(self, departure: Departure, other: Str, now: MonotonicTime) -> Bool {
+  (@is_newcomer(other, now) and not @are_newcomers(departure, now))
+    or (@unlinked.has(other) and names.is_page(departure.from))
+}
+
+fn Tracker.is_unlinked(self, departure: Departure) -> Bool {
+  departure.carried.all((_, origin) => @unlinked.has(origin))
+}
+
+// An unlinked file of any age is a new version of one that it's moved straight over, or that left
+// the name for a backup. Returns the origins of the old version and the new.
+fn Tracker.replaced_by(self, departure: Departure, to: Str) -> (Text, Text)? {
+  older = try (@origins.get(to) else @vacancies.get(to)?.origin)
+  if not @origins.has(to) and @exits.get(older) != :set_aside { return none }
+  if @unlinked.has(older) or not @is_unlinked(departure) { return none }
+  (older, try departure.carried.get(""))
+}
+
+// For a page, that's a save. Two pictures may yet turn out to be trading names.
+fn Tracker.stand_in_for(edit self, origin: Str, stand_in: StandIn, place: Str) {
+  @disown(stand_in.origin)
+  @disown(origin)
+  @settle_at(origin, place)
+  @unidentified.add(origin)
+  if names.is_page(origin) { @suspects.swap_remove(place) } else { @stand_ins[origin] = stand_in }
+}
+
+// A file wasn't replaced after all if it moves on from its backup name, or if this is the second
+// half of a swap. Then its stand-in is itself again, and both files are looked at afresh.
+fn Tracker.release_stand_in(edit self, departure: Departure, to: Str) {
+  origin = departure.carried.get("") else return
+  stand_in = copy (@stand_ins.get(origin) else return).origin
+  if not @places.has(origin) and @vacancies.get(to)?.origin != stand_in { return }
+  place = copy (@places.get(origin) else departure.from)
+  @settle_at(stand_in, place)
+  @disown(origin)
+  @unidentified.add(origin)
+  @unidentified.add(stand_in)
 }
 
 fn Tracker.are_newcomers(self, departure: Departure, time: MonotonicTime) -> Bool {
@@ -446,7 +539,7 @@ fn Tracker.recognize(
 ) {
   identity = identify(path) else return
   if names.is_ignored(path, is_folder) {
-    if @owner_of(identity) is some(origin) { @set_aside[path] = copy origin }
+    if @owner_of(identity) is some(origin) { @put_aside(copy origin, path) }
     return
   }
 
@@ -488,8 +581,7 @@ fn Tracker.welcome(edit self, path: Str) {
   claim if (old self).is_awaited(path) { @origins.get(path) == (old @vacancies).get(path)?.origin }
   claim keeps_other_vacancies(old @vacancies, @vacancies, path)
 
-  // A page that left a name such as `tmp` was only passing through, and wasn't being saved there.
-  if @vacancies.get(path) is some(vacancy) and names.are_of_one_kind(vacancy.origin, path) {
+  if @vacancies.get(path) is some(vacancy) and @may_come_back(vacancy.origin, path) {
     if not @has_expired(vacancy) or not @places.has(vacancy.origin) {
       @settle_at(copy vacancy.origin, path)
     }

@@ -13,7 +13,6 @@ import ./replacing
 import ./report { Findings }
 import ./routes { Top }
 import ./survey
-import ./tracker { Tracker }
 import ./tree { Tree }
 
 // A page that keeps changing under its repair is left for the next round after this many tries.
@@ -124,7 +123,7 @@ fn Watcher.settle(edit self, edit findings: Findings) -> Moves? {
 
   @report_moves(moved)
   if edit @reported is some(earlier) { earlier.forget_moved_pages(moved) }
-  @changes.restart(Tracker(@book.files_to_track(), @wait, @book.newcomers()), since_scan, @root)
+  @changes.restart(@book.tracker(@wait), since_scan, @root)
   @unread = unread
   moved
 }
@@ -132,7 +131,10 @@ fn Watcher.settle(edit self, edit findings: Findings) -> Moves? {
 // After `rm 2.md; mv 3.md 2.md`, a link to 2.md has lost its target but doesn't look broken. So
 // this is the only chance to list it.
 fn Watcher.report_moves(self, moved: Moves) {
-  for move in moved.list() { report.moved(move) }
+  for move in moved.list() {
+    if not @changes.trails.unlinked.has(move.from) { report.moved(move) }
+  }
+
   for page in @book.pages {
     for link in page.links {
       if page.is_displaced(link) { report.displaced(page.path, link) }

@@ -21,7 +21,7 @@ pub fn save_keeps_its_place(
   origin = copy (trails.origins.get(path) else return true)
   if back_at - left_at > trails.wait or names.is_ignored(path, false) { return true }
   if to == path or names.is_draft(to) or names.is_draft(path) { return true }
-  if not names.are_of_one_kind(origin, path) { return true }
+  if trails.unlinked.has(origin) or not names.are_of_one_kind(origin, path) { return true }
 
   trails.note(unix.Change { id: 1, kind: :moved_away, move_id: 1, name: page }, left_at, identify)
   trails.note(unix.Change { id: 1, kind: :moved_here, move_id: 1, name: backup }, left_at, identify)
