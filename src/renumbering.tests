@@ -123,3 +123,15 @@ test "after any renaming of pictures, each link shows its own, or the one that r
 ) with scenarios {
   renumber(linked.keys(), steps)
 }
+
+test "links follow two pictures that are swapped, though one is saved within the wait"
+    with scenarios {
+  gap = each(Gap.all)
+  renumber(
+    [0, 1],
+    [
+      (:trade(0, 1, :by_swap), gap, :no_pause),
+      (:save(each(0, 1), each(Replacement.all)), gap, :long),
+    ],
+  )
+}
