@@ -18,6 +18,9 @@ data Vacancy { origin: Text, since: MonotonicTime }
 // An unlinked file that was moved in as another's new version.
 data StandIn { origin: Text, since: MonotonicTime }
 
+// A rename over the file with this origin.
+data Overwrite { from: Text, to: Text, origin: Text }
+
 // How a file that has no place was seen to leave its last one.
 type Exit = vanished | set_aside
 
@@ -46,6 +49,7 @@ pub type Tracker {
   // The names that may hold a tracked file, whatever the trails say. Any other file is surely new.
   suspects: Set<Text>,
   departures: Map<Int, Departure> = Map(),  // by the number that both halves of a rename share
+  overwrite: Overwrite? = none,  // the last rename, if it may be the first half of a swap
   unsure: Set<Text> = Set(),  // paths to look at after this batch, as no trail accounts for them
   caught_up_at: MonotonicTime? = none,  // every change before this time has been taken in
   lost_events_at: MonotonicTime? = none,
@@ -410,6 +414,7 @@ fn Tracker.finish_rename(
     @origins.get(to) == (old @vacancies).get(to)?.origin
   }
 
+  previous = @overwrite.take()
   is_unseen = departure.from.is_empty() or @unsure.has(departure.from)
   is_suspect = @is_suspect(departure.from)
   if is_suspect { @suspects.add(to) } else { @suspects.swap_remove(to) }
@@ -426,14 +431,23 @@ fn Tracker.finish_rename(
     return
   } else if departure.carried.is_empty() {
     if not is_folder { @note_stranger(to, is_suspect, identify(to)) }
+  } else if previous is some(first) and first.from == to and first.to == departure.from {
+    // A swap is reported as a rename there and back. The disk will show if it really was just that.
+    for _, origin in departure.carried { @settle_at(origin, departure.from) }
+    @settle_at(first.origin, to)
+    @unsure.add(to)
   } else if @is_new_version(departure, to, now) {
     for _, temporary in departure.carried { @disown(temporary) }
     if not is_folder { @note_stranger(to, false, identify(to)) }
   } else if @replaced_by(departure, to) is some((older, newer)) {
     @stand_in_for(older, StandIn { origin: newer, since: now }, to)
   } else {
-    if @origins.get(to) is some(other) and @may_be_swapping_in(departure, other, now) {
-      @disown(copy other)
+    if @origins.get(to) is some(other) {
+      if @may_be_swapping_in(departure, other, now) {
+        @disown(copy other)
+      } else if not is_folder {
+        @overwrite = Overwrite { from: departure.from, to, origin: other }
+      }
     }
 
     @release_stand_in(departure, to)

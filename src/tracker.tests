@@ -140,3 +140,14 @@ test "renames that are reported after a listing has shown their outcome aren't s
   scene.report(:moved_away, "b.md")
   expect scene.place("a.md") == "x/a.md" and scene.place("b.md") == "a.md"
 }
+
+test "a swap is told from a rename over another page and back" {
+  var scene = Scene()
+  is_swap = each(false, true)
+  scene.inodes["a.md"] = if is_swap { 2 } else { 1 }
+  if is_swap { scene.inodes["b.md"] = 1 }
+  scene.rename("a.md", "b.md")
+  scene.rename("b.md", "a.md")
+  expect scene.place("a.md") == if is_swap { "b.md" } else { "a.md" }
+  expect scene.place("b.md") == if is_swap { "a.md" } else { "nowhere" }
+}
