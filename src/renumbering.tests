@@ -135,3 +135,14 @@ test "links follow two pictures that are swapped, though one is saved within the
     ],
   )
 }
+
+test "links don't follow a picture to a temporary name when an unlinked one takes its own"
+    with scenarios {
+  renumber(
+    [1],
+    [
+      (:trade(1, 0, :by_other_kind), :in_scan, :no_pause),
+      (:save(0, :after_backup), :in_scan, :long),
+    ],
+  )
+}

@@ -15,9 +15,6 @@ pub data Identity { device: Int, inode: Int, born: system.FileTime, is_folder: B
 // A name that a tracked file has left, and that may yet come back.
 data Vacancy { origin: Text, since: MonotonicTime }
 
-// An unlinked file that was moved in as another's new version.
-data StandIn { origin: Text, since: MonotonicTime }
-
 // A rename over the file with this origin.
 data Overwrite { from: Text, to: Text, origin: Text }
 
@@ -33,7 +30,8 @@ pub type Tracker {
   owners: Map<Identity, Text>,  // the reverse
   newcomers: Map<Text, MonotonicTime>,  // when each file that may be a temporary one was first seen
   pub readonly unlinked: Set<Text>,
-  stand_ins: Map<Text, StandIn> = Map(),  // by the origin of the file that each replaced
+  // The unlinked files that were moved in as new versions of others, by the origins of those.
+  stand_ins: Map<Text, Text> = Map(),
   // An editor's save may put a new file in a page's place. These are the latest ones, by origin.
   successors: Map<Text, Identity> = Map(),
   successor_owners: Map<Identity, Text> = Map(),
@@ -53,6 +51,8 @@ pub type Tracker {
   unsure: Set<Text> = Set(),  // paths to look at after this batch, as no trail accounts for them
   caught_up_at: MonotonicTime? = none,  // every change before this time has been taken in
   lost_events_at: MonotonicTime? = none,
+  // When an unlinked file last took a linked one's name. That leaves no vacancy to wait for.
+  name_taken_at: MonotonicTime? = none,
   // If this hasn't changed, every file is still where it was, apart from unlinked ones.
   pub readonly disturbances: Int = 0,
 }
@@ -87,7 +87,7 @@ pub fn Tracker.undecided_until(self) -> MonotonicTime? {
   }
 
   var latest = @lost_events_at
-  for _, stand_in in @stand_ins { latest = max(latest else stand_in.since, stand_in.since) }
+  if @name_taken_at is some(time) { latest = max(latest else time, time) }
   for _, vacancy in @vacancies {
     if @is_missed(vacancy.origin) { latest = max(latest else vacancy.since, vacancy.since) }
   }
@@ -439,8 +439,9 @@ fn Tracker.finish_rename(
   } else if @is_new_version(departure, to, now) {
     for _, temporary in departure.carried { @disown(temporary) }
     if not is_folder { @note_stranger(to, false, identify(to)) }
-  } else if @replaced_by(departure, to) is some((older, newer)) {
-    @stand_in_for(older, StandIn { origin: newer, since: now }, to)
+  } else if @replaced_by(departure, to) is some((older, stand_in)) {
+    @name_taken_at = now
+    @stand_in_for(older, stand_in, to)
   } else {
     if @origins.get(to) is some(other) {
       if @may_be_swapping_in(departure, other, now) {
@@ -448,6 +449,10 @@ fn Tracker.finish_rename(
       } else if not is_folder {
         @overwrite = Overwrite { from: departure.from, to, origin: other }
       }
+    }
+
+    if @vacancies.get(to) is some(left) and not @unlinked.has(left.origin) {
+      if @is_unlinked(departure) { @name_taken_at = now }
     }
 
     @release_stand_in(departure, to)
@@ -490,8 +495,8 @@ fn Tracker.replaced_by(self, departure: Departure, to: Str) -> (Text, Text)? {
 }
 
 // For a page, that's a save. Two pictures may yet turn out to be trading names.
-fn Tracker.stand_in_for(edit self, origin: Str, stand_in: StandIn, place: Str) {
-  @disown(stand_in.origin)
+fn Tracker.stand_in_for(edit self, origin: Str, stand_in: Str, place: Str) {
+  @disown(stand_in)
   @disown(origin)
   @settle_at(origin, place)
   @unidentified.add(origin)
@@ -502,7 +507,7 @@ fn Tracker.stand_in_for(edit self, origin: Str, stand_in: StandIn, place: Str) {
 // half of a swap. Then its stand-in is itself again, and both files are looked at afresh.
 fn Tracker.release_stand_in(edit self, departure: Departure, to: Str) {
   origin = departure.carried.get("") else return
-  stand_in = copy (@stand_ins.get(origin) else return).origin
+  stand_in = copy (@stand_ins.get(origin) else return)
   if not @places.has(origin) and @vacancies.get(to)?.origin != stand_in { return }
   place = copy (@places.get(origin) else departure.from)
   @settle_at(stand_in, place)
