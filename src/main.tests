@@ -807,3 +807,36 @@ test "pictures are renumbered or replaced in a folder that was only just renamed
     },
   )
 }
+
+test "links in MkDocs' notes and in tables are repaired, but not those in a note's code"
+    with scenarios {
+  text = """
+    !!! note "Before you start"
+
+        See [a](@).
+
+        ??? tip
+
+            Also [a](@).
+
+        ```
+        [a](a.md)
+
+        more
+        ```
+
+            [a](a.md)
+
+    | Key | Use |
+    |-|-|
+    | ` | console |
+    | F1 | [help](@) |
+    | Ctrl+` | terminal |
+    """
+  with_files([("index.md", text.replace("@", "a.md")), ("a.md", "")], process => {
+    move("a.md", "b.md")
+    repairs = [3, 7, 20].map(line => "repaired index.md:{line}: a.md -> b.md\n").join("")
+    expect log(process) == "moved a.md -> b.md\n{repairs}"
+    expect page("index.md") == text.replace("@", "b.md")
+  })
+}
