@@ -108,3 +108,43 @@ test "so is a long run of anything that opens, whatever follows it" {
   page = "> {opener.repeat(150_000)}a{follower.repeat(150_000)}\n\n[a](a.md)"
   expect links(page) == "a.md"
 }
+
+// An @ stands for a real link's destination.
+table Content   | text: Str {
+  paragraph     | "See `a\n[a](code)` and [a](@)."
+  heading       | "# [a](@)"
+  definition    | "[a]: @"
+  html          | "<p>\n<img src=@>"
+  fenced_code   | "```\n!!! note\n\n    [a](code)\n```"
+  indented_code | "Code:\n\n    !!! note\n\n        [a](code)"
+  formula       | "$$\nE[X](t)\n$$"
+  full_table    | "| ` | b |\n|-|:-:|\n| [a](@) | $$ |\n| ` | [a](@) |\n| `[a](code)` | $$ |"
+  bare_table    | "Press ` [a](@)\n` | [a](@)\n--- | ---\n`"
+}
+
+table Nesting   | opening: Str                          | indent: Str {
+  note          | "!!! note \"[a](@)\"\n\n    "         | "    "
+  closed_note   | "??? tip\n    "                       | "    "
+  open_note     | "Text\n???+ tip\n\n\n    "            | "    "
+  indented_note | "Text\n\n  !!! note\n\n      "        | "      "
+  tab           | "=== \"A\"\n    a\n=== \"B\"\n\n    " | "    "
+  item          | "- "                                  | "  "
+  quote         | "> "                                  | "> "
+}
+
+test "just the real links are found, in any blocks within any notes, tabs, lists and quotes" (
+  parts: List<(List<Nesting>, Content, Content)>,
+) {
+  var page = ""
+  for (nestings, first, second) in parts {
+    var text = "{first.text}\n\n{second.text}"
+    for nesting in nestings {
+      text = nesting.opening + text.replace("\n", "\n{nesting.indent}")
+    }
+
+    page.add("{text}\n\n")
+  }
+
+  line_end = each("\n", "\r\n")
+  expect links(page.replace("\n", line_end)) == "|@".repeat(page.count("@")).trim_prefix("|")
+}
