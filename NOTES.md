@@ -1,7 +1,6 @@
 # Notes
 
 ## Open questions
-- **What is a page?** The spec names no format. Here it's a Markdown file (`.md` or `.markdown`), read as CommonMark with GitHub's footnotes. Any other file or folder can be a link's target, but is never edited. Other dialects' rules aren't known, so a link is silently passed over in MkDocs' indented notes, or in a GitHub table between two rows' stray backticks.
 - **Is it a save when a name that a page only passed through comes back?** Here it is, if that's a page's name, since a move and then a save look the same. So a script that does `mv a.md t.md; mv t.md b.md`, and saves c.md through t.md within the wait, sends a.md's links to c.md. Counting only a page's first name would send links to the backup of a page that's saved just after its move.
 - **Should hidden folders be watched?** Here they aren't, so that .git costs nothing. If a link's target in one such as .assets is moved or removed, the link is only listed, and not until something else changes.
 - **What should happen if the log can't be written?** Here the repairs go on unlogged, and it only says so when it ends. A kill just after a swap also loses that page's lines. Rule 6 would take stopping at the first lost line, which forgets the moves that are waiting, and logging each repair before it's made as well.
@@ -34,6 +33,8 @@
 - A moved page's links to missing files, or to files outside the tree, go on pointing at the same places. But a link that works as it's written is never rewritten to lead to a missing file in the tree. Links to outside the tree are never listed as broken.
 - A link has to name its file exactly, so `setup` doesn't reach setup.md. Links with `{{` or `{%` in them are a template's, and are left alone. So is an unquoted attribute value that begins with `{`.
 - Nothing in a formula is a link. One runs from `$$` to the next `$$` in its paragraph, or from a `$` with no space after it to the next `$` on its line, if that one has no space before it and no letter or digit, of any alphabet, after it. An escaped `$` doesn't count. One in code, a tag, or a link's path or title opens nothing, though it can close a formula. A block of HTML has no formulas.
+- After a line that begins `!!! `, `??? `, `???+ ` or `=== "`, the lines indented four spaces further are ordinary Markdown, with their own code. Such a line means nothing in code or in a block of HTML.
+- Each row of a GitHub table is read by itself, so a backtick or a `$$` never pairs with one in another row. A table needs a row of dashes with as many cells as its header.
 - Symbolic links aren't followed. One can be a link's target, but what lies beyond it isn't repaired or listed.
 - A broken link is listed once, and again if its page moves, it breaks anew, or the page gets another like it. A link whose target was removed and replaced by another moved file is listed too, and isn't changed.
 - A link that the writer has already repaired isn't repaired again, unless two pages traded numbers and their labels did too, which looks like reordering the links. A link that's added during a move means what it says if that exists, and otherwise what it meant before the move.

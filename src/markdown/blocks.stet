@@ -1,18 +1,19 @@
-// Splits a page into CommonMark's blocks, to tell the text that can hold links from code.
+// Splits a page into CommonMark's blocks, to tell the text that can hold links from code. It also
+// knows MkDocs' notes and tabs, and GitHub's tables and footnotes.
 import ./tags
 
-pub type Kind = paragraph | heading | html
+pub type Kind = paragraph | heading | note_title | row | html
 pub data Block { kind: Kind, start: Size, end: Size }
 
 // `text` is the page with spaces in place of its quotes' > marks, so that a block of several lines
 // can be read straight through, at the page's own offsets.
 pub data Outline { text: List<u8>, blocks: List<Block> }
 
-// The lines of a list item or a footnote are indented by `width` columns.
+// The lines of a list item, a footnote or a note are indented by `width` columns.
 type Container = quote | item(width: Int)
 
 // The block that the next line may continue.
-type Open = nothing | empty_item | paragraph | fence(mark: u8, size: Size) | html(HtmlEnd)
+type Open = nothing | empty_item | paragraph | rows | fence(mark: u8, size: Size) | html(HtmlEnd)
 type HtmlEnd = blank_line | text(Text)
 
 type Parser {
@@ -30,6 +31,7 @@ const code_indent = 4
 const line_ends = ascii_set("\r\n")
 const blank = ascii_set(" \t")
 const digits = ascii_set("0123456789")
+const note_marks: List<Text> = ["!!! ", "??? ", "???+ ", "=== \""]
 const byte_order_mark: [u8] = [0xef, 0xbb, 0xbf]
 
 pub fn outline(page: [u8]) -> Outline {
@@ -93,16 +95,17 @@ fn Parser.add_line(edit self, edit line: Line) {
   is_inside = depth == @containers.size
   if is_inside and @continue_verbatim(line) { return }
 
-  follows_text = is_inside and @open is :paragraph
+  follows_text = is_inside and @open is :paragraph | :rows
   if follows_text and line.indent() < code_indent and is_underline(line.rest()) {
     @open = :nothing
     return
   }
 
-  opened = @open_containers(edit line, follows_text)
-  may_continue = opened.is_empty() and @open is :paragraph
+  var opened = @open_containers(edit line, follows_text)
+  may_continue = opened.is_empty() and @open is :paragraph | :rows
   (kind, open) = start_block(line, may_continue)
-  if may_continue and open is :paragraph { return @extend_block(line) }
+  if may_continue and open is :paragraph { return @continue_text(line) }
+  if kind == :note_title { opened.push(:item(line.indent() + code_indent)) }
 
   @containers.truncate(depth)
   @quote_depths.truncate(@quote_depths.partition_point(quote => quote < depth))
@@ -154,10 +157,50 @@ fn Parser.continue_verbatim(edit self, line: Line) -> Bool {
       if ends_html(line, end) { @open = :nothing }
       @extend_block(line)
     }
-    :nothing | :empty_item | :paragraph => return false
+    :nothing | :empty_item | :paragraph | :rows => return false
   }
 
   true
+}
+
+// Continues a paragraph or a table. Each row is a block, so that nothing in it pairs with
+// another's.
+fn Parser.continue_text(edit self, line: Line) {
+  if @open is :rows {
+    @outline.blocks.push(Block { kind: :row, start: line.at, end: line.text.size })
+  } else if not @start_table(line) {
+    @extend_block(line)
+  }
+}
+
+// A line such as |-|:-:| begins a table if the paragraph's last line, its header, has as many
+// cells.
+fn Parser.start_table(edit self, line: Line) -> Bool {
+  if line.indent() >= code_indent or line.rest()[0] is not '|' | '-' | ':' { return false }
+  delimiters = cells_of(line.rest())
+  if not delimiters.all(cell => is_delimiter(cell)) { return false }
+
+  edit paragraph = @outline.blocks[@outline.blocks.size - 1]
+  (start, end) = (paragraph.start, paragraph.end)
+  header_start =
+    start + (@outline.text[start..end].find_last_where(byte => line_ends.has(byte)) else 0)
+  if cells_of(@outline.text[header_start..end]).size != delimiters.size { return false }
+
+  paragraph.end = header_start
+  if header_start == start { _ = @outline.blocks.pop() }
+  @outline.blocks.push(Block { kind: :row, start: header_start, end })
+  @open = :rows
+  true
+}
+
+fn cells_of(row: [u8]) -> List<Text> {
+  text = row.utf8_lossy().replace(`\|`, "&#124;")
+  text.trim().trim_prefix("|").trim_suffix("|").split('|').map(cell => copy cell.trim())
+}
+
+fn is_delimiter(cell: Str) -> Bool {
+  dashes = cell.trim_prefix(":").trim_suffix(":")
+  not dashes.is_empty() and dashes.bytes.all(byte => byte == '-')
 }
 
 fn Parser.extend_block(edit self, line: Line) {
@@ -217,6 +260,7 @@ fn start_block(line: Line, follows_text: Bool) -> (Kind?, Open) {
   }
 
   if is_rule(text) { return (none, :nothing) }
+  if note_marks.any(note_mark => text.starts_with(note_mark)) { return (:note_title, :nothing) }
 
   mark = text[0]
   run = text.find_where(byte => byte != mark) else text.size

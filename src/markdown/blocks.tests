@@ -37,6 +37,25 @@ test "HTML runs to a blank line, or to the end of a comment" {
   expect outline("<img src=a>").blocks[0].kind == :html
 }
 
+test "only a note's own marks make text of what's indented below them" {
+  title = each("!!!", "!!!note", "!! a", "???- a", "=== a", "a !!! b")
+  expect blocks_of("{title}\n\n    code") == title
+}
+
+test "a note ends at a line that isn't indented, even in its fenced code" {
+  expect blocks_of("!!! a\n\n\tb\n\n\t\tcode\n\t```\n\tcode\nc\n\n    code") == "!!! a|b|c"
+}
+
+test "each row of a table is a block, up to a blank line or another kind of block" {
+  expect blocks_of("a\nb\nc\n:-\nd\ne{each("\n\n", "\n> ", "\n- ")}f\ng") == "a b|c|d|e|f g"
+}
+
+test "a table needs a delimiter for each cell of its header" {
+  header = each("a|b", "| a | b |", "|a\\|a|b", "|||")
+  expect outline("{header}\n{each("-|-", "| :- | --: | ")}\nc").blocks.size == 2
+  expect outline("{header}\n{each("|-|", "-|-|-", "|-||", "|-|a|", "    -|-")}\nc").blocks.size == 1
+}
+
 test "front matter is left out" {
   expect blocks_of("\u{feff}---\ntitle: a\n---\nb") == "b"
   expect blocks_of("---\n\na\n\n---\nb") == "a|b"

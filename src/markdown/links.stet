@@ -43,7 +43,7 @@ pub fn find(page: [u8]) -> List<Destination> {
   for block in outline.blocks {
     text = outline.text[..block.end]
     match block.kind {
-      :paragraph | :heading => finder.read_text(text, block.start)
+      :paragraph | :heading | :note_title | :row => finder.read_text(text, block.start)
       :html => finder.add_html(tags.find_links(text, block.start))
     }
   }

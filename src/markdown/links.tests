@@ -104,7 +104,7 @@ test "so is a deep list that's followed by many blank lines" {
 test "so is a long run of anything that opens, whatever follows it" {
   opener =
     each("\\`` ", "- ", "1. ", "> ", "[^a]: ", "![", "[a](", "<a b='", "a <!--", "$a ", "$\\$")
-  follower = each("\n", "\n>", "]")
+  follower = each("\n", "\n>", "]", "\n-|-")
   page = "> {opener.repeat(150_000)}a{follower.repeat(150_000)}\n\n[a](a.md)"
   expect links(page) == "a.md"
 }
