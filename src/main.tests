@@ -779,6 +779,24 @@ test "a link is listed if its picture is removed, and an unlinked one takes the 
   })
 }
 
+test "an unlinked picture stays old if it's renamed at any point in a scan" with scenarios {
+  with_pictures(process => {
+    move("1.png", "0.png")
+    operation = each(1..=60)
+    (_, renamed) = sim.pause_at_file_operation(
+      operation,
+      1m,
+      () => scenarios.wait(300ms),
+      _ => move("0.png", "9.png"),
+    )
+
+    if operation == 60 { expect renamed is none }  // So no operation was left out.
+    move("2.png", "3.png")
+    move(if renamed is none { "0.png" } else { "9.png" }, "2.png")
+    expect log(process) == "moved 2.png -> 3.png\nrepaired index.md:1: 2.png -> 3.png\n"
+  })
+}
+
 test "a picture stays replaced if its backup is then put away" with scenarios {
   with_pictures(process => {
     move("2.png", "2.png.bak")

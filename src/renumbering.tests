@@ -146,3 +146,13 @@ test "links don't follow a picture to a temporary name when an unlinked one take
     ],
   )
 }
+
+test "an unlinked picture stays old if another takes its name while it's set aside" with scenarios {
+  renumber(
+    [0],
+    [
+      (:trade(1, 2, :by_two_backups), :in_scan, :no_pause),
+      (:trade(0, 2, :by_two_backups), :in_scan, :no_pause),
+    ],
+  )
+}
