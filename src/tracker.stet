@@ -39,7 +39,7 @@ pub type Tracker {
   saved: Set<Text> = Set(),  // those, and the ones that were seen to be written in place
   unidentified: Set<Text> = Set(),  // the origins that were saved, and may have a new successor
   pub readonly places: Map<Text, Text>,  // by origin, for the files that are still in sight
-  origins: Map<Text, Text>,  // the reverse
+  pub readonly origins: Map<Text, Text>,  // the reverse
   vacancies: Map<Text, Vacancy> = Map(),
   exits: Map<Text, Exit> = Map(),  // by origin
   // The origins of the files that were renamed to hidden or backup names, by those names.
@@ -51,7 +51,7 @@ pub type Tracker {
   unsure: Set<Text> = Set(),  // paths to look at after this batch, as no trail accounts for them
   caught_up_at: MonotonicTime? = none,  // every change before this time has been taken in
   lost_events_at: MonotonicTime? = none,
-  // When an unlinked file last took a linked one's name. That leaves no vacancy to wait for.
+  // When an unlinked file last took a name that was missed. That leaves no vacancy to wait for.
   name_taken_at: MonotonicTime? = none,
   // If this hasn't changed, every file is still where it was, apart from unlinked ones.
   pub readonly disturbances: Int = 0,
@@ -451,7 +451,7 @@ fn Tracker.finish_rename(
       }
     }
 
-    if @vacancies.get(to) is some(left) and not @unlinked.has(left.origin) {
+    if @vacancies.get(to) is some(left) and @is_missed(left.origin) {
       if @is_unlinked(departure) { @name_taken_at = now }
     }
 

@@ -97,12 +97,13 @@ fn Watcher.run_round_if_due(edit self) -> Bool {
 fn Watcher.settle(edit self, edit findings: Findings) -> Moves? {
   disturbances = @changes.trails.disturbances
   @unread.add_all(@changes.take_changes())
-  found = survey.scan(@root, @book.tree, @unread)
+  var found = survey.scan(@root, @book.tree, @unread)
   (contents, unread) = @read_changed_pages(found.tree, edit findings)
 
   since_scan = @changes.catch_up(@root)
   has_departures = since_scan.any(change => is_departure(change, found.tree))
   if has_departures or @changes.trails.disturbances != disturbances { return none }
+  @add_missed_files(edit found.tree, since_scan)
 
   for failure in found.failures { findings.add_warning("can't look at {failure.unquoted()}") }
   for draft in found.drafts {
@@ -126,6 +127,20 @@ fn Watcher.settle(edit self, edit findings: Findings) -> Moves? {
   @changes.restart(@book.tracker(@wait), since_scan, @root)
   @unread = unread
   moved
+}
+
+// An unlinked file's rename doesn't restart a scan. If that missed the file, it would later seem
+// new.
+fn Watcher.add_missed_files(self, edit scanned: Tree, since_scan: [unix.Change]) {
+  for change in since_scan {
+    path = system.decode_file_name(change.name)
+    origin = @changes.trails.origins.get(path) else continue
+    if change.kind is :moved_here
+        and @changes.trails.unlinked.has(origin)
+        and not scanned.has(path) {
+      scanned.add(path, @book.tree.entries[origin])
+    }
+  }
 }
 
 // After `rm 2.md; mv 3.md 2.md`, a link to 2.md has lost its target but doesn't look broken. So
