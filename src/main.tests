@@ -797,6 +797,15 @@ test "an unlinked picture stays old if it's renamed at any point in a scan" with
   })
 }
 
+test "a replaced picture can be saved by way of the name that its replacement had" with scenarios {
+  with_pictures(process => {
+    move("1.png", "2.png")
+    move("2.png", "1.png")
+    write_file("docs/2.png", "new")
+    expect log(process) == ""
+  })
+}
+
 test "a picture stays replaced if its backup is then put away" with scenarios {
   with_pictures(process => {
     move("2.png", "2.png.bak")

@@ -59,6 +59,8 @@ pub type Tracker {
   // No two files are ever thought to be in one place.
   claim every origin, place in @places { @origins.get(place) == origin }
   claim every place, origin in @origins { @places.get(origin) == place }
+  // A page's save is never undone.
+  claim every origin, _ in @stand_ins { not names.is_page(origin) }
 
 // Tracks the files at these paths. A name counts as having come back if it does so within `wait`.
 pub fn Tracker.new(
@@ -117,13 +119,16 @@ fn Tracker.has_expired(self, vacancy: Vacancy) -> Bool {
   @caught_up_at is some(time) and time - vacancy.since > @wait
 }
 
-// True if a page or a target has left this name, which suits it, and it's still in time to come
-// back.
-spec fn Tracker.is_awaited(self, path: Str) -> Bool {
-  @vacancies.get(path) is some(vacancy)
-    and not @unlinked.has(vacancy.origin)
-    and names.are_of_one_kind(vacancy.origin, path)
-    and (if @caught_up_at is some(time) { time - vacancy.since <= @wait })
+// Returns the origin of the file that has this name, or has left it and would get it back.
+spec fn Tracker.holder_of(self, path: Str) -> Text? {
+  origin = @vacancies.get(path)?.origin else return try @origins.get(path)
+  if not @unlinked.has(origin) and names.are_of_one_kind(origin, path) { origin } else { none }
+}
+
+spec fn Tracker.is_in_time(self, path: Str) -> Bool {
+  if @vacancies.get(path) is some(vacancy) and @caught_up_at is some(time) {
+    time - vacancy.since <= @wait
+  }
 }
 
 spec fn keeps_other_vacancies(
@@ -345,6 +350,7 @@ fn Tracker.vacate(edit self, path: Str, is_folder: Bool, now: MonotonicTime) -> 
   claim if not is_folder {
     if (old @origins).get(path) is some(origin) {
       @vacancies.get(path) == Vacancy { origin, since: now }
+        and not @places.has(origin)
         and result.size == 1
         and result.get("") == origin
     } else {
@@ -399,8 +405,17 @@ fn Tracker.finish_rename(
   now: MonotonicTime,
   identify: fn(Str) -> Identity?,
 ) {
-  claim if not names.is_draft(to) and (every below, _ in departure.carried { below == "" }) {
-    keeps_other_vacancies(old @vacancies, @vacancies, to)
+  // A file keeps its hold on the name that it has just left.
+  claim if (old self).holder_of(departure.from) is some(origin)
+      and departure.carried.get("") == origin
+      and (every below, _ in departure.carried { below == "" })
+      and not (old @places).has(origin)
+      and to != departure.from
+      and (old self).may_be_backup(origin, departure.from, to) {
+    @holder_of(departure.from) == origin
+      and (if @vacancies.has(departure.from) {
+        @vacancies.get(departure.from) == (old @vacancies).get(departure.from)
+      })
   }
 
   // A file that's surely new brings back a name that's awaited.
@@ -410,8 +425,9 @@ fn Tracker.finish_rename(
       and not names.is_draft(departure.from)
       and not names.is_ignored(to, false)
       and not names.is_draft(to)
-      and (old self).is_awaited(to) {
-    @origins.get(to) == (old @vacancies).get(to)?.origin
+      and (old self).is_in_time(to)
+      and (old self).holder_of(to) is some(origin) {
+    @origins.get(to) == origin
   }
 
   previous = @overwrite.take()
@@ -433,8 +449,8 @@ fn Tracker.finish_rename(
     if not is_folder { @note_stranger(to, is_suspect, identify(to)) }
   } else if previous is some(first) and first.from == to and first.to == departure.from {
     // A swap is reported as a rename there and back. The disk will show if it really was just that.
-    for _, origin in departure.carried { @settle_at(origin, departure.from) }
     @settle_at(first.origin, to)
+    if departure.carried.get("") is some(origin) { @settle_at(origin, departure.from) }
     @unsure.add(to)
   } else if @is_new_version(departure, to, now) {
     for _, temporary in departure.carried { @disown(temporary) }
@@ -443,23 +459,40 @@ fn Tracker.finish_rename(
     @name_taken_at = now
     @stand_in_for(older, stand_in, to)
   } else {
-    if @origins.get(to) is some(other) {
-      if @may_be_swapping_in(departure, other, now) {
-        @disown(copy other)
-      } else if not is_folder {
-        @overwrite = Overwrite { from: departure.from, to, origin: other }
-      }
-    }
-
-    if @vacancies.get(to) is some(left) and @is_missed(left.origin) {
-      if @is_unlinked(departure) { @name_taken_at = now }
-    }
-
-    @release_stand_in(departure, to)
-    for below, origin in departure.carried { @settle_at(origin, "{to}{below}") }
-
+    @follow_move(departure, to, is_folder, now, identify)
     if is_unseen { @unsure.add(to) }
   }
+}
+
+fn Tracker.follow_move(
+  edit self,
+  departure: Departure,
+  to: Str,
+  is_folder: Bool,
+  now: MonotonicTime,
+  identify: fn(Str) -> Identity?,
+) {
+  claim if departure.carried.get("") is some(origin)
+      and (every below, _ in departure.carried { below == "" })
+      and not (old @places).has(origin)
+      and not (old self).has_stand_in_from(origin, to) {
+    keeps_other_vacancies(old @vacancies, @vacancies, to)
+  }
+
+  @release_stand_in(departure, to, identify)
+  if @origins.get(to) is some(other) {
+    if @may_be_swapping_in(departure, other, now) {
+      @disown(copy other)
+    } else if not is_folder {
+      @overwrite = Overwrite { from: departure.from, to, origin: other }
+    }
+  }
+
+  if @vacancies.get(to) is some(left) and @is_missed(left.origin) and @is_unlinked(departure) {
+    @name_taken_at = now
+  }
+
+  for below, origin in departure.carried { @settle_at(origin, "{to}{below}") }
 }
 
 // True if what's renamed was only just made, and takes the name of something older. That's a save,
@@ -503,12 +536,22 @@ fn Tracker.stand_in_for(edit self, origin: Str, stand_in: Str, place: Str) {
   if names.is_page(origin) { @suspects.swap_remove(place) } else { @stand_ins[origin] = stand_in }
 }
 
+fn Tracker.has_stand_in_from(self, origin: Str, path: Str) -> Bool {
+  @stand_ins.get(origin) is some(stand_in) and @vacancies.get(path)?.origin == stand_in
+}
+
 // A file wasn't replaced after all if it moves on from its backup name, or if this is the second
 // half of a swap. Then its stand-in is itself again, and both files are looked at afresh.
-fn Tracker.release_stand_in(edit self, departure: Departure, to: Str) {
+fn Tracker.release_stand_in(
+  edit self,
+  departure: Departure,
+  to: Str,
+  identify: fn(Str) -> Identity?,
+) {
   origin = departure.carried.get("") else return
   stand_in = copy (@stand_ins.get(origin) else return)
-  if not @places.has(origin) and @vacancies.get(to)?.origin != stand_in { return }
+  is_swap = @has_stand_in_from(origin, to) and identify(to) != @identities.get(stand_in)
+  if not @places.has(origin) and not is_swap { return }
   place = copy (@places.get(origin) else departure.from)
   @settle_at(stand_in, place)
   @disown(origin)
@@ -528,8 +571,10 @@ fn Tracker.is_newcomer(self, origin: Str, time: MonotonicTime) -> Bool {
 // but a suspect may be a page of ours whose trail has a gap, and then no name has come back.
 fn Tracker.note_stranger(edit self, path: Str, is_suspect: Bool, identity: Identity?) {
   claim keeps_other_vacancies(old @vacancies, @vacancies, path)
-  claim if not is_suspect and (old self).is_awaited(path) {
-    @origins.get(path) == (old @vacancies).get(path)?.origin
+  claim if not is_suspect
+      and (old self).is_in_time(path)
+      and (old self).holder_of(path) is some(origin) {
+    @origins.get(path) == origin
   }
 
   if is_suspect {
@@ -597,7 +642,10 @@ fn Tracker.owner_of(self, identity: Identity) -> Str? {
 
 // Handles a new file. If its name was only just left, that was a save and not a move.
 fn Tracker.welcome(edit self, path: Str) {
-  claim if (old self).is_awaited(path) { @origins.get(path) == (old @vacancies).get(path)?.origin }
+  claim if (old self).is_in_time(path) and (old self).holder_of(path) is some(origin) {
+    @origins.get(path) == origin
+  }
+
   claim keeps_other_vacancies(old @vacancies, @vacancies, path)
 
   if @vacancies.get(path) is some(vacancy) and @may_come_back(vacancy.origin, path) {

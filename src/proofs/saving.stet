@@ -20,18 +20,19 @@ pub fn save_keeps_its_place(
   (path, to) = (system.decode_file_name(page), system.decode_file_name(backup))
   origin = copy (trails.origins.get(path) else return true)
   if back_at - left_at > trails.wait or names.is_ignored(path, false) { return true }
-  if to == path or names.is_draft(to) or names.is_draft(path) { return true }
-  if trails.unlinked.has(origin) or not names.are_of_one_kind(origin, path) { return true }
+  if to == path or names.is_draft(path) or trails.unlinked.has(origin) { return true }
+  if not trails.may_be_backup(origin, path, to) { return true }
 
   trails.note(unix.Change { id: 1, kind: :moved_away, move_id: 1, name: page }, left_at, identify)
+  prove trails.holder_of(path) == origin and trails.may_be_backup(origin, path, to)
   trails.note(unix.Change { id: 1, kind: :moved_here, move_id: 1, name: backup }, left_at, identify)
   trails.note_caught_up(back_at)
-  prove trails.is_awaited(path) and trails.vacancies.get(path)?.origin == origin
+  prove trails.holder_of(path) == origin and trails.is_in_time(path)
 
   if temporary is some(name) {
     if not trails.is_temporary(system.decode_file_name(name)) { return true }
     trails.note(unix.Change { id: 1, kind: :moved_away, move_id: 2, name }, back_at, identify)
-    prove trails.is_awaited(path) and trails.vacancies.get(path)?.origin == origin
+    prove trails.holder_of(path) == origin and trails.is_in_time(path)
     prove trails.departures.get(2) is some(departure)
       and departure.carried.is_empty()
       and not trails.is_suspect(departure.from)
@@ -44,6 +45,13 @@ pub fn save_keeps_its_place(
   }
 
   trails.places.get(origin) == path
+}
+
+// The rename isn't a repair's swap, or a picture's swap with an unlinked file.
+fn Tracker.may_be_backup(self, origin: Str, from: Str, to: Str) -> Bool {
+  not names.is_draft(to)
+    and (names.is_page(origin) or not @has_stand_in_from(origin, to))
+    and names.are_of_one_kind(origin, from)
 }
 
 // It isn't a repair's draft, or a name that may hold a tracked file.
