@@ -867,3 +867,39 @@ test "links in MkDocs' notes and in tables are repaired, but not those in a note
     expect page("index.md") == text.replace("@", "b.md")
   })
 }
+
+fn with_two_targets(scene: fn(HostProcess)) {
+  with_files([("index.md", "[a](a.md) [c](c.md)"), ("a.md", ""), ("c.md", "")], scene)
+}
+
+test "a page that's saved just after a change of ending keeps its links" with scenarios {
+  with_two_targets(process => {
+    move("a.md", "a.mdx")
+    scenarios.wait(300ms)
+    backup = each("a.mdx~", "a-copy.mdx")
+    move("a.mdx", backup)
+    write_file("docs/a.mdx", "new")
+    if backup == "a.mdx~" { scenarios.remove_file("docs/a.mdx~") }
+    expect not log(process).contains("broken") and page("index.md") == "[a](a.mdx) [c](c.md)"
+  })
+}
+
+test "a name of another kind doesn't come back once its page has gone on to a page's"
+    with scenarios {
+  with_two_targets(process => {
+    to = each("b.md", "new/b.md")
+    last_stop = each("tmp", "tmp2", "tmp~")
+    {
+      docs().rename("a.md", "tmp", durable: false)
+      if last_stop != "tmp" { docs().rename("tmp", last_stop, durable: false) }
+      docs().make_folders("new", durable: false)
+      docs().rename(last_stop, to, durable: false)
+      docs().open_to_write("tmp", durable: false).close()
+      docs().rename("tmp", "c.md", durable: false)
+    } catch e {
+      panic("{e}")
+    }
+
+    expect not log(process).contains("broken") and page("index.md") == "[a]({to}) [c](c.md)"
+  })
+}
