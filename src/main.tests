@@ -884,6 +884,28 @@ test "a page that's saved just after a change of ending keeps its links" with sc
   })
 }
 
+test "links end at a file's new name, whatever its kind, and however it's then saved"
+    with scenarios {
+  first = each("a.md", "a.png")
+  with_files([("index.md", "[a]({first})"), ("c.md", ""), (first, "")], process => {
+    name = each("a.mdx", "a.jpg", "README")
+    move(first, name)
+    scenarios.wait(300ms)
+    backup = each("docs/{name}~", "docs/.{first}", "docs/copy-{name}", "outside", "")
+    if backup.is_empty() {
+      scenarios.remove_file("docs/{name}")
+    } else {
+      io.Folder.open_to_edit(".").rename("docs/{name}", backup) catch e { panic("{e}") }
+    }
+
+    temporary = each(name, "unsaved")
+    write_file("docs/{temporary}", "new")
+    scenarios.wait(100ms)
+    if temporary != name { move(temporary, name) }
+    expect not log(process).contains("broken") and page("index.md") == "[a]({name})"
+  })
+}
+
 test "a name of another kind doesn't come back once its page has gone on to a page's"
     with scenarios {
   with_two_targets(process => {

@@ -47,11 +47,11 @@ pub fn save_keeps_its_place(
   trails.places.get(origin) == path
 }
 
-// The rename isn't a repair's swap, or a picture's swap with an unlinked file.
+// The rename isn't a repair's swap, or a picture's swap with an unlinked file. Nor does it take the file on from a name of another kind to one of its first kind.
 fn Tracker.may_be_backup(self, origin: Str, from: Str, to: Str) -> Bool {
   not names.is_draft(to)
     and (names.is_page(origin) or not @has_stand_in_from(origin, to))
-    and names.are_of_one_kind(origin, from)
+    and (names.are_of_one_kind(origin, from) or not names.are_of_one_kind(origin, to) or names.is_ignored(to, false))
 }
 
 // It isn't a repair's draft, or a name that may hold a tracked file.
