@@ -24,7 +24,7 @@
 - An *unlinked* file is one that isn't a page and has no links to it. Its own moves aren't logged, and only hold up repairs if it goes to a backup name or takes a page's or a linked file's name.
 - An unlinked file of any age is a new version of one that it's moved straight over, of one that went to a hidden or backup name, or of a page that it's swapped with. That changes and lists no links. But if a picture moves on from its backup name to an ordinary one within the wait, its links follow it.
 - A symbolic link that's left at the old name within the wait counts as that name coming back.
-- A name of another kind that a file passed through, such as `tmp` for a page, never comes back. So a page that's renamed to a.txt and saved by a backup within the wait is lost or followed to that backup.
+- A name of another kind, such as `tmp` or a.mdx for a page, comes back like any other, unless the file went on from it, in any number of steps, to a name of its first kind. If the file went out of sight, it only comes back if the new file is still there when the wait ends.
 - A page that's made and moved while an earlier rename's wait is running counts as new, as does a picture that gets its first link and is moved then. Their links are listed, and not repaired.
 - A folder's old name comes back only if the name of one of its pages or linked files does too.
 - Copying a file and removing the original isn't a move, and nor is a move to another disk.

@@ -19,7 +19,7 @@ data Vacancy { origin: Text, since: MonotonicTime }
 data Overwrite { from: Text, to: Text, origin: Text }
 
 // How a file that has no place was seen to leave its last one.
-type Exit = vanished | set_aside
+type Exit = removed | out_of_sight | set_aside
 
 // The first half of a rename. `carried` has each file's origin, by its path below the renamed one.
 data Departure { from: Text, carried: Map<Text, Text> }
@@ -42,6 +42,8 @@ pub type Tracker {
   pub readonly origins: Map<Text, Text>,  // the reverse
   vacancies: Map<Text, Vacancy> = Map(),
   exits: Map<Text, Exit> = Map(),  // by origin
+  // The names of another kind that each file has left since it last had one of its first kind.
+  detours: Map<Text, Set<Text>> = Map(),
   // The origins of the files that were renamed to hidden or backup names, by those names.
   set_aside: Map<Text, Text> = Map(),
   // The names that may hold a tracked file, whatever the trails say. Any other file is surely new.
@@ -102,13 +104,16 @@ fn Tracker.is_missed(self, origin: Str) -> Bool {
   not @unlinked.has(origin) or @exits.get(origin) == :set_aside
 }
 
-// A page that left a name such as `tmp` was only passing through, and wasn't being saved there.
+// A page that went on from a name such as `tmp` to a page's name wasn't being saved there.
 fn Tracker.may_come_back(self, origin: Str, path: Str) -> Bool {
-  @is_missed(origin) and names.are_of_one_kind(origin, path)
+  @is_missed(origin)
+    and (names.are_of_one_kind(origin, path) or @detours.get(origin)?.has(path) == true)
 }
 
 // True if the file was seen to be removed, or to be moved out of sight.
-pub fn Tracker.has_vanished(self, origin: Str) -> Bool { @exits.get(origin) == :vanished }
+pub fn Tracker.has_vanished(self, origin: Str) -> Bool {
+  @exits.get(origin) is some(:removed | :out_of_sight)
+}
 
 // Records that no change from before `time` is still to be reported.
 pub fn Tracker.note_caught_up(edit self, time: MonotonicTime) { @caught_up_at = time }
@@ -122,7 +127,12 @@ fn Tracker.has_expired(self, vacancy: Vacancy) -> Bool {
 // Returns the origin of the file that has this name, or has left it and would get it back.
 spec fn Tracker.holder_of(self, path: Str) -> Text? {
   origin = @vacancies.get(path)?.origin else return try @origins.get(path)
-  if not @unlinked.has(origin) and names.are_of_one_kind(origin, path) { origin } else { none }
+  is_on_detour = @detours.get(origin)?.has(path) == true and @exits.get(origin) != :out_of_sight
+  if not @unlinked.has(origin) and (names.are_of_one_kind(origin, path) or is_on_detour) {
+    origin
+  } else {
+    none
+  }
 }
 
 spec fn Tracker.is_in_time(self, path: Str) -> Bool {
@@ -131,12 +141,15 @@ spec fn Tracker.is_in_time(self, path: Str) -> Bool {
   }
 }
 
-spec fn keeps_other_vacancies(
-  before: Map<Text, Vacancy>,
-  after: Map<Text, Vacancy>,
-  path: Str,
-) -> Bool {
-  every name: Text { name == path or after.get(name) == before.get(name) }
+// What happened at `path` left other names as they were, apart from ending detours to its kind.
+spec fn keeps_other_names(before: Tracker, after: Tracker, path: Str) -> Bool {
+  (every name: Text {
+    name == path or after.vacancies.get(name) == before.vacancies.get(name)
+  })
+    and (every origin: Text {
+      names.are_of_one_kind(origin, path)
+        or identical(after.detours.get(origin), before.detours.get(origin))
+    })
 }
 
 // A file that's new to us may be a saved version of this one, but another tracked file isn't.
@@ -200,7 +213,9 @@ pub fn Tracker.note_scan(edit self, scanned: fn(Str) -> Identity?) {
     identity = scanned(path) else continue
     origin = copy @vacancies[path].origin
     is_new = @owner_of(identity) is none or @successors.get(origin) == identity
-    if is_new and not identity.is_folder and @is_missed(origin) { @settle_at(origin, path) }
+    if is_new and not identity.is_folder and @may_come_back(origin, path) {
+      @settle_at(origin, path)
+    }
   }
 }
 
@@ -228,7 +243,7 @@ fn Tracker.note(
         @disown(copy origin)
       }
 
-      _ = @vacate(path, false, now)
+      for _, origin in @vacate(path, false, now) { @exits[origin] = :removed }
     }
     :moved_here => {
       departure = @departures.swap_remove(change.move_id)
@@ -274,6 +289,7 @@ fn Tracker.pick_up(edit self, origin: Str, now: MonotonicTime) -> Bool {
     _ = @leave(copy place, now)
   }
 
+  if not @places.has(origin) { @exits[origin] = :out_of_sight }
   if not @unlinked.has(origin) { @disturbances += 1 }
   true
 }
@@ -351,6 +367,7 @@ fn Tracker.vacate(edit self, path: Str, is_folder: Bool, now: MonotonicTime) -> 
     if (old @origins).get(path) is some(origin) {
       @vacancies.get(path) == Vacancy { origin, since: now }
         and not @places.has(origin)
+        and (@unlinked.has(origin) or @may_come_back(origin, path))
         and result.size == 1
         and result.get("") == origin
     } else {
@@ -381,13 +398,14 @@ fn Tracker.leave(edit self, place: Str, now: MonotonicTime) -> Text? {
   origin = try @origins.swap_remove(place)
   @places.swap_remove(origin)
   @vacancies[place] = Vacancy { origin, since: now }
-  @exits[origin] = :vanished
+  @exits[origin] = :out_of_sight  // until the rest of the change is taken in
+  if not names.are_of_one_kind(origin, place) { @detours.get_or_insert(origin, Set()).add(place) }
   origin
 }
 
 fn Tracker.settle_at(edit self, origin: Str, place: Str) {
   claim @places.get(origin) == place
-  claim keeps_other_vacancies(old @vacancies, @vacancies, place)
+  claim keeps_other_names(old self, self, place)
 
   if @places.get(origin) is some(previous) { @origins.swap_remove(previous) }
   if @origins.get(place) is some(replaced) { @places.swap_remove(replaced) }
@@ -395,6 +413,7 @@ fn Tracker.settle_at(edit self, origin: Str, place: Str) {
   @origins[place] = origin
   @vacancies.swap_remove(place)
   @exits.swap_remove(origin)
+  if names.are_of_one_kind(origin, place) { @detours.swap_remove(origin) }
 }
 
 fn Tracker.finish_rename(
@@ -406,11 +425,15 @@ fn Tracker.finish_rename(
   identify: fn(Str) -> Identity?,
 ) {
   // A file keeps its hold on the name that it has just left.
-  claim if (old self).holder_of(departure.from) is some(origin)
+  claim if (old @vacancies).get(departure.from)?.origin is some(origin)
+      and not @unlinked.has(origin)
+      and (old self).may_come_back(origin, departure.from)
       and departure.carried.get("") == origin
       and (every below, _ in departure.carried { below == "" })
       and not (old @places).has(origin)
+      and not is_folder
       and to != departure.from
+      and not names.is_draft(departure.from)
       and (old self).may_be_backup(origin, departure.from, to) {
     @holder_of(departure.from) == origin
       and (if @vacancies.has(departure.from) {
@@ -453,8 +476,7 @@ fn Tracker.finish_rename(
     if departure.carried.get("") is some(origin) { @settle_at(origin, departure.from) }
     @unsure.add(to)
   } else if @is_new_version(departure, to, now) {
-    for _, temporary in departure.carried { @disown(temporary) }
-    if not is_folder { @note_stranger(to, false, identify(to)) }
+    @note_new_version(departure, to, is_folder)
   } else if @replaced_by(departure, to) is some((older, stand_in)) {
     @name_taken_at = now
     @stand_in_for(older, stand_in, to)
@@ -462,6 +484,15 @@ fn Tracker.finish_rename(
     @follow_move(departure, to, is_folder, now, identify)
     if is_unseen { @unsure.add(to) }
   }
+}
+
+fn Tracker.note_new_version(edit self, departure: Departure, to: Str, is_folder: Bool) {
+  claim keeps_other_names(old self, self, to)
+  claim if departure.carried.get("") is some(temporary) { @exits.get(temporary) == :removed }
+
+  for _, temporary in departure.carried { @disown(temporary) }
+  if not is_folder { @note_stranger(to, false, none) }
+  if departure.carried.get("") is some(temporary) { @exits[temporary] = :removed }
 }
 
 fn Tracker.follow_move(
@@ -476,7 +507,7 @@ fn Tracker.follow_move(
       and (every below, _ in departure.carried { below == "" })
       and not (old @places).has(origin)
       and not (old self).has_stand_in_from(origin, to) {
-    keeps_other_vacancies(old @vacancies, @vacancies, to)
+    keeps_other_names(old self, self, to) and not @exits.has(origin)
   }
 
   @release_stand_in(departure, to, identify)
@@ -492,7 +523,15 @@ fn Tracker.follow_move(
     @name_taken_at = now
   }
 
-  for below, origin in departure.carried { @settle_at(origin, "{to}{below}") }
+  spec before = self
+  for below, origin in departure.carried {
+    invariant if (every name, _ in departure.carried { name == "" }) {
+      keeps_other_names(before, self, to)
+        and (if departure.carried.get("") is some(moved) { _rest.has("") or not @exits.has(moved) })
+    }
+
+    @settle_at(origin, "{to}{below}")
+  }
 }
 
 // True if what's renamed was only just made, and takes the name of something older. That's a save,
@@ -570,7 +609,7 @@ fn Tracker.is_newcomer(self, origin: Str, time: MonotonicTime) -> Bool {
 // Handles the rename of a file that isn't on any trail. It's usually an editor's temporary file,
 // but a suspect may be a page of ours whose trail has a gap, and then no name has come back.
 fn Tracker.note_stranger(edit self, path: Str, is_suspect: Bool, identity: Identity?) {
-  claim keeps_other_vacancies(old @vacancies, @vacancies, path)
+  claim keeps_other_names(old self, self, path)
   claim if not is_suspect
       and (old self).is_in_time(path)
       and (old self).holder_of(path) is some(origin) {
@@ -646,9 +685,14 @@ fn Tracker.welcome(edit self, path: Str) {
     @origins.get(path) == origin
   }
 
-  claim keeps_other_vacancies(old @vacancies, @vacancies, path)
+  claim keeps_other_names(old self, self, path)
 
   if @vacancies.get(path) is some(vacancy) and @may_come_back(vacancy.origin, path) {
+    // It may have gone on unseen to a name of its first kind, so that's left for the scan to
+    // decide.
+    is_out_of_sight = @exits.get(vacancy.origin) == :out_of_sight
+    if is_out_of_sight and not names.are_of_one_kind(vacancy.origin, path) { return }
+
     if not @has_expired(vacancy) or not @places.has(vacancy.origin) {
       @settle_at(copy vacancy.origin, path)
     }

@@ -24,7 +24,7 @@ pub fn save_keeps_its_place(
   if not trails.may_be_backup(origin, path, to) { return true }
 
   trails.note(unix.Change { id: 1, kind: :moved_away, move_id: 1, name: page }, left_at, identify)
-  prove trails.holder_of(path) == origin and trails.may_be_backup(origin, path, to)
+  prove trails.may_come_back(origin, path) and trails.may_be_backup(origin, path, to)
   trails.note(unix.Change { id: 1, kind: :moved_here, move_id: 1, name: backup }, left_at, identify)
   trails.note_caught_up(back_at)
   prove trails.holder_of(path) == origin and trails.is_in_time(path)
@@ -47,11 +47,14 @@ pub fn save_keeps_its_place(
   trails.places.get(origin) == path
 }
 
-// The rename isn't a repair's swap, or a picture's swap with an unlinked file. Nor does it take the file on from a name of another kind to one of its first kind.
+// The rename isn't a repair's swap, or a picture's swap with an unlinked file. Nor does it take the
+// file on from a name of another kind to one of its first kind.
 fn Tracker.may_be_backup(self, origin: Str, from: Str, to: Str) -> Bool {
   not names.is_draft(to)
     and (names.is_page(origin) or not @has_stand_in_from(origin, to))
-    and (names.are_of_one_kind(origin, from) or not names.are_of_one_kind(origin, to) or names.is_ignored(to, false))
+    and (names.are_of_one_kind(origin, from)
+      or not names.are_of_one_kind(origin, to)
+      or names.is_ignored(to, false))
 }
 
 // It isn't a repair's draft, or a name that may hold a tracked file.
