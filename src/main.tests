@@ -925,3 +925,30 @@ test "a name of another kind doesn't come back once its page has gone on to a pa
     expect not log(process).contains("broken") and page("index.md") == "[a]({to}) [c](c.md)"
   })
 }
+
+test "each line of the log is on one of the outputs, whenever the reader leaves" with scenarios {
+  with_watcher(process => {
+    move("setup.md", "guide/install.md")
+    operation = 5 * each(1..=60)
+    (_, closed) = sim.pause_at_file_operation(
+      operation,
+      1m,
+      () => scenarios.wait(2s),
+      _ => process.close_output(),
+    )
+
+    if operation == 300 { expect closed is none }  // So the whole round was tried.
+    whole = """
+      moved setup.md -> guide/install.md
+      repaired guide/install.md:3: index.md -> ../index.md
+      repaired guide/install.md:3: guide/logo.png -> logo.png
+      repaired guide/style.md:1: ../setup.md -> install.md
+      repaired index.md:1: setup.md#linux -> guide/install.md#linux
+
+      """
+    rest = whole.strip_prefix(log(process)) else panic("the log is wrong")
+    warning = "relink: the log can't be written to standard output, so it goes on here\n"
+    expect process.stderr() == if rest.is_empty() { "" } else { warning + rest }
+    expect process.exit_code() == if rest.is_empty() { none } else { some(141) }
+  })
+}

@@ -78,6 +78,11 @@ fn print(line: Str) {
   claim Console.line.calls.size == 1
   claim before Console.line(printed) { printed == system.unquoted_line(line) }
 
+  // Unless the line was printed and then found to be written, it goes to standard error.
+  claim after Console.line returned _ { Stdout.flush called }
+  claim (Console.line called and last Stdout.flush returned :done) or io.print_error called
+  claim before io.print_error(printed) { printed == system.unquoted_line(line).as_str() }
+
   Console.line(system.unquoted_line(line))
 }
 
