@@ -1,11 +1,9 @@
 # Notes
 
 ## Open questions
-- **Is it a save when a name that a page only passed through comes back?** Here it is, if that's a page's name, since a move and then a save look the same. So a script that does `mv a.md t.md; mv t.md b.md`, and saves c.md through t.md within the wait, sends a.md's links to c.md. Counting only a page's first name would send links to the backup of a page that's saved just after its move.
-- **Should hidden folders be watched?** Here they aren't, so that .git costs nothing. If a link's target in one such as .assets is moved or removed, the link is only listed, and not until something else changes.
-- **What should happen if the log can't be written?** Here the repairs go on unlogged, and it only says so when it ends. A kill just after a swap also loses that page's lines. Rule 6 would take stopping at the first lost line, which forgets the moves that are waiting, and logging each repair before it's made as well.
-- **Should it guess when the system's reports can't tell?** A page that a script saves and moves through a new folder in one go looks like one that left and another that was made (see below). Here it doesn't guess from the page's text, since a wrong guess would break rule 1.
-- **Should it refuse a disk that can't swap two files?** There rule 4 has a short window (see below). Here it repairs anyway.
+- **Should a `$$` formula run past a line that Markdown reads as a new block?** Here it stays in its paragraph, which ends at a line that begins `+ ` or `- `, or is only `=`. So `f[x](y)` in such a formula is still taken for a link.
+- **Should a `$` in code or a link's path close a formula?** Here it opens nothing, but can close one. So the link in ``$5, see [a](a.md) and `$` `` is passed over.
+- **Should a temporary name come back if its page was removed there?** Here it does, since the page never went on to a page's name. So `mv a.md tmp; rm tmp`, and a save of c.md through tmp within the wait, sends a.md's links to c.md.
 
 ## Rules that must always hold
 1. A repaired link reaches the same page and section, or the same picture, as before.
@@ -13,7 +11,7 @@
 3. Saving a page changes no links, even if my editor first renames it to a backup name.
 4. A repair never overwrites what I've just written. A page that has changed is reread first.
 5. A crash or a full disk never leaves half a page.
-6. Every repair is logged, and every link whose target has left the tree is listed.
+6. Every repair is logged, and every link whose target has left the tree is listed, so long as either output can be written.
 
 ## Other rules
 - Hidden files and folders, and backups, aren't pages. A move to such a name counts as leaving the tree, unless the file moves on within the wait. A backup is a file whose name ends in `~`, `#`, `.bak`, `.backup`, `.old`, `.orig`, `.save`, `.swp`, `.tmp`, `.temp` or JetBrains' suffixes, or is like `a.md.1`.
@@ -45,4 +43,5 @@
 - If a step fails once the new page is in place, such as the sync, the repair stands. It's logged, with a warning.
 - A crash or a disk error during a repair, or edits to both versions of a page at the instant of its swap, can leave a file named `.relink-…` beside the page. It may hold an edit, so it's reported and never removed.
 - On a disk that can't swap two files, such as NFS, an edit in the instant between the last check and the rename can be lost, and a page that's moved or removed then comes back.
+- After a full disk has cost it a line of the log, it says once more, as it ends, that it couldn't write its standard output.
 - Only one watcher runs on a folder. It ends if that folder is moved or removed, or at the next new folder if one above it was moved.

@@ -32,10 +32,20 @@ It reads pages as CommonMark, with GitHub's tables and footnotes, and MkDocs' no
 
 It only knows of moves that are made while it runs. At the start it lists the links that are already broken. At Ctrl-C or SIGTERM it finishes the moves that it has seen, and then stops. Warnings go to standard error. It exits with 1 if it can't watch the folder, and with 2 for a wrong command line. NOTES.md has the finer rules.
 
+If standard output can't be written, it warns at once, and the log goes on to standard error from the line that failed. With a full disk it keeps watching. With a closed pipe it finishes the moves that it has seen, and ends by SIGPIPE.
+
+## Limits
+- Only .md and .markdown files are pages. Any other file can be a link's target, but is never edited.
+- Hidden folders aren't watched.
+- A page-like name that comes back within the wait counts as a save, even if the page only passed through it. So after `mv a.md t.md; mv t.md b.md`, a new t.md takes a.md's links.
+- A page that's saved and moved through a new folder in one go is only listed: the links to it aren't repaired.
+- A kill just after a page is swapped with its repair can lose that page's log lines.
+- A disk that can't swap two files, such as NFS, is still repaired. There an edit in the instant before the page is replaced can be lost.
+
 ## What's proved
 **Saves**
 - Whatever the system reports, links never follow a file to a hidden name or a backup name. A file either keeps its name, or moves to one that's in the last scan, which can't hold such names. They include every name that begins with `.` and every file name that ends in `~`. The other backup names, and skipping hidden folders, are only tested.
-- If a page is renamed to a backup of any name, and a new file gets the old name within the wait, the page's trail of renames ends at its own name. That's proved for a file that was already a page at the last scan, and a save whose renames have no other change between them, and whose new file is made at the old name or under one that no tracked file may have. A temporary file that a scan saw as a page, one from outside the tree, and a save that swaps two files, are only tested.
+- If a page is renamed to a backup of any name, and a new file gets the old name within the wait, the page's trail of renames ends at its own name. That's proved for a file that was already a page at the last scan, even if it has since been given another kind of name, such as a.mdx, unless it then goes on to an ordinary page's name. It takes a save whose renames have no other change between them, and whose new file is made at the old name or under one that no tracked file may have. A temporary file that a scan saw, one from outside the tree, and a save that swaps two files, are only tested.
 - A file whose trail ends at its own name is taken not to have moved, unless the scan finds a folder or another known file there. Links to it keep their target. Correcting a trail by what's on the disk, the later check that spares working links, and holding repairs back until the wait is over, are only tested.
 
 **Repairs**
@@ -46,7 +56,8 @@ It only knows of moves that are made while it runs. At the start it lists the li
 
 **The log**
 - A repair only counts as failed if its new page was never put in place, or the old one was put back. That takes the system's word for whether a swap or a rename happened.
-- Every other repair is logged, with one line for each link whose path changed, and no other. The line's wording is only tested, and it's lost if standard output can't be written, or at a kill just after the swap.
+- Every other repair is logged, with one line for each link whose path changed, and no other. The line's wording is only tested, and it's lost at a kill just after the swap.
+- Each line is either printed to standard output and then reported as written, or is printed to standard error. That only happens once standard output has failed. Warning just once is only tested.
 
 ## What's checked at run time
 Each repaired page is parsed again before it's saved. Unless it has as many links as before, each reaching its intended target with the same section, the page is left alone, with a warning.
@@ -58,6 +69,6 @@ Each repaired page is parsed again before it's saved. Unless it has as many link
 - Not repairing a link twice after a renumbering, and not breaking a link that works.
 - Markdown's syntax, and the escaping of file names. Random pages mix links with formulas, expressions and prices, and nest tables and code in notes, lists and quotes.
 - An edit, a kill, a power cut or a disk error at each step of replacing a page, and a full disk. Each step is also tried on a simulated disk that can't swap two files, where an edit can be lost in the last three file operations. Real NFS isn't tested.
-- On a real disk: lost events, moves during repairs, restored files, a writer who never pauses, and signals.
+- On a real disk: lost events, moves during repairs, restored files, a writer who never pauses, signals, and a log on a full disk or a closed pipe.
 
 With 20,000 pages and 200,000 links it starts in under 2 s and uses about 230 MB. It repairs a few hundred pages a second, syncing each.

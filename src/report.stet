@@ -1,4 +1,5 @@
-// What the program prints. Moves, repairs and broken links go to standard output.
+// What the program prints. Moves, repairs and broken links go to standard output, or to standard
+// error once that has failed.
 import io
 import system
 import ./moves { Move, Moves }
@@ -75,15 +76,26 @@ fn shown(link: Link) -> Text { system.decode_file_name(link.destination()) }
 
 // Names and links are other people's text, so their control characters are escaped.
 fn print(line: Str) {
-  claim Console.line.calls.size == 1
+  claim Console.line.calls.size <= 1
   claim before Console.line(printed) { printed == system.unquoted_line(line) }
 
   // Unless the line was printed and then found to be written, it goes to standard error.
   claim after Console.line returned _ { Stdout.flush called }
   claim (Console.line called and last Stdout.flush returned :done) or io.print_error called
-  claim before io.print_error(printed) { printed == system.unquoted_line(line).as_str() }
+  claim before io.print_error(printed) {
+    printed == system.unquoted_line(line).unquoted() and last Stdout.flush returned :failed(_)
+  }
 
-  Console.line(system.unquoted_line(line))
+  escaped = system.unquoted_line(line)
+
+  // Once any output has been lost, every flush fails. So only the first lost line gets a warning.
+  if Stdout.flush() is :done {
+    Console.line(escaped)
+    if Stdout.flush() is :done { return }
+    warn("the log can't be written to standard output, so it goes on here")
+  }
+
+  io.print_error(escaped.unquoted())
 }
 
 fn warn(message: Str) { Log.line("relink: {system.unquoted_line(message)}") }
