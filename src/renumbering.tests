@@ -156,3 +156,13 @@ test "an unlinked picture stays old if another takes its name while it's set asi
     ],
   )
 }
+
+test "an unlinked picture stays old if it's set aside during a scan that missed it" with scenarios {
+  renumber(
+    [2],
+    [
+      (:push_along(1, 0, 4), :in_scan, :no_pause),
+      (:trade(0, 2, :by_two_backups), :after_round, :no_pause),
+    ],
+  )
+}
