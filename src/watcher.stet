@@ -95,7 +95,7 @@ fn Watcher.run_round_if_due(edit self) -> Bool {
 // Brings the handbook up to date with the disk. Returns none, and leaves it as it was, if something
 // moved meanwhile, since the scan may then have missed a file or read the wrong one.
 fn Watcher.settle(edit self, edit findings: Findings) -> Moves? {
-  disturbances = @changes.trails.disturbances
+  (disturbances, wait_end) = (@changes.trails.disturbances, @changes.trails.undecided_until())
   @unread.add_all(@changes.take_changes())
   var found = survey.scan(@root, @book.tree, @unread)
   (contents, unread) = @read_changed_pages(found.tree, edit findings)
@@ -103,6 +103,7 @@ fn Watcher.settle(edit self, edit findings: Findings) -> Moves? {
   since_scan = @changes.catch_up(@root)
   has_departures = since_scan.any(change => is_departure(change, found.tree))
   if has_departures or @changes.trails.disturbances != disturbances { return none }
+  if @changes.trails.undecided_until() != wait_end { return none }
   @add_missed_files(edit found.tree, since_scan)
 
   for failure in found.failures { findings.add_warning("can't look at {failure.unquoted()}") }
