@@ -166,3 +166,15 @@ test "an unlinked picture stays old if it's set aside during a scan that missed 
     ],
   )
 }
+
+test "an unlinked picture stays old if it takes a temporary name that a scan has just seen"
+    with scenarios {
+  renumber(
+    [1],
+    [
+      (:replace(1, 0, :after_backup), :no_gap, :one_wait),
+      (:save(2, :after_backup), :short, :no_pause),
+      (:trade(3, 1, :by_other_kind), :after_round, :no_pause),
+    ],
+  )
+}
