@@ -37,7 +37,7 @@ If standard output can't be written, it warns at once, and the log goes on to st
 ## Limits
 - Only .md and .markdown files are pages. Any other file can be a link's target, but is never edited.
 - Hidden folders aren't watched.
-- A page-like name that comes back within the wait counts as a save, even if the page only passed through it. So after `mv a.md t.md; mv t.md b.md`, a new t.md takes a.md's links.
+- A page-like name that comes back within the wait counts as a save, even if the page only passed through it. So after `mv a.md t.md; mv t.md b.md`, a new t.md within the wait takes a.md's links.
 - A page that's saved and moved through a new folder in one go is only listed: the links to it aren't repaired.
 - A kill just after a page is swapped with its repair can lose that page's log lines.
 - A disk that can't swap two files, such as NFS, is still repaired. There an edit in the instant before the page is replaced can be lost.
@@ -45,7 +45,7 @@ If standard output can't be written, it warns at once, and the log goes on to st
 ## What's proved
 **Saves**
 - Whatever the system reports, links never follow a file to a hidden name or a backup name. A file either keeps its name, or moves to one that's in the last scan, which can't hold such names. They include every name that begins with `.` and every file name that ends in `~`. The other backup names, and skipping hidden folders, are only tested.
-- If a page is renamed to a backup of any name, and a new file gets the old name within the wait, the page's trail of renames ends at its own name. That's proved for a file that was already a page at the last scan, even if it has since been given another kind of name, such as a.mdx, unless it then goes on to an ordinary page's name. It takes a save whose renames have no other change between them, and whose new file is made at the old name or under one that no tracked file may have. A temporary file that a scan saw, one from outside the tree, and a save that swaps two files, are only tested.
+- If a page is renamed to a backup of any name, and a new file gets the old name within the wait, the page's trail of renames ends at its own name. That's proved for a file that was already a page at the last scan, and a save whose renames have no other change between them, and whose new file is made at the old name or under one that no tracked file may have. It holds too if the page was just given another kind of name, such as a.mdx, unless its backup has an ordinary page's name. A temporary file that a scan saw, one from outside the tree, and a save that swaps two files, are only tested.
 - A file whose trail ends at its own name is taken not to have moved, unless the scan finds a folder or another known file there. Links to it keep their target. Correcting a trail by what's on the disk, the later check that spares working links, and holding repairs back until the wait is over, are only tested.
 
 **Repairs**

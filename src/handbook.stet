@@ -51,12 +51,11 @@ pub fn Handbook.note_arrivals(
 ) {
   if @tree.entries.is_empty() { return }  // There's no telling how old the first scan's files are.
   earlier = replace(edit @arrivals, Map())
-  for path, _ in now.entries {
-    first_seen = match moved.origin_of(path) {
-      some(origin) => earlier.get(origin) else continue
-      none => time
-    }
-
+  for path, entry in now.entries {
+    // An unlinked file's trail may be ahead of the scan, so an unchanged file counts for more.
+    has_stayed = @tree.entries.get(path)?.identity == entry.identity
+    origin: Str? = if has_stayed { path } else { moved.origin_of(path) }
+    first_seen = if origin is some(known) { earlier.get(known) else continue } else { time }
     if time - first_seen <= wait { @arrivals[path] = first_seen }
   }
 }
