@@ -178,3 +178,14 @@ test "an unlinked picture stays old if it takes a temporary name that a scan has
     ],
   )
 }
+
+test "an unlinked picture stays old if a scan is ahead of the reports about it" with scenarios {
+  renumber(
+    [0],
+    [
+      (:trade(2, 0, :by_other_kind), :no_gap, :one_wait),
+      (:save(1, :after_backup), :no_gap, :no_pause),
+      (:trade(2, 0, :by_other_kind), :in_scan, :one_wait),
+    ],
+  )
+}
