@@ -19,7 +19,7 @@
 - An old name's wait only ends once the watcher has caught up and found it still missing. So the wait is longer while the watcher is held up, or changes keep coming less than 20 ms apart.
 - A page whose save outlasts the wait comes back as a new page, so its links to files that moved meanwhile are only listed.
 - An old name comes back with a file of any kind that appeared within the wait and has no links from older pages. Any other file that takes it has moved, so after `mv 2.png 3.png; mv 1.png 2.png` links follow both.
-- An *unlinked* file is one that isn't a page and has no links to it. Its own moves aren't logged, and only hold up repairs if it goes to a backup name or takes a page's or a linked file's name.
+- An *unlinked* file is one that isn't a page and has no links to it. Its own moves aren't logged, and hold up repairs for at most two scans, unless it goes to a backup name or takes a page's or a linked file's name.
 - An unlinked file of any age is a new version of one that it's moved straight over, of one that went to a hidden or backup name, or of a page that it's swapped with. That changes and lists no links. But if a picture moves on from its backup name to an ordinary one within the wait, its links follow it.
 - A symbolic link that's left at the old name within the wait counts as that name coming back.
 - A name of another kind, such as `tmp` or a.mdx for a page, comes back like any other, unless the file went on from it, in any number of steps, to a name of its first kind. If the file went out of sight, it only comes back if the new file is still there when the wait ends.

@@ -71,4 +71,4 @@ Each repaired page is parsed again before it's saved. Unless it has as many link
 - An edit, a kill, a power cut or a disk error at each step of replacing a page, and a full disk. Each step is also tried on a simulated disk that can't swap two files, where an edit can be lost in the last three file operations. Real NFS isn't tested.
 - On a real disk: lost events, moves during repairs, restored files, a writer who never pauses, signals, and a log on a full disk or a closed pipe.
 
-With 20,000 pages and 200,000 links it starts in under 2 s and uses about 230 MB. It repairs a few hundred pages a second, syncing each.
+With 20,000 pages and 200,000 links it starts in under 2 s and uses about 230 MB. Each other file takes about 1.5 KB. It repairs a few hundred pages a second, syncing each.

@@ -806,6 +806,20 @@ test "a replaced picture can be saved by way of the name that its replacement ha
   })
 }
 
+test "an unlinked picture stays old if it's renamed all through many scans" with scenarios {
+  with_pictures(process => {
+    move("1.png", "x0.png")
+    for n in 0..200 {
+      move("x{n}.png", "x{n + 1}.png")
+      scenarios.wait(3ms)
+    }
+
+    move("2.png", "3.png")
+    move("x200.png", "2.png")
+    expect log(process) == "moved 2.png -> 3.png\nrepaired index.md:1: 2.png -> 3.png\n"
+  })
+}
+
 test "a picture stays replaced if its backup is then put away" with scenarios {
   with_pictures(process => {
     move("2.png", "2.png.bak")

@@ -18,6 +18,9 @@ import ./tree { Tree }
 // A page that keeps changing under its repair is left for the next round after this many tries.
 const tries_per_round = 3
 
+// Unlinked files may never stop moving, so they only get this many scans dropped in a row.
+const max_rescans = 2
+
 // No change may be reported when a full disk has room again, so a failed repair is also retried.
 const retry_interval = 10s
 
@@ -33,6 +36,7 @@ type Watcher {
   unlisted: List<Text> = [],   // files that have left, and whose links haven't been listed yet
   reported: Findings? = none,  // none until the first round has finished
   retry_at: MonotonicTime? = none,
+  rescans: Int = 0,
 }
 
 // Another watcher holds the tree's lock.
@@ -104,6 +108,12 @@ fn Watcher.settle(edit self, edit findings: Findings) -> Moves? {
   has_departures = since_scan.any(change => is_departure(change, found.tree))
   if has_departures or @changes.trails.disturbances != disturbances { return none }
   if @changes.trails.undecided_until() != wait_end { return none }
+  if @rescans < max_rescans and since_scan.any(change => @renames_known_file(change, found.tree)) {
+    @rescans += 1
+    return none
+  }
+
+  @rescans = 0
   @add_missed_files(edit found.tree, since_scan)
 
   for failure in found.failures { findings.add_warning("can't look at {failure.unquoted()}") }
@@ -130,8 +140,12 @@ fn Watcher.settle(edit self, edit findings: Findings) -> Moves? {
   moved
 }
 
-// An unlinked file's rename doesn't restart a scan. If that missed the file, it would later seem
-// new.
+fn Watcher.renames_known_file(self, change: unix.Change, scanned: Tree) -> Bool {
+  path = system.decode_file_name(change.name)
+  change.kind is :moved_away and (scanned.has(path) or @book.tree.has(path))
+}
+
+// A scan may miss an unlinked file that's renamed under it, and the file would later seem new.
 fn Watcher.add_missed_files(self, edit scanned: Tree, since_scan: [unix.Change]) {
   for change in since_scan {
     path = system.decode_file_name(change.name)
