@@ -1,17 +1,19 @@
 # Notes
 
 ## Open questions
-- **Should a `$$` formula run past a line that Markdown reads as a new block?** Here it stays in its paragraph, which ends at a line that begins `+ ` or `- `, or is only `=`. So `f[x](y)` in such a formula is still taken for a link.
-- **Should a `$` in code or a link's path close a formula?** Here it opens nothing, but can close one. So the link in ``$5, see [a](a.md) and `$` `` is passed over.
-- **Should a temporary name come back if its page was removed there?** Here it does, since the page never went on to a page's name. So `mv a.md tmp; rm tmp`, and a save of c.md through tmp within the wait, sends a.md's links to c.md.
+- **Does a file's old name go along with its folder?** Here it does, as it does for moves that are seen. So after an unseen `mv guide manual`, a new manual/a.md is a save of guide/a.md, and is repaired, not just listed. Otherwise links could follow that save's backup.
+- **Should all repairs go on while the memory can't be written?** Here those wait that the next run could miss or make twice: all of them once a file has moved to a name that the memory has, and a moved page's own until the links to it are repaired.
+- **Should an unseen `mv new.png logo.png` list the links to logo.png?** Here it does, once, if new.png was remembered, since by the ticket's rules logo.png has left the tree. A watcher that sees it lists nothing.
+- **Has a folder moved if its files were merged into another's, or into FOLDER itself?** Here it hasn't, and links to it are listed.
 
 ## Rules that must always hold
 1. A repaired link reaches the same page and section, or the same picture, as before.
 2. Apart from the paths in repaired links, every byte of my page stays as it was, formulas included.
-3. Saving a page changes no links, even if my editor first renames it to a backup name.
+3. Saving a page changes no links, even if my editor first renames it to a backup name, and whether or not the watcher saw it.
 4. A repair never overwrites what I've just written. A page that has changed is reread first.
 5. A crash or a full disk never leaves half a page.
 6. Every repair is logged, and every link whose target has left the tree is listed, so long as either output can be written.
+7. With a memory, however often it's stopped or killed, the next run finishes the repairs. None is missed, and none is made twice.
 
 ## Other rules
 - Hidden files and folders, and backups, aren't pages. A move to such a name counts as leaving the tree, unless the file moves on within the wait. A backup is a file whose name ends in `~`, `#`, `.bak`, `.backup`, `.old`, `.orig`, `.save`, `.swp`, `.tmp`, `.temp` or JetBrains' suffixes, or is like `a.md.1`.
@@ -25,12 +27,13 @@
 - A name of another kind, such as `tmp` or a.mdx for a page, comes back like any other, unless the file went on from it, in any number of steps, to a name of its first kind. If the file went out of sight, it only comes back if the new file is still there when the wait ends.
 - A page that's made and moved while an earlier rename's wait is running counts as new, as does a picture that gets its first link and is moved then. Their links are listed, and not repaired.
 - A folder's old name comes back only if the name of one of its pages or linked files does too.
-- Copying a file and removing the original isn't a move, and nor is a move to another disk.
+- Without a memory, copying a file and removing the original isn't a move, and nor is a move to another disk.
 - A move is also missed if, before the watcher gets a turn, a script both saves a page as a new file and moves it into or out of a folder that it makes or renames. Nothing then tells it from a new page, so it counts as having left the tree, or as having moved to its backup if that has an ordinary name. On a disk with no birth times, any save makes a new file.
 - A link that still reaches its target isn't changed. A repaired one takes the shortest way, keeps its `./` and its final `/`, and has spaces and most punctuation percent-encoded.
 - A moved page's links to missing files, or to files outside the tree, go on pointing at the same places. But a link that works as it's written is never rewritten to lead to a missing file in the tree. Links to outside the tree are never listed as broken.
 - A link has to name its file exactly, so `setup` doesn't reach setup.md. Links with `{{` or `{%` in them are a template's, and are left alone. So is an unquoted attribute value that begins with `{`.
-- Nothing in a formula is a link. One runs from `$$` to the next `$$` in its paragraph, or from a `$` with no space after it to the next `$` on its line, if that one has no space before it and no letter or digit, of any alphabet, after it. An escaped `$` doesn't count. One in code, a tag, or a link's path or title opens nothing, though it can close a formula. A block of HTML has no formulas.
+- Nothing in a formula is a link. One runs from `$$` to the next `$$` in its paragraph, or from a `$` with no space after it to the next `$` on its line, if that one has no space before it and no letter or digit, of any alphabet, after it. A `$` that's escaped or in code doesn't count, even if that code begins inside the formula. One in a tag, or a link's path or title, opens nothing, though it can close a formula. A block of HTML has no formulas.
+- A formula whose two `$$` are each alone on a line, apart from the marks of its list or quote, runs past any line but a blank one.
 - After a line that begins `!!! `, `??? `, `???+ ` or `=== "`, the lines indented four spaces further are ordinary Markdown, with their own code. Such a line means nothing in code or in a block of HTML.
 - Each row of a GitHub table is read by itself, so a backtick or a `$$` never pairs with one in another row. A table needs a row of dashes with as many cells as its header.
 - Symbolic links aren't followed. One can be a link's target, but what lies beyond it isn't repaired or listed.
@@ -44,4 +47,15 @@
 - A crash or a disk error during a repair, or edits to both versions of a page at the instant of its swap, can leave a file named `.relink-…` beside the page. It may hold an edit, so it's reported and never removed.
 - On a disk that can't swap two files, such as NFS, an edit in the instant between the last check and the rename can be lost, and a page that's moved or removed then comes back.
 - After a full disk has cost it a line of the log, it says once more, as it ends, that it couldn't write its standard output.
-- Only one watcher runs on a folder. It ends if that folder is moved or removed, or at the next new folder if one above it was moved.
+- Only one watcher, or `--once` with a memory, runs on a folder. It ends if that folder is moved or removed, or at the next new folder if one above it was moved.
+- With `--once`, a link whose target another file has replaced counts as broken in the one run that lists it. A warning alone, such as for a page that can't be read, doesn't change the exit code.
+
+With a memory:
+- A start that finds a file moved, and its old name empty, first gives that name one wait to come back, in case a save is under way.
+- While it watches, a new copy of a page, of a linked file or of a file in a linked folder starts a wait, as a rename does. If the original is still there after that, the copy is a file of its own.
+- A save only undoes the saved file's own move. After `mv 2.md 3.md; mv 1.md 2.md` and a new 1.md, links to 1.md stay, and those to 2.md follow it.
+- A remembered file is never new. So if it stops between seeing a save's temporary file and the save's renames, the next run takes those for moves.
+- A folder that has left and is linked to is looked for with all that it held. Links in pages that have left too don't count.
+- A page that's found again has its links repaired for all that moved while it was away.
+- After FOLDER is moved or copied, a link that came back into it by its old name, such as `../book/a.md`, is repaired. Other links to outside it are left alone.
+- An empty FILE isn't a memory, a read-only one can't be written, and FILE's folder isn't made. A failed write is tried again at the next change or after 10 s.
