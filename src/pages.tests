@@ -169,7 +169,7 @@ table Phrase             | text: Str {
   formula                | "$f[x](y)$"
   formula_with_tag       | "$a<b src=c>d$."
   formula_with_escape    | "$\\$ f[x](y)$"
-  formula_with_openers   | "$[0, `1)$"
+  formula_with_openers   | "$[0, `$`1)$"
   display                | "$$ E[X](t) $ $$"
   display_on_lines       | "$$\nE[X](t)\n$$"
   expression             | "<img src=\{logo}>"

@@ -1,8 +1,9 @@
 // Finds where a page's links are written: inline links and pictures, definitions and HTML.
 import unicode
-import ../urls { Syntax, punctuation }
+import ../urls { Syntax }
 import ./blocks
 import ./tags { Span, space }
+import ./verbatim { Skipper, step }
 
 // Where a link's destination is written, without any angle brackets or quotes.
 pub data Destination { span: Span, syntax: Syntax }
@@ -23,9 +24,8 @@ type Finder {
   labels: Set<Text> = Set(),
   openers: List<Opener> = [],
   last_link: Size = 0,  // Links don't nest, so no [ before this offset can begin one.
-  // These save searching the rest of the block again for what isn't there.
+  // This saves searching the rest of the block again for what isn't there.
   has_unclosed_comment: Bool = false,
-  unclosed_code_sizes: Set<Int> = Set(),
 }
 
 // Returns the destinations in the order that they're written.
@@ -84,13 +84,12 @@ fn normalize(label: [u8]) -> Text { unicode.lower(label.utf8_lossy()).words().li
 fn Finder.read_text(edit self, text: [u8], start: Size) {
   @openers.clear()
   @has_unclosed_comment = false
-  @unclosed_code_sizes = Set()
-  var at = start
+  var at = start, skipper = Skipper()
   while text[at..].find_in(special) is some(distance) {
     at += distance
     at = match text[at] {
-      '`' => @skip_code(text, at)
-      '$' => skip_display_formula(text, at) else skip_inline_formula(text, at) else (at + 1)
+      '`' => skipper.skip_code(text, at)
+      '$' => skipper.skip_formula(text, at) else (at + 1)
       '<' => @read_angle_bracket(text, at)
       '[' => @open(Opener { start: at + 1, is_picture: false })
       '!' if text.get(at + 1) == '[' => @open(Opener { start: at + 2, is_picture: true })
@@ -145,54 +144,6 @@ fn Finder.read_angle_bracket(edit self, text: [u8], start: Size) -> Size {
   rest = text[start + 1..]
   size = rest.find_in(autolink_ends) else return start + 1
   if rest[size] == '>' and urls.has_scheme(rest[..size]) { start + size + 2 } else { start + 1 }
-}
-
-// Skips one byte, or two if they're an escape.
-fn step(text: [u8], at: Size) -> Size {
-  is_escape = text[at] == '\\' and text.get(at + 1) is some(next) and punctuation.has(next)
-  if is_escape { at + 2 } else { at + 1 }
-}
-
-// Skips a span of code, or just its opening backticks if nothing closes it.
-fn Finder.skip_code(edit self, text: [u8], start: Size) -> Size {
-  opening_end = text.skip(start, "`")
-  if @unclosed_code_sizes.has(opening_end - start) { return opening_end }
-
-  var at = opening_end
-  while text[at..].find('`') is some(distance) {
-    run_start = at + distance
-    at = text.skip(run_start, "`")
-    if at - run_start == opening_end - start { return at }
-  }
-
-  @unclosed_code_sizes.add(opening_end - start)
-  opening_end
-}
-
-// Skips from $$ to just past the next $$ in the block.
-fn skip_display_formula(text: [u8], start: Size) -> Size? {
-  if not text[start..].starts_with("$$") { return none }
-  var at = start + 2
-  while at < text.size {
-    if text[at..].starts_with("$$") { return at + 2 }
-    at = step(text, at)
-  }
-
-  none
-}
-
-// Skips from $ to just past the next $ on the line, unless they look like prices or variables.
-fn skip_inline_formula(text: [u8], start: Size) -> Size? {
-  var close = start + 1
-  while (try text.get(close)) != '$' {
-    if text[close] is '\r' | '\n' { return none }
-    close = step(text, close)
-  }
-
-  formula = text[start + 1..close].utf8_lossy()
-  starts_word = text.decode_char(close + 1) is some((next, _))
-    and (unicode.is_letter(next) or unicode.is_digit(next))
-  if starts_word or unicode.trim(formula) != formula { none } else { close + 1 }
 }
 
 // Skips from `open` at `start` to just past `close`. Between them, either has to be escaped.

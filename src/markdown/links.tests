@@ -46,6 +46,18 @@ test "an escaped $ doesn't count, and one in code or a path opens nothing" {
   expect links("{each("[b]($b)", "<a href=$b>", "[b]: $b\n")}[a](a.md)$") == "$b|a.md"
 }
 
+test "a $ in code closes no formula, though one in a path does" {
+  expect links("$5, see [a](a.md) and {each("`$`", "`$ make`", "`` `$ ``", "`$\nmake`")}") == "a.md"
+  expect links("$$ [a](a.md) `$$`") == "a.md"
+  expect links("$f[x](y) `$` g$ [a](a.md) $$ `$$` f[x](y) $$") == "a.md"
+  expect links("$5, see [a](a.md) and [b](b$)") == ""
+}
+
+test "a backtick that nothing closes hides neither a formula's end nor the code before it" {
+  expect links("$f[x](y) `1$ [a](a.md)") == "a.md"
+  expect links("$5 `[b](b.md)` [a](a.md) `") == "a.md"
+}
+
 test "definitions" {
   expect links("[a]: a.md\n  [b]:\n  <b c.md>\n  'title'\n[d](d.md)") == "a.md|b c.md|d.md"
   expect links("- [a]: a.md \"title\"\r\n") == "a.md"
@@ -102,8 +114,20 @@ test "so is a deep list that's followed by many blank lines" {
 
 // At this size, time that grows with the square of the page is far beyond a test's limit.
 test "so is a long run of anything that opens, whatever follows it" {
-  opener =
-    each("\\`` ", "- ", "1. ", "> ", "[^a]: ", "![", "[a](", "<a b='", "a <!--", "$a ", "$\\$")
+  opener = each(
+    "\\`` ",
+    "- ",
+    "1. ",
+    "> ",
+    "[^a]: ",
+    "![",
+    "[a](",
+    "<a b='",
+    "a <!--",
+    "$a ",
+    "$\\$",
+    "$`$` ",
+  )
   follower = each("\n", "\n>", "]", "\n-|-")
   page = "> {opener.repeat(150_000)}a{follower.repeat(150_000)}\n\n[a](a.md)"
   expect links(page) == "a.md"
