@@ -966,3 +966,14 @@ test "each line of the log is on one of the outputs, whenever the reader leaves"
     expect process.exit_code() == if rest.is_empty() { none } else { some(141) }
   })
 }
+
+test "a moved page's long formula is left alone, and a link between a price and code is repaired"
+    with scenarios {
+  text = "$$\na\n+ f[x](y)\n$$\n\nIt's $5, see [b](b.md) and run `$ make`.\n"
+  with_files([("a.md", text), ("b.md", ""), ("guide/.keep", "")], process => {
+    move("a.md", "guide/a.md")
+    expect log(process) == "moved a.md -> guide/a.md\nrepaired guide/a.md:6: b.md -> ../b.md\n"
+    expect not process.stdout().contains("broken")
+    expect page("guide/a.md") == text.replace("b.md", "../b.md")
+  })
+}

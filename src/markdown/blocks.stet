@@ -1,6 +1,7 @@
 // Splits a page into CommonMark's blocks, to tell the text that can hold links from code. It also
 // knows MkDocs' notes and tabs, and GitHub's tables and footnotes.
 import ./tags
+import ./verbatim { Skipper }
 
 pub type Kind = paragraph | heading | note_title | row | html
 pub data Block { kind: Kind, start: Size, end: Size }
@@ -21,6 +22,7 @@ type Parser {
   containers: List<Container> = [],
   quote_depths: List<Size> = [],  // the places of the quotes in `containers`
   open: Open = :nothing,
+  paired_to: Size = 0,  // No $$ before this offset is still open.
 }
 
 // A line, and how far it has been read. `text` is the page up to the line's end. `at` and `column`
@@ -42,7 +44,7 @@ pub fn outline(page: [u8]) -> Outline {
     var line = Line { text: page[..end], at }
     line.skip_spaces()
     parser.add_line(edit line)
-    at = next
+    at = parser.add_formula(page, line, next) else next
   }
 
   take parser.outline
@@ -170,6 +172,50 @@ fn Parser.continue_text(edit self, line: Line) {
     @outline.blocks.push(Block { kind: :row, start: line.at, end: line.text.size })
   } else if not @start_table(line) {
     @extend_block(line)
+  }
+}
+
+// If the line that was just added is only $$, and another like it closes the formula, the block
+// takes in all up to there, blanked out. Returns where the line after that starts.
+fn Parser.add_formula(edit self, page: [u8], line: Line, start: Size) -> Size? {
+  if @open is not :paragraph | :rows or line.rest().trim_end() != "$$" { return none }
+  if not @opens_formula(line) { return none }
+  close = try find_closing_line(page, start, @quote_depths.size)
+  for at in start..close {
+    if not line_ends.has(page[at]) { @outline.text[at] = ' ' }
+  }
+
+  (end, next) = end_of_line(page, close)
+  @extend_block(Line { text: page[..end], at: close })
+  next
+}
+
+// False if the line's $$ closes an earlier one in its block.
+fn Parser.opens_formula(edit self, line: Line) -> Bool {
+  var skipper = Skipper()
+  @paired_to = max(@paired_to, @outline.blocks[@outline.blocks.size - 1].start)
+  while skipper.skip_past_dollars(line.text, @paired_to) is some(opened) {
+    @paired_to = skipper.skip_past_dollars(line.text, opened) else return true
+  }
+
+  false
+}
+
+// Returns the offset of the next $$, if it's alone on its line and no blank line comes first.
+fn find_closing_line(page: [u8], start: Size, quote_count: Size) -> Size? {
+  var at = start
+  loop {
+    (end, next) = end_of_line(page, at)
+    var line = Line { text: page[..end], at }, skipper = Skipper()
+    line.skip_spaces()
+    for _ in 0..quote_count {
+      if not line.rest().starts_with(">") { break }
+      line.skip_marker(1)
+    }
+
+    if line.rest().trim_end() == "$$" { return line.at }
+    if line.is_blank() or skipper.skip_past_dollars(line.text, line.at) is not none { return none }
+    at = next
   }
 }
 

@@ -39,6 +39,21 @@ test "a formula between two $$ stays in its paragraph" {
   expect links("$$ [a](a.md){each("\n\n", "\n# ", "\n- ")}[b](b.md) $$") == "a.md|b.md"
 }
 
+test "a formula between two lines that are only $$ runs past any line but a blank one" {
+  line = each("+ b", "- b", "1. b", "=", "---", "# b", ">", "```", "`", "<div>", "|-|", "!!! b")
+  before = each("", "Text\n", "$$ a $$ `$$`\n", "a\n:-\n")
+  expect links("{before}$$\na\n{line}\nf[x](y)\n $$ \n[a](a.md) `b`") == "a.md"
+  expect links("{before}$$\n{each("", " \t")}\n+ [a](a.md)\n$$") == "a.md"
+  expect links("> $$\n>\n> + [a](a.md)\n> $$") == "a.md"
+}
+
+test "a line that's only $$ hides nothing if it closes a formula, or none like it closes its own" {
+  expect links("{each("$$", "$$ a")}\n$$\n- [a](a.md)\n$$\n+ f[x](y)\n$$") == "a.md"
+  expect links("$$\na $$\n- [a](a.md)\n$$\n+ f[x](y)\n$$") == "a.md"
+  expect links("$$\n- [a](a.md){each("", "\n", "\n- $$", "\n$$ b")}") == "a.md"
+  expect links("```\n$$\n```\n[a](a.md)\n$$") == "a.md"
+}
+
 test "an escaped $ doesn't count, and one in code or a path opens nothing" {
   expect links(each(`\$[a](a.md)$`, `$[a](a.md)\$`, `$$ [a](a.md) \$$b`)) == "a.md"
   expect links(`\\$[a](a.md)\\$`) == ""
@@ -128,7 +143,7 @@ test "so is a long run of anything that opens, whatever follows it" {
     "$\\$",
     "$`$` ",
   )
-  follower = each("\n", "\n>", "]", "\n-|-")
+  follower = each("\n", "\n>", "]", "\n-|-", "\n$$")
   page = "> {opener.repeat(150_000)}a{follower.repeat(150_000)}\n\n[a](a.md)"
   expect links(page) == "a.md"
 }
@@ -142,6 +157,7 @@ table Content   | text: Str {
   fenced_code   | "```\n!!! note\n\n    [a](code)\n```"
   indented_code | "Code:\n\n    !!! note\n\n        [a](code)"
   formula       | "$$\nE[X](t)\n$$"
+  long_formula  | "$$\na\n+ f[x](y)\n=\n$$\n[a](@)"
   full_table    | "| ` | b |\n|-|:-:|\n| [a](@) | $$ |\n| ` | [a](@) |\n| `[a](code)` | $$ |"
   bare_table    | "Press ` [a](@)\n` | [a](@)\n--- | ---\n`"
 }

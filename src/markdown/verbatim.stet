@@ -44,7 +44,7 @@ pub fn Skipper.skip_formula(edit self, text: [u8], start: Size) -> Size? {
 }
 
 // Skips to just past the next $$.
-fn Skipper.skip_past_dollars(edit self, text: [u8], from: Size) -> Size? {
+pub fn Skipper.skip_past_dollars(edit self, text: [u8], from: Size) -> Size? {
   var at = from
   while at < text.size {
     if text[at..].starts_with("$$") { return at + 2 }
