@@ -1,7 +1,9 @@
 // These tests run the real main on a simulated machine, and play the writer.
 import file_details
 import sim
-import server/scenarios { HostProcess, read_file, run_command, start_command, write_file }
+import server/scenarios {
+  CommandResult, HostProcess, read_file, run_command, start_command, write_file,
+}
 
 const index = "[Setup](setup.md#linux) and [Style](guide/style.md)\n"
 const setup = "# Setup\n\n[Home](index.md) ![](guide/logo.png)\n"
@@ -975,5 +977,31 @@ test "a moved page's long formula is left alone, and a link between a price and 
     expect log(process) == "moved a.md -> guide/a.md\nrepaired guide/a.md:6: b.md -> ../b.md\n"
     expect not process.stdout().contains("broken")
     expect page("guide/a.md") == text.replace("b.md", "../b.md")
+  })
+}
+
+test "--once lists the broken links, changes nothing, and says whether there were any"
+    with scenarios {
+  with_handbook(() => {
+    expect run_command("docs --once") == CommandResult { stdout: "checked 3 pages\n" }
+    move("guide/style.md", "guide/tone.md")
+    expect run_command("docs --once") == CommandResult {
+      exit_code: 3,
+      stdout: "broken index.md:1: guide/style.md\nchecked 3 pages\n",
+    }
+
+    expect page("index.md") == index
+  })
+}
+
+test "--once may run beside a watcher, and leaves the repairs to it" with scenarios {
+  with_watcher(process => {
+    check = start_command("docs --once")
+    scenarios.wait(Duration.from_ms(10 * each(0..15)))
+    move("guide/style.md", "guide/tone.md")
+    exit_code = check.wait_for_exit(5s)
+    expect (exit_code, check.stdout()[..]) is (0, "checked 3 pages\n")
+      | (3, "broken index.md:1: guide/style.md\nchecked 3 pages\n")
+    expect log(process).ends_with("repaired index.md:1: guide/style.md -> guide/tone.md\n")
   })
 }

@@ -18,6 +18,7 @@ pub fn Findings.add_broken(edit self, page: Str, link: Link) {
 }
 
 pub fn Findings.add_warning(edit self, message: Str) { @warnings.add(message) }
+pub fn Findings.has_broken_links(self) -> Bool { not @broken.is_empty() }
 
 // A page's broken links are listed again if it moves, even to a name that had the same ones.
 pub fn Findings.forget_moved_pages(edit self, moves: Moves) {
@@ -35,7 +36,10 @@ pub fn Findings.print_new(self, since: Findings) {
   }
 }
 
-pub fn started(page_count: Int) { print("watching {page_count.with_noun("page", "pages")}") }
+pub fn started(page_count: Int, is_once: Bool) {
+  print("{if is_once { "checked" } else { "watching" }} {page_count.with_noun("page", "pages")}")
+}
+
 pub fn moved(move: Move) { print("moved {move.from} -> {move.to}") }
 
 pub fn displaced(page: Str, link: Link) {

@@ -30,6 +30,7 @@ data Interrupted {}
 type Watcher {
   root: io.Folder,
   wait: Duration,
+  is_once: Bool,
   changes: Feed,
   book: Handbook,
   unread: Set<Text> = Set(),   // files to look at in the next round, even if they look unchanged
@@ -37,31 +38,48 @@ type Watcher {
   reported: Findings? = none,  // none until the first round has finished
   retry_at: MonotonicTime? = none,
   rescans: Int = 0,
+  has_listed_displaced: Bool = false,
 }
 
 // Another watcher holds the tree's lock.
 pub data AlreadyWatched {}
 
-// Watches the tree at `top` until the task is canceled. After a rename, the old name has `wait` to
-// come back.
-pub fn run(top: Path, wait: Duration) {
+// Watches the tree at `top` until the task is canceled, or for just one round. After a rename, the
+// old name has `wait` to come back. Returns true if a link is left broken or unrepaired.
+pub fn run(top: Path, wait: Duration, is_once: Bool) -> Bool {
   claim never uses files except [files.read, io.Folder.open_to_edit, io.Folder.lock, repair_page]
 
   root = io.Folder.open_to_edit(top)
-  _lock = root.lock(0s) catch io.Error { reason: :busy, .. } { fail AlreadyWatched {} }
+
+  // One round knows of no moves, so it only reads.
+  _lock = if is_once {
+    none
+  } else {
+    some(root.lock(0s) catch io.Error { reason: :busy, .. } { fail AlreadyWatched {} })
+  }
+
   var watcher = Watcher {
     root,
     wait,
+    is_once,
     changes: Feed.start(top, wait),
     book: Handbook.empty(Top(io.real_path(top))),
   }
 
   while not tasks.is_canceled() {
     watcher.changes.idle(watcher.root, watcher.time_to_next_round())
-    _ = tasks.uncanceled(forever, () => watcher.run_round_if_due())
+    has_run = tasks.uncanceled(forever, () => watcher.run_round_if_due())
+    if has_run and is_once { return watcher.has_bad_links() }
   }
 
   tasks.uncanceled(forever, () => watcher.finish())
+  watcher.has_bad_links()
+}
+
+fn Watcher.has_bad_links(self) -> Bool {
+  @has_listed_displaced
+    or @reported?.has_broken_links() == true
+    or @book.pages.any(page => page.is_stale())
 }
 
 // The next run couldn't know what has moved, so this one repairs the moves that it has seen.
@@ -88,7 +106,7 @@ fn Watcher.run_round_if_due(edit self) -> Bool {
 
   @find_broken_links(edit findings)
   findings.print_new(since: @reported else Findings())
-  if @reported is none { report.started(@book.pages.size) }
+  if @reported is none { report.started(@book.pages.size, @is_once) }
   @reported = findings
 
   has_work_left = not @unread.is_empty() or @book.pages.any(page => page.is_stale())
@@ -140,9 +158,10 @@ fn Watcher.settle(edit self, edit findings: Findings) -> Moves? {
   moved
 }
 
+// The first scan may have missed a file under both of its names, so there any rename counts.
 fn Watcher.renames_known_file(self, change: unix.Change, scanned: Tree) -> Bool {
   path = system.decode_file_name(change.name)
-  change.kind is :moved_away and (scanned.has(path) or @book.tree.has(path))
+  change.kind is :moved_away and (scanned.has(path) or @book.tree.has(path) or @reported is none)
 }
 
 // A scan may miss an unlinked file that's renamed under it, and the file would later seem new.
@@ -160,14 +179,16 @@ fn Watcher.add_missed_files(self, edit scanned: Tree, since_scan: [unix.Change])
 
 // After `rm 2.md; mv 3.md 2.md`, a link to 2.md has lost its target but doesn't look broken. So
 // this is the only chance to list it.
-fn Watcher.report_moves(self, moved: Moves) {
+fn Watcher.report_moves(edit self, moved: Moves) {
   for move in moved.list() {
     if not @changes.trails.unlinked.has(move.from) { report.moved(move) }
   }
 
   for page in @book.pages {
     for link in page.links {
-      if page.is_displaced(link) { report.displaced(page.path, link) }
+      if not page.is_displaced(link) { continue }
+      report.displaced(page.path, link)
+      @has_listed_displaced = true
     }
   }
 }
