@@ -1,0 +1,140 @@
+import system
+
+fn marks_of(inode: Int, byte: u8?, is_folder: Bool = false) -> Marks {
+  content: Content = match byte {
+    none => :nothing
+    some('?') => :unknown
+    some(other) => :bytes([other; 32])
+  }
+
+  Marks {
+    identity: Identity { device: 1, inode, born: system.FileTime.from_seconds(0), is_folder },
+    content,
+  }
+}
+
+// Reads a list such as "d/:1 d/a:2x", which has a folder with inode 1, and a file with inode 2 that
+// holds x. A ? stands for bytes that aren't known.
+fn files_of(list: Str) -> Files {
+  Map.of(list.words().list(), file => {
+    (path, some(rest)) = file.cut(':') else panic("{file} has no inode")
+    (copy path.trim_suffix("/"), marks_of(rest[0], rest.get(1), path.ends_with("/")))
+  })
+}
+
+// Lists what has moved or left.
+fn found(before: Str, after: Str) -> Text {
+  paths = find(files_of(before), files_of(after))
+  changed = files_of(before).keys().filter(origin => paths.get(origin) != origin)
+  changed.map(origin => "{origin}>{paths.get(origin) else "gone"}").join(" ")
+}
+
+test "the same file is found first, then the same bytes at its name, and then elsewhere" {
+  expect found("a:1x", "b:1y c:2x") == "a>b"
+  expect found("a:1x", "a:2x b:3x") == ""
+  expect found("a:1x b:2y", "b:3x c:4y") == "a>b b>c"
+  expect found("a:1x", "b:2y") == "a>gone"
+}
+
+test "files that are alike are only paired by their names" {
+  expect found("a:1x b:2x", "d/a:3x d/b:4x") == "a>d/a b>d/b"
+  expect found("a:1x b:2x", "c:3x") == "a>gone b>gone"
+  expect found("a:1x", "b:2x c:3x") == "a>gone"
+  expect found("a:1x", "b:2x d/a:3x") == "a>d/a"
+  expect found("a:1x", "d/a:2x e/a:3x") == "a>gone"
+  expect found("a:1x b:2x", "d/a:3x c:4x") == "a>d/a b>gone"
+  expect found("a:1x b:2x", "b:2x") == "a>gone"
+}
+
+test "an empty file is only found if it's the same file" {
+  expect found("a:1 b:2", "d/a:3 c:2") == "a>gone b>c"
+}
+
+test "hard links are told apart by their names" {
+  expect found("a:1x b:1x", "b:1x c:1x") == "a>c"
+  expect found("a:1x b:1x", "d/b:1y d/a:1y") == "a>d/a b>d/b"
+}
+
+test "a new file at the old name is a save, and a known one isn't" {
+  expect found("a:1x", "a-old:1x a:2{each("x", "y", "", "?")}") == ""
+  expect found("a:1x a-old:2y", "a-old:1x a:3z") == ""
+  expect found("a:1x b:2y", "a:3y b:4z") == ""
+  expect found("a:1x b:2y", "a:3z b:1x c:2y") == "b>c"
+  expect found("a:1x b:2y", "a:2y") == "a>gone b>a"
+  expect found("a:1x", "a/:2 a/a:1x") == "a>a/a"
+}
+
+test "a file that was half written may turn out to be a copy" {
+  expect found("a:1x b:2?", "b:2x") == "a>b b>gone"
+  expect found("a:1x b:2?", "a:1x c:2x") == "b>c"
+}
+
+type Small = Int where 0 <= it < 6
+type Bytes = u8 where it < 3  // 0 is an empty file.
+type Drawn = List<(Small, Small, Bytes)>
+
+// Each name and each inode is used once, and each file name is in two folders.
+fn files_from(drawn: Drawn) -> Files {
+  var files = Files(), inodes = Set<Int>()
+  for (name, inode, byte) in drawn {
+    if inodes.has(inode) { continue }
+    inodes.add(inode)
+    files["{name / 3}/{name % 3}"] = marks_of(inode, if byte == 0 { none } else { byte })
+  }
+
+  files
+}
+
+// The ticket's three rules, one file at a time. Returns what they find, before any save undoes it.
+fn find_slowly(known: Files, present: Files) -> Map<Text, Text> {
+  var paths = Map<Text, Text>()
+  for origin, then in known {
+    for path, now in present {
+      if now.identity == then.identity { paths[origin] = path }
+    }
+  }
+
+  for origin, then in known {
+    is_free = not paths.has(origin) and not paths.values().has(origin)
+    if is_free and present.get(origin)?.content == then.content { paths[origin] = origin }
+  }
+
+  missing = known.keys().filter(origin => not paths.has(origin))
+  unaccounted = present.keys().filter(path => not paths.values().has(path))
+  for origin in missing {
+    content = known[origin].content
+    var rivals = missing.filter(other => known[other].content == content)
+    var alike = unaccounted.filter(path => present[path].content == content)
+    if rivals.size > 1 or alike.size > 1 {
+      rivals.retain(other => other[2] == origin[2])
+      alike.retain(path => path[2] == origin[2])
+    }
+
+    if content is :bytes(_) and rivals.size == 1 and alike is [path] { paths[origin] = path }
+  }
+
+  paths
+}
+
+test "each file is found where the ticket's rules say" (
+  before: Drawn,
+  after: Drawn,
+  new_inodes: Set<Small>,
+) {
+  known = files_from(before)
+  var present = files_from(after)
+  for path in present.keys() {
+    if new_inodes.has(Small(present[path].identity.inode)) { present[path].identity.inode += 6 }
+  }
+
+  (expected, paths) = (find_slowly(known, present), find(known, present))
+  saved = known.keys().filter(origin => present.has(origin) and not expected.values().has(origin))
+  for origin, _ in known {
+    holds_backup = saved.any(other => expected.get(other) == origin) and not expected.has(origin)
+    if saved.has(origin) or holds_backup {
+      expect paths.get(origin) == origin
+    } else {
+      expect paths.get(origin) == expected.get(origin)
+    }
+  }
+}
