@@ -1,5 +1,5 @@
 // Finds remembered files and folders in the tree as it is now, with no reports to go by.
-import ./routes { name_of, parent_of }
+import ./routes { name_of }
 import ./tracker { Identity }
 
 pub type Digest = [u8; 32]
@@ -41,8 +41,10 @@ fn Pairs.add(edit self, origin: Str, path: Str) {
 // to end up somewhere are taken as given.
 pub fn find(known: Files, present: Files, seen: Map<Text, Text> = Map()) -> Map<Text, Text> {
   var pairs = find_files(known, present, seen)
-  pairs.keep_saved(known, present, seen, origin => origin)
-  take pairs.paths
+  var paths = find_folders(known, present, seen, pairs.paths)
+  pairs.keep_saved(old_names(known, present, seen, paths))
+  for origin, path in pairs.paths { paths[origin] = path }
+  paths
 }
 
 fn find_files(known: Files, present: Files, seen: Map<Text, Text>) -> Pairs {
@@ -122,23 +124,33 @@ fn Pairs.add_alike<K: Key + Copy>(
   }
 }
 
-// A file whose old name holds one that no rule found was saved, and hasn't moved.
-fn Pairs.keep_saved(
-  edit self,
+// Returns each origin with its old name, if a file has that now. A name also goes along with its
+// folder, and those come first, since renumbered folders may each have an index.md.
+fn old_names(
   known: Files,
   present: Files,
   seen: Map<Text, Text>,
-  old_name: fn(Str) -> Text,
-) {
-  var names = List<(Text, Text)>()
+  folders: Map<Text, Text>,
+) -> List<(Text, Text)> {
+  var carried = List<(Text, Text)>(), plain = List<(Text, Text)>()
   for origin, marks in known {
-    if marks.identity.is_folder or seen.has(origin) or @paths.get(origin) == origin { continue }
-    name = old_name(origin)
-    if present.get(name)?.identity.is_folder == false { names.push((origin, name)) }
+    if marks.identity.is_folder or seen.has(origin) { continue }
+    plain.push((origin, origin))
+    folder =
+      routes.ancestors_of(origin).first_where(ancestor => folders.has(ancestor)) else continue
+    if folders[folder] != folder {
+      carried.push((origin, "{folders[folder]}{origin.trim_prefix(folder)}"))
+    }
   }
 
-  saves = names.filter(((_, name)) => not @origins.has(name))
-  for (origin, name) in saves { @redirect(origin, name) }
+  (carried + plain).filter(((_, name)) => present.get(name)?.identity.is_folder == false)
+}
+
+// A file whose old name holds one that no rule found was saved, and hasn't moved.
+fn Pairs.keep_saved(edit self, names: [(Text, Text)]) {
+  for (origin, name) in names.filter(((_, path)) => not @origins.has(path)) {
+    if @paths.get(origin) != origin and not @origins.has(name) { @redirect(origin, name) }
+  }
 
   // A save's backup is a new version of the one that it overwrote.
   for (origin, name) in names { @add(origin, name) }
@@ -147,4 +159,67 @@ fn Pairs.keep_saved(
 fn Pairs.redirect(edit self, origin: Str, path: Str) {
   if @paths.swap_remove(origin) is some(backup) { @origins.swap_remove(backup) }
   @add(origin, path)
+}
+
+// `files` has the files that were found.
+fn find_folders(
+  known: Files,
+  present: Files,
+  seen: Map<Text, Text>,
+  files: Map<Text, Text>,
+) -> Map<Text, Text> {
+  var by_identity = Map<Identity, Text>()
+  for path, marks in present {
+    if marks.identity.is_folder { by_identity[marks.identity] = path }
+  }
+
+  homes = homes_of_files(known, files)
+  var found = Map<Text, Text>(), heirs = Map<Text, List<Text>>()
+  var occupied = Set<Text>(), namesakes = Set<Text>()
+  for folder, marks in known {
+    if not marks.identity.is_folder { continue }
+    home = only_home(homes, folder)
+    if (seen.get(folder) else by_identity.get(marks.identity)) is some(path) {
+      found[folder] = path
+      if homes.has(folder) { occupied.add(path) }
+    } else if present.get(folder)?.identity.is_folder == true {
+      found[folder] = folder
+      if not homes.has(folder) { continue }
+      namesakes.add(folder)
+      if (home else folder) == folder { occupied.add(folder) }
+    } else if home is some(path) and not present.has(folder) {
+      heirs.get_or_insert(path, []).push(folder)
+    }
+  }
+
+  // Folders that were merged haven't moved. But one may move into an empty one that was made for
+  // it.
+  for path, folders in heirs {
+    if folders is [folder] and not occupied.has(path) { found[folder] = path }
+  }
+
+  // A folder hasn't stayed if what has its name is another that has moved.
+  taken = Set.of(found.filter_map((folder, path) => if folder != path { copy path } else { none }))
+  found.retain((folder, _) => not (namesakes.has(folder) and taken.has(folder)))
+  found
+}
+
+// For each folder that had files, where each found one has kept its place, or none if it hasn't.
+fn homes_of_files(known: Files, files: Map<Text, Text>) -> Map<Text, Set<Text?>> {
+  var homes = Map<Text, Set<Text?>>()
+  for origin, marks in known {
+    if marks.identity.is_folder { continue }
+    for folder in routes.ancestors_of(origin) {
+      edit places = homes.get_or_insert(folder, Set())
+      path = files.get(origin) else continue
+      places.add(path.strip_suffix(origin.trim_prefix(folder)))
+    }
+  }
+
+  homes
+}
+
+fn only_home(homes: Map<Text, Set<Text?>>, folder: Str) -> Text? {
+  [home] = (try homes.get(folder)).keys() else return none
+  home
 }

@@ -69,6 +69,28 @@ test "a file that was half written may turn out to be a copy" {
   expect found("a:1x b:2?", "a:1x c:2x") == "b>c"
 }
 
+test "a folder is found if it's the same one, or where all its found files kept their places" {
+  expect found("d/:1 d/a:2x", "e/:1 a:2x") == "d>e d/a>a"
+  expect found("d/:1 d/e/:2 d/e/a:3x d/b:4y", "f/:5 f/e/:6 f/e/a:7x")
+    == "d>f d/e>f/e d/e/a>f/e/a d/b>gone"
+  expect found("d/:1 d/a:2x e/:3", "e/:3 e/a:4x") == "d>e d/a>e/a"
+  expect found("d/:1 d/a:2x", "d/:3 e/:4 e/a:5x") == "d/a>e/a"
+}
+
+test "a folder has left if its files were scattered, renamed, lost or merged with others" {
+  expect found("d/:1 d/a:2x d/b:3y", "e/:4 e/a:2x b:3y").starts_with("d>gone")
+  expect found("d/:1 d/a:2x", each("e/:3 e/b:2x", "e/:3", "a:2x")).starts_with("d>gone")
+  before = "d/:1 d/a:2x e/:3 e/b:4y"
+  expect found(before, "e/:{each(3, 5)} e/a:2x e/b:4y") == "d>gone d/a>e/a"
+  expect found(before, "f/:5 f/a:2x f/b:4y") == "d>gone d/a>f/a e>gone e/b>f/b"
+  expect found(before, "e/:1 e/a:2x") == "d>e d/a>e/a e>gone e/b>gone"
+}
+
+test "a file's old name goes along with its folder" {
+  expect found("d/:1 d/a:2x", "e/:1 e/a:3y {each("", "e/a-old:2x")}") == "d>e d/a>e/a"
+  expect found("d/:1 d/a:2x e/:3 e/a:4y", "e/:1 e/a:5z f/:3 f/a:4y") == "d>e d/a>e/a e>f e/a>f/a"
+}
+
 type Small = Int where 0 <= it < 6
 type Bytes = u8 where it < 3  // 0 is an empty file.
 type Drawn = List<(Small, Small, Bytes)>

@@ -69,6 +69,17 @@ pub fn parent_of(path: Str) -> Str? {
   if after is none { none } else { before }
 }
 
+// The paths of the folders that hold `path`, from the innermost, without the top.
+pub fn ancestors_of(path: Str) -> List<Str> {
+  var ancestors = List<Str>(), next = parent_of(path)
+  while next is some(folder) {
+    ancestors.push(folder)
+    next = parent_of(folder)
+  }
+
+  ancestors
+}
+
 pub fn is_outside(path: Str) -> Bool { path == ".." or path.starts_with("../") }
 
 // The top folder of the tree. It knows its own absolute path, because a link such as
