@@ -1,4 +1,5 @@
 // A page's links, what each is meant to reach, and the repair that makes it do so.
+import bytes as binary
 import ./markdown/links as markdown
 import ./moves { Moves }
 import ./routes { Route, Top }
@@ -26,9 +27,16 @@ pub data Link {
 pub type Page {
   pub readonly path: Text,
   pub readonly links: List<Link> = [],
-  origin: Text,  // its path before the latest moves
+  origin: Text = "",  // its path before the latest moves
   replaced: Map<(List<u8>, List<u8>), Text> = Map(),
   displaced: Set<List<u8>> = Set(),  // the paths whose targets those moves displaced
+}
+
+// `follow` sets the fields that are skipped.
+pub Page is binary.Bytes {
+  is_saved = true
+  skip origin
+  skip displaced
 }
 
 // A page's new bytes, and the links that they have.

@@ -1,0 +1,71 @@
+// The file that --memory names: a heading, what's known of the files, the pages, and a checksum.
+import bytes { Bytes }
+import file_details
+import io
+import sha256
+import ./matching { Files }
+import ./pages { Page }
+
+const heading = "relink's memory\n"
+const checksum_size = 32
+
+pub data Knowledge { files: Files = Map() }
+
+pub Knowledge is Bytes { is_saved = true }
+
+// The file is damaged, or was never a memory.
+pub data NotAMemory {}
+
+// `checksum` is that of the last write, if it succeeded.
+pub type MemoryFile { path: Path, checksum: List<u8> = [] }
+
+// Makes the file if it's missing. Otherwise it's written back, to find out now whether it can be.
+pub fn open(path: Path) -> (MemoryFile, Knowledge, List<Page>) {
+  saved = match io.stat(path)?.kind {
+    none => encode(Knowledge {}, [])
+    some(:file) => io.read(path)
+    else => fail NotAMemory {}
+  }
+
+  (knowledge, known_pages) = decode(saved) else fail NotAMemory {}
+  var file = MemoryFile { path }
+  file.write(saved)
+  (file, knowledge, known_pages)
+}
+
+// Does nothing if the file has just this already.
+pub fn MemoryFile.save(edit self, knowledge: Knowledge, known_pages: List<Page>) {
+  @write(encode(knowledge, known_pages))
+}
+
+fn MemoryFile.write(edit self, encoded: [u8]) {
+  checksum = encoded.last_items(checksum_size)
+  if @checksum == checksum { return }
+  @checksum = []
+
+  // As with a page, a read-only file is left alone even by root.
+  if file_details.metadata(@path, follow: true) is some(metadata) and (metadata.mode & 0o222) == 0 {
+    fail io.error(@path, :denied)
+  }
+
+  io.save(@path, encoded)
+  @checksum = checksum
+}
+
+fn encode(knowledge: Knowledge, known_pages: List<Page>) -> List<u8> {
+  var encoded = copy heading.bytes
+  bytes.encode_to(knowledge, edit encoded)
+  bytes.encode_to(known_pages, edit encoded)
+  encoded.extend(sha256.sha256(encoded))
+  encoded
+}
+
+fn decode(encoded: [u8]) -> (Knowledge, List<Page>)? {
+  if not encoded.starts_with(heading) { return none }
+  body = try encoded.slice(0, encoded.size - checksum_size)
+  if not encoded.ends_with(sha256.sha256(body)) { return none }
+
+  var at: Int = heading.size
+  knowledge = try bytes.try_decode_at<Knowledge>(body, edit at)
+  (knowledge, try bytes.try_decode<List<Page>>(body[at..]))
+}
