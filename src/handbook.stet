@@ -79,15 +79,21 @@ pub fn page_paths(now: Tree) -> List<Text> {
 
 // Starts to track the tree's files from here.
 pub fn Handbook.tracker(self, wait: Duration) -> Tracker {
-  var identities = Map<Text, Identity>(), unlinked = Set<Text>()
+  var identities = Map<Text, Identity>(), files = List<Text>()
   for path, entry in @tree.entries {
     identities[path] = entry.identity
-    if entry.stat.kind is not :folder and not names.is_page(path) { unlinked.add(path) }
+    if entry.stat.kind is not :folder { files.push(path) }
   }
 
+  Tracker(identities, wait, @newcomers(), @unlinked_among(files))
+}
+
+// Returns those that aren't pages, and have no links to them.
+pub fn Handbook.unlinked_among(self, files: [Text]) -> Set<Text> {
+  var unlinked = Set.of(files.filter(path => not names.is_page(path)))
   for page in @pages {
     for link in page.links { unlinked.swap_remove(link.target) }
   }
 
-  Tracker(identities, wait, @newcomers(), unlinked)
+  unlinked
 }

@@ -1,18 +1,22 @@
-// relink FOLDER [--wait DURATION] [--once]
+// relink FOLDER [--wait DURATION] [--memory FILE] [--once]
 import cli
 import io
 import sockets
 import ./feed
+import ./memory_file
 import ./watcher
 
 // Watches a folder of Markdown pages, and repairs their relative links when files or folders move.
 data Options {
   folder: cli.File,  // the top of the documentation
   wait: Wait = 1s,  // how long an old name has to come back, for its rename to count as a save
+  memory: cli.File?,  // keep what's known of the tree here, to catch up on moves that aren't seen
   once: Bool,  // do only the start's work, and exit with 3 if a link is left broken or unrepaired
 }
 
-Options is cli.Cli { folder as "FOLDER", wait as "--wait DURATION" }
+Options is cli.Cli {
+  folder as "FOLDER", wait as "--wait DURATION", memory as "--memory FILE"
+}
 
 type Wait = Duration where it > 0s, "has to be more than 0s"
 
@@ -20,12 +24,14 @@ type Wait = Duration where it > 0s, "has to be more than 0s"
 const grace = 1m
 
 fn watch(options: Options) -> u8 {
-  Options { folder, wait, once } = options
-  has_bad_links = watcher.run(folder.path(), wait, once) catch e {
+  Options { folder, wait, memory, once } = options
+  has_bad_links = watcher.run(folder.path(), wait, memory?.path(), once) catch e {
     return match e {
       io.Error(failure) => io.report(1, "relink: {failure}")
       feed.TopIsGone(_) => io.report(1, "relink: {folder} was moved or removed")
       watcher.AlreadyWatched(_) => io.report(1, "relink: another relink is watching {folder}")
+      memory_file.NotAMemory(file) =>
+        io.report(1, "relink: {file.name} is damaged, or isn't a memory")
     }
   }
 

@@ -1,4 +1,5 @@
 // Finds remembered files and folders in the tree as it is now, with no reports to go by.
+import io
 import ./routes { name_of }
 import ./tracker { Identity }
 
@@ -8,9 +9,13 @@ pub type Digest = [u8; 32]
 // symbolic link have `nothing`.
 pub type Content = unknown | nothing | bytes(Digest)
 
-// What a file is known by. A repair that was about to be made may have given it the `planned`
-// bytes.
-pub data Marks { identity: Identity, content: Content, planned: Digest? = none }
+// What a file is known by.
+pub data Marks {
+  identity: Identity,
+  content: Content,
+  stat: io.Stat? = none,    // While it still has this, it needn't be read again.
+  planned: Digest? = none,  // It may have been given these bytes by a repair.
+}
 
 // By path.
 pub type Files = Map<Text, Marks>

@@ -9,12 +9,15 @@ import ./pages { Page }
 const heading = "relink's memory\n"
 const checksum_size = 32
 
-pub data Knowledge { files: Files = Map() }
+pub data Knowledge {
+  files: Files = Map(),
+  unlisted: List<Text> = [],  // files that have left, and whose links haven't been listed yet
+}
 
 pub Knowledge is Bytes { is_saved = true }
 
 // The file is damaged, or was never a memory.
-pub data NotAMemory {}
+pub data NotAMemory { name: Text }
 
 // `checksum` is that of the last write, if it succeeded.
 pub type MemoryFile { path: Path, checksum: List<u8> = [] }
@@ -24,10 +27,10 @@ pub fn open(path: Path) -> (MemoryFile, Knowledge, List<Page>) {
   saved = match io.stat(path)?.kind {
     none => encode(Knowledge {}, [])
     some(:file) => io.read(path)
-    else => fail NotAMemory {}
+    else => fail NotAMemory { name: "{path}" }
   }
 
-  (knowledge, known_pages) = decode(saved) else fail NotAMemory {}
+  (knowledge, known_pages) = decode(saved) else fail NotAMemory { name: "{path}" }
   var file = MemoryFile { path }
   file.write(saved)
   (file, knowledge, known_pages)
@@ -38,7 +41,7 @@ pub fn MemoryFile.save(edit self, knowledge: Knowledge, known_pages: List<Page>)
   @write(encode(knowledge, known_pages))
 }
 
-fn MemoryFile.write(edit self, encoded: [u8]) {
+pub fn MemoryFile.write(edit self, encoded: [u8]) {
   checksum = encoded.last_items(checksum_size)
   if @checksum == checksum { return }
   @checksum = []

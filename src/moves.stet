@@ -93,6 +93,32 @@ pub fn decide(trails: Tracker, now: Tree, unlisted: [Text] = []) -> Moves {
   moves
 }
 
+// Returns the moves in which each file is where it was `found`. One that wasn't is gone, if it was
+// `sought` or these moves know of it.
+pub fn Moves.revise(
+  self,
+  found: Map<Text, Text>,
+  sought: [Text],
+  now: Tree,
+  unlinked: Set<Text>,
+) -> Moves {
+  claim lead_into(result.paths, now)
+
+  var moves = Moves { paths: Map(), origins: Map() }
+  for origin, path in found {
+    invariant lead_into(moves.paths, now)
+
+    if not now.entries.has(path) { continue }
+    moves.paths[origin] = path
+    moves.origins[path] = origin
+  }
+
+  moves.keep_folders_of_saved_files(unlinked)
+  moves.gone =
+    Set.of((@paths.keys() + @gone.keys() + sought).filter(origin => not moves.paths.has(origin)))
+  moves
+}
+
 fn may_be_at(trails: Tracker, origin: Str, path: Str, now: Tree) -> Bool {
   now.entries.get(path) is some(entry) and trails.may_be(origin, entry.identity)
 }

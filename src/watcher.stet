@@ -6,6 +6,8 @@ import tasks
 import unix
 import ./feed { Feed }
 import ./handbook { Handbook }
+import ./memory { Memory }
+import ./memory_file
 import ./moves { Moves }
 import ./names
 import ./pages { Page }
@@ -33,6 +35,7 @@ type Watcher {
   is_once: Bool,
   changes: Feed,
   book: Handbook,
+  recall: Memory? = none,
   unread: Set<Text> = Set(),   // files to look at in the next round, even if they look unchanged
   unlisted: List<Text> = [],   // files that have left, and whose links haven't been listed yet
   reported: Findings? = none,  // none until the first round has finished
@@ -46,13 +49,19 @@ pub data AlreadyWatched {}
 
 // Watches the tree at `top` until the task is canceled, or for just one round. After a rename, the
 // old name has `wait` to come back. Returns true if a link is left broken or unrepaired.
-pub fn run(top: Path, wait: Duration, is_once: Bool) -> Bool {
-  claim never uses files except [files.read, io.Folder.open_to_edit, io.Folder.lock, repair_page]
+pub fn run(top: Path, wait: Duration, memory_path: Path?, is_once: Bool) -> Bool {
+  claim never uses files except [
+    files.read,
+    io.Folder.open_to_edit,
+    io.Folder.lock,
+    repair_page,
+    memory_file.MemoryFile.write,
+  ]
 
   root = io.Folder.open_to_edit(top)
 
-  // One round knows of no moves, so it only reads.
-  _lock = if is_once {
+  // Without a memory, one round knows of no moves, so it only reads.
+  _lock = if is_once and memory_path is none {
     none
   } else {
     some(root.lock(0s) catch io.Error { reason: :busy, .. } { fail AlreadyWatched {} })
@@ -64,6 +73,12 @@ pub fn run(top: Path, wait: Duration, is_once: Bool) -> Bool {
     is_once,
     changes: Feed.start(top, wait),
     book: Handbook.empty(Top(io.real_path(top))),
+  }
+
+  if memory_path is some(path) {
+    (recall, known_pages) = memory.open(path)
+    watcher.recall = recall
+    watcher.book.pages = known_pages
   }
 
   while not tasks.is_canceled() {
@@ -99,6 +114,9 @@ fn Watcher.run_round_if_due(edit self) -> Bool {
   if @time_to_next_round() > 0s { return false }
   var findings = Findings()
   moved = @settle(edit findings) else return false
+
+  // A later run has to know what each link is for, before any of them is changed.
+  @remember()
   @repair_pages(moved, edit findings) catch Interrupted(_) {
     @changes.look_again()
     return false
@@ -106,12 +124,17 @@ fn Watcher.run_round_if_due(edit self) -> Bool {
 
   @find_broken_links(edit findings)
   findings.print_new(since: @reported else Findings())
+  @remember()
   if @reported is none { report.started(@book.pages.size, @is_once) }
   @reported = findings
 
   has_work_left = not @unread.is_empty() or @book.pages.any(page => page.is_stale())
   @retry_at = if has_work_left { Clock.monotonic() + retry_interval } else { none }
   true
+}
+
+fn Watcher.remember(edit self) {
+  if edit @recall is some(recall) { recall.save(@book, @unlisted) }
 }
 
 // Brings the handbook up to date with the disk. Returns none, and leaves it as it was, if something
@@ -121,6 +144,9 @@ fn Watcher.settle(edit self, edit findings: Findings) -> Moves? {
   @unread.add_all(@changes.take_changes())
   var found = survey.scan(@root, @book.tree, @unread)
   (contents, unread) = @read_changed_pages(found.tree, edit findings)
+  if edit @recall is some(recall) {
+    recall.examine(@root, found.tree, contents, unfinished: unread, touched: @unread)
+  }
 
   since_scan = @changes.catch_up(@root)
   has_departures = since_scan.any(change => is_departure(change, found.tree))
@@ -142,7 +168,10 @@ fn Watcher.settle(edit self, edit findings: Findings) -> Moves? {
   }
 
   @changes.trails.note_scan(path => found.tree.entries.get(path)?.identity)
-  moved = moves.decide(@changes.trails, found.tree, @unlisted)
+  var moved = moves.decide(@changes.trails, found.tree, @unlisted)
+  unlinked = @recall?.unlinked(@book) else @changes.trails.unlinked
+  if @recall is some(recall) { moved = recall.complete(moved, found.tree, unlinked) }
+
   @unlisted = moved.gaps(found.tree)
   @book.note_arrivals(found.tree, moved, Clock.monotonic(), @wait)
   @book.update(found.tree, moved, contents, unfinished: unread)
@@ -151,7 +180,8 @@ fn Watcher.settle(edit self, edit findings: Findings) -> Moves? {
     page.keep_working_links(gaps, path => survey.exists(@root, @book.tree, path))
   }
 
-  @report_moves(moved)
+  if edit @recall is some(recall) { recall.update(@book) }
+  @report_moves(moved, unlinked)
   if edit @reported is some(earlier) { earlier.forget_moved_pages(moved) }
   @changes.restart(@book.tracker(@wait), since_scan, @root)
   @unread = unread
@@ -179,9 +209,9 @@ fn Watcher.add_missed_files(self, edit scanned: Tree, since_scan: [unix.Change])
 
 // After `rm 2.md; mv 3.md 2.md`, a link to 2.md has lost its target but doesn't look broken. So
 // this is the only chance to list it.
-fn Watcher.report_moves(edit self, moved: Moves) {
+fn Watcher.report_moves(edit self, moved: Moves, unlinked: Set<Text>) {
   for move in moved.list() {
-    if not @changes.trails.unlinked.has(move.from) { report.moved(move) }
+    if not unlinked.has(move.from) { report.moved(move) }
   }
 
   for page in @book.pages {

@@ -1,0 +1,192 @@
+// These tests run the real main with a memory, on a simulated machine. Its disk has no birth times,
+// so test/memory.py has the cases in which a file is both moved and edited.
+import file_details
+import io
+import server/scenarios { CommandResult, read_file, run_command, write_file }
+import ./main
+
+const handbook: List<(Str, Str)> = [
+  ("index.md", "[Setup](setup.md#linux) [Guide](guide/)"),
+  ("setup.md", "[Home](index.md) ![s](img/s.png)"),
+  ("guide/rules.md", "[Setup](../setup.md)"),
+  ("img/s.png", "png"),
+]
+
+const setup_moved = """
+  moved setup.md -> guide/setup.md
+  repaired guide/rules.md:1: ../setup.md -> setup.md
+  repaired guide/setup.md:1: index.md -> ../index.md
+  repaired guide/setup.md:1: img/s.png -> ../img/s.png
+  repaired index.md:1: setup.md#linux -> guide/setup.md#linux
+
+  """
+
+const copying_guide = "cp guide/rules.md all/guide/rules.md; rm guide"
+const guide_moved = """
+  moved guide -> all/guide
+  repaired all/guide/rules.md:1: ../setup.md -> ../../setup.md
+  repaired index.md:1: guide/ -> all/guide/
+
+  """
+
+const album: List<(Str, Str)> = [
+  ("index.md", "![one](1.png) ![two](2.png)"),
+  ("1.png", "1"),
+  ("2.png", "2"),
+]
+
+const renaming = "mv 2.png 3.png; mv 1.png 2.png"
+const copying = "cp 2.png 3.png; rm 2.png; cp 1.png 2.png; rm 1.png"
+const renumbered = "![one](2.png) ![two](3.png)"
+
+// Makes these files in the folder book, and then a memory of them.
+fn with_book(files: [(Str, Str)], scene: fn()) {
+  scenarios.run(main.main, autostart: false, () => {
+    for (path, text) in files { write_file("book/{path}", text) }
+    count = files.count(file => file.0.ends_with(".md"))
+    expect run() == CommandResult { stdout: "checked {count.with_noun("page", "pages")}\n" }
+    scene()
+  })
+}
+
+fn run() -> CommandResult { run_command("book --memory mem --once") }
+fn page(path: Str) -> Text { read_file("book/{path}") else "missing" }
+
+fn path_of(name: Str) -> Text { name.strip_prefix("../") else "book/{name}" }
+
+// Gives commands like a shell's in book, with a `gap` after each. Files have to be named in full.
+fn give(commands: Str, gap: Duration = 0s) {
+  for command in commands.split(';') {
+    give_one(command.words().list()) catch e { panic("{e}") }
+    if gap > 0s { scenarios.wait(gap) }
+  }
+}
+
+fn give_one(words: [Str]) {
+  here = io.Folder.open_to_edit(".")
+  last = path_of(words[words.size - 1])
+  if last.cut_last('/') is (folder, some(_)) { here.make_folders(folder, durable: false) }
+  match words {
+    ["mv", from, _] => here.rename(path_of(from), last, durable: false)
+    ["cp", from, _] => write(here, last, here.read(path_of(from)))
+    ["echo", text, ">", _] => write(here, last, text)
+    ["rm", _] => here.remove_tree(last, durable: false)
+    ["chmod", "-w", _] => file_details.set_metadata(here, last, 0o444)
+    ["chmod", "+w", _] => file_details.set_metadata(here, last, 0o644)
+    else => panic("there's no such command")
+  }
+}
+
+fn write(folder: io.Folder, path: Str, bytes: [u8]) {
+  file = folder.open_to_write(path, durable: false)
+  file.resize(0)
+  file.write_at(0, bytes)
+  file.close()
+}
+
+test "a move that wasn't seen is repaired and logged, once, if there's a memory" with scenarios {
+  with_book(handbook, () => {
+    give(each("mv setup.md guide/setup.md", "cp setup.md guide/setup.md; rm setup.md"))
+    plain = run_command("book --once")
+    expect plain.exit_code == 3 and plain.stdout.count("broken") == 4
+    expect run() == CommandResult { stdout: "{setup_moved}checked 3 pages\n" }
+    expect run() == CommandResult { stdout: "checked 3 pages\n" }
+  })
+}
+
+test "a folder that was copied and removed has moved" with scenarios {
+  with_book(handbook, () => {
+    give(copying_guide)
+    expect run() == CommandResult { stdout: "{guide_moved}checked 3 pages\n" }
+  })
+}
+
+test "links follow renumbered pictures, unless the writer has repaired them" with scenarios {
+  with_book(album, () => {
+    give(each(renaming, copying))
+    is_repaired = each(false, true)
+    if is_repaired { write_file("book/index.md", renumbered) }
+    result = run()
+    expect result.exit_code == 0
+      and result.stdout.count("repaired") == if is_repaired { 0 } else { 2 }
+    expect run() == CommandResult { stdout: "checked 1 page\n" } and page("index.md") == renumbered
+  })
+}
+
+test "a page that can't be repaired yet is repaired by a later run" with scenarios {
+  with_book(album, () => {
+    give("chmod -w index.md; {renaming}")
+    for _ in 0..2 {
+      result = run()
+      expect result.exit_code == 3 and result.stderr.contains("can't repair index.md yet")
+    }
+
+    give("chmod +w index.md")
+    expect run().exit_code == 0 and page("index.md") == renumbered
+  })
+}
+
+test "a save that wasn't seen changes no links" with scenarios {
+  with_book(handbook, () => {
+    give("mv setup.md setup-old.md; {each("echo new >", "cp setup-old.md")} setup.md")
+    expect run() == CommandResult { stdout: "checked 4 pages\n" }
+  })
+}
+
+test "pictures that are alike are only paired by their names" with scenarios {
+  text = "![a](a.png) ![b](b.png)"
+  with_book([("index.md", text), ("a.png", "png"), ("b.png", "png")], () => {
+    if each(true, false) {
+      give("cp a.png img/a.png; cp b.png img/b.png; rm a.png; rm b.png")
+      expect run().exit_code == 0 and page("index.md") == "![a](img/a.png) ![b](img/b.png)"
+    } else {
+      give("cp a.png x.png; rm a.png; rm b.png")
+      stdout = "broken index.md:1: a.png\nbroken index.md:1: b.png\nchecked 1 page\n"
+      expect run() == CommandResult { exit_code: 3, stdout } and page("index.md") == text
+    }
+  })
+}
+
+test "an unlinked file's move isn't logged, but a link whose target it displaced is"
+    with scenarios {
+  with_book(album + [("0.png", "0")], () => {
+    give("rm 1.png; mv 0.png 1.png")
+    stdout = "broken index.md:1: 1.png (another file has taken its place)\nchecked 1 page\n"
+    expect run() == CommandResult { exit_code: 3, stdout }
+  })
+}
+
+test "a memory still serves after the folder is moved or copied" with scenarios {
+  with_book(handbook, () => {
+    if each(true, false) {
+      give("mv ../book ../other")
+    } else {
+      for (path, _) in handbook { give("cp {path} ../other/{path}") }
+    }
+
+    give("mv ../other/setup.md ../other/guide/setup.md")
+    expect run_command("other --memory mem --once")
+      == CommandResult { stdout: "{setup_moved}checked 3 pages\n" }
+  })
+}
+
+test "nothing changes if the memory is damaged, isn't one or can't be written" with scenarios {
+  with_book(handbook, () => {
+    whole = scenarios.read_file_bytes("mem") else panic("there's no memory")
+    match each(0..3) {
+      0 => write_file("mem", whole[..whole.size / 2])
+      1 => write_file("mem", each("my notes", ""))
+      else => give("chmod -w ../mem")
+    }
+
+    before = scenarios.read_file_bytes("mem")
+    give("mv setup.md guide/setup.md")
+    result = run()
+    expect result.exit_code == 1
+      and result.stdout == ""
+      and result.stderr.words().any(word => word.trim_chars(ascii_set("\":")) == "mem")
+    give("mv guide/setup.md setup.md")
+    expect scenarios.read_file_bytes("mem") == before
+    expect handbook.all(((path, text)) => page(path) == text)
+  })
+}

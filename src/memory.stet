@@ -1,0 +1,107 @@
+// What's known of the tree from one run to the next, and the moves that it shows.
+import io
+import sha256
+import ./handbook { Handbook }
+import ./matching { Content, Files, Marks }
+import ./memory_file { Knowledge, MemoryFile }
+import ./moves { Moves }
+import ./names
+import ./pages { Page }
+import ./tree { Entry, Tree }
+
+pub type Memory {
+  file: MemoryFile,
+  known: Knowledge,
+  contents: Map<Entry, Content>,  // so that a file is only read once, even if its scan is dropped
+  has_caught_up: Bool = false,
+}
+
+// Also returns the pages as they were remembered.
+pub fn open(path: Path) -> (Memory, List<Page>) {
+  (file, known, known_pages) = memory_file.open(path)
+  var contents = Map<Entry, Content>()
+  for _, marks in known.files {
+    if marks.stat is some(stat) {
+      contents[Entry { identity: marks.identity, stat }] = marks.content
+    }
+  }
+
+  (Memory { file, known, contents }, known_pages)
+}
+
+// Reads the files that are new, have changed or were `touched`. The pages have been read already.
+pub fn Memory.examine(
+  edit self,
+  root: io.Folder,
+  now: Tree,
+  page_bytes: Map<Text, List<u8>>,
+  unfinished: Set<Text>,
+  touched: Set<Text>,
+) {
+  for path, entry in now.entries {
+    if entry.stat.kind is not :file { continue }
+    if names.is_page(path) {
+      if page_bytes.get(path) is some(bytes) and not unfinished.has(path) {
+        @contents[entry] = if bytes.is_empty() { :nothing } else { :bytes(sha256.sha256(bytes)) }
+      }
+    } else if touched.has(path) or not @contents.has(entry) {
+      // One that can't be read is still known by its identity, and is tried again in the next
+      // round.
+      @contents.swap_remove(entry)
+      @contents[entry] = read_content(root, path, entry.stat) catch _ { continue }
+    }
+  }
+}
+
+fn read_content(root: io.Folder, path: Str, scanned: io.Stat) -> Content {
+  if root.is_open_for_writing(path) == true { fail root.error(path, :busy) }
+  file = root.open(path)
+  var hash = sha256.Sha256()
+  file.read_with(chunk => hash.add(chunk))
+  if file.stat() != scanned { fail root.error(path, :changed) }
+  if scanned.size == 0 { :nothing } else { :bytes(hash.digest()) }
+}
+
+fn Memory.files_in(self, now: Tree) -> Files {
+  var files = Files()
+  for path, entry in now.entries {
+    is_file = entry.stat.kind is :file
+    content = if is_file { @contents.get(entry) else :unknown } else { Content.nothing }
+    is_reusable = is_file and content is not :unknown and not names.is_page(path)
+    files[path] = Marks {
+      identity: entry.identity,
+      content,
+      stat: if is_reusable { entry.stat } else { none },
+    }
+  }
+
+  files
+}
+
+// Adds what the memory shows to the moves that were `seen`.
+pub fn Memory.complete(self, take seen: Moves, now: Tree, unlinked: Set<Text>) -> Moves {
+  if @has_caught_up { return seen }
+  found = matching.find(@known.files, @files_in(now))
+  seen.revise(found, @known.files.keys() + @known.unlisted, now, unlinked)
+}
+
+// The remembered files that aren't pages, and have no links to them.
+pub fn Memory.unlinked(self, book: Handbook) -> Set<Text> {
+  book.unlinked_among(@known.files.filter_map((path, marks) => {
+    if marks.identity.is_folder { none } else { copy path }
+  }))
+}
+
+// Call this when the handbook has been brought up to date.
+pub fn Memory.update(edit self, book: Handbook) {
+  @known.files = @files_in(book.tree)
+  current = Set.of(book.tree.entries.values())
+  @contents.retain((entry, _) => current.has(entry))
+  @has_caught_up = true
+}
+
+// `unlisted` has the files that have left, and whose links haven't been listed yet.
+pub fn Memory.save(edit self, book: Handbook, unlisted: [Text]) {
+  @known.unlisted = unlisted
+  @file.save(@known, book.pages)
+}
