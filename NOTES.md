@@ -58,4 +58,4 @@ With a memory:
 - A folder that has left and is linked to is looked for with all that it held. Links in pages that have left too don't count.
 - A page that's found again has its links repaired for all that moved while it was away.
 - After FOLDER is moved or copied, a link that came back into it by its old name, such as `../book/a.md`, is repaired. Other links to outside it are left alone.
-- An empty FILE isn't a memory, a read-only one can't be written, and FILE's folder isn't made. A failed write is tried again at the next change or after 10 s.
+- An empty FILE isn't a memory, a read-only one can't be written, and neither FILE's folder nor a symbolic link's missing target is made. A failed write is tried again at the next change or after 10 s.

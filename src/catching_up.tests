@@ -190,3 +190,17 @@ test "nothing changes if the memory is damaged, isn't one or can't be written" w
     expect handbook.all(((path, text)) => page(path) == text)
   })
 }
+
+test "a memory may only lie in the folder under a hidden name or folder" with scenarios {
+  with_book(handbook + [(".state/keep", "")], () => {
+    file_details.make_symlink("book", "link") catch e { panic("{e}") }
+    top = each("book", "link")
+    seen = each("mem", "mem~", "guide/mem", "./mem", ".state/../mem", "new/mem", "index.md", ".")
+    expect run_command("book --once --memory {top}/{seen}").exit_code == 2
+      and page("mem") == "missing"
+
+    hidden = each(".mem", "guide/.mem", ".state/mem")
+    expect run_command("book --once --memory {top}/{hidden}").exit_code == 0
+    expect scenarios.read_file_bytes("book/{hidden}") is not none
+  })
+}

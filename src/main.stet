@@ -25,7 +25,13 @@ const grace = 1m
 
 fn watch(options: Options) -> u8 {
   Options { folder, wait, memory, once } = options
-  has_bad_links = watcher.run(folder.path(), wait, memory?.path(), once) catch e {
+  has_bad_links = {
+    if memory is some(file) and memory_file.is_in_sight("{file.setting()}", folder.path()) {
+      return io.report(2, "relink: {file} is in {folder}, so it needs a hidden name or folder")
+    }
+
+    watcher.run(folder.path(), wait, memory?.path(), once)
+  } catch e {
     return match e {
       io.Error(failure) => io.report(1, "relink: {failure}")
       feed.TopIsGone(_) => io.report(1, "relink: {folder} was moved or removed")

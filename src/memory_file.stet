@@ -5,6 +5,7 @@ import io
 import sha256
 import ./matching { Files }
 import ./pages { Page }
+import ./routes { Route }
 
 const heading = "relink's memory\n"
 const checksum_size = 32
@@ -21,6 +22,32 @@ pub data NotAMemory { name: Text }
 
 // `checksum` is that of the last write, if it succeeded.
 pub type MemoryFile { path: Path, checksum: List<u8> = [] }
+
+// True if the file is in the tree at `top`, or would be, and isn't under a hidden name or folder.
+pub fn is_in_sight(file: Path, top: Path) -> Bool {
+  if not io.exists(file) {
+    return io.is_within(file, top) and not would_be_hidden(file, top)
+  }
+
+  below = io.real_path(file).trim_prefix(io.real_path(top))
+  io.is_within(file, top) and not below.split('/').any(name => name.starts_with("."))
+}
+
+// A missing file has no real path, so this goes down the folders that it would be in.
+fn would_be_hidden(file: Path, folder: Path) -> Bool {
+  for entry in io.list(folder) {
+    below: Path = "{folder}/{entry.name}"
+    if entry.stat.kind is :folder and io.is_within(file, below) {
+      return entry.name.starts_with(".") or would_be_hidden(file, below)
+    }
+  }
+
+  for name in Route.parse("{file}").names {
+    if name.starts_with(".") and io.is_within(file, "{folder}/{name}") { return true }
+  }
+
+  false
+}
 
 // Makes the file if it's missing. Otherwise it's written back, to find out now whether it can be.
 pub fn open(path: Path) -> (MemoryFile, Knowledge, List<Page>) {
