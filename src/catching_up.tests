@@ -2,7 +2,8 @@
 // so test/memory.py has the cases in which a file is both moved and edited.
 import file_details
 import io
-import server/scenarios { CommandResult, read_file, run_command, write_file }
+import sim
+import server/scenarios { CommandResult, read_file, run_command, start_command, write_file }
 import ./main
 
 const handbook: List<(Str, Str)> = [
@@ -202,5 +203,64 @@ test "a memory may only lie in the folder under a hidden name or folder" with sc
     hidden = each(".mem", "guide/.mem", ".state/mem")
     expect run_command("book --once --memory {top}/{hidden}").exit_code == 0
     expect scenarios.read_file_bytes("book/{hidden}") is not none
+  })
+}
+
+// Ends a run at one of its file operations. Returns false if it had finished by then.
+fn cut_run_short(operation: Int, cuts_power: Bool = false) -> Bool {
+  (_, cut) = sim.pause_at_file_operation(
+    operation,
+    1m,
+    () => start_command("book --memory mem --once").wait_for_exit(1m),
+    _ => if cuts_power { scenarios.power_loss() } else { scenarios.kill() },
+  )
+
+  cut is not none
+}
+
+// Once the pictures have traded names, each of two pages' repairs has the other's old bytes.
+const twins: List<(Str, Str)> = [
+  ("a.md", "![](1.png)"),
+  ("b.md", "![](2.png)"),
+  ("c.md", "[a](a.md)"),
+  ("index.md", "[a](a.md) [b](b.md) [c](c.md)"),
+  ("1.png", "1"),
+  ("2.png", "2"),
+]
+
+fn move_twins() {
+  give("mv 1.png 3.png; mv 2.png 1.png; mv 3.png 2.png; mv c.md d/c.md")
+  io.sync_tree("book") catch e { panic("{e}") }
+}
+
+fn check_twins(c: Str) {
+  expect run().exit_code == 0
+  expect page("a.md") == "![](2.png)" and page("b.md") == "![](1.png)"
+  expect page(c) == "[a](../a.md)" and page("index.md") == "[a](a.md) [b](b.md) [c]({c})"
+  expect run().stdout == "checked 4 pages\n"
+}
+
+test "wherever a run is killed or loses power, the next makes just the repairs that are left"
+    with scenarios {
+  set_time_limit(120s)
+  with_book(twins, () => {
+    move_twins()
+    operation = each(1..=400)
+    was_cut = cut_run_short(operation, cuts_power: each(false, true))
+    if operation == 400 { expect not was_cut }  // So no operation was left out.
+
+    give("mv d/c.md e/c.md")  // It may be a new file with other bytes by now.
+    check_twins("e/c.md")
+  })
+}
+
+type Operation = Int where 1 <= it <= 300
+type Kills = List<Operation> where it.size <= 6
+
+test "so it does after any number of kills" (kills: Kills) with scenarios {
+  with_book(twins, () => {
+    move_twins()
+    for operation in kills { _ = cut_run_short(operation) }
+    check_twins("d/c.md")
   })
 }

@@ -2,11 +2,12 @@
 import io
 import sha256
 import ./handbook { Handbook }
-import ./matching { Content, Files, Marks }
+import ./matching { Content, Digest, Files, Marks }
 import ./memory_file { Knowledge, MemoryFile }
 import ./moves { Moves }
 import ./names
 import ./pages { Page }
+import ./tracker { Tracker }
 import ./tree { Entry, Tree }
 
 pub type Memory {
@@ -98,6 +99,36 @@ pub fn Memory.update(edit self, book: Handbook) {
   current = Set.of(book.tree.entries.values())
   @contents.retain((entry, _) => current.has(entry))
   @has_caught_up = true
+}
+
+// A repair makes its page a new file with other bytes. If the run is killed just after that, only
+// these bytes tell the next one which page it is.
+pub fn Memory.plan_repairs(edit self, root: io.Folder, book: Handbook, moved: Moves) {
+  for page in book.pages {
+    if not page.is_stale() { continue }
+    @known.files[page.path].planned = digest_after_repair(page, root, moved, book.tree) catch _ {
+      continue  // The repair will fail too, and say why.
+    }
+  }
+}
+
+fn digest_after_repair(take page: Page, root: io.Folder, moved: Moves, now: Tree) -> Digest {
+  var current = page
+  bytes = root.read(current.path)
+  current.reread(bytes, moved, now)
+  sha256.sha256(current.repair(bytes, now.top).bytes)
+}
+
+// Takes in the new files that the repairs have made.
+pub fn Memory.note_repairs(edit self, trails: Tracker) {
+  for path, identity in trails.identities {
+    edit marks = @known.files[path]
+    if identity == marks.identity { continue }
+    marks = Marks {
+      identity,
+      content: marks.planned.map(digest => Content.bytes(digest)) else :unknown,
+    }
+  }
 }
 
 // `unlisted` has the files that have left, and whose links haven't been listed yet.

@@ -116,6 +116,7 @@ fn Watcher.run_round_if_due(edit self) -> Bool {
   moved = @settle(edit findings) else return false
 
   // A later run has to know what each link is for, before any of them is changed.
+  if edit @recall is some(recall) { recall.plan_repairs(@root, @book, moved) }
   @remember()
   @repair_pages(moved, edit findings) catch Interrupted(_) {
     @changes.look_again()
@@ -124,6 +125,7 @@ fn Watcher.run_round_if_due(edit self) -> Bool {
 
   @find_broken_links(edit findings)
   findings.print_new(since: @reported else Findings())
+  if edit @recall is some(recall) { recall.note_repairs(@changes.trails) }
   @remember()
   if @reported is none { report.started(@book.pages.size, @is_once) }
   @reported = findings
