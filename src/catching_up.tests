@@ -264,3 +264,13 @@ test "so it does after any number of kills" (kills: Kills) with scenarios {
     check_twins("d/c.md")
   })
 }
+
+test "a run that starts in the middle of a save changes no links" with scenarios {
+  with_book(handbook, () => {
+    give("mv setup.md setup-old.md")
+    process = start_command("book --memory mem --once")
+    scenarios.wait(Duration.from_ms(each(0, 50, 60, 100, 110, 500, 900)))
+    give("echo new > setup.md")
+    expect process.wait_for_exit(5s) == 0 and process.stdout() == "checked 4 pages\n"
+  })
+}

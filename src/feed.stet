@@ -52,6 +52,9 @@ pub fn Feed.due(self) -> MonotonicTime? {
 // Asks for another look at the tree, as if something had changed.
 pub fn Feed.look_again(edit self) { @changed_at = @changed_at else Clock.monotonic() }
 
+// Asks for another look at the tree, but not for this long.
+pub fn Feed.put_off(edit self, delay: Duration) { @changed_at = Clock.monotonic() + delay }
+
 // Call this before a scan. It returns the paths that have changed, whose times may not show it.
 pub fn Feed.take_changes(edit self) -> Set<Text> {
   @changed_at = none

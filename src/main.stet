@@ -26,7 +26,7 @@ const grace = 1m
 fn watch(options: Options) -> u8 {
   Options { folder, wait, memory, once } = options
   has_bad_links = {
-    if memory is some(file) and memory_file.is_in_sight("{file.setting()}", folder.path()) {
+    if memory is some(file) and memory_file.is_in_sight(file.path(), folder.path()) {
       return io.report(2, "relink: {file} is in {folder}, so it needs a hidden name or folder")
     }
 

@@ -15,6 +15,7 @@ pub type Memory {
   known: Knowledge,
   contents: Map<Entry, Content>,  // so that a file is only read once, even if its scan is dropped
   has_caught_up: Bool = false,
+  awaited: Set<Text> = Set(),  // the paths for which this round has been put off
 }
 
 // Also returns the pages as they were remembered.
@@ -86,6 +87,25 @@ pub fn Memory.complete(self, take seen: Moves, now: Tree, unlinked: Set<Text>) -
   seen.revise(found, @known.files.keys() + @known.unlisted, now, unlinked)
 }
 
+// True if these moves may be only half of what's going on, so that they should be judged again
+// after a wait. That's only so once for each path.
+pub fn Memory.starts_wait(edit self, moved: Moves, now: Tree, unlinked: Set<Text>) -> Bool {
+  count = @awaited.size
+  if not @has_caught_up {
+    @awaited.extend(names_that_may_come_back(moved, now, unlinked))
+  }
+
+  @awaited.size > count
+}
+
+// A run may start in the middle of a save.
+fn names_that_may_come_back(moved: Moves, now: Tree, unlinked: Set<Text>) -> List<Text> {
+  moved.list().filter_map(move => {
+    is_settled = now.has(move.from) or now.is_folder(move.to) or unlinked.has(move.from)
+    if is_settled { none } else { copy move.from }
+  })
+}
+
 // The remembered files that aren't pages, and have no links to them.
 pub fn Memory.unlinked(self, book: Handbook) -> Set<Text> {
   book.unlinked_among(@known.files.filter_map((path, marks) => {
@@ -99,6 +119,7 @@ pub fn Memory.update(edit self, book: Handbook) {
   current = Set.of(book.tree.entries.values())
   @contents.retain((entry, _) => current.has(entry))
   @has_caught_up = true
+  @awaited = Set()
 }
 
 // A repair makes its page a new file with other bytes. If the run is killed just after that, only

@@ -172,7 +172,13 @@ fn Watcher.settle(edit self, edit findings: Findings) -> Moves? {
   @changes.trails.note_scan(path => found.tree.entries.get(path)?.identity)
   var moved = moves.decide(@changes.trails, found.tree, @unlisted)
   unlinked = @recall?.unlinked(@book) else @changes.trails.unlinked
-  if @recall is some(recall) { moved = recall.complete(moved, found.tree, unlinked) }
+  if edit @recall is some(recall) {
+    moved = recall.complete(moved, found.tree, unlinked)
+    if recall.starts_wait(moved, found.tree, unlinked) {
+      @changes.put_off(@wait)
+      return none
+    }
+  }
 
   @unlisted = moved.gaps(found.tree)
   @book.note_arrivals(found.tree, moved, Clock.monotonic(), @wait)
