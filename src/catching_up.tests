@@ -3,7 +3,9 @@
 import file_details
 import io
 import sim
-import server/scenarios { CommandResult, read_file, run_command, start_command, write_file }
+import server/scenarios {
+  CommandResult, HostProcess, read_file, run_command, start_command, write_file,
+}
 import ./main
 
 const handbook: List<(Str, Str)> = [
@@ -272,5 +274,96 @@ test "a run that starts in the middle of a save changes no links" with scenarios
     scenarios.wait(Duration.from_ms(each(0, 50, 60, 100, 110, 500, 900)))
     give("echo new > setup.md")
     expect process.wait_for_exit(5s) == 0 and process.stdout() == "checked 4 pages\n"
+  })
+}
+
+fn watch(memory: Str = "mem") -> HostProcess {
+  process = start_command("book --memory {memory}")
+  scenarios.wait_for(5s, () => process.stdout().contains("watching"))
+  process
+}
+
+// Lets the watcher finish, and returns all but its first line.
+fn log(process: HostProcess) -> Text {
+  scenarios.wait(5s)
+  process.stdout().cut('\n').1 else panic("it hasn't started")
+}
+
+test "a watcher pairs a folder with its copy, and lists nothing first" with scenarios {
+  with_book(handbook, () => {
+    process = watch(each("mem", "book/.mem"))
+    give(copying_guide, gap: each(0s, 55ms, 300ms, 950ms))
+    expect log(process) == guide_moved and process.stderr() == ""
+  })
+}
+
+test "a watcher pairs a page that leaves with a copy that then appears" with scenarios {
+  with_book(handbook, () => {
+    process = watch()
+    give("mv setup.md ../setup.md; cp ../setup.md guide/setup.md", gap: each(0s, 300ms, 950ms))
+    expect log(process) == setup_moved
+  })
+}
+
+test "a copy that's older than the wait is a file of its own" with scenarios {
+  with_book(handbook, () => {
+    process = watch()
+    give(copying_guide, gap: 1500ms)
+    expect log(process) == "broken all/guide/rules.md:1: ../setup.md\nbroken index.md:1: guide/\n"
+  })
+}
+
+test "a watcher follows pictures that are renumbered by copying, with or without links"
+    with scenarios {
+  (before, after) = each((album[0].1, renumbered), ("![two](2.png)", "![two](3.png)"))
+  with_book([("index.md", before)] + album[1..], () => {
+    process = watch()
+    give(copying, gap: each(0s, 55ms, 300ms, 500ms, 900ms))
+    expect not log(process).contains("broken") and page("index.md") == after
+  })
+}
+
+test "a watcher knows a picture by its latest bytes" with scenarios {
+  with_book(album, () => {
+    process = watch()
+    give("echo 9 > 2.png; cp 2.png 3.png; rm 2.png", gap: 300ms)
+    expect log(process) == "moved 2.png -> 3.png\nrepaired index.md:1: 2.png -> 3.png\n"
+  })
+}
+
+test "a copy appears when it's finished, however long that takes" with scenarios {
+  with_book(album, () => {
+    process = watch()
+    {
+      file = io.open_to_write("book/3.png")
+      scenarios.wait(each(300ms, 5s))
+      file.write_at(0, "2")
+      file.close()
+    } catch e {
+      panic("{e}")
+    }
+
+    scenarios.wait(each(0s, 500ms))
+    give("rm 2.png")
+    expect log(process) == "moved 2.png -> 3.png\nrepaired index.md:1: 2.png -> 3.png\n"
+  })
+}
+
+test "a save that copies its temporary file changes no links" with scenarios {
+  with_book(handbook, () => {
+    process = watch()
+    give("echo new > tmp; mv setup.md setup-old.md; cp tmp setup.md; rm tmp", gap: each(0s, 200ms))
+    expect log(process) == ""
+  })
+}
+
+test "whenever a watcher is stopped or killed, the next run finishes its work" with scenarios {
+  with_book(album, () => {
+    process = watch()
+    give(each(renaming, copying), gap: each(0s, 200ms))
+    scenarios.wait(Duration.from_ms(50 * each(0..30)))
+    if each(true, false) { scenarios.kill() } else { process.signal(:term) }
+    _ = process.wait_for_exit(5s)
+    expect run().exit_code == 0 and page("index.md") == renumbered
   })
 }

@@ -1,10 +1,12 @@
 // The system's reports of changes, and when it's time to act on them.
+import file_trees
 import file_watch
 import io
 import system
 import tasks
 import unix
 import ./names
+import ./routes
 import ./survey
 import ./tracker { Tracker }
 
@@ -25,15 +27,16 @@ pub data TopIsGone {}
 
 pub type Feed {
   watch: file_watch.TreeWatch,
+  has_memory: Bool,
   pub trails: Tracker,
   changed_at: MonotonicTime?,  // the time of the first change that hasn't been acted on
   touched: Set<Text> = Set(),  // the pages that were written since then, and the new files
 }
 
 // Start this before the first scan, so that nothing can change unseen between the two.
-pub fn Feed.start(top: Path, wait: Duration) -> Feed {
+pub fn Feed.start(top: Path, wait: Duration, has_memory: Bool) -> Feed {
   watch = file_watch.watch_tree_filtered(top, [], is_hidden_folder)
-  Feed { watch, trails: Tracker(Map(), wait), changed_at: Clock.monotonic() }
+  Feed { watch, has_memory, trails: Tracker(Map(), wait), changed_at: Clock.monotonic() }
 }
 
 // Hidden files are watched, because a rename to one is half of a save or a repair.
@@ -93,14 +96,18 @@ pub fn Feed.idle(edit self, root: io.Folder, limit: Duration) {
 fn Feed.note(edit self, change: unix.Change) {
   path = system.decode_file_name(change.name)
   if change.kind is :written | :closed_after_write {
-    if not names.is_page(path) { return }
+    is_remembered =
+      @has_memory and change.kind is :closed_after_write and not names.is_ignored(path, false)
+    if not names.is_page(path) and not is_remembered { return }
     @touched.add(path)
   }
 
   if change.kind is :created | :moved_here { @touched.add(path) }
 
-  // If a draft counted, a repair that failed would start the next try at once, for ever.
-  if not names.is_draft(path) { @look_again() }
+  // If a draft counted, a repair that failed would start the next try at once, for ever. So would a
+  // failed write of a memory that's in the tree.
+  is_memory_draft = @has_memory and file_trees.is_unfinished(routes.name_of(path))
+  if not names.is_draft(path) and not is_memory_draft { @look_again() }
 }
 
 // Takes in the changes that have been reported so far, and returns them. Only a wait that finds

@@ -97,3 +97,13 @@ pub fn Handbook.unlinked_among(self, files: [Text]) -> Set<Text> {
 
   unlinked
 }
+
+// The paths that links are for.
+pub fn Handbook.targets(self) -> Set<Text> {
+  var targets = Set<Text>()
+  for page in @pages {
+    for link in page.links { targets.add(link.target) }
+  }
+
+  targets
+}

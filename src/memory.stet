@@ -7,7 +7,8 @@ import ./memory_file { Knowledge, MemoryFile }
 import ./moves { Moves }
 import ./names
 import ./pages { Page }
-import ./tracker { Tracker }
+import ./routes
+import ./tracker { Identity, Tracker }
 import ./tree { Entry, Tree }
 
 pub type Memory {
@@ -80,21 +81,75 @@ fn Memory.files_in(self, now: Tree) -> Files {
   files
 }
 
-// Adds what the memory shows to the moves that were `seen`.
-pub fn Memory.complete(self, take seen: Moves, now: Tree, unlinked: Set<Text>) -> Moves {
-  if @has_caught_up { return seen }
-  found = matching.find(@known.files, @files_in(now))
+// Adds what the memory shows to the moves that were `seen` by the trails.
+pub fn Memory.complete(
+  self,
+  seen: Moves,
+  trails: Tracker,
+  now: Tree,
+  unlinked: Set<Text>,
+) -> Moves {
+  present = @files_in(now)
+  var found =
+    matching.find(@sought(seen, trails, present), present, @settled(seen, trails, present))
+
+  // A temporary file mustn't seem old because an earlier one had its name.
+  found.retain((origin, path) => {
+    origin != path or not trails.unlinked.has(origin) or seen.path_of(origin) == path
+  })
+
   seen.revise(found, @known.files.keys() + @known.unlisted, now, unlinked)
+}
+
+// Leaves out a file that was seen to be saved and then to leave, if its backup would be found.
+fn Memory.sought(self, seen: Moves, trails: Tracker, present: Files) -> Files {
+  identities = Set.of(present.map((_, marks) => marks.identity))
+  var sought = copy @known.files
+  for origin, identity in trails.identities {
+    is_backup = trails.latest(origin) != identity and identities.has(identity)
+    if is_backup and seen.path_of(origin) is none { sought.swap_remove(origin) }
+  }
+
+  sought
+}
+
+// The trails have the last word on each file that they find, unless it seems to have been saved.
+// Its new file may then be another that was copied there, so long as that wasn't a temporary one.
+fn Memory.settled(self, seen: Moves, trails: Tracker, present: Files) -> Map<Text, Text> {
+  var identities = Set<Identity>(), temporary = Set<Content>(), settled = Map<Text, Text>()
+  for origin, marks in @known.files {
+    identities.add(marks.identity)
+    if trails.has_left_as_newcomer(origin) { temporary.add(marks.content) }
+  }
+
+  for origin, _ in @known.files {
+    path = seen.path_of(origin) else continue
+    marks = present[path]
+    if path != origin or identities.has(marks.identity) or temporary.has(marks.content) {
+      settled[origin] = path
+    }
+  }
+
+  settled
 }
 
 // True if these moves may be only half of what's going on, so that they should be judged again
 // after a wait. That's only so once for each path.
-pub fn Memory.starts_wait(edit self, moved: Moves, now: Tree, unlinked: Set<Text>) -> Bool {
+pub fn Memory.starts_wait(
+  edit self,
+  moved: Moves,
+  now: Tree,
+  book: Handbook,
+  unlinked: Set<Text>,
+) -> Bool {
   count = @awaited.size
-  if not @has_caught_up {
-    @awaited.extend(names_that_may_come_back(moved, now, unlinked))
+  doubts = if @has_caught_up {
+    @new_copies(moved, now, book)
+  } else {
+    names_that_may_come_back(moved, now, unlinked)
   }
 
+  @awaited.extend(doubts)
   @awaited.size > count
 }
 
@@ -104,6 +159,39 @@ fn names_that_may_come_back(moved: Moves, now: Tree, unlinked: Set<Text>) -> Lis
     is_settled = now.has(move.from) or now.is_folder(move.to) or unlinked.has(move.from)
     if is_settled { none } else { copy move.from }
   })
+}
+
+// The new copies of files, and hard links to them, whose originals may be about to be removed. They
+// only count if that would matter to a link.
+fn Memory.new_copies(self, moved: Moves, now: Tree, book: Handbook) -> List<Text> {
+  targets = book.targets()
+  var changed = Files(), originals = Set<Content>()
+  var linked_contents = Set<Content>(), linked_identities = Set<Identity>()
+  for path, marks in @files_in(now) {
+    if moved.origin_of(path) is some(origin)
+        and @known.files.get(origin)?.content == marks.content {
+      originals.add(marks.content)
+      if not matters(origin, targets) { continue }
+      linked_contents.add(marks.content)
+      linked_identities.add(marks.identity)
+    } else {
+      changed[path] = marks
+    }
+  }
+
+  changed.retain((path, marks) => {
+    is_copy = marks.content is :bytes(_) and originals.has(marks.content)
+    linked_identities.has(marks.identity)
+      or (is_copy and (linked_contents.has(marks.content) or targets.has(path)))
+  })
+
+  changed.keys()
+}
+
+fn matters(path: Str, targets: Set<Text>) -> Bool {
+  names.is_page(path)
+    or targets.has(path)
+    or routes.ancestors_of(path).any(folder => targets.has(folder))
 }
 
 // The remembered files that aren't pages, and have no links to them.

@@ -201,6 +201,9 @@ pub fn Moves.gaps(self, now: Tree) -> List<Text> {
   @gone.map(path => @new_path(path)).filter(path => not now.has(path))
 }
 
+// Returns none if the file that was at `origin` wasn't found.
+pub fn Moves.path_of(self, origin: Str) -> Str? { try @paths.get(origin) }
+
 // Returns none if the file at `path` is new.
 pub fn Moves.origin_of(self, path: Str) -> Str? { try @origins.get(path) }
 

@@ -97,7 +97,7 @@ fn play(linked: [Picture], steps: [(Step, Gap, Pause)]) {
   write_file("docs/index.md", linked.map(picture => "![]({picture}.png)\n").join(""))
   names = List.filled_by(4, picture => some("{picture}.png"))
   var album = Album { docs: io.Folder.open_to_edit("docs"), names }
-  process = start_command("docs")
+  process = start_command(each("docs", "docs --memory mem"))
   scenarios.wait(1s)
 
   for (step, gap, pause) in steps {

@@ -365,7 +365,7 @@ fn Reader.check(edit self, links: [Link]) {
 fn play(scripts: [(Script, Pause)]) {
   var writer = Writer.start()
   accounts = Map.of(writer.links(), link => (link.section, Account { path: link.path }))
-  var reader = Reader { process: start_command("docs"), accounts }
+  var reader = Reader { process: start_command(each("docs", "docs --memory mem")), accounts }
   reader.note_positions(writer.links())
   scenarios.wait(1s)
 

@@ -602,6 +602,11 @@ fn Tracker.are_newcomers(self, departure: Departure, time: MonotonicTime) -> Boo
   departure.carried.all((_, origin) => @is_newcomer(origin, time))
 }
 
+// True if the file left its name so soon that it may have been a save's temporary file.
+pub fn Tracker.has_left_as_newcomer(self, origin: Str) -> Bool {
+  @vacancies.get(origin) is some(vacancy) and @is_newcomer(origin, vacancy.since)
+}
+
 fn Tracker.is_newcomer(self, origin: Str, time: MonotonicTime) -> Bool {
   @newcomers.get(origin) is some(first_seen) and time - first_seen <= @wait
 }

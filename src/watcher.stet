@@ -71,7 +71,7 @@ pub fn run(top: Path, wait: Duration, memory_path: Path?, is_once: Bool) -> Bool
     root,
     wait,
     is_once,
-    changes: Feed.start(top, wait),
+    changes: Feed.start(top, wait, has_memory: memory_path is not none),
     book: Handbook.empty(Top(io.real_path(top))),
   }
 
@@ -173,8 +173,8 @@ fn Watcher.settle(edit self, edit findings: Findings) -> Moves? {
   var moved = moves.decide(@changes.trails, found.tree, @unlisted)
   unlinked = @recall?.unlinked(@book) else @changes.trails.unlinked
   if edit @recall is some(recall) {
-    moved = recall.complete(moved, found.tree, unlinked)
-    if recall.starts_wait(moved, found.tree, unlinked) {
+    moved = recall.complete(moved, @changes.trails, found.tree, unlinked)
+    if recall.starts_wait(moved, found.tree, @book, unlinked) {
       @changes.put_off(@wait)
       return none
     }
