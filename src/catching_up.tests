@@ -367,3 +367,61 @@ test "whenever a watcher is stopped or killed, the next run finishes its work" w
     expect run().exit_code == 0 and page("index.md") == renumbered
   })
 }
+
+const setup_left = "broken guide/rules.md:1: ../setup.md\nbroken index.md:1: setup.md#linux\n"
+
+test "a page that has left is found when it appears in a later run" with scenarios {
+  with_book(handbook, () => {
+    give("mv setup.md ../setup.md")
+    for _ in 0..each(1, 2) {
+      expect run() == CommandResult { exit_code: 3, stdout: "{setup_left}checked 2 pages\n" }
+    }
+
+    give("{each("cp", "mv")} ../setup.md guide/setup.md")
+    expect run() == CommandResult { stdout: "{setup_moved}checked 3 pages\n" }
+  })
+}
+
+test "a watcher finds it too, long after the wait" with scenarios {
+  with_book(handbook, () => {
+    process = watch()
+    give("mv setup.md ../setup.md; {each("cp", "mv")} ../setup.md guide/setup.md", gap: 1m)
+    expect log(process) == setup_left + setup_moved
+  })
+}
+
+test "a file isn't looked for once its name has been filled, or has had no link" with scenarios {
+  with_book(album, () => {
+    give("mv 2.png ../2.png")
+    expect run().exit_code == 3
+    is_filled = each(true, false)
+    give(if is_filled { "echo new > 2.png" } else { "echo none > index.md" })
+    expect run().exit_code == 0
+
+    write_file("book/index.md", album[0].1)
+    give("rm 2.png; mv ../2.png 3.png")
+    expect run().stdout == "broken index.md:1: 2.png\nchecked 1 page\n"
+  })
+}
+
+test "a page that comes back is repaired for what moved while it was away" with scenarios {
+  with_book(handbook, () => {
+    for command in ["mv setup.md ../setup.md", "mv img pictures"] {
+      give(command)
+      expect run().exit_code == 3
+    }
+
+    name = each("setup.md", "install.md")
+    give("cp ../setup.md {name}")
+    expect run().exit_code == 0 and page(name) == "[Home](index.md) ![s](pictures/s.png)"
+  })
+}
+
+test "a linked folder that has left is looked for with all that it held" with scenarios {
+  with_book(handbook, () => {
+    give("mv guide ../guide")
+    expect run().exit_code == 3
+    give(each("mv ../guide all/guide", "cp ../guide/rules.md all/guide/rules.md"))
+    expect run() == CommandResult { stdout: "{guide_moved}checked 3 pages\n" }
+  })
+}

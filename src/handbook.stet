@@ -15,14 +15,15 @@ pub type Handbook {
 pub fn Handbook.empty(top: Top) -> Handbook { Handbook { tree: Tree(top), pages: [] } }
 
 // Brings it up to date. `contents` has the bytes of the pages that may have changed. Those that are
-// `unfinished` may be only half there, so they can gain links but not lose any.
+// `unfinished` may be only half there, so they can gain links but not lose any. Returns the pages
+// that are no longer in the tree.
 pub fn Handbook.update(
   edit self,
   take now: Tree,
   moved: Moves,
   contents: Map<Text, List<u8>>,
   unfinished: Set<Text>,
-) {
+) -> List<Page> {
   var earlier = Map<Text, Page>()
   for page in take replace(edit @pages, []) { earlier.put(copy page.path, page) }
 
@@ -39,6 +40,7 @@ pub fn Handbook.update(
   }
 
   @tree = now
+  earlier.values()
 }
 
 // Call this before `update`. What was first seen more than `wait` ago is no longer recent.

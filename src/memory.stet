@@ -110,6 +110,12 @@ fn Memory.sought(self, seen: Moves, trails: Tracker, present: Files) -> Files {
     if is_backup and seen.path_of(origin) is none { sought.swap_remove(origin) }
   }
 
+  // One that left earlier is forgotten once another has its name.
+  for origin, marks in @known.departed {
+    holder = present.get(origin) else marks
+    if holder.identity == marks.identity or holder.has_bytes_of(marks) { sought[origin] = marks }
+  }
+
   sought
 }
 
@@ -171,7 +177,7 @@ fn Memory.new_copies(self, moved: Moves, now: Tree, book: Handbook) -> List<Text
     if moved.origin_of(path) is some(origin)
         and @known.files.get(origin)?.content == marks.content {
       originals.add(marks.content)
-      if not matters(origin, targets) { continue }
+      if not names.is_page(origin) and not is_at_or_below(origin, targets) { continue }
       linked_contents.add(marks.content)
       linked_identities.add(marks.identity)
     } else {
@@ -188,21 +194,48 @@ fn Memory.new_copies(self, moved: Moves, now: Tree, book: Handbook) -> List<Text
   changed.keys()
 }
 
-fn matters(path: Str, targets: Set<Text>) -> Bool {
-  names.is_page(path)
-    or targets.has(path)
-    or routes.ancestors_of(path).any(folder => targets.has(folder))
+fn is_at_or_below(path: Str, places: Set<Text>) -> Bool {
+  places.has(path) or routes.ancestors_of(path).any(folder => places.has(folder))
 }
 
 // The remembered files that aren't pages, and have no links to them.
 pub fn Memory.unlinked(self, book: Handbook) -> Set<Text> {
-  book.unlinked_among(@known.files.filter_map((path, marks) => {
-    if marks.identity.is_folder { none } else { copy path }
+  book.unlinked_among(@all_files().filter_map(file => {
+    if file.value.identity.is_folder { none } else { copy file.key }
   }))
 }
 
-// Call this when the handbook has been brought up to date.
-pub fn Memory.update(edit self, book: Handbook) {
+fn Memory.all_files(self) -> List<MapEntry<Text, Marks>> {
+  @known.departed.entry_list() + @known.files.entry_list()
+}
+
+// Give these back to the handbook before it's updated, in case they've been found.
+pub fn Memory.take_departed_pages(edit self) -> List<Page> {
+  replace(edit @known.departed_pages, [])
+}
+
+// What has left is looked for while its name is empty and linked to, or its folder's is.
+fn Memory.departed_after(self, moved: Moves, book: Handbook) -> Files {
+  var missing = Files()
+  for file in @all_files() {
+    if moved.path_of(file.key) is none { missing[moved.new_path(file.key)] = file.value }
+  }
+
+  if missing.is_empty() { return missing }
+  var gaps = book.targets()
+  gaps.retain(target => not book.tree.has(target))
+  missing.retain((name, _) => is_at_or_below(name, gaps))
+  missing
+}
+
+// Call this when the handbook has been brought up to date, with the pages that it has dropped.
+pub fn Memory.update(edit self, book: Handbook, moved: Moves, take dropped: List<Page>) {
+  @known.departed = @departed_after(moved, book)
+  var kept = dropped
+  for edit page in kept { page.follow(moved.new_path(page.path), moved, book.tree.top) }
+  kept.retain(page => @known.departed.has(page.path))
+  @known.departed_pages = kept
+
   @known.files = @files_in(book.tree)
   current = Set.of(book.tree.entries.values())
   @contents.retain((entry, _) => current.has(entry))

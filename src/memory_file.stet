@@ -13,6 +13,8 @@ const checksum_size = 32
 pub data Knowledge {
   files: Files = Map(),
   unlisted: List<Text> = [],  // files that have left, and whose links haven't been listed yet
+  departed: Files = Map(),    // those that have left, and are still looked for
+  departed_pages: List<Page> = [],
 }
 
 pub Knowledge is Bytes { is_saved = true }

@@ -182,13 +182,14 @@ fn Watcher.settle(edit self, edit findings: Findings) -> Moves? {
 
   @unlisted = moved.gaps(found.tree)
   @book.note_arrivals(found.tree, moved, Clock.monotonic(), @wait)
-  @book.update(found.tree, moved, contents, unfinished: unread)
+  if edit @recall is some(recall) { @book.pages.append(recall.take_departed_pages()) }
+  dropped = @book.update(found.tree, moved, contents, unfinished: unread)
   gaps = Set.of(@unlisted)
   for edit page in @book.pages {
     page.keep_working_links(gaps, path => survey.exists(@root, @book.tree, path))
   }
 
-  if edit @recall is some(recall) { recall.update(@book) }
+  if edit @recall is some(recall) { recall.update(@book, moved, dropped) }
   @report_moves(moved, unlinked)
   if edit @reported is some(earlier) { earlier.forget_moved_pages(moved) }
   @changes.restart(@book.tracker(@wait), since_scan, @root)
