@@ -29,14 +29,16 @@ pub type Feed {
   watch: file_watch.TreeWatch,
   has_memory: Bool,
   pub trails: Tracker,
-  changed_at: MonotonicTime?,  // the time of the first change that hasn't been acted on
-  touched: Set<Text> = Set(),  // the pages that were written since then, and the new files
+  changed_at: MonotonicTime?,       // the time of the first change that hasn't been acted on
+  latest_change_at: MonotonicTime,  // or else the start
+  touched: Set<Text> = Set(),       // the pages that were written since then, and the new files
 }
 
 // Start this before the first scan, so that nothing can change unseen between the two.
 pub fn Feed.start(top: Path, wait: Duration, has_memory: Bool) -> Feed {
   watch = file_watch.watch_tree_filtered(top, [], is_hidden_folder)
-  Feed { watch, has_memory, trails: Tracker(Map(), wait), changed_at: Clock.monotonic() }
+  now = Clock.monotonic()
+  Feed { watch, has_memory, trails: Tracker(Map(), wait), changed_at: now, latest_change_at: now }
 }
 
 // Hidden files are watched, because a rename to one is half of a save or a repair.
@@ -55,8 +57,12 @@ pub fn Feed.due(self) -> MonotonicTime? {
 // Asks for another look at the tree, as if something had changed.
 pub fn Feed.look_again(edit self) { @changed_at = @changed_at else Clock.monotonic() }
 
-// Asks for another look at the tree, but not for this long.
-pub fn Feed.put_off(edit self, delay: Duration) { @changed_at = Clock.monotonic() + delay }
+// Asks for another look once the latest change is `wait` old. Returns false if it is already.
+pub fn Feed.put_off(edit self, wait: Duration) -> Bool {
+  if Clock.monotonic() - @latest_change_at >= wait { return false }
+  @changed_at = @latest_change_at + wait
+  true
+}
 
 // Call this before a scan. It returns the paths that have changed, whose times may not show it.
 pub fn Feed.take_changes(edit self) -> Set<Text> {
@@ -107,7 +113,10 @@ fn Feed.note(edit self, change: unix.Change) {
   // If a draft counted, a repair that failed would start the next try at once, for ever. So would a
   // failed write of a memory that's in the tree.
   is_memory_draft = @has_memory and file_trees.is_unfinished(routes.name_of(path))
-  if not names.is_draft(path) and not is_memory_draft { @look_again() }
+  if not names.is_draft(path) and not is_memory_draft {
+    @latest_change_at = Clock.monotonic()
+    @look_again()
+  }
 }
 
 // Takes in the changes that have been reported so far, and returns them. Only a wait that finds

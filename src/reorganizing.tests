@@ -605,3 +605,9 @@ test "a removed page whose trail is only guessed doesn't take a saved page's fil
     ([:move_folder(:y, :xy), :trade_places(0, 1, :page_name)], :long),
   ])
 }
+
+test "a page that's saved unchanged, with a backup just like it, is repaired after one wait"
+    with scenarios {
+  backup = Backup { name: :other_page, is_slow: false, uses_temporary_file: false, is_kept: true }
+  reorganize([([:save(0, :with_backup(backup), :unchanged), :move_page(0, :xy, :d)], :long)])
+}

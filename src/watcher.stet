@@ -174,8 +174,7 @@ fn Watcher.settle(edit self, edit findings: Findings) -> Moves? {
   unlinked = @recall?.unlinked(@book) else @changes.trails.unlinked
   if edit @recall is some(recall) {
     moved = recall.complete(moved, @changes.trails, found.tree, unlinked)
-    if recall.starts_wait(moved, found.tree, @book, unlinked) {
-      @changes.put_off(@wait)
+    if recall.starts_wait(moved, found.tree, @book, unlinked) and @changes.put_off(@wait) {
       return none
     }
   }
