@@ -425,3 +425,60 @@ test "a linked folder that has left is looked for with all that it held" with sc
     expect run() == CommandResult { stdout: "{guide_moved}checked 3 pages\n" }
   })
 }
+
+test "if the memory can't be written later, it warns once, goes on, and tries again"
+    with scenarios {
+  with_book(handbook, () => {
+    process = watch()
+    before = scenarios.read_file_bytes("mem")
+    give("chmod -w ../mem; mv setup.md guide/setup.md")
+    scenarios.wait(1m)
+    expect log(process).lines().sorted() == setup_moved.lines().sorted()
+    expect process.stderr().count("can't write the memory, and will try again: mem") == 1
+
+    give("chmod +w ../mem")
+    if each(true, false) { process.signal(:term) }
+    scenarios.wait(11s)
+    expect scenarios.read_file_bytes("mem") != before
+  })
+}
+
+test "a memory that's behind leads to no repair being missed or made twice" with scenarios {
+  set_time_limit(120s)
+  chapters: List<(Str, Str)> = [
+    ("1.md", "[two](2.md)"),
+    ("2.md", "Two"),
+    ("3.md", "Three"),
+    ("index.md", "[one](1.md) [two](2.md) [three](3.md)"),
+  ]
+  with_book(chapters, () => {
+    _ = watch()
+    (one, two) = each(("2.md", "3.md"), ("a.md", "b.md"))
+    give("chmod -w ../mem; mv 3.md 4.md; mv 2.md {two}; mv 1.md {one}")
+    operation = 2 * each(1..=200)
+    (_, killed) =
+      sim.pause_at_file_operation(operation, 1m, () => scenarios.wait(3s), _ => scenarios.kill())
+    if operation == 400 { expect killed is none }  // So the whole of the work was tried.
+    if killed is none { scenarios.kill() }
+
+    give("chmod +w ../mem")
+    expect run().exit_code == 0 and page(one) == "[two]({two})"
+    expect page("index.md") == "[one]({one}) [two]({two}) [three](4.md)"
+  })
+}
+
+test "a memory in the folder doesn't keep the watcher busy, even if its writes fail"
+    with scenarios {
+  with_book(album, () => {
+    _ = watch("book/.mem")
+    give("echo 9 > 2.png")
+    if each(true, false) {
+      scenarios.main_host().edit_disk(disk => { disk.free_bytes = 0 })
+    }
+
+    scenarios.wait(2s)
+    changes = scenarios.main_host().edit_disk(disk => disk.changes_tried)
+    scenarios.wait(5s)
+    expect scenarios.main_host().edit_disk(disk => disk.changes_tried) == changes
+  })
+}

@@ -16,7 +16,10 @@ pub type Memory {
   known: Knowledge,
   contents: Map<Entry, Content>,  // so that a file is only read once, even if its scan is dropped
   has_caught_up: Bool = false,
-  awaited: Set<Text> = Set(),  // the paths for which this round has been put off
+  awaited: Set<Text> = Set(),            // the paths for which this round has been put off
+  pub readonly is_behind: Bool = false,  // The last write failed.
+  saved_names: Set<Text> = Set(),        // the paths in the last write that didn't
+  has_reused_name: Bool = false,         // A file has moved to one of those since.
 }
 
 // Also returns the pages as they were remembered.
@@ -236,6 +239,7 @@ pub fn Memory.update(edit self, book: Handbook, moved: Moves, take dropped: List
   kept.retain(page => @known.departed.has(page.path))
   @known.departed_pages = kept
 
+  if @saved_names.any(name => (moved.origin_of(name) else name) != name) { @has_reused_name = true }
   @known.files = @files_in(book.tree)
   current = Set.of(book.tree.entries.values())
   @contents.retain((entry, _) => current.has(entry))
@@ -276,5 +280,29 @@ pub fn Memory.note_repairs(edit self, trails: Tracker) {
 // `unlisted` has the files that have left, and whose links haven't been listed yet.
 pub fn Memory.save(edit self, book: Handbook, unlisted: [Text]) {
   @known.unlisted = unlisted
+  @is_behind = true
   @file.save(@known, book.pages)
+  @is_behind = false
+  @saved_names = Set.of(@known.files.keys() + @known.departed.keys())
+  @has_reused_name = false
+}
+
+// While the file is behind, a later run would have only its old state to go by. Returns the pages
+// whose repairs have to wait, since they could mislead that run.
+pub fn Memory.held_pages(self, book: Handbook) -> Set<Text> {
+  var held = Set<Text>()
+  if not @is_behind { return held }
+  for page in book.pages {
+    // A repaired link may look just as another did, and be repaired twice.
+    if @has_reused_name { held.add(page.path) }
+
+    // A moved page can't be found once it's repaired, so the links to it have to come first.
+    for link in page.links {
+      if link.is_stale() and link.target != page.path and not @saved_names.has(link.target) {
+        held.add(link.target)
+      }
+    }
+  }
+
+  held
 }

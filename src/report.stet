@@ -76,6 +76,10 @@ pub fn unfinished(page: Str, failure: io.Error) {
   warn("repaired {page}, but a later step failed: {failure.reason}")
 }
 
+pub fn unremembered(failure: io.Error) {
+  warn("can't write the memory, and will try again: {failure.unquoted()}")
+}
+
 fn shown(link: Link) -> Text { system.decode_file_name(link.destination()) }
 
 // Names and links are other people's text, so their control characters are escaped.

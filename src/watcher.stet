@@ -103,6 +103,8 @@ fn Watcher.finish(edit self) {
   while @changes.due() is not none and not @run_round_if_due() {
     @changes.idle(@root, @time_to_next_round())
   }
+
+  if @recall?.is_behind == true { @try_to_remember() }
 }
 
 fn Watcher.time_to_next_round(self) -> Duration {
@@ -116,8 +118,11 @@ fn Watcher.run_round_if_due(edit self) -> Bool {
   moved = @settle(edit findings) else return false
 
   // A later run has to know what each link is for, before any of them is changed.
-  if edit @recall is some(recall) { recall.plan_repairs(@root, @book, moved) }
-  @remember()
+  if edit @recall is some(recall) {
+    recall.plan_repairs(@root, @book, moved)
+    if @reported is none { recall.save(@book, @unlisted) } else { @try_to_remember() }
+  }
+
   @repair_pages(moved, edit findings) catch Interrupted(_) {
     @changes.look_again()
     return false
@@ -126,17 +131,22 @@ fn Watcher.run_round_if_due(edit self) -> Bool {
   @find_broken_links(edit findings)
   findings.print_new(since: @reported else Findings())
   if edit @recall is some(recall) { recall.note_repairs(@changes.trails) }
-  @remember()
+  @try_to_remember()
   if @reported is none { report.started(@book.pages.size, @is_once) }
   @reported = findings
 
-  has_work_left = not @unread.is_empty() or @book.pages.any(page => page.is_stale())
+  has_work_left =
+    not @unread.is_empty() or @recall?.is_behind == true or @book.pages.any(page => page.is_stale())
   @retry_at = if has_work_left { Clock.monotonic() + retry_interval } else { none }
   true
 }
 
-fn Watcher.remember(edit self) {
-  if edit @recall is some(recall) { recall.save(@book, @unlisted) }
+fn Watcher.try_to_remember(edit self) {
+  edit recall = @recall else return
+  has_warned = recall.is_behind
+  recall.save(@book, @unlisted) catch e {
+    if not has_warned { report.unremembered(e) }
+  }
 }
 
 // Brings the handbook up to date with the disk. Returns none, and leaves it as it was, if something
@@ -264,8 +274,14 @@ fn Watcher.read_changed_pages(
 }
 
 fn Watcher.repair_pages(edit self, moved: Moves, edit findings: Findings) {
+  held = @recall?.held_pages(@book) else Set()
   for edit page in @book.pages {
     if not page.is_stale() { continue }
+    if held.has(page.path) {
+      findings.add_warning("can't repair {page.path} yet: the memory can't be written")
+      continue
+    }
+
     repair_page(edit page, @root, edit @changes, moved, @book.tree) catch e {
       reason = match e {
         Interrupted(stop) => fail stop
