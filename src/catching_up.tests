@@ -482,3 +482,70 @@ test "a memory in the folder doesn't keep the watcher busy, even if its writes f
     expect scenarios.main_host().edit_disk(disk => disk.changes_tried) == changes
   })
 }
+
+test "a killed run's repair isn't mistaken if the pictures are renumbered again" with scenarios {
+  with_book(album, () => {
+    give(renaming)
+    operation = each(1..=200)
+    was_cut = cut_run_short(operation)
+    if operation == 200 { expect not was_cut }  // So no operation was left out.
+
+    give("mv 3.png 4.png; {renaming.cut(';').0}")
+    added = each("", "[Top](index.md)\n")
+    if not added.is_empty() { write_file("book/index.md", added + page("index.md")) }
+    expect run().exit_code == 0 and page("index.md") == "{added}![one](3.png) ![two](4.png)"
+  })
+}
+
+type Chapter = Int where 0 <= it < 3
+type Place = Int where 0 <= it < 6
+
+type Step =
+  | rename(Chapter, Place)
+  | copy_and_remove(Chapter, Place)
+  | killed_run(Operation)
+  | whole_run
+
+type Steps = List<Step> where it.size <= 16
+
+const places: List<Str> = ["a.md", "b.md", "c.md", "x/a.md", "x/b.md", "x/y/a.md"]
+
+// Each chapter begins with its number, and has a link to each chapter in turn, all with one label.
+fn check_links(chapter: Int, paths: [Text]) {
+  lines = page(paths[chapter]).lines().map(line => copy line)
+  expect lines.size == 4 and lines[0] == "{chapter}"
+  for target, line in lines[1..] {
+    var names = paths[chapter].split('/').list()
+    _ = names.pop()
+    link = line.strip_prefix("[](")?.strip_suffix("#s)") else panic("{line} isn't a link")
+    for name in link.split('/') {
+      if name == ".." { expect names.pop() is not none } else { names.push(name) }
+    }
+
+    expect names.join("/") == paths[target]
+  }
+}
+
+test "after any unseen moves, with any runs and kills between them, each link reaches its page" (
+  steps: Steps,
+) with scenarios {
+  texts = [0, 1, 2].map(chapter => "{chapter}\n[](a.md#s)\n[](b.md#s)\n[](c.md#s)")
+  with_book([("a.md", texts[0]), ("b.md", texts[1]), ("c.md", texts[2])], () => {
+    var paths: List<Text> = ["a.md", "b.md", "c.md"]
+    for step in steps {
+      match step {
+        :rename(chapter, place) | :copy_and_remove(chapter, place) => {
+          (from, to) = (copy paths[chapter], places[place])
+          if paths.has(to) { continue }
+          give(if step is :rename(_, _) { "mv {from} {to}" } else { "cp {from} {to}; rm {from}" })
+          paths[chapter] = to
+        }
+        :killed_run(operation) => _ = cut_run_short(operation)
+        :whole_run => expect run().exit_code == 0
+      }
+    }
+
+    expect run().exit_code == 0
+    for chapter in 0..3 { check_links(chapter, paths) }
+  })
+}

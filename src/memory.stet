@@ -265,6 +265,31 @@ fn digest_after_repair(take page: Page, root: io.Folder, moved: Moves, now: Tree
   sha256.sha256(current.repair(bytes, now.top).bytes)
 }
 
+// A killed run may have made a planned repair. Then the page's links have to be the repaired ones
+// before they follow any later moves. If it has been edited too, the likelier version counts.
+pub fn Memory.adopt_unsaved_repairs(
+  self,
+  edit known_pages: List<Page>,
+  moved: Moves,
+  now: Tree,
+  page_bytes: Map<Text, List<u8>>,
+) {
+  if @has_caught_up { return }
+  for edit page in known_pages {
+    marks = @known.files[page.path]
+    if marks.planned is none { continue }
+    path = moved.path_of(page.path) else continue
+    bytes = page_bytes.get(path) else continue
+    if now.entries[path].identity == marks.identity { continue }
+
+    repaired = page.as_repaired()
+    if marks.planned == sha256.sha256(bytes)
+        or repaired.count_links_in(bytes, now.top) > page.count_links_in(bytes, now.top) {
+      page = repaired
+    }
+  }
+}
+
 // Takes in the new files that the repairs have made.
 pub fn Memory.note_repairs(edit self, trails: Tracker) {
   for path, identity in trails.identities {

@@ -267,6 +267,36 @@ pub fn Page.adopt(edit self, take links: List<Link>) {
   @links = links
 }
 
+// The page with the links that its repair would have, though not at their offsets.
+pub fn Page.as_repaired(self) -> Page {
+  folder = routes.folders_of(@path)
+  var page = self
+  page.adopt(@links.map(link => {
+    if not link.is_stale() { return link }
+    route = routes.between(folder, Route.parse(link.target))
+    Link { ..link, path: urls.spell(route, like: link.path), route, reaches: link.target }
+  }))
+
+  page
+}
+
+// How many of the page's links `bytes` has, in their order and with the same text before them.
+pub fn Page.count_links_in(self, bytes: [u8], top: Top) -> Int {
+  var positions = Map<(List<u8>, List<u8>), List<Int>>()
+  for at, link in parse(top, @path, bytes) {
+    positions.get_or_insert((link.lead, link.path), []).push(at)
+  }
+
+  var count = 0, previous = -1
+  for link in @links {
+    places = positions.get((link.lead, link.path)) else continue
+    previous = places.get(places.partition_point(at => at <= previous)) else continue
+    count += 1
+  }
+
+  count
+}
+
 // Repairs `bytes`, which must be what the page last reread.
 pub fn Page.repair(self, bytes: [u8], top: Top) -> Repair {
   proved require are_written_in(@links, bytes)

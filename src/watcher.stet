@@ -191,7 +191,11 @@ fn Watcher.settle(edit self, edit findings: Findings) -> Moves? {
 
   @unlisted = moved.gaps(found.tree)
   @book.note_arrivals(found.tree, moved, Clock.monotonic(), @wait)
-  if edit @recall is some(recall) { @book.pages.append(recall.take_departed_pages()) }
+  if edit @recall is some(recall) {
+    recall.adopt_unsaved_repairs(edit @book.pages, moved, found.tree, contents)
+    @book.pages.append(recall.take_departed_pages())
+  }
+
   dropped = @book.update(found.tree, moved, contents, unfinished: unread)
   gaps = Set.of(@unlisted)
   for edit page in @book.pages {
