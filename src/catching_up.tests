@@ -549,3 +549,14 @@ test "after any unseen moves, with any runs and kills between them, each link re
     for chapter in 0..3 { check_links(chapter, paths) }
   })
 }
+
+test "a repair that had to wait is finished if the writer has made only part of it" with scenarios {
+  text = "![a](1.png) ![b](1.png) ![c](2.png)"
+  with_book([("index.md", text)] + album[1..], () => {
+    give("chmod -w index.md; {renaming}")
+    expect run().exit_code == 3
+    write_file("book/.new", text.replace("1.png", "2.png"))
+    give("mv .new index.md")
+    expect run().exit_code == 0 and page("index.md") == "![a](2.png) ![b](2.png) ![c](3.png)"
+  })
+}

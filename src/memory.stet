@@ -266,7 +266,7 @@ fn digest_after_repair(take page: Page, root: io.Folder, moved: Moves, now: Tree
 }
 
 // A killed run may have made a planned repair. Then the page's links have to be the repaired ones
-// before they follow any later moves. If it has been edited too, the likelier version counts.
+// before they follow any later moves. It may have been edited since, too.
 pub fn Memory.adopt_unsaved_repairs(
   self,
   edit known_pages: List<Page>,
@@ -283,10 +283,9 @@ pub fn Memory.adopt_unsaved_repairs(
     if now.entries[path].identity == marks.identity { continue }
 
     repaired = page.as_repaired()
-    if marks.planned == sha256.sha256(bytes)
-        or repaired.count_links_in(bytes, now.top) > page.count_links_in(bytes, now.top) {
-      page = repaired
-    }
+    looks_repaired =
+      repaired.has_links_in_order(bytes, now.top) and not page.has_links_in_order(bytes, now.top)
+    if looks_repaired or marks.planned == sha256.sha256(bytes) { page = repaired }
   }
 }
 

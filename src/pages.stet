@@ -280,21 +280,15 @@ pub fn Page.as_repaired(self) -> Page {
   page
 }
 
-// How many of the page's links `bytes` has, in their order and with the same text before them.
-pub fn Page.count_links_in(self, bytes: [u8], top: Top) -> Int {
-  var positions = Map<(List<u8>, List<u8>), List<Int>>()
-  for at, link in parse(top, @path, bytes) {
-    positions.get_or_insert((link.lead, link.path), []).push(at)
+// True if `bytes` has all of the page's links, in their order and with the same text before them.
+pub fn Page.has_links_in_order(self, bytes: [u8], top: Top) -> Bool {
+  var count = 0
+  for link in parse(top, @path, bytes) {
+    next = @links.get(count) else break
+    if next.lead == link.lead and next.path == link.path { count += 1 }
   }
 
-  var count = 0, previous = -1
-  for link in @links {
-    places = positions.get((link.lead, link.path)) else continue
-    previous = places.get(places.partition_point(at => at <= previous)) else continue
-    count += 1
-  }
-
-  count
+  count == @links.size
 }
 
 // Repairs `bytes`, which must be what the page last reread.
