@@ -560,3 +560,30 @@ test "a repair that had to wait is finished if the writer has made only part of 
     expect run().exit_code == 0 and page("index.md") == "![a](2.png) ![b](2.png) ![c](3.png)"
   })
 }
+
+test "a page that has left isn't taken for its slow save's temporary file" with scenarios {
+  with_book(handbook, () => {
+    process = watch()
+    give("mv setup.md setup.md~", gap: 1m)
+    give("cp setup.md~ tmp; mv tmp setup.md", gap: 500ms)
+    expect log(process) == setup_left
+  })
+}
+
+test "the links of a page that's half copied aren't listed" with scenarios {
+  with_book(handbook, () => {
+    process = watch()
+    {
+      file = io.open_to_write("book/guide/setup.md")
+      file.write_at(0, "[Home](index.md)")
+      scenarios.wait(500ms)
+      file.write_at(0, page("setup.md"))
+      file.close()
+    } catch e {
+      panic("{e}")
+    }
+
+    give("rm setup.md")
+    expect log(process) == setup_moved
+  })
+}

@@ -152,21 +152,23 @@ pub fn Memory.starts_wait(
   unlinked: Set<Text>,
 ) -> Bool {
   count = @awaited.size
-  doubts = if @has_caught_up {
-    @new_copies(moved, now, book)
-  } else {
-    names_that_may_come_back(moved, now, unlinked)
-  }
-
-  @awaited.extend(doubts)
+  @awaited.extend(@names_that_may_come_back(moved, now, unlinked))
+  if @has_caught_up { @awaited.extend(@new_copies(moved, now, book)) }
   @awaited.size > count
 }
 
-// A run may start in the middle of a save.
-fn names_that_may_come_back(moved: Moves, now: Tree, unlinked: Set<Text>) -> List<Text> {
+// A run may start in the middle of a save, and a slow save's temporary file may seem to be the page
+// that has left.
+fn Memory.names_that_may_come_back(
+  self,
+  moved: Moves,
+  now: Tree,
+  unlinked: Set<Text>,
+) -> List<Text> {
   moved.list().filter_map(move => {
+    is_unseen = not @has_caught_up or @known.departed.has(move.from)
     is_settled = now.has(move.from) or now.is_folder(move.to) or unlinked.has(move.from)
-    if is_settled { none } else { copy move.from }
+    if is_unseen and not is_settled { copy move.from } else { none }
   })
 }
 
@@ -190,7 +192,10 @@ fn Memory.new_copies(self, moved: Moves, now: Tree, book: Handbook) -> List<Text
 
   changed.retain((path, marks) => {
     is_copy = marks.content is :bytes(_) and originals.has(marks.content)
-    linked_identities.has(marks.identity)
+    may_be_half_copied =
+      marks.content is :unknown and names.is_page(path) and moved.origin_of(path) is none
+    may_be_half_copied
+      or linked_identities.has(marks.identity)
       or (is_copy and (linked_contents.has(marks.content) or targets.has(path)))
   })
 
