@@ -3,7 +3,7 @@ import io
 import sha256
 import ./handbook { Handbook }
 import ./matching { Content, Digest, Files, Marks }
-import ./memory_file { Knowledge, MemoryFile }
+import ./memory_file { Knowledge, MemoryFile, Mount }
 import ./moves { Moves }
 import ./names
 import ./pages { Page }
@@ -23,8 +23,12 @@ pub type Memory {
 }
 
 // Also returns the pages as they were remembered.
-pub fn open(path: Path) -> (Memory, List<Page>) {
-  (file, known, known_pages) = memory_file.open(path)
+pub fn open(path: Path, root: io.Folder) -> (Memory, List<Page>) {
+  top = root.stat() else fail root.error("", :missing)
+  (file, saved, known_pages) = memory_file.open(path)
+  var known = saved
+  known.remount(Mount { device: top.device, inode: top.inode })
+
   var contents = Map<Entry, Content>()
   for _, marks in known.files {
     if marks.stat is some(stat) {

@@ -11,6 +11,7 @@ const heading = "relink's memory\n"
 const checksum_size = 32
 
 pub data Knowledge {
+  top: Mount? = none,
   files: Files = Map(),
   unlisted: List<Text> = [],  // files that have left, and whose links haven't been listed yet
   departed: Files = Map(),    // those that have left, and are still looked for
@@ -18,6 +19,26 @@ pub data Knowledge {
 }
 
 pub Knowledge is Bytes { is_saved = true }
+
+// The numbers of the tree's top folder.
+pub data Mount { device: Int, inode: Int }
+
+// A disk may get another number each time that it's mounted, and its files are still the same ones.
+pub fn Knowledge.remount(edit self, top: Mount) {
+  earlier = replace(edit @top, top) else return
+  if earlier.inode != top.inode or earlier.device == top.device { return }
+  renumber(edit @files, earlier.device, top.device)
+  renumber(edit @departed, earlier.device, top.device)
+}
+
+fn renumber(edit files: Files, from: Int, to: Int) {
+  for path in files.keys() {
+    edit marks = files[path]
+    if marks.identity.device != from { continue }
+    marks.identity.device = to
+    if edit marks.stat is some(stat) { stat.device = to }
+  }
+}
 
 // The file is damaged, or was never a memory.
 pub data NotAMemory { name: Text }

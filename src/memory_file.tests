@@ -39,3 +39,11 @@ test "a memory that can't be written is refused, though nothing has changed" {
   Fs.free_bytes = 0
   expect open("mem") fails io.Error { reason: :full, .. }
 }
+
+test "files are the same ones if their disk has a new number, but not if they're on another" {
+  var knowledge = sample().0
+  knowledge.remount(Mount { device: 1, inode: 9 })
+  inode = each(9, 10)
+  knowledge.remount(Mount { device: 2, inode })
+  expect knowledge.files["a.md"].identity.device == if inode == 9 { 2 } else { 1 }
+}

@@ -76,7 +76,7 @@ pub fn run(top: Path, wait: Duration, memory_path: Path?, is_once: Bool) -> Bool
   }
 
   if memory_path is some(path) {
-    (recall, known_pages) = memory.open(path)
+    (recall, known_pages) = memory.open(path, watcher.root)
     watcher.recall = recall
     watcher.book.pages = known_pages
   }
