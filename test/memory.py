@@ -1,0 +1,136 @@
+#!/usr/bin/env python3
+"""Tries the built program, $PROGRAM, with a memory, on a real disk."""
+import contextlib
+import os
+import re
+import subprocess
+import tempfile
+import time
+from pathlib import Path
+
+PROGRAM = os.path.abspath(os.environ["PROGRAM"])
+HERE = os.getcwd()
+WATCH = [PROGRAM, "book", "--memory", "mem"]
+HANDBOOK = {
+    "index.md": "[Setup](setup.md#linux) [Guide](guide/)",
+    "setup.md": "[Home](index.md) ![s](img/s.png)",
+    "guide/rules.md": "[Setup](../setup.md)",
+    "img/s.png": "png",
+}
+SETUP_MOVED = """moved setup.md -> guide/setup.md
+repaired guide/rules.md:1: ../setup.md -> setup.md
+repaired guide/setup.md:1: index.md -> ../index.md
+repaired guide/setup.md:1: img/s.png -> ../img/s.png
+repaired index.md:1: setup.md#linux -> guide/setup.md#linux
+"""
+GUIDE_MOVED = """moved guide -> all/guide
+repaired all/guide/rules.md:1: ../setup.md -> ../../setup.md
+repaired index.md:1: guide/ -> all/guide/
+"""
+ALBUM = {"index.md": "![one](1.png) ![two](2.png)", "1.png": "1", "2.png": "2"}
+RENUMBERED = "![one](2.png) ![two](3.png)"
+
+
+def run():
+    done = subprocess.run(WATCH + ["--once"], stdout=subprocess.PIPE, text=True, timeout=120)
+    return done.returncode, done.stdout
+
+
+def give(commands):
+    subprocess.run(["sh", "-ec", commands], cwd="book", check=True)
+
+
+def begin(files):
+    os.chdir(tempfile.mkdtemp(dir=HERE))
+    for name, text in files.items():
+        Path("book", name).parent.mkdir(parents=True, exist_ok=True)
+        Path("book", name).write_text(text)
+    assert run()[0] == 0
+
+
+@contextlib.contextmanager
+def running(command, until):
+    """Waits for a line that begins with `until`, and ends the process with SIGKILL."""
+    with subprocess.Popen(command, stdout=subprocess.PIPE, text=True) as process:
+        try:
+            assert any(line.startswith(until) for line in process.stdout)
+            yield process
+        finally:
+            process.kill()
+
+
+def log_while_watching(commands):
+    with running(WATCH, "watching") as watcher:
+        give(commands)
+        watcher.terminate()
+        return watcher.stdout.read()
+
+
+def move_and_edit():
+    begin(HANDBOOK)
+    if subprocess.check_output(["stat", "-c", "%W", "book"]) == b"0\n":
+        return  # This takes birth times.
+    give("mv setup.md guide/; echo more >> guide/setup.md")
+    assert run() == (0, SETUP_MOVED + "checked 3 pages\n")
+    assert run() == (0, "checked 3 pages\n")
+
+    # The repair made it a new file, and the memory knows that one.
+    give("mv guide/rules.md .")
+    assert run()[0] == 0
+    give("mv rules.md guide/; echo more >> guide/rules.md")
+    assert run()[0] == 0
+    assert Path("book/guide/rules.md").read_text() == "[Setup](setup.md)more\n"
+
+    # The new 2.png is likely to get the old one's inode, as well as its size and time.
+    begin(ALBUM)
+    give("touch -r 1.png 2.png")
+    run()
+    give("cp -p 2.png 3.png; rm 2.png; cp -p 1.png 2.png; rm 1.png")
+    assert run()[0] == 0 and Path("book/index.md").read_text() == RENUMBERED
+
+
+def copy_and_remove():
+    commands = "mkdir all; cp -r guide all/; rm -r guide"
+    begin(HANDBOOK)
+    give(commands)
+    assert run() == (0, GUIDE_MOVED + "checked 3 pages\n")
+    begin(HANDBOOK)
+    assert log_while_watching(commands) == GUIDE_MOVED
+    begin(HANDBOOK)
+    assert log_while_watching("ln setup.md guide/; sleep 0.2; rm setup.md") == SETUP_MOVED
+
+
+def kill_during_repairs():
+    begin(ALBUM | {f"{n}.md": ALBUM["index.md"] for n in range(1999)})
+    give("mv 2.png 3.png; mv 1.png 2.png")
+    with running(WATCH + ["--once"], "repaired"):
+        pass
+    assert run()[0] == 0
+    assert [page.read_text() for page in Path("book").glob("[!.]*.md")] == [RENUMBERED] * 2000
+
+
+def start_with_nothing_changed():
+    def text_of(n):
+        targets = [(n * 31 + k * 977) % 20_000 for k in range(10)]
+        return "".join(f"{'Some words. ' * 9}[{k}](../part{k % 100}/{k}.md#s)\n" for k in targets)
+
+    def start(command):
+        started = time.monotonic()
+        with running(command, "watching 20,000 pages") as watcher:
+            seconds = time.monotonic() - started
+            return seconds, int(re.search(r"\d+", Path(f"/proc/{watcher.pid}/io").read_text())[0])
+
+    picture_size = 200_000_000
+    begin({f"part{n % 100}/{n}.md": text_of(n) for n in range(20_000)})
+    give(f"truncate -s {picture_size} large.png")
+    run()
+    starts = [(start([PROGRAM, "book"]), start(WATCH)) for _ in range(3)]
+    (plain, _), (remembering, bytes_read) = map(min, zip(*starts))
+    print(f"a start takes {plain:.2f} s, or {remembering:.2f} s with a memory")
+    assert remembering <= 2 * plain and bytes_read < picture_size
+
+
+move_and_edit()
+copy_and_remove()
+kill_during_repairs()
+start_with_nothing_changed()
