@@ -151,14 +151,39 @@ fn old_names(
   (carried + plain).filter(((_, name)) => present.get(name)?.identity.is_folder == false)
 }
 
+// The file's own name has a file that no rule found, and no folder has brought another's there.
+spec fn was_saved(origin: Text, names: [(Text, Text)], found: Pairs) -> Bool {
+  names.has((origin, origin))
+    and not found.origins.has(origin)
+    and every other in names { other.1 != origin or other.0 == origin }
+}
+
 // A file whose old name holds one that no rule found was saved, and hasn't moved.
 fn Pairs.keep_saved(edit self, names: [(Text, Text)]) {
-  for (origin, name) in names.filter(((_, path)) => not @origins.has(path)) {
-    if @paths.get(origin) != origin and not @origins.has(name) { @redirect(origin, name) }
+  claim every origin: Text {
+    if was_saved(origin, names, old self) { @paths.get(origin) == origin }
+  }
+
+  found = copy self
+  for at, (origin, name) in names {
+    invariant every saved: Text {
+      if was_saved(saved, names, found) {
+        @paths.get(saved) == saved or (not @origins.has(saved) and names[at..].has((saved, saved)))
+      }
+    }
+
+    if found.origins.has(name) or @origins.has(name) or @paths.get(origin) == origin { continue }
+    @redirect(origin, name)
   }
 
   // A save's backup is a new version of the one that it overwrote.
-  for (origin, name) in names { @add(origin, name) }
+  for (origin, name) in names {
+    invariant every saved: Text {
+      if was_saved(saved, names, found) { @paths.get(saved) == saved }
+    }
+
+    @add(origin, name)
+  }
 }
 
 fn Pairs.redirect(edit self, origin: Str, path: Str) {

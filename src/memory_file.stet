@@ -74,6 +74,9 @@ fn would_be_hidden(file: Path, folder: Path) -> Bool {
 
 // Makes the file if it's missing. Otherwise it's written back, to find out now whether it can be.
 pub fn open(path: Path) -> (MemoryFile, Knowledge, List<Page>) {
+  // What's there is never overwritten unless it was found to be a memory.
+  claim before MemoryFile.write(_, written) { last decode(written) returned some(_) }
+
   saved = match io.stat(path)?.kind {
     none => encode(Knowledge {}, [])
     some(:file) => io.read(path)
@@ -92,6 +95,9 @@ pub fn MemoryFile.save(edit self, knowledge: Knowledge, known_pages: List<Page>)
 }
 
 pub fn MemoryFile.write(edit self, encoded: [u8]) {
+  claim never uses files except [files.read, io.save]
+  claim before io.save(to, written, _) { identical(to, old @path) and written == encoded }
+
   checksum = encoded.last_items(checksum_size)
   if @checksum == checksum { return }
   @checksum = []

@@ -113,11 +113,14 @@ fn Watcher.time_to_next_round(self) -> Duration {
 
 // Returns true if it ran a round to the end.
 fn Watcher.run_round_if_due(edit self) -> Bool {
+  // A later run has to know what each link is for, before any of them is changed.
+  claim before Watcher.repair_pages(watcher, _, _) {
+    watcher.recall is none or (Memory.plan_repairs returned _ and Memory.save called)
+  }
+
   if @time_to_next_round() > 0s { return false }
   var findings = Findings()
   moved = @settle(edit findings) else return false
-
-  // A later run has to know what each link is for, before any of them is changed.
   if edit @recall is some(recall) {
     recall.plan_repairs(@root, @book, moved)
     if @reported is none { recall.save(@book, @unlisted) } else { @try_to_remember() }
