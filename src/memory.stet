@@ -108,13 +108,16 @@ pub fn Memory.complete(
   seen.revise(found, @known.files.keys() + @known.unlisted, now, unlinked)
 }
 
-// Leaves out a file that was seen to be saved and then to leave, if its backup would be found.
+// Leaves out a file that the trails have lost, if all that's left of it is a save's backup or
+// another's new version.
 fn Memory.sought(self, seen: Moves, trails: Tracker, present: Files) -> Files {
   identities = Set.of(present.map((_, marks) => marks.identity))
   var sought = copy @known.files
   for origin, identity in trails.identities {
     is_backup = trails.latest(origin) != identity and identities.has(identity)
-    if is_backup and seen.path_of(origin) is none { sought.swap_remove(origin) }
+    if (is_backup or trails.superseded.has(origin)) and seen.path_of(origin) is none {
+      sought.swap_remove(origin)
+    }
   }
 
   // One that left earlier is forgotten once another has its name.

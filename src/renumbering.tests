@@ -189,3 +189,14 @@ test "an unlinked picture stays old if a scan is ahead of the reports about it" 
     ],
   )
 }
+
+test "a picture is replaced, not displaced, by an unlinked one that was just saved" with scenarios {
+  renumber(
+    [0],
+    [
+      (:save(1, :after_backup), :in_scan, :one_wait),
+      (:save(1, :after_backup), :short, :no_pause),
+      (:replace(0, 1, :after_backup), :no_gap, :one_wait),
+    ],
+  )
+}

@@ -611,3 +611,13 @@ test "a page that's saved unchanged, with a backup just like it, is repaired aft
   backup = Backup { name: :other_page, is_slow: false, uses_temporary_file: false, is_kept: true }
   reorganize([([:save(0, :with_backup(backup), :unchanged), :move_page(0, :xy, :d)], :long)])
 }
+
+test "links don't follow a backup with the bytes of a page that's saved twice and removed"
+    with scenarios {
+  backup = Backup { name: :other_file, is_slow: false, uses_temporary_file: false, is_kept: true }
+  reorganize([
+    ([:save(2, each(Saving.in_place, :by_rename), :unchanged)], :short),
+    ([:save(2, :with_backup(backup), :unchanged)], :one_wait),
+    ([:remove(2, :hide)], :short),
+  ])
+}

@@ -36,7 +36,9 @@ pub type Tracker {
   successors: Map<Text, Identity> = Map(),
   successor_owners: Map<Identity, Text> = Map(),
   outdated: Set<Text> = Set(),  // the origins whose first files were seen to be replaced
-  saved: Set<Text> = Set(),  // those, and the ones that were seen to be written in place
+  saved: Set<Text> = Set(),     // those, and the ones that were seen to be written in place
+  // The origins whose files were seen to become backups, or new versions of others.
+  pub readonly superseded: Set<Text> = Set(),
   unidentified: Set<Text> = Set(),  // the origins that were saved, and may have a new successor
   pub readonly places: Map<Text, Text>,  // by origin, for the files that are still in sight
   pub readonly origins: Map<Text, Text>,  // the reverse
@@ -407,7 +409,11 @@ fn Tracker.settle_at(edit self, origin: Str, place: Str) {
   claim @places.get(origin) == place
   claim keeps_other_names(old self, self, place)
 
-  if @places.get(origin) is some(previous) { @origins.swap_remove(previous) }
+  if @places.get(origin) is some(previous) {
+    @origins.swap_remove(previous)
+    @superseded.add(origin)
+  }
+
   if @origins.get(place) is some(replaced) { @places.swap_remove(replaced) }
   @places[origin] = place
   @origins[place] = origin
@@ -491,6 +497,7 @@ fn Tracker.note_new_version(edit self, departure: Departure, to: Str, is_folder:
   claim if departure.carried.get("") is some(temporary) { @exits.get(temporary) == :removed }
 
   for _, temporary in departure.carried { @disown(temporary) }
+  @superseded.extend(departure.carried.values())
   if not is_folder { @note_stranger(to, false, none) }
   if departure.carried.get("") is some(temporary) { @exits[temporary] = :removed }
 }
@@ -569,6 +576,7 @@ fn Tracker.replaced_by(self, departure: Departure, to: Str) -> (Text, Text)? {
 // For a page, that's a save. Two pictures may yet turn out to be trading names.
 fn Tracker.stand_in_for(edit self, origin: Str, stand_in: Str, place: Str) {
   @disown(stand_in)
+  @superseded.add(stand_in)
   @disown(origin)
   @settle_at(origin, place)
   @unidentified.add(origin)
