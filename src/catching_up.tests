@@ -511,6 +511,11 @@ type Steps = List<Step> where it.size <= 16
 const places: List<Str> = ["a.md", "b.md", "c.md", "x/a.md", "x/b.md", "x/y/a.md"]
 
 // Each chapter begins with its number, and has a link to each chapter in turn, all with one label.
+fn with_chapters(scene: fn()) {
+  texts = [0, 1, 2].map(chapter => "{chapter}\n[](a.md#s)\n[](b.md#s)\n[](c.md#s)")
+  with_book([("a.md", texts[0]), ("b.md", texts[1]), ("c.md", texts[2])], scene)
+}
+
 fn check_links(chapter: Int, paths: [Text]) {
   lines = page(paths[chapter]).lines().map(line => copy line)
   expect lines.size == 4 and lines[0] == "{chapter}"
@@ -529,8 +534,7 @@ fn check_links(chapter: Int, paths: [Text]) {
 test "after any unseen moves, with any runs and kills between them, each link reaches its page" (
   steps: Steps,
 ) with scenarios {
-  texts = [0, 1, 2].map(chapter => "{chapter}\n[](a.md#s)\n[](b.md#s)\n[](c.md#s)")
-  with_book([("a.md", texts[0]), ("b.md", texts[1]), ("c.md", texts[2])], () => {
+  with_chapters(() => {
     var paths: List<Text> = ["a.md", "b.md", "c.md"]
     for step in steps {
       match step {
@@ -585,5 +589,34 @@ test "the links of a page that's half copied aren't listed" with scenarios {
 
     give("rm setup.md")
     expect log(process) == setup_moved
+  })
+}
+
+test "a copy that passes through a picture's old name isn't taken for its save" with scenarios {
+  with_book(album, () => {
+    process = watch()
+    give("mv 2.png 3.png; cp 1.png 2.png; rm 1.png; mv 2.png 9.png", gap: each(0s, 200ms))
+    expect not log(process).contains("broken") and page("index.md") == "![one](9.png) ![two](3.png)"
+  })
+}
+
+type Gap = Int where 0 <= it <= 1500
+type Copies = List<(Chapter, Place, Gap)> where it.size <= 8
+
+test "after any copying and removing under a watcher, each link reaches its page" (copies: Copies)
+    with scenarios {
+  with_chapters(() => {
+    process = watch()
+    var paths: List<Text> = ["a.md", "b.md", "c.md"]
+    for (chapter, place, gap) in copies {
+      (from, to) = (copy paths[chapter], places[place])
+      if paths.has(to) { continue }
+      give("cp {from} {to}; rm {from}")
+      paths[chapter] = to
+      scenarios.wait(Duration.from_ms(gap))
+    }
+
+    expect not log(process).contains("broken")
+    for chapter in 0..3 { check_links(chapter, paths) }
   })
 }

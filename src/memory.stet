@@ -132,16 +132,21 @@ fn Memory.sought(self, seen: Moves, trails: Tracker, present: Files) -> Files {
 // The trails have the last word on each file that they find, unless it seems to have been saved.
 // Its new file may then be another that was copied there, so long as that wasn't a temporary one.
 fn Memory.settled(self, seen: Moves, trails: Tracker, present: Files) -> Map<Text, Text> {
-  var identities = Set<Identity>(), temporary = Set<Content>(), settled = Map<Text, Text>()
+  remaining = Set.of(present.map((_, marks) => marks.identity))
+  var identities = Set<Identity>(), vanished = Set<Content>(), temporary = Set<Content>()
   for origin, marks in @known.files {
     identities.add(marks.identity)
+    if marks.content is not :bytes(_) { continue }
+    if not remaining.has(marks.identity) { vanished.add(marks.content) }
     if trails.has_left_as_newcomer(origin) { temporary.add(marks.content) }
   }
 
-  for origin, _ in @known.files {
+  var settled = Map<Text, Text>()
+  for origin, earlier in @known.files {
     path = seen.path_of(origin) else continue
-    marks = present[path]
-    if path != origin or identities.has(marks.identity) or temporary.has(marks.content) {
+    Marks { identity, content, .. } = present[path]
+    may_be_another = path == origin or (content != earlier.content and vanished.has(content))
+    if not may_be_another or identities.has(identity) or temporary.has(content) {
       settled[origin] = path
     }
   }
