@@ -620,3 +620,22 @@ test "after any copying and removing under a watcher, each link reaches its page
     for chapter in 0..3 { check_links(chapter, paths) }
   })
 }
+
+test "a copy isn't missed if it's copied on and removed at any point in a scan" with scenarios {
+  with_book(handbook, () => {
+    process = watch()
+    give("cp setup.md img/setup.md; rm setup.md")
+    operation = each(1..=30)
+    (_, copied) = sim.pause_at_file_operation(
+      operation,
+      1m,
+      () => scenarios.wait(2s),
+      _ => give("cp img/setup.md guide/setup.md; rm img/setup.md"),
+    )
+
+    expect copied is not none and not log(process).contains("broken")
+    expect page("index.md") == "[Setup](guide/setup.md#linux) [Guide](guide/)"
+    expect page("guide/setup.md") == "[Home](../index.md) ![s](../img/s.png)"
+    expect page("guide/rules.md") == "[Setup](setup.md)"
+  })
+}

@@ -100,6 +100,12 @@ pub fn Memory.complete(
   var found =
     matching.find(@sought(seen, trails, present), present, @settled(seen, trails, present))
 
+  // A trail stands unless the file at its end was found to be another.
+  taken = Set.of(found.values())
+  for origin, _ in @known.files {
+    if seen.path_of(origin) is some(path) and not taken.has(path) { found[origin] = path }
+  }
+
   // A temporary file mustn't seem old because an earlier one had its name.
   found.retain((origin, path) => {
     origin != path or not trails.unlinked.has(origin) or seen.path_of(origin) == path

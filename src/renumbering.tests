@@ -200,3 +200,15 @@ test "a picture is replaced, not displaced, by an unlinked one that was just sav
     ],
   )
 }
+
+test "a picture is followed though it was saved with the bytes that another had" with scenarios {
+  renumber(
+    [0],
+    [
+      (:save(1, :straight), :no_gap, :long),
+      (:save(1, :after_backup), :no_gap, :no_pause),
+      (:save(0, :after_backup), :short, :no_pause),
+      (:rename(0, 4), :no_gap, :long),
+    ],
+  )
+}

@@ -621,3 +621,11 @@ test "links don't follow a backup with the bytes of a page that's saved twice an
     ([:remove(2, :hide)], :short),
   ])
 }
+
+test "nor do they if that backup is in a new folder" with scenarios {
+  without_pauses([
+    :save(2, :in_place, :unchanged),
+    save_with(2, :in_new_folder),
+    :remove(2, :delete),
+  ])
+}

@@ -409,11 +409,7 @@ fn Tracker.settle_at(edit self, origin: Str, place: Str) {
   claim @places.get(origin) == place
   claim keeps_other_names(old self, self, place)
 
-  if @places.get(origin) is some(previous) {
-    @origins.swap_remove(previous)
-    @superseded.add(origin)
-  }
-
+  if @places.get(origin) is some(previous) { @origins.swap_remove(previous) }
   if @origins.get(place) is some(replaced) { @places.swap_remove(replaced) }
   @places[origin] = place
   @origins[place] = origin
@@ -707,6 +703,7 @@ fn Tracker.welcome(edit self, path: Str) {
     if is_out_of_sight and not names.are_of_one_kind(vacancy.origin, path) { return }
 
     if not @has_expired(vacancy) or not @places.has(vacancy.origin) {
+      if @exits.get(vacancy.origin) != :removed { @superseded.add(vacancy.origin) }
       @settle_at(copy vacancy.origin, path)
     }
   }

@@ -167,7 +167,7 @@ fn Watcher.settle(edit self, edit findings: Findings) -> Moves? {
   has_departures = since_scan.any(change => is_departure(change, found.tree))
   if has_departures or @changes.trails.disturbances != disturbances { return none }
   if @changes.trails.undecided_until() != wait_end { return none }
-  if @rescans < max_rescans and since_scan.any(change => @renames_known_file(change, found.tree)) {
+  if @rescans < max_rescans and since_scan.any(change => @may_hide_file(change, found.tree)) {
     @rescans += 1
     return none
   }
@@ -213,9 +213,14 @@ fn Watcher.settle(edit self, edit findings: Findings) -> Moves? {
   moved
 }
 
-// The first scan may have missed a file under both of its names, so there any rename counts.
-fn Watcher.renames_known_file(self, change: unix.Change, scanned: Tree) -> Bool {
+// True if this change, made under a scan, may have hidden a file from it. In the first scan that
+// may be any file, and with a memory any may be a known file's copy.
+fn Watcher.may_hide_file(self, change: unix.Change, scanned: Tree) -> Bool {
   path = system.decode_file_name(change.name)
+  if @recall is not none {
+    return change.kind is :moved_away | :removed and not names.is_ignored(path, change.is_folder)
+  }
+
   change.kind is :moved_away and (scanned.has(path) or @book.tree.has(path) or @reported is none)
 }
 
