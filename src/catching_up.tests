@@ -639,3 +639,23 @@ test "a copy isn't missed if it's copied on and removed at any point in a scan" 
     expect page("guide/rules.md") == "[Setup](setup.md)"
   })
 }
+
+test "a page is found if it's copied at any point in its repair, and then removed" with scenarios {
+  with_book(album, () => {
+    process = watch()
+    give(renaming)
+    scenarios.wait(900ms)
+    operation = each(1..=200)
+    (_, copied) = sim.pause_at_file_operation(
+      operation,
+      1m,
+      () => scenarios.wait(600ms),
+      _ => give("cp index.md home.md"),
+    )
+
+    if operation == 200 { expect copied is none }  // So no operation was left out.
+    if copied is none { give("cp index.md home.md") }
+    give("rm index.md")
+    expect log(process).contains("moved index.md -> home.md") and page("home.md") == renumbered
+  })
+}

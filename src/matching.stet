@@ -13,8 +13,8 @@ pub type Content = unknown | nothing | bytes(Digest)
 pub data Marks {
   identity: Identity,
   content: Content,
-  stat: io.Stat? = none,    // While it still has this, it needn't be read again.
-  planned: Digest? = none,  // It may have been given these bytes by a repair.
+  stat: io.Stat? = none,          // While it still has this, it needn't be read again.
+  other_version: Digest? = none,  // the bytes on the other side of a repair
 }
 
 // By path.
@@ -22,13 +22,13 @@ pub type Files = Map<Text, Marks>
 
 fn Marks.digests(self) -> List<Digest> {
   var digests = List<Digest>()
-  if @planned is some(digest) { digests.push(digest) }
+  if @other_version is some(digest) { digests.push(digest) }
   if @content is :bytes(digest) { digests.push_unique(digest) }
   digests
 }
 
 pub fn Marks.has_bytes_of(self, known: Marks) -> Bool {
-  @content is :bytes(digest) and (known.content == @content or known.planned == digest)
+  @content is :bytes(digest) and (known.content == @content or known.other_version == digest)
 }
 
 type Pairs { paths: Map<Text, Text> = Map(), origins: Map<Text, Text> = Map() }

@@ -15,12 +15,15 @@ pub type Memory {
   file: MemoryFile,
   known: Knowledge,
   contents: Map<Entry, Content>,  // so that a file is only read once, even if its scan is dropped
+  unrepaired: Map<Text, Version> = Map(),  // the last round's stale pages, before their repairs
   has_caught_up: Bool = false,
   awaited: Set<Text> = Set(),            // the paths for which this round has been put off
   pub readonly is_behind: Bool = false,  // The last write failed.
   saved_names: Set<Text> = Set(),        // the paths in the last write that didn't
   has_reused_name: Bool = false,         // A file has moved to one of those since.
 }
+
+data Version { page: Page, digest: Digest }
 
 // Also returns the pages as they were remembered.
 pub fn open(path: Path, root: io.Folder) -> (Memory, List<Page>) {
@@ -97,14 +100,21 @@ pub fn Memory.complete(
   unlinked: Set<Text>,
 ) -> Moves {
   present = @files_in(now)
-  var found =
-    matching.find(@sought(seen, trails, present), present, @settled(seen, trails, present))
+  sought = @sought(seen, trails, present)
+  var settled = @settled(seen, trails, present), found = matching.find(sought, present, settled)
 
-  // A trail stands unless the file at its end was found to be another.
-  taken = Set.of(found.values())
+  // A move that was seen stands, unless the file at the end of its trail is another's copy.
+  copies = Set.of(found.filter_map((origin, path) => {
+    if origin != path and present[path].has_bytes_of(sought[origin]) { copy path } else { none }
+  }))
+
+  count = settled.size
   for origin, _ in @known.files {
-    if seen.path_of(origin) is some(path) and not taken.has(path) { found[origin] = path }
+    path = seen.path_of(origin) else continue
+    if path != origin and not copies.has(path) { settled[origin] = path }
   }
+
+  if settled.size > count { found = matching.find(sought, present, settled) }
 
   // A temporary file mustn't seem old because an earlier one had its name.
   found.retain((origin, path) => {
@@ -126,6 +136,13 @@ fn Memory.sought(self, seen: Moves, trails: Tracker, present: Files) -> Files {
     }
   }
 
+  // A page may have been copied just before its repair.
+  for origin, version in @unrepaired {
+    if edit sought.get(origin) is some(marks) {
+      marks.other_version = marks.other_version else version.digest
+    }
+  }
+
   // One that left earlier is forgotten once another has its name.
   for origin, marks in @known.departed {
     holder = present.get(origin) else marks
@@ -138,12 +155,10 @@ fn Memory.sought(self, seen: Moves, trails: Tracker, present: Files) -> Files {
 // The trails have the last word on each file that they find, unless it seems to have been saved.
 // Its new file may then be another that was copied there, so long as that wasn't a temporary one.
 fn Memory.settled(self, seen: Moves, trails: Tracker, present: Files) -> Map<Text, Text> {
-  remaining = Set.of(present.map((_, marks) => marks.identity))
-  var identities = Set<Identity>(), vanished = Set<Content>(), temporary = Set<Content>()
+  var identities = Set<Identity>(), temporary = Set<Content>()
   for origin, marks in @known.files {
     identities.add(marks.identity)
     if marks.content is not :bytes(_) { continue }
-    if not remaining.has(marks.identity) { vanished.add(marks.content) }
     if trails.has_left_as_newcomer(origin) { temporary.add(marks.content) }
   }
 
@@ -151,7 +166,7 @@ fn Memory.settled(self, seen: Moves, trails: Tracker, present: Files) -> Map<Tex
   for origin, earlier in @known.files {
     path = seen.path_of(origin) else continue
     Marks { identity, content, .. } = present[path]
-    may_be_another = path == origin or (content != earlier.content and vanished.has(content))
+    may_be_another = path == origin or content != earlier.content
     if not may_be_another or identities.has(identity) or temporary.has(content) {
       settled[origin] = path
     }
@@ -203,18 +218,20 @@ fn Memory.new_copies(self, moved: Moves, now: Tree, book: Handbook) -> List<Text
       if not names.is_page(origin) and not is_at_or_below(origin, targets) { continue }
       linked_contents.add(marks.content)
       linked_identities.add(marks.identity)
+      if @unrepaired.get(origin) is some(version) { linked_contents.add(:bytes(version.digest)) }
     } else {
       changed[path] = marks
     }
   }
 
   changed.retain((path, marks) => {
-    is_copy = marks.content is :bytes(_) and originals.has(marks.content)
+    is_copy =
+      linked_contents.has(marks.content) or (originals.has(marks.content) and targets.has(path))
     may_be_half_copied =
       marks.content is :unknown and names.is_page(path) and moved.origin_of(path) is none
     may_be_half_copied
       or linked_identities.has(marks.identity)
-      or (is_copy and (linked_contents.has(marks.content) or targets.has(path)))
+      or (is_copy and marks.content is :bytes(_))
   })
 
   changed.keys()
@@ -268,6 +285,7 @@ pub fn Memory.update(edit self, book: Handbook, moved: Moves, take dropped: List
   @contents.retain((entry, _) => current.has(entry))
   @has_caught_up = true
   @awaited = Set()
+  @unrepaired = Map()
 }
 
 // A repair makes its page a new file with other bytes. If the run is killed just after that, only
@@ -275,40 +293,40 @@ pub fn Memory.update(edit self, book: Handbook, moved: Moves, take dropped: List
 pub fn Memory.plan_repairs(edit self, root: io.Folder, book: Handbook, moved: Moves) {
   for page in book.pages {
     if not page.is_stale() { continue }
-    @known.files[page.path].planned = digest_after_repair(page, root, moved, book.tree) catch _ {
-      continue  // The repair will fail too, and say why.
-    }
+
+    // If this fails, the repair will fail too, and say why.
+    bytes = root.read(page.path) catch _ { continue }
+    var current = copy page
+    current.reread(bytes, moved, book.tree)
+    repair = current.repair(bytes, book.tree.top) catch _ { continue }
+    @known.files[page.path].other_version = sha256.sha256(repair.bytes)
+    @unrepaired[page.path] = Version { page: current, digest: sha256.sha256(bytes) }
   }
 }
 
-fn digest_after_repair(take page: Page, root: io.Folder, moved: Moves, now: Tree) -> Digest {
-  var current = page
-  bytes = root.read(current.path)
-  current.reread(bytes, moved, now)
-  sha256.sha256(current.repair(bytes, now.top).bytes)
-}
-
-// A killed run may have made a planned repair. Then the page's links have to be the repaired ones
-// before they follow any later moves. It may have been edited since, too.
-pub fn Memory.adopt_unsaved_repairs(
+// A page may be found as it was before its repair, or after one that a killed run never recorded.
+// Its links have to be that version's before they follow any later moves.
+pub fn Memory.choose_versions(
   self,
   edit known_pages: List<Page>,
   moved: Moves,
   now: Tree,
   page_bytes: Map<Text, List<u8>>,
 ) {
-  if @has_caught_up { return }
   for edit page in known_pages {
-    marks = @known.files[page.path]
-    if marks.planned is none { continue }
     path = moved.path_of(page.path) else continue
     bytes = page_bytes.get(path) else continue
-    if now.entries[path].identity == marks.identity { continue }
-
-    repaired = page.as_repaired()
-    looks_repaired =
-      repaired.has_links_in_order(bytes, now.top) and not page.has_links_in_order(bytes, now.top)
-    if looks_repaired or marks.planned == sha256.sha256(bytes) { page = repaired }
+    marks = @known.files[page.path]
+    if @unrepaired.get(page.path) is some(version) {
+      if path != page.path and version.digest == sha256.sha256(bytes) { page = version.page }
+    } else if marks.other_version is some(planned)
+        and now.entries[path].identity != marks.identity {
+      // It may have been edited since, too.
+      repaired = page.as_repaired()
+      looks_repaired =
+        repaired.has_links_in_order(bytes, now.top) and not page.has_links_in_order(bytes, now.top)
+      if looks_repaired or planned == sha256.sha256(bytes) { page = repaired }
+    }
   }
 }
 
@@ -319,7 +337,7 @@ pub fn Memory.note_repairs(edit self, trails: Tracker) {
     if identity == marks.identity { continue }
     marks = Marks {
       identity,
-      content: marks.planned.map(digest => Content.bytes(digest)) else :unknown,
+      content: marks.other_version.map(digest => Content.bytes(digest)) else :unknown,
     }
   }
 }

@@ -212,3 +212,16 @@ test "a picture is followed though it was saved with the bytes that another had"
     ],
   )
 }
+
+test "pictures trade names though all were just saved with the same bytes" with scenarios {
+  renumber(
+    [0],
+    [
+      (:save(2, :straight), :no_gap, :long),
+      (:save(1, :after_backup), :no_gap, :no_pause),
+      (:save(0, :after_backup), :no_gap, :no_pause),
+      (:save(2, :straight), :short, :no_pause),
+      (:trade(0, 1, :by_spare_name), :no_gap, :long),
+    ],
+  )
+}

@@ -195,7 +195,7 @@ fn Watcher.settle(edit self, edit findings: Findings) -> Moves? {
   @unlisted = moved.gaps(found.tree)
   @book.note_arrivals(found.tree, moved, Clock.monotonic(), @wait)
   if edit @recall is some(recall) {
-    recall.adopt_unsaved_repairs(edit @book.pages, moved, found.tree, contents)
+    recall.choose_versions(edit @book.pages, moved, found.tree, contents)
     @book.pages.append(recall.take_departed_pages())
   }
 
