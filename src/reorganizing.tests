@@ -629,3 +629,11 @@ test "nor do they if that backup is in a new folder" with scenarios {
     :remove(2, :delete),
   ])
 }
+
+test "a page that's hidden unseen isn't brought back by a temporary name that it had"
+    with scenarios {
+  reorganize([
+    ([:move_page(0, :y, :d), :trade_places(2, 0, :temporary_name), :remove(2, :hide)], :short),
+    ([save(0)], :one_wait),
+  ])
+}

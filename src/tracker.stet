@@ -651,7 +651,15 @@ fn Tracker.recognize(
 ) {
   identity = identify(path) else return
   if names.is_ignored(path, is_folder) {
-    if @owner_of(identity) is some(origin) { @put_aside(copy origin, path) }
+    aside = copy (@owner_of(identity) else return)
+    went_unseen = @exits.get(aside) == :out_of_sight
+    @put_aside(aside, path)
+
+    // A page may have ended its detour on the way here.
+    if went_unseen and names.is_page(aside) and @detours.has(aside) {
+      @exits[aside] = :out_of_sight
+    }
+
     return
   }
 
