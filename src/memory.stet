@@ -8,6 +8,7 @@ import ./moves { Moves }
 import ./names
 import ./pages { Page }
 import ./routes
+import ./survey
 import ./tracker { Identity, Tracker }
 import ./tree { Entry, Tree }
 
@@ -103,15 +104,22 @@ pub fn Memory.complete(
   sought = @sought(seen, trails, present)
   var settled = @settled(seen, trails, present), found = matching.find(sought, present, settled)
 
-  // A move that was seen stands, unless the file at the end of its trail is another's copy.
-  copies = Set.of(found.filter_map((origin, path) => {
-    if origin != path and present[path].has_bytes_of(sought[origin]) { copy path } else { none }
-  }))
+  // A trail stands, unless the file at its end is another's copy. Even then, a copy of an unlinked
+  // file is a new version of one that isn't found elsewhere.
+  var copies = Map<Text, Text>()
+  for origin, path in found {
+    if origin != path and present[path].has_bytes_of(sought[origin]) { copies[path] = origin }
+  }
 
   count = settled.size
-  for origin, _ in @known.files {
+  for origin, marks in @known.files {
     path = seen.path_of(origin) else continue
-    if path != origin and not copies.has(path) { settled[origin] = path }
+    if found.get(origin) == path or marks.identity.is_folder { continue }
+    if copies.get(path) is some(other) and (found.has(origin) or not unlinked.has(other)) {
+      continue
+    }
+
+    settled[origin] = path
   }
 
   if settled.size > count { found = matching.find(sought, present, settled) }
@@ -294,8 +302,9 @@ pub fn Memory.plan_repairs(edit self, root: io.Folder, book: Handbook, moved: Mo
   for page in book.pages {
     if not page.is_stale() { continue }
 
-    // If this fails, the repair will fail too, and say why.
+    // Any failure is left for the repair to report. Another page may have just moved here.
     bytes = root.read(page.path) catch _ { continue }
+    if survey.identify(root, page.path) != @known.files[page.path].identity { continue }
     var current = copy page
     current.reread(bytes, moved, book.tree)
     repair = current.repair(bytes, book.tree.top) catch _ { continue }

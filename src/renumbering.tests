@@ -225,3 +225,15 @@ test "pictures trade names though all were just saved with the same bytes" with 
     ],
   )
 }
+
+test "a picture isn't displaced by being saved with the bytes of an unlinked one that has left"
+    with scenarios {
+  renumber(
+    [2],
+    [
+      (:save(1, :straight), :no_gap, :long),
+      (:save(2, :after_backup), :no_gap, :no_pause),
+      (:replace(1, 0, :straight), :no_gap, :long),
+    ],
+  )
+}

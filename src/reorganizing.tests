@@ -637,3 +637,12 @@ test "a page that's hidden unseen isn't brought back by a temporary name that it
     ([save(0)], :one_wait),
   ])
 }
+
+test "a page isn't known by the bytes of another that took its name as repairs began"
+    with scenarios {
+  reorganize([
+    ([:move_page(1, :y, :a)], :in_repairs(each(0..40))),
+    ([:remove(2, :move_outside), :move_page(1, :x, :a)], :one_wait),
+    ([save_with(1, :other_page)], :long),
+  ])
+}
