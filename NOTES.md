@@ -2,6 +2,7 @@
 
 ## Open questions
 - **Does a file's old name go along with its folder?** Here it does, as it does for moves that are seen. So after an unseen `mv guide manual`, a new manual/a.md is a save of guide/a.md, and is repaired, not just listed. Otherwise links could follow that save's backup.
+- **May rule 3 give way to a save?** Here it does. After `mv a.md a-old.md` over an earlier backup, a new a.md with that backup's bytes is a save, if they're its own old bytes too or nothing links to the backup. By rule 3 the two would have traded names, and links would follow the backup.
 - **Should all repairs go on while the memory can't be written?** Here those wait that the next run could miss or make twice: all of them once a file has moved to a name that the memory has, and a moved page's own until the links to it are repaired.
 - **Should an unseen `mv new.png logo.png` list the links to logo.png?** Here it does, once, if new.png was remembered, since by the ticket's rules logo.png has left the tree. A watcher that sees it lists nothing.
 - **Has a folder moved if its files were merged into another's, or into FOLDER itself?** Here it hasn't, and links to it are listed.
@@ -51,11 +52,12 @@
 - With `--once`, a link whose target another file has replaced counts as broken in the one run that lists it. A warning alone, such as for a page that can't be read, doesn't change the exit code.
 
 With a memory:
-- A start that finds a file moved, and its old name empty, first gives that name one wait to come back, in case a save is under way.
-- While it watches, a new copy of a page, of a linked file or of a file in a linked folder starts a wait, as a rename does. If the original is still there after that, the copy is a file of its own.
+- A start that finds a file moved, and its old name empty, first gives that name one wait to come back, in case a save is under way. So does a watcher that finds a file which left earlier.
+- While it watches, a new copy of a page, of a linked file or of a file in a linked folder starts a wait, as a rename does. If the original is still there after that, the copy is a file of its own. A copy appears when it's closed.
 - A save only undoes the saved file's own move. After `mv 2.md 3.md; mv 1.md 2.md` and a new 1.md, links to 1.md stay, and those to 2.md follow it.
 - A remembered file is never new. So if it stops between seeing a save's temporary file and the save's renames, the next run takes those for moves.
 - A folder that has left and is linked to is looked for with all that it held. Links in pages that have left too don't count.
 - A page that's found again has its links repaired for all that moved while it was away.
 - After FOLDER is moved or copied, a link that came back into it by its old name, such as `../book/a.md`, is repaired. Other links to outside it are left alone.
 - An empty FILE isn't a memory, a read-only one can't be written, and neither FILE's folder nor a symbolic link's missing target is made. A failed write is tried again at the next change or after 10 s.
+- While it watches, a file that it saw become a backup isn't looked for, and a copy of an unlinked file is a save of the one whose name it takes, unless that one is found elsewhere.

@@ -659,3 +659,15 @@ test "a page is found if it's copied at any point in its repair, and then remove
     expect log(process).contains("moved index.md -> home.md") and page("home.md") == renumbered
   })
 }
+
+test "a save over an earlier backup changes no links, whichever bytes it saves" with scenarios {
+  with_book([("index.md", "[a](a.md)"), ("a.md", "x"), ("a-old.md", each("x", "y"))], () => {
+    process = if each(true, false) { some(watch()) } else { none }
+    give("mv a.md a-old.md; echo {each("x", "y", "z")} > a.md")
+    if process is some(watcher) {
+      expect log(watcher) == ""
+    } else {
+      expect run() == CommandResult { stdout: "checked 3 pages\n" }
+    }
+  })
+}

@@ -59,7 +59,11 @@ fn find_files(known: Files, present: Files, seen: Map<Text, Text>) -> Pairs {
     if present.get(origin)?.has_bytes_of(marks) == true { pairs.add(origin, origin) }
   }
 
-  pairs.add_alike(known, present, marks => marks.digests(), marks => marks.digests())
+  // A file that was saved unchanged mustn't be taken for the earlier backup that the save
+  // overwrote.
+  var candidates = copy present
+  candidates.retain((path, marks) => not (known.get(path) is some(own) and marks.has_bytes_of(own)))
+  pairs.add_alike(known, candidates, marks => marks.digests(), marks => marks.digests())
 
   // These come last, since a file that was only half written may have become a copy of another.
   pairs.add_same_files(known, present, seen, marks => marks.content is :unknown)

@@ -122,7 +122,11 @@ fn find_slowly(known: Files, present: Files) -> Map<Text, Text> {
   }
 
   missing = known.keys().filter(origin => not paths.has(origin))
-  unaccounted = present.keys().filter(path => not paths.values().has(path))
+  var unaccounted = present.keys().filter(path => not paths.values().has(path))
+
+  // NOTES.md adds this, so that a save changes no links.
+  unaccounted.retain(path => known.get(path)?.content != present[path].content)
+
   for origin in missing {
     content = known[origin].content
     var rivals = missing.filter(other => known[other].content == content)

@@ -98,31 +98,22 @@ pub fn Memory.complete(
   seen: Moves,
   trails: Tracker,
   now: Tree,
+  book: Handbook,
   unlinked: Set<Text>,
 ) -> Moves {
   present = @files_in(now)
-  sought = @sought(seen, trails, present)
-  var settled = @settled(seen, trails, present), found = matching.find(sought, present, settled)
-
-  // A trail stands, unless the file at its end is another's copy. Even then, a copy of an unlinked
-  // file is a new version of one that isn't found elsewhere.
-  var copies = Map<Text, Text>()
-  for origin, path in found {
-    if origin != path and present[path].has_bytes_of(sought[origin]) { copies[path] = origin }
-  }
-
-  count = settled.size
-  for origin, marks in @known.files {
-    path = seen.path_of(origin) else continue
-    if found.get(origin) == path or marks.identity.is_folder { continue }
-    if copies.get(path) is some(other) and (found.has(origin) or not unlinked.has(other)) {
-      continue
+  var sought = @sought(seen, trails, present)
+  for backup in overwritten_backups(sought, present, book) { sought[backup].content = :nothing }
+  var settled = @settled(seen, trails, present), found = Map<Text, Text>()
+  loop {
+    found = matching.find(sought, present, settled)
+    count = settled.size
+    for origin, path in upheld_trails(seen, found, sought, present, unlinked) {
+      settled[origin] = path
     }
 
-    settled[origin] = path
+    if settled.size == count { break }
   }
-
-  if settled.size > count { found = matching.find(sought, present, settled) }
 
   // A temporary file mustn't seem old because an earlier one had its name.
   found.retain((origin, path) => {
@@ -130,6 +121,47 @@ pub fn Memory.complete(
   })
 
   seen.revise(found, @known.files.keys() + @known.unlisted, now, unlinked)
+}
+
+// A save that goes back to the bytes of the backup that it overwrites looks like a trade of names.
+// It counts as a save if nothing links to that backup.
+fn overwritten_backups(known: Files, present: Files, book: Handbook) -> List<Text> {
+  owners = Map.of_pairs(known.map((path, marks) => (marks.identity, path)))
+  backups = known.keys().filter(backup => {
+    identity = present.get(backup)?.identity else return false
+    identity != known[backup].identity
+      and owners.get(identity) is some(saved)
+      and present.get(saved)?.has_bytes_of(known[backup]) == true
+  })
+
+  if backups.is_empty() { return backups }
+  targets = book.targets()
+  backups.filter(backup => not targets.has(backup))
+}
+
+// Returns the trails that stand against what was `found`. One only gives way if the file at its end
+// is another's copy. Even then, a copy of an unlinked file is a new version of one that's not
+// found.
+fn upheld_trails(
+  seen: Moves,
+  found: Map<Text, Text>,
+  sought: Files,
+  present: Files,
+  unlinked: Set<Text>,
+) -> Map<Text, Text> {
+  var copies = Map<Text, Text>(), upheld = Map<Text, Text>()
+  for origin, path in found {
+    if origin != path and present[path].has_bytes_of(sought[origin]) { copies[path] = origin }
+  }
+
+  for origin, marks in sought {
+    path = seen.path_of(origin) else continue
+    if found.get(origin) == path or marks.identity.is_folder { continue }
+    gives_way = copies.get(path) is some(other) and (found.has(origin) or not unlinked.has(other))
+    if not gives_way { upheld[origin] = path }
+  }
+
+  upheld
 }
 
 // Leaves out a file that the trails have lost, if all that's left of it is a save's backup or

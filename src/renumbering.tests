@@ -237,3 +237,15 @@ test "a picture isn't displaced by being saved with the bytes of an unlinked one
     ],
   )
 }
+
+test "nor is it if the one that replaced that is then saved" with scenarios {
+  renumber(
+    [0],
+    [
+      (:save(2, :straight), :no_gap, :long),
+      (:replace(2, 1, :straight), :no_gap, :no_pause),
+      (:save(2, :straight), :no_gap, :no_pause),
+      (:save(0, :straight), :no_gap, :long),
+    ],
+  )
+}

@@ -186,7 +186,7 @@ fn Watcher.settle(edit self, edit findings: Findings) -> Moves? {
   var moved = moves.decide(@changes.trails, found.tree, @unlisted)
   unlinked = @recall?.unlinked(@book) else @changes.trails.unlinked
   if edit @recall is some(recall) {
-    moved = recall.complete(moved, @changes.trails, found.tree, unlinked)
+    moved = recall.complete(moved, @changes.trails, found.tree, @book, unlinked)
     if recall.starts_wait(moved, found.tree, @book, unlinked) and @changes.put_off(@wait) {
       return none
     }
