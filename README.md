@@ -3,7 +3,7 @@ Watches a folder of Markdown pages on Linux, and repairs their relative links wh
 
 Build it with `stet build`, which writes tmp/main, and install that as `relink`. Then:
 
-    relink FOLDER [--wait DURATION]
+    relink FOLDER [--wait DURATION] [--memory FILE] [--once]
 
 For example:
 
@@ -30,15 +30,37 @@ After a rename it waits for the old name to come back, for 1s unless you pass `-
 
 It reads pages as CommonMark, with GitHub's tables and footnotes, and MkDocs' notes and tabs. It repairs inline links, pictures, reference definitions, and HTML's `href`, `src`, `srcset` and `poster`. It leaves code, formulas in `$` or `$$`, expressions such as `src={logo}`, comments, front matter, URLs and paths that begin with `/` alone.
 
-It only knows of moves that are made while it runs. At the start it lists the links that are already broken. At Ctrl-C or SIGTERM it finishes the moves that it has seen, and then stops. Warnings go to standard error. It exits with 1 if it can't watch the folder, and with 2 for a wrong command line. NOTES.md has the finer rules.
+Without a memory, it only knows of moves that are made while it runs. At the start it lists the links that are already broken. At Ctrl-C or SIGTERM it finishes the moves that it has seen, and then stops. Warnings go to standard error. It exits with 1 if it can't watch the folder, and with 2 for a wrong command line. NOTES.md has the finer rules.
 
 If standard output can't be written, it warns at once, and the log goes on to standard error from the line that failed. With a full disk it keeps watching. With a closed pipe it finishes the moves that it has seen, and ends by SIGPIPE.
+
+## Catching up
+`--once` does only the start's work, so you can run it before you publish. It ends with `checked N pages`, and exits with 3 if a link is left broken or unrepaired. Without a memory it changes nothing, and may run beside a watcher.
+
+`--memory FILE` keeps what it knows of the tree in FILE. At the start it works out what has moved since, and repairs and logs as usual. So this mends the links to a page that was moved while nothing watched:
+
+    relink handbook --memory handbook/.memory --once
+    mv handbook/index.md handbook/home.md
+    relink handbook --memory handbook/.memory --once
+
+It finds each file by the first of these rules that fits:
+1. It's the same file on the disk, even if it was renamed or edited.
+2. Its old name still holds the same bytes.
+3. Just one file that's unaccounted for has its bytes, and no other missing file had them. Among several alike, it pairs any two that alone share a file name. Empty files are never paired this way.
+
+But if its old name holds a file that no rule found, it was saved, and hasn't moved. A folder is found by rule 1, or, if its name is gone, where all its found files kept their places. While it watches, these rules also pair files that leave and appear within a wait of each other, as with `git merge`, or copying and removing. A file that has left is still looked for, even in later runs, so long as its old name is empty and linked to.
+
+A missing FILE is made, and it still serves after FOLDER is moved or copied. If it's damaged, isn't a memory or can't be written at the start, the run exits with 1 and changes nothing. A later failure to write it gets a warning, and is tried again, and some repairs may wait for that. FILE may lie in FOLDER only under a hidden name or folder, or else the run exits with 2.
 
 ## Limits
 - Only .md and .markdown files are pages. Any other file can be a link's target, but is never edited.
 - Hidden folders aren't watched.
 - A page-like name that comes back within the wait counts as a save, even if the page only passed through it. So after `mv a.md t.md; mv t.md b.md`, a new t.md within the wait takes a.md's links.
+- So does a temporary name, if its page was removed there. After `mv a.md tmp; rm tmp`, a save of c.md through tmp within the wait sends a.md's links to c.md.
 - A page that's saved and moved through a new folder in one go is only listed: the links to it aren't repaired.
+- If a move wasn't seen, a page that was both moved and saved as a new file with other bytes is only listed. A repair just before a kill counts as such a save if the page is then edited too. On a disk with no birth times, so does any edit.
+- If a move wasn't seen, a new file at the old name always counts as a save.
+- If it's stopped while FILE can't be written, a file that moved in that time mustn't be moved again before the next run, or its links may not follow it.
 - A kill just after a page is swapped with its repair can lose that page's log lines.
 - A disk that can't swap two files, such as NFS, is still repaired. There an edit in the instant before the page is replaced can be lost.
 
@@ -46,13 +68,19 @@ If standard output can't be written, it warns at once, and the log goes on to st
 **Saves**
 - Whatever the system reports, links never follow a file to a hidden name or a backup name. A file either keeps its name, or moves to one that's in the last scan, which can't hold such names. They include every name that begins with `.` and every file name that ends in `~`. The other backup names, and skipping hidden folders, are only tested.
 - If a page is renamed to a backup of any name, and a new file gets the old name within the wait, the page's trail of renames ends at its own name. That's proved for a file that was already a page at the last scan, and a save whose renames have no other change between them, and whose new file is made at the old name or under one that no tracked file may have. It holds too if the page was just given another kind of name, such as a.mdx, unless its backup has an ordinary page's name. A temporary file that a scan saw, one from outside the tree, and a save that swaps two files, are only tested.
-- A file whose trail ends at its own name is taken not to have moved, unless the scan finds a folder or another known file there. Links to it keep their target. Correcting a trail by what's on the disk, the later check that spares working links, and holding repairs back until the wait is over, are only tested.
+- A file whose trail ends at its own name is taken not to have moved, unless the scan finds a folder or another known file there. Links to it keep their target. A memory may overrule that, if the new file is a missing one's copy, and when it does so is only tested. Correcting a trail by what's on the disk, the later check that spares working links, and holding repairs back until the wait is over, are only tested.
+- With a memory, the step that looks for saves leaves a file at its own name if no rule found the file that's there, and no moved folder has brought another's name there. Which names it's given, and what's made of its answer, are only tested.
 
 **Repairs**
 - The route that's worked out from a page's folder to a target leads to that target.
 - A repair is the old page with only the paths of its stale links replaced. Every other byte is kept. Each link's offset, path, section and line number are those of the bytes being repaired, at a place where the Markdown parser found a link. The parser, where a path ends, and deciding which links are stale, are only tested.
-- Nothing but a repair writes to the tree. A repair is made from the bytes last read from the page, and is put in place only just after the page was found to have those bytes still.
+- Nothing is written but the repairs and the memory's FILE. A repair is made from the bytes last read from the page, and is put in place only just after the page was found to have those bytes still.
 - A repair removes nothing but the file at its draft's name, and that only after it was found to hold just the old page or the repaired one.
+
+**The memory**
+- Its rules never pair two files with one. Folders are paired separately, which is only tested.
+- In each round, it tries to write the memory before it repairs any page. What it writes is only tested.
+- Opening the memory writes nothing to FILE but bytes that were just read as a valid memory. Telling that a memory is damaged is only tested.
 
 **The log**
 - A repair only counts as failed if its new page was never put in place, or the old one was put back. That takes the system's word for whether a swap or a rename happened.
@@ -65,10 +93,13 @@ Each repaired page is parsed again before it's saved. Unless it has as many link
 ## What's only tested
 - Following moves, what each link's target is, and listing broken links. Besides examples, random scripts move, trade, edit, save and remove pages on a simulated machine, with and without pauses. Then every link is followed, and the log is set against the pages: its repairs against the paths that changed, and its broken links against the pages that left. The scripts only have to pause in the one case where NOTES.md says that a move is missed.
 - Telling a file that has moved from a new one. Random scripts rename, trade, replace and save pictures with and without links, and then every link is followed.
+- The memory's three rules, against a slow model. Both kinds of random script also run with a memory, and others move and copy pages unseen, with runs and kills between the moves.
+- That the next run makes just the repairs that are left, after a kill or a power cut at each file operation, or a kill while FILE can't be written. On a real disk, a run is killed while it repairs 2,000 pages.
+- `--once`, its exit codes, and where FILE may lie.
 - A watcher that's held up in the middle of a save, a page that's held open, and one failed call anywhere in a round.
 - Not repairing a link twice after a renumbering, and not breaking a link that works.
 - Markdown's syntax, and the escaping of file names. Random pages mix links with formulas, expressions and prices, and nest tables and code in notes, lists and quotes.
 - An edit, a kill, a power cut or a disk error at each step of replacing a page, and a full disk. Each step is also tried on a simulated disk that can't swap two files, where an edit can be lost in the last three file operations. Real NFS isn't tested.
 - On a real disk: lost events, moves during repairs, restored files, a writer who never pauses, signals, and a log on a full disk or a closed pipe.
 
-With 20,000 pages and 200,000 links it starts in under 2 s and uses about 230 MB. Each other file takes about 1.5 KB. It repairs a few hundred pages a second, syncing each.
+With 20,000 pages and 200,000 links it starts in under 2 s and uses about 230 MB. Each other file takes about 1.5 KB. It repairs a few hundred pages a second, syncing each. With a memory and nothing changed, such a start takes about half as long again, and reads no pictures. FILE then has about 40 MB, and is written whole each time.
