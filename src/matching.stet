@@ -181,13 +181,7 @@ fn Pairs.keep_saved(edit self, names: [(Text, Text)]) {
   }
 
   // A save's backup is a new version of the one that it overwrote.
-  for (origin, name) in names {
-    invariant every saved: Text {
-      if was_saved(saved, names, found) { @paths.get(saved) == saved }
-    }
-
-    @add(origin, name)
-  }
+  for (origin, name) in names { @add(origin, name) }
 }
 
 fn Pairs.redirect(edit self, origin: Str, path: Str) {

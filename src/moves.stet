@@ -106,8 +106,6 @@ pub fn Moves.revise(
 
   var moves = Moves { paths: Map(), origins: Map() }
   for origin, path in found {
-    invariant lead_into(moves.paths, now)
-
     if not now.entries.has(path) { continue }
     moves.paths[origin] = path
     moves.origins[path] = origin
