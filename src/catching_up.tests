@@ -43,7 +43,7 @@ const copying = "cp 2.png 3.png; rm 2.png; cp 1.png 2.png; rm 1.png"
 const renumbered = "![one](2.png) ![two](3.png)"
 
 // Makes these files in the folder book, and then a memory of them.
-fn with_book(files: [(Str, Str)], scene: fn()) {
+pub fn with_book(files: [(Str, Str)], scene: fn()) {
   scenarios.run(main.main, autostart: false, () => {
     for (path, text) in files { write_file("book/{path}", text) }
     count = files.count(file => file.0.ends_with(".md"))
@@ -52,13 +52,13 @@ fn with_book(files: [(Str, Str)], scene: fn()) {
   })
 }
 
-fn run() -> CommandResult { run_command("book --memory mem --once") }
-fn page(path: Str) -> Text { read_file("book/{path}") else "missing" }
+pub fn run() -> CommandResult { run_command("book --memory mem --once") }
+pub fn page(path: Str) -> Text { read_file("book/{path}") else "missing" }
 
 fn path_of(name: Str) -> Text { name.strip_prefix("../") else "book/{name}" }
 
 // Gives commands like a shell's in book, with a `gap` after each. Files have to be named in full.
-fn give(commands: Str, gap: Duration = 0s) {
+pub fn give(commands: Str, gap: Duration = 0s) {
   for command in commands.split(';') {
     give_one(command.words().list()) catch e { panic("{e}") }
     if gap > 0s { scenarios.wait(gap) }
@@ -209,7 +209,7 @@ test "a memory may only lie in the folder under a hidden name or folder" with sc
 }
 
 // Ends a run at one of its file operations. Returns false if it had finished by then.
-fn cut_run_short(operation: Int, cuts_power: Bool = false) -> Bool {
+pub fn cut_run_short(operation: Int, cuts_power: Bool = false) -> Bool {
   (_, cut) = sim.pause_at_file_operation(
     operation,
     1m,
@@ -277,14 +277,14 @@ test "a run that starts in the middle of a save changes no links" with scenarios
   })
 }
 
-fn watch(memory: Str = "mem") -> HostProcess {
+pub fn watch(memory: Str = "mem") -> HostProcess {
   process = start_command("book --memory {memory}")
   scenarios.wait_for(5s, () => process.stdout().contains("watching"))
   process
 }
 
 // Lets the watcher finish, and returns all but its first line.
-fn log(process: HostProcess) -> Text {
+pub fn log(process: HostProcess) -> Text {
   scenarios.wait(5s)
   process.stdout().cut('\n').1 else panic("it hasn't started")
 }

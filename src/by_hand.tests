@@ -1,0 +1,138 @@
+// The writer moves files and then edits index.md. It has to end the same, whoever sees that.
+import server/scenarios { CommandResult, start_command, write_file }
+import ./catching_up { give, log, page, run, with_book }
+
+type Witness = next_run | watcher | watcher_with_memory
+
+const up = "mv 2.png 3.png; mv 1.png 2.png"
+const new = "echo new > 1.png"
+const down = "rm 1.png; mv 2.png 1.png; mv 3.png 2.png"
+
+// git removes each file that changes, and writes it afresh.
+const merged_up = "rm 1.png; echo new > 1.png; rm 2.png; echo 1 > 2.png; echo 2 > 3.png"
+const merged_down = "rm 3.png; rm 1.png; echo 2 > 1.png; rm 2.png; echo 3 > 2.png"
+
+const two: List<(Str, Str)> = [("1.png", "1"), ("2.png", "2")]
+const three: List<(Str, Str)> = two + [("3.png", "3")]
+const two_steps = "![Step 1](1.png) ![Step 2](2.png)"
+const three_steps = "{two_steps} ![Step 3](3.png)"
+
+// `text` is what index.md holds before the commands, and `edited` what the writer then makes it.
+data Change { files: [(Str, Str)], text: Str, commands: Str, edited: Str }
+
+// Expects the page to end as `text`, and just these `lines` to be logged, apart from the moves.
+fn check(change: Change, text: Str, lines: [Str], witnesses: [Witness] = Witness.all) {
+  witness = each(witnesses)
+  with_book([("index.md", change.text)] + change.files, () => {
+    process = match witness {
+      :next_run => none
+      :watcher => some(start_command("book"))
+      :watcher_with_memory => some(start_command("book --memory mem"))
+    }
+
+    scenarios.wait(2s)
+    give(change.commands, gap: if process is none { 0s } else { each(0s, 150ms) })
+    if change.edited != change.text { write_file("book/index.md", change.edited) }
+
+    result = if process is some(watcher) {
+      CommandResult { stdout: log(watcher), stderr: watcher.stderr() }
+    } else {
+      run()
+    }
+
+    logged = result.stdout.lines().filter(line => line.cut(' ').0 is "repaired" | "broken")
+    expect page("index.md") == text and logged == lines and result.stderr == ""
+    if process is none {
+      expect result.exit_code == if lines.any(line => line.starts_with("broken")) { 3 } else { 0 }
+    } else {
+      scenarios.kill()
+    }
+
+    if witness is not :watcher {
+      again = run()
+      expect again.exit_code == 0 and again.stdout.lines() is [line] and line.starts_with("checked")
+    }
+  })
+}
+
+fn check_left_alone(change: Change, witnesses: [Witness] = Witness.all) {
+  check(change, change.edited, [], witnesses)
+}
+
+test "a page is left alone once the writer has put a new picture first" with scenarios {
+  (text, edited) = each(
+    ("![a](1.png) ![b](2.png)", "![new](1.png) ![a](2.png) ![b](3.png)"),
+    (two_steps, three_steps),
+    ("![](1.png) ![](2.png)", "![](1.png) ![](2.png) ![](3.png)"),
+  )
+
+  check_left_alone(Change { files: two, text, commands: each("{up}; {new}", merged_up), edited })
+}
+
+test "a page is left alone once the writer has taken a step out" with scenarios {
+  (text, edited) = each(
+    (three_steps, two_steps),
+    ("![a](1.png) ![b](2.png) ![c](3.png)", "![b](1.png) ![c](2.png)"),
+  )
+
+  if each(true, false) {
+    check_left_alone(Change { files: three, text, commands: down, edited })
+  } else {
+    // Without a memory, it can't know a file by its bytes.
+    change = Change { files: three, text, commands: merged_down, edited }
+    check_left_alone(change, [:next_run, :watcher_with_memory])
+  }
+}
+
+test "a page is repaired if the writer has only taken out the removed step's link" with scenarios {
+  edited = "![Step 2](2.png) ![Step 3](3.png)"
+  check(
+    Change { files: three, text: three_steps, commands: down, edited },
+    "![Step 2](1.png) ![Step 3](2.png)",
+    ["repaired index.md:1: 2.png -> 1.png", "repaired index.md:1: 3.png -> 2.png"],
+  )
+}
+
+test "a page is repaired and listed if the writer has only added text" with scenarios {
+  check(
+    Change { files: three, text: three_steps, commands: down, edited: "Read this. {three_steps}" },
+    "Read this. ![Step 1](1.png) ![Step 2](1.png) ![Step 3](2.png)",
+    [
+      "broken index.md:1: 1.png (another file has taken its place)",
+      "repaired index.md:1: 2.png -> 1.png",
+      "repaired index.md:1: 3.png -> 2.png",
+    ],
+  )
+}
+
+test "a page that's only partly renumbered is finished" with scenarios {
+  text = "![a](1.png) ![b](2.png) ![c](2.png)"
+  check(
+    Change { files: two, text, commands: up, edited: "![a](2.png) ![b](3.png) ![c](2.png)" },
+    "![a](2.png) ![b](3.png) ![c](3.png)",
+    ["repaired index.md:1: 2.png -> 3.png"],
+  )
+}
+
+test "each renumbering is judged by itself" with scenarios {
+  check(
+    Change {
+      files: two + [("x.md", "x")],
+      text: "![a](1.png) ![b](2.png) [x](x.md)",
+      commands: "{up}; {new}; mv x.md y.md",
+      edited: "![new](1.png) ![a](2.png) ![b](3.png) [x](x.md)",
+    },
+    "![new](1.png) ![a](2.png) ![b](3.png) [x](y.md)",
+    ["repaired index.md:1: x.md -> y.md"],
+  )
+}
+
+test "a file that goes along with its folder counts as moved" with scenarios {
+  text = "[1](ch1/index.md) [2](ch2/index.md)"
+  check_left_alone(Change {
+    files: [("ch1/index.md", "a"), ("ch2/index.md", "b")],
+    text,
+    commands: "mv ch2 ch3; mv ch1 ch2; echo new > ch1/index.md",
+    edited: "{text} [3](ch3/index.md)",
+  })
+}
