@@ -136,3 +136,48 @@ test "a file that goes along with its folder counts as moved" with scenarios {
     edited: "{text} [3](ch3/index.md)",
   })
 }
+
+type Position = Int where 1 <= it <= 4
+type Labels = empty | by_position | by_picture
+
+fn steps(pictures: [Int], labels: Labels, folder: Str) -> Text {
+  List
+    .filled_by(pictures.size, at => {
+      label = match labels {
+        :empty => ""
+        :by_position => "Step {at + 1}"
+        :by_picture => "Picture {pictures[at]}"
+      }
+
+      "![{label}]({folder}{at + 1}.png)\n"
+    })
+    .join("")
+}
+
+test "wherever a step is put in or taken out, a page that the writer has made right stays right" (
+  position: Position,
+  is_added: Bool,
+  labels: Labels,
+  in_folder: Bool,
+) with scenarios {
+  folder = if in_folder { "img/" } else { "" }
+  before = [1, 2, 3, 4]
+  var after: List<Int> = [1, 2, 3, 4], commands = List<Text>()
+  if is_added {
+    after.insert(position - 1, 5)
+    for n in reverse position..5 { commands.push("mv {folder}{n}.png {folder}{n + 1}.png") }
+    commands.push("echo 5 > {folder}{position}.png")
+  } else {
+    after.remove(position - 1)
+    commands.push("rm {folder}{position}.png")
+    for n in position..4 { commands.push("mv {folder}{n + 1}.png {folder}{n}.png") }
+  }
+
+  files = before.map(n => ("{folder}{n}.png", "{n}"))
+  check_left_alone(Change {
+    files: files.map(file => (file.0[..], file.1[..])),
+    text: steps(before, labels, folder),
+    commands: commands.join("; "),
+    edited: steps(after, labels, folder),
+  })
+}

@@ -139,6 +139,94 @@ test "links that are only reordered or removed are all repaired" (
   ) == remaining.map(chapter => "[{chapter}]({renumbering.apply(chapter)}.md)\n").join("")
 }
 
+// Any of the four chapters may get another number or be removed, and new files take free numbers.
+type Number = Int where 1 <= it <= 6
+data Shuffle { numbers: Map<Chapter, Number>, new_files: Set<Number> }
+
+// The chapter that each number now holds, or none for a new file.
+fn Shuffle.holders(self) -> Map<Int, Int?> {
+  var holders = Map<Int, Int?>()
+  for number in @new_files { holders[number] = none }
+  for chapter, number in @numbers { holders[number] = chapter }
+  holders
+}
+
+// A chapter whose number has a new file was saved, and hasn't moved.
+fn Shuffle.moved(self) -> List<(Int, Int)> {
+  holders = @holders()
+  holders.filter_map((number, holder) => {
+    chapter = try holder
+    was_saved = holders.has(chapter) and holders[chapter] is none
+    if chapter == number or was_saved { none } else { (chapter, number) }
+  })
+}
+
+// The ticket's rule, one move at a time. Returns the names for which a page is already renumbered.
+fn renumbered_slowly(moved: [(Int, Int)], before: [Int], after: [Int]) -> Set<Int> {
+  var finished = Set<Int>()
+  for (first, _) in moved {
+    var names = Set.of([first])
+    for _ in moved {
+      for (from, to) in moved {
+        if names.has(from) or names.has(to) { names.extend([from, to]) }
+      }
+    }
+
+    group = moved.filter(((from, _)) => names.has(from))
+    if names.any(name => before.has(name) != after.has(name))
+        and group.any(((from, _)) => before.has(from))
+        and group.all(((from, to)) => after.count(n => n == to) >= before.count(n => n == from)) {
+      finished.add_all(names)
+    }
+  }
+
+  finished
+}
+
+// What the writer does with a link. The number of a step is its label.
+type Touch = leave | mend | remove | add_before(Number) | add_after(Number)
+type Touches = List<(Chapter, Touch)> where it.size <= 5
+
+fn steps_to(numbers: [Int], labels: Labels) -> List<Text> {
+  List.filled_by(numbers.size, at => {
+    "[{if labels is :alike { "" } else { "Step {at + 1}" }}]({numbers[at]}.md)"
+  })
+}
+
+test "a page that's already renumbered keeps its working links to those names" (
+  shuffle: Shuffle,
+  touches: Touches,
+  labels: Labels,
+) {
+  (holders, moved) = (shuffle.holders(), shuffle.moved())
+  var before = List<Int>(), after = List<Int>()
+  for (chapter, touch) in touches {
+    before.push(chapter)
+    mended = moved.first_where(((from, _)) => from == chapter)?.1 else chapter
+    match touch {
+      :leave => after.push(chapter)
+      :mend => after.push(mended)
+      :remove => {}
+      :add_before(number) => after.extend([number, mended])
+      :add_after(number) => after.extend([mended, number])
+    }
+  }
+
+  files = holders.map((number, holder) => "{number}.md:{holder else (10 + number)}").join(" ")
+  edited = steps_to(after, labels)
+  repaired = repair_edited(
+    steps_to(before, labels).join("\n"),
+    edited.join("\n"),
+    "index.md:9 {files}",
+    "index.md:9 1.md:1 2.md:2 3.md:3 4.md:4",
+  )
+
+  finished = renumbered_slowly(moved, before, after)
+  for at, number in after {
+    if finished.has(number) and holders.has(number) { expect repaired.lines()[at] == edited[at] }
+  }
+}
+
 const link_forms: List<Text> = [
   "[a](@)", "![](@)", "[a](<@>)", "<a href=\"@\">", "<img alt=a src=@>",
 ]
