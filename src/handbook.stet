@@ -23,6 +23,7 @@ pub fn Handbook.update(
   moved: Moves,
   contents: Map<Text, List<u8>>,
   unfinished: Set<Text>,
+  exists: fn(Tree, Str) -> Bool?,
 ) -> List<Page> {
   var earlier = Map<Text, Page>()
   for page in take replace(edit @pages, []) { earlier.put(copy page.path, page) }
@@ -32,7 +33,7 @@ pub fn Handbook.update(
     page.follow(path, moved, now.top)
     if contents.get(path) is some(bytes) {
       if not unfinished.has(path) or page.has_all_links_in(bytes, now.top) {
-        page.reread(bytes, moved, now)
+        page.reread(bytes, moved, now, name => exists(now, name))
       }
     }
 

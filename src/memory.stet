@@ -338,7 +338,7 @@ pub fn Memory.plan_repairs(edit self, root: io.Folder, book: Handbook, moved: Mo
     bytes = root.read(page.path) catch _ { continue }
     if survey.identify(root, page.path) != @known.files[page.path].identity { continue }
     var current = copy page
-    current.reread(bytes, moved, book.tree)
+    current.reread(bytes, moved, book.tree, path => survey.exists(root, book.tree, path))
     repair = current.repair(bytes, book.tree.top) catch _ { continue }
     @known.files[page.path].other_version = sha256.sha256(repair.bytes)
     @unrepaired[page.path] = Version { page: current, digest: sha256.sha256(bytes) }

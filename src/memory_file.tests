@@ -8,7 +8,7 @@ with Fs, Disk, FileInfo, FileControl = FakeDisk.new()
 fn sample() -> (Knowledge, List<Page>) {
   tree = tree_of("a.md:1")
   var page = Page("a.md")
-  page.reread("[b](b.md#c)", moves.decide(tracker_of("a.md:1"), tree), tree)
+  page.reread("[b](b.md#c)", moves.decide(tracker_of("a.md:1"), tree), tree, path => tree.has(path))
   marks = Marks { identity: tree.entries["a.md"].identity, content: :bytes([7; 32]) }
   (Knowledge { files: Map.of_pairs([("a.md", marks)]) }, [page])
 }

@@ -4,12 +4,18 @@
 // and the queue can overflow. So the tracker's trail is checked against the disk, and a file that
 // isn't at the end of its trail is looked for by its identity.
 import ./names
+import ./renumberings { Renumberings }
 import ./routes { name_of, parent_of }
 import ./tracker { Identity, Tracker }
 import ./tree { Tree }
 
 // `paths` has the new path of each tracked file that's still in the tree, even if it didn't move.
-pub type Moves { paths: Map<Text, Text>, origins: Map<Text, Text>, gone: Set<Text> = Set() }
+pub type Moves {
+  paths: Map<Text, Text>,
+  origins: Map<Text, Text>,
+  gone: Set<Text> = Set(),
+  pub readonly renumberings: Renumberings = Renumberings.of([]),
+}
 
 pub data Move { from: Text, to: Text }
 
@@ -90,6 +96,7 @@ pub fn decide(trails: Tracker, now: Tree, unlisted: [Text] = []) -> Moves {
   moves.keep_folders_of_saved_files(trails.unlinked)
   moves.gone = Set.of(trails.identities.keys().filter(origin => moves.has_lost(origin, trails)))
   moves.gone.extend(unlisted)
+  moves.renumberings = renumberings_in(moves.paths)
   moves
 }
 
@@ -114,7 +121,12 @@ pub fn Moves.revise(
   moves.keep_folders_of_saved_files(unlinked)
   moves.gone =
     Set.of((@paths.keys() + @gone.keys() + sought).filter(origin => not moves.paths.has(origin)))
+  moves.renumberings = renumberings_in(moves.paths)
   moves
+}
+
+fn renumberings_in(paths: Map<Text, Text>) -> Renumberings {
+  Renumberings.of(paths.filter_map((from, to) => if from == to { none } else { Move { from, to } }))
 }
 
 fn may_be_at(trails: Tracker, origin: Str, path: Str, now: Tree) -> Bool {
@@ -187,6 +199,12 @@ pub fn Moves.new_path(self, path: Str) -> Text {
   }
 
   path
+}
+
+// Like `new_path`, but returns none if another file has moved to that place.
+pub fn Moves.own_new_path(self, path: Str) -> Text? {
+  new = @new_path(path)
+  if (@origin_of(new) else path) == path { new } else { none }
 }
 
 // True if the file that was at `path` is gone, and another has moved into its place.

@@ -1,7 +1,7 @@
 // A page's links, what each is meant to reach, and the repair that makes it do so.
 import bytes as binary
 import ./markdown/links as markdown
-import ./moves { Moves }
+import ./moves { Move, Moves }
 import ./routes { Route, Top }
 import ./splice { Edit }
 import ./tree { Tree }
@@ -24,12 +24,14 @@ pub data Link {
 
 // `replaced` has the targets of the links that have gone from the page, by label and path, if they
 // were stale. An editor that had the page open during a repair will write them back.
+// `moved_targets` has a move for each link whose file has moved since the page was last right.
 pub type Page {
   pub readonly path: Text,
   pub readonly links: List<Link> = [],
   origin: Text = "",  // its path before the latest moves
   replaced: Map<(List<u8>, List<u8>), Text> = Map(),
   displaced: Set<List<u8>> = Set(),  // the paths whose targets those moves displaced
+  moved_targets: List<Move> = [],
 }
 
 // `follow` sets the fields that are skipped.
@@ -122,15 +124,37 @@ pub fn Page.follow(edit self, path: Str, moves: Moves, top: Top) {
     every i, link in old @links { @links[i].reaches == link.reaches }
   }
 
+  if not @is_stale() { @moved_targets = [] }
   @origin = replace(edit @path, path)
+  if @path != @origin {
+    for edit link in @links { link.reaches = top.resolve(path, link.route) }
+  }
+
+  @moved_targets = moved_targets_after(moves, @moved_targets, @links)
   @displaced = Set()
   for edit link in @links {
     if moves.is_displaced(link.target) { @displaced.add(link.path) }
     link.target = moves.new_path(link.target)
-    if @path != @origin { link.reaches = top.resolve(path, link.route) }
   }
 
   for target in @replaced.entry_list() { @replaced[target.key] = moves.new_path(target.value) }
+}
+
+// Adds the latest moves to the `earlier` ones, whose repair has had to wait.
+fn moved_targets_after(moves: Moves, earlier: [Move], links: [Link]) -> List<Move> {
+  counted = Set.of(earlier.map(move => move.to))
+  var all =
+    earlier.filter_map(move => Move { from: move.from, to: try moves.own_new_path(move.to) })
+  for link in links {
+    to = moves.own_new_path(link.target) else continue
+    if to == link.target or counted.has(link.target) { continue }
+
+    // If the page has moved too, the file's old name goes along with it, unless that's taken.
+    is_taken = moves.path_of(link.reaches) == link.reaches
+    all.push(Move { from: if is_taken { link.target } else { link.reaches }, to })
+  }
+
+  all
 }
 
 // True if `bytes` still has each of the page's links, though it may have others too.
@@ -145,8 +169,9 @@ spec fn is_target(path: Text, links: [Link]) -> Bool {
   any link in links { link.target == path }
 }
 
-// Takes in the page's current bytes. A link that was already there keeps its target.
-pub fn Page.reread(edit self, bytes: [u8], moves: Moves, now: Tree) {
+// Takes in the page's current bytes. A link that was already there keeps its target, unless the
+// writer has renumbered the page. `exists` returns none if it can't tell.
+pub fn Page.reread(edit self, bytes: [u8], moves: Moves, now: Tree, exists: fn(Str) -> Bool?) {
   claim are_written_in(@links, bytes) and @path == old @path
 
   // An edit can't send a link anywhere that the scan left out, unless one was for there already.
@@ -157,12 +182,16 @@ pub fn Page.reread(edit self, bytes: [u8], moves: Moves, now: Tree) {
   var links = parse(now.top, @path, bytes)
   earlier = Earlier.of(@links, links)
   is_in_step = are_in_step(@links, links)
+  finished = @already_renumbered(links, moves, exists)
   for at, edit link in links {
     invariant every done in links[..at] {
       done.target == done.reaches or now.has(done.target) or is_target(done.target, @links)
     }
 
-    link.target = if is_in_step {
+    link.target = if finished.has(link.reaches) {
+      @displaced.swap_remove(link.path)
+      link.reaches
+    } else if is_in_step {
       @links[at].target
     } else {
       earlier.target_of(link) else @new_target(link, moves, now)
@@ -170,6 +199,22 @@ pub fn Page.reread(edit self, bytes: [u8], moves: Moves, now: Tree) {
   }
 
   @adopt(links)
+}
+
+// Returns the working names that the `current` links reach, and for which the page is already
+// renumbered. Its earlier links are read from where it is now, so its own move isn't a change.
+fn Page.already_renumbered(
+  self,
+  current: [Link],
+  moves: Moves,
+  exists: fn(Str) -> Bool?,
+) -> Set<Text> {
+  moved = @moved_targets.filter(move => exists(move.to) == true)
+  if moved.is_empty() { return Set() }
+  (before, after) = (@links.map(link => link.reaches), current.map(link => link.reaches))
+  moves.renumberings.joined_by(moved, before + after)
+    .finished(moved.map(move => move.to), before, after)
+    .filter(name => exists(name) == true)
 }
 
 // True if the page has the same links in the same order, though some may have been repaired.

@@ -6,11 +6,11 @@ const handbook = "index.md:1 a.md:2 b.md:3 x/:4"
 fn repair_edited(text: Str, edited: Str, after: Str, before: Str = handbook) -> Text {
   (first, second) = (tree_of(before), tree_of(after))
   var page = Page("index.md")
-  page.reread(text, moves.decide(tracker_of(before), first), first)
+  page.reread(text, moves.decide(tracker_of(before), first), first, path => first.has(path))
 
   moved = moves.decide(tracker_of(before), second)
   page.follow(moved.new_path("index.md"), moved, second.top)
-  page.reread(edited, moved, second)
+  page.reread(edited, moved, second, path => second.has(path))
   page.repair(edited, second.top).bytes.utf8_lossy()
 }
 
@@ -238,12 +238,17 @@ test "any link that's written back is repaired again, whatever now comes before 
   (first, second) = (tree_of(handbook), tree_of(a_moved))
   var page = Page("index.md")
   text = sentences[each(0..sentences.size)] + form.replace("@", "a.md")
-  page.reread(text, moves.decide(tracker_of(handbook), first), first)
+  page.reread(text, moves.decide(tracker_of(handbook), first), first, path => first.has(path))
   page.follow("index.md", moves.decide(tracker_of(handbook), second), second.top)
   page.adopt(page.repair(text, second.top).links)
 
   saved = sentences[each(0..sentences.size)] + form
-  page.reread(saved.replace("@", "a.md"), moves.decide(tracker_of(a_moved), second), second)
+  page.reread(
+    saved.replace("@", "a.md"),
+    moves.decide(tracker_of(a_moved), second),
+    second,
+    path => second.has(path),
+  )
   expect page.repair(saved.replace("@", "a.md"), second.top).bytes.utf8_lossy()
     == saved.replace("@", "x/a.md")
 }

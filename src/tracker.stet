@@ -55,7 +55,7 @@ pub type Tracker {
   unsure: Set<Text> = Set(),  // paths to look at after this batch, as no trail accounts for them
   caught_up_at: MonotonicTime? = none,  // every change before this time has been taken in
   lost_events_at: MonotonicTime? = none,
-  // When an unlinked file last took a name that was missed. That leaves no vacancy to wait for.
+  // When another file last took a name that was missed. That may leave no vacancy to wait for.
   name_taken_at: MonotonicTime? = none,
   // If this hasn't changed, every file is still where it was, apart from unlinked ones.
   pub readonly disturbances: Int = 0,
@@ -522,8 +522,8 @@ fn Tracker.follow_move(
     }
   }
 
-  if @vacancies.get(to) is some(left) and @is_missed(left.origin) and @is_unlinked(departure) {
-    @name_taken_at = now
+  if @vacancies.get(to) is some(left) and @is_missed(left.origin) {
+    if departure.carried.get("") != left.origin { @name_taken_at = now }
   }
 
   spec before = self

@@ -199,7 +199,10 @@ fn Watcher.settle(edit self, edit findings: Findings) -> Moves? {
     @book.pages.append(recall.take_departed_pages())
   }
 
-  dropped = @book.update(found.tree, moved, contents, unfinished: unread)
+  dropped = @book.update(found.tree, moved, contents, unread, (now, path) => {
+    survey.exists(@root, now, path)
+  })
+
   gaps = Set.of(@unlisted)
   for edit page in @book.pages {
     page.keep_working_links(gaps, path => survey.exists(@root, @book.tree, path))
@@ -332,7 +335,7 @@ fn repair_page(edit page: Page, root: io.Folder, edit changes: Feed, moved: Move
 
   for _ in 0..tries_per_round {
     bytes = read_in_place(page.path, root, edit changes)
-    page.reread(bytes, moved, now)
+    page.reread(bytes, moved, now, path => survey.exists(root, now, path))
     if not page.is_stale() { return }
 
     repair = page.repair(bytes, now.top)
