@@ -1,6 +1,6 @@
 // The writer moves files and then edits index.md. It has to end the same, whoever sees that.
 import server/scenarios { CommandResult, start_command, write_file }
-import ./catching_up { give, log, page, run, with_book }
+import ./catching_up { cut_run_short, give, log, page, run, with_book }
 
 type Witness = next_run | watcher | watcher_with_memory
 
@@ -17,12 +17,15 @@ const three: List<(Str, Str)> = two + [("3.png", "3")]
 const two_steps = "![Step 1](1.png) ![Step 2](2.png)"
 const three_steps = "{two_steps} ![Step 3](3.png)"
 
+// The gap after each command, and the pause before the edit. All of it takes less than a wait.
+const timings: List<(Duration, Duration)> = [(0s, 0s), (150ms, 0s), (0s, 800ms)]
+
 // `text` is what index.md holds before the commands, and `edited` what the writer then makes it.
 data Change { files: [(Str, Str)], text: Str, commands: Str, edited: Str }
 
 // Expects the page to end as `text`, and just these `lines` to be logged, apart from the moves.
-fn check(change: Change, text: Str, lines: [Str], witnesses: [Witness] = Witness.all) {
-  witness = each(witnesses)
+fn check(change: Change, text: Str, lines: [Str]) {
+  witness = each(Witness.all)
   with_book([("index.md", change.text)] + change.files, () => {
     process = match witness {
       :next_run => none
@@ -31,7 +34,9 @@ fn check(change: Change, text: Str, lines: [Str], witnesses: [Witness] = Witness
     }
 
     scenarios.wait(2s)
-    give(change.commands, gap: if process is none { 0s } else { each(0s, 150ms) })
+    (gap, pause) = if process is none { (0s, 0s) } else { each(timings) }
+    give(change.commands, gap)
+    if pause > 0s { scenarios.wait(pause) }
     if change.edited != change.text { write_file("book/index.md", change.edited) }
 
     result = if process is some(watcher) {
@@ -55,9 +60,7 @@ fn check(change: Change, text: Str, lines: [Str], witnesses: [Witness] = Witness
   })
 }
 
-fn check_left_alone(change: Change, witnesses: [Witness] = Witness.all) {
-  check(change, change.edited, [], witnesses)
-}
+fn check_left_alone(change: Change) { check(change, change.edited, []) }
 
 test "a page is left alone once the writer has put a new picture first" with scenarios {
   (text, edited) = each(
@@ -75,13 +78,7 @@ test "a page is left alone once the writer has taken a step out" with scenarios 
     ("![a](1.png) ![b](2.png) ![c](3.png)", "![b](1.png) ![c](2.png)"),
   )
 
-  if each(true, false) {
-    check_left_alone(Change { files: three, text, commands: down, edited })
-  } else {
-    // Without a memory, it can't know a file by its bytes.
-    change = Change { files: three, text, commands: merged_down, edited }
-    check_left_alone(change, [:next_run, :watcher_with_memory])
-  }
+  check_left_alone(Change { files: three, text, commands: each(down, merged_down), edited })
 }
 
 test "a page is repaired if the writer has only taken out the removed step's link" with scenarios {
@@ -134,6 +131,95 @@ test "a file that goes along with its folder counts as moved" with scenarios {
     text,
     commands: "mv ch2 ch3; mv ch1 ch2; echo new > ch1/index.md",
     edited: "{text} [3](ch3/index.md)",
+  })
+}
+
+test "so does a hidden one, and so does the folder" with scenarios {
+  name = each(".a.png", ".img/a.png", "")
+  text = "[](ch1/{name}) [](ch2/{name})"
+  check_left_alone(Change {
+    files: [
+      ("ch1/.a.png", "a"),
+      ("ch1/.img/a.png", "a"),
+      ("ch2/.a.png", "b"),
+      ("ch2/.img/a.png", "b"),
+    ],
+    text,
+    commands: "mv ch2 ch3; mv ch1 ch2; echo new > ch1/.a.png; echo new > ch1/.img/a.png",
+    edited: "{text} [](ch3/{name})",
+  })
+}
+
+test "a renumbered page's link to an old name that's empty is still repaired" with scenarios {
+  check(
+    Change { files: two, text: two_steps, commands: up, edited: three_steps },
+    "![Step 1](2.png) ![Step 2](2.png) ![Step 3](3.png)",
+    ["repaired index.md:1: 1.png -> 2.png"],
+  )
+}
+
+test "a page isn't taken as renumbered if it links to the same set of names" with scenarios {
+  text = "![a](1.png) ![b](2.png)"
+  check(
+    Change {
+      files: two,
+      text,
+      commands: "mv 1.png 3.png; mv 2.png 1.png; mv 3.png 2.png",
+      edited: "![b](2.png) ![a](1.png)",
+    },
+    "![b](1.png) ![a](2.png)",
+    ["repaired index.md:1: 2.png -> 1.png", "repaired index.md:1: 1.png -> 2.png"],
+  )
+}
+
+test "moves that the page has no link to can join a renumbering" with scenarios {
+  check(
+    Change {
+      files: three + [("0.png", "0")],
+      text: "![a](1.png) ![c](3.png)",
+      commands: "mv 3.png 4.png; {up}; mv 0.png 1.png",
+      edited: "![a](1.png) ![c](3.png) ![also a](2.png)",
+    },
+    "![a](2.png) ![c](4.png) ![also a](2.png)",
+    ["repaired index.md:1: 1.png -> 2.png", "repaired index.md:1: 3.png -> 4.png"],
+  )
+}
+
+test "a page is left alone if the writer renumbers it while its repair has to wait" with scenarios {
+  (files, text, commands, edited) =
+    each((two, two_steps, "{up}; {new}", three_steps), (three, three_steps, down, two_steps))
+  with_book([("index.md", text)] + files, () => {
+    give("chmod -w index.md; {commands}")
+    for _ in 0..each(1, 2) { expect run().exit_code == 3 }
+    give("chmod +w index.md")
+    write_file("book/index.md", edited)
+    expect run() == CommandResult { stdout: "checked 1 page\n" } and page("index.md") == edited
+  })
+}
+
+test "and it's finished if the writer gets only part of the way, an edit at a time" with scenarios {
+  with_book([("index.md", "![a](1.png) ![b](2.png) ![c](2.png)")] + two, () => {
+    give("chmod -w index.md; {up}")
+    for text in ["![a](1.png) ![b](3.png) ![c](2.png)", "![a](2.png) ![b](3.png) ![c](2.png)"] {
+      expect run().exit_code == 3
+      give("chmod +w index.md")
+      write_file("book/index.md", text)
+      give("chmod -w index.md")
+    }
+
+    give("chmod +w index.md")
+    expect run().exit_code == 0 and page("index.md") == "![a](2.png) ![b](3.png) ![c](3.png)"
+  })
+}
+
+test "a renumbered page is left alone wherever a run is killed" with scenarios {
+  with_book([("index.md", three_steps)] + three, () => {
+    give(down)
+    write_file("book/index.md", two_steps)
+    operation = each(1..=120)
+    was_cut = cut_run_short(operation)
+    if operation == 120 { expect not was_cut }  // So no operation was left out.
+    expect run().exit_code == 0 and page("index.md") == two_steps
   })
 }
 

@@ -139,6 +139,37 @@ test "links that are only reordered or removed are all repaired" (
   ) == remaining.map(chapter => "[{chapter}]({renumbering.apply(chapter)}.md)\n").join("")
 }
 
+// The page and its pictures go to the folder x, where the pictures get other numbers.
+fn repair_in_new_folder(text: Str, edited: Str, pictures: Str) -> Text {
+  before = "index.md:9 1.png:1 2.png:2 3.png:3"
+  repair_edited(text, edited, "x/:8 x/index.md:9 {pictures}", before)
+}
+
+test "a page's own move doesn't make it renumbered" {
+  (pictures, repaired) = each(
+    ("x/2.png:1 x/3.png:2", "![a](2.png) ![b](3.png)"),
+    ("x/2.png:1 x/1.png:2", "![a](2.png) ![b](1.png)"),
+  )
+
+  (text, added) = ("![a](1.png) ![b](2.png)", each("", " More.", " [top](index.md)"))
+  expect repair_in_new_folder(text, text + added, pictures) == repaired + added
+}
+
+test "a page that has moved with its pictures is left alone once it's renumbered" {
+  (two, three) = ("![](1.png) ![](2.png)", "![](1.png) ![](2.png) ![](3.png)")
+  expect repair_in_new_folder(two, three, "x/1.png:7 x/2.png:1 x/3.png:2") == three
+  expect repair_in_new_folder(three, two, "x/1.png:2 x/2.png:3") == two
+}
+
+test "a moved page's link isn't left on a namesake that has been beside its new place all along" {
+  expect repair_edited(
+    "[a](a.md)",
+    "[a](a.md) [b](../b.md)",
+    "x/:4 x/index.md:1 b.md:2 x/a.md:3",
+    "x/:4 index.md:1 a.md:2 x/a.md:3",
+  ) == "[a](../b.md) [b](../b.md)"
+}
+
 // Any of the four chapters may get another number or be removed, and new files take free numbers.
 type Number = Int where 1 <= it <= 6
 data Shuffle { numbers: Map<Chapter, Number>, new_files: Set<Number> }
