@@ -267,3 +267,14 @@ test "wherever a step is put in or taken out, a page that the writer has made ri
     edited: steps(after, labels, folder),
   })
 }
+
+test "a picture is replaced, with nothing listed, by an unlinked one that's moved over it"
+    with scenarios {
+  text = "![logo](logo.png)"
+  check_left_alone(Change {
+    files: [("logo.png", "old"), ("new.png", "new")],
+    text,
+    commands: "mv new.png logo.png",
+    edited: text,
+  })
+}
