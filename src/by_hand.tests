@@ -278,3 +278,43 @@ test "a picture is replaced, with nothing listed, by an unlinked one that's move
     edited: text,
   })
 }
+
+type Replacing = straight | after_backup | by_copy
+
+// The second picture replaces the first, if nothing links to it.
+data Replacement { first: Position, second: Position, way: Replacing }
+type Replacements = List<Replacement> where it.size <= 3
+
+test "however unlinked pictures replace others, the next run does just what a watcher would" (
+  linked: Set<Position>,
+  replacements: Replacements,
+  moves_folder: Bool,
+) with scenarios {
+  folder = if moves_folder { "new" } else { "img" }
+  var commands: List<Text> = ["echo draft > draft.txt"], used = Set<Int>()
+  if moves_folder { commands.push("mv img new") }
+  for Replacement { first, second, way } in replacements {
+    if first == second or linked.has(second) or used.has(first) or used.has(second) { continue }
+    used.add(second)
+    (name, version) = ("{folder}/{first}.png", "{folder}/{second}.png")
+    commands.push(match way {
+      :straight => "mv {version} {name}"
+      :after_backup => "mv {name} {name}.bak; mv {version} {name}"
+      :by_copy => "cp {version} {name}; rm {version}"
+    })
+  }
+
+  files = [1, 2, 3, 4].map(n => ("img/{n}.png", "{n}"))
+  text = linked.map(n => "![](img/{n}.png)").join(" ")
+  repairs = linked.map(n => "repaired index.md:1: img/{n}.png -> new/{n}.png")
+  check(
+    Change {
+      files: files.map(file => (file.0[..], file.1[..])),
+      text,
+      commands: commands.join("; "),
+      edited: text,
+    },
+    text.replace("img", folder),
+    if moves_folder { repairs.map(line => line[..]) } else { [] },
+  )
+}
