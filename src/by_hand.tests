@@ -290,7 +290,8 @@ test "however unlinked pictures replace others, the next run does just what a wa
   replacements: Replacements,
   moves_folder: Bool,
 ) with scenarios {
-  folder = if moves_folder { "new" } else { "img" }
+  // This disk has no birth times, so a folder is only the same one if its own entries don't change.
+  folder = if moves_folder { "new/a" } else { "img/a" }
   var commands: List<Text> = ["echo draft > draft.txt"], used = Set<Int>()
   if moves_folder { commands.push("mv img new") }
   for Replacement { first, second, way } in replacements {
@@ -304,9 +305,9 @@ test "however unlinked pictures replace others, the next run does just what a wa
     })
   }
 
-  files = [1, 2, 3, 4].map(n => ("img/{n}.png", "{n}"))
-  text = linked.map(n => "![](img/{n}.png)").join(" ")
-  repairs = linked.map(n => "repaired index.md:1: img/{n}.png -> new/{n}.png")
+  files = [1, 2, 3, 4].map(n => ("img/a/{n}.png", "{n}"))
+  text = linked.map(n => "![](img/a/{n}.png)").join(" ")
+  repairs = linked.map(n => "repaired index.md:1: img/a/{n}.png -> new/a/{n}.png")
   check(
     Change {
       files: files.map(file => (file.0[..], file.1[..])),
@@ -314,7 +315,7 @@ test "however unlinked pictures replace others, the next run does just what a wa
       commands: commands.join("; "),
       edited: text,
     },
-    text.replace("img", folder),
+    text.replace("img/a", folder),
     if moves_folder { repairs.map(line => line[..]) } else { [] },
   )
 }

@@ -153,9 +153,29 @@ test "pictures that are alike are only paired by their names" with scenarios {
 test "an unlinked file's move isn't logged, but a link whose target it displaced is"
     with scenarios {
   with_book(album + [("0.png", "0")], () => {
+    process = watch()
     give("rm 1.png; mv 0.png 1.png")
-    stdout = "broken index.md:1: 1.png (another file has taken its place)\nchecked 1 page\n"
-    expect run() == CommandResult { exit_code: 3, stdout }
+    expect log(process) == "broken index.md:1: 1.png (another file has taken its place)\n"
+  })
+}
+
+test "if that wasn't seen, the unlinked file is a new version, even of a page" with scenarios {
+  with_book(album + [("0.png", "0"), ("draft.txt", album[0].1)], () => {
+    give("rm 1.png; mv 0.png 1.png; mv draft.txt index.md; mv 2.png 3.png")
+    stdout = "moved 2.png -> 3.png\nrepaired index.md:1: 2.png -> 3.png\nchecked 1 page\n"
+    expect run() == CommandResult { stdout }
+  })
+}
+
+test "a linked file or a page isn't a new version of the one that it displaced" with scenarios {
+  files = album + [("faq.md", "[Home](index.md)"), ("new.md", "New")]
+  with_book(files, () => {
+    (command, link) =
+      each(("mv 2.png 1.png", "index.md:1: 1.png"), ("mv new.md index.md", "faq.md:1: index.md"))
+    give(command)
+    result = run()
+    expect result.exit_code == 3
+      and result.stdout.contains("broken {link} (another file has taken its place)")
   })
 }
 

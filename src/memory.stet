@@ -120,7 +120,13 @@ pub fn Memory.complete(
     origin != path or not trails.unlinked.has(origin) or seen.path_of(origin) == path
   })
 
-  seen.revise(found, @known.files.keys() + @known.unlisted, now, unlinked)
+  // For all we know, another file was moved straight over one that wasn't seen to leave.
+  replaceable = @known.files.filter_map((origin, marks) => {
+    is_ruled_out = marks.identity.is_folder or unlinked.has(origin) or trails.has_vanished(origin)
+    if is_ruled_out or found.has(origin) { none } else { copy origin }
+  })
+
+  seen.revise(found, @known.files.keys() + @known.unlisted, replaceable, now, unlinked)
 }
 
 // A save that goes back to the bytes of the backup that it overwrites looks like a trade of names.

@@ -101,11 +101,12 @@ pub fn decide(trails: Tracker, now: Tree, unlisted: [Text] = []) -> Moves {
 }
 
 // Returns the moves in which each file is where it was `found`. One that wasn't is gone, if it was
-// `sought` or these moves know of it.
+// `sought` or these moves know of it, unless it's `replaceable` and has a new version.
 pub fn Moves.revise(
   self,
   found: Map<Text, Text>,
   sought: [Text],
+  replaceable: [Text],
   now: Tree,
   unlinked: Set<Text>,
 ) -> Moves {
@@ -119,10 +120,21 @@ pub fn Moves.revise(
   }
 
   moves.keep_folders_of_saved_files(unlinked)
+  for origin in replaceable { moves.find_new_version(origin, now, unlinked) }
   moves.gone =
     Set.of((@paths.keys() + @gone.keys() + sought).filter(origin => not moves.paths.has(origin)))
   moves.renumberings = renumberings_in(moves.paths)
   moves
+}
+
+// An unlinked file that's found at the name of one that isn't is its new version.
+fn Moves.find_new_version(edit self, origin: Str, now: Tree, unlinked: Set<Text>) {
+  path = @new_path(origin)
+  version = copy (@origins.get(path) else return)
+  if not unlinked.has(version) or not now.entries.has(path) { return }
+  @paths.swap_remove(version)
+  @paths[origin] = path
+  @origins[path] = origin
 }
 
 fn renumberings_in(paths: Map<Text, Text>) -> Renumberings {
