@@ -43,6 +43,11 @@ test "renumbered pages keep their links" {
     == "[b](c.md)\n[B](c.md)"
 }
 
+test "a link follows its file though the text before it is what came before another" {
+  expect repair_edited("![](a.md)\nSee ![](b.md)", "See ![](a.md)\n![](b.md)", renumbered)
+    == "See ![](b.md)\n![](c.md)"
+}
+
 test "links that the writer has already repaired aren't repaired twice" {
   expect repair_edited("[a](a.md) [b](b.md)", "[a](b.md) [b](c.md)", renumbered)
     == "[a](b.md) [b](c.md)"
