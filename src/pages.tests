@@ -144,6 +144,25 @@ test "links that are only reordered or removed are all repaired" (
   ) == remaining.map(chapter => "[{chapter}]({renumbering.apply(chapter)}.md)\n").join("")
 }
 
+type Caption = Int where 0 <= it < 3
+type Captioned = List<(Chapter, Caption, Caption)> where it.size <= 6
+
+test "however the text around the links is edited, each follows its file" (
+  cited: Captioned,
+  renumbering: Renumbering,
+  labels: Labels,
+) {
+  var text = "", edited = "", expected = ""
+  for (chapter, before, after) in cited {
+    label = if labels is :alike { "" } else { "{chapter}" }
+    text.add("{"See ".repeat(before)}[{label}]({chapter}.md)\n")
+    edited.add("{"See ".repeat(after)}[{label}]({chapter}.md)\n")
+    expected.add("{"See ".repeat(after)}[{label}]({renumbering.apply(chapter)}.md)\n")
+  }
+
+  expect repair_renumbered(text, edited, renumbering) == expected
+}
+
 // The page and its pictures go to the folder x, where the pictures get other numbers.
 fn repair_in_new_folder(text: Str, edited: Str, pictures: Str) -> Text {
   before = "index.md:9 1.png:1 2.png:2 3.png:3"
