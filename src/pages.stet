@@ -181,8 +181,9 @@ pub fn Page.reread(edit self, bytes: [u8], moves: Moves, now: Tree, exists: fn(S
 
   var links = parse(now.top, @path, bytes)
   earlier = Earlier.of(@links, links)
-  is_in_step = are_in_step(@links, links)
-  finished = @already_renumbered(links, moves, exists)
+  is_untouched = are_untouched(@links, links)
+  is_in_step = is_untouched or are_in_step(@links, links)
+  finished = if is_untouched { Set<Text>() } else { @already_renumbered(links, moves, exists) }
   for at, edit link in links {
     invariant every done in links[..at] {
       done.target == done.reaches or now.has(done.target) or is_target(done.target, @links)
@@ -215,6 +216,12 @@ fn Page.already_renumbered(
   moves.renumberings.joined_by(moved, before + after)
     .finished(moved.map(move => move.to), before, after)
     .filter(name => exists(name) == true)
+}
+
+// True if the page has just the same links in the same order, whatever the text around them is.
+fn are_untouched(before: [Link], after: [Link]) -> Bool {
+  before.size == after.size
+    and every i in 0..before.size { after[i].label_and_path() == before[i].label_and_path() }
 }
 
 // True if the page has the same links in the same order, though some may have been repaired.
