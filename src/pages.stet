@@ -179,6 +179,19 @@ pub fn Page.reread(edit self, bytes: [u8], moves: Moves, now: Tree, exists: fn(S
     link.target == link.reaches or now.has(link.target) or is_target(link.target, old @links)
   }
 
+  // If the writer has touched no link, each still follows its file, and none is let off the list.
+  claim if are_untouched(old @links, @links) {
+    (every i, link in old @links { @links[i].target == link.target })
+      and identical(@displaced, old @displaced)
+  }
+
+  // A link for which the page is already renumbered is neither changed nor listed.
+  claim every Page.already_renumbered returned finished {
+    every link in @links {
+      if finished.has(link.reaches) { not link.is_stale() and not @is_displaced(link) }
+    }
+  }
+
   var links = parse(now.top, @path, bytes)
   earlier = Earlier.of(@links, links)
   is_untouched = are_untouched(@links, links)
@@ -187,6 +200,12 @@ pub fn Page.reread(edit self, bytes: [u8], moves: Moves, now: Tree, exists: fn(S
   for at, edit link in links {
     invariant every done in links[..at] {
       done.target == done.reaches or now.has(done.target) or is_target(done.target, @links)
+    }
+
+    invariant every done in links[..at] {
+      if finished.has(done.reaches) {
+        done.target == done.reaches and not @displaced.has(done.path)
+      }
     }
 
     link.target = if finished.has(link.reaches) {

@@ -32,28 +32,84 @@ pub fn Renumberings.joined_by(self, moves: [Move], names: [Text]) -> Renumbering
   Renumberings.of(to_leaders + moves)
 }
 
+spec fn count_of(name: Text, names: [Text]) -> Int { names.count(other => other == name) }
+
 // A page linked to the names `before`, and now links to those `after`. `targets` has the new name
 // of each moved file, once for each link that the page had to it. Returns the names among `after`
 // for which the page is already renumbered.
 pub fn Renumberings.finished(self, targets: [Text], before: [Text], after: [Text]) -> Set<Text> {
-  (wanted, found, earlier) = (tally(targets), tally(after), Set.of(before))
-  var changed = Set<Text>(), linked = Set<Text>(), short = Set<Text>()
-  for name in before + after {
-    if earlier.has(name) != found.has(name) { changed.add(@leader_of(name)) }
+  claim every name in after {
+    result.has(name)
+      == (@has_changed(@leader_of(name), before, after)
+        and @has_every_link(@leader_of(name), targets, after))
   }
 
-  for name, count in wanted {
-    linked.add(@leader_of(name))
-    if (found.get(name) else 0) < count { short.add(@leader_of(name)) }
+  // A page isn't left alone if it has no link to one of the files that it linked to.
+  claim every target in targets {
+    after.has(target) or every name in result { @leader_of(name) != @leader_of(target) }
   }
 
-  Set.of(after.filter(name => {
-    leader = @leader_of(name)
-    changed.has(leader) and linked.has(leader) and not short.has(leader)
-  }))
+  (changed, complete) = (@changed(before, after), @complete(targets, after))
+  Set.of(after.filter(name => changed.has(@leader_of(name)) and complete.has(@leader_of(name))))
+}
+
+// Among this renumbering's names, the set that's linked to has changed.
+spec fn Renumberings.has_changed(self, leader: Text, before: [Text], after: [Text]) -> Bool {
+  (any other in before { @leader_of(other) == leader and not after.has(other) })
+    or (any other in after { @leader_of(other) == leader and not before.has(other) })
+}
+
+// The page linked to some of that renumbering's files, and has as many links to each as it had.
+spec fn Renumberings.has_every_link(self, leader: Text, targets: [Text], after: [Text]) -> Bool {
+  (any target in targets { @leader_of(target) == leader }) and every target in targets {
+    if @leader_of(target) == leader { count_of(target, after) >= count_of(target, targets) }
+  }
+}
+
+fn Renumberings.changed(self, before: [Text], after: [Text]) -> Set<Text> {
+  claim every leader: Text { result.has(leader) == @has_changed(leader, before, after) }
+
+  (earlier, current) = (Set.of(before), Set.of(after))
+  (dropped, added) =
+    (before.filter(name => not current.has(name)), after.filter(name => not earlier.has(name)))
+  prove every name in dropped { before.has(name) and not after.has(name) }
+  prove every name in added { after.has(name) and not before.has(name) }
+  prove every name in before { after.has(name) or dropped.has(name) }
+  prove every name in after { before.has(name) or added.has(name) }
+  @leaders_of(dropped).union(@leaders_of(added))
+}
+
+fn Renumberings.complete(self, targets: [Text], after: [Text]) -> Set<Text> {
+  claim every leader: Text {
+    result.has(leader) == @has_every_link(leader, targets, after)
+  }
+
+  (wanted, found) = (tally(targets), tally(after))
+  short = targets.filter(name => (found.get(name) else 0) < wanted[name])
+  prove every name in short {
+    targets.has(name) and count_of(name, after) < count_of(name, targets)
+  }
+
+  prove every name in targets {
+    short.has(name) or count_of(name, after) >= count_of(name, targets)
+  }
+
+  @leaders_of(targets).difference(@leaders_of(short))
+}
+
+fn Renumberings.leaders_of(self, names: [Text]) -> Set<Text> {
+  claim every leader: Text {
+    result.has(leader) == any name in names { @leader_of(name) == leader }
+  }
+
+  Set.of(names.map(name => copy @leader_of(name)))
 }
 
 fn tally(names: [Text]) -> Map<Text, Int> {
+  claim every name: Text {
+    result.get(name) == if names.has(name) { some(count_of(name, names)) } else { none }
+  }
+
   var counts = Map<Text, Int>()
   for name in names { counts.increment(name) }
   counts
