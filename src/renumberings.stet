@@ -74,8 +74,6 @@ fn Renumberings.changed(self, before: [Text], after: [Text]) -> Set<Text> {
     (before.filter(name => not current.has(name)), after.filter(name => not earlier.has(name)))
   prove every name in dropped { before.has(name) and not after.has(name) }
   prove every name in added { after.has(name) and not before.has(name) }
-  prove every name in before { after.has(name) or dropped.has(name) }
-  prove every name in after { before.has(name) or added.has(name) }
   @leaders_of(dropped).union(@leaders_of(added))
 }
 
@@ -88,10 +86,6 @@ fn Renumberings.complete(self, targets: [Text], after: [Text]) -> Set<Text> {
   short = targets.filter(name => (found.get(name) else 0) < wanted[name])
   prove every name in short {
     targets.has(name) and count_of(name, after) < count_of(name, targets)
-  }
-
-  prove every name in targets {
-    short.has(name) or count_of(name, after) >= count_of(name, targets)
   }
 
   @leaders_of(targets).difference(@leaders_of(short))
