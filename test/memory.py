@@ -3,6 +3,7 @@
 import contextlib
 import os
 import re
+import shutil
 import subprocess
 import tempfile
 import time
@@ -109,6 +110,56 @@ def kill_during_repairs():
     assert [page.read_text() for page in Path("book").glob("[!.]*.md")] == [RENUMBERED] * 2000
 
 
+def steps(count):
+    return " ".join(f"![Step {n}]({n}.png)" for n in range(1, count + 1))
+
+
+def prepare_merge(commands):
+    """Commits the change on a branch, and returns the command that brings it."""
+    git = "git -c user.name=w -c user.email=w@example.com -c commit.gpgsign=false"
+    give(f"{git} init -q; {git} add -A; {git} commit -qm before; {git} checkout -qb change")
+    give(f"{commands}; {git} add -A; {git} commit -qm after; {git} checkout -q -")
+    assert run()[0] == 0
+    return f"{git} merge -q change"
+
+
+def renumber_by_hand():
+    up = "mv 2.png 3.png; mv 1.png 2.png; echo new > 1.png"
+    down = "rm 1.png; mv 2.png 1.png; mv 3.png 2.png"
+    for before, moves, after in [(2, up, 3), (3, down, 2)]:
+        for is_merged in [False, True] if shutil.which("git") else [False]:
+            for is_watched in [False, True]:
+                begin({"index.md": steps(before)} | {f"{n + 1}.png": f"{n}" for n in range(before)})
+                commands = f"{moves}; printf '{steps(after)}' > index.md"
+                if is_merged:
+                    commands = prepare_merge(commands)
+                if is_watched:
+                    log = log_while_watching(commands)
+                else:
+                    give(commands)
+                    code, log = run()
+                    assert code == 0
+                assert "repaired" not in log and "broken" not in log
+                assert run() == (0, "checked 1 page\n")
+                assert Path("book/index.md").read_text() == steps(after)
+
+
+def renumber_a_large_book_by_hand():
+    """One renumbering has 5,000 moves. One page links to all of them, and each other to two."""
+    count = 5000
+    pages = lambda shift: {
+        f"{n}.md": f"![]({n + shift}.png) ![]({n + shift + 1}.png)" for n in range(1, count)
+    } | {"index.md": steps(count + shift)}
+    begin(pages(0) | {f"{n + 1}.png": f"{n}" for n in range(count)})
+    for n in range(count, 0, -1):
+        os.rename(f"book/{n}.png", f"book/{n + 1}.png")
+    for name, text in (pages(1) | {"1.png": "new"}).items():
+        Path("book", name).write_text(text)
+    code, log = run()
+    assert code == 0 and "repaired" not in log
+    assert all(Path("book", name).read_text() == text for name, text in pages(1).items())
+
+
 def start_with_nothing_changed():
     def text_of(n):
         targets = [(n * 31 + k * 977) % 20_000 for k in range(10)]
@@ -133,4 +184,6 @@ def start_with_nothing_changed():
 move_and_edit()
 copy_and_remove()
 kill_during_repairs()
+renumber_by_hand()
+renumber_a_large_book_by_hand()
 start_with_nothing_changed()
