@@ -167,6 +167,14 @@ test "if that wasn't seen, the unlinked file is a new version, even of a page" w
   })
 }
 
+test "a link that was added to the new version's old name still follows it" with scenarios {
+  with_book(album + [("0.png", "0")], () => {
+    write_file("book/index.md", "![one](0.png) ![two](2.png)")
+    give("mv 0.png 1.png")
+    expect run().exit_code == 0 and page("index.md") == album[0].1
+  })
+}
+
 test "a linked file or a page isn't a new version of the one that it displaced" with scenarios {
   files = album + [("faq.md", "[Home](index.md)"), ("new.md", "New")]
   with_book(files, () => {

@@ -127,12 +127,12 @@ pub fn Moves.revise(
   moves
 }
 
-// An unlinked file that's found at the name of one that isn't is its new version.
+// An unlinked file that's found at the name of one that isn't is its new version. Its own old name
+// leads there too, since a link to that may just have been added.
 fn Moves.find_new_version(edit self, origin: Str, now: Tree, unlinked: Set<Text>) {
   path = @new_path(origin)
-  version = copy (@origins.get(path) else return)
+  version = @origins.get(path) else return
   if not unlinked.has(version) or not now.entries.has(path) { return }
-  @paths.swap_remove(version)
   @paths[origin] = path
   @origins[path] = origin
 }
