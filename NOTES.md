@@ -1,11 +1,8 @@
 # Notes
 
 ## Open questions
-- **Does a file's old name go along with its folder?** Here it does, as it does for moves that are seen. So after an unseen `mv guide manual`, a new manual/a.md is a save of guide/a.md, and is repaired, not just listed. Otherwise links could follow that save's backup.
-- **May rule 3 give way to a save?** Here it does. After `mv a.md a-old.md` over an earlier backup, a new a.md with that backup's bytes is a save, if they're its own old bytes too or nothing links to the backup. By rule 3 the two would have traded names, and links would follow the backup.
-- **Should all repairs go on while the memory can't be written?** Here those wait that the next run could miss or make twice: all of them once a file has moved to a name that the memory has, and a moved page's own until the links to it are repaired.
-- **Should an unseen `mv new.png logo.png` list the links to logo.png?** Here it does, once, if new.png was remembered, since by the ticket's rules logo.png has left the tree. A watcher that sees it lists nothing.
-- **Has a folder moved if its files were merged into another's, or into FOLDER itself?** Here it hasn't, and links to it are listed.
+- **Does a page's own move change the set of names that it links to?** Here it doesn't: its earlier links are read from its new place, and its files' old names go along with it. Otherwise an untouched page that moves with its renumbered pictures would count as already renumbered, against rule 9.
+- **Should a watcher wait for moves after a page is edited?** Here it doesn't. A page that's renumbered more than about 0.1 s before the first move is read as it stands, so its link to the last new name is listed, and its other links then follow their files. Waiting would hold up every listing of a broken link.
 
 ## Rules that must always hold
 1. A repaired link reaches the same page and section, or the same picture, as before.
@@ -13,12 +10,14 @@
 3. Saving a page changes no links, even if my editor first renames it to a backup name, and whether or not the watcher saw it.
 4. A repair never overwrites what I've just written. A page that has changed is reread first.
 5. A crash or a full disk never leaves half a page.
-6. Every repair is logged, and every link whose target has left the tree is listed, so long as either output can be written.
-7. With a memory, however often it's stopped or killed, the next run finishes the repairs. None is missed, and none is made twice.
+6. Every repair is logged, and every link whose target has left the tree is listed, so long as either output can be written. That leaves out a target that has a new version, and the links in rule 8.
+7. With a memory, however often it's stopped or killed, the next run finishes the repairs. None is missed, and none is made twice, apart from README.md's two limits on that.
+8. A page that's already renumbered, as README.md defines it, keeps its working links to those names, byte for byte.
+9. In a page whose links I haven't touched, every link still follows its file, and none is repaired twice.
 
 ## Other rules
 - Hidden files and folders, and backups, aren't pages. A move to such a name counts as leaving the tree, unless the file moves on within the wait. A backup is a file whose name ends in `~`, `#`, `.bak`, `.backup`, `.old`, `.orig`, `.save`, `.swp`, `.tmp`, `.temp` or JetBrains' suffixes, or is like `a.md.1`.
-- Repairs wait until the last rename's wait is over, so a long reorganization is repaired in one go.
+- Repairs wait until the last rename's wait is over, so a long reorganization is repaired in one go. A save ends its own rename's wait, unless that rename took another page's or linked file's old name.
 - An old name's wait only ends once the watcher has caught up and found it still missing. So the wait is longer while the watcher is held up, or changes keep coming less than 20 ms apart.
 - A page whose save outlasts the wait comes back as a new page, so its links to files that moved meanwhile are only listed.
 - An old name comes back with a file of any kind that appeared within the wait and has no links from older pages. Any other file that takes it has moved, so after `mv 2.png 3.png; mv 1.png 2.png` links follow both.
@@ -40,6 +39,8 @@
 - Symbolic links aren't followed. One can be a link's target, but what lies beyond it isn't repaired or listed.
 - A broken link is listed once, and again if its page moves, it breaks anew, or the page gets another like it. A link whose target was removed and replaced by another moved file is listed too, and isn't changed.
 - A link that the writer has already repaired isn't repaired again, unless two pages traded numbers and their labels did too, which looks like reordering the links. A link that's added during a move means what it says if that exists, and otherwise what it meant before the move.
+- A page's links are untouched if they have the same labels and paths in the same order, whatever has become of the text around them.
+- A save isn't one of a renumbering's moves. A page whose repair has to wait, as a read-only one's does, can still be renumbered by hand until it's made.
 - If an editor writes back a link from before a repair, with the same label, it's repaired again if it now leads nowhere. If another page has its old target's name by then, it's taken as meant.
 - A page that's read-only, is open for writing or can't be saved gets a warning, and is tried again at the next change or after 10 s. While it's open, links that are added to it are only noticed if none has been taken out.
 - A scan that meets a disk error is tried again after 1 s. What it still can't see gets a warning, and counts as having left the tree.
@@ -55,6 +56,11 @@ With a memory:
 - A start that finds a file moved, and its old name empty, first gives that name one wait to come back, in case a save is under way. So does a watcher that finds a file which left earlier.
 - While it watches, a new copy of a page, of a linked file or of a file in a linked folder starts a wait, as a rename does. If the original is still there after that, the copy is a file of its own. A copy appears when it's closed.
 - A save only undoes the saved file's own move. After `mv 2.md 3.md; mv 1.md 2.md` and a new 1.md, links to 1.md stay, and those to 2.md follow it.
+- A file's old name goes along with its folder. So after an unseen `mv guide manual`, a new manual/a.md is a save of guide/a.md, and is repaired, not just listed.
+- README.md's third way of finding a file gives way to a save. After `mv a.md a-old.md` over an earlier backup, a new a.md with that backup's bytes is a save, if they're its own old bytes too or nothing links to the backup.
+- An unlinked file isn't a new version of one that a watcher saw being removed, or moved out of sight. Links to that one are listed, as they are without a memory.
+- A folder hasn't moved if its files were merged into another's, or into FOLDER itself. Links to it are listed.
+- While the memory can't be written, those repairs wait that the next run could miss or make twice: all of them once a file has moved to a name that the memory has, and a moved page's own until the links to it are repaired.
 - A remembered file is never new. So if it stops between seeing a save's temporary file and the save's renames, the next run takes those for moves.
 - A folder that has left and is linked to is looked for with all that it held. Links in pages that have left too don't count.
 - A page that's found again has its links repaired for all that moved while it was away.

@@ -34,6 +34,19 @@ Without a memory, it only knows of moves that are made while it runs. At the sta
 
 If standard output can't be written, it warns at once, and the log goes on to standard error from the line that failed. With a full disk it keeps watching. With a closed pipe it finishes the moves that it has seen, and ends by SIGPIPE.
 
+## Renumbering a page yourself
+A *renumbering* is a group of moves that are joined by shared names, or a single move. A file that goes along with its folder counts as moved. Each renumbering is judged by itself, whether or not it was seen. A page is *already renumbered* if both of these hold:
+1. Among the names that these files moved from or to, the set that it links to has changed.
+2. It linked to some of these files before, and, read as it's now written, it has at least as many links to each as it had.
+
+Then its working links to those names are neither changed nor listed. So after `mv 2.png 3.png; mv 1.png 2.png` and a new 1.png, you can turn `![a](1.png) ![b](2.png)` into `![new](1.png) ![a](2.png) ![b](3.png)`, and it stays so. Its other links, and other pages, are repaired as usual.
+
+The rule has two limits:
+- A page that still links to the same set of names isn't taken as renumbered by this rule.
+- Adding a link to the last new name can make a page count as renumbered when it isn't.
+
+Under a watcher, move the files first, and save the page before the wait is over.
+
 ## Catching up
 `--once` does only the start's work, so you can run it before you publish. It ends with `checked N pages`, and exits with 3 if a link is left broken or unrepaired. Without a memory it changes nothing, and may run beside a watcher.
 
@@ -48,7 +61,7 @@ It finds each file by the first of these rules that fits:
 2. Its old name still holds the same bytes.
 3. Just one file that's unaccounted for has its bytes, and no other missing file had them. Among several alike, it pairs any two that alone share a file name. Empty files are never paired this way.
 
-But if its old name holds a file that no rule found, it was saved, and hasn't moved. A folder is found by rule 1, or, if its name is gone, where all its found files kept their places. While it watches, these rules also pair files that leave and appear within a wait of each other, as with `git merge`, or copying and removing. A file that has left is still looked for, even in later runs, so long as its old name is empty and linked to.
+But if its old name holds a file that no rule found, it was saved, and hasn't moved. If it isn't found, and its name holds a file that had no links and wasn't a page, that's its new version, and nothing is changed or listed. A folder is found by rule 1, or, if its name is gone, where all its found files kept their places. While it watches, these rules also pair files that leave and appear within a wait of each other, as with `git merge`, or copying and removing. A file that has left is still looked for, even in later runs, so long as its old name is empty and linked to.
 
 A missing FILE is made, and it still serves after FOLDER is moved or copied. If it's damaged, isn't a memory or can't be written at the start, the run exits with 1 and changes nothing. A later failure to write it gets a warning, and is tried again, and some repairs may wait for that. FILE may lie in FOLDER only under a hidden name or folder, or else the run exits with 2.
 
@@ -77,8 +90,13 @@ A missing FILE is made, and it still serves after FOLDER is moved or copied. If 
 - Nothing is written but the repairs and the memory's FILE. A repair is made from the bytes last read from the page, and is put in place only just after the page was found to have those bytes still.
 - A repair removes nothing but the file at its draft's name, and that only after it was found to hold just the old page or the repaired one.
 
+**Pages that you've edited**
+- Given the renumberings and a page's links before and after, it's taken as already renumbered just if the two conditions hold. It never is if it has no link left to one of those files that it linked to. Grouping the moves, which links are counted, and whether a link works, are only tested.
+- When such a page is reread, those links are neither marked for repair nor marked as having lost their target to another file.
+- When a page whose links you haven't touched is reread, each link keeps its target. Telling that they're untouched is only tested.
+
 **The memory**
-- Its rules never pair two files with one. Folders are paired separately, which is only tested.
+- Its three rules never pair two files with one. Folders are paired separately, and new versions afterward, which is only tested.
 - In each round, it tries to write the memory before it repairs any page. What it writes is only tested.
 - Opening the memory writes nothing to FILE but bytes that were just read as a valid memory. Telling that a memory is damaged is only tested.
 
@@ -97,7 +115,7 @@ Each repaired page is parsed again before it's saved. Unless it has as many link
 - That the next run makes just the repairs that are left, after a kill or a power cut at each file operation, or a kill while FILE can't be written. On a real disk, a run is killed while it repairs 2,000 pages.
 - `--once`, its exit codes, and where FILE may lie.
 - A watcher that's held up in the middle of a save, a page that's held open, and one failed call anywhere in a round.
-- Not repairing a link twice after a renumbering, and not breaking a link that works.
+- Not repairing a link twice after a renumbering, and not breaking a link that works. Random edits are set against a slow model of the rule for renumbered pages. Steps are put in and taken out, and pictures replaced, unseen and under both kinds of watcher. On a real disk, `git merge` brings such changes too.
 - Markdown's syntax, and the escaping of file names. Random pages mix links with formulas, expressions and prices, and nest tables and code in notes, lists and quotes.
 - An edit, a kill, a power cut or a disk error at each step of replacing a page, and a full disk. Each step is also tried on a simulated disk that can't swap two files, where an edit can be lost in the last three file operations. Real NFS isn't tested.
 - On a real disk: lost events, moves during repairs, restored files, a writer who never pauses, signals, and a log on a full disk or a closed pipe.
