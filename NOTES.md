@@ -1,8 +1,8 @@
 # Notes
 
 ## Open questions
-- **Does a page's own move change the set of names that it links to?** Here it doesn't: its earlier links are read from its new place, and its files' old names go along with it. Otherwise an untouched page that moves with its renumbered pictures would count as already renumbered, against rule 9.
-- **Should a watcher wait for moves after a page is edited?** Here it doesn't. A page that's renumbered more than about 0.1 s before the first move is read as it stands, so its link to the last new name is listed, and its other links then follow their files. Waiting would hold up every listing of a broken link.
+- **Should a short link get its `.md` when the short form would reach something else?** Here it does, by rules 1 and 9. After `mv setup.md guide.md` beside a folder guide, `setup` becomes `guide.md`. It also becomes `setup.md` when a file or folder named setup appears, though the page hasn't moved. That holds even if the file is a save's backup that's kept under just that name, since the link would otherwise lead to the backup.
+- **Should a link be listed if its file leaves, and it then reads as a short link?** Here it is, once, by rule 6. After `rm LICENSE` beside LICENSE.md, the link `LICENSE` is listed as one whose place another file has taken. From then on it's a short link to LICENSE.md.
 
 ## Rules that must always hold
 1. A repaired link reaches the same page and section, or the same picture, as before.
@@ -14,6 +14,8 @@
 7. With a memory, however often it's stopped or killed, the next run finishes the repairs. None is missed, and none is made twice, apart from README.md's two limits on that.
 8. A page that's already renumbered, as README.md defines it, keeps its working links to those names, byte for byte.
 9. In a page whose links I haven't touched, every link still follows its file, and none is repaired twice.
+10. A short link to a page that's in the tree is never listed as broken.
+11. A link that I wrote with its `.md` keeps it.
 
 ## Other rules
 - Hidden files and folders, and backups, aren't pages. A move to such a name counts as leaving the tree, unless the file moves on within the wait. A backup is a file whose name ends in `~`, `#`, `.bak`, `.backup`, `.old`, `.orig`, `.save`, `.swp`, `.tmp`, `.temp` or JetBrains' suffixes, or is like `a.md.1`.
@@ -31,7 +33,11 @@
 - A move is also missed if, before the watcher gets a turn, a script both saves a page as a new file and moves it into or out of a folder that it makes or renames. Nothing then tells it from a new page, so it counts as having left the tree, or as having moved to its backup if that has an ordinary name. On a disk with no birth times, any save makes a new file.
 - A link that still reaches its target isn't changed. A repaired one takes the shortest way, keeps its `./` and its final `/`, and has spaces and most punctuation percent-encoded.
 - A moved page's links to missing files, or to files outside the tree, go on pointing at the same places. But a link that works as it's written is never rewritten to lead to a missing file in the tree. Links to outside the tree are never listed as broken.
-- A link has to name its file exactly, so `setup` doesn't reach setup.md. Links with `{{` or `{%` in them are a template's, and are left alone. So is an unquoted attribute value that begins with `{`.
+- A short link only reaches a page, so not a hidden file, a folder or a symbolic link whose name ends in `.md`. A backup that has the link's exact name comes first, like any other file. A path that ends in `/.` isn't short.
+- A short link gets the whole new name if its page moves to one that doesn't end in `.md`, such as setup.markdown. A repair never makes another link short, but `LICENSE` is left as it is after `mv LICENSE LICENSE.md`.
+- A broken link becomes a short one as soon as its page appears. A short link whose page has left still points at that page's place.
+- A file or folder that appears at a short link's path starts a wait, as a rename does, in case it's part of a save or a move.
+- Links with `{{` or `{%` in them are a template's, and are left alone. So is an unquoted attribute value that begins with `{`.
 - Nothing in a formula is a link. One runs from `$$` to the next `$$` in its paragraph, or from a `$` with no space after it to the next `$` on its line, if that one has no space before it and no letter or digit, of any alphabet, after it. A `$` that's escaped or in code doesn't count, even if that code begins inside the formula. One in a tag, or a link's path or title, opens nothing, though it can close a formula. A block of HTML has no formulas.
 - A formula whose two `$$` are each alone on a line, apart from the marks of its list or quote, runs past any line but a blank one.
 - After a line that begins `!!! `, `??? `, `???+ ` or `=== "`, the lines indented four spaces further are ordinary Markdown, with their own code. Such a line means nothing in code or in a block of HTML.
@@ -40,6 +46,8 @@
 - A broken link is listed once, and again if its page moves, it breaks anew, or the page gets another like it. A link whose target was removed and replaced by another moved file is listed too, and isn't changed.
 - A link that the writer has already repaired isn't repaired again, unless two pages traded numbers and their labels did too, which looks like reordering the links. A link that's added during a move means what it says if that exists, and otherwise what it meant before the move.
 - A page's links are untouched if they have the same labels and paths in the same order, whatever has become of the text around them.
+- A page's own move doesn't change the set of names that it links to. Its earlier links are read from its new place, and its files' old names go along with it.
+- A watcher doesn't wait for moves after a page is edited. A page that's renumbered more than about 0.1 s before the first move is read as it stands, so its link to the last new name is listed, and its other links then follow their files.
 - A save isn't one of a renumbering's moves. A page whose repair has to wait, as a read-only one's does, can still be renumbered by hand until it's made.
 - If an editor writes back a link from before a repair, with the same label, it's repaired again if it now leads nowhere. If another page has its old target's name by then, it's taken as meant.
 - A page that's read-only, is open for writing or can't be saved gets a warning, and is tried again at the next change or after 10 s. While it's open, links that are added to it are only noticed if none has been taken out.
