@@ -46,7 +46,7 @@ const renumbered = "![one](2.png) ![two](3.png)"
 pub fn with_book(files: [(Str, Str)], scene: fn()) {
   scenarios.run(main.main, autostart: false, () => {
     for (path, text) in files { write_file("book/{path}", text) }
-    count = files.count(file => file.0.ends_with(".md"))
+    count = files.count(file => file.0.ends_with(".md") or file.0.ends_with(".markdown"))
     expect run() == CommandResult { stdout: "checked {count.with_noun("page", "pages")}\n" }
     scene()
   })
@@ -57,15 +57,16 @@ pub fn page(path: Str) -> Text { read_file("book/{path}") else "missing" }
 
 fn path_of(name: Str) -> Text { name.strip_prefix("../") else "book/{name}" }
 
-// Gives commands like a shell's in book, with a `gap` after each. Files have to be named in full.
+// Gives commands like a shell's in book, with a `gap` after each. Files have to be named in full,
+// with ␣ for a space.
 pub fn give(commands: Str, gap: Duration = 0s) {
   for command in commands.split(';') {
-    give_one(command.words().list()) catch e { panic("{e}") }
+    give_one(command.words().map(word => word.replace("␣", " "))) catch e { panic("{e}") }
     if gap > 0s { scenarios.wait(gap) }
   }
 }
 
-fn give_one(words: [Str]) {
+fn give_one(words: [Text]) {
   here = io.Folder.open_to_edit(".")
   last = path_of(words[words.size - 1])
   if last.cut_last('/') is (folder, some(_)) { here.make_folders(folder, durable: false) }

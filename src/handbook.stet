@@ -31,6 +31,7 @@ pub fn Handbook.update(
   for path in page_paths(now) {
     var page = earlier.swap_remove(moved.origin_of(path) else "") else Page(path)
     page.follow(path, moved, now.top)
+    page.review(now)
     if contents.get(path) is some(bytes) {
       if not unfinished.has(path) or page.has_all_links_in(bytes, now.top) {
         page.reread(bytes, moved, now, name => exists(now, name))

@@ -321,7 +321,11 @@ fn Memory.departed_after(self, moved: Moves, book: Handbook) -> Files {
 pub fn Memory.update(edit self, book: Handbook, moved: Moves, take dropped: List<Page>) {
   @known.departed = @departed_after(moved, book)
   var kept = dropped
-  for edit page in kept { page.follow(moved.new_path(page.path), moved, book.tree.top) }
+  for edit page in kept {
+    page.follow(moved.new_path(page.path), moved, book.tree.top)
+    page.review(book.tree)
+  }
+
   kept.retain(page => @known.departed.has(page.path))
   @known.departed_pages = kept
 
@@ -345,7 +349,7 @@ pub fn Memory.plan_repairs(edit self, root: io.Folder, book: Handbook, moved: Mo
     if survey.identify(root, page.path) != @known.files[page.path].identity { continue }
     var current = copy page
     current.reread(bytes, moved, book.tree, path => survey.exists(root, book.tree, path))
-    repair = current.repair(bytes, book.tree.top) catch _ { continue }
+    repair = current.repair(bytes, book.tree) catch _ { continue }
     @known.files[page.path].other_version = sha256.sha256(repair.bytes)
     @unrepaired[page.path] = Version { page: current, digest: sha256.sha256(bytes) }
   }

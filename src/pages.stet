@@ -18,8 +18,10 @@ pub data Link {
   path: List<u8>,
   section: List<u8>,  // the rest of the destination, from any ? or #
   route: Route,
-  reaches: Text,  // where it leads, as it's written
-  target: Text,   // where it should lead
+  reaches: Text,              // where it leads, as it's written
+  target: Text,               // where it should lead
+  is_short: Bool = false,     // It was written without its target's .md.
+  stays_short: Bool = false,  // So would its repair be.
 }
 
 // `replaced` has the targets of the links that have gone from the page, by label and path, if they
@@ -49,6 +51,49 @@ pub data Unrepairable {}
 
 pub fn Link.is_stale(self) -> Bool { @reaches != @target }
 pub fn Link.destination(self) -> List<u8> { @path + @section }
+
+// Where it would lead from the page at `page`, if it's read as it was meant.
+fn Link.meaning_at(self, page: Str, top: Top) -> Text {
+  named = top.resolve(page, @route)
+  if @is_short { "{named}.md" } else { named }
+}
+
+fn Link.has_ending_added(self) -> Bool {
+  routes.name_of(@reaches).strip_suffix(".md") is some(name) and @route.names.last() == name
+}
+
+// The path that it names, with nothing added.
+fn Link.named(self) -> Str {
+  if @has_ending_added() { @reaches.trim_suffix(".md") } else { @reaches }
+}
+
+// Works out whether it `reaches` the path that it names, or that with .md. A short link goes on
+// pointing at its page's place while that's empty. One that has its .md never gets a second.
+fn Link.read_in(edit self, now: Tree) {
+  named = copy @named()
+  adds_ending = if @is_short {
+    now.can_shorten("{named}.md")
+  } else {
+    not named.ends_with(".md") and now.is_short(named)
+  }
+
+  @reaches = if adds_ending and urls.ends_in_name(@path) { "{named}.md" } else { named }
+}
+
+// A short link stays short, unless it would then reach something else.
+fn Link.aim_at(edit self, take target: Text, now: Tree) {
+  @target = target
+  if not @is_stale() { @is_short = @has_ending_added() }
+  @stays_short = @is_short and now.can_shorten(@target)
+}
+
+// The route that its repair has, in a page that's in `folder`.
+fn Link.new_route(self, folder: [Text]) -> Route {
+  routes.between(
+    folder,
+    Route.parse(if @stays_short { @target.trim_suffix(".md") } else { @target }),
+  )
+}
 
 // The label runs from the link's own [, or the < of its tag, so it leaves out the text before that.
 fn Link.label_and_path(self) -> (List<u8>, List<u8>) {
@@ -127,7 +172,7 @@ pub fn Page.follow(edit self, path: Str, moves: Moves, top: Top) {
   if not @is_stale() { @moved_targets = [] }
   @origin = replace(edit @path, path)
   if @path != @origin {
-    for edit link in @links { link.reaches = top.resolve(path, link.route) }
+    for edit link in @links { link.reaches = link.meaning_at(path, top) }
   }
 
   @moved_targets = moved_targets_after(moves, @moved_targets, @links)
@@ -138,6 +183,15 @@ pub fn Page.follow(edit self, path: Str, moves: Moves, top: Top) {
   }
 
   for target in @replaced.entry_list() { @replaced[target.key] = moves.new_path(target.value) }
+}
+
+// Call this after `follow`. What a path reaches depends on which names are taken `now`.
+pub fn Page.review(edit self, now: Tree) {
+  for edit link in @links {
+    if not link.is_short and not link.is_stale() { continue }
+    link.read_in(now)
+    link.aim_at(link.target, now)
+  }
 }
 
 // Adds the latest moves to the `earlier` ones, whose repair has had to wait.
@@ -193,8 +247,9 @@ pub fn Page.reread(edit self, bytes: [u8], moves: Moves, now: Tree, exists: fn(S
   }
 
   var links = parse(now.top, @path, bytes)
-  earlier = Earlier.of(@links, links)
   is_untouched = are_untouched(@links, links)
+  @read_short_links(edit links, is_untouched, now)
+  earlier = Earlier.of(@links, links)
   is_in_step = is_untouched or are_in_step(@links, links)
   finished = if is_untouched { Set<Text>() } else { @already_renumbered(links, moves, exists) }
   for at, edit link in links {
@@ -208,7 +263,7 @@ pub fn Page.reread(edit self, bytes: [u8], moves: Moves, now: Tree, exists: fn(S
       }
     }
 
-    link.target = if finished.has(link.reaches) {
+    target = if finished.has(link.reaches) {
       @displaced.swap_remove(link.path)
       link.reaches
     } else if is_in_step {
@@ -216,9 +271,25 @@ pub fn Page.reread(edit self, bytes: [u8], moves: Moves, now: Tree, exists: fn(S
     } else {
       earlier.target_of(link) else @new_target(link, moves, now)
     }
+
+    link.aim_at(target, now)
   }
 
   @adopt(links)
+}
+
+// Finds the short ones among the `current` links. A path that the page had is meant as it was.
+fn Page.read_short_links(self, edit current: List<Link>, is_untouched: Bool, now: Tree) {
+  were_short = if is_untouched { Map() } else { Map.of(@links, link => (link.path, link.is_short)) }
+  for at, edit link in current {
+    link.is_short = if is_untouched {
+      @links[at].is_short
+    } else {
+      were_short.get(link.path) else now.is_short(link.reaches)
+    }
+
+    link.read_in(now)
+  }
 }
 
 // Returns the working names that the `current` links reach, and for which the page is already
@@ -320,11 +391,11 @@ fn Page.new_target(self, link: Link, moves: Moves, now: Tree) -> Text {
 // A link that works as it's written isn't rewritten to lead nowhere. Its target may have moved
 // along unseen, as a hidden file does. `exists` returns none if it can't tell, and `gaps` has the
 // places of the files that have just left the tree.
-pub fn Page.keep_working_links(edit self, gaps: Set<Text>, exists: fn(Str) -> Bool?) {
+pub fn Page.keep_working_links(edit self, gaps: Set<Text>, now: Tree, exists: fn(Str) -> Bool?) {
   for edit link in @links {
     if link.is_stale() and exists(link.target) == false and exists(link.reaches) == true {
       if gaps.has(link.target) { @displaced.add(link.path) }
-      link.target = link.reaches
+      link.aim_at(link.reaches, now)
     }
   }
 }
@@ -344,8 +415,9 @@ pub fn Page.as_repaired(self) -> Page {
   var page = self
   page.adopt(@links.map(link => {
     if not link.is_stale() { return link }
-    route = routes.between(folder, Route.parse(link.target))
-    Link { ..link, path: urls.spell(route, like: link.path), route, reaches: link.target }
+    route = link.new_route(folder)
+    path = urls.spell(route, like: link.path)
+    Link { ..link, path, route, reaches: link.target, is_short: link.stays_short }
   }))
 
   page
@@ -363,11 +435,11 @@ pub fn Page.has_links_in_order(self, bytes: [u8], top: Top) -> Bool {
 }
 
 // Repairs `bytes`, which must be what the page last reread.
-pub fn Page.repair(self, bytes: [u8], top: Top) -> Repair {
+pub fn Page.repair(self, bytes: [u8], now: Tree) -> Repair {
   proved require are_written_in(@links, bytes)
 
   // Read afresh, the new page's links reach the targets and sections that the old ones were for.
-  claim if succeeds { are_repaired(@links, parse(top, @path, result.bytes)) }
+  claim if succeeds { are_repaired(@links, @parse_repair(result.bytes, now)) }
   claim if succeeds {
     result.bytes == splice.apply(bytes, edits_for(@path, @links))
   }
@@ -379,9 +451,21 @@ pub fn Page.repair(self, bytes: [u8], top: Top) -> Repair {
   claim if succeeds and not @is_stale() { result.bytes == bytes }
 
   repaired = splice.apply(bytes, edits_for(@path, @links))
-  links = parse(top, @path, repaired)
+  links = @parse_repair(repaired, now)
   if not are_repaired(@links, links) { fail Unrepairable {} }
   Repair { bytes: repaired, links }
+}
+
+// Only a link whose page is missing needs the old one to say that it's short.
+fn Page.parse_repair(self, bytes: [u8], now: Tree) -> List<Link> {
+  var links = parse(now.top, @path, bytes)
+  for at, edit link in links {
+    link.is_short = now.is_short(link.reaches) or @links.get(at)?.stays_short == true
+    link.read_in(now)
+    link.aim_at(link.reaches, now)
+  }
+
+  links
 }
 
 fn are_repaired(before: [Link], after: [Link]) -> Bool {
@@ -406,7 +490,7 @@ fn edits_for(page: Str, links: [Link]) -> List<Edit> {
   links.filter(link => link.is_stale()).map(link => Edit {
     start: link.start,
     end: link.start + link.path.size,
-    bytes: urls.spell(routes.between(folder, Route.parse(link.target)), like: link.path),
+    bytes: urls.spell(link.new_route(folder), like: link.path),
   })
 }
 

@@ -10,8 +10,9 @@ fn repair_edited(text: Str, edited: Str, after: Str, before: Str = handbook) -> 
 
   moved = moves.decide(tracker_of(before), second)
   page.follow(moved.new_path("index.md"), moved, second.top)
+  page.review(second)
   page.reread(edited, moved, second, path => second.has(path))
-  page.repair(edited, second.top).bytes.utf8_lossy()
+  page.repair(edited, second).bytes.utf8_lossy()
 }
 
 fn repair(text: Str, after: Str) -> Text { repair_edited(text, text, after) }
@@ -295,7 +296,7 @@ test "any link that's written back is repaired again, whatever now comes before 
   text = sentences[each(0..sentences.size)] + form.replace("@", "a.md")
   page.reread(text, moves.decide(tracker_of(handbook), first), first, path => first.has(path))
   page.follow("index.md", moves.decide(tracker_of(handbook), second), second.top)
-  page.adopt(page.repair(text, second.top).links)
+  page.adopt(page.repair(text, second).links)
 
   saved = sentences[each(0..sentences.size)] + form
   page.reread(
@@ -304,7 +305,7 @@ test "any link that's written back is repaired again, whatever now comes before 
     second,
     path => second.has(path),
   )
-  expect page.repair(saved.replace("@", "a.md"), second.top).bytes.utf8_lossy()
+  expect page.repair(saved.replace("@", "a.md"), second).bytes.utf8_lossy()
     == saved.replace("@", "x/a.md")
 }
 

@@ -35,7 +35,11 @@ fn scan_once(root: io.Folder, previous: Tree, touched: Set<Text>) -> Survey {
   var tree = Tree(previous.top), drafts = List<Text>()
   for found in listing {
     if names.is_draft(found.name) { drafts.push(found.name) }
-    if names.is_ignored(found.name, found.stat.kind is :folder) { continue }
+    if names.is_ignored(found.name, found.stat.kind is :folder) {
+      tree.leave_out(found.name)
+      continue
+    }
+
     entry = match previous.entries.get(found.name) {
       some(known) if known.stat == found.stat and not touched.has(found.name) => known
       else => {

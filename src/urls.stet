@@ -34,6 +34,14 @@ pub fn has_scheme(path: [u8]) -> Bool {
   path.first() is some(first) and first.is_letter() and path.get(path.skip(0, scheme_bytes)) == ':'
 }
 
+// False if the path ends in a slash or in dots, however they're spelled.
+pub fn ends_in_name(path: [u8]) -> Bool {
+  (folder, name) = path.cut_last('/')
+  unescaped = unescape_path(name else folder, :markdown).1
+  last = percent_decode(unescaped.cut_last('/').1 else unescaped)
+  last != "" and last != "." and last != ".."
+}
+
 // Returns the size of the path as it's written, and its bytes without Markdown's or HTML's escapes.
 fn unescape_path(destination: [u8], syntax: Syntax) -> (Size, List<u8>) {
   var path = List<u8>(), at: Size = 0

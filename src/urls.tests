@@ -28,6 +28,11 @@ test "escapes are undone" {
   expect path_of("q&amp.md") == (8, "q&amp.md")
 }
 
+test "a path doesn't end in a name if it ends in a slash or in dots" {
+  expect ends_in_name(each("a", "../a", "v1.2", "a.", "a&#47;b", "C%23"))
+  expect not ends_in_name(each("a/", `a\/`, "a&#47;", "a&sol;.", ".", "a/.", "a/b/..", "a/%2E"))
+}
+
 test "a new path keeps the old one's style" {
   expect respell("x/a.md", like: "./a.md") == "./x/a.md"
   expect respell("../a.md", like: "./a.md") == "../a.md"

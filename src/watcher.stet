@@ -205,7 +205,7 @@ fn Watcher.settle(edit self, edit findings: Findings) -> Moves? {
 
   gaps = Set.of(@unlisted)
   for edit page in @book.pages {
-    page.keep_working_links(gaps, path => survey.exists(@root, @book.tree, path))
+    page.keep_working_links(gaps, @book.tree, path => survey.exists(@root, @book.tree, path))
   }
 
   if edit @recall is some(recall) { recall.update(@book, moved, dropped) }
@@ -338,7 +338,7 @@ fn repair_page(edit page: Page, root: io.Folder, edit changes: Feed, moved: Move
     page.reread(bytes, moved, now, path => survey.exists(root, now, path))
     if not page.is_stale() { return }
 
-    repair = page.repair(bytes, now.top)
+    repair = page.repair(bytes, now)
     replaced = replacing.replace(
       root, page.path, bytes, repair.bytes,
     ) catch io.Error { reason: :changed, .. } {

@@ -1,0 +1,182 @@
+// Links that leave the .md off. They have to end the same, whoever sees the writer's commands.
+import server/scenarios { CommandResult, run_command, start_command, write_file }
+import ./catching_up { give, log, page, run, with_book }
+import ./main
+
+type Witness = next_run | watcher | watcher_with_memory
+
+const handbook: List<(Str, Str)> = [
+  ("index.md", "[Setup](setup#linux) [Rules](./guide/rules)"),
+  ("setup.md", "[Home](index)"),
+  ("guide/rules.md", "[s]: ../setup"),
+]
+
+// Expects just these `lines` to be logged, and index.md to end as `index`, which a later run keeps.
+fn check(files: [(Str, Str)], commands: Str, index: Str, lines: [Str]) {
+  witness = each(Witness.all)
+  with_book(files, () => {
+    if witness is :next_run {
+      give(commands)
+      result = run()
+      expect result.stdout.lines().filter(line => not line.starts_with("checked")) == lines
+      expect result.exit_code == if lines.any(line => line.starts_with("broken")) { 3 } else { 0 }
+      expect result.stderr == ""
+    } else {
+      process = start_command(if witness is :watcher { "book" } else { "book --memory mem" })
+      scenarios.wait(2s)
+      give(commands, gap: each(0s, 150ms))
+      expect log(process).lines() == lines and process.stderr() == ""
+      scenarios.kill()
+    }
+
+    expect page("index.md") == index
+    if witness is not :watcher {
+      expect not run().stdout.contains("repaired") and page("index.md") == index
+    }
+  })
+}
+
+fn check_once(files: [(Str, Str)], expected: CommandResult) {
+  scenarios.run(main.main, autostart: false, () => {
+    for (path, text) in files { write_file("book/{path}", text) }
+    expect run_command("book --once") == expected
+  })
+}
+
+test "short links aren't listed" with scenarios {
+  check_once(handbook, CommandResult { stdout: "checked 3 pages\n" })
+}
+
+test "no other ending is tried, and a path that ends in a slash isn't short" with scenarios {
+  check_once(
+    [("index.md", "[a](setup/) [b](setup.html) [c](logo)"), ("setup.md", ""), ("logo.png", "")],
+    CommandResult {
+      exit_code: 3,
+      stdout: """
+        broken index.md:1: setup/
+        broken index.md:1: setup.html
+        broken index.md:1: logo
+        checked 2 pages
+
+        """,
+    },
+  )
+}
+
+test "a short link only reaches a page whose name ends in .md" with scenarios {
+  path = each("a/.", "b", "c", "d", ".e", ".f/g")
+  files = ["a.md", "b.markdown", "c.MD", "d.md/x", ".e.md", ".f/g.md"].map(name => (name, ""))
+  check_once([("index.md", "[x]({path})")] + files, CommandResult {
+    exit_code: 3,
+    stdout: "broken index.md:1: {path}\nchecked 4 pages\n",
+  })
+}
+
+test "short links to a moved page and in it are repaired, and stay short" with scenarios {
+  check(
+    handbook,
+    "mv setup.md guide/install.md",
+    "[Setup](guide/install#linux) [Rules](./guide/rules)",
+    [
+      "moved setup.md -> guide/install.md",
+      "repaired guide/install.md:1: index -> ../index",
+      "repaired guide/rules.md:1: ../setup -> install",
+      "repaired index.md:1: setup#linux -> guide/install#linux",
+    ],
+  )
+}
+
+test "a short link follows its page's folder" with scenarios {
+  check(handbook, "mv guide manual", "[Setup](setup#linux) [Rules](./manual/rules)", [
+    "moved guide -> manual",
+    "repaired index.md:1: ./guide/rules -> ./manual/rules",
+  ])
+}
+
+test "short links are listed when their page leaves" with scenarios {
+  check(handbook, "rm setup.md", handbook[0].1, [
+    "broken guide/rules.md:1: ../setup",
+    "broken index.md:1: setup#linux",
+  ])
+}
+
+test "a save changes no short links" with scenarios {
+  check(
+    handbook,
+    "mv setup.md setup.md~; echo [Home](index)More. > setup.md; rm setup.md~",
+    handbook[0].1,
+    [],
+  )
+}
+
+test "short links follow renumbered pages" with scenarios {
+  files: List<(Str, Str)> = [("1.md", "one"), ("2.md", "two"), ("index.md", "[a](1) [b](2)")]
+  check(files, "mv 2.md 3.md; mv 1.md 2.md", "[a](2) [b](3)", [
+    "moved 1.md -> 2.md",
+    "moved 2.md -> 3.md",
+    "repaired index.md:1: 1 -> 2",
+    "repaired index.md:1: 2 -> 3",
+  ])
+}
+
+test "a short link is listed if another page takes its page's place" with scenarios {
+  files: List<(Str, Str)> = [("1.md", "one"), ("2.md", "two"), ("index.md", "[a](1) [b](2)")]
+  check(files, "rm 1.md; mv 2.md 1.md", "[a](1) [b](1)", [
+    "moved 2.md -> 1.md",
+    "broken index.md:1: 1 (another file has taken its place)",
+    "repaired index.md:1: 2 -> 1",
+  ])
+}
+
+test "each link keeps its own form" with scenarios {
+  check(
+    [("v1.2.md", "v"), ("index.md", `[a](v1.2) [b](v1.2.md) <a href="v1.2?x=1">c</a>`)],
+    "mv v1.2.md v1.3␣beta.md",
+    `[a](v1.3%20beta) [b](v1.3%20beta.md) <a href="v1.3%20beta?x=1">c</a>`,
+    [
+      "moved v1.2.md -> v1.3 beta.md",
+      "repaired index.md:1: v1.2 -> v1.3%20beta",
+      "repaired index.md:1: v1.2.md -> v1.3%20beta.md",
+      "repaired index.md:1: v1.2?x=1 -> v1.3%20beta?x=1",
+    ],
+  )
+}
+
+test "a link that names a file, a folder or a backup isn't short" with scenarios {
+  (file, name) = each(("LICENSE", "LICENSE"), ("guide/a.png", "guide"), ("a.old", "a.old"))
+  index = "[l]({name})"
+  check([(file, "a"), ("{name}.md", "b"), ("index.md", index)], "mv {name}.md terms.md", index, [
+    "moved {name}.md -> terms.md",
+  ])
+}
+
+test "a short link gets its page's whole name if it would otherwise miss it" with scenarios {
+  to = each("guide.md", "LICENSE.md", "b.old.md", "a.markdown", "A.MD", "a.txt")
+  others = ["guide/x.png", "LICENSE", "b.old"].map(name => (name, ""))
+  check([("a.md", "a"), ("index.md", "[a](a#s)")] + others, "mv a.md {to}", "[a]({to}#s)", [
+    "moved a.md -> {to}",
+    "repaired index.md:1: a#s -> {to}#s",
+  ])
+}
+
+test "a repair makes no other link short" with scenarios {
+  (from, to) = each(("LICENSE", "terms.md"), ("a.markdown", "a.md"), ("a.md", "a.md.md"))
+  check([(from, "a"), ("index.md", "[a]({from})")], "mv {from} {to}", "[a]({to})", [
+    "moved {from} -> {to}",
+    "repaired index.md:1: {from} -> {to}",
+  ])
+}
+
+test "a link that still reaches its file, now as a short link, isn't changed" with scenarios {
+  check([("LICENSE", "a"), ("index.md", "[a](LICENSE)")], "mv LICENSE LICENSE.md", "[a](LICENSE)", [
+    "moved LICENSE -> LICENSE.md",
+  ])
+}
+
+test "a moved page's short link goes on pointing at a missing page's place" with scenarios {
+  check([("a.md", "a"), ("x/b.md", "[a](../a)")], "rm a.md; mv x/b.md index.md", "[a](a)", [
+    "moved x/b.md -> index.md",
+    "repaired index.md:1: ../a -> a",
+    "broken index.md:1: a",
+  ])
+}
