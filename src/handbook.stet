@@ -28,10 +28,11 @@ pub fn Handbook.update(
   var earlier = Map<Text, Page>()
   for page in take replace(edit @pages, []) { earlier.put(copy page.path, page) }
 
+  gaps = Set.of(moved.gaps(now))
   for path in page_paths(now) {
     var page = earlier.swap_remove(moved.origin_of(path) else "") else Page(path)
     page.follow(path, moved, now.top)
-    page.review(now)
+    page.review(now, gaps)
     if contents.get(path) is some(bytes) {
       if not unfinished.has(path) or page.has_all_links_in(bytes, now.top) {
         page.reread(bytes, moved, now, name => exists(now, name))

@@ -87,6 +87,14 @@ fn Link.aim_at(edit self, take target: Text, now: Tree) {
   @stays_short = @is_short and now.can_shorten(@target)
 }
 
+// True if its target is missing, and it reads as a short link, or will once it's repaired. A repair
+// keeps a final slash, but not final dots.
+fn Link.turns_short(self, now: Tree) -> Bool {
+  if not now.is_short(@target) { return false }
+  urls.ends_in_name(@path)
+    or (@is_stale() and not now.is_taken(@reaches) and not @path.ends_with("/"))
+}
+
 // The route that its repair has, in a page that's in `folder`.
 fn Link.new_route(self, folder: [Text]) -> Route {
   routes.between(
@@ -185,12 +193,19 @@ pub fn Page.follow(edit self, path: Str, moves: Moves, top: Top) {
   for target in @replaced.entry_list() { @replaced[target.key] = moves.new_path(target.value) }
 }
 
-// Call this after `follow`. What a path reaches depends on which names are taken `now`.
-pub fn Page.review(edit self, now: Tree) {
+// Call this after `follow`, since what a path reaches depends on which names are taken `now`.
+// `gaps` has the places of the files that have just left the tree.
+pub fn Page.review(edit self, now: Tree, gaps: Set<Text> = Set()) {
   for edit link in @links {
-    if not link.is_short and not link.is_stale() { continue }
+    if not link.is_short and not link.is_stale() and now.has(link.target) { continue }
     link.read_in(now)
     link.aim_at(link.target, now)
+    if link.stays_short or not link.turns_short(now) { continue }
+
+    if gaps.has(link.target) { @displaced.add(link.path) }
+    link.is_short = true
+    link.read_in(now)
+    link.aim_at("{link.target}.md", now)
   }
 }
 

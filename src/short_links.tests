@@ -180,3 +180,57 @@ test "a moved page's short link goes on pointing at a missing page's place" with
     "broken index.md:1: a",
   ])
 }
+
+test "a broken link is short once its page appears, and follows it from then on" with scenarios {
+  with_book([("index.md", "")], () => {
+    write_file("book/index.md", "[a](a)")
+    expect run().exit_code == 3
+    give("echo a > a.md")
+    expect run() == CommandResult { stdout: "checked 2 pages\n" }
+    give("mv a.md b.md")
+    expect run().exit_code == 0 and page("index.md") == "[a](b)"
+  })
+}
+
+test "so is one whose own page moves at the same time" with scenarios {
+  (path, repaired, exit_code) = each(("a", "../a", 0), ("a/.", "../a", 0), ("a/", "../a/", 3))
+  with_book([("index.md", "")], () => {
+    write_file("book/index.md", "[a]({path})")
+    expect run().exit_code == 3
+    give("echo a > a.md; mv index.md x/index.md")
+    result = run()
+    expect result.exit_code == exit_code and result.stderr == ""
+    expect page("x/index.md") == "[a]({repaired})"
+  })
+}
+
+test "a link whose file leaves is listed, though it now reads as a short link" with scenarios {
+  (file, name) = each(("LICENSE", "LICENSE"), ("guide/a.png", "guide"), ("a.md", "a.md"))
+  index = "[l]({name})"
+  check([(file, "a"), ("{name}.md", "b"), ("index.md", index)], "rm {name}", index, [
+    "broken index.md:1: {name} (another file has taken its place)",
+  ])
+}
+
+test "but only once, and then it's a link to the page" with scenarios {
+  with_book([("LICENSE", "a"), ("LICENSE.md", "b"), ("index.md", "[l](LICENSE)")], () => {
+    give("rm LICENSE")
+    expect run().exit_code == 3 and run().exit_code == 0
+    give("mv LICENSE.md terms.md")
+    expect run().exit_code == 0 and page("index.md") == "[l](terms)"
+  })
+}
+
+test "a link follows its file, though a page would answer to its old path" with scenarios {
+  files: List<(Str, Str)> = [("LICENSE", "a"), ("LICENSE.md", "b"), ("index.md", "[l](LICENSE)")]
+  check(files, "mv LICENSE COPYING", "[l](COPYING)", [
+    "moved LICENSE -> COPYING",
+    "repaired index.md:1: LICENSE -> COPYING",
+  ])
+}
+
+test "a short link whose page has left is listed, though a folder has its path" with scenarios {
+  check([("a.md", "a"), ("index.md", "[a](a)")], "rm a.md; echo x > a/x.png", "[a](a)", [
+    "broken index.md:1: a (another file has taken its place)",
+  ])
+}
