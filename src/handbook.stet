@@ -103,6 +103,13 @@ pub fn Handbook.unlinked_among(self, files: [Text]) -> Set<Text> {
   unlinked
 }
 
+// True if a file or a folder has appeared at the path of a short link.
+pub fn Handbook.has_short_path_taken(self, now: Tree) -> Bool {
+  @pages.any(page => {
+    page.links.any(link => link.stays_short and now.is_taken(link.target.trim_suffix(".md")))
+  })
+}
+
 // The paths that links are for.
 pub fn Handbook.targets(self) -> Set<Text> {
   var targets = Set<Text>()

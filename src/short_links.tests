@@ -234,3 +234,45 @@ test "a short link whose page has left is listed, though a folder has its path" 
     "broken index.md:1: a (another file has taken its place)",
   ])
 }
+
+const linked: List<(Str, Str)> = [("a.md", "a"), ("x/b.png", "b"), ("index.md", "[a](a#s)")]
+
+test "a short link gets its .md if a file or a folder takes its path" with scenarios {
+  repair = "repaired index.md:1: a#s -> a.md#s"
+  if each(true, false) {
+    check(linked, "mv x a", "[a](a.md#s)", ["moved x -> a", repair])
+  } else {
+    check(linked, each("mv x/b.png a", "echo c > a", "echo c > a/c.png"), "[a](a.md#s)", [repair])
+  }
+}
+
+test "but not if that's only part of a save" with scenarios {
+  commands = each("mv a.md a; echo more > a.md; rm a", "echo more > a; mv a a.md")
+  check(linked, commands, "[a](a#s)", [])
+}
+
+test "and it stays short if its page then moves into that folder" with scenarios {
+  check(linked, "echo c > a/c.png; mv a.md a/index.md", "[a](a/index#s)", [
+    "moved a.md -> a/index.md",
+    "repaired index.md:1: a#s -> a/index#s",
+  ])
+}
+
+test "a writer who never pauses doesn't hold that repair up" with scenarios {
+  with_book(linked, () => {
+    _ = start_command("book")
+    scenarios.wait(2s)
+    give("echo c > a")
+    for n in 0..10 { give("echo {n} > diary.md", gap: 300ms) }
+    expect page("index.md") == "[a](a.md#s)"
+  })
+}
+
+test "a link stays short if its page has moved on before a repair that had to wait" with scenarios {
+  with_book(linked, () => {
+    give("chmod -w index.md; mv a.md x.md")
+    expect run().exit_code == 3
+    give("chmod +w index.md; mv x.md y.md")
+    expect run().exit_code == 0 and page("index.md") == "[a](y#s)"
+  })
+}

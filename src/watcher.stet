@@ -41,6 +41,7 @@ type Watcher {
   reported: Findings? = none,  // none until the first round has finished
   retry_at: MonotonicTime? = none,
   rescans: Int = 0,
+  has_awaited_short_path: Bool = false,  // in this round
   has_listed_displaced: Bool = false,
 }
 
@@ -192,6 +193,13 @@ fn Watcher.settle(edit self, edit findings: Findings) -> Moves? {
     }
   }
 
+  // What has taken a short link's path may be part of a save, or a folder for the page to move to.
+  if not @has_awaited_short_path and @book.has_short_path_taken(found.tree) {
+    @has_awaited_short_path = true
+    if @changes.put_off(@wait) { return none }
+  }
+
+  @has_awaited_short_path = false
   @unlisted = moved.gaps(found.tree)
   @book.note_arrivals(found.tree, moved, Clock.monotonic(), @wait)
   if edit @recall is some(recall) {
