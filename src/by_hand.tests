@@ -319,3 +319,16 @@ test "however unlinked pictures replace others, the next run does just what a wa
     if moves_folder { repairs.map(line => line[..]) } else { [] },
   )
 }
+
+test "a page with short links is left alone once the writer has renumbered it" with scenarios {
+  (files, text, commands, edited) =
+    each((two, two_steps, "{up}; {new}", three_steps), (three, three_steps, down, two_steps))
+
+  chapters = files.map(((name, bytes)) => (name.replace(".png", ".md"), bytes))
+  check_left_alone(Change {
+    files: chapters.map(file => (file.0[..], file.1)),
+    text: text.replace(".png", ""),
+    commands: commands.replace(".png", ".md"),
+    edited: edited.replace(".png", ""),
+  })
+}

@@ -34,6 +34,7 @@ pub type Page {
   replaced: Map<(List<u8>, List<u8>), Text> = Map(),
   displaced: Set<List<u8>> = Set(),  // the paths whose targets those moves displaced
   moved_targets: List<Move> = [],
+  replaced_short: Set<(List<u8>, List<u8>)> = Set(),  // those in `replaced` that were short
 }
 
 // `follow` sets the fields that are skipped.
@@ -263,7 +264,7 @@ pub fn Page.reread(edit self, bytes: [u8], moves: Moves, now: Tree, exists: fn(S
 
   var links = parse(now.top, @path, bytes)
   is_untouched = are_untouched(@links, links)
-  @read_short_links(edit links, is_untouched, now)
+  @read_short_links(edit links, is_untouched, moves, now)
   earlier = Earlier.of(@links, links)
   is_in_step = is_untouched or are_in_step(@links, links)
   finished = if is_untouched { Set<Text>() } else { @already_renumbered(links, moves, exists) }
@@ -294,17 +295,32 @@ pub fn Page.reread(edit self, bytes: [u8], moves: Moves, now: Tree, exists: fn(S
 }
 
 // Finds the short ones among the `current` links. A path that the page had is meant as it was.
-fn Page.read_short_links(self, edit current: List<Link>, is_untouched: Bool, now: Tree) {
+fn Page.read_short_links(
+  self,
+  edit current: List<Link>,
+  is_untouched: Bool,
+  moves: Moves,
+  now: Tree,
+) {
   were_short = if is_untouched { Map() } else { Map.of(@links, link => (link.path, link.is_short)) }
   for at, edit link in current {
     link.is_short = if is_untouched {
       @links[at].is_short
     } else {
-      were_short.get(link.path) else now.is_short(link.reaches)
+      were_short.get(link.path) else @is_new_link_short(link, moves, now)
     }
 
     link.read_in(now)
   }
+}
+
+// One that leads nowhere may be a short link that was written before a move.
+fn Page.is_new_link_short(self, link: Link, moves: Moves, now: Tree) -> Bool {
+  if now.is_taken(link.reaches) or not urls.ends_in_name(link.path) { return false }
+  if now.is_short(link.reaches) { return true }
+  if @replaced.has(link.label_and_path()) { return @replaced_short.has(link.label_and_path()) }
+  before = now.top.resolve(@origin, link.route)
+  not now.is_taken(moves.new_path(before)) and now.is_file(moves.new_path("{before}.md"))
 }
 
 // Returns the working names that the `current` links reach, and for which the page is already
@@ -399,7 +415,7 @@ fn Page.new_target(self, link: Link, moves: Moves, now: Tree) -> Text {
 
   if now.has(link.reaches) { return link.reaches }
   before =
-    @replaced.get(link.label_and_path()) else moves.new_path(now.top.resolve(@origin, link.route))
+    @replaced.get(link.label_and_path()) else moves.new_path(link.meaning_at(@origin, now.top))
   if now.has(before) { before } else { link.reaches }
 }
 
@@ -418,7 +434,10 @@ pub fn Page.keep_working_links(edit self, gaps: Set<Text>, now: Tree, exists: fn
 // Makes these the page's links.
 pub fn Page.adopt(edit self, take links: List<Link>) {
   for link in @links {
-    if link.is_stale() { @replaced[link.label_and_path()] = link.target }
+    if not link.is_stale() { continue }
+    key = link.label_and_path()
+    @replaced[key] = link.target
+    if link.is_short { @replaced_short.add(key) } else { @replaced_short.swap_remove(key) }
   }
 
   @links = links

@@ -249,12 +249,9 @@ fn steps_to(numbers: [Int], labels: Labels) -> List<Text> {
   })
 }
 
-test "a page that's already renumbered keeps its working links to those names" (
-  shuffle: Shuffle,
-  touches: Touches,
-  labels: Labels,
-) {
-  (holders, moved) = (shuffle.holders(), shuffle.moved())
+// Returns the numbers that the page links to, before and after the writer's edit.
+fn Shuffle.edit_links(self, touches: Touches) -> (List<Int>, List<Int>) {
+  moved = @moved()
   var before = List<Int>(), after = List<Int>()
   for (chapter, touch) in touches {
     before.push(chapter)
@@ -268,19 +265,52 @@ test "a page that's already renumbered keeps its working links to those names" (
     }
   }
 
-  files = holders.map((number, holder) => "{number}.md:{holder else (10 + number)}").join(" ")
+  (before, after)
+}
+
+fn Shuffle.repair(self, text: Str, edited: Str, index: Str = "index.md:9") -> Text {
+  files = @holders().map((number, holder) => "{number}.md:{holder else (10 + number)}").join(" ")
+  repair_edited(text, edited, "{index} {files}", "index.md:9 1.md:1 2.md:2 3.md:3 4.md:4")
+}
+
+test "a page that's already renumbered keeps its working links to those names" (
+  shuffle: Shuffle,
+  touches: Touches,
+  labels: Labels,
+) {
+  (holders, moved) = (shuffle.holders(), shuffle.moved())
+  (before, after) = shuffle.edit_links(touches)
   edited = steps_to(after, labels)
-  repaired = repair_edited(
-    steps_to(before, labels).join("\n"),
-    edited.join("\n"),
-    "index.md:9 {files}",
-    "index.md:9 1.md:1 2.md:2 3.md:3 4.md:4",
-  )
+  repaired = shuffle.repair(steps_to(before, labels).join("\n"), edited.join("\n"))
 
   finished = renumbered_slowly(moved, before, after)
   for at, number in after {
     if finished.has(number) and holders.has(number) { expect repaired.lines()[at] == edited[at] }
   }
+}
+
+test "however pages are moved and edited, short links end just as full ones do" (
+  shuffle: Shuffle,
+  touches: Touches,
+  labels: Labels,
+  index_moves: Bool,
+) {
+  (before, after) = shuffle.edit_links(touches)
+  (text, edited) = (steps_to(before, labels).join("\n"), steps_to(after, labels).join("\n"))
+  index = if index_moves { "x/:8 x/index.md:9" } else { "index.md:9" }
+  expect shuffle.repair(text.replace(".md", ""), edited.replace(".md", ""), index)
+    == shuffle.repair(text, edited, index).replace(".md", "")
+}
+
+test "a short link that was added during the move may be for the old tree or the new" {
+  expect repair_edited("", "[a](a) [b](../b) [c](c) [d](a/)", index_moved)
+    == "[a](../a) [b](../b) [c](c) [d](a/)"
+  expect repair_edited("", "[a](a) [b](x/a)", a_moved) == "[a](x/a) [b](x/a)"
+}
+
+test "a link keeps the form that the writer gives it during the move" {
+  expect repair_edited("[a](a) [b](./a.md)", "[a](a.md) [b](./a)", a_moved)
+    == "[a](x/a.md) [b](./x/a)"
 }
 
 const link_forms: List<Text> = [
@@ -291,22 +321,23 @@ const sentences: List<Text> = ["", "See ", "See [b](b.md), [1] or ", "- > ", "a 
 
 test "any link that's written back is repaired again, whatever now comes before it" {
   form = link_forms[each(0..link_forms.size)]
+  (written, repaired) = each(("a.md", "x/a.md"), ("a", "x/a"))
   (first, second) = (tree_of(handbook), tree_of(a_moved))
   var page = Page("index.md")
-  text = sentences[each(0..sentences.size)] + form.replace("@", "a.md")
+  text = sentences[each(0..sentences.size)] + form.replace("@", written)
   page.reread(text, moves.decide(tracker_of(handbook), first), first, path => first.has(path))
   page.follow("index.md", moves.decide(tracker_of(handbook), second), second.top)
   page.adopt(page.repair(text, second).links)
 
   saved = sentences[each(0..sentences.size)] + form
   page.reread(
-    saved.replace("@", "a.md"),
+    saved.replace("@", written),
     moves.decide(tracker_of(a_moved), second),
     second,
     path => second.has(path),
   )
-  expect page.repair(saved.replace("@", "a.md"), second).bytes.utf8_lossy()
-    == saved.replace("@", "x/a.md")
+  expect page.repair(saved.replace("@", written), second).bytes.utf8_lossy()
+    == saved.replace("@", repaired)
 }
 
 // Each means the same beside any of the others. An @ marks the start of a real link's path.

@@ -276,3 +276,13 @@ test "a link stays short if its page has moved on before a repair that had to wa
     expect run().exit_code == 0 and page("index.md") == "[a](y#s)"
   })
 }
+
+test "a link that an editor writes back is repaired again, in its own form" with scenarios {
+  (text, repaired) = ("[a](a) [l](LICENSE)", "[a](b) [l](terms.md)")
+  with_book([("a.md", "a"), ("LICENSE", "l"), ("index.md", text)], () => {
+    give("mv a.md b.md; mv LICENSE terms.md")
+    expect run().exit_code == 0 and page("index.md") == repaired
+    write_file("book/index.md", text)
+    expect run().exit_code == 0 and page("index.md") == repaired
+  })
+}
