@@ -29,8 +29,9 @@ data Version { page: Page, digest: Digest }
 // Also returns the pages as they were remembered.
 pub fn open(path: Path, root: io.Folder) -> (Memory, List<Page>) {
   top = root.stat() else fail root.error("", :missing)
-  (file, saved, known_pages) = memory_file.open(path)
-  var known = saved
+  (file, saved, saved_pages) = memory_file.open(path)
+  var known = saved, known_pages = saved_pages
+  if not known.has_read_short_links { read_short_links(edit known, edit known_pages, root) }
   known.remount(Mount { device: top.device, inode: top.inode })
 
   var contents = Map<Entry, Content>()
@@ -41,6 +42,22 @@ pub fn open(path: Path, root: io.Folder) -> (Memory, List<Page>) {
   }
 
   (Memory { file, known, contents }, known_pages)
+}
+
+// Their pages may have moved since, so the links are read against the files as they were then. A
+// memory has no backups, so the disk is asked about those.
+fn read_short_links(edit known: Knowledge, edit known_pages: List<Page>, root: io.Folder) {
+  var short_paths = Set<Text>()
+  for page in known_pages.map(page => page.path) + known.departed_pages.map(page => page.path) {
+    path = page.strip_suffix(".md") else continue
+    is_backup = names.is_ignored(path, false) and (root.exists(path) catch _ { false })
+    if not is_backup and not known.files.has(path) { short_paths.add(path) }
+  }
+
+  for path in known.unlisted { short_paths.swap_remove(path) }
+  for edit page in known_pages { page.find_short_links(path => short_paths.has(path)) }
+  for edit page in known.departed_pages { page.find_short_links(path => short_paths.has(path)) }
+  known.has_read_short_links = true
 }
 
 // Reads the files that are new, have changed or were `touched`. The pages have been read already.
@@ -303,14 +320,24 @@ pub fn Memory.take_departed_pages(edit self) -> List<Page> {
   replace(edit @known.departed_pages, [])
 }
 
-// What has left is looked for while its name is empty and linked to, or its folder's is.
-fn Memory.departed_after(self, moved: Moves, book: Handbook) -> Files {
+// What has left is looked for while its name is empty and linked to, or its folder's is. A short
+// link counts, even if it was written after its page left.
+fn Memory.departed_after(self, moved: Moves, edit book: Handbook) -> Files {
   var missing = Files()
   for file in @all_files() {
     if moved.path_of(file.key) is none { missing[moved.new_path(file.key)] = file.value }
   }
 
   if missing.is_empty() { return missing }
+  for edit page in book.pages {
+    page.find_short_links(path => {
+      not book.tree.is_taken(path)
+        and not missing.has(path)
+        and missing.get("{path}.md")?.identity.is_folder == false
+        and book.tree.can_shorten("{path}.md")
+    })
+  }
+
   var gaps = book.targets()
   gaps.retain(target => not book.tree.has(target))
   missing.retain((name, _) => is_at_or_below(name, gaps))
@@ -318,8 +345,8 @@ fn Memory.departed_after(self, moved: Moves, book: Handbook) -> Files {
 }
 
 // Call this when the handbook has been brought up to date, with the pages that it has dropped.
-pub fn Memory.update(edit self, book: Handbook, moved: Moves, take dropped: List<Page>) {
-  @known.departed = @departed_after(moved, book)
+pub fn Memory.update(edit self, edit book: Handbook, moved: Moves, take dropped: List<Page>) {
+  @known.departed = @departed_after(moved, edit book)
   var kept = dropped
   for edit page in kept {
     page.follow(moved.new_path(page.path), moved, book.tree.top)

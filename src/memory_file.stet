@@ -16,6 +16,7 @@ pub data Knowledge {
   unlisted: List<Text> = [],  // files that have left, and whose links haven't been listed yet
   departed: Files = Map(),    // those that have left, and are still looked for
   departed_pages: List<Page> = [],
+  has_read_short_links: Bool = false,  // Earlier versions took them for links to missing files.
 }
 
 pub Knowledge is Bytes { is_saved = true }

@@ -210,6 +210,25 @@ pub fn Page.review(edit self, now: Tree, gaps: Set<Text> = Set()) {
   }
 }
 
+// Takes each link for a short one if `is_short` says so of its target. That's for pages which the
+// tree can't show, since they've moved or left.
+pub fn Page.find_short_links(edit self, is_short: fn(Str) -> Bool) {
+  for edit link in @links {
+    if link.is_short or not is_short(link.target) or not urls.ends_in_name(link.path) { continue }
+    link.reaches = "{link.named()}.md"
+    link.target.add(".md")
+    link.is_short = true
+    link.stays_short = true
+  }
+
+  for entry in @replaced.entry_list() {
+    if @replaced_short.has(entry.key) or not is_short(entry.value) { continue }
+    if not urls.ends_in_name(entry.key.1) { continue }
+    @replaced[entry.key].add(".md")
+    @replaced_short.add(entry.key)
+  }
+}
+
 // Adds the latest moves to the `earlier` ones, whose repair has had to wait.
 fn moved_targets_after(moves: Moves, earlier: [Move], links: [Link]) -> List<Move> {
   counted = Set.of(earlier.map(move => move.to))

@@ -1,6 +1,7 @@
 // Links that leave the .md off. They have to end the same, whoever sees the writer's commands.
+import codec
 import server/scenarios { CommandResult, run_command, start_command, write_file }
-import ./catching_up { give, log, page, run, with_book }
+import ./catching_up { cut_run_short, give, log, page, run, with_book }
 import ./main
 
 type Witness = next_run | watcher | watcher_with_memory
@@ -284,5 +285,75 @@ test "a link that an editor writes back is repaired again, in its own form" with
     expect run().exit_code == 0 and page("index.md") == repaired
     write_file("book/index.md", text)
     expect run().exit_code == 0 and page("index.md") == repaired
+  })
+}
+
+test "a short link follows a page that's found again, even if it was written since that left"
+    with scenarios {
+  with_book([("a.md", "a"), ("index.md", "[a](a)")], () => {
+    give("mv a.md ../a.md")
+    expect run().exit_code == 3
+    write_file("book/new.md", "[a](a)")
+    if each(true, false) { give("rm index.md") }
+    expect run().exit_code == 3
+    give("mv ../a.md b.md")
+    expect run().exit_code == 0 and page("new.md") == "[a](b)"
+  })
+}
+
+// What the last version without short links remembered of the handbook, in base64.
+const old_memory = """
+  cmVsaW5rJ3MgbWVtb3J5CoUse3d+A4fhmD3TggUHg6YaaECYGQD+aEVndWlkZYR8U8yD3p2s4cD3/OCEeQYFB82Eg6ZiG9A5
+  P2sa1akOGmlAmAEZAP7gTmd1aWRlL3J1bGVzLm1khHxTzIPenazhwbW1WCC4aZK1j40ehZrJJv4A6xJF7Fe6phlYfDpRxEAI
+  2rxwpuCEeQYFB82Eg6ZiG9A5P2sa1bJLGmxAmAAZAP7gSGluZGV4Lm1khHxTzIPenazhwbW1WCALdv3ixUzzvmbPdTTU439g
+  WUcjiFO8jCyp5TJFx/nN5OCEeQYFB82Eg6ZiG9A5P2sa1bJLGmpAmAAZAP7gSHNldHVwLm1khHxTzIPenazhwbW1WCCJj5HW
+  dk4SQ2u6YKaSdiSc8QBg3cOrSRTwHLk4LukVxOCEeQYFB82Eg6ZiG9A5P2sa1bJLGmtAmAAZAP7gYGBgowQkc7iVHaCxyaEI
+  /AH0YQSN8ZMourHJZ+4R8AEFgmqXI+ZhRXNldHVwAUVzZXR1cEVzZXR1cEguLi9zZXR1cEVbc106IEBgYE5ndWlkZS9ydWxl
+  cy5tZKII/AH0YQSN8ZMourHJZ+4R8AEIgmqXI+ZhRXNldHVwAEVzZXR1cEVzZXR1cEVzZXR1cEhbU2V0dXBdKEYjbGludXgB
+  GB2Capcj5mJFZ3VpZGVFcnVsZXMAS2d1aWRlL3J1bGVzS2d1aWRlL3J1bGVzTS4vZ3VpZGUvcnVsZXNKKSBbUnVsZXNdKEBg
+  YEhpbmRleC5tZKEI/AH0YQSN8ZMourHJZ+4R8AEHgmqXI+ZhRWluZGV4AEVpbmRleEVpbmRleEVpbmRleEdbSG9tZV0oQGBg
+  SHNldHVwLm1kJbTx4VbWX+cVhHLwoRP3GPsmv7ZFSHMZP8Uyxr4Mb2o=
+  """
+
+test "a memory from before short links still serves, even for a move that it has missed"
+    with scenarios {
+  scenarios.run(main.main, autostart: false, () => {
+    for (path, text) in handbook { write_file("book/{path}", text) }
+    write_file("mem", codec.from_base64(old_memory) else panic("it isn't base64"))
+    if each(true, false) {
+      expect run() == CommandResult { stdout: "checked 3 pages\n" }
+    }
+
+    give("mv setup.md guide/install.md")
+    expect run() == CommandResult {
+      stdout: """
+        moved setup.md -> guide/install.md
+        repaired guide/install.md:1: index -> ../index
+        repaired guide/rules.md:1: ../setup -> install
+        repaired index.md:1: setup#linux -> guide/install#linux
+        checked 3 pages
+
+        """,
+    }
+  })
+}
+
+test "the next run finishes the repairs of short links, wherever one is killed" with scenarios {
+  with_book(handbook, () => {
+    give("mv setup.md guide.md; mv guide/rules.md setup.md")
+    operation = each(1..=200)
+    was_cut = cut_run_short(operation)
+    if operation == 200 { expect not was_cut }  // So no operation was left out.
+    expect run().exit_code == 0
+    expect page("index.md") == "[Setup](guide.md#linux) [Rules](./setup)"
+    expect page("guide.md") == "[Home](index)" and page("setup.md") == "[s]: guide.md"
+  })
+}
+
+test "a short link that came back into the folder by its old name is repaired" with scenarios {
+  with_book([("a.md", "a"), ("index.md", "[a](../book/a)")], () => {
+    give("mv ../book ../manual")
+    expect run_command("manual --memory mem --once").stdout
+      == "repaired index.md:1: ../book/a -> a\nchecked 2 pages\n"
   })
 }

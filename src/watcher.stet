@@ -216,7 +216,7 @@ fn Watcher.settle(edit self, edit findings: Findings) -> Moves? {
     page.keep_working_links(gaps, @book.tree, path => survey.exists(@root, @book.tree, path))
   }
 
-  if edit @recall is some(recall) { recall.update(@book, moved, dropped) }
+  if edit @recall is some(recall) { recall.update(edit @book, moved, dropped) }
   @report_moves(moved, unlinked)
   if edit @reported is some(earlier) { earlier.forget_moved_pages(moved) }
   @changes.restart(@book.tracker(@wait), since_scan, @root)
