@@ -131,10 +131,11 @@ fn follow_link(page: Str, link: Str) -> Text {
     if name == ".." { expect names.pop() is not none } else { names.push(name) }
   }
 
-  names.join("/")
+  "{names.join("/").trim_suffix(".md")}.md"
 }
 
-fn Writer.start() -> Writer {
+// The links to the pages that are `shortened` leave the .md off.
+fn Writer.start(shortened: Set<PageNumber>) -> Writer {
   var pages = List<Page>()
   from_top: List<Text> = ["", "a.md", "b.md", "x/a.md", "x/d.md"]
   from_x: List<Text> = ["", "../a.md", "../b.md", "a.md", "d.md"]
@@ -145,7 +146,9 @@ fn Writer.start() -> Writer {
       lines: [:text("page {number}"), :link(0), :link(1), :link(2), :link(3)],
     }
 
-    text = page.text(if number < 2 { from_top } else { from_x })
+    var paths = copy (if number < 2 { from_top } else { from_x })
+    for target in shortened { paths[target + 1] = paths[target + 1].trim_suffix(".md") }
+    text = page.text(paths)
     write_file("docs/{path}", text)
     pages.push(page)
   }
@@ -329,7 +332,7 @@ fn Reader.read_line(edit self, line: Str) {
   } else {
     account.path = words[4].cut('#').0
     expect line == "repaired {position}: {path}#{section} -> {account.path}#{section}"
-    expect account.path != path
+    expect account.path != path and account.path.ends_with(".md") == path.ends_with(".md")
   }
 }
 
@@ -362,8 +365,8 @@ fn Reader.check(edit self, links: [Link]) {
   @note_positions(links)
 }
 
-fn play(scripts: [(Script, Pause)]) {
-  var writer = Writer.start()
+fn play(scripts: [(Script, Pause)], shortened: Set<PageNumber>) {
+  var writer = Writer.start(shortened)
   accounts = Map.of(writer.links(), link => (link.section, Account { path: link.path }))
   var reader = Reader { process: start_command(each("docs", "docs --memory mem")), accounts }
   reader.note_positions(writer.links())
@@ -384,14 +387,23 @@ fn play(scripts: [(Script, Pause)]) {
   reader.check(writer.links())
 }
 
-fn reorganize(scripts: [(Script, Pause)]) {
-  scenarios.run(main.main, autostart: false, () => play(scripts) catch e { panic("{e}") })
+fn reorganize(scripts: [(Script, Pause)], shortened: Set<PageNumber> = Set()) {
+  scenarios.run(main.main, autostart: false, () => play(scripts, shortened) catch e {
+    panic("{e}")
+  })
 }
 
 test "after any reorganization, each link reaches its page or is listed, and the log is true" (
   scripts: Scripts,
 ) with scenarios {
   reorganize(scripts)
+}
+
+test "so it is with short links, and each link keeps its form" (
+  scripts: Scripts,
+  shortened: Set<PageNumber>,
+) with scenarios {
+  reorganize(scripts, shortened)
 }
 
 // The rest are inputs that have failed, or are like them.

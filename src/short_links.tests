@@ -1,5 +1,6 @@
 // Links that leave the .md off. They have to end the same, whoever sees the writer's commands.
 import codec
+import io
 import server/scenarios { CommandResult, run_command, start_command, write_file }
 import ./catching_up { cut_run_short, give, log, page, run, with_book }
 import ./main
@@ -355,5 +356,63 @@ test "a short link that came back into the folder by its old name is repaired" w
     give("mv ../book ../manual")
     expect run_command("manual --memory mem --once").stdout
       == "repaired index.md:1: ../book/a -> a\nchecked 2 pages\n"
+  })
+}
+
+// Pages, plain files and folders compete for a few names. Each file holds its number first.
+type Stem = a | b | c
+type Ending = md | bare | markdown | twice
+data Rename { file: Number, folder: Stem?, stem: Stem, ending: Ending }
+type Number = Int where 0 <= it < 4
+type Renames = List<(Rename, Bool)> where it.size <= 8
+
+table suffix(ending: Ending) -> Str {
+  :md       => ".md"
+  :bare     => ""
+  :markdown => ".markdown"
+  :twice    => ".md.md"
+}
+
+fn exists(path: Str) -> Bool {
+  io.Folder.open_to_read("book").exists(path) catch _ { false }
+}
+
+// The ticket's rule, by the disk.
+fn reached_by(path: Str) -> Text {
+  if exists(path) { path } else { "{path}.md" }
+}
+
+fn paths_in_index() -> List<Text> {
+  page("index.md").lines().map(line => copy line.trim_prefix("[](").trim_suffix(")"))
+}
+
+test "whatever names the files take, each link reaches its own, and is short if it was and can be" (
+  renames: Renames,
+) with scenarios {
+  files: List<(Str, Str)> = [("a.md", "0"), ("b.md", "1"), ("c/a.md", "2"), ("b", "3")]
+  with_book([("index.md", "[](a)\n[](b.md)\n[](c/a)\n[](b)")] + files, () => {
+    var places = files.map(file => copy file.0), settled = places
+    for at, (rename, then_run) in renames {
+      folder = rename.folder.map(stem => "{stem.name}/") else ""
+      to = "{folder}{rename.stem.name}{suffix(rename.ending)}"
+      if not exists(to) and not places.has(folder.trim_suffix("/")) {
+        give("mv {places[rename.file]} {to}")
+        places[rename.file] = to
+      }
+
+      if not then_run and at < renames.size - 1 { continue }
+      before = paths_in_index()
+      result = run()
+      expect result.exit_code == 0 and result.stderr == ""
+      for file, path in paths_in_index() {
+        (place, was_short) = (places[file], before[file] != settled[file])
+        expect reached_by(path) == place
+        if path == before[file] { continue }
+        can_be_short = place.ends_with(".md") and not exists(place.trim_suffix(".md"))
+        expect (path != place) == (was_short and can_be_short)
+      }
+
+      settled = places
+    }
   })
 }
