@@ -658,3 +658,31 @@ test "a page isn't known by the bytes of another that took its name as repairs b
     ([save_with(1, :other_page)], :long),
   ])
 }
+
+test "a page isn't given the links of another that has its name just while it's read"
+    with scenarios {
+  reorganize([
+    ([:trade_places(2, 1, :page_name)], :short),
+    ([:trade_places(2, 0, :page_name)], :long),
+    ([:move_page(3, :xy, :b), :move_page(1, :xy, :a)], :short),
+    (
+      [
+        :trade_places(0, 1, :page_name),
+        :trade_places(2, 0, :hidden_name),
+        :save(0, :in_place, :reword_links),
+      ],
+      :one_wait,
+    ),
+    ([:trade_places(1, 2, :page_name)], :short),
+    ([:trade_places(2, 1, :backup_name)], :short),
+  ])
+}
+
+test "nor is it, whenever in the repairs the two trade names and trade back" with scenarios {
+  trade = Step.trade_places(each(0, 1), 2, :page_name)
+  reorganize([
+    ([:move_page(3, :top, :c), :trade_places(0, 1, :page_name)], :in_repairs(each(0..40))),
+    ([trade], :short),
+    ([trade], :long),
+  ])
+}

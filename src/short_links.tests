@@ -342,9 +342,9 @@ test "a memory from before short links still serves, even for a move that it has
 test "the next run finishes the repairs of short links, wherever one is killed" with scenarios {
   with_book(handbook, () => {
     give("mv setup.md guide.md; mv guide/rules.md setup.md")
-    operation = each(1..=200)
+    operation = each(1..=240)
     was_cut = cut_run_short(operation)
-    if operation == 200 { expect not was_cut }  // So no operation was left out.
+    if operation == 240 { expect not was_cut }  // So no operation was left out.
     expect run().exit_code == 0
     expect page("index.md") == "[Setup](guide.md#linux) [Rules](./setup)"
     expect page("guide.md") == "[Home](index)" and page("setup.md") == "[s]: guide.md"

@@ -74,8 +74,7 @@ fn examine(root: io.Folder, path: Str, seen: io.Stat) -> Entry? {
       io.File.of(root.subfolder(path).into_handle(), path)
     }
 
-    born = if FileInfo.id_of(file.handle) is :ok(details) { details.created } else { none }
-    entry_of(file.stat(), born.map(nanos => system.FileTime.from_nanos(nanos)))
+    entry_of_open(file)
   } catch e {
     match e.reason {
       :denied => entry_of(seen, none)
@@ -83,6 +82,11 @@ fn examine(root: io.Folder, path: Str, seen: io.Stat) -> Entry? {
       else => fail e
     }
   }
+}
+
+fn entry_of_open(file: io.File) -> Entry {
+  born = if FileInfo.id_of(file.handle) is :ok(details) { details.created } else { none }
+  entry_of(file.stat(), born.map(nanos => system.FileTime.from_nanos(nanos)))
 }
 
 // Without a birth time, the modification time will do, since a rename keeps that too.
@@ -102,6 +106,14 @@ fn entry_of(stat: io.Stat, born: system.FileTime?) -> Entry {
 pub fn read_whole(folder: io.Folder, path: Str) -> List<u8> {
   if folder.is_open_for_writing(path) == true { fail folder.error(path, :busy) }
   folder.read(path)
+}
+
+// Like `read_whole`, but also says which file the bytes are from. Another may have the path for
+// just a moment.
+pub fn read_identified(folder: io.Folder, path: Str) -> (List<u8>, Identity) {
+  if folder.is_open_for_writing(path) == true { fail folder.error(path, :busy) }
+  file = folder.open(path)
+  (file.read_all(), entry_of_open(file).identity)
 }
 
 // Returns none if it isn't certain. A path that leaves the tree, or goes through a symbolic link or

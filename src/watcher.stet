@@ -369,12 +369,14 @@ fn read_in_place(path: Str, root: io.Folder, edit changes: Feed) -> List<u8> {
   _ = changes.wait(root, 0s)
   if changes.trails.disturbances > 0 { fail Interrupted {} }
 
-  bytes = survey.read_whole(root, path)
+  (bytes, source) = survey.read_identified(root, path)
   found = survey.identify(root, path) else fail Interrupted {}
 
   // Only the reports can say whether a new file is this page's save, or another's that has moved.
-  if changes.trails.identities.get(path) != found { _ = changes.catch_up(root) }
-  is_same_page = changes.trails.disturbances == 0 and changes.trails.may_be(path, found)
+  if changes.trails.identities.get(path) != found or source != found { _ = changes.catch_up(root) }
+  is_same_page = changes.trails.disturbances == 0
+    and changes.trails.may_be(path, source)
+    and changes.trails.may_be(path, found)
   if not is_same_page { fail Interrupted {} }
   bytes
 }
