@@ -323,19 +323,20 @@ fn Page.read_short_links(
 ) {
   were_short = if is_untouched { Map() } else { Map.of(@links, link => (link.path, link.is_short)) }
   for at, edit link in current {
+    is_exact = now.is_taken(link.reaches)
     link.is_short = if is_untouched {
       @links[at].is_short
     } else {
-      were_short.get(link.path) else @is_new_link_short(link, moves, now)
+      were_short.get(link.path) else (not is_exact and @is_new_link_short(link, moves, now))
     }
 
-    link.read_in(now)
+    if not is_exact { link.read_in(now) }
   }
 }
 
-// One that leads nowhere may be a short link that was written before a move.
+// This is for a link whose path names nothing. It may have been written before a move.
 fn Page.is_new_link_short(self, link: Link, moves: Moves, now: Tree) -> Bool {
-  if now.is_taken(link.reaches) or not urls.ends_in_name(link.path) { return false }
+  if not urls.ends_in_name(link.path) { return false }
   if now.is_short(link.reaches) { return true }
   if @replaced.has(link.label_and_path()) { return @replaced_short.has(link.label_and_path()) }
   before = now.top.resolve(@origin, link.route)
