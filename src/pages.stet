@@ -71,6 +71,18 @@ fn Link.named(self) -> Str {
 // Works out whether it `reaches` the path that it names, or that with .md. A short link goes on
 // pointing at its page's place while that's empty. One that has its .md never gets a second.
 fn Link.read_in(edit self, now: Tree) {
+  spec path = (old @named())
+
+  // A file or a folder with the exact name comes first, and no other ending is tried.
+  claim @reaches == path or @reaches == "{path}.md"
+  claim if now.has(path) or not urls.ends_in_name(@path) { @reaches == path }
+  claim if not @is_short and not now.is_short(path) { @reaches == path }
+  claim if now.is_short(path)
+      and urls.ends_in_name(@path)
+      and (@is_short or not path.ends_with(".md")) {
+    @reaches == "{path}.md"
+  }
+
   named = copy @named()
   adds_ending = if @is_short {
     now.can_shorten("{named}.md")
@@ -83,6 +95,19 @@ fn Link.read_in(edit self, now: Tree) {
 
 // A short link stays short, unless it would then reach something else.
 fn Link.aim_at(edit self, take target: Text, now: Tree) {
+  claim self
+    == Link { ..old self, target: old target, is_short: @is_short, stays_short: @stays_short }
+
+  // A repair only leaves the .md off if the link was short, and nothing has the shorter name.
+  claim if @is_stale() and @stays_short { old @is_short }
+  claim if @stays_short {
+    @target.strip_suffix(".md") is some(path) and not now.has(path)
+  }
+
+  claim if @is_stale() and old @is_short and @target.strip_suffix(".md") is some(path) {
+    if now.is_file(@target) and not now.is_taken(path) { @stays_short }
+  }
+
   @target = target
   if not @is_stale() { @is_short = @has_ending_added() }
   @stays_short = @is_short and now.can_shorten(@target)
@@ -197,6 +222,19 @@ pub fn Page.follow(edit self, path: Str, moves: Moves, top: Top) {
 // Call this after `follow`, since what a path reaches depends on which names are taken `now`.
 // `gaps` has the places of the files that have just left the tree.
 pub fn Page.review(edit self, now: Tree, gaps: Set<Text> = Set()) {
+  claim @links.size == (old @links).size
+
+  // A link keeps a target that's in the tree, whatever has taken its path.
+  claim every i, link in old @links {
+    if now.has(link.target) { @links[i].target == link.target }
+  }
+
+  // No link is left for a missing file if it's a short link to a page, so it isn't listed as
+  // broken.
+  claim every link in @links {
+    if urls.ends_in_name(link.path) and not link.stays_short { not now.is_short(link.target) }
+  }
+
   for edit link in @links {
     if not link.is_short and not link.is_stale() and now.has(link.target) { continue }
     link.read_in(now)
@@ -284,6 +322,7 @@ pub fn Page.reread(edit self, bytes: [u8], moves: Moves, now: Tree, exists: fn(S
   var links = parse(now.top, @path, bytes)
   is_untouched = are_untouched(@links, links)
   @read_short_links(edit links, is_untouched, moves, now)
+  prove is_untouched == are_untouched(@links, links)
   earlier = Earlier.of(@links, links)
   is_in_step = is_untouched or are_in_step(@links, links)
   finished = if is_untouched { Set<Text>() } else { @already_renumbered(links, moves, exists) }
@@ -310,6 +349,11 @@ pub fn Page.reread(edit self, bytes: [u8], moves: Moves, now: Tree, exists: fn(S
     link.aim_at(target, now)
   }
 
+  prove is_untouched == are_untouched(@links, links)
+  prove if is_untouched {
+    every i, link in @links { links[i].target == link.target }
+  }
+
   @adopt(links)
 }
 
@@ -321,6 +365,11 @@ fn Page.read_short_links(
   moves: Moves,
   now: Tree,
 ) {
+  claim current.size == (old current).size
+  claim every i, link in old current {
+    current[i] == Link { ..link, reaches: current[i].reaches, is_short: current[i].is_short }
+  }
+
   were_short = if is_untouched { Map() } else { Map.of(@links, link => (link.path, link.is_short)) }
   for at, edit link in current {
     is_exact = now.is_taken(link.reaches)
