@@ -170,7 +170,7 @@ fn parse(top: Top, page: Str, bytes: [u8]) -> List<Link> {
   for found in markdown.find(bytes) {
     invariant previous_end <= bytes.size
       and line == 1 + bytes[..previous_end].count(byte => byte == '\n')
-    invariant are_written_in(links, bytes)
+    invariant are_written_in(links, bytes)  // the first claim, for the links so far
     invariant every link in links { end_of(link) <= previous_end }
 
     (start, end) = (found.span.start, found.span.end)

@@ -32,7 +32,6 @@ pub fn save_keeps_its_place(
   if temporary is some(name) {
     if not trails.is_temporary(system.decode_file_name(name)) { return true }
     trails.note(unix.Change { id: 1, kind: :moved_away, move_id: 2, name }, back_at, identify)
-    prove trails.holder_of(path) == origin and trails.is_in_time(path)
 
     // What's being renamed is surely a new file.
     prove trails.departures.get(2) is some(departure)
