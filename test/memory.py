@@ -160,6 +160,40 @@ def renumber_a_large_book_by_hand():
     assert all(Path("book", name).read_text() == text for name, text in pages(1).items())
 
 
+def leave_the_ending_off():
+    for is_watched in [False, True]:
+        begin({"index.md": "[a](setup#linux) [b](faq)", "setup.md": "[Home](index)", "faq.md": "?"})
+        commands = "mkdir setup; sleep 0.2; mv setup.md setup/index.md; mkdir faq"
+        if is_watched:
+            log_while_watching(commands)
+        else:
+            give(commands)
+            assert run()[0] == 0
+        assert Path("book/index.md").read_text() == "[a](setup/index#linux) [b](faq.md)"
+        assert Path("book/setup/index.md").read_text() == "[Home](../index)"
+        assert run() == (0, "checked 3 pages\n")
+
+    # A symbolic link isn't a page.
+    give("ln -s faq.md help.md; echo '[h](help)' > index.md")
+    assert run() == (3, "broken index.md:1: help\nchecked 3 pages\n")
+
+
+def move_a_folder_in_a_large_book_of_short_links():
+    def pages(folder_of):
+        targets = lambda n: [(n * 31 + k * 977) % 20_000 for k in range(10)]
+        return {
+            f"{folder_of(n)}/{n}.md": "".join(f"[{k}](../{folder_of(k)}/{k}#s)\n" for k in targets(n))
+            for n in range(20_000)
+        }
+
+    begin(pages(lambda n: f"part{n % 1000}"))
+    give("mv part1 first")
+    code, log = run()
+    assert code == 0 and log.count("repaired") == 200
+    expected = pages(lambda n: "first" if n % 1000 == 1 else f"part{n % 1000}")
+    assert all(Path("book", name).read_text() == text for name, text in expected.items())
+
+
 def start_with_nothing_changed():
     def text_of(n):
         targets = [(n * 31 + k * 977) % 20_000 for k in range(10)]
@@ -186,4 +220,6 @@ copy_and_remove()
 kill_during_repairs()
 renumber_by_hand()
 renumber_a_large_book_by_hand()
+leave_the_ending_off()
+move_a_folder_in_a_large_book_of_short_links()
 start_with_nothing_changed()
