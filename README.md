@@ -34,6 +34,16 @@ Without a memory, it only knows of moves that are made while it runs. At the sta
 
 If standard output can't be written, it warns at once, and the log goes on to standard error from the line that failed. With a full disk it keeps watching. With a closed pipe it finishes the moves that it has seen, and ends by SIGPIPE.
 
+## Short links
+A *short link* is one whose path names no file or folder, but names a page once `.md` is added. So `[Setup](setup#linux)` reaches setup.md, and `v1.2` can reach v1.2.md. A path that ends in `/` isn't short, and no other ending is tried, so `setup/`, `setup.html` and `logo` for logo.png are listed as broken.
+
+A short link is repaired and listed like any other link to its page, and the log shows it as it's written. It stays short, and a link that has its `.md` keeps it. But it gets the page's whole name if it would otherwise miss the page:
+- After `mv setup.md guide.md` beside a folder guide, `setup` becomes `guide.md`.
+- After `mv setup.md setup.markdown`, it becomes `setup.markdown`.
+- If a file or a folder named setup appears, it becomes `setup.md`.
+
+After `rm LICENSE` beside LICENSE.md, a link to LICENSE is listed once, as its file has left. From then on it's a short link.
+
 ## Renumbering a page yourself
 A *renumbering* is a group of moves that are joined by shared names, or a single move. A file that goes along with its folder counts as moved. Each renumbering is judged by itself, whether or not it was seen. A page is *already renumbered* if both of these hold:
 1. Among the names that these files moved from or to, the set that it links to has changed.
@@ -90,6 +100,11 @@ A missing FILE is made, and it still serves after FOLDER is moved or copied. If 
 - Nothing is written but the repairs and the memory's FILE. A repair is made from the bytes last read from the page, and is put in place only just after the page was found to have those bytes still.
 - A repair removes nothing but the file at its draft's name, and that only after it was found to hold just the old page or the repaired one.
 
+**Short links**
+- Given the scan, a link's path is read as the file or folder that it names, if there is one. If there's none, and it names a page once `.md` is added, it's read as that page, unless it ends in a slash or in dots, or is a link that already has its `.md`. No other ending is tried. Telling how a path ends is only tested.
+- The step that sets a page's known links against a new scan keeps each target that's in the tree. It leaves no link meant for a missing name that's a page's once `.md` is added, unless the link's path ends in a slash or in dots, or it's short already. Links that have just been written, and the listing itself, are only tested.
+- A repair is only set to leave the `.md` off if the link was taken as short, and the scan has no file or folder with the shorter name. It is set to if the link was short, its page's name ends in `.md`, and nothing has the shorter name. Which links are taken as short after an edit, and the spelling of the new path, are only tested.
+
 **Pages that you've edited**
 - Given the renumberings and a page's links before and after, it's taken as already renumbered just if the two conditions hold. It never is if it has no link left to one of those files that it linked to. Grouping the moves, which links are counted, and whether a link works, are only tested.
 - When such a page is reread, those links are neither marked for repair nor marked as having lost their target to another file.
@@ -110,11 +125,12 @@ Each repaired page is parsed again before it's saved. Unless it has as many link
 
 ## What's only tested
 - Following moves, what each link's target is, and listing broken links. Besides examples, random scripts move, trade, edit, save and remove pages on a simulated machine, with and without pauses. Then every link is followed, and the log is set against the pages: its repairs against the paths that changed, and its broken links against the pages that left. The scripts only have to pause in the one case where NOTES.md says that a move is missed.
+- Short links from end to end. Those scripts also run with short links, and others let pages, files and folders compete for a few names. Random edits during a renumbering have to end the same with short links as with full ones. A memory from before short links is opened after a move that it missed.
 - Telling a file that has moved from a new one. Random scripts rename, trade, replace and save pictures with and without links, and then every link is followed.
 - The memory's three rules, against a slow model. Both kinds of random script also run with a memory, and others move and copy pages unseen, with runs and kills between the moves.
 - That the next run makes just the repairs that are left, after a kill or a power cut at each file operation, or a kill while FILE can't be written. On a real disk, a run is killed while it repairs 2,000 pages.
 - `--once`, its exit codes, and where FILE may lie.
-- A watcher that's held up in the middle of a save, a page that's held open, and one failed call anywhere in a round.
+- A watcher that's held up in the middle of a save, a page that's held open, two pages that trade names and trade back during a repair, and one failed call anywhere in a round.
 - Not repairing a link twice after a renumbering, and not breaking a link that works. Random edits are set against a slow model of the rule for renumbered pages. Steps are put in and taken out, and pictures replaced, unseen and under both kinds of watcher. On a real disk, `git merge` brings such changes too.
 - Markdown's syntax, and the escaping of file names. Random pages mix links with formulas, expressions and prices, and nest tables and code in notes, lists and quotes.
 - An edit, a kill, a power cut or a disk error at each step of replacing a page, and a full disk. Each step is also tried on a simulated disk that can't swap two files, where an edit can be lost in the last three file operations. Real NFS isn't tested.
