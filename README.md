@@ -88,37 +88,43 @@ A missing FILE is made, and it still serves after FOLDER is moved or copied. If 
 - A disk that can't swap two files, such as NFS, is still repaired. There an edit in the instant before the page is replaced can be lost.
 
 ## What's proved
+Most of these proofs are about a single step, and take its inputs as given. That the steps are run when they should be, on the right files and links, is only tested. So it isn't proved that a move gets repaired, or that a broken link gets listed.
+
 **Saves**
-- Whatever the system reports, links never follow a file to a hidden name or a backup name. A file either keeps its name, or moves to one that's in the last scan, which can't hold such names. They include every name that begins with `.` and every file name that ends in `~`. The other backup names, and skipping hidden folders, are only tested.
-- If a page is renamed to a backup of any name, and a new file gets the old name within the wait, the page's trail of renames ends at its own name. That's proved for a file that was already a page at the last scan, and a save whose renames have no other change between them, and whose new file is made at the old name or under one that no tracked file may have. It holds too if the page was just given another kind of name, such as a.mdx, unless its backup has an ordinary page's name. A temporary file that a scan saw, one from outside the tree, and a save that swaps two files, are only tested.
-- A file whose trail ends at its own name is taken not to have moved, unless the scan finds a folder or another known file there. Links to it keep their target. A memory may overrule that, if the new file is a missing one's copy, and when it does so is only tested. Correcting a trail by what's on the disk, the later check that spares working links, and holding repairs back until the wait is over, are only tested.
-- With a memory, the step that looks for saves leaves a file at its own name if no rule found the file that's there, and no moved folder has brought another's name there. Which names it's given, and what's made of its answer, are only tested.
+- Links never follow a file to a hidden name or a backup name, whatever the system reports. That's proved for names that begin with `.` and file names that end in `~`. The other backup names, and skipping hidden folders, are only tested.
+- If a page is renamed to a backup of any name, and a new file gets the old name within the wait, that counts as a save. That's proved for a page that the last scan saw, with no other change between the save's steps. The proof leaves out a save that swaps two files, and one whose temporary file has a name that a scan saw, or comes from outside the tree. It also leaves out a page that was just given a name such as a.mdx, if its backup has an ordinary page's name.
+- A page that counts as saved hasn't moved, and links to it keep their target, unless a folder or another known file is found at its name. Recognizing that other file, or with a memory its copy, is only tested. So is holding repairs back until the wait is over.
+- With a memory, a file counts as saved if its old name holds one that none of the three rules found. The proof leaves out a name that a moved folder has given to another file.
 
 **Repairs**
 - The route that's worked out from a page's folder to a target leads to that target.
-- A repair is the old page with only the paths of its stale links replaced. Every other byte is kept. Each link's offset, path, section and line number are those of the bytes being repaired, at a place where the Markdown parser found a link. The parser, where a path ends, and deciding which links are stale, are only tested.
-- Nothing is written but the repairs and the memory's FILE. A repair is made from the bytes last read from the page, and is put in place only just after the page was found to have those bytes still.
-- A repair removes nothing but the file at its draft's name, and that only after it was found to hold just the old page or the repaired one.
+- A repair replaces only the paths of links that miss their targets, and keeps every other byte. Each link's path, section and line number come from the very bytes that are repaired. Finding the links, where their paths end, and which ones miss their targets, are only tested.
+- Nothing is written but the repairs and the memory's FILE.
+- A repair is made from the bytes last read from the page, and is put in place only just after the page was found to have them still.
+- A repair removes only its own `.relink-…` file, and only after finding that it holds just the old page or the repaired one.
 
 **Short links**
-- Given the scan, a link's path is read as the file or folder that it names, if there is one. If there's none, and it names a page once `.md` is added, it's read as that page, unless it ends in a slash or in dots, or is a link that already has its `.md`. No other ending is tried. Telling how a path ends is only tested.
-- The step that sets a page's known links against a new scan keeps each target that's in the tree. It leaves no link meant for a missing name that's a page's once `.md` is added, unless the link's path ends in a slash or in dots, or it's short already. Links that have just been written, and the listing itself, are only tested.
-- A repair is only set to leave the `.md` off if the link was taken as short, and the scan has no file or folder with the shorter name. It is set to if the link was short, its page's name ends in `.md`, and nothing has the shorter name. Which links are taken as short after an edit, and the spelling of the new path, are only tested.
+
+Looking a name up in the tree, telling how a path ends, and keeping track of which links you wrote short, are only tested.
+- A path that names a file or a folder reaches that. Otherwise it reaches the page that it names once `.md` is added, unless it ends in a slash or in dots. No other ending is tried. Backups' names, and pages such as a.md.md, are only tested.
+- If a file or a folder appears at a short link's path, the link is still meant for its page, so long as that's in the tree.
+- After each scan, a link that names a page without its `.md` is taken as short, and not as a link to a missing file. Links that you've just written are only tested.
+- A repair leaves the `.md` off only if the link was short and nothing has the shorter name. Then it does, if the page's name ends in `.md`. That choice is proved, and spelling the new path is checked at run time.
 
 **Pages that you've edited**
-- Given the renumberings and a page's links before and after, it's taken as already renumbered just if the two conditions hold. It never is if it has no link left to one of those files that it linked to. Grouping the moves, which links are counted, and whether a link works, are only tested.
-- When such a page is reread, those links are neither marked for repair nor marked as having lost their target to another file.
-- When a page whose links you haven't touched is reread, each link keeps its target. Telling that they're untouched is only tested.
+- A page counts as already renumbered just if the two conditions above hold. It never does if it has lost all its links to one of the renumbered files. Grouping the moves, which links are counted, and whether a link works, are only tested.
+- Once a page is found to be already renumbered, its working links to those names aren't marked for repair, or as having lost their target.
+- If you edit a page but not its links, each link keeps its target. Telling that they're untouched is only tested.
 
 **The memory**
-- Its three rules never pair two files with one. Folders are paired separately, and new versions afterward, which is only tested.
-- In each round, it tries to write the memory before it repairs any page. What it writes is only tested.
-- Opening the memory writes nothing to FILE but bytes that were just read as a valid memory. Telling that a memory is damaged is only tested.
+- Its three rules never pair two files with one. Pairing folders and new versions is only tested.
+- Each round runs the step that saves the memory before it repairs any page. What that step writes, if anything, is only tested.
+- Whatever is written to FILE as it's opened reads back as a valid memory. Leaving FILE alone if it's damaged or isn't a memory is only tested.
 
 **The log**
 - A repair only counts as failed if its new page was never put in place, or the old one was put back. That takes the system's word for whether a swap or a rename happened.
 - Every other repair is logged, with one line for each link whose path changed, and no other. The line's wording is only tested, and it's lost at a kill just after the swap.
-- Each line is either printed to standard output and then reported as written, or is printed to standard error. That only happens once standard output has failed. Warning just once is only tested.
+- Each line goes to standard output, or to standard error once that has failed. Warning just once is only tested.
 
 ## What's checked at run time
 Each repaired page is parsed again before it's saved. Unless it has as many links as before, each reaching its intended target with the same section, the page is left alone, with a warning.
