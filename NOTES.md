@@ -1,8 +1,7 @@
 # Notes
 
 ## Open questions
-- **Should a short link get its `.md` when the short form would reach something else?** Here it does, by rules 1 and 9. After `mv setup.md guide.md` beside a folder guide, `setup` becomes `guide.md`. It also becomes `setup.md` when a file or folder named setup appears, though the page hasn't moved. That holds even if the file is a save's backup that's kept under just that name, since the link would otherwise lead to the backup.
-- **Should a link be listed if its file leaves, and it then reads as a short link?** Here it is, once, by rule 6. After `rm LICENSE` beside LICENSE.md, the link `LICENSE` is listed as one whose place another file has taken. From then on it's a short link to LICENSE.md.
+None.
 
 ## Rules that must always hold
 1. A repaired link reaches the same page and section, or the same picture, as before.
@@ -35,6 +34,8 @@
 - A moved page's links to missing files, or to files outside the tree, go on pointing at the same places. But a link that works as it's written is never rewritten to lead to a missing file in the tree. Links to outside the tree are never listed as broken.
 - A short link only reaches a page, so not a hidden file, a folder or a symbolic link whose name ends in `.md`. A backup that has the link's exact name comes first, like any other file. A path that ends in `/.` isn't short.
 - A short link gets the whole new name if its page moves to one that doesn't end in `.md`, such as setup.markdown. A repair never makes another link short, but `LICENSE` is left as it is after `mv LICENSE LICENSE.md`.
+- A short link gets its `.md` whenever the short form would reach something else, as README.md shows. That holds even if what has its path is a save's backup that's kept under just that name.
+- A link whose file leaves, and that then reads as a short link, is listed once, as one whose place another file has taken.
 - A broken link becomes a short one as soon as its page appears. A short link whose page has left still points at that page's place.
 - A file or folder that appears at a short link's path starts a wait, as a rename does, in case it's part of a save or a move.
 - Links with `{{` or `{%` in them are a template's, and are left alone. So is an unquoted attribute value that begins with `{`.
