@@ -110,6 +110,23 @@ def kill_during_repairs():
     assert [page.read_text() for page in Path("book").glob("[!.]*.md")] == [RENUMBERED] * 2000
 
 
+def write_to_a_colleagues_page():
+    """Root stands in for an ordinary user, by giving up its right to ask about others' files."""
+    if os.geteuid() != 0 or not shutil.which("setpriv"):
+        return
+    begin({"a.md": "a", "index.md": "[a](a.md)", "mine.md": "[a](a.md)"})
+    give("chown 1001 index.md; chmod 664 index.md; mv a.md b.md")
+    with open("book/index.md", "a") as page:
+        command = ["setpriv", "--bounding-set", "-lease", *WATCH, "--once"]
+        done = subprocess.run(command, capture_output=True, text=True, timeout=120)
+        page.write("New text")
+    assert Path("book/index.md").read_text() == "[a](a.md)New text"
+    assert done.returncode == 3 and "can't repair index.md yet" in done.stderr
+    assert Path("book/mine.md").read_text() == "[a](b.md)"
+    assert run()[0] == 0 and Path("book/index.md").read_text() == "[a](b.md)New text"
+    assert os.stat("book/index.md").st_uid == 1001
+
+
 def steps(count):
     return " ".join(f"![Step {n}]({n}.png)" for n in range(1, count + 1))
 
@@ -218,6 +235,7 @@ def start_with_nothing_changed():
 move_and_edit()
 copy_and_remove()
 kill_during_repairs()
+write_to_a_colleagues_page()
 renumber_by_hand()
 renumber_a_large_book_by_hand()
 leave_the_ending_off()

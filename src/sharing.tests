@@ -1,0 +1,59 @@
+// Pages in a shared folder. The simulated disk's `user` is the one whose rights relink has.
+import file_details
+import io
+import server/scenarios { start_command }
+import ./catching_up { give, log, page, run, with_book }
+
+const root_user = 0
+const me = 1000
+const colleague = 1001
+
+fn act_as(user: Int) {
+  scenarios.main_host().edit_disk(disk => { disk.user = user })
+}
+
+// Call this as root.
+fn give_to(user: Int, path: Str) {
+  file_details.set_metadata(io.Folder.open_to_edit("."), path, mode: 0o664, user: user) catch e {
+    panic("{e}")
+  }
+}
+
+type Witness = next_run | watcher | watcher_with_memory
+
+fn move_under_colleague(witness: Witness) {
+  give_to(me, "book/mine.md")
+  give_to(colleague, "book/index.md")
+  file = io.open_to_write("book/index.md")
+  act_as(me)
+
+  warning = "relink: can't repair index.md yet: permission denied\n"
+  if witness is :next_run {
+    give("mv a.md b.md")
+    result = run()
+    expect result.exit_code == 3 and result.stderr == warning
+  } else {
+    process = start_command(if witness is :watcher { "book" } else { "book --memory mem" })
+    scenarios.wait(2s)
+    give("mv a.md b.md")
+    expect log(process) == "moved a.md -> b.md\nrepaired mine.md:1: a.md -> b.md\n"
+    expect process.stderr() == warning
+    scenarios.kill()
+  }
+
+  file.write_at(page("index.md").size, "New text")
+  file.close()
+  expect page("mine.md") == "[a](b.md)" and page("index.md") == "[a](a.md)New text"
+  expect file_details.metadata("book/index.md", follow: true)?.user == colleague
+}
+
+test "a colleague's open page is left for a run that can tell when it's closed" with scenarios {
+  with_book([("a.md", "a"), ("index.md", "[a](a.md)"), ("mine.md", "[a](a.md)")], () => {
+    witness = each(Witness.all)
+    move_under_colleague(witness) catch e { panic("{e}") }
+    if witness is not :watcher {
+      act_as(each(root_user, colleague))
+      expect run().exit_code == 0 and page("index.md") == "[a](b.md)New text"
+    }
+  })
+}
