@@ -1,6 +1,7 @@
 // Pages in a shared folder. The simulated disk's `user` is the one whose rights relink has.
 import file_details
 import io
+import sim
 import server/scenarios { start_command }
 import ./catching_up { give, log, page, run, with_book }
 
@@ -55,5 +56,46 @@ test "a colleague's open page is left for a run that can tell when it's closed" 
       act_as(each(root_user, colleague))
       expect run().exit_code == 0 and page("index.md") == "[a](b.md)New text"
     }
+  })
+}
+
+// Returns the page, open for writing. A new version of it has the same bytes.
+fn open_page(owner: Int, saves_first: Bool) -> io.File {
+  user = scenarios.main_host().edit_disk(disk => replace(edit disk.user, owner))
+  if saves_first { give("cp index.md .new; mv .new index.md") }
+  act_as(root_user)
+  file = io.open_to_write("book/index.md", durable: false) catch e { panic("{e}") }
+  act_as(user)
+  file
+}
+
+test "what's written to an open page is kept, whoever owns it, and whenever it was opened"
+    with scenarios {
+  set_time_limit(120s)
+  with_book([("a.md", "a"), ("index.md", "[a](a.md)")], () => {
+    (user, owner) = (each(root_user, me), each(me, colleague))
+    saves_first = each(false, true)
+    give_to(owner, "book/index.md")
+    give("mv a.md b.md")
+    act_as(user)
+
+    operation = each(1..=220)
+    (_, opened) = sim.pause_at_file_operation(
+      operation,
+      1m,
+      () => run(),
+      _ => open_page(colleague, saves_first),
+    )
+
+    if operation == 220 { expect opened is none }  // So no operation was left out.
+    file = take opened else return
+    {
+      file.write_at(file.size(), "New text")
+      file.close()
+    } catch e {
+      panic("{e}")
+    }
+
+    expect page("index.md").ends_with(".md)New text")
   })
 }
