@@ -15,6 +15,7 @@ None.
 9. In a page whose links I haven't touched, every link still follows its file, and none is repaired twice.
 10. A short link to a page that's in the tree is never listed as broken.
 11. A link that I wrote with its `.md` keeps it.
+12. A repair never loses what another user writes to a page that they have open, apart from README.md's limit on that.
 
 ## Other rules
 - Hidden files and folders, and backups, aren't pages. A move to such a name counts as leaving the tree, unless the file moves on within the wait. A backup is a file whose name ends in `~`, `#`, `.bak`, `.backup`, `.old`, `.orig`, `.save`, `.swp`, `.tmp`, `.temp` or JetBrains' suffixes, or is like `a.md.1`.
@@ -52,6 +53,7 @@ None.
 - A save isn't one of a renumbering's moves. A page whose repair has to wait, as a read-only one's does, can still be renumbered by hand until it's made.
 - If an editor writes back a link from before a repair, with the same label, it's repaired again if it now leads nowhere. If another page has its old target's name by then, it's taken as meant.
 - A page that's read-only, is open for writing or can't be saved gets a warning, and is tried again at the next change or after 10 s. While it's open, links that are added to it are only noticed if none has been taken out.
+- Another user's page counts as read-only, unless the system tells relink whether it's open, as it does for root on a local disk.
 - A scan that meets a disk error is tried again after 1 s. What it still can't see gets a warning, and counts as having left the tree.
 - A repair puts a new file in the page's place, with the same permissions, so the page's other hard links keep the old text.
 - If a step fails once the new page is in place, such as the sync, the repair stands. It's logged, with a warning.

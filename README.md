@@ -86,6 +86,9 @@ A missing FILE is made, and it still serves after FOLDER is moved or copied. If 
 - If it's stopped while FILE can't be written, a file that moved in that time mustn't be moved again before the next run, or its links may not follow it.
 - A kill just after a page is swapped with its repair can lose that page's log lines.
 - A disk that can't swap two files, such as NFS, is still repaired. There an edit in the instant before the page is replaced can be lost.
+- Linux only tells a file's owner, or root, whether it's open. So another user's page gets a warning and isn't repaired, even if it's closed, until that user or root runs relink with the same memory. Without a memory, their run only lists its broken links.
+- A disk such as NFS tells nobody whether a file is open. There, other users' pages are never repaired, and what anyone writes to a page of yours that they had open during its repair is lost.
+- Another user's page is read as it stands, even if it's half written. Links that it lacks when their files move are only listed.
 
 ## What's proved
 Most of these proofs are about a single step, and take its inputs as given. That the steps are run when they should be, on the right files and links, is only tested. So it isn't proved that a move gets repaired, or that a broken link gets listed.
@@ -137,6 +140,7 @@ Each repaired page is parsed again before it's saved. Unless it has as many link
 - That the next run makes just the repairs that are left, after a kill or a power cut at each file operation, or a kill while FILE can't be written. On a real disk, a run is killed while it repairs 2,000 pages.
 - `--once`, its exit codes, and where FILE may lie.
 - A watcher that's held up in the middle of a save, a page that's held open, two pages that trade names and trade back during a repair, and one failed call anywhere in a round.
+- That a page which another user has open is left alone. They open it, or save and open it, at each file operation of a run by root and by an ordinary user.
 - Not repairing a link twice after a renumbering, and not breaking a link that works. Random edits are set against a slow model of the rule for renumbered pages. Steps are put in and taken out, and pictures replaced, unseen and under both kinds of watcher. On a real disk, `git merge` brings such changes too.
 - Markdown's syntax, and the escaping of file names. Random pages mix links with formulas, expressions and prices, and nest tables and code in notes, lists and quotes.
 - An edit, a kill, a power cut or a disk error at each step of replacing a page, and a full disk. Each step is also tried on a simulated disk that can't swap two files, where an edit can be lost in the last three file operations. Real NFS isn't tested.

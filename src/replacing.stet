@@ -5,6 +5,7 @@
 // back.
 import file_details
 import io
+import unix
 import ./names
 import ./survey
 import ./tracker { Identity }
@@ -14,7 +15,7 @@ import ./tracker { Identity }
 pub data Replaced { identity: Identity?, failure: io.Error? }
 
 // Puts `new` in place of the page. Fails with `changed` unless the page still has the bytes
-// `expected`, and with `busy` if it's being written.
+// `expected`, and with `denied` if it's read-only, or another user may have it open unseen.
 pub fn replace(root: io.Folder, path: Str, expected: [u8], new: [u8]) -> Replaced {
   claim succeeds == replace_in returned _
 
@@ -43,7 +44,9 @@ fn replace_in(folder: io.Folder, name: Str, expected: [u8], new: [u8]) -> Replac
   claim succeeds == (put_in_place.calls.count(call => call.result is not none) == 1)
 
   metadata = file_details.metadata_in(folder, name) else fail folder.error(name, :changed)
-  if (metadata.mode & 0o222) == 0 { fail folder.error(name, :denied) }
+  if (metadata.mode & 0o222) == 0 or may_be_open_unseen(folder, name) {
+    fail folder.error(name, :denied)
+  }
 
   draft = "{names.draft_prefix}{Random.below(1 << 32).hex(8)}-{name.first_bytes(100)}"
   folder.stage(name, new, at: draft)
@@ -101,13 +104,19 @@ fn remove_if_holds(folder: io.Folder, draft: Str, bytes: [u8]) -> Bool {
   true
 }
 
+// True if the file is another user's, and the system won't say whether it's open for writing.
+fn may_be_open_unseen(folder: io.Folder, name: Str) -> Bool {
+  owner = file_details.metadata_in(folder, name)?.user else return false
+  owner != Process.user() and folder.is_open_for_writing(name) is none
+}
+
 // True if the file has exactly these bytes, and nobody is writing to it.
 fn holds(folder: io.Folder, name: Str, bytes: [u8]) -> Bool {
   claim if succeeds and result {
     last survey.read_whole(_, name) returned found and found == bytes
   }
 
-  (survey.read_whole(folder, name) == bytes) catch e {
+  (not may_be_open_unseen(folder, name) and survey.read_whole(folder, name) == bytes) catch e {
     if e.reason is not :missing | :busy | :changed | :is_folder | :link | :not_file { fail e }
     false
   }

@@ -28,7 +28,7 @@ fn move_under_colleague(witness: Witness) {
   file = io.open_to_write("book/index.md")
   act_as(me)
 
-  warning = "relink: can't repair index.md yet: permission denied\n"
+  warning = "relink: can't repair index.md yet: access is denied\n"
   if witness is :next_run {
     give("mv a.md b.md")
     result = run()
