@@ -73,6 +73,16 @@ fn give_one(words: [Text]) {
   match words {
     ["mv", from, _] => here.rename(path_of(from), last, durable: false)
     ["cp", from, _] => write(here, last, here.read(path_of(from)))
+    ["cp", "-r", from, _] => {
+      here.make_folders(last, durable: false)
+      for entry in here.subfolder(path_of(from)).walk(enter: _ => true) {
+        if entry.stat.kind is :folder {
+          here.make_folders("{last}/{entry.name}", durable: false)
+        } else {
+          write(here, "{last}/{entry.name}", here.read("{path_of(from)}/{entry.name}"))
+        }
+      }
+    }
     ["echo", text, ">", _] => write(here, last, text)
     ["rm", _] => here.remove_tree(last, durable: false)
     ["chmod", "-w", _] => file_details.set_metadata(here, last, 0o444)

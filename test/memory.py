@@ -161,6 +161,26 @@ def renumber_by_hand():
                 assert Path("book/index.md").read_text() == steps(after)
 
 
+def renumber_folders_with_files_alike():
+    contents = "[one]({0}/index.md) [q1]({0}/quiz.md) [two]({1}/index.md) [q2]({1}/quiz.md)".format
+    quiz = "[Back](index.md) ![](img/logo.png) [](img/)"
+    chapter = lambda n, title: {f"{n}/index.md": title, f"{n}/quiz.md": quiz, f"{n}/img/logo.png": "l"}
+    ways = [("cp -r 2 3; rm -r 2; cp -r 1 2; rm -r 1", False, 2, 3)]
+    if shutil.which("git"):
+        ways += [("mv 2 3; mv 1 2", True, 2, 3), ("mv 2 t; mv 1 2; mv t 1", True, 2, 1)]
+    for commands, is_merged, one, two in ways:
+        for is_watched in [False, True]:
+            begin({"index.md": contents(1, 2)} | chapter(1, "One") | chapter(2, "Two"))
+            change = prepare_merge(commands) if is_merged else commands
+            if is_watched:
+                assert "broken" not in log_while_watching(change)
+            else:
+                give(change)
+                assert run()[0] == 0
+            expected = {"index.md": contents(one, two)} | chapter(one, "One") | chapter(two, "Two")
+            assert all(Path("book", name).read_text() == text for name, text in expected.items())
+
+
 def renumber_a_large_book_by_hand():
     """One renumbering has 5,000 moves. One page links to all of them, and each other to two."""
     count = 5000
@@ -237,6 +257,7 @@ copy_and_remove()
 kill_during_repairs()
 write_to_a_colleagues_page()
 renumber_by_hand()
+renumber_folders_with_files_alike()
 renumber_a_large_book_by_hand()
 leave_the_ending_off()
 move_a_folder_in_a_large_book_of_short_links()
