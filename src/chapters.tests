@@ -1,6 +1,7 @@
 // Whole folders are renumbered, under a watcher or between two runs.
 import server/scenarios { CommandResult, start_command }
 import ./catching_up { give, log, page, run, with_book }
+import ./routes
 
 type Witness = next_run | watcher | watcher_with_memory
 
@@ -60,4 +61,87 @@ test "and they stay if it was really renamed, even if they're then saved" with s
     ("2/quiz.md", "[Back](../1/index.md)"),
     ("index.md", "[one](2/index.md) [q1](1/quiz.md) [two](1/index.md) [q2](2/quiz.md)"),
   ])
+}
+
+type Number = Int where 1 <= it <= 5
+type Way = renamed | copied | merged
+
+// What a chapter may hold, apart from its own file. `path` is also a link to it.
+table Part     | path: Str      | file: Str      | text: Str {
+  quiz         | "quiz.md"      | "quiz.md"      | "[](index.md) [](.)"
+  logo         | "logo.png"     | "logo.png"     | "logo"
+  inner_logo   | "img/logo.png" | "img/logo.png" | "logo"
+  empty_file   | "todo.txt"     | "todo.txt"     | ""
+  hidden_file  | ".a.png"       | ".a.png"       | "a"
+  inner_folder | "kit/"         | "kit/.keep"    | ""
+}
+
+// Its own bytes are in index.md, or else in a file of its own further down.
+data Chapter { from: Number, to: Number, way: Way, parts: Set<Part>, has_own_index: Bool }
+type Chapters = List<Chapter> where it.size <= 4
+
+fn Chapter.files(self, number: Int) -> List<(Text, Text)> {
+  links = @parts.map(part => "[]({part.path})").join(" ")
+  own: List<(Text, Text)> = if @has_own_index {
+    [("index.md", "{@from} {links}")]
+  } else {
+    [("index.md", links), ("text/own.md", "{@from} [](../index.md)")]
+  }
+
+  (own + @parts.map(part => (copy part.file, copy part.text))).map(
+    ((path, text)) => ("{number}/{path}", copy text)
+  )
+}
+
+// The top page links to each chapter's folder, and to all of its files.
+fn book_of(all: [Chapter], number: fn(Chapter) -> Int) -> List<(Text, Text)> {
+  files = all.flat_map(chapter => chapter.files(number(chapter)))
+  links = all.map(chapter => "[]({number(chapter)}/)") + files.map(file => "[]({file.0})")
+  files + [("logo.png", "logo"), ("index.md", links.join("\n"))]
+}
+
+fn renumbering(all: [Chapter]) -> Text {
+  moved = all.filter(chapter => chapter.from != chapter.to)
+  merged = moved.filter(chapter => chapter.way is :merged)
+  arriving = merged.flat_map(chapter => chapter.files(chapter.to))
+  unchanged = merged.flat_map(chapter => chapter.files(chapter.from)).filter(f => arriving.has(f))
+
+  var leave: List<Text> = ["echo start > .log"], arrive = List<Text>()
+  for chapter in moved {
+    (from, to) = (chapter.from, chapter.to)
+    leave.push(if chapter.way is :renamed { "mv {from} t{from}" } else { "cp -r {from} ../{to}" })
+    if chapter.way is :renamed { arrive.push("mv t{from} {to}") }
+    if chapter.way is :copied { arrive.push("cp -r ../{to} {to}") }
+    for file in chapter.files(to) {
+      if chapter.way is :merged and not unchanged.has(file) {
+        arrive.push("cp ../{file.0} {file.0}")
+      }
+    }
+
+    // Like git, a merge only removes a folder if nothing stays in it.
+    if chapter.way is :renamed { continue }
+    for (path, _) in chapter.files(from) {
+      for name in routes.ancestors_of(path) + [path[..]] {
+        stays = unchanged.any(file => file.0 == name or file.0.starts_with("{name}/"))
+        if not stays { leave.push("rm {name}") }
+      }
+    }
+  }
+
+  (leave + arrive).join("; ")
+}
+
+fn check_renumbering(drawn: [Chapter]) {
+  var all = List<Chapter>()
+  for chapter in drawn {
+    if all.all(other => other.from != chapter.from and other.to != chapter.to) { all.push(chapter) }
+  }
+
+  (before, after) = (book_of(all, chapter => chapter.from), book_of(all, chapter => chapter.to))
+  check(each(with_memory), before, renumbering(all), after)
+}
+
+test "however whole folders are renumbered, only the links into them change" (drawn: Chapters)
+    with scenarios {
+  check_renumbering(drawn)
 }
