@@ -16,6 +16,7 @@ None.
 10. A short link to a page that's in the tree is never listed as broken.
 11. A link that I wrote with its `.md` keeps it.
 12. A repair never loses what another user writes to a page that they have open, apart from README.md's limit on that.
+13. With a memory, when whole folders are only renumbered, and each has a file with bytes of its own, no link within a folder changes, whether they were renamed or arrived as copies.
 
 ## Other rules
 - Hidden files and folders, and backups, aren't pages. A move to such a name counts as leaving the tree, unless the file moves on within the wait. A backup is a file whose name ends in `~`, `#`, `.bak`, `.backup`, `.old`, `.orig`, `.save`, `.swp`, `.tmp`, `.temp` or JetBrains' suffixes, or is like `a.md.1`.
@@ -70,6 +71,10 @@ With a memory:
 - A file's old name goes along with its folder. So after an unseen `mv guide manual`, a new manual/a.md is a save of guide/a.md, and is repaired, not just listed.
 - README.md's third way of finding a file gives way to a save. After `mv a.md a-old.md` over an earlier backup, a new a.md with that backup's bytes is a save, if they're its own old bytes too or nothing links to the backup.
 - An unlinked file isn't a new version of one that a watcher saw being removed, or moved out of sight. Links to that one are listed, as they are without a memory.
+- The *rest* of a folder is the files directly in it that have bytes of their own, or else those of the folders inside it. A folder with none goes along with the one that it's in. One of the rest that was saved has stayed, and a rest that's scattered went nowhere.
+- Among files with the same bytes, one whose folder went nowhere, or that has no copy where it went, stays if its name still holds a file. That's a place of its own too. Empty files and symbolic links all count as having the same bytes.
+- A file that's still the same one at its own name goes along with a folder that was copied, but not with files that were renamed. What's left at its name is then a new file.
+- A folder that was copied whole has moved, though its name is still a folder's, if it took another's name or left its own to another.
 - A folder hasn't moved if its files were merged into another's, or into FOLDER itself. Links to it are listed.
 - While the memory can't be written, those repairs wait that the next run could miss or make twice: all of them once a file has moved to a name that the memory has, and a moved page's own until the links to it are repaired.
 - A remembered file is never new. So if it stops between seeing a save's temporary file and the save's renames, the next run takes those for moves.

@@ -71,7 +71,9 @@ It finds each file by the first of these rules that fits:
 2. Its old name still holds the same bytes.
 3. Just one file that's unaccounted for has its bytes, and no other missing file had them. Among several alike, it pairs any two that alone share a file name. Empty files are never paired this way.
 
-But if its old name holds a file that no rule found, it was saved, and hasn't moved. If it isn't found, and its name holds a file that had no links and wasn't a page, that's its new version, and nothing is changed or listed. A folder is found by rule 1, or, if its name is gone, where all its found files kept their places. While it watches, these rules also pair files that leave and appear within a wait of each other, as with `git merge`, or copying and removing. A file that has left is still looked for, even in later runs, so long as its old name is empty and linked to.
+One rule comes before those. Where files arrive as copies, those with the same bytes each go where the rest of their folder went, if that gives each a place of its own. So when git renumbers two chapters, each keeps its own quiz.md or logo.png, even the one that git didn't touch. A file that was really renamed is still followed.
+
+If a file's old name holds one that no rule found, it was saved, and hasn't moved. If it isn't found, and its name holds a file that had no links and wasn't a page, that's its new version, and nothing is changed or listed. A folder is found by rule 1, or, if its name is gone, where all its found files kept their places. While it watches, these rules also pair files that leave and appear within a wait of each other, as with `git merge`, or copying and removing. A file that has left is still looked for, even in later runs, so long as its old name is empty and linked to.
 
 A missing FILE is made, and it still serves after FOLDER is moved or copied. If it's damaged, isn't a memory or can't be written at the start, the run exits with 1 and changes nothing. A later failure to write it gets a warning, and is tried again, and some repairs may wait for that. FILE may lie in FOLDER only under a hidden name or folder, or else the run exits with 2.
 
@@ -83,6 +85,8 @@ A missing FILE is made, and it still serves after FOLDER is moved or copied. If 
 - A page that's saved and moved through a new folder in one go is only listed: the links to it aren't repaired.
 - If a move wasn't seen, a page that was both moved and saved as a new file with other bytes is only listed. A repair just before a kill counts as such a save if the page is then edited too. On a disk with no birth times, so does any edit.
 - If a move wasn't seen, a new file at the old name always counts as a save.
+- Files with the same bytes only go along with their folders if every one of them gets a place. So if the same change removes one, as when it drops a chapter, or edits one that it moves, they're all paired by the three rules, and a working link can be sent to another folder's copy. So it can if a folder has no file with bytes of its own that arrived unchanged, or if those files went different ways.
+- If a merge only trades the files that two folders have of their own, that looks like the folders trading names, and their other files' links are traded too.
 - If it's stopped while FILE can't be written, a file that moved in that time mustn't be moved again before the next run, or its links may not follow it.
 - A kill just after a page is swapped with its repair can lose that page's log lines.
 - A disk that can't swap two files, such as NFS, is still repaired. There an edit in the instant before the page is replaced can be lost.
@@ -136,7 +140,7 @@ Each repaired page is parsed again before it's saved. Unless it has as many link
 - Following moves, what each link's target is, and listing broken links. Besides examples, random scripts move, trade, edit, save and remove pages on a simulated machine, with and without pauses. Then every link is followed, and the log is set against the pages: its repairs against the paths that changed, and its broken links against the pages that left. The scripts only have to pause in the one case where NOTES.md says that a move is missed.
 - Short links from end to end. Those scripts also run with short links, and others let pages, files and folders compete for a few names. Random edits during a renumbering have to end the same with short links as with full ones. A memory from before short links is opened after a move that it missed.
 - Telling a file that has moved from a new one. Random scripts rename, trade, replace and save pictures with and without links, and then every link is followed.
-- The memory's three rules, against a slow model. Both kinds of random script also run with a memory, and others move and copy pages unseen, with runs and kills between the moves.
+- The memory's three rules, and the one for files with the same bytes, against a slow model. Whole folders are renumbered at random, by renames, copies and merges, and only the links into them may change. Both kinds of random script also run with a memory, and others move and copy pages unseen, with runs and kills between the moves.
 - That the next run makes just the repairs that are left, after a kill or a power cut at each file operation, or a kill while FILE can't be written. On a real disk, a run is killed while it repairs 2,000 pages.
 - `--once`, its exit codes, and where FILE may lie.
 - A watcher that's held up in the middle of a save, a page that's held open, two pages that trade names and trade back during a repair, and one failed call anywhere in a round.

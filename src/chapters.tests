@@ -63,6 +63,47 @@ test "and they stay if it was really renamed, even if they're then saved" with s
   ])
 }
 
+test "a file that's really renamed is followed, wherever the rest of its folder went"
+    with scenarios {
+  commands = "mv 1/quiz.md test.md; cp -r 2 3; rm 2; cp -r 1 2; rm 1"
+  check(each(with_memory), chapters(1, 2), commands, [
+    ("test.md", "[Back](2/index.md)"),
+    ("3/quiz.md", quiz),
+    ("index.md", "[one](2/index.md) [q1](test.md) [two](3/index.md) [q2](3/quiz.md)"),
+  ])
+}
+
+test "a file that left earlier doesn't keep those like it from following their folders"
+    with scenarios {
+  files = chapters(1, 2) + [("faq.md", "[q](quiz.md)"), ("quiz.md", "[Back](index.md)")]
+  with_book(files.map(file => (file.0[..], file.1[..])), () => {
+    for commands in ["rm quiz.md", "cp -r 2 3; rm 2; cp -r 1 2; rm 1"] {
+      give(commands)
+      expect run().exit_code == 3
+    }
+
+    for (path, text) in chapters(2, 3) { expect page(path) == text }
+  })
+}
+
+test "a page that a merge leaves behind, for a new chapter, is read as a new page" with scenarios {
+  files: List<(Str, Str)> = [
+    ("1/a.md", "a"),
+    ("1/quiz.md", "[](../x.md)"),
+    ("quiz.md", "[](../x.md)"),
+    ("x.md", "x"),
+  ]
+  with_book(files, () => {
+    process = start_command("book --memory mem")
+    scenarios.wait(2s)
+    give("cp -r 1 2; rm 1/a.md; echo b > 1/b.md")
+    expect log(process) == "moved 1/a.md -> 2/a.md\nmoved 1/quiz.md -> 2/quiz.md\n"
+    give("mv x.md y.md")
+    _ = log(process)
+    expect page("1/quiz.md") == "[](../y.md)" and page("2/quiz.md") == "[](../y.md)"
+  })
+}
+
 type Number = Int where 1 <= it <= 5
 type Way = renamed | copied | merged
 
@@ -121,7 +162,7 @@ fn renumbering(all: [Chapter]) -> Text {
     // Like git, a merge only removes a folder if nothing stays in it.
     if chapter.way is :renamed { continue }
     for (path, _) in chapter.files(from) {
-      for name in routes.ancestors_of(path) + [path[..]] {
+      for name in [path[..]] + routes.ancestors_of(path) {
         stays = unchanged.any(file => file.0 == name or file.0.starts_with("{name}/"))
         if not stays { leave.push("rm {name}") }
       }
@@ -144,4 +185,10 @@ fn check_renumbering(drawn: [Chapter]) {
 test "however whole folders are renumbered, only the links into them change" (drawn: Chapters)
     with scenarios {
   check_renumbering(drawn)
+}
+
+test "a folder is followed though a copy of another takes its name before it moves on"
+    with scenarios {
+  chapter = Chapter { from: 1, to: 2, way: :copied, parts: Set(), has_own_index: false }
+  check_renumbering([chapter, Chapter { ..chapter, from: 2, to: 1, way: :renamed }])
 }

@@ -2,6 +2,7 @@
 import io
 import ./routes { name_of }
 import ./tracker { Identity }
+import ./twins
 
 pub type Digest = [u8; 32]
 
@@ -31,6 +32,12 @@ pub fn Marks.has_bytes_of(self, known: Marks) -> Bool {
   @content is :bytes(digest) and (known.content == @content or known.other_version == digest)
 }
 
+// Like `has_bytes_of`, but two empty files are alike too.
+pub fn Marks.is_like(self, known: Marks) -> Bool {
+  @has_bytes_of(known)
+    or (@content is :nothing and known.content is :nothing and not @identity.is_folder)
+}
+
 type Pairs { paths: Map<Text, Text> = Map(), origins: Map<Text, Text> = Map() }
   // No file is taken for two.
   claim every origin, path in @paths { @origins.get(path) == origin }
@@ -43,13 +50,56 @@ fn Pairs.add(edit self, origin: Str, path: Str) {
 }
 
 // Returns the path of each of the `known` that's found among the `present`. Those that were `seen`
-// to end up somewhere are taken as given.
-pub fn find(known: Files, present: Files, seen: Map<Text, Text> = Map()) -> Map<Text, Text> {
-  var pairs = find_files(known, present, seen)
-  var paths = find_folders(known, present, seen, pairs.paths)
-  pairs.keep_saved(old_names(known, present, seen, paths))
+// to end up somewhere are taken as given, unless they only seem to have stayed as their folders
+// were copied. The `departed` left before the others did.
+pub fn find(
+  known: Files,
+  present: Files,
+  seen: Map<Text, Text> = Map(),
+  departed: Files = Map(),
+) -> Map<Text, Text> {
+  var given = copy seen, pairs = find_files(known, present, seen)
+  if pairs.paths.any((origin, path) => origin != path) {
+    var recent = copy known
+    recent.retain((origin, _) => not departed.has(origin))
+    renamed = renames(known, present, seen, pairs.paths)
+    carried = twins.follow(recent, present, pairs.paths, renamed)
+    for origin, path in carried { given[origin] = path }
+    if not carried.is_empty() { pairs = find_files(known, present, given) }
+  }
+
+  var paths = find_folders(known, present, given, pairs.paths)
+  pairs.keep_saved(old_names(known, present, given, paths))
   for origin, path in pairs.paths { paths[origin] = path }
   paths
+}
+
+// The files and folders that have new paths, and aren't copies. `files` has those that were found.
+fn renames(
+  known: Files,
+  present: Files,
+  seen: Map<Text, Text>,
+  files: Map<Text, Text>,
+) -> Map<Text, Text> {
+  folders = folders_by_identity(present)
+  var renamed = Map<Text, Text>()
+  for origin, marks in known {
+    path = (seen.get(origin) else files.get(origin) else folders.get(marks.identity)) else continue
+    if path != origin and (seen.has(origin) or present[path].identity == marks.identity) {
+      renamed[origin] = path
+    }
+  }
+
+  renamed
+}
+
+fn folders_by_identity(files: Files) -> Map<Identity, Text> {
+  var folders = Map<Identity, Text>()
+  for path, marks in files {
+    if marks.identity.is_folder { folders[marks.identity] = path }
+  }
+
+  folders
 }
 
 fn find_files(known: Files, present: Files, seen: Map<Text, Text>) -> Pairs {
@@ -196,11 +246,7 @@ fn find_folders(
   seen: Map<Text, Text>,
   files: Map<Text, Text>,
 ) -> Map<Text, Text> {
-  var by_identity = Map<Identity, Text>()
-  for path, marks in present {
-    if marks.identity.is_folder { by_identity[marks.identity] = path }
-  }
-
+  by_identity = folders_by_identity(present)
   homes = homes_of_files(known, files)
   var found = Map<Text, Text>(), heirs = Map<Text, List<Text>>()
   var occupied = Set<Text>(), namesakes = Set<Text>()

@@ -91,6 +91,20 @@ test "a file's old name goes along with its folder" {
   expect found("d/:1 d/a:2x e/:3 e/a:4y", "e/:1 e/a:5z f/:3 f/a:4y") == "d>e d/a>e/a e>f e/a>f/a"
 }
 
+test "files that are alike only go along with their folders if each then has a place of its own" {
+  before = "1/a:1a 1/q:2q 2/b:3b 2/q:4q"
+  expect found(before, "2/a:5a 2/q:4q 3/b:6b 3/q:7q") == "1/a>2/a 1/q>2/q 2/b>3/b 2/q>3/q"
+  expect found(before, "2/a:5a 3/b:6b 3/q:7q") == "1/a>2/a 1/q>gone 2/b>3/b 2/q>gone"
+  expect found(before, "3/a:5a 3/b:6b 3/q:7q") == "1/a>3/a 1/q>gone 2/b>3/b 2/q>gone"
+  expect found(before, "1/b:6b 1/q:2q") == "1/a>gone 2/b>1/b 2/q>gone"
+}
+
+test "folders may be renumbered inside others that are" {
+  before = "1/:1 1/q:2q 1/1/:3 1/1/a:4a 1/1/q:5q 2/:6 2/b:7b 2/q:8q"
+  after = "2/:6 2/q:8q 2/2/:A 2/2/a:Ba 2/2/q:Cq 3/:D 3/b:Eb 3/q:Fq"
+  expect found(before, after) == "1>2 1/q>2/q 1/1>2/2 1/1/a>2/2/a 1/1/q>2/2/q 2>3 2/b>3/b 2/q>3/q"
+}
+
 type Small = Int where 0 <= it < 6
 type Bytes = u8 where it < 3  // 0 is an empty file.
 type Drawn = List<(Small, Small, Bytes)>
@@ -107,12 +121,14 @@ fn files_from(drawn: Drawn) -> Files {
   files
 }
 
-// The ticket's three rules, one file at a time. Returns what they find, before any save undoes it.
-fn find_slowly(known: Files, present: Files) -> Map<Text, Text> {
-  var paths = Map<Text, Text>()
+// README.md's three rules, one file at a time, for the files that aren't `carried`. Returns what
+// they find, before any save undoes it.
+fn find_slowly(known: Files, present: Files, carried: Map<Text, Text> = Map()) -> Map<Text, Text> {
+  var paths = copy carried
   for origin, then in known {
     for path, now in present {
-      if now.identity == then.identity { paths[origin] = path }
+      is_free = not paths.has(origin) and not paths.values().has(path)
+      if is_free and now.identity == then.identity { paths[origin] = path }
     }
   }
 
@@ -142,6 +158,60 @@ fn find_slowly(known: Files, present: Files) -> Map<Text, Text> {
   paths
 }
 
+// `paths` is what the three rules find, and `rest` has the files with bytes of their own.
+data Model { known: Files, present: Files, paths: Map<Text, Text>, rest: List<Text> }
+
+fn Model.is_same_file(self, origin: Str) -> Bool {
+  @paths.get(origin) is some(path) and @present[path].identity == @known[origin].identity
+}
+
+// Returns the file's place, and whether any of the rest of its folder was copied.
+fn Model.place_of(self, origin: Str, saved: [Text]) -> (Text?, Bool) {
+  var went = Set<Text>(), is_copy = false
+  for other in @rest.filter(name => name[0] == origin[0]) {
+    path = if saved.has(other) { other } else { @paths.get(other) else continue }
+    went.add("{path.first_bytes(2)}{origin.last_bytes(1)}")
+    if path != other and not @is_same_file(other) { is_copy = true }
+  }
+
+  content = @known[origin].content
+  is_held = @is_same_file(origin) and not (is_copy and @present[origin].content == content)
+  if went.keys() is [place] and @present.get(place)?.content == content and not is_held {
+    return (place, is_copy)
+  }
+
+  (if @present.has(origin) { origin } else { none }, is_copy)
+}
+
+// The files with the same bytes that go where the rest of their folder went.
+fn carry_slowly(known: Files, present: Files) -> Map<Text, Text> {
+  rest = known.keys().filter(origin => {
+    known[origin].content is :bytes(_)
+      and known.count((_, other) => other.content == known[origin].content) == 1
+  })
+
+  var model = Model { known, present, paths: find_slowly(known, present), rest }
+  movable = known.keys().filter(origin => {
+    not rest.has(origin) and not (model.is_same_file(origin) and model.paths[origin] != origin)
+  })
+
+  taken = model.paths.values() + movable.filter_map(origin => model.place_of(origin, []).0)
+  saved = rest.filter(origin => present.has(origin) and not taken.has(origin))
+  for origin in saved { model.paths[origin] = origin }
+
+  var carried = Map<Text, Text>()
+  for origin in movable {
+    alike = movable.filter(other => known[other].content == known[origin].content)
+    var places = Set.of(alike.filter_map(other => model.place_of(other, saved).0))
+    places.retain(place => model.paths.all((other, path) => path != place or alike.has(other)))
+    has_copy = alike.any(other => model.place_of(other, saved).1 or not present.has(other))
+    place = model.place_of(origin, saved).0 else continue
+    if has_copy and places.size == alike.size and place != origin { carried[origin] = place }
+  }
+
+  carried
+}
+
 test "each file is found where the ticket's rules say" (
   before: Drawn,
   after: Drawn,
@@ -153,8 +223,12 @@ test "each file is found where the ticket's rules say" (
     if new_inodes.has(Small(present[path].identity.inode)) { present[path].identity.inode += 6 }
   }
 
-  (expected, paths) = (find_slowly(known, present), find(known, present))
-  saved = known.keys().filter(origin => present.has(origin) and not expected.values().has(origin))
+  carried = carry_slowly(known, present)
+  (expected, paths) = (find_slowly(known, present, carried), find(known, present))
+  saved = known.keys().filter(origin => {
+    present.has(origin) and not expected.values().has(origin) and not carried.has(origin)
+  })
+
   for origin, _ in known {
     holds_backup = saved.any(other => expected.get(other) == origin) and not expected.has(origin)
     if saved.has(origin) or holds_backup {

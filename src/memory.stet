@@ -123,7 +123,7 @@ pub fn Memory.complete(
   for backup in overwritten_backups(sought, present, book) { sought[backup].content = :nothing }
   var settled = @settled(seen, trails, present), found = Map<Text, Text>()
   loop {
-    found = matching.find(sought, present, settled)
+    found = matching.find(sought, present, settled, @known.departed)
     count = settled.size
     for origin, path in upheld_trails(seen, found, sought, present, unlinked) {
       settled[origin] = path
@@ -174,7 +174,7 @@ fn upheld_trails(
 ) -> Map<Text, Text> {
   var copies = Map<Text, Text>(), upheld = Map<Text, Text>()
   for origin, path in found {
-    if origin != path and present[path].has_bytes_of(sought[origin]) { copies[path] = origin }
+    if origin != path and present[path].is_like(sought[origin]) { copies[path] = origin }
   }
 
   for origin, marks in sought {
@@ -216,11 +216,12 @@ fn Memory.sought(self, seen: Moves, trails: Tracker, present: Files) -> Files {
 }
 
 // The trails have the last word on each file that they find, unless it seems to have been saved.
-// Its new file may then be another that was copied there, so long as that wasn't a temporary one.
+// Its new file may then be another that was copied there, so long as that wasn't a temporary one,
+// or one that only seems to be a backup because a copy took its name.
 fn Memory.settled(self, seen: Moves, trails: Tracker, present: Files) -> Map<Text, Text> {
-  var identities = Set<Identity>(), temporary = Set<Content>()
+  var versions = Set<Identity>(), temporary = Set<Content>()
   for origin, marks in @known.files {
-    identities.add(marks.identity)
+    if seen.path_of(origin) is none { versions.add(marks.identity) }
     if marks.content is not :bytes(_) { continue }
     if trails.has_left_as_newcomer(origin) { temporary.add(marks.content) }
   }
@@ -230,9 +231,8 @@ fn Memory.settled(self, seen: Moves, trails: Tracker, present: Files) -> Map<Tex
     path = seen.path_of(origin) else continue
     Marks { identity, content, .. } = present[path]
     may_be_another = path == origin or content != earlier.content
-    if not may_be_another or identities.has(identity) or temporary.has(content) {
-      settled[origin] = path
-    }
+    is_known = identity == earlier.identity or versions.has(identity)
+    if not may_be_another or is_known or temporary.has(content) { settled[origin] = path }
   }
 
   settled

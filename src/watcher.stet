@@ -191,6 +191,17 @@ fn Watcher.settle(edit self, edit findings: Findings) -> Moves? {
     if recall.starts_wait(moved, found.tree, @book, unlinked) and @changes.put_off(@wait) {
       return none
     }
+
+    // A page that hasn't changed is still a new one if its twin has moved on, so it has to be read.
+    unknown = handbook.page_paths(found.tree).filter(path => {
+      moved.origin_of(path) is none and not contents.has(path) and not unread.has(path)
+    })
+
+    if not unknown.is_empty() {
+      @unread.extend(unknown)
+      @changes.look_again()
+      return none
+    }
   }
 
   // What has taken a short link's path may be part of a save, or a folder for the page to move to.
