@@ -1,0 +1,42 @@
+// A memory is used with another folder than the one that it was made for.
+import server/scenarios { CommandResult, read_file, read_file_bytes, run_command, write_file }
+import ./catching_up { give, page }
+import ./main
+
+const link = "[r](../README.md)"
+
+fn with_docs(scene: fn()) {
+  scenarios.run(main.main, autostart: false, () => {
+    write_file("book/README.md", "R")
+    write_file("book/docs/index.md", link)
+    scene()
+  })
+}
+
+fn run_on(folder: Str) -> CommandResult { run_command("{folder} --memory mem --once") }
+
+fn check_refused(folder: Str, side: Str) {
+  before = read_file_bytes("mem")
+  expect run_on(folder)
+    == CommandResult { exit_code: 1, stderr: "relink: mem was made for a folder {side} {folder}\n" }
+
+  expect read_file_bytes("mem") == before
+}
+
+test "a memory is refused for the folder above or below its own" with scenarios {
+  with_docs(() => {
+    (first, second, side) = each(("book/docs", "book", "below"), ("book", "book/docs", "above"))
+    expect run_on(first).exit_code == 0
+    check_refused(second, side)
+    expect page("README.md") == "R" and page("docs/index.md") == link
+  })
+}
+
+test "it still serves once its folder is moved or copied" with scenarios {
+  with_docs(() => {
+    expect run_on("book").exit_code == 0
+    give("{each("mv", "cp -r")} ../book ../manual; mv ../manual/README.md ../manual/home.md")
+    expect run_on("manual").exit_code == 0
+    expect read_file("manual/docs/index.md") == "[r](../home.md)"
+  })
+}
