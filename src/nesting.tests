@@ -40,3 +40,34 @@ test "it still serves once its folder is moved or copied" with scenarios {
     expect read_file("manual/docs/index.md") == "[r](../home.md)"
   })
 }
+
+const folders: List<Str> = ["", "/a", "/a/b", "/a/b/c"]
+
+// What becomes of the whole book after the memory is made, and its name then.
+const fates: List<(Str, Str)> = [
+  ("echo x > .unchanged", "book"),
+  ("mv ../book ../manual", "manual"),
+  ("cp -r ../book ../clone; mv ../book ../old; mv ../clone ../book", "book"),
+]
+
+test "of any two folders on one path, a memory serves just its own, and no page changes"
+    with scenarios {
+  scenarios.run(main.main, autostart: false, () => {
+    text = "[up](../index.md) [top](../../index.md)"
+    for folder in folders { write_file("book{folder}/index.md", "{folder} {text}") }
+    (own, other) = (each(folders), each(folders))
+    expect run_on("book{own}").exit_code == 0
+
+    (commands, name) = each(fates)
+    give(commands)
+    if own == other {
+      expect run_on("{name}{other}").exit_code == 0
+    } else {
+      check_refused("{name}{other}", if own.size < other.size { "above" } else { "below" })
+    }
+
+    for folder in folders {
+      expect read_file("{name}{folder}/index.md") == "{folder} {text}"
+    }
+  })
+}
