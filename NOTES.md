@@ -81,5 +81,6 @@ With a memory:
 - A folder that has left and is linked to is looked for with all that it held. Links in pages that have left too don't count.
 - A page that's found again has its links repaired for all that moved while it was away.
 - After FOLDER is moved or copied, a link that came back into it by its old name, such as `../book/a.md`, is repaired. Other links to outside it are left alone.
+- A folder below a memory's own path is taken for a copy, and is served, if the memory never saw it and it holds copies of at least half of the remembered pages, at their own paths. One above that path is served if no folder has the path any more.
 - An empty FILE isn't a memory, a read-only one can't be written, and neither FILE's folder nor a symbolic link's missing target is made. A failed write is tried again at the next change or after 10 s.
 - While it watches, a file that it saw become a backup isn't looked for, and a copy of an unlinked file is a save of the one whose name it takes, unless that one is found elsewhere.

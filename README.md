@@ -75,7 +75,7 @@ One rule comes before those. Where files arrive as copies, those with the same b
 
 If a file's old name holds one that no rule found, it was saved, and hasn't moved. If it isn't found, and its name holds a file that had no links and wasn't a page, that's its new version, and nothing is changed or listed. A folder is found by rule 1, or, if its name is gone, where all its found files kept their places. While it watches, these rules also pair files that leave and appear within a wait of each other, as with `git merge`, or copying and removing. A file that has left is still looked for, even in later runs, so long as its old name is empty and linked to.
 
-A missing FILE is made, and it still serves after FOLDER is moved or copied. If it's damaged, isn't a memory or can't be written at the start, the run exits with 1 and changes nothing. A later failure to write it gets a warning, and is tried again, and some repairs may wait for that. FILE may lie in FOLDER only under a hidden name or folder, or else the run exits with 2.
+A missing FILE is made, and it still serves after FOLDER is moved or copied. If it's damaged, isn't a memory, was made for a folder above or below FOLDER, or can't be written at the start, the run exits with 1 and changes nothing. A later failure to write it gets a warning, and is tried again, and some repairs may wait for that. FILE may lie in FOLDER only under a hidden name or folder, or else the run exits with 2.
 
 ## Limits
 - Only .md and .markdown files are pages. Any other file can be a link's target, but is never edited.
@@ -87,6 +87,7 @@ A missing FILE is made, and it still serves after FOLDER is moved or copied. If 
 - If a move wasn't seen, a new file at the old name always counts as a save.
 - Files with the same bytes only go along with their folders if every one of them gets a place. So if the same change removes one, as when it drops a chapter, or edits one that it moves, they're all paired by the three rules, and a working link can be sent to another folder's copy. So it can if a folder has no file with bytes of its own that arrived unchanged, or if those files went different ways.
 - If a merge only trades the files that two folders have of their own, that looks like the folders trading names, and their other files' links are traded too.
+- A memory's own folder is recognized above or below FOLDER if it has the same path, or is the same folder on the disk and still has one of the same files. So after `cp -r book manual`, book's memory isn't refused for manual/docs, and working links can then be rewritten. A memory that an earlier version wrote has no path until its next run. Until then it isn't refused in a fresh clone either, or for a hidden folder, or one that it never saw.
 - If it's stopped while FILE can't be written, a file that moved in that time mustn't be moved again before the next run, or its links may not follow it.
 - A kill just after a page is swapped with its repair can lose that page's log lines.
 - A disk that can't swap two files, such as NFS, is still repaired. There an edit in the instant before the page is replaced can be lost.
@@ -142,7 +143,7 @@ Each repaired page is parsed again before it's saved. Unless it has as many link
 - Telling a file that has moved from a new one. Random scripts rename, trade, replace and save pictures with and without links, and then every link is followed.
 - The memory's three rules, and the one for files with the same bytes, against a slow model. Whole folders are renumbered at random, by renames, copies and merges, and only the links into them may change. Both kinds of random script also run with a memory, and others move and copy pages unseen, with runs and kills between the moves.
 - That the next run makes just the repairs that are left, after a kill or a power cut at each file operation, or a kill while FILE can't be written. On a real disk, a run is killed while it repairs 2,000 pages.
-- `--once`, its exit codes, and where FILE may lie.
+- `--once`, its exit codes, where FILE may lie, and refusing a memory of a folder above or below FOLDER.
 - A watcher that's held up in the middle of a save, a page that's held open, two pages that trade names and trade back during a repair, and one failed call anywhere in a round.
 - That a page which another user has open is left alone. They open it, or save and open it, at each file operation of a run by root and by an ordinary user.
 - Not repairing a link twice after a renumbering, and not breaking a link that works. Random edits are set against a slow model of the rule for renumbered pages. Steps are put in and taken out, and pictures replaced, unseen and under both kinds of watcher. On a real disk, `git merge` brings such changes too.

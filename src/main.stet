@@ -3,6 +3,7 @@ import cli
 import io
 import sockets
 import ./feed
+import ./memory as memories
 import ./memory_file
 import ./watcher
 
@@ -38,6 +39,8 @@ fn watch(options: Options) -> u8 {
       watcher.AlreadyWatched(_) => io.report(1, "relink: another relink is watching {folder}")
       memory_file.NotAMemory(file) =>
         io.report(1, "relink: {file.name} is damaged, or isn't a memory")
+      memories.WrongFolder(wrong) =>
+        io.report(1, "relink: {wrong.name} was made for a folder {wrong.side.name} {folder}")
     }
   }
 

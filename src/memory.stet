@@ -6,6 +6,7 @@ import ./matching { Content, Digest, Files, Marks }
 import ./memory_file { Knowledge, MemoryFile, Mount }
 import ./moves { Moves }
 import ./names
+import ./nesting { Side }
 import ./pages { Page }
 import ./routes
 import ./survey
@@ -26,13 +27,22 @@ pub type Memory {
 
 data Version { page: Page, digest: Digest }
 
-// Also returns the pages as they were remembered.
-pub fn open(path: Path, root: io.Folder) -> (Memory, List<Page>) {
-  top = root.stat() else fail root.error("", :missing)
-  (file, saved, saved_pages) = memory_file.open(path)
+// The memory was made for a folder on this side of the tree's top.
+pub data WrongFolder { name: Text, side: Side }
+
+// `top_path` is the real path of `root`. Also returns the pages as they were remembered.
+pub fn open(path: Path, root: io.Folder, top_path: Str) -> (Memory, List<Page>) {
+  folder = root.stat() else fail root.error("", :missing)
+  top = Mount { device: folder.device, inode: folder.inode }
+  (file, saved, saved_pages) = memory_file.open(path, knowledge => {
+    side = nesting.side_of(knowledge, root, top_path, top) else return
+    fail WrongFolder { name: "{path}", side }
+  })
+
   var known = saved, known_pages = saved_pages
   if not known.has_read_short_links { read_short_links(edit known, edit known_pages, root) }
-  known.remount(Mount { device: top.device, inode: top.inode })
+  known.remount(top)
+  known.top_path = top_path
 
   var contents = Map<Entry, Content>()
   for _, marks in known.files {

@@ -17,6 +17,8 @@ pub data Knowledge {
   departed: Files = Map(),    // those that have left, and are still looked for
   departed_pages: List<Page> = [],
   has_read_short_links: Bool = false,  // Earlier versions took them for links to missing files.
+  // the real path of the tree's top folder, which earlier versions left out
+  top_path: Text? = none,
 }
 
 pub Knowledge is Bytes { is_saved = true }
@@ -74,7 +76,8 @@ fn would_be_hidden(file: Path, folder: Path) -> Bool {
 }
 
 // Makes the file if it's missing. Otherwise it's written back, to find out now whether it can be.
-pub fn open(path: Path) -> (MemoryFile, Knowledge, List<Page>) {
+// It's left alone if `check` fails.
+pub fn open<E>(path: Path, check: fn(Knowledge) fails E) -> (MemoryFile, Knowledge, List<Page>) {
   // What's there is never overwritten unless it was found to be a memory.
   claim before MemoryFile.write(_, written) { last decode(written) returned some(_) }
 
@@ -85,6 +88,7 @@ pub fn open(path: Path) -> (MemoryFile, Knowledge, List<Page>) {
   }
 
   (knowledge, known_pages) = decode(saved) else fail NotAMemory { name: "{path}" }
+  check(knowledge)
   var file = MemoryFile { path }
   file.write(saved)
   (file, knowledge, known_pages)

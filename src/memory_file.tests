@@ -15,10 +15,10 @@ fn sample() -> (Knowledge, List<Page>) {
 
 test "a missing memory is made, and what's saved in it is read back" {
   (knowledge, known_pages) = sample()
-  var file = open("mem").0
-  expect Fs.files.has("mem") and open("mem").1 == Knowledge {}
+  var file = open("mem", _ => {}).0
+  expect Fs.files.has("mem") and open("mem", _ => {}).1 == Knowledge {}
   file.save(knowledge, known_pages)
-  (_, read_knowledge, read_pages) = open("mem")
+  (_, read_knowledge, read_pages) = open("mem", _ => {})
   expect read_knowledge == knowledge
   expect read_pages is [page] and page.path == "a.md" and page.links == known_pages[0].links
 }
@@ -35,9 +35,9 @@ test "a memory is refused if it's cut anywhere, added to, or has any byte change
 }
 
 test "a memory that can't be written is refused, though nothing has changed" {
-  _ = open("mem")
+  _ = open("mem", _ => {})
   Fs.free_bytes = 0
-  expect open("mem") fails io.Error { reason: :full, .. }
+  expect open("mem", _ => {}) fails io.Error { reason: :full, .. }
 }
 
 test "files are the same ones if their disk has a new number, but not if they're on another" {

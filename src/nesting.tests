@@ -50,6 +50,17 @@ const fates: List<(Str, Str)> = [
   ("cp -r ../book ../clone; mv ../book ../old; mv ../clone ../book", "book"),
 ]
 
+// Leaves the memory as earlier versions wrote it.
+fn forget_path() {
+  {
+    (opened, knowledge, known_pages) = memory_file.open("mem", _ => {})
+    var file = opened
+    file.save(Knowledge { ..knowledge, top_path: none }, known_pages)
+  } catch _ {
+    panic("the memory can't be rewritten")
+  }
+}
+
 test "of any two folders on one path, a memory serves just its own, and no page changes"
     with scenarios {
   scenarios.run(main.main, autostart: false, () => {
@@ -59,6 +70,7 @@ test "of any two folders on one path, a memory serves just its own, and no page 
     expect run_on("book{own}").exit_code == 0
 
     (commands, name) = each(fates)
+    if not commands.starts_with("cp") and each(false, true) { forget_path() }
     give(commands)
     if own == other {
       expect run_on("{name}{other}").exit_code == 0
@@ -69,5 +81,23 @@ test "of any two folders on one path, a memory serves just its own, and no page 
     for folder in folders {
       expect read_file("{name}{folder}/index.md") == "{folder} {text}"
     }
+  })
+}
+
+test "a memory serves a folder that's moved or copied to above or below its old path"
+    with scenarios {
+  with_docs(() => {
+    expect run_on("book/docs").exit_code == 0
+    folder = each("book", "book/docs/v1")
+    give("{each("mv", "cp -r")} docs ../spare; mv ../book ../old; mv ../spare ../{folder}")
+    expect run_on(folder) == CommandResult { stdout: "checked 1 page\n" }
+  })
+}
+
+test "but not a new folder below its own, even one that its pages were moved into" with scenarios {
+  with_docs(() => {
+    expect run_on("book").exit_code == 0
+    give(each("echo new > new/README.md", "mv README.md new/README.md; mv docs new/docs"))
+    check_refused("book/new", "above")
   })
 }

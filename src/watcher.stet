@@ -68,16 +68,17 @@ pub fn run(top: Path, wait: Duration, memory_path: Path?, is_once: Bool) -> Bool
     some(root.lock(0s) catch io.Error { reason: :busy, .. } { fail AlreadyWatched {} })
   }
 
+  top_path = io.real_path(top)
   var watcher = Watcher {
     root,
     wait,
     is_once,
     changes: Feed.start(top, wait, has_memory: memory_path is not none),
-    book: Handbook.empty(Top(io.real_path(top))),
+    book: Handbook.empty(Top(top_path)),
   }
 
   if memory_path is some(path) {
-    (recall, known_pages) = memory.open(path, watcher.root)
+    (recall, known_pages) = memory.open(path, watcher.root, top_path)
     watcher.recall = recall
     watcher.book.pages = known_pages
   }

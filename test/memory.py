@@ -101,6 +101,19 @@ def copy_and_remove():
     assert log_while_watching("ln setup.md guide/; sleep 0.2; rm setup.md") == SETUP_MOVED
 
 
+def use_another_folder():
+    begin({"README.md": "R", "docs/index.md": "[r](../README.md)"})
+    before = Path("mem").stat()
+    inner = subprocess.run([PROGRAM, "book/docs", "--memory", "mem", "--once"], capture_output=True)
+    assert inner.returncode == 1 and b"above" in inner.stderr
+    assert (Path("mem").stat().st_ino, Path("mem").stat().st_mtime) == (before.st_ino, before.st_mtime)
+
+    # One of the new folders is likely to get the inode that book had.
+    subprocess.run(["sh", "-ec", "cp -r book copy; rm -r book; mv copy book"], check=True)
+    give("mkdir 1 2 3 4 5; mv README.md home.md")
+    assert run()[0] == 0 and Path("book/docs/index.md").read_text() == "[r](../home.md)"
+
+
 def kill_during_repairs():
     begin(ALBUM | {f"{n}.md": ALBUM["index.md"] for n in range(1999)})
     give("mv 2.png 3.png; mv 1.png 2.png")
@@ -254,6 +267,7 @@ def start_with_nothing_changed():
 
 move_and_edit()
 copy_and_remove()
+use_another_folder()
 kill_during_repairs()
 write_to_a_colleagues_page()
 renumber_by_hand()
