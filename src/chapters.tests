@@ -192,3 +192,25 @@ test "a folder is followed though a copy of another takes its name before it mov
   chapter = Chapter { from: 1, to: 2, way: :copied, parts: Set(), has_own_index: false }
   check_renumbering([chapter, Chapter { ..chapter, from: 2, to: 1, way: :renamed }])
 }
+
+const linked_folders: List<(Text, Text)> = [
+  ("1/index.md", "One"),
+  ("2/index.md", "Two"),
+  ("2/x.md", "x"),
+  ("index.md", "[one](1/) [two](2/)"),
+]
+
+// This disk has no birth times, so only a watcher knows a folder that's both changed and renamed.
+// test/memory.py has the cases that aren't seen.
+const watchers: List<Witness> = [:watcher, :watcher_with_memory]
+
+test "a link follows a renumbered folder, though one of its pages ends up at its old path"
+    with scenarios {
+  (commands, index) = each(
+    ("mv 2/x.md 1/x.md; mv 2 3; mv 1 2", "[one](2/) [two](3/)"),
+    ("mv 2 3; mv 1 2; mv 3/x.md 2/x.md", "[one](2/) [two](3/)"),
+    ("mv 2/x.md 1/x.md; mv 2 t; mv 1 2; mv t 1", "[one](2/) [two](1/)"),
+  )
+
+  check(each(watchers), linked_folders, commands, [("index.md", index)])
+}

@@ -194,6 +194,21 @@ def renumber_folders_with_files_alike():
             assert all(Path("book", name).read_text() == text for name, text in expected.items())
 
 
+def hand_a_page_over_and_renumber():
+    if subprocess.check_output(["stat", "-c", "%W", "."]) == b"0\n":
+        return  # This takes birth times.
+    files = {"1/index.md": "One", "2/index.md": "Two", "2/x.md": "x", "index.md": "[a](1/) [b](2/)"}
+    for commands, index in [
+        ("mv 2/x.md 1/; mv 2 3; mv 1 2", "[a](2/) [b](3/)"),
+        ("mv 2 3; mv 1 2; mv 3/x.md 2/", "[a](2/) [b](3/)"),
+        ("mv 2/x.md 1/; mv 2 t; mv 1 2; mv t 1", "[a](2/) [b](1/)"),
+    ]:
+        begin(files)
+        give(commands)
+        code, log = run()
+        assert code == 0 and "x.md" not in log and Path("book/index.md").read_text() == index
+
+
 def renumber_a_large_book_by_hand():
     """One renumbering has 5,000 moves. One page links to all of them, and each other to two."""
     count = 5000
@@ -272,6 +287,7 @@ kill_during_repairs()
 write_to_a_colleagues_page()
 renumber_by_hand()
 renumber_folders_with_files_alike()
+hand_a_page_over_and_renumber()
 renumber_a_large_book_by_hand()
 leave_the_ending_off()
 move_a_folder_in_a_large_book_of_short_links()
