@@ -61,3 +61,30 @@ test "pages that were saved or repaired, and then swapped while events were lost
   moves = decide(trails, tree_of("a.md:9 b.md:8"))
   expect moves.new_path("a.md") == "b.md" and moves.new_path("b.md") == "a.md"
 }
+
+type Folder = Int where 0 <= it < 3
+type Number = Int where 0 <= it < 4
+
+// Folder n holds the page n.md, and so does the folder that's inside it. Each folder is given a
+// number, and each page a folder.
+test "when folders only take each other's names, each is followed, wherever the pages end up" (
+  numbers: [Number; 3],
+  holders: [Folder; 3],
+  inner_holders: [Folder; 3],
+) {
+  if Set.of(numbers).size < 3 { return }
+  var before = "", after = ""
+  for n in 0..3 {
+    before.add("{n}/:1{n} {n}/in/:2{n} {n}/{n}.md:3{n} {n}/in/{n}.md:4{n} ")
+    after.add("{numbers[n]}/:1{n} {numbers[n]}/in/:2{n} ")
+    after.add("{numbers[holders[n]]}/{n}.md:3{n} {numbers[inner_holders[n]]}/in/{n}.md:4{n} ")
+  }
+
+  moves = decide(tracker_of(before), tree_of(after))
+  for n in 0..3 {
+    expect moves.new_path("{n}") == "{numbers[n]}" and moves.origin_of("{numbers[n]}") == "{n}"
+    expect moves.new_path("{n}/in") == "{numbers[n]}/in"
+  }
+
+  expect moves.list().all(move => move.from != move.to)
+}
