@@ -29,7 +29,7 @@ None.
 - A symbolic link that's left at the old name within the wait counts as that name coming back.
 - A name of another kind, such as `tmp` or a.mdx for a page, comes back like any other, unless the file went on from it, in any number of steps, to a name of its first kind. If the file went out of sight, it only comes back if the new file is still there when the wait ends.
 - A page that's made and moved while an earlier rename's wait is running counts as new, as does a picture that gets its first link and is moved then. Their links are listed, and not repaired.
-- A folder's old name comes back only if the name of one of its pages or linked files does too.
+- A folder's old name comes back only with a new folder, and only if the name of one of its pages or linked files does too. If a folder that was already in the tree takes the name, links to the first follow it wherever its pages end up, or are listed if it's gone. One that appeared within the wait, and has no links from older pages, is new.
 - Without a memory, copying a file and removing the original isn't a move, and nor is a move to another disk.
 - A move is also missed if, before the watcher gets a turn, a script both saves a page as a new file and moves it into or out of a folder that it makes or renames. Nothing then tells it from a new page, so it counts as having left the tree, or as having moved to its backup if that has an ordinary name. On a disk with no birth times, any save makes a new file.
 - A link that still reaches its target isn't changed. A repaired one takes the shortest way, keeps its `./` and its final `/`, and has spaces and most punctuation percent-encoded.

@@ -214,3 +214,24 @@ test "a link follows a renumbered folder, though one of its pages ends up at its
 
   check(each(watchers), linked_folders, commands, [("index.md", index)])
 }
+
+test "but it stays with a copy that was only just made, whether or not a scan saw that"
+    with scenarios {
+  with_book([("index.md", "[g](guide/)"), ("guide/a.md", "a")], () => {
+    process = start_command(each("book", "book --memory mem"))
+    scenarios.wait(2s)
+    give("echo new > next/a.md", gap: each(0s, 300ms))
+    give("mv guide old; mv next guide")
+    expect not log(process).contains("broken") and page("index.md") == "[g](guide/)"
+  })
+}
+
+test "it's listed if its folder was removed, though one of its pages ends up at its old path"
+    with scenarios {
+  with_book(linked_folders.map(file => (file.0[..], file.1[..])), () => {
+    process = start_command(each("book", "book --memory mem"))
+    scenarios.wait(2s)
+    give("mv 2/x.md 1/x.md; rm 2; mv 1 2")
+    expect log(process).contains("broken index.md:1: 2/ (another file has taken its place)")
+  })
+}

@@ -153,7 +153,7 @@ pub fn Memory.complete(
     if is_ruled_out or found.has(origin) { none } else { copy origin }
   })
 
-  seen.revise(found, @known.files.keys() + @known.unlisted, replaceable, now, unlinked)
+  seen.revise(found, @known.files.keys() + @known.unlisted, replaceable, trails, now, unlinked)
 }
 
 // A save that goes back to the bytes of the backup that it overwrites looks like a trade of names.

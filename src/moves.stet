@@ -93,7 +93,7 @@ pub fn decide(trails: Tracker, now: Tree, unlisted: [Text] = []) -> Moves {
     if may_be_at(trails, origin, path, now) { moves.add(origin, path) }
   }
 
-  moves.keep_folders_of_saved_files(trails.unlinked)
+  moves.keep_folders_of_saved_files(trails, trails.unlinked)
   moves.gone = Set.of(trails.identities.keys().filter(origin => moves.has_lost(origin, trails)))
   moves.gone.extend(unlisted)
   moves.renumberings = renumberings_in(moves.paths)
@@ -107,6 +107,7 @@ pub fn Moves.revise(
   found: Map<Text, Text>,
   sought: [Text],
   replaceable: [Text],
+  trails: Tracker,
   now: Tree,
   unlinked: Set<Text>,
 ) -> Moves {
@@ -119,7 +120,7 @@ pub fn Moves.revise(
     moves.origins[path] = origin
   }
 
-  moves.keep_folders_of_saved_files(unlinked)
+  moves.keep_folders_of_saved_files(trails, unlinked)
   for origin in replaceable { moves.find_new_version(origin, now, unlinked) }
   moves.gone =
     Set.of((@paths.keys() + @gone.keys() + sought).filter(origin => not moves.paths.has(origin)))
@@ -161,8 +162,9 @@ fn Moves.add(edit self, origin: Str, path: Str) {
 }
 
 // A folder's name has come back only if one of its files' names has, as when a generator puts a new
-// copy in its place. An empty folder of the same name doesn't undo a move.
-fn Moves.keep_folders_of_saved_files(edit self, unlinked: Set<Text>) {
+// copy in its place. An empty folder of the same name doesn't undo a move, and nor does one that
+// was already in the tree.
+fn Moves.keep_folders_of_saved_files(edit self, trails: Tracker, unlinked: Set<Text>) {
   claim every origin, path in @paths { path == origin or (old @paths).get(origin) == path }
   claim every origin, path in old @paths {
     if path == origin { @paths.get(origin) == origin }
@@ -175,14 +177,22 @@ fn Moves.keep_folders_of_saved_files(edit self, unlinked: Set<Text>) {
     }
   }
 
-  for innermost in kept {
-    var next: Str? = innermost
-    while next is some(folder) {
-      if @paths.get(folder) is some(path) { @origins.swap_remove(path) }
-      @paths[folder] = folder
-      @origins[folder] = folder
-      next = parent_of(folder)
+  for innermost in kept.keys() {
+    kept.extend(routes.ancestors_of(innermost).map(folder => copy folder))
+  }
+
+  kept.retain(folder => {
+    holder = @origins.get(folder) else return true
+    holder == folder or trails.is_new_folder(holder)
+  })
+
+  for folder in kept {
+    if @paths.get(folder) is some(path) and @origins.get(path) == folder {
+      @origins.swap_remove(path)
     }
+
+    @paths[folder] = folder
+    @origins[folder] = folder
   }
 }
 
@@ -235,12 +245,13 @@ pub fn Moves.path_of(self, origin: Str) -> Str? { try @paths.get(origin) }
 // Returns none if the file at `path` is new.
 pub fn Moves.origin_of(self, path: Str) -> Str? { try @origins.get(path) }
 
-// Leaves out the files that only went along with their folders.
+// Leaves out the files that only went along with their folders, or are back at their old paths.
 pub fn Moves.list(self) -> List<Move> {
   var listed = List<Move>()
   for from, to in @paths {
     folder = parent_of(from) else ""
-    if to != "{@new_path(folder)}{from.trim_prefix(folder)}" { listed.push(Move { from, to }) }
+    carried = "{@new_path(folder)}{from.trim_prefix(folder)}"
+    if to != carried and to != from { listed.push(Move { from, to }) }
   }
 
   listed.sorted_by(move => move.from[..])

@@ -611,6 +611,11 @@ pub fn Tracker.has_left_as_newcomer(self, origin: Str) -> Bool {
   @vacancies.get(origin) is some(vacancy) and @is_newcomer(origin, vacancy.since)
 }
 
+// True if the folder was renamed so soon after it was made that it may be another's new version.
+pub fn Tracker.is_new_folder(self, origin: Str) -> Bool {
+  @superseded.has(origin) or @has_left_as_newcomer(origin)
+}
+
 fn Tracker.is_newcomer(self, origin: Str, time: MonotonicTime) -> Bool {
   @newcomers.get(origin) is some(first_seen) and time - first_seen <= @wait
 }

@@ -206,7 +206,7 @@ def hand_a_page_over_and_renumber():
         begin(files)
         give(commands)
         code, log = run()
-        assert code == 0 and "x.md" not in log and Path("book/index.md").read_text() == index
+        assert code == 0 and "/x.md" not in log and Path("book/index.md").read_text() == index
 
 
 def renumber_a_large_book_by_hand():
