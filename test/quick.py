@@ -1,0 +1,68 @@
+#!/usr/bin/env python3
+"""Renames files as quickly as a script can under the built program, $PROGRAM, on a real disk."""
+import os
+import random
+import subprocess
+import sys
+import tempfile
+import time
+from concurrent.futures import ThreadPoolExecutor
+from pathlib import Path
+
+PROGRAM = os.path.abspath(os.environ["PROGRAM"])
+RUNS = int(sys.argv[1]) if len(sys.argv) > 1 else 80
+
+# The files, the targets of index.md's links, and the steps. A step with one name makes a folder.
+SCRIPTS = [
+    ("a.png d/b.png", "a.png", "a.png d/2.png; d/b.png a.png; d e; e/2.png 3.png; a.png e/2.png"),
+    ("a.md b.md d/c.md", "a.md b.md", "d e; a.md e/t.md; b.md a.md; e/t.md b.md"),
+    (
+        "a.md b.md",
+        "a.md b.md",
+        "new; a.md new/a.md; b.md t.md; new/a.md b.md; t.md new/a.md; b.md c.md",
+    ),
+]
+
+
+def after(step, path):
+    is_moved = len(step) == 2 and f"{path}/".startswith(f"{step[0]}/")
+    return step[1] + path[len(step[0]):] if is_moved else path
+
+
+def index_of(targets):
+    return " ".join(f"[{n}]({target})" for n, target in enumerate(targets))
+
+
+def play(script, seed):
+    """Returns what went wrong, if anything did."""
+    files, targets, steps = script[0].split(), script[1].split(), script[2].split(";")
+    rng = random.Random(seed)
+    with tempfile.TemporaryDirectory(dir=".") as folder:
+        book = Path(folder)
+        for name in files:
+            (book / name).parent.mkdir(parents=True, exist_ok=True)
+            (book / name).write_text(name)
+        (book / "index.md").write_text(index_of(targets))
+
+        command = [PROGRAM, folder, "--wait", "200ms"]
+        with subprocess.Popen(command, stdout=subprocess.PIPE, text=True) as watcher:
+            try:
+                watcher.stdout.readline()
+                for step in map(str.split, steps):
+                    (os.mkdir if len(step) == 1 else os.rename)(*(book / name for name in step))
+                    targets = [after(step, target) for target in targets]
+                    if rng.random() < 0.5:
+                        time.sleep(rng.uniform(0, 0.002))
+            finally:
+                watcher.terminate()  # It first finishes the moves that it has seen.
+            log = watcher.stdout.read()
+
+        text = (book / "index.md").read_text()
+        if text != index_of(targets) or "broken" in log:
+            return f"{script}, seed {seed}: {text} should be {index_of(targets)}\n{log}"
+
+
+with ThreadPoolExecutor(8) as pool:
+    runs = [pool.submit(play, script, seed) for script in SCRIPTS for seed in range(RUNS)]
+failures = [run.result() for run in runs if run.result()]
+assert not failures, f"{len(failures)} of {len(runs)} runs went wrong, such as {failures[0]}"
