@@ -88,3 +88,60 @@ test "when folders only take each other's names, each is followed, wherever the 
 
   expect moves.list().all(move => move.from != move.to)
 }
+
+type File = Int where 0 <= it < 5
+type Delay = Int where 0 <= it < 4
+
+// A file goes to a free name. Either half of the report may be lost, and a listing may show the
+// file instead. The tracker looks at the disk when `delay` more renames have been made.
+data Rename { file: File, name: Number, is_left_seen: Bool, arrival: Arrival, delay: Delay }
+type Arrival = seen | listed | lost
+type Renames = List<Rename> where it.size <= 10
+
+fn tree_with(paths: [Text]) -> Tree {
+  tree_of(List.filled_by(paths.size, file => "{paths[file]}:{file}").join(" "))
+}
+
+test "if files are only renamed, each is found, whichever reports are lost or late" (
+  drawn: Renames,
+) {
+  first: List<Text> = ["0.md", "1.md", "0.png", "1.png", "2.png"]
+  var states: List<List<Text>> = [first], renames = List<Rename>()
+  for rename in drawn {
+    var paths = copy states[renames.size]
+    to = "{rename.name}{if rename.file < 2 { ".md" } else { ".png" }}"
+    if paths.has(to) { continue }
+    paths[rename.file] = to
+    states.push(paths)
+    renames.push(rename)
+  }
+
+  identities = Map.of_pairs(tree_with(first).entries.map((path, entry) => (path, entry.identity)))
+  var trails = Tracker(identities, 1s, unlinked: Set.of(first[4..]))
+  for at, rename in renames {
+    (from, to) = (states[at][rename.file].bytes, states[at + 1][rename.file].bytes)
+    var changes = List<unix.Change>()
+    if rename.is_left_seen {
+      changes.push(unix.Change { id: 1, kind: :moved_away, move_id: at, name: from })
+    }
+
+    match rename.arrival {
+      :seen => changes.push(unix.Change { id: 1, kind: :moved_here, move_id: at, name: to })
+      :listed => changes.push(unix.Change { id: 1, kind: :created, name: to, was_listed: true })
+      :lost => {}
+    }
+
+    disk = tree_with(states[min(at + 1 + rename.delay, renames.size)])
+    trails.note_batch(
+      changes,
+      MonotonicTime.distant_past(),
+      path => disk.entries.get(path)?.identity,
+    )
+  }
+
+  last = states[renames.size]
+  now = tree_with(last)
+  trails.note_scan(path => now.entries.get(path)?.identity)
+  moves = decide(trails, now)
+  for file in 0..4 { expect moves.path_of(first[file]) == last[file] }
+}

@@ -29,6 +29,28 @@ def after(step, path):
     return step[1] + path[len(step[0]):] if is_moved else path
 
 
+def draw_script(seed):
+    """Files and folders compete for a few names. Nothing links to the last picture."""
+    rng = random.Random(seed)
+    files = ["a.md", "d/b.md", "a.png", "d/b.png", "d/a.png"]
+    paths, folders, steps = files, ["d"], []
+    while len(steps) < 20:
+        free = [name for name in ["d", "e", "f"] if name not in folders]
+        if free and rng.random() < 0.3:
+            step = [rng.choice(free)]
+            if rng.random() < 0.8:
+                step.insert(0, folders.pop(rng.randrange(len(folders))))
+            folders.append(step[-1])
+        else:
+            source = rng.choice(paths)
+            name = rng.choice("ab") + Path(source).suffix
+            step = [source, os.path.join(rng.choice(["", *folders]), name)]
+        if step[-1] not in paths:
+            paths = [after(step, path) for path in paths]
+            steps.append(" ".join(step))
+    return " ".join(files), " ".join(files[:-1]), ";".join(steps)
+
+
 def index_of(targets):
     return " ".join(f"[{n}]({target})" for n, target in enumerate(targets))
 
@@ -64,5 +86,6 @@ def play(script, seed):
 
 with ThreadPoolExecutor(8) as pool:
     runs = [pool.submit(play, script, seed) for script in SCRIPTS for seed in range(RUNS)]
+    runs += [pool.submit(play, draw_script(seed), seed) for seed in range(RUNS)]
 failures = [run.result() for run in runs if run.result()]
 assert not failures, f"{len(failures)} of {len(runs)} runs went wrong, such as {failures[0]}"
