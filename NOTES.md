@@ -17,6 +17,7 @@ None.
 11. A link that I wrote with its `.md` keeps it.
 12. A repair never loses what another user writes to a page that they have open, apart from README.md's limit on that.
 13. With a memory, when whole folders are only renumbered, and each has a file with bytes of its own, no link within a folder changes, whether they were renamed or arrived as copies.
+14. However quickly a script renames files among ordinary names, with no saves or removals, every link follows its file.
 
 ## Other rules
 - Hidden files and folders, and backups, aren't pages. A move to such a name counts as leaving the tree, unless the file moves on within the wait. A backup is a file whose name ends in `~`, `#`, `.bak`, `.backup`, `.old`, `.orig`, `.save`, `.swp`, `.tmp`, `.temp` or JetBrains' suffixes, or is like `a.md.1`.

@@ -100,7 +100,7 @@ Most of these proofs are about a single step, and take its inputs as given. That
 
 **Saves**
 - Links never follow a file to a hidden name or a backup name, whatever the system reports. That's proved for names that begin with `.` and file names that end in `~`. The other backup names, and skipping hidden folders, are only tested.
-- If a page is renamed to a backup of any name, and a new file gets the old name within the wait, that counts as a save. That's proved for a page that the last scan saw, with no other change between the save's steps. The proof leaves out a save that swaps two files, and one whose temporary file has a name that a scan saw, or comes from outside the tree. It also leaves out a page that was just given a name such as a.mdx, if its backup has an ordinary page's name.
+- If a page is renamed to a backup of any name, and a new file gets the old name within the wait, that counts as a save. That's proved for a page that the last scan saw, with no other change between the save's steps. The proof leaves out a save that swaps two files, and one whose temporary file comes from outside the tree, or has an ordinary name and wasn't seen to be made since the last scan. It also leaves out a page that was just given a name such as a.mdx, if its backup has an ordinary page's name.
 - A page that counts as saved hasn't moved, and links to it keep their target, unless a folder or another known file is found at its name. Recognizing that other file, or with a memory its copy, is only tested. So is holding repairs back until the wait is over.
 - With a memory, a file counts as saved if its old name holds one that none of the three rules found. The proof leaves out a name that a moved folder has given to another file.
 
@@ -139,6 +139,7 @@ Each repaired page is parsed again before it's saved. Unless it has as many link
 
 ## What's only tested
 - Following moves, what each link's target is, and listing broken links. Besides examples, random scripts move, trade, edit, save and remove pages on a simulated machine, with and without pauses. Then every link is followed, and the log is set against the pages: its repairs against the paths that changed, and its broken links against the pages that left. The scripts only have to pause in the one case where NOTES.md says that a move is missed.
+- That links follow quick renames through folders that aren't watched yet. Random scripts come between the watcher's file operations, have any of their reports lost, and run on a real disk with pauses of up to 2 ms.
 - Short links from end to end. Those scripts also run with short links, and others let pages, files and folders compete for a few names. Random edits during a renumbering have to end the same with short links as with full ones. A memory from before short links is opened after a move that it missed.
 - Telling a file that has moved from a new one. Random scripts rename, trade, replace and save pictures with and without links, and then every link is followed.
 - The memory's three rules, and the one for files with the same bytes, against a slow model. Whole folders are renumbered at random, by renames, copies and merges, and only the links into them may change. Both kinds of random script also run with a memory, and others move and copy pages unseen, with runs and kills between the moves.

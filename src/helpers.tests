@@ -25,8 +25,7 @@ pub fn tree_of(files: Str) -> Tree {
 
 // A tracker of these files, which has seen these renames.
 pub fn tracker_of(files: Str, renames: [(Str, Str)] = []) -> Tracker {
-  identities = Map.of_pairs(tree_of(files).entries.map((path, entry) => (path, entry.identity)))
-  var trails = Tracker(identities, 1s)
+  var trails = Tracker(tree_of(files).identities(), 1s)
   for (from, to) in renames {
     for (kind, name) in [(unix.ChangeKind.moved_away, from), (unix.ChangeKind.moved_here, to)] {
       change = unix.Change { id: 1, kind, name: name.bytes }

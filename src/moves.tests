@@ -116,8 +116,7 @@ test "if files are only renamed, each is found, whichever reports are lost or la
     renames.push(rename)
   }
 
-  identities = Map.of_pairs(tree_with(first).entries.map((path, entry) => (path, entry.identity)))
-  var trails = Tracker(identities, 1s, unlinked: Set.of(first[4..]))
+  var trails = Tracker(tree_with(first).identities(), 1s, unlinked: Set.of(first[4..]))
   for at, rename in renames {
     (from, to) = (states[at][rename.file].bytes, states[at + 1][rename.file].bytes)
     var changes = List<unix.Change>()
@@ -141,7 +140,7 @@ test "if files are only renamed, each is found, whichever reports are lost or la
 
   last = states[renames.size]
   now = tree_with(last)
-  trails.note_scan(path => now.entries.get(path)?.identity)
+  trails.note_scan(now.identities())
   moves = decide(trails, now)
   for file in 0..4 { expect moves.path_of(first[file]) == last[file] }
 }

@@ -48,8 +48,9 @@ pub type Tracker {
   detours: Map<Text, Set<Text>> = Map(),
   // The origins of the files that were renamed to hidden or backup names, by those names.
   set_aside: Map<Text, Text> = Map(),
-  // The names that may hold a tracked file, whatever the trails say. Any other file is surely new.
-  suspects: Set<Text>,
+  // Whether the file that last came to each name may be a tracked one, whatever the trails say.
+  suspects: Map<Text, Bool> = Map(),
+  has_new_file: Bool = false,  // One was seen to be made or saved, so it hasn't all been renames.
   departures: Map<Int, Departure> = Map(),  // by the number that both halves of a rename share
   overwrite: Overwrite? = none,  // the last rename, if it may be the first half of a swap
   unsure: Set<Text> = Set(),  // paths to look at after this batch, as no trail accounts for them
@@ -80,8 +81,7 @@ pub fn Tracker.new(
     if not (owners.has(identity) and unlinked.has(path)) { owners[identity] = path }
   }
 
-  suspects = Set.of(identities.keys())
-  Tracker { wait, identities, owners, newcomers, unlinked, places, origins: places, suspects }
+  Tracker { wait, identities, owners, newcomers, unlinked, places, origins: places }
 }
 
 // Returns when no more names can come back, or none if there are none to wait for.
@@ -210,14 +210,52 @@ pub fn Tracker.note_batch(
 
 // A swap is reported as two renames, and the second seems to leave a name that's still there. So a
 // name has come back if a scan finds a new file there that no report accounts for.
-pub fn Tracker.note_scan(edit self, scanned: fn(Str) -> Identity?) {
+pub fn Tracker.note_scan(edit self, scanned: Map<Text, Identity>) {
   for path in @vacancies.keys() {
-    identity = scanned(path) else continue
+    identity = scanned.get(path) else continue
     origin = copy @vacancies[path].origin
     is_new = @owner_of(identity) is none or @successors.get(origin) == identity
     if is_new and not identity.is_folder and @may_come_back(origin, path) {
       @settle_at(origin, path)
     }
+  }
+
+  if @was_only_renamed(scanned) { @go_by_identities(scanned) }
+}
+
+// True if the scan found no new file, and every page and linked file as it was.
+fn Tracker.was_only_renamed(self, scanned: Map<Text, Identity>) -> Bool {
+  if @has_new_file { return false }
+  var found = Set<Identity>()
+  for path, identity in scanned {
+    if identity.is_folder { continue }
+    owner = @owners.get(identity) else return false
+    found.add(identity)
+
+    // An unlinked file of any age may have been swapped in as a page's new version.
+    is_version = @unlinked.has(owner) and @outdated.has(owner)
+    if is_version and @origins.get(path) is some(origin) and names.is_page(origin) { return false }
+  }
+
+  @identities.all((origin, identity) => {
+    identity.is_folder or @unlinked.has(origin) or found.has(identity)
+  })
+}
+
+// A trail with a gap can make one file seem to be another, or to replace it. This undoes all that.
+fn Tracker.go_by_identities(edit self, scanned: Map<Text, Identity>) {
+  for origin in @successors.keys() { @forget_successor(origin) }
+  @outdated = Set()
+  @stand_ins = Map()
+  @superseded.retain(origin => @identities[origin].is_folder)
+  for path, identity in scanned {
+    origin = copy (@owners.get(identity) else continue)
+    if identity.is_folder or @unlinked.has(origin) { continue }
+
+    // Hard links share an identity, so one that's at the end of its trail is left there.
+    is_claimed = @origins.get(path) is some(holder) and @identities[holder] == identity
+    is_placed = @places.get(origin) is some(place) and scanned.get(place) == identity
+    if not is_claimed and not is_placed { @settle_at(origin, path) }
   }
 }
 
@@ -253,11 +291,11 @@ fn Tracker.note(
       @finish_rename(departure, path, change.is_folder, now, identify)
     }
     :created if change.was_listed => {
-      @suspects.add(path)
+      @suspects[path] = true
       @recognize(path, change.is_folder, now, identify)
     }
     :created => if not change.is_folder {
-      @suspects.swap_remove(path)
+      @suspects[path] = false
       @welcome(path)
       @note_new_file(path)
     }
@@ -285,7 +323,7 @@ fn Tracker.put_aside(edit self, origin: Str, path: Str) {
 // A file that was set aside is moving on. Unless a new file took its name, it wasn't a backup.
 fn Tracker.pick_up(edit self, origin: Str, now: MonotonicTime) -> Bool {
   if @places.get(origin) is some(place) and not @stand_ins.has(origin) {
-    if not @suspects.has(place) { return false }
+    if @suspects.get(place) == false { return false }
 
     // If the unknown file that took its name was new after all, the scan will find it there.
     _ = @leave(copy place, now)
@@ -307,6 +345,7 @@ pub fn Tracker.note_repair(edit self, path: Str, identity: Identity) {
 
 // Links mustn't follow the page's old file from now on, even if the new one is never seen.
 fn Tracker.note_new_file(edit self, path: Str) {
+  if not names.is_ignored(path, false) { @has_new_file = true }
   if @origins.get(path) is some(origin) { @disown(copy origin) }
 }
 
@@ -334,6 +373,7 @@ fn Tracker.identify_saved_files(edit self, identify: fn(Str) -> Identity?) {
 
 // A look may come too late and find another page's file. Then this page stays unidentified.
 fn Tracker.note_successor(edit self, origin: Str, identity: Identity) {
+  if not @owners.has(identity) { @has_new_file = true }
   is_first_file = @identities.get(origin) == identity
   if @is_taken(identity) and not is_first_file { return }
 
@@ -359,9 +399,11 @@ fn Tracker.forget_successor(edit self, origin: Str) {
   if @successors.swap_remove(origin) is some(previous) { @successor_owners.swap_remove(previous) }
 }
 
-// True if the file at `path` may be a tracked one. "" stands for somewhere out of sight.
+// True if the file at `path` may be a tracked one. "" stands for somewhere out of sight. A file can
+// reach an ordinary name with no report or listing, so one there is only new if it was seen to be.
 fn Tracker.is_suspect(self, path: Str) -> Bool {
-  path.is_empty() or @unsure.has(path) or @suspects.has(path)
+  if path.is_empty() or @unsure.has(path) { return true }
+  @suspects.get(path) else (not names.is_ignored(path, false))
 }
 
 fn Tracker.vacate(edit self, path: Str, is_folder: Bool, now: MonotonicTime) -> Map<Text, Text> {
@@ -458,7 +500,7 @@ fn Tracker.finish_rename(
   previous = @overwrite.take()
   is_unseen = departure.from.is_empty() or @unsure.has(departure.from)
   is_suspect = @is_suspect(departure.from)
-  if is_suspect { @suspects.add(to) } else { @suspects.swap_remove(to) }
+  @suspects[to] = is_suspect or names.is_draft(departure.from)  // A repaired page isn't new.
 
   if names.is_draft(to) {
     // A repair swapped the page with its draft, which Linux reports as two renames.
@@ -494,6 +536,7 @@ fn Tracker.note_new_version(edit self, departure: Departure, to: Str, is_folder:
 
   for _, temporary in departure.carried { @disown(temporary) }
   @superseded.extend(departure.carried.values())
+  if departure.carried.size > 1 { @has_new_file = true }  // It's a folder with files in it.
   if not is_folder { @note_stranger(to, false, none) }
   if departure.carried.get("") is some(temporary) { @exits[temporary] = :removed }
 }
@@ -516,6 +559,7 @@ fn Tracker.follow_move(
   @release_stand_in(departure, to, identify)
   if @origins.get(to) is some(other) {
     if @may_be_swapping_in(departure, other, now) {
+      if @is_newcomer(other, now) { @has_new_file = true }
       @disown(copy other)
     } else if not is_folder {
       @overwrite = Overwrite { from: departure.from, to, origin: other }
@@ -576,7 +620,7 @@ fn Tracker.stand_in_for(edit self, origin: Str, stand_in: Str, place: Str) {
   @disown(origin)
   @settle_at(origin, place)
   @unidentified.add(origin)
-  if names.is_page(origin) { @suspects.swap_remove(place) } else { @stand_ins[origin] = stand_in }
+  if names.is_page(origin) { @suspects[place] = false } else { @stand_ins[origin] = stand_in }
 }
 
 fn Tracker.has_stand_in_from(self, origin: Str, path: Str) -> Bool {

@@ -53,8 +53,17 @@ test "it was a save if the old name comes back in time" {
   var scene = Scene()
   scene.rename("a.md", each("a.md~", "a-old.md", "d/a.md"))
   scene.wait(1s)
-  if each(true, false) { scene.report(:created, "a.md") } else { scene.rename("new", "a.md") }
+  made = each("a.md", "new")
+  scene.report(:created, made)
+  if made == "new" { scene.rename("new", "a.md") }
   expect scene.place("a.md") == "a.md" and scene.tracker.undecided_until() is none
+}
+
+test "but not with a file that's on no trail and was never seen to be made, which may be a page" {
+  var scene = Scene()
+  scene.rename("a.md", "z.md")
+  scene.rename("d/t.md", "a.md")
+  expect scene.place("a.md") == "z.md"
 }
 
 test "a new page that takes the old name later is another page" {
@@ -139,6 +148,18 @@ test "renames that are reported after a listing has shown their outcome aren't s
 
   scene.report(:moved_away, "b.md")
   expect scene.place("a.md") == "x/a.md" and scene.place("b.md") == "a.md"
+}
+
+test "nor are they if the page has just been repaired" {
+  var scene = Scene()
+  scene.report(:created, ".relink-1")
+  scene.rename(".relink-1", "a.md")
+  scene.rename("a.md", ".relink-1")
+  scene.inodes["x/a.md"] = 1
+  scene.report(:created, "x/a.md", was_listed: true)
+  scene.rename("b.md", "c.md")
+  scene.rename("a.md", "b.md")
+  expect scene.place("a.md") == "x/a.md" and scene.place("b.md") == "c.md"
 }
 
 test "a swap is told from a rename over another page and back" {

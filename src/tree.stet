@@ -23,6 +23,10 @@ pub fn Tree.add(edit self, path: Str, entry: Entry) {
 
 pub fn Tree.leave_out(edit self, path: Str) { @left_out.add(path) }
 
+pub fn Tree.identities(self) -> Map<Text, Identity> {
+  Map.of_pairs(@entries.map((path, entry) => (path, entry.identity)))
+}
+
 pub fn Tree.has(self, path: Str) -> Bool { path.is_empty() or @entries.has(path) }
 pub fn Tree.is_folder(self, path: Str) -> Bool { @entries.get(path)?.stat.kind == :folder }
 pub fn Tree.is_file(self, path: Str) -> Bool { @entries.get(path)?.stat.kind == :file }

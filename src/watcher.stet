@@ -184,7 +184,7 @@ fn Watcher.settle(edit self, edit findings: Findings) -> Moves? {
     )
   }
 
-  @changes.trails.note_scan(path => found.tree.entries.get(path)?.identity)
+  @changes.trails.note_scan(found.tree.identities())
   var moved = moves.decide(@changes.trails, found.tree, @unlisted)
   unlinked = @recall?.unlinked(@book) else @changes.trails.unlinked
   if edit @recall is some(recall) {
