@@ -884,6 +884,29 @@ test "links in MkDocs' notes and in tables are repaired, but not those in a note
   })
 }
 
+test "a picture is repaired in an element of HTML that has a markdown attribute" with scenarios {
+  text = """
+    <figure markdown="span">
+      ![Login](@)\{ width="300" }
+      <figcaption>Type `[x](t.png)`</figcaption>
+    </figure>
+
+    <div markdown>
+    [Big](@)
+    </div>
+
+    <div>
+    [x](t.png)
+    </div>
+    """
+  with_files([("index.md", text.replace("@", "t.png")), ("t.png", ""), ("a.md", "")], process => {
+    move("t.png", "u.png")
+    repairs = [2, 7].map(line => "repaired index.md:{line}: t.png -> u.png\n").join("")
+    expect log(process) == "moved t.png -> u.png\n{repairs}"
+    expect page("index.md") == text.replace("@", "u.png")
+  })
+}
+
 fn with_two_targets(scene: fn(HostProcess)) {
   with_files([("index.md", "[a](a.md) [c](c.md)"), ("a.md", ""), ("c.md", "")], scene)
 }
