@@ -188,3 +188,56 @@ test "just the real links are found, in any blocks within any notes, tabs, lists
   line_end = each("\n", "\r\n")
   expect links(page.replace("\n", line_end)) == "|@".repeat(page.count("@")).trim_prefix("|")
 }
+
+// `reads` is true if what's in the element is read as a paragraph.
+table Element | opening: Str                   | closing: Str | reads: Bool {
+  plain       | "<div>"                        | "</div>"     | false
+  bare        | "<div markdown>"               | "</DIV>"     | true
+  span        | "<figure a MARKDOWN=\"span\">" | "</figure>"  | true
+  unquoted    | "<section markdown=1 b>"       | "</section>" | true
+  empty_value | "<span markdown=''>"           | "</span>"    | true
+  zero        | "<div markdown=\"0\">"         | "</div>"     | false
+  bare_zero   | "<span markdown=0>"            | "</span>"    | false
+  other_name  | "<div data-markdown=1>"        | "</div>"     | false
+}
+
+// An @ stands for a link anywhere, and a % for one only where Markdown is read.
+table Filling | text: Str {
+  link        | "[a](%) ![b](%)"
+  picture     | "<img src=\"@\", alt='[a](no)'>"
+  code        | "`[a](no)` `</div>` `<span>`"
+  formula     | "$f[x](no)$ "
+  comment     | "<!-- </div> [a](no) <img src=no> -->"
+  script      | "<script markdown>f[0](no) </div></script>"
+  void        | "<br markdown><hr markdown/>"
+}
+
+type Markup = open(Element) | close | fill(Filling)
+
+test "in any elements of HTML, Markdown is read just inside those that ask for it" (
+  parts: List<Markup>,
+) {
+  var page = "<main>", open = List<Element>(), expected = List<Str>()
+  for part in parts {
+    match part {
+      :open(element) => {
+        page.add(element.opening)
+        open.push(element)
+      }
+      :close => page.add(open.pop()?.closing else "")
+      :fill(filling) => {
+        page.add("{filling.text}\n")
+        is_read = open.any(element => element.reads)
+        expected.grow_by(filling.text.count("@"), "@")
+        if is_read { expected.grow_by(filling.text.count("%"), "%") }
+
+        // Outside those, backticks hide no tags.
+        if filling is :code and not is_read {
+          page.truncate(page.size - " `</div>` `<span>`\n".size)
+        }
+      }
+    }
+  }
+
+  expect links(page) == expected.join("|")
+}
