@@ -42,9 +42,11 @@ None.
 - A broken link becomes a short one as soon as its page appears. A short link whose page has left still points at that page's place.
 - A file or folder that appears at a short link's path starts a wait, as a rename does, in case it's part of a save or a move.
 - Links with `{{` or `{%` in them are a template's, and are left alone. So is an unquoted attribute value that begins with `{`.
-- Nothing in a formula is a link. One runs from `$$` to the next `$$` in its paragraph, or from a `$` with no space after it to the next `$` on its line, if that one has no space before it and no letter or digit, of any alphabet, after it. A `$` that's escaped or in code doesn't count, even if that code begins inside the formula. One in a tag, or a link's path or title, opens nothing, though it can close a formula. A block of HTML has no formulas.
+- Nothing in a formula is a link. One runs from `$$` to the next `$$` in its paragraph, or from a `$` with no space after it to the next `$` on its line, if that one has no space before it and no letter or digit, of any alphabet, after it. A `$` that's escaped or in code doesn't count, even if that code begins inside the formula. One in a tag, or a link's path or title, opens nothing, though it can close a formula. A block of HTML only has formulas where it's read as a paragraph.
 - A formula whose two `$$` are each alone on a line, apart from the marks of its list or quote, runs past any line but a blank one.
 - After a line that begins `!!! `, `??? `, `???+ ` or `=== "`, the lines indented four spaces further are ordinary Markdown, with their own code. Such a line means nothing in code or in a block of HTML.
+- In a block of HTML, what follows an opening tag with a `markdown` attribute that isn't `0` is read as a paragraph, until that element or the block ends. That includes the elements inside it, whatever their own attributes, but scripts, comments and tags with a slip are read as in any HTML.
+- Such an element ends at its closing tag, at that of one around it, or at the next of its kind if it's one like `<li>` or `<td>`. A tag that's alone between backticks ends nothing.
 - Each row of a GitHub table is read by itself, so a backtick or a `$$` never pairs with one in another row. A table needs a row of dashes with as many cells as its header.
 - Symbolic links aren't followed. One can be a link's target, but what lies beyond it isn't repaired or listed.
 - A broken link is listed once, and again if its page moves, it breaks anew, or the page gets another like it. A link whose target was removed and replaced by another moved file is listed too, and isn't changed.

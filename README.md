@@ -28,7 +28,7 @@ prints
 
 After a rename it waits for the old name to come back, for 1s unless you pass `--wait`. If a new file takes the name in that time, it was a save, and no links change. A file that was already in the tree isn't new, so links follow renumbered pictures, and follow logo.png after `mv logo.png logo-old.png; mv logo-new.png logo.png`. To replace a picture and keep its links, move the new one straight over it. Links never follow a page to a hidden name or a backup name such as `setup.md~`, however long the save takes.
 
-It reads pages as CommonMark, with GitHub's tables and footnotes, and MkDocs' notes and tabs. It repairs inline links, pictures, reference definitions, and HTML's `href`, `src`, `srcset` and `poster`. It leaves code, formulas in `$` or `$$`, expressions such as `src={logo}`, comments, front matter, URLs and paths that begin with `/` alone.
+It reads pages as CommonMark, with GitHub's tables and footnotes, and MkDocs' notes, tabs and `markdown` attribute. It repairs inline links, pictures, reference definitions, and HTML's `href`, `src`, `srcset` and `poster`. It leaves code, formulas in `$` or `$$`, expressions such as `src={logo}`, comments, front matter, URLs and paths that begin with `/` alone.
 
 Without a memory, it only knows of moves that are made while it runs. At the start it lists the links that are already broken. At Ctrl-C or SIGTERM it finishes the moves that it has seen, and then stops. Warnings go to standard error. It exits with 1 if it can't watch the folder, and with 2 for a wrong command line. NOTES.md has the finer rules.
 
@@ -148,7 +148,7 @@ Each repaired page is parsed again before it's saved. Unless it has as many link
 - A watcher that's held up in the middle of a save, a page that's held open, two pages that trade names and trade back during a repair, and one failed call anywhere in a round.
 - That a page which another user has open is left alone. They open it, or save and open it, at each file operation of a run by root and by an ordinary user.
 - Not repairing a link twice after a renumbering, and not breaking a link that works. Random edits are set against a slow model of the rule for renumbered pages. Steps are put in and taken out, and pictures replaced, unseen and under both kinds of watcher. On a real disk, `git merge` brings such changes too.
-- Markdown's syntax, and the escaping of file names. Random pages mix links with formulas, expressions and prices, and nest tables and code in notes, lists and quotes.
+- Markdown's syntax, and the escaping of file names. Random pages mix links with formulas, expressions and prices, nest tables and code in notes, lists and quotes, and nest elements of HTML with and without the `markdown` attribute.
 - An edit, a kill, a power cut or a disk error at each step of replacing a page, and a full disk. Each step is also tried on a simulated disk that can't swap two files, where an edit can be lost in the last three file operations. Real NFS isn't tested.
 - On a real disk: lost events, moves during repairs, restored files, a writer who never pauses, signals, and a log on a full disk or a closed pipe.
 

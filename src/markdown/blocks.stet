@@ -3,7 +3,8 @@
 import ./tags
 import ./verbatim { Skipper }
 
-pub type Kind = paragraph | heading | note_title | row | html
+// A `passage` is the Markdown in an element of HTML.
+pub type Kind = paragraph | heading | note_title | row | html | passage
 pub data Block { kind: Kind, start: Size, end: Size }
 
 // `text` is the page with spaces in place of its quotes' > marks, so that a block of several lines

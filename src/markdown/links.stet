@@ -1,7 +1,8 @@
 // Finds where a page's links are written: inline links and pictures, definitions and HTML.
 import unicode
 import ../urls { Syntax }
-import ./blocks
+import ./blocks { Block }
+import ./passages
 import ./tags { Span, space }
 import ./verbatim { Skipper, step }
 
@@ -30,26 +31,33 @@ type Finder {
 
 // Returns the destinations in the order that they're written.
 pub fn find(page: [u8]) -> List<Destination> {
-  var outline = blocks.outline(page), finder = Finder {}
+  outline = blocks.outline(page)
+  var parts = outline.blocks.flat_map(block => parts_of(block, outline.text)), finder = Finder {}
 
   // A label may be used before it's defined, so the definitions are read first.
-  for edit block in outline.blocks {
-    if block.kind is not :paragraph { continue }
+  for edit block in parts {
+    if block.kind is not :paragraph | :passage { continue }
     while finder.read_definition(outline.text[..block.end], block.start) is some(next) {
       block.start = next
     }
   }
 
-  for block in outline.blocks {
+  for block in parts {
     text = outline.text[..block.end]
     match block.kind {
       :paragraph | :heading | :note_title | :row => finder.read_text(text, block.start)
+      :passage => finder.read_text(text, block.start, is_in_html: true)
       :html => finder.add_html(tags.find_links(text, block.start))
     }
   }
 
   finder.found.sort_by_int(destination => destination.span.start)
   take finder.found
+}
+
+// Splits a block into the parts that are each read by themselves.
+fn parts_of(block: Block, text: [u8]) -> List<Block> {
+  if block.kind is :html { passages.split(text[..block.end], block.start) } else { [block] }
 }
 
 fn Finder.add_html(edit self, spans: [Span]) {
@@ -81,7 +89,7 @@ fn skip_line_end(text: [u8], from: Size) -> Size? {
 
 fn normalize(label: [u8]) -> Text { unicode.lower(label.utf8_lossy()).words().list().join(" ") }
 
-fn Finder.read_text(edit self, text: [u8], start: Size) {
+fn Finder.read_text(edit self, text: [u8], start: Size, is_in_html: Bool = false) {
   @openers.clear()
   @has_unclosed_comment = false
   var at = start, skipper = Skipper()
@@ -90,6 +98,7 @@ fn Finder.read_text(edit self, text: [u8], start: Size) {
     at = match text[at] {
       '`' => skipper.skip_code(text, at)
       '$' => skipper.skip_formula(text, at) else (at + 1)
+      '<' if is_in_html => @read_html(text, at) else @read_angle_bracket(text, at)
       '<' => @read_angle_bracket(text, at)
       '[' => @open(Opener { start: at + 1, is_picture: false })
       '!' if text.get(at + 1) == '[' => @open(Opener { start: at + 2, is_picture: true })
@@ -128,6 +137,18 @@ fn Finder.skip_reference(self, text: [u8], opener: Opener, at: Size) -> Size? {
   end = skip_label(text, at) else at
   label = if end > at + 2 { text[at + 1..end - 1] } else { text[opener.start..at - 1] }
   if label.size <= max_label_size and @labels.has(normalize(label)) { end } else { none }
+}
+
+// A passage's comments, scripts and tags with a slip are still read as a browser reads them.
+fn Finder.read_html(edit self, text: [u8], start: Size) -> Size? {
+  if text[start..].starts_with("<!--") {
+    return start + 5 + (text[start + 2..].find_bytes("-->") else return text.size)
+  }
+
+  tag = try tags.read_tag(text, start, :loose)
+  if tag.links.is_empty() and not tags.holds_plain_text(tag) { return none }
+  @add_html(tag.links)
+  tags.skip_tag(text, tag)
 }
 
 fn Finder.read_angle_bracket(edit self, text: [u8], start: Size) -> Size {

@@ -84,14 +84,26 @@ test "HTML has links of its own, and hides Markdown's in a block" {
   expect links("[a](a.md) <img src=\"b.png\">\n\n<p>\n[c](c.md) <a href=d.md>") == "a.md|b.png|d.md"
 }
 
+test "the Markdown in an element ends with it, or with its block" {
+  expect links("<div markdown>\n[a]: a.md\n[b](b.md)\n\n<p>\n[c](no)\n</div>") == "a.md|b.md"
+  expect links("> <div markdown>\n> x<y [a](a.md) z>\n> <!-- [b](no)") == "a.md"
+  expect links("<tr><td markdown>` [a](a.md){each("</td>", "")}<td>` [b](no)") == "a.md"
+  expect links("<ul><li markdown></b><ol><li>[a](a.md)</ol>[b](b.md)</ul>[c](no)") == "a.md|b.md"
+}
+
+test "a block of many elements is read in good time" {
+  opener = each("<b markdown>", "<b markdown>`</b>", "<b markdown><a b='", "<i>")
+  expect links("<p>{opener.repeat(100_000)}{"</u>".repeat(100_000)}\n\n[a](a.md)") == "a.md"
+}
+
 const pieces: List<Text> = [
   "[a]", "(a.md)", "[", "]", "(", ")", "<", ">", "!", "`", "```", "\\", "\"", ": ", " ", "\t", "\n",
   "\r", "- ", "1. ", "[^", "<a href=", "<img srcset='", "'", ",", "<!--", "-->", "<pre>", "---",
-  "a", "$",
+  "a", "$", "<p markdown>", "</p>",
 ]
 
 test "destinations never overlap, whatever the page" (choices: List<u8>) {
-  page = choices.map(choice => pieces[choice % 31]).join("")
+  page = choices.map(choice => pieces[choice % pieces.size]).join("")
   var end = 0
   for link in find(page) {
     expect end <= link.span.start <= link.span.end <= page.size

@@ -14,8 +14,15 @@ pub type Rules = strict | loose
 // The bytes from `start` up to `end`.
 pub data Span { start: Size, end: Size }
 
-// `name` is in lower case, and `links` are the destinations in its attributes.
-pub data Tag { name: List<u8>, is_closing: Bool, end: Size, links: List<Span> }
+// `name` is in lower case, and `links` are the destinations in its attributes. A tag
+// `has_markdown` if that attribute is there, and isn't 0.
+pub data Tag {
+  name: List<u8>,
+  is_closing: Bool,
+  end: Size,
+  links: List<Span>,
+  has_markdown: Bool = false,
+}
 
 // Returns the name of the tag that begins at `start`, and where the name ends.
 pub fn read_name(text: [u8], start: Size) -> (List<u8>, Size) {
@@ -35,18 +42,20 @@ pub fn read_tag(text: [u8], start: Size, rules: Rules = :strict) -> Tag? {
     if tag.is_closing { return none }
     if text[at..].starts_with("/>") { return Tag { ..tag, end: at + 2 } }
     if at == tag.end and not (rules is :loose and text[at - 1] is '"' | '\'') { return none }
-    tag.end = try read_attribute(text, at, rules, edit tag.links)
+    tag.end = try read_attribute(text, at, rules, edit tag)
   }
 }
 
 // Returns where the attribute ends.
-fn read_attribute(text: [u8], start: Size, rules: Rules, edit links: List<Span>) -> Size? {
+fn read_attribute(text: [u8], start: Size, rules: Rules, edit tag: Tag) -> Size? {
   name_end = match rules {
     :strict => text.skip(start, attribute_bytes)
     :loose => start + try text[start..].find_in(loose_attribute_ends)
   }
 
   if name_end == start { return none }
+  name = text[start..name_end].lower_ascii()
+  if name == "markdown" { tag.has_markdown = true }
   equals = text.skip(name_end, space)
   if text.get(equals) != '=' { return name_end }
 
@@ -54,10 +63,10 @@ fn read_attribute(text: [u8], start: Size, rules: Rules, edit links: List<Span>)
   (value, end) = try read_value(text, value_start, rules)
   if text[value_start] == '{' { return end }  // Without quotes, it's a template's expression.
 
-  name = text[start..name_end].lower_ascii()
-  if name == "href" or name == "src" or name == "poster" { links.push(trim(text, value)) }
+  if name == "markdown" and text[value.start..value.end] == "0" { tag.has_markdown = false }
+  if name == "href" or name == "src" or name == "poster" { tag.links.push(trim(text, value)) }
   if name == "srcset" {
-    links.append(read_source_set(text[..value.end], value.start))
+    tag.links.append(read_source_set(text[..value.end], value.start))
   }
 
   end
@@ -97,22 +106,35 @@ fn read_source_set(text: [u8], from: Size) -> List<Span> {
 // Finds the links in a block of HTML, which runs from `from` to the end of `text`.
 pub fn find_links(text: [u8], from: Size) -> List<Span> {
   var links = List<Span>(), at = from
-  while text[at..].find('<') is some(distance) {
-    start = at + distance
-    if text[start..].starts_with("<!--") {
-      at = start + 2 + (text[start + 2..].find_bytes("-->") else break)
-    } else if read_tag(text, start, :loose) is some(tag) {
-      links.extend(tag.links)
-      at = if holds_plain_text(tag) { find_closing(text, tag) } else { tag.end }
-    } else {
-      at = start + 1
-    }
+  while next_tag(text, at) is some((_, tag)) {
+    links.extend(tag.links)
+    at = skip_tag(text, tag)
   }
 
   links
 }
 
-fn holds_plain_text(tag: Tag) -> Bool {
+// Returns the next tag in a block of HTML that isn't in a comment, and where it starts.
+pub fn next_tag(text: [u8], from: Size) -> (Size, Tag)? {
+  var at = from
+  loop {
+    start = at + try text[at..].find('<')
+    if text[start..].starts_with("<!--") {
+      at = start + 2 + try text[start + 2..].find_bytes("-->")
+    } else if read_tag(text, start, :loose) is some(tag) {
+      return (start, tag)
+    } else {
+      at = start + 1
+    }
+  }
+}
+
+// Skips the tag, and all of a script or the like that it opens.
+pub fn skip_tag(text: [u8], tag: Tag) -> Size {
+  if holds_plain_text(tag) { find_closing(text, tag) } else { tag.end }
+}
+
+pub fn holds_plain_text(tag: Tag) -> Bool {
   not tag.is_closing and (tag.name == "script" or tag.name == "style" or tag.name == "textarea")
 }
 
