@@ -907,6 +907,23 @@ test "a picture is repaired in an element of HTML that has a markdown attribute"
   })
 }
 
+test "a link in a table is repaired, whatever the cells beside it hold" with scenarios {
+  text = """
+    | A | B | C |
+    |-|-|-|
+    | $$ | [T](@) | $$$ |
+    |$5|[T](@)|$|
+    | Ctrl+` | [T](@) | Cmd+` |
+    | `a \\| [x](t.md)` | $[f](t.md)$ | c |
+    """
+  with_files([("index.md", text.replace("@", "t.md")), ("t.md", "")], process => {
+    move("t.md", "u.md")
+    repairs = [3, 4, 5].map(line => "repaired index.md:{line}: t.md -> u.md\n").join("")
+    expect log(process) == "moved t.md -> u.md\n{repairs}"
+    expect page("index.md") == text.replace("@", "u.md")
+  })
+}
+
 fn with_two_targets(scene: fn(HostProcess)) {
   with_files([("index.md", "[a](a.md) [c](c.md)"), ("a.md", ""), ("c.md", "")], scene)
 }
