@@ -253,3 +253,16 @@ test "in any elements of HTML, Markdown is read just inside those that ask for i
 
   expect links(page) == expected.join("|")
 }
+
+const cell_pieces: List<Text> = [
+  "[a](a.md)", "[b", "](b.md)", "$", "$$", "`", "``", "\\|", "\\", " ", "<!--", "-->", "5",
+]
+
+test "each cell of a table has just the links that it would have alone" (cells: List<List<u8>>) {
+  texts =
+    cells.map(cell => "{cell.map(choice => cell_pieces[choice % cell_pieces.size]).join("")}.")
+  alone = texts.map(text => links(".{text}")).filter(found => not found.is_empty())
+  row = "|{texts.join("|")}|"
+  page = each("{row}\n|{"-|".repeat(texts.size)}", "|a|\n|-|\n{row}")
+  expect links(page) == alone.join("|")
+}
