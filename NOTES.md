@@ -47,7 +47,7 @@ None.
 - After a line that begins `!!! `, `??? `, `???+ ` or `=== "`, the lines indented four spaces further are ordinary Markdown, with their own code. Such a line means nothing in code or in a block of HTML.
 - In a block of HTML, what follows an opening tag with a `markdown` attribute that isn't `0` is read as a paragraph, until that element or the block ends. That includes the elements inside it, whatever their own attributes, but scripts, comments and tags with a slip are read as in any HTML.
 - Such an element ends at its closing tag, at that of one around it, or at the next of its kind if it's one like `<li>` or `<td>`. A tag that's alone between backticks ends nothing.
-- Each row of a GitHub table is read by itself, so a backtick or a `$$` never pairs with one in another row. A table needs a row of dashes with as many cells as its header.
+- Each cell of a GitHub table is read by itself, so a backtick or a `$` never pairs with one in another cell. Every `|` ends a cell, unless it's written `\|`. A line that's only `$$` still opens a formula. A table needs a row of dashes with as many cells as its header.
 - Symbolic links aren't followed. One can be a link's target, but what lies beyond it isn't repaired or listed.
 - A broken link is listed once, and again if its page moves, it breaks anew, or the page gets another like it. A link whose target was removed and replaced by another moved file is listed too, and isn't changed.
 - A link that the writer has already repaired isn't repaired again, unless two pages traded numbers and their labels did too, which looks like reordering the links. A link that's added during a move means what it says if that exists, and otherwise what it meant before the move.

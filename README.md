@@ -148,7 +148,7 @@ Each repaired page is parsed again before it's saved. Unless it has as many link
 - A watcher that's held up in the middle of a save, a page that's held open, two pages that trade names and trade back during a repair, and one failed call anywhere in a round.
 - That a page which another user has open is left alone. They open it, or save and open it, at each file operation of a run by root and by an ordinary user.
 - Not repairing a link twice after a renumbering, and not breaking a link that works. Random edits are set against a slow model of the rule for renumbered pages. Steps are put in and taken out, and pictures replaced, unseen and under both kinds of watcher. On a real disk, `git merge` brings such changes too.
-- Markdown's syntax, and the escaping of file names. Random pages mix links with formulas, expressions and prices, nest tables and code in notes, lists and quotes, and nest elements of HTML with and without the `markdown` attribute.
+- Markdown's syntax, and the escaping of file names. Random pages mix links with formulas, expressions and prices, fill tables' cells with stray marks, nest tables and code in notes, lists and quotes, and nest elements of HTML with and without the `markdown` attribute.
 - An edit, a kill, a power cut or a disk error at each step of replacing a page, and a full disk. Each step is also tried on a simulated disk that can't swap two files, where an edit can be lost in the last three file operations. Real NFS isn't tested.
 - On a real disk: lost events, moves during repairs, restored files, a writer who never pauses, signals, and a log on a full disk or a closed pipe.
 

@@ -240,6 +240,19 @@ fn Parser.start_table(edit self, line: Line) -> Bool {
   true
 }
 
+// Splits a row into its cells. Every | ends one, even in code, unless it's written \|.
+pub fn split_row(row: Block, text: [u8]) -> List<Block> {
+  var cells = List<Block>(), start = row.start
+  for at in row.start..row.end {
+    if text[at] != '|' or text[start..at].ends_with(`\`) { continue }
+    cells.push(Block { ..row, start, end: at })
+    start = at + 1
+  }
+
+  cells.push(Block { ..row, start })
+  cells
+}
+
 fn cells_of(row: [u8]) -> List<Text> {
   text = row.utf8_lossy().replace(`\|`, "&#124;")
   text.trim().trim_prefix("|").trim_suffix("|").split('|').map(cell => copy cell.trim())

@@ -57,7 +57,11 @@ pub fn find(page: [u8]) -> List<Destination> {
 
 // Splits a block into the parts that are each read by themselves.
 fn parts_of(block: Block, text: [u8]) -> List<Block> {
-  if block.kind is :html { passages.split(text[..block.end], block.start) } else { [block] }
+  match block.kind {
+    :html => passages.split(text[..block.end], block.start)
+    :row => blocks.split_row(block, text)
+    :paragraph | :heading | :note_title | :passage => [block]
+  }
 }
 
 fn Finder.add_html(edit self, spans: [Span]) {
