@@ -686,3 +686,15 @@ test "nor is it, whenever in the repairs the two trade names and trade back" wit
     ([trade], :long),
   ])
 }
+
+test "two saved pages that trade places in a folder that was just renamed are told apart"
+    with scenarios {
+  reorganize([
+    ([:save(1, :in_place, :add_text)], :short),
+    ([save(0), :move_page(1, :y, :b)], :short),
+    (
+      [:move_folder(:y, :xy), :trade_places(1, 0, :hidden_name), :move_page(1, :top, :d)],
+      :no_pause,
+    ),
+  ])
+}
