@@ -686,6 +686,13 @@ fn Tracker.note_stranger(edit self, path: Str, is_suspect: Bool, identity: Ident
 
   @welcome(path)
   if not is_suspect { @note_new_file(path) }
+
+  // If the save is only a guess, a page keeps the file that it's known by, unless the disk shows
+  // one that's new.
+  if is_suspect and identity is none and @origins.get(path) is some(origin) {
+    if @successors.has(origin) { @unidentified.swap_remove(origin) }
+  }
+
   if not @origins.has(path) { @unsure.add(path) }
 }
 
