@@ -250,6 +250,12 @@ fn Writer.take_step(edit self, step: Step) {
       }
     }
     :save(number, saving, change) => {
+      // A second save moves the first one's file, and an ordinary backup may then be taken for it.
+      if saving is :with_backup(Backup { name: :other_file | :other_page | :in_new_folder, .. })
+          and @burst.saved.has(number) {
+        @prepare_for(Burst { move_ends: [(number, @pages[number].path)] })
+      }
+
       @prepare_for(Burst { saved: [number] })
       edit page = @pages[number]
       var paths = paths_in(read_page(page.path))
@@ -696,5 +702,13 @@ test "two saved pages that trade places in a folder that was just renamed are to
       [:move_folder(:y, :xy), :trade_places(1, 0, :hidden_name), :move_page(1, :top, :d)],
       :no_pause,
     ),
+  ])
+}
+
+test "a page that's saved on both sides of its folder's move needs a pause, and is then listed"
+    with scenarios {
+  reorganize([
+    ([:save(2, :by_rename, :unchanged), :move_folder(:x, :y), save_with(2, :other_file)], :short),
+    ([:remove(2, :move_outside)], :long),
   ])
 }
