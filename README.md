@@ -73,7 +73,7 @@ It finds each file by the first of these rules that fits:
 
 One rule comes before those. Where files arrive as copies, those with the same bytes each go where the rest of their folder went, if that gives each a place of its own. So when git renumbers two chapters, each keeps its own quiz.md or logo.png, even the one that git didn't touch. A file that was really renamed is still followed.
 
-If a file's old name holds one that no rule found, it was saved, and hasn't moved. If it isn't found, and its name holds a file that had no links and wasn't a page, that's its new version, and nothing is changed or listed. A folder is found by rule 1, or, if its name is gone, where all its found files kept their places. While it watches, these rules also pair files that leave and appear within a wait of each other, as with `git merge`, or copying and removing. A file that has left is still looked for, even in later runs, so long as its old name is empty and linked to.
+If a file's old name holds one that no rule found, it was saved, and hasn't moved. If it isn't found, and its name holds a file that had no links and wasn't a page, that's its new version, and nothing is changed or listed. A folder is found by rule 1, or, if its name is gone or it was renumbered by copying, where all its found files kept their places. While it watches, these rules also pair files that leave and appear within a wait of each other, as with `git merge`, or copying and removing. A file that has left is still looked for, even in later runs, so long as its old name is empty and linked to.
 
 A missing FILE is made, and it still serves after FOLDER is moved or copied. If it's damaged, isn't a memory, was made for a folder above or below FOLDER, or can't be written at the start, the run exits with 1 and changes nothing. A later failure to write it gets a warning, and is tried again, and some repairs may wait for that. FILE may lie in FOLDER only under a hidden name or folder, or else the run exits with 2.
 
@@ -87,11 +87,12 @@ A missing FILE is made, and it still serves after FOLDER is moved or copied. If 
 - If a move wasn't seen, a new file at the old name always counts as a save.
 - Files with the same bytes only go along with their folders if every one of them gets a place. So if the same change removes one, as when it drops a chapter, or edits one that it moves, they're all paired by the three rules, and a working link can be sent to another folder's copy. So it can if a folder has no file with bytes of its own that arrived unchanged, or if those files went different ways.
 - If a merge only trades the files that two folders have of their own, that looks like the folders trading names, and their other files' links are traded too.
+- If folders are renumbered by copying, and one of a folder's files stays at its old path, so do the links to that folder.
 - A memory's own folder is recognized above or below FOLDER if it has the same path, or is the same folder on the disk and still has one of the same files. So after `cp -r book manual`, book's memory isn't refused for manual/docs, and working links can then be rewritten. A memory that an earlier version wrote has no path until its next run. Until then it isn't refused in a fresh clone either, or for a hidden folder, or one that it never saw.
 - If it's stopped while FILE can't be written, a file that moved in that time mustn't be moved again before the next run, or its links may not follow it.
 - A kill just after a page is swapped with its repair can lose that page's log lines.
 - A disk that can't swap two files, such as NFS, is still repaired. There an edit in the instant before the page is replaced can be lost.
-- Linux only tells a file's owner, or root, whether it's open. So another user's page gets a warning and isn't repaired, even if it's closed, until that user or root runs relink with the same memory. Without a memory, their run only lists its broken links.
+- Linux only tells a file's owner, or root, whether it's open. So another user's page gets a warning and isn't repaired, even if it's closed, until that user or root runs relink with the same memory, which they have to be able to write. Without a memory, their run only lists its broken links.
 - A disk such as NFS tells nobody whether a file is open. There, other users' pages are never repaired, and what anyone writes to a page of yours that they had open during its repair is lost.
 - Another user's page is read as it stands, even if it's half written. Links that it lacks when their files move are only listed.
 
@@ -101,8 +102,8 @@ Most of these proofs are about a single step, and take its inputs as given. That
 **Saves**
 - Links never follow a file to a hidden name or a backup name, whatever the system reports. That's proved for names that begin with `.` and file names that end in `~`. The other backup names, and skipping hidden folders, are only tested.
 - If a page is renamed to a backup of any name, and a new file gets the old name within the wait, that counts as a save. That's proved for a page that the last scan saw, with no other change between the save's steps. The proof leaves out a save that swaps two files, and one whose temporary file comes from outside the tree, or has an ordinary name and wasn't seen to be made since the last scan. It also leaves out a page that was just given a name such as a.mdx, if its backup has an ordinary page's name.
-- A page that counts as saved hasn't moved, and links to it keep their target, unless a folder or another known file is found at its name. Recognizing that other file, or with a memory its copy, is only tested. So is holding repairs back until the wait is over.
-- With a memory, a file counts as saved if its old name holds one that none of the three rules found. The proof leaves out a name that a moved folder has given to another file.
+- A page that counts as saved hasn't moved, and links to it keep their target, unless a folder or another known file is found at its name. Recognizing that other file, or with a memory its copy, is only tested. So is holding repairs back until the wait is over, and that a scan which finds a new file leaves its save standing.
+- With a memory, a file counts as saved if its old name holds one that none of the three rules found. The proof leaves out a name that a moved folder has given to another file, and a file that goes along with the rest of its folder.
 
 **Repairs**
 - The route that's worked out from a page's folder to a target leads to that target.
@@ -125,7 +126,7 @@ Looking a name up in the tree, telling how a path ends, and keeping track of whi
 - If you edit a page but not its links, each link keeps its target. Telling that they're untouched is only tested.
 
 **The memory**
-- Its three rules never pair two files with one. Pairing folders and new versions is only tested.
+- Its three rules never pair two files with one. Pairing folders and new versions, and where files with the same bytes go, are only tested.
 - Each round runs the step that saves the memory before it repairs any page. What that step writes, if anything, is only tested.
 - Whatever is written to FILE as it's opened reads back as a valid memory. Leaving FILE alone if it's damaged or isn't a memory is only tested.
 
