@@ -1,6 +1,6 @@
 // A memory is used with another folder than the one that it was made for.
 import server/scenarios { CommandResult, read_file, read_file_bytes, run_command, write_file }
-import ./catching_up { give, page }
+import ./end_to_end/catching_up { give, page }
 import ./main
 
 const link = "[r](../README.md)"

@@ -3,7 +3,7 @@ import codec
 import io
 import server/scenarios { CommandResult, run_command, start_command, write_file }
 import ./catching_up { cut_run_short, give, log, page, run, with_book }
-import ./main
+import ../main
 
 type Witness = next_run | watcher | watcher_with_memory
 

@@ -1,7 +1,7 @@
 // Whole folders are renumbered, under a watcher or between two runs.
 import server/scenarios { CommandResult, start_command }
 import ./catching_up { give, log, page, run, with_book }
-import ./routes
+import ../routes
 
 type Witness = next_run | watcher | watcher_with_memory
 

@@ -6,7 +6,7 @@ import sim
 import server/scenarios {
   CommandResult, HostProcess, read_file, run_command, start_command, write_file,
 }
-import ./main
+import ../main
 
 const handbook: List<(Str, Str)> = [
   ("index.md", "[Setup](setup.md#linux) [Guide](guide/)"),

@@ -1,7 +1,7 @@
 // Renames pictures at random, whether or not they have links, and then follows each link.
 import io
 import server/scenarios { read_file, start_command, write_file }
-import ./main
+import ../main
 
 type Picture = Int where 0 <= it < 4
 type Number = Int where 0 <= it < 6

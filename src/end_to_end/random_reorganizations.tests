@@ -3,7 +3,7 @@
 // program's code.
 import io
 import server/scenarios { HostProcess, read_file, start_command, write_file }
-import ./main
+import ../main
 
 table Folder | prefix: Str {
   top        | ""

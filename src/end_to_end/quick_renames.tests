@@ -3,7 +3,7 @@
 import sim
 import server/scenarios { start_command }
 import ./catching_up { give, log, page, with_book }
-import ./routes { Route }
+import ../routes { Route }
 
 // The files, index.md before and after, and the commands.
 const cases: List<(Str, Str, Str, Str)> = [
