@@ -1,16 +1,11 @@
 // A memory is used with another folder than the one that it was made for.
 import server/scenarios { CommandResult, read_file, read_file_bytes, run_command, write_file }
-import ./end_to_end/catching_up { give, page }
-import ./main
+import ./end_to_end/book { give, page, with_files }
 
 const link = "[r](../README.md)"
 
 fn with_docs(scene: fn()) {
-  scenarios.run(main.main, autostart: false, () => {
-    write_file("book/README.md", "R")
-    write_file("book/docs/index.md", link)
-    scene()
-  })
+  with_files([("README.md", "R"), ("docs/index.md", link)], scene)
 }
 
 fn run_on(folder: Str) -> CommandResult { run_command("{folder} --memory mem --once") }
@@ -63,7 +58,7 @@ fn forget_path() {
 
 test "of any two folders on one path, a memory serves just its own, and no page changes"
     with scenarios {
-  scenarios.run(main.main, autostart: false, () => {
+  with_files([], () => {
     text = "[up](../index.md) [top](../../index.md)"
     for folder in folders { write_file("book{folder}/index.md", "{folder} {text}") }
     (own, other) = (each(folders), each(folders))

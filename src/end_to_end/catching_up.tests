@@ -6,7 +6,7 @@ import sim
 import server/scenarios {
   CommandResult, HostProcess, read_file, run_command, start_command, write_file,
 }
-import ../main
+import ./book { cut_run_short, give, log, page, run, watch_with_memory, with_book }
 
 const handbook: List<(Str, Str)> = [
   ("index.md", "[Setup](setup.md#linux) [Guide](guide/)"),
@@ -41,62 +41,6 @@ const album: List<(Str, Str)> = [
 const renaming = "mv 2.png 3.png; mv 1.png 2.png"
 const copying = "cp 2.png 3.png; rm 2.png; cp 1.png 2.png; rm 1.png"
 const renumbered = "![one](2.png) ![two](3.png)"
-
-// Makes these files in the folder book, and then a memory of them.
-pub fn with_book(files: [(Str, Str)], scene: fn()) {
-  scenarios.run(main.main, autostart: false, () => {
-    for (path, text) in files { write_file("book/{path}", text) }
-    count = files.count(file => file.0.ends_with(".md") or file.0.ends_with(".markdown"))
-    expect run() == CommandResult { stdout: "checked {count.with_noun("page", "pages")}\n" }
-    scene()
-  })
-}
-
-pub fn run() -> CommandResult { run_command("book --memory mem --once") }
-pub fn page(path: Str) -> Text { read_file("book/{path}") else "missing" }
-
-fn path_of(name: Str) -> Text { name.strip_prefix("../") else "book/{name}" }
-
-// Gives commands like a shell's in book, with a `gap` after each. Files have to be named in full,
-// with ␣ for a space.
-pub fn give(commands: Str, gap: Duration = 0s) {
-  for command in commands.split(';') {
-    give_one(command.words().map(word => word.replace("␣", " "))) catch e { panic("{e}") }
-    if gap > 0s { scenarios.wait(gap) }
-  }
-}
-
-fn give_one(words: [Text]) {
-  here = io.Folder.open_to_edit(".")
-  last = path_of(words[words.size - 1])
-  if last.cut_last('/') is (folder, some(_)) { here.make_folders(folder, durable: false) }
-  match words {
-    ["mv", from, _] => here.rename(path_of(from), last, durable: false)
-    ["cp", from, _] => write(here, last, here.read(path_of(from)))
-    ["cp", "-r", from, _] => {
-      here.make_folders(last, durable: false)
-      for entry in here.subfolder(path_of(from)).walk(enter: _ => true) {
-        if entry.stat.kind is :folder {
-          here.make_folders("{last}/{entry.name}", durable: false)
-        } else {
-          write(here, "{last}/{entry.name}", here.read("{path_of(from)}/{entry.name}"))
-        }
-      }
-    }
-    ["echo", text, ">", _] => write(here, last, text)
-    ["rm", _] => here.remove_tree(last, durable: false)
-    ["chmod", "-w", _] => file_details.set_metadata(here, last, 0o444)
-    ["chmod", "+w", _] => file_details.set_metadata(here, last, 0o644)
-    else => panic("there's no such command")
-  }
-}
-
-fn write(folder: io.Folder, path: Str, bytes: [u8]) {
-  file = folder.open_to_write(path, durable: false)
-  file.resize(0)
-  file.write_at(0, bytes)
-  file.close()
-}
 
 test "a move that wasn't seen is repaired and logged, once, if there's a memory" with scenarios {
   with_book(handbook, () => {
@@ -164,7 +108,7 @@ test "pictures that are alike are only paired by their names" with scenarios {
 test "an unlinked file's move isn't logged, but a link whose target it displaced is"
     with scenarios {
   with_book(album + [("0.png", "0")], () => {
-    process = watch()
+    process = watch_with_memory()
     give("rm 1.png; mv 0.png 1.png")
     expect log(process) == "broken index.md:1: 1.png (another file has taken its place)\n"
   })
@@ -247,18 +191,6 @@ test "a memory may only lie in the folder under a hidden name or folder" with sc
   })
 }
 
-// Ends a run at one of its file operations. Returns false if it had finished by then.
-pub fn cut_run_short(operation: Int, cuts_power: Bool = false) -> Bool {
-  (_, cut) = sim.pause_at_file_operation(
-    operation,
-    1m,
-    () => start_command("book --memory mem --once").wait_for_exit(1m),
-    _ => if cuts_power { scenarios.power_loss() } else { scenarios.kill() },
-  )
-
-  cut is not none
-}
-
 // Once the pictures have traded names, each of two pages' repairs has the other's old bytes.
 const twins: List<(Str, Str)> = [
   ("a.md", "![](1.png)"),
@@ -316,21 +248,9 @@ test "a run that starts in the middle of a save changes no links" with scenarios
   })
 }
 
-pub fn watch(memory: Str = "mem") -> HostProcess {
-  process = start_command("book --memory {memory}")
-  scenarios.wait_for(5s, () => process.stdout().contains("watching"))
-  process
-}
-
-// Lets the watcher finish, and returns all but its first line.
-pub fn log(process: HostProcess) -> Text {
-  scenarios.wait(5s)
-  process.stdout().cut('\n').1 else panic("it hasn't started")
-}
-
 test "a watcher pairs a folder with its copy, and lists nothing first" with scenarios {
   with_book(handbook, () => {
-    process = watch(each("mem", "book/.mem"))
+    process = watch_with_memory(each("mem", "book/.mem"))
     give(copying_guide, gap: each(0s, 55ms, 300ms, 950ms))
     expect log(process) == guide_moved and process.stderr() == ""
   })
@@ -338,7 +258,7 @@ test "a watcher pairs a folder with its copy, and lists nothing first" with scen
 
 test "a watcher pairs a page that leaves with a copy that then appears" with scenarios {
   with_book(handbook, () => {
-    process = watch()
+    process = watch_with_memory()
     give("mv setup.md ../setup.md; cp ../setup.md guide/setup.md", gap: each(0s, 300ms, 950ms))
     expect log(process) == setup_moved
   })
@@ -346,7 +266,7 @@ test "a watcher pairs a page that leaves with a copy that then appears" with sce
 
 test "a copy that's older than the wait is a file of its own" with scenarios {
   with_book(handbook, () => {
-    process = watch()
+    process = watch_with_memory()
     give(copying_guide, gap: 1500ms)
     expect log(process) == "broken all/guide/rules.md:1: ../setup.md\nbroken index.md:1: guide/\n"
   })
@@ -356,7 +276,7 @@ test "a watcher follows pictures that are renumbered by copying, with or without
     with scenarios {
   (before, after) = each((album[0].1, renumbered), ("![two](2.png)", "![two](3.png)"))
   with_book([("index.md", before)] + album[1..], () => {
-    process = watch()
+    process = watch_with_memory()
     give(copying, gap: each(0s, 55ms, 300ms, 500ms, 900ms))
     expect not log(process).contains("broken") and page("index.md") == after
   })
@@ -364,7 +284,7 @@ test "a watcher follows pictures that are renumbered by copying, with or without
 
 test "a watcher knows a picture by its latest bytes" with scenarios {
   with_book(album, () => {
-    process = watch()
+    process = watch_with_memory()
     give("echo 9 > 2.png; cp 2.png 3.png; rm 2.png", gap: 300ms)
     expect log(process) == "moved 2.png -> 3.png\nrepaired index.md:1: 2.png -> 3.png\n"
   })
@@ -372,7 +292,7 @@ test "a watcher knows a picture by its latest bytes" with scenarios {
 
 test "a copy appears when it's finished, however long that takes" with scenarios {
   with_book(album, () => {
-    process = watch()
+    process = watch_with_memory()
     {
       file = io.open_to_write("book/3.png")
       scenarios.wait(each(300ms, 5s))
@@ -390,7 +310,7 @@ test "a copy appears when it's finished, however long that takes" with scenarios
 
 test "a save that copies its temporary file changes no links" with scenarios {
   with_book(handbook, () => {
-    process = watch()
+    process = watch_with_memory()
     give("echo new > tmp; mv setup.md setup-old.md; cp tmp setup.md; rm tmp", gap: each(0s, 200ms))
     expect log(process) == ""
   })
@@ -398,7 +318,7 @@ test "a save that copies its temporary file changes no links" with scenarios {
 
 test "whenever a watcher is stopped or killed, the next run finishes its work" with scenarios {
   with_book(album, () => {
-    process = watch()
+    process = watch_with_memory()
     give(each(renaming, copying), gap: each(0s, 200ms))
     scenarios.wait(Duration.from_ms(50 * each(0..30)))
     if each(true, false) { scenarios.kill() } else { process.signal(:term) }
@@ -423,7 +343,7 @@ test "a page that has left is found when it appears in a later run" with scenari
 
 test "a watcher finds it too, long after the wait" with scenarios {
   with_book(handbook, () => {
-    process = watch()
+    process = watch_with_memory()
     give("mv setup.md ../setup.md; {each("cp", "mv")} ../setup.md guide/setup.md", gap: 1m)
     expect log(process) == setup_left + setup_moved
   })
@@ -468,7 +388,7 @@ test "a linked folder that has left is looked for with all that it held" with sc
 test "if the memory can't be written later, it warns once, goes on, and tries again"
     with scenarios {
   with_book(handbook, () => {
-    process = watch()
+    process = watch_with_memory()
     before = scenarios.read_file_bytes("mem")
     give("chmod -w ../mem; mv setup.md guide/setup.md")
     scenarios.wait(1m)
@@ -491,7 +411,7 @@ test "a memory that's behind leads to no repair being missed or made twice" with
     ("index.md", "[one](1.md) [two](2.md) [three](3.md)"),
   ]
   with_book(chapters, () => {
-    _ = watch()
+    _ = watch_with_memory()
     (one, two) = each(("2.md", "3.md"), ("a.md", "b.md"))
     give("chmod -w ../mem; mv 3.md 4.md; mv 2.md {two}; mv 1.md {one}")
     operation = 2 * each(1..=200)
@@ -509,7 +429,7 @@ test "a memory that's behind leads to no repair being missed or made twice" with
 test "a memory in the folder doesn't keep the watcher busy, even if its writes fail"
     with scenarios {
   with_book(album, () => {
-    _ = watch("book/.mem")
+    _ = watch_with_memory("book/.mem")
     give("echo 9 > 2.png")
     if each(true, false) {
       scenarios.main_host().edit_disk(disk => { disk.free_bytes = 0 })
@@ -606,7 +526,7 @@ test "a repair that had to wait is finished if the writer has made only part of 
 
 test "a page that has left isn't taken for its slow save's temporary file" with scenarios {
   with_book(handbook, () => {
-    process = watch()
+    process = watch_with_memory()
     give("mv setup.md setup.md~", gap: 1m)
     give("cp setup.md~ tmp; mv tmp setup.md", gap: 500ms)
     expect log(process) == setup_left
@@ -615,7 +535,7 @@ test "a page that has left isn't taken for its slow save's temporary file" with 
 
 test "the links of a page that's half copied aren't listed" with scenarios {
   with_book(handbook, () => {
-    process = watch()
+    process = watch_with_memory()
     {
       file = io.open_to_write("book/guide/setup.md")
       file.write_at(0, "[Home](index.md)")
@@ -633,7 +553,7 @@ test "the links of a page that's half copied aren't listed" with scenarios {
 
 test "a copy that passes through a picture's old name isn't taken for its save" with scenarios {
   with_book(album, () => {
-    process = watch()
+    process = watch_with_memory()
     give("mv 2.png 3.png; cp 1.png 2.png; rm 1.png; mv 2.png 9.png", gap: each(0s, 200ms))
     expect not log(process).contains("broken") and page("index.md") == "![one](9.png) ![two](3.png)"
   })
@@ -645,7 +565,7 @@ type Copies = List<(Chapter, Place, Gap)> where it.size <= 8
 test "after any copying and removing under a watcher, each link reaches its page" (copies: Copies)
     with scenarios {
   with_chapters(() => {
-    process = watch()
+    process = watch_with_memory()
     var paths: List<Text> = ["a.md", "b.md", "c.md"]
     for (chapter, place, gap) in copies {
       (from, to) = (copy paths[chapter], places[place])
@@ -662,7 +582,7 @@ test "after any copying and removing under a watcher, each link reaches its page
 
 test "a copy isn't missed if it's copied on and removed at any point in a scan" with scenarios {
   with_book(handbook, () => {
-    process = watch()
+    process = watch_with_memory()
     give("cp setup.md img/setup.md; rm setup.md")
     operation = each(1..=30)
     (_, copied) = sim.pause_at_file_operation(
@@ -681,7 +601,7 @@ test "a copy isn't missed if it's copied on and removed at any point in a scan" 
 
 test "a page is found if it's copied at any point in its repair, and then removed" with scenarios {
   with_book(album, () => {
-    process = watch()
+    process = watch_with_memory()
     give(renaming)
     scenarios.wait(900ms)
     operation = each(1..=200)
@@ -701,7 +621,7 @@ test "a page is found if it's copied at any point in its repair, and then remove
 
 test "a save over an earlier backup changes no links, whichever bytes it saves" with scenarios {
   with_book([("index.md", "[a](a.md)"), ("a.md", "x"), ("a-old.md", each("x", "y"))], () => {
-    process = if each(true, false) { some(watch()) } else { none }
+    process = if each(true, false) { some(watch_with_memory()) } else { none }
     give("mv a.md a-old.md; echo {each("x", "y", "z")} > a.md")
     if process is some(watcher) {
       expect log(watcher) == ""

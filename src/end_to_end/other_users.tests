@@ -2,8 +2,8 @@
 import file_details
 import io
 import sim
-import server/scenarios { start_command }
-import ./catching_up { give, log, page, run, with_book }
+import server/scenarios
+import ./book { Report, Witness, give, page, run, with_book }
 
 const root_user = 0
 const me = 1000
@@ -20,26 +20,15 @@ fn give_to(user: Int, path: Str) {
   }
 }
 
-type Witness = next_run | watcher | watcher_with_memory
-
 fn move_under_colleague(witness: Witness) {
   give_to(me, "book/mine.md")
   give_to(colleague, "book/index.md")
   file = io.open_to_write("book/index.md")
   act_as(me)
 
-  warning = "relink: can't repair index.md yet: access is denied\n"
-  if witness is :next_run {
-    give("mv a.md b.md")
-    result = run()
-    expect result.exit_code == 3 and result.stderr == warning
-  } else {
-    process = start_command(if witness is :watcher { "book" } else { "book --memory mem" })
-    scenarios.wait(2s)
-    give("mv a.md b.md")
-    expect log(process) == "moved a.md -> b.md\nrepaired mine.md:1: a.md -> b.md\n"
-    expect process.stderr() == warning
-    scenarios.kill()
+  expect witness.observe(() => give("mv a.md b.md")) == Report {
+    log: "moved a.md -> b.md\nrepaired mine.md:1: a.md -> b.md\n",
+    warnings: "relink: can't repair index.md yet: access is denied\n",
   }
 
   file.write_at(page("index.md").size, "New text")
@@ -52,7 +41,7 @@ test "a colleague's open page is left for a run that can tell when it's closed" 
   with_book([("a.md", "a"), ("index.md", "[a](a.md)"), ("mine.md", "[a](a.md)")], () => {
     witness = each(Witness.all)
     move_under_colleague(witness) catch e { panic("{e}") }
-    if witness is not :watcher {
+    if witness.has_memory() {
       act_as(each(root_user, colleague))
       expect run().exit_code == 0 and page("index.md") == "[a](b.md)New text"
     }

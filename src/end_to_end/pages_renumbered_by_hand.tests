@@ -1,8 +1,6 @@
 // The writer moves files and then edits index.md. It has to end the same, whoever sees that.
 import server/scenarios { CommandResult, start_command, write_file }
-import ./catching_up { cut_run_short, give, log, page, run, with_book }
-
-type Witness = next_run | watcher | watcher_with_memory
+import ./book { Witness, cut_run_short, give, log, page, run, with_book }
 
 const up = "mv 2.png 3.png; mv 1.png 2.png"
 const new = "echo new > 1.png"
@@ -27,33 +25,16 @@ data Change { files: [(Str, Str)], text: Str, commands: Str, edited: Str }
 fn check(change: Change, text: Str, lines: [Str]) {
   witness = each(Witness.all)
   with_book([("index.md", change.text)] + change.files, () => {
-    process = match witness {
-      :next_run => none
-      :watcher => some(start_command("book"))
-      :watcher_with_memory => some(start_command("book --memory mem"))
-    }
+    report = witness.observe(() => {
+      (gap, pause) = if witness.is_watching() { each(timings) } else { (0s, 0s) }
+      give(change.commands, gap)
+      if pause > 0s { scenarios.wait(pause) }
+      if change.edited != change.text { write_file("book/index.md", change.edited) }
+    })
 
-    scenarios.wait(2s)
-    (gap, pause) = if process is none { (0s, 0s) } else { each(timings) }
-    give(change.commands, gap)
-    if pause > 0s { scenarios.wait(pause) }
-    if change.edited != change.text { write_file("book/index.md", change.edited) }
-
-    result = if process is some(watcher) {
-      CommandResult { stdout: log(watcher), stderr: watcher.stderr() }
-    } else {
-      run()
-    }
-
-    logged = result.stdout.lines().filter(line => line.cut(' ').0 is "repaired" | "broken")
-    expect page("index.md") == text and logged == lines and result.stderr == ""
-    if process is none {
-      expect result.exit_code == if lines.any(line => line.starts_with("broken")) { 3 } else { 0 }
-    } else {
-      scenarios.kill()
-    }
-
-    if witness is not :watcher {
+    logged = report.log.lines().filter(line => not line.starts_with("moved"))
+    expect page("index.md") == text and logged == lines and report.warnings == ""
+    if witness.has_memory() {
       again = run()
       expect again.exit_code == 0 and again.stdout.lines() is [line] and line.starts_with("checked")
     }

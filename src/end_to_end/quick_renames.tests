@@ -2,7 +2,7 @@
 // moment after it's made or renamed.
 import sim
 import server/scenarios { start_command }
-import ./catching_up { give, log, page, with_book }
+import ./book { give, log, page, with_book }
 import ../routes { Route }
 
 // The files, index.md before and after, and the commands.

@@ -1,27 +1,16 @@
 // Whole folders are renumbered, under a watcher or between two runs.
 import server/scenarios { CommandResult, start_command }
-import ./catching_up { give, log, page, run, with_book }
+import ./book { Witness, give, log, page, run, with_book }
 import ../routes
-
-type Witness = next_run | watcher | watcher_with_memory
 
 const with_memory: List<Witness> = [:next_run, :watcher_with_memory]
 
 // Expects these files to end with these texts, and no link to be listed.
 fn check(witness: Witness, files: [(Text, Text)], commands: Str, expected: [(Text, Text)]) {
   with_book(files.map(file => (file.0[..], file.1[..])), () => {
-    result = if witness is :next_run {
-      give(commands)
-      run()
-    } else {
-      process = start_command(if witness is :watcher { "book" } else { "book --memory mem" })
-      scenarios.wait(2s)
-      give(commands)
-      CommandResult { stdout: log(process), stderr: process.stderr() }
-    }
-
+    report = witness.observe(() => give(commands))
     for (path, text) in expected { expect page(path) == text }
-    expect result.exit_code == 0 and result.stderr == "" and not result.stdout.contains("broken")
+    expect report.warnings == "" and not report.log.contains("broken")
   })
 }
 

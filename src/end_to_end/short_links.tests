@@ -2,10 +2,7 @@
 import codec
 import io
 import server/scenarios { CommandResult, run_command, start_command, write_file }
-import ./catching_up { cut_run_short, give, log, page, run, with_book }
-import ../main
-
-type Witness = next_run | watcher | watcher_with_memory
+import ./book { Witness, cut_run_short, give, page, run, with_book, with_files }
 
 const handbook: List<(Str, Str)> = [
   ("index.md", "[Setup](setup#linux) [Rules](./guide/rules)"),
@@ -17,32 +14,19 @@ const handbook: List<(Str, Str)> = [
 fn check(files: [(Str, Str)], commands: Str, index: Str, lines: [Str]) {
   witness = each(Witness.all)
   with_book(files, () => {
-    if witness is :next_run {
-      give(commands)
-      result = run()
-      expect result.stdout.lines().filter(line => not line.starts_with("checked")) == lines
-      expect result.exit_code == if lines.any(line => line.starts_with("broken")) { 3 } else { 0 }
-      expect result.stderr == ""
-    } else {
-      process = start_command(if witness is :watcher { "book" } else { "book --memory mem" })
-      scenarios.wait(2s)
-      give(commands, gap: each(0s, 150ms))
-      expect log(process).lines() == lines and process.stderr() == ""
-      scenarios.kill()
-    }
+    report = witness.observe(() => {
+      give(commands, gap: if witness.is_watching() { each(0s, 150ms) } else { 0s })
+    })
 
-    expect page("index.md") == index
-    if witness is not :watcher {
+    expect report.log.lines() == lines and report.warnings == "" and page("index.md") == index
+    if witness.has_memory() {
       expect not run().stdout.contains("repaired") and page("index.md") == index
     }
   })
 }
 
 fn check_once(files: [(Str, Str)], expected: CommandResult) {
-  scenarios.run(main.main, autostart: false, () => {
-    for (path, text) in files { write_file("book/{path}", text) }
-    expect run_command("book --once") == expected
-  })
+  with_files(files, () => { expect run_command("book --once") == expected })
 }
 
 test "short links aren't listed" with scenarios {
@@ -318,8 +302,7 @@ const old_memory = """
 
 test "a memory from before short links still serves, even for a move that it has missed"
     with scenarios {
-  scenarios.run(main.main, autostart: false, () => {
-    for (path, text) in handbook { write_file("book/{path}", text) }
+  with_files(handbook, () => {
     write_file("mem", codec.from_base64(old_memory) else panic("it isn't base64"))
     if each(true, false) {
       expect run() == CommandResult { stdout: "checked 3 pages\n" }
