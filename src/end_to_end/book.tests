@@ -27,6 +27,21 @@ pub fn with_book(files: [(Str, Str)], scene: fn()) {
 
 pub fn page(path: Str) -> Text { read_file("book/{path}") else "missing" }
 
+pub fn book_folder() -> io.Folder {
+  io.Folder.open_to_edit("book") catch e { panic("{e}") }
+}
+
+// Unlike `give`, this syncs the folder, which gives a watcher a turn.
+pub fn move(from: Str, to: Str) {
+  book_folder().rename(from, to) catch e { panic("{e}") }
+}
+
+// NFS is one of the disks that can't swap two files.
+pub fn try_with_and_without_swaps() {
+  can_swap = each(true, false)
+  scenarios.main_host().edit_disk(disk => { disk.supports_swaps = can_swap })
+}
+
 fn path_of(name: Str) -> Text { name.strip_prefix("../") else "book/{name}" }
 
 // Gives commands like a shell's in book, with a `gap` after each. Files have to be named in full,
@@ -86,6 +101,11 @@ pub fn cut_run_short(operation: Int, cuts_power: Bool = false) -> Bool {
 
 pub fn watch() -> HostProcess { start_watcher("book") }
 pub fn watch_with_memory(file: Str = "mem") -> HostProcess { start_watcher("book --memory {file}") }
+
+// Watches a folder of just these files.
+pub fn with_watcher_of(files: [(Str, Str)], scene: fn(HostProcess)) {
+  with_files(files, () => scene(watch()))
+}
 
 fn start_watcher(arguments: Str) -> HostProcess {
   process = start_command(arguments)
