@@ -212,7 +212,7 @@ fn carry_slowly(known: Files, present: Files) -> Map<Text, Text> {
   carried
 }
 
-test "each file is found where the ticket's rules say" (
+test "each file is found where a slow model of README.md's rules finds it" (
   before: Drawn,
   after: Drawn,
   new_inodes: Set<Small>,

@@ -27,7 +27,8 @@ test "a memory is refused for the folder above or below its own" with scenarios 
   })
 }
 
-test "it still serves once its folder is moved or copied" with scenarios {
+test "a memory of a folder with pages below it still serves once that's moved or copied"
+    with scenarios {
   with_docs(() => {
     expect run_on("book").exit_code == 0
     give("{each("mv", "cp -r")} ../book ../manual; mv ../manual/README.md ../manual/home.md")
@@ -89,7 +90,8 @@ test "a memory serves a folder that's moved or copied to above or below its old 
   })
 }
 
-test "but not a new folder below its own, even one that its pages were moved into" with scenarios {
+test "a memory is refused for a new folder below its own, even one that its pages were moved into"
+    with scenarios {
   with_docs(() => {
     expect run_on("book").exit_code == 0
     give(each("echo new > new/README.md", "mv README.md new/README.md; mv docs new/docs"))

@@ -26,7 +26,7 @@ test "links to a moved page keep their sections, titles and brackets" {
     == "[a](x/a.md#s 't') [a](<./x/a.md?q>) <a href=x/a.md>\r\n\r\n[a]: x/a.md\r\n"
 }
 
-test "everything else stays" {
+test "a repair leaves text, code, absolute links and links that still work alone" {
   text =
     "a.md `[a](a.md)` [a.md](x/../b.md) [a](/a.md) [a](http://h/a.md) [a](#a.md)\n\n    [a](a.md)"
   expect repair(text, a_moved) == text
@@ -217,7 +217,7 @@ fn Shuffle.moved(self) -> List<(Int, Int)> {
   })
 }
 
-// The ticket's rule, one move at a time. Returns the names for which a page is already renumbered.
+// README.md's rule, one move at a time. Returns the names for which a page is already renumbered.
 fn renumbered_slowly(moved: [(Int, Int)], before: [Int], after: [Int]) -> Set<Int> {
   var finished = Set<Int>()
   for (first, _) in moved {

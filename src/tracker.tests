@@ -49,7 +49,7 @@ test "a page is followed from rename to rename, and the wait runs from the last"
   expect scene.tracker.undecided_until() == start + 1500ms
 }
 
-test "it was a save if the old name comes back in time" {
+test "a rename was a save if the old name comes back in time" {
   var scene = Scene()
   scene.rename("a.md", each("a.md~", "a-old.md", "d/a.md"))
   scene.wait(1s)
@@ -59,7 +59,7 @@ test "it was a save if the old name comes back in time" {
   expect scene.place("a.md") == "a.md" and scene.tracker.undecided_until() is none
 }
 
-test "but not with a file that's on no trail and was never seen to be made, which may be a page" {
+test "a name doesn't come back with a file that's on no trail and that nothing shows to be new" {
   var scene = Scene()
   scene.rename("a.md", "z.md")
   scene.rename("d/t.md", "a.md")
@@ -150,7 +150,7 @@ test "renames that are reported after a listing has shown their outcome aren't s
   expect scene.place("a.md") == "x/a.md" and scene.place("b.md") == "a.md"
 }
 
-test "nor are they if the page has just been repaired" {
+test "renames that are reported after a listing aren't saves if the page has just been repaired" {
   var scene = Scene()
   scene.report(:created, ".relink-1")
   scene.rename(".relink-1", "a.md")

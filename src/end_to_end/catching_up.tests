@@ -114,7 +114,7 @@ test "an unlinked file's move isn't logged, but a link whose target it displaced
   })
 }
 
-test "if that wasn't seen, the unlinked file is a new version, even of a page" with scenarios {
+test "an unlinked file that takes a name unseen is a new version, even of a page" with scenarios {
   with_book(album + [("0.png", "0"), ("draft.txt", album[0].1)], () => {
     give("rm 1.png; mv 0.png 1.png; mv draft.txt index.md; mv 2.png 3.png")
     stdout = "moved 2.png -> 3.png\nrepaired index.md:1: 2.png -> 3.png\nchecked 1 page\n"
@@ -230,7 +230,8 @@ test "wherever a run is killed or loses power, the next makes just the repairs t
 type Operation = Int where 1 <= it <= 300
 type Kills = List<Operation> where it.size <= 6
 
-test "so it does after any number of kills" (kills: Kills) with scenarios {
+test "after any number of kills, the next run makes just the repairs that are left" (kills: Kills)
+    with scenarios {
   with_book(twins, () => {
     move_twins()
     for operation in kills { _ = cut_run_short(operation) }
@@ -341,7 +342,7 @@ test "a page that has left is found when it appears in a later run" with scenari
   })
 }
 
-test "a watcher finds it too, long after the wait" with scenarios {
+test "a watcher finds a page that has left when it appears, long after the wait" with scenarios {
   with_book(handbook, () => {
     process = watch_with_memory()
     give("mv setup.md ../setup.md; {each("cp", "mv")} ../setup.md guide/setup.md", gap: 1m)

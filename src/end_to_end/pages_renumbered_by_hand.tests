@@ -115,7 +115,7 @@ test "a file that goes along with its folder counts as moved" with scenarios {
   })
 }
 
-test "so does a hidden one, and so does the folder" with scenarios {
+test "a renumbered folder counts as moved, and so does a hidden file in it" with scenarios {
   name = each(".a.png", ".img/a.png", "")
   text = "[](ch1/{name}) [](ch2/{name})"
   check_left_alone(Change {
@@ -178,7 +178,8 @@ test "a page is left alone if the writer renumbers it while its repair has to wa
   })
 }
 
-test "and it's finished if the writer gets only part of the way, an edit at a time" with scenarios {
+test "a repair that has to wait is finished if the writer gets part of the way, an edit at a time"
+    with scenarios {
   with_book([("index.md", "![a](1.png) ![b](2.png) ![c](2.png)")] + two, () => {
     give("chmod -w index.md; {up}")
     for text in ["![a](1.png) ![b](3.png) ![c](2.png)", "![a](2.png) ![b](3.png) ![c](2.png)"] {

@@ -238,7 +238,8 @@ test "a picture isn't displaced by being saved with the bytes of an unlinked one
   )
 }
 
-test "nor is it if the one that replaced that is then saved" with scenarios {
+test "a picture isn't displaced by being saved with the bytes of one whose replacement is saved too"
+    with scenarios {
   renumber(
     [0],
     [

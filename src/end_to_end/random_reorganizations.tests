@@ -405,7 +405,7 @@ test "after any reorganization, each link reaches its page or is listed, and the
   reorganize(scripts)
 }
 
-test "so it is with short links, and each link keeps its form" (
+test "after any reorganization, each short link reaches its page or is listed, and keeps its form" (
   scripts: Scripts,
   shortened: Set<PageNumber>,
 ) with scenarios {
@@ -640,7 +640,8 @@ test "links don't follow a backup with the bytes of a page that's saved twice an
   ])
 }
 
-test "nor do they if that backup is in a new folder" with scenarios {
+test "links don't follow a backup in a new folder, if its page is saved twice and removed"
+    with scenarios {
   without_pauses([
     :save(2, :in_place, :unchanged),
     save_with(2, :in_new_folder),
@@ -684,7 +685,8 @@ test "a page isn't given the links of another that has its name just while it's 
   ])
 }
 
-test "nor is it, whenever in the repairs the two trade names and trade back" with scenarios {
+test "a page isn't given another's links, whenever in the repairs the two trade names and trade back"
+    with scenarios {
   trade = Step.trade_places(each(0, 1), 2, :page_name)
   reorganize([
     ([:move_page(3, :top, :c), :trade_places(0, 1, :page_name)], :in_repairs(each(0..40))),

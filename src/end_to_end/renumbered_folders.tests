@@ -37,12 +37,13 @@ test "files with the same bytes go where the rest of their folders were copied" 
   check(each(with_memory), chapters(1, 2), commands, chapters(2, 3))
 }
 
-test "they stay if the rest of their folder was only saved" with scenarios {
+test "files with the same bytes stay if the rest of their folder was only saved" with scenarios {
   commands = "cp -r 1 old; echo Uno > 1/tmp; mv 1/tmp 1/index.md"
   check(each(Witness.all), chapters(1, 2), commands, chapters(1, 2)[1..] + [("old/quiz.md", quiz)])
 }
 
-test "and they stay if it was really renamed, even if they're then saved" with scenarios {
+test "files with the same bytes stay, even if saved, when the rest of their folder is renamed"
+    with scenarios {
   trade = "mv 1/index.md t; mv 2/index.md 1/index.md; mv t 2/index.md"
   saves = each("", "; cp 1/quiz.md .1; cp 2/quiz.md .2; mv .1 1/quiz.md; mv .2 2/quiz.md")
   check(each(Witness.all), chapters(1, 2), trade + saves, [
@@ -204,7 +205,7 @@ test "a link follows a renumbered folder, though one of its pages ends up at its
   check(each(watchers), linked_folders, commands, [("index.md", index)])
 }
 
-test "but it stays with a copy that was only just made, whether or not a scan saw that"
+test "a link to a folder stays with a copy that was only just made, whether or not a scan saw that"
     with scenarios {
   with_book([("index.md", "[g](guide/)"), ("guide/a.md", "a")], () => {
     process = start_command(each("book", "book --memory mem"))
@@ -215,7 +216,7 @@ test "but it stays with a copy that was only just made, whether or not a scan sa
   })
 }
 
-test "it's listed if its folder was removed, though one of its pages ends up at its old path"
+test "a link to a removed folder is listed, though one of its pages ends up at its old path"
     with scenarios {
   with_book(linked_folders.map(file => (file.0[..], file.1[..])), () => {
     process = start_command(each("book", "book --memory mem"))

@@ -107,7 +107,7 @@ test "no way of putting a new file in a page's place changes a link" with scenar
   })
 }
 
-test "nor does putting a new copy in a folder's place" with scenarios {
+test "putting a new copy in a folder's place changes no links" with scenarios {
   with_watcher(process => {
     write_file("book/next/style.md", style)
     write_file("book/next/logo.png", "")

@@ -178,7 +178,8 @@ test "a broken link is short once its page appears, and follows it from then on"
   })
 }
 
-test "so is one whose own page moves at the same time" with scenarios {
+test "a broken link is short once its page appears, even if its own page moves at the same time"
+    with scenarios {
   (path, repaired, exit_code) = each(("a", "../a", 0), ("a/.", "../a", 0), ("a/", "../a/", 3))
   with_book([("index.md", "")], () => {
     write_file("book/index.md", "[a]({path})")
@@ -198,7 +199,8 @@ test "a link whose file leaves is listed, though it now reads as a short link" w
   ])
 }
 
-test "but only once, and then it's a link to the page" with scenarios {
+test "a link whose file leaves is listed only once, and is then a short link to the page"
+    with scenarios {
   with_book([("LICENSE", "a"), ("LICENSE.md", "b"), ("index.md", "[l](LICENSE)")], () => {
     give("rm LICENSE")
     expect run().exit_code == 3 and run().exit_code == 0
@@ -232,19 +234,20 @@ test "a short link gets its .md if a file or a folder takes its path" with scena
   }
 }
 
-test "but not if that's only part of a save" with scenarios {
+test "a short link stays short if a file takes its path only as part of a save" with scenarios {
   commands = each("mv a.md a; echo more > a.md; rm a", "echo more > a; mv a a.md")
   check(linked, commands, "[a](a#s)", [])
 }
 
-test "and it stays short if its page then moves into that folder" with scenarios {
+test "a short link stays short if its page moves into the folder that has taken its path"
+    with scenarios {
   check(linked, "echo c > a/c.png; mv a.md a/index.md", "[a](a/index#s)", [
     "moved a.md -> a/index.md",
     "repaired index.md:1: a#s -> a/index#s",
   ])
 }
 
-test "a writer who never pauses doesn't hold that repair up" with scenarios {
+test "a writer who never pauses doesn't keep a short link from getting its .md" with scenarios {
   with_book(linked, () => {
     _ = start_command("book")
     scenarios.wait(2s)
@@ -360,7 +363,7 @@ fn exists(path: Str) -> Bool {
   io.Folder.open_to_read("book").exists(path) catch _ { false }
 }
 
-// The ticket's rule, by the disk.
+// README.md's rule for what a short link reaches, by the disk.
 fn reached_by(path: Str) -> Text {
   if exists(path) { path } else { "{path}.md" }
 }

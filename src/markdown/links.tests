@@ -2,7 +2,7 @@ fn links(page: Str) -> Text {
   find(page).map(link => page.bytes[link.span.start..link.span.end].utf8_lossy()).join("|")
 }
 
-test "inline links and pictures" {
+test "inline links and pictures are found" {
   expect links(`[a](a.md#x) ![b]( b.png "t)" ) [c](<c d.md> 't')`) == "a.md#x|b.png|c d.md"
   expect links(`[a](a(1).md) [b](b\).md) [c [d] \]](c.md (t))`) == `a(1).md|b\).md|c.md`
   expect links("# [a](a.md)\n> [b\n> c](\n> b.md\n> 't')") == "a.md|b.md"
@@ -73,7 +73,7 @@ test "a backtick that nothing closes hides neither a formula's end nor the code 
   expect links("$5 `[b](b.md)` [a](a.md) `") == "a.md"
 }
 
-test "definitions" {
+test "the links in reference definitions are found" {
   expect links("[a]: a.md\n  [b]:\n  <b c.md>\n  'title'\n[d](d.md)") == "a.md|b c.md|d.md"
   expect links("- [a]: a.md \"title\"\r\n") == "a.md"
   expect links("text\n[a]: a.md\n\n[b]: some words\n\n[^c]: Ibid.\n\n[d]:") == ""
@@ -135,12 +135,12 @@ test "a page of unclosed code spans is read in good time" {
   expect links("{"\\`` ".repeat(200_000)}[a](a.md)") == "a.md"
 }
 
-test "so is a deep list that's followed by many blank lines" {
+test "a deep list that's followed by many blank lines is read in good time" {
   expect links("{"- ".repeat(200_000)}a{"\n".repeat(200_000)}[a](a.md)") == "a.md"
 }
 
 // At this size, time that grows with the square of the page is far beyond a test's limit.
-test "so is a long run of anything that opens, whatever follows it" {
+test "a long run of anything that opens is read in good time, whatever follows it" {
   opener = each(
     "\\`` ",
     "- ",
