@@ -209,6 +209,15 @@ def hand_a_page_over_and_renumber():
         assert code == 0 and "/x.md" not in log and Path("book/index.md").read_text() == index
 
 
+def save_in_a_renamed_folder():
+    if subprocess.check_output(["stat", "-c", "%W", "."]) == b"0\n":
+        return  # This takes birth times.
+    begin({"index.md": "[a](guide/a.md)", "guide/a.md": "A"})
+    give("mv guide manual; cd manual; echo B > tmp1; mv a.md a.md~; mv tmp1 a.md; rm a.md~")
+    log = "moved guide -> manual\nrepaired index.md:1: guide/a.md -> manual/a.md\n"
+    assert run() == (0, log + "checked 2 pages\n")
+
+
 def renumber_a_large_book_by_hand():
     """One renumbering has 5,000 moves. One page links to all of them, and each other to two."""
     count = 5000
@@ -288,6 +297,7 @@ write_to_a_colleagues_page()
 renumber_by_hand()
 renumber_folders_with_files_alike()
 hand_a_page_over_and_renumber()
+save_in_a_renamed_folder()
 renumber_a_large_book_by_hand()
 leave_the_ending_off()
 move_a_folder_in_a_large_book_of_short_links()

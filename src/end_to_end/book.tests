@@ -131,7 +131,7 @@ fn without_count(printed: Str, verb: Str) -> Text {
 pub type Witness = next_run | watcher | watcher_with_memory
 
 // `log` is all that a witness printed but its count of pages.
-pub data Report { log: Text, warnings: Text }
+pub data Report { log: Text, warnings: Text = "" }
 
 pub fn Witness.is_watching(self) -> Bool { self is not :next_run }
 pub fn Witness.has_memory(self) -> Bool { self is not :watcher }

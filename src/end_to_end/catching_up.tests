@@ -1,12 +1,13 @@
 // These tests run the real main with a memory, on a simulated machine. Its disk has no birth times,
 // so test/memory.py has the cases in which a file is both moved and edited.
+import codec
 import file_details
 import io
 import sim
 import server/scenarios {
   CommandResult, HostProcess, read_file, run_command, start_command, write_file,
 }
-import ./book { cut_run_short, give, log, page, run, watch_with_memory, with_book }
+import ./book { cut_run_short, give, log, page, run, watch_with_memory, with_book, with_files }
 
 const handbook: List<(Str, Str)> = [
   ("index.md", "[Setup](setup.md#linux) [Guide](guide/)"),
@@ -339,6 +340,44 @@ test "a page that has left is found when it appears in a later run" with scenari
 
     give("{each("cp", "mv")} ../setup.md guide/setup.md")
     expect run() == CommandResult { stdout: "{setup_moved}checked 3 pages\n" }
+  })
+}
+
+// What an earlier version remembered of the book below, once old.md had left it, in base64.
+const earlier_memory = """
+  cmVsaW5rJ3MgbWVtb3J5CoceA4JqLHt3fgOH4Zg900ovaGVyZS9ib29rAYIFB4OmBwFoQWeEfFPMg96drOHA9/zghHkGBQfN
+  hIOmYhuPM4VrG4NFfDsKAQHgRmcvay5tZIR8U8yD3p2s4cG1tVggglTDKakoUPbVOd03b0gW7idkUX2l4CNVFK9DMWRIDXrg
+  hHkGBQfNhIOmYhuPM4VrG4NFfDsLAAHgSGluZGV4Lm1khHxTzIPenazhwbW1WCBMwAjeJO2GukZrCEzSExRpV7eKC1hVwPzn
+  /rEnede58uCEeQYFB82Eg6ZiG48zhWsbhEV8OwwAAeBIc2V0dXAubWSEfFPMg96drOHBtbVYIHATr0xC/kOAKp6LCv/E9SH8
+  0SYWBWmWn7LsCeG3xCKx4IR5BgUHzYSDpmIbjzOFaxuBRXw7CAAB4KEFJHNrhbiVHaCxyaEK/AG3MyI59GEEjfGTKLqxyWfu
+  EfABAAALgmqXI+ZhSGluZGV4Lm1kAEhpbmRleC5tZEhpbmRleC5tZEhpbmRleC5tZEtPbGQgW0hvbWVdKEBgYGBGb2xkLm1k
+  YGJGb2xkLm1khHxTzIPenazhwbW1WCAg+o74JHwpHAfXhv2q/NNVVeJ2Dw0drkuE8nkEweXIo+CEeQYFB82Eg6ZiG48zhWsb
+  gkV8OwkAAeCjBSRza4W4lR2gsclgYGBgRmcvay5tZKIK/AG3MyI59GEEjfGTKLqxyWfuEfABAQEEgmqXI+ZhRXNldHVwAEhz
+  ZXR1cC5tZEhzZXR1cC5tZEVzZXR1cERbYV0oQAEAAA+Capcj5mFGb2xkLm1kAEZvbGQubWRGb2xkLm1kRm9sZC5tZEYpIFti
+  XShAYGBgSGluZGV4Lm1kYGBgYEhzZXR1cC5tZK/1cqH3W+zG63eBR2/PZ9pmS81RTr6xuxlpx5QReAw6
+  """
+
+test "a page that has left is found with a memory that an earlier version wrote" with scenarios {
+  files: List<(Str, Str)> = [
+    ("setup.md", "Setup"),
+    ("old.md", "Old [Home](index.md)"),
+    ("g/k.md", "k"),
+    ("index.md", "[a](setup) [b](old.md)"),
+  ]
+  with_files(files, () => {
+    write_file("mem", codec.from_base64(earlier_memory) else panic("it isn't base64"))
+    give("mv old.md ../old.md; mv ../old.md g/new.md; mv setup.md g/setup.md")
+    expect run() == CommandResult {
+      stdout: """
+        moved old.md -> g/new.md
+        moved setup.md -> g/setup.md
+        repaired g/new.md:1: index.md -> ../index.md
+        repaired index.md:1: setup -> g/setup
+        repaired index.md:1: old.md -> g/new.md
+        checked 4 pages
+
+        """,
+    }
   })
 }
 

@@ -37,6 +37,28 @@ test "files with the same bytes go where the rest of their folders were copied" 
   check(each(with_memory), chapters(1, 2), commands, chapters(2, 3))
 }
 
+test "short links into folders that are renumbered by copying are repaired, and none inside them"
+    with scenarios {
+  files: List<(Str, Str)> = [
+    ("1/index.md", "One [q](quiz)"),
+    ("1/quiz.md", "Q"),
+    ("2/index.md", "Two [q](quiz)"),
+    ("2/quiz.md", "Q"),
+    ("index.md", "[a](1/quiz#top) [b](2/)"),
+  ]
+  with_book(files, () => {
+    report = each(with_memory).observe(() => give("cp -r 2 3; rm 2; cp -r 1 2; rm 1"))
+    expect report.log == """
+      moved 1 -> 2
+      moved 2 -> 3
+      repaired index.md:1: 1/quiz#top -> 2/quiz#top
+      repaired index.md:1: 2/ -> 3/
+
+      """
+    expect report.warnings == "" and page("index.md") == "[a](2/quiz#top) [b](3/)"
+  })
+}
+
 test "files with the same bytes stay if the rest of their folder was only saved" with scenarios {
   commands = "cp -r 1 old; echo Uno > 1/tmp; mv 1/tmp 1/index.md"
   check(each(Witness.all), chapters(1, 2), commands, chapters(1, 2)[1..] + [("old/quiz.md", quiz)])

@@ -1,7 +1,7 @@
 // An editor's save, under a watcher, isn't a move.
 import io
 import server/scenarios { write_file }
-import ./book { book_folder, log, move, page, with_watcher_of }
+import ./book { Report, Witness, book_folder, give, log, move, page, with_book, with_watcher_of }
 import ./sample { index, setup, style, with_two_targets, with_watcher }
 
 test "a save changes no links, whatever its backup is called" with scenarios {
@@ -207,5 +207,15 @@ test "links end at a file's new name, whatever its kind, and however it's then s
     scenarios.wait(100ms)
     if temporary != name { move(temporary, name) }
     expect not log(process).contains("broken") and page("index.md") == "[a]({name})"
+  })
+}
+
+// A run needs birth times to know this folder, so test/memory.py has the case that isn't seen.
+test "a page that's saved in a folder that was just renamed has only moved with it" with scenarios {
+  with_book([("index.md", "[a](guide/a.md)"), ("guide/a.md", "A")], () => {
+    save = "echo B > @tmp1; mv @a.md @a.md~; mv @tmp1 @a.md; rm @a.md~".replace("@", "manual/")
+    expect each(Witness.watcher, :watcher_with_memory)
+        .observe(() => give("mv guide manual; {save}"))
+      == Report { log: "moved guide -> manual\nrepaired index.md:1: guide/a.md -> manual/a.md\n" }
   })
 }

@@ -1,6 +1,6 @@
 // What's repaired in formulas, notes, tables and HTML, and what's left alone there.
 import server/scenarios
-import ./book { log, move, page, with_watcher_of }
+import ./book { Report, Witness, give, log, move, page, with_book, with_watcher_of }
 
 test "a moved page's formulas and expressions are neither changed nor listed" with scenarios {
   text = "$f[x](y)$ <img src=\{logo}> [Home](@index.md) [Later](@later.md)\n\n$$\nE[X](t)\n$$\n"
@@ -114,5 +114,43 @@ test "a link in a table is repaired, whatever the cells beside it hold" with sce
     repairs = [3, 4, 5].map(line => "repaired index.md:{line}: t.md -> u.md\n").join("")
     expect log(process) == "moved t.md -> u.md\n{repairs}"
     expect page("index.md") == text.replace("@", "u.md")
+  })
+}
+
+test "a repair keeps a byte order mark, CR LF, angle brackets and a title" with scenarios {
+  text = "\u{feff}# Top\r\n[a](<@#menu> \"Tea\")\r\n"
+  (name, repaired) = ("café & tea.md", "g/café%20%26%20tea.md")
+  with_book([("index.md", text.replace("@", name)), (name, ""), ("g/.keep", "")], () => {
+    expect each(Witness.all).observe(() => give("mv café␣&␣tea.md g/café␣&␣tea.md")) == Report {
+      log: "moved {name} -> g/{name}\nrepaired index.md:2: {name}#menu -> {repaired}#menu\n",
+    }
+
+    expect page("index.md") == text.replace("@", repaired)
+  })
+}
+
+test "a short link in a table's HTML and a picture in a note's figure are repaired" with scenarios {
+  text = """
+    | A | B |
+    |-|-|
+    | ` | <a href="@setup#x">s</a> ` |
+
+    !!! note
+
+        <figure markdown>
+        ![a](@a.png) `[b](a.png)`
+        </figure>
+    """
+  others: List<(Str, Str)> = [("setup.md", "Setup"), ("a.png", "png"), ("g/.keep", "")]
+  with_book([("index.md", text.replace("@", ""))] + others, () => {
+    report = each(Witness.all).observe(() => give("mv setup.md g/setup.md; mv a.png g/a.png"))
+    expect report.log == """
+      moved a.png -> g/a.png
+      moved setup.md -> g/setup.md
+      repaired index.md:3: setup#x -> g/setup#x
+      repaired index.md:8: a.png -> g/a.png
+
+      """
+    expect report.warnings == "" and page("index.md") == text.replace("@", "g/")
   })
 }
