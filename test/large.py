@@ -1,14 +1,14 @@
 #!/usr/bin/env python3
-"""Tries the built program, $PROGRAM, on a large handbook, with a busy writer and lost events."""
+"""Tries the built program on a large handbook, with a busy writer and lost events."""
 import glob
 import os
 import random
 import re
-import signal
-import subprocess
 import sys
 import threading
 import time
+
+from helpers import held_up, read, running, wait_for, write
 
 PAGES = int(sys.argv[1]) if len(sys.argv) > 1 else 2000
 LINKS_PER_PAGE = 10
@@ -27,22 +27,11 @@ def text_of(number):
     )
 
 
-def read(path):
-    with open(path) as file:
-        return file.read()
-
-
 def is_right(number):
     """A link that still works is left alone, even if there's now a shorter way."""
     folder = os.path.dirname(paths[number])
     shortest = lambda match: f"({os.path.relpath(os.path.join(folder, match[1]), folder)}#"
     return re.sub(r"\((.*)#", shortest, read(paths[number])) == text_of(number)
-
-
-def write(path, text, mode="w"):
-    os.makedirs(os.path.dirname(path), exist_ok=True)
-    with open(path, mode) as file:
-        file.write(text)
 
 
 def move(source, target):
@@ -53,13 +42,8 @@ def move(source, target):
             paths[number] = target + path[len(source):]
 
 
-def wait_for(what, is_done):
-    started = time.monotonic()
-    while not is_done():
-        assert watcher.poll() is None, "the watcher has ended"
-        assert time.monotonic() - started < 120, f"still waiting: {what}"
-        time.sleep(0.05)
-    print(f"{what}: {time.monotonic() - started:.1f} s", flush=True)
+def time_until(what, is_done):
+    print(f"{what}: {wait_for(what, is_done, seconds=120, watcher=watcher):.1f} s", flush=True)
 
 
 def wait_for_repairs(what):
@@ -70,7 +54,7 @@ def wait_for_repairs(what):
             waiting.pop()
         return not waiting
 
-    wait_for(what, is_done)
+    time_until(what, is_done)
 
 
 def move_a_folder():
@@ -86,15 +70,14 @@ def move_pages_during_repairs():
 
 
 def move_while_events_are_lost():
-    watcher.send_signal(signal.SIGSTOP)
-    for _ in range(min(int(read("/proc/sys/fs/inotify/max_queued_events")), 100_000) // 2):
-        write("docs/noise", "x")
-        os.remove("docs/noise")
-    first, second = paths[1], paths[2]
-    for source, target in [(first, "docs/spare.md"), (second, first), ("docs/spare.md", second)]:
-        move(source, target)
-    move("docs/part3/chapter3", "docs/chapter3")
-    watcher.send_signal(signal.SIGCONT)
+    with held_up(watcher):
+        for _ in range(min(int(read("/proc/sys/fs/inotify/max_queued_events")), 100_000) // 2):
+            write("docs/noise", "x")
+            os.remove("docs/noise")
+        first, second, spare = paths[1], paths[2], "docs/spare.md"
+        for source, target in [(first, spare), (second, first), (spare, second)]:
+            move(source, target)
+        move("docs/part3/chapter3", "docs/chapter3")
     wait_for_repairs("moves while events were lost")
 
 
@@ -113,7 +96,7 @@ def move_while_a_writer_appends():
         time.sleep(0.5)
     stop.set()
     writer.join()
-    wait_for("a busy page", lambda: read("docs/diary.md").startswith("[topic](topic5.md)\n"))
+    time_until("a busy page", lambda: read("docs/diary.md").startswith("[topic](topic5.md)\n"))
 
     # If both versions of the page were edited during a swap, one is kept beside it (see NOTES.md).
     versions = ["docs/diary.md"] + glob.glob("docs/.relink-*-diary.md")
@@ -126,16 +109,11 @@ for number, path in enumerate(paths):
 write("docs/topic0.md", "")
 write("docs/diary.md", "[topic](topic0.md)\n")
 
-with open("log", "w") as log:
-    watcher = subprocess.Popen([os.environ["PROGRAM"], "docs", "--wait", "200ms"], stdout=log)
-try:
-    wait_for("the first scan", lambda: f"watching {PAGES + 2:,} pages" in read("log"))
+with open("log", "w") as log, running("docs", "--wait", "200ms", stdout=log) as watcher:
+    time_until("the first scan", lambda: f"watching {PAGES + 2:,} pages" in read("log"))
     move_a_folder()
     move_pages_during_repairs()
     move_while_events_are_lost()
     move_while_a_writer_appends()
     assert "broken" not in read("log")
     print(re.search(r"VmHWM.*", read(f"/proc/{watcher.pid}/status"))[0])
-finally:
-    watcher.kill()
-    watcher.wait()

@@ -1,17 +1,17 @@
 #!/usr/bin/env python3
-"""Tries the built program, $PROGRAM, with a memory, on a real disk."""
-import contextlib
+"""Tries the built program with a memory, on a real disk."""
 import os
 import re
 import shutil
-import subprocess
+import sys
 import tempfile
 import time
 from pathlib import Path
 
-PROGRAM = os.path.abspath(os.environ["PROGRAM"])
+from helpers import finish, has_birth_times, run_to_end, running, shell, write_files
+
 HERE = os.getcwd()
-WATCH = [PROGRAM, "book", "--memory", "mem"]
+WATCH = ["book", "--memory", "mem"]
 HANDBOOK = {
     "index.md": "[Setup](setup.md#linux) [Guide](guide/)",
     "setup.md": "[Home](index.md) ![s](img/s.png)",
@@ -33,44 +33,31 @@ RENUMBERED = "![one](2.png) ![two](3.png)"
 
 
 def run():
-    done = subprocess.run(WATCH + ["--once"], stdout=subprocess.PIPE, text=True, timeout=120)
+    done = run_to_end(*WATCH, "--once")
+    sys.stderr.write(done.stderr)
     return done.returncode, done.stdout
 
 
 def give(commands):
-    subprocess.run(["sh", "-ec", commands], cwd="book", check=True)
+    shell(commands, "book")
 
 
 def begin(files):
     os.chdir(tempfile.mkdtemp(dir=HERE))
-    for name, text in files.items():
-        Path("book", name).parent.mkdir(parents=True, exist_ok=True)
-        Path("book", name).write_text(text)
+    write_files("book", files)
     assert run()[0] == 0
 
 
-@contextlib.contextmanager
-def running(command, until):
-    """Waits for a line that begins with `until`, and ends the process with SIGKILL."""
-    with subprocess.Popen(command, stdout=subprocess.PIPE, text=True) as process:
-        try:
-            assert any(line.startswith(until) for line in process.stdout)
-            yield process
-        finally:
-            process.kill()
-
-
 def log_while_watching(commands):
-    with running(WATCH, "watching") as watcher:
+    with running(*WATCH, until="watching") as watcher:
         give(commands)
-        watcher.terminate()
-        return watcher.stdout.read()
+        return finish(watcher)
 
 
 def move_and_edit():
     begin(HANDBOOK)
-    if subprocess.check_output(["stat", "-c", "%W", "book"]) == b"0\n":
-        return  # This takes birth times.
+    if not has_birth_times():
+        return
     give("mv setup.md guide/; echo more >> guide/setup.md")
     assert run() == (0, SETUP_MOVED + "checked 3 pages\n")
     assert run() == (0, "checked 3 pages\n")
@@ -104,12 +91,12 @@ def copy_and_remove():
 def use_another_folder():
     begin({"README.md": "R", "docs/index.md": "[r](../README.md)"})
     before = Path("mem").stat()
-    inner = subprocess.run([PROGRAM, "book/docs", "--memory", "mem", "--once"], capture_output=True)
-    assert inner.returncode == 1 and b"above" in inner.stderr
+    inner = run_to_end("book/docs", "--memory", "mem", "--once")
+    assert inner.returncode == 1 and "above" in inner.stderr
     assert (Path("mem").stat().st_ino, Path("mem").stat().st_mtime) == (before.st_ino, before.st_mtime)
 
     # One of the new folders is likely to get the inode that book had.
-    subprocess.run(["sh", "-ec", "cp -r book copy; rm -r book; mv copy book"], check=True)
+    shell("cp -r book copy; rm -r book; mv copy book")
     give("mkdir 1 2 3 4 5; mv README.md home.md")
     assert run()[0] == 0 and Path("book/docs/index.md").read_text() == "[r](../home.md)"
 
@@ -117,7 +104,7 @@ def use_another_folder():
 def kill_during_repairs():
     begin(ALBUM | {f"{n}.md": ALBUM["index.md"] for n in range(1999)})
     give("mv 2.png 3.png; mv 1.png 2.png")
-    with running(WATCH + ["--once"], "repaired"):
+    with running(*WATCH, "--once", until="repaired"):
         pass
     assert run()[0] == 0
     assert [page.read_text() for page in Path("book").glob("[!.]*.md")] == [RENUMBERED] * 2000
@@ -130,8 +117,7 @@ def write_to_a_colleagues_page():
     begin({"a.md": "a", "index.md": "[a](a.md)", "mine.md": "[a](a.md)"})
     give("chown 1001 index.md; chmod 664 index.md; mv a.md b.md")
     with open("book/index.md", "a") as page:
-        command = ["setpriv", "--bounding-set", "-lease", *WATCH, "--once"]
-        done = subprocess.run(command, capture_output=True, text=True, timeout=120)
+        done = run_to_end(*WATCH, "--once", under=["setpriv", "--bounding-set", "-lease"])
         page.write("New text")
     assert Path("book/index.md").read_text() == "[a](a.md)New text"
     assert done.returncode == 3 and "can't repair index.md yet" in done.stderr
@@ -195,8 +181,8 @@ def renumber_folders_with_files_alike():
 
 
 def hand_a_page_over_and_renumber():
-    if subprocess.check_output(["stat", "-c", "%W", "."]) == b"0\n":
-        return  # This takes birth times.
+    if not has_birth_times():
+        return
     files = {"1/index.md": "One", "2/index.md": "Two", "2/x.md": "x", "index.md": "[a](1/) [b](2/)"}
     for commands, index in [
         ("mv 2/x.md 1/; mv 2 3; mv 1 2", "[a](2/) [b](3/)"),
@@ -210,8 +196,8 @@ def hand_a_page_over_and_renumber():
 
 
 def save_in_a_renamed_folder():
-    if subprocess.check_output(["stat", "-c", "%W", "."]) == b"0\n":
-        return  # This takes birth times.
+    if not has_birth_times():
+        return
     begin({"index.md": "[a](guide/a.md)", "guide/a.md": "A"})
     give("mv guide manual; cd manual; echo B > tmp1; mv a.md a.md~; mv tmp1 a.md; rm a.md~")
     log = "moved guide -> manual\nrepaired index.md:1: guide/a.md -> manual/a.md\n"
@@ -273,9 +259,9 @@ def start_with_nothing_changed():
         targets = [(n * 31 + k * 977) % 20_000 for k in range(10)]
         return "".join(f"{'Some words. ' * 9}[{k}](../part{k % 100}/{k}.md#s)\n" for k in targets)
 
-    def start(command):
+    def start(arguments):
         started = time.monotonic()
-        with running(command, "watching 20,000 pages") as watcher:
+        with running(*arguments, until="watching 20,000 pages") as watcher:
             seconds = time.monotonic() - started
             return seconds, int(re.search(r"\d+", Path(f"/proc/{watcher.pid}/io").read_text())[0])
 
@@ -283,7 +269,7 @@ def start_with_nothing_changed():
     begin({f"part{n % 100}/{n}.md": text_of(n) for n in range(20_000)})
     give(f"truncate -s {picture_size} large.png")
     run()
-    starts = [(start([PROGRAM, "book"]), start(WATCH)) for _ in range(3)]
+    starts = [(start(["book"]), start(WATCH)) for _ in range(3)]
     (plain, _), (remembering, bytes_read) = map(min, zip(*starts))
     print(f"a start takes {plain:.2f} s, or {remembering:.2f} s with a memory")
     assert remembering <= 2 * plain and bytes_read < picture_size

@@ -1,15 +1,15 @@
 #!/usr/bin/env python3
-"""Renames files as quickly as a script can under the built program, $PROGRAM, on a real disk."""
+"""Renames files as quickly as a script can under the built program, on a real disk."""
 import os
 import random
-import subprocess
 import sys
 import tempfile
 import time
 from concurrent.futures import ThreadPoolExecutor
 from pathlib import Path
 
-PROGRAM = os.path.abspath(os.environ["PROGRAM"])
+from helpers import finish, read, running, write_files
+
 RUNS = int(sys.argv[1]) if len(sys.argv) > 1 else 80
 
 # The files, the targets of index.md's links, and the steps. A step with one name makes a folder.
@@ -61,25 +61,16 @@ def play(script, seed):
     rng = random.Random(seed)
     with tempfile.TemporaryDirectory(dir=".") as folder:
         book = Path(folder)
-        for name in files:
-            (book / name).parent.mkdir(parents=True, exist_ok=True)
-            (book / name).write_text(name)
-        (book / "index.md").write_text(index_of(targets))
+        write_files(book, {name: name for name in files} | {"index.md": index_of(targets)})
+        with running(folder, "--wait", "200ms", until="watching") as watcher:
+            for step in map(str.split, steps):
+                (os.mkdir if len(step) == 1 else os.rename)(*(book / name for name in step))
+                targets = [after(step, target) for target in targets]
+                if rng.random() < 0.5:
+                    time.sleep(rng.uniform(0, 0.002))
+            log = finish(watcher)
 
-        command = [PROGRAM, folder, "--wait", "200ms"]
-        with subprocess.Popen(command, stdout=subprocess.PIPE, text=True) as watcher:
-            try:
-                watcher.stdout.readline()
-                for step in map(str.split, steps):
-                    (os.mkdir if len(step) == 1 else os.rename)(*(book / name for name in step))
-                    targets = [after(step, target) for target in targets]
-                    if rng.random() < 0.5:
-                        time.sleep(rng.uniform(0, 0.002))
-            finally:
-                watcher.terminate()  # It first finishes the moves that it has seen.
-            log = watcher.stdout.read()
-
-        text = (book / "index.md").read_text()
+        text = read(book / "index.md")
         if text != index_of(targets) or "broken" in log:
             return f"{script}, seed {seed}: {text} should be {index_of(targets)}\n{log}"
 
