@@ -1,5 +1,6 @@
 // Finds remembered files and folders in the tree as it is now, with no reports to go by.
 import io
+import ./pairs { Pairs }
 import ./routes { name_of }
 import ./tracker { Identity }
 import ./twins
@@ -38,17 +39,6 @@ pub fn Marks.is_like(self, known: Marks) -> Bool {
     or (@content is :nothing and known.content is :nothing and not @identity.is_folder)
 }
 
-type Pairs { paths: Map<Text, Text> = Map(), origins: Map<Text, Text> = Map() }
-  // No file is taken for two.
-  claim every origin, path in @paths { @origins.get(path) == origin }
-
-// The first answer for an origin, or for a path, is the one that counts.
-fn Pairs.add(edit self, origin: Str, path: Str) {
-  if @paths.has(origin) or @origins.has(path) { return }
-  @paths[origin] = path
-  @origins[path] = origin
-}
-
 // Returns the path of each of the `known` that's found among the `present`. Those that were `seen`
 // to end up somewhere are taken as given, unless they only seem to have stayed as their folders
 // were copied. The `departed` left before the others did.
@@ -69,7 +59,7 @@ pub fn find(
   }
 
   var paths = find_folders(known, present, given, pairs.paths)
-  pairs.keep_saved(old_names(known, present, given, paths))
+  keep_saved(edit pairs, old_names(known, present, given, paths))
   for origin, path in pairs.paths { paths[origin] = path }
   paths
 }
@@ -103,8 +93,8 @@ fn folders_by_identity(files: Files) -> Map<Identity, Text> {
 }
 
 fn find_files(known: Files, present: Files, seen: Map<Text, Text>) -> Pairs {
-  var pairs = Pairs {}
-  pairs.add_same_files(known, present, seen, marks => marks.content is not :unknown)
+  var pairs = Pairs()
+  add_same_files(edit pairs, known, present, seen, marks => marks.content is not :unknown)
   for origin, marks in known {
     if present.get(origin)?.has_bytes_of(marks) == true { pairs.add(origin, origin) }
   }
@@ -113,15 +103,15 @@ fn find_files(known: Files, present: Files, seen: Map<Text, Text>) -> Pairs {
   // overwrote.
   var candidates = copy present
   candidates.retain((path, marks) => not (known.get(path) is some(own) and marks.has_bytes_of(own)))
-  pairs.add_alike(known, candidates, marks => marks.digests(), marks => marks.digests())
+  add_alike(edit pairs, known, candidates, marks => marks.digests(), marks => marks.digests())
 
   // These come last, since a file that was only half written may have become a copy of another.
-  pairs.add_same_files(known, present, seen, marks => marks.content is :unknown)
+  add_same_files(edit pairs, known, present, seen, marks => marks.content is :unknown)
   pairs
 }
 
-fn Pairs.add_same_files(
-  edit self,
+fn add_same_files(
+  edit pairs: Pairs,
   known: Files,
   present: Files,
   seen: Map<Text, Text>,
@@ -129,16 +119,17 @@ fn Pairs.add_same_files(
 ) {
   for origin, marks in known {
     if marks.identity.is_folder or not is_sought(marks) { continue }
-    if seen.get(origin) is some(path) { @add(origin, path) }
+    if seen.get(origin) is some(path) { pairs.add(origin, path) }
   }
 
   // Hard links share an identity, so those that have stayed come first.
   for origin, marks in known {
     if marks.identity.is_folder or not is_sought(marks) { continue }
-    if present.get(origin)?.identity == marks.identity { @add(origin, origin) }
+    if present.get(origin)?.identity == marks.identity { pairs.add(origin, origin) }
   }
 
-  @add_alike(
+  add_alike(
+    edit pairs,
     known,
     present,
     marks => if is_sought(marks) { file_identities(marks) } else { [] },
@@ -154,8 +145,8 @@ fn file_identities(marks: Marks) -> List<Identity> {
 data Group { origins: List<Text> = [], paths: List<Text> = [] }
 
 // Pairs any two that alone share a key, or a key and a file name.
-fn Pairs.add_alike<K: Key + Copy>(
-  edit self,
+fn add_alike<K: Key + Copy>(
+  edit pairs: Pairs,
   known: Files,
   present: Files,
   keys_then: fn(Marks) -> List<K>,
@@ -163,7 +154,7 @@ fn Pairs.add_alike<K: Key + Copy>(
 ) {
   var groups = Map<(K, Text?), Group>()
   for origin, marks in known {
-    if @paths.has(origin) { continue }
+    if pairs.paths.has(origin) { continue }
     for key in keys_then(marks) {
       groups.get_or_insert((key, name_of(origin)), Group {}).origins.push(origin)
       groups.get_or_insert((key, none), Group {}).origins.push(origin)
@@ -171,7 +162,7 @@ fn Pairs.add_alike<K: Key + Copy>(
   }
 
   for path, marks in present {
-    if @origins.has(path) { continue }
+    if pairs.origins.has(path) { continue }
     for key in keys_now(marks) {
       groups.get_or_insert((key, name_of(path)), Group {}).paths.push(path)
       groups.get_or_insert((key, none), Group {}).paths.push(path)
@@ -179,7 +170,7 @@ fn Pairs.add_alike<K: Key + Copy>(
   }
 
   for _, group in groups {
-    if group.origins is [origin] and group.paths is [path] { @add(origin, path) }
+    if group.origins is [origin] and group.paths is [path] { pairs.add(origin, path) }
   }
 }
 
@@ -213,30 +204,29 @@ spec fn was_saved(origin: Text, names: [(Text, Text)], found: Pairs) -> Bool {
 }
 
 // A file whose old name holds one that no rule found was saved, and hasn't moved.
-fn Pairs.keep_saved(edit self, names: [(Text, Text)]) {
+fn keep_saved(edit pairs: Pairs, names: [(Text, Text)]) {
   claim every origin: Text {
-    if was_saved(origin, names, old self) { @paths.get(origin) == origin }
+    if was_saved(origin, names, old pairs) { pairs.paths.get(origin) == origin }
   }
 
-  found = copy self
+  found = copy pairs
   for at, (origin, name) in names {
     invariant every saved: Text {
       if was_saved(saved, names, found) {
-        @paths.get(saved) == saved or (not @origins.has(saved) and names[at..].has((saved, saved)))
+        pairs.paths.get(saved) == saved
+          or (not pairs.origins.has(saved) and names[at..].has((saved, saved)))
       }
     }
 
-    if found.origins.has(name) or @origins.has(name) or @paths.get(origin) == origin { continue }
-    @redirect(origin, name)
+    if found.origins.has(name) or pairs.origins.has(name) or pairs.paths.get(origin) == origin {
+      continue
+    }
+
+    pairs.put(origin, name)
   }
 
   // A save's backup is a new version of the one that it overwrote.
-  for (origin, name) in names { @add(origin, name) }
-}
-
-fn Pairs.redirect(edit self, origin: Str, path: Str) {
-  if @paths.swap_remove(origin) is some(backup) { @origins.swap_remove(backup) }
-  @add(origin, path)
+  for (origin, name) in names { pairs.add(origin, name) }
 }
 
 // `files` has the files that were found.

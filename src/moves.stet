@@ -4,99 +4,104 @@
 // and the queue can overflow. So the tracker's trail is checked against the disk, and a file that
 // isn't at the end of its trail is looked for by its identity.
 import ./names
+import ./pairs { Pairs }
 import ./renumberings { Renumberings }
 import ./routes { name_of, parent_of }
 import ./tracker { Identity, Tracker }
 import ./tree { Tree }
 
-// `paths` has the new path of each tracked file that's still in the tree, even if it didn't move.
+// `pairs` has the new path of each tracked file that's still in the tree, even if it didn't move.
+// The `merged` lead to paths that count as others', as a new version leads to its picture's.
 pub type Moves {
-  paths: Map<Text, Text>,
-  origins: Map<Text, Text>,
+  pairs: Pairs = Pairs(),
+  merged: Map<Text, Text> = Map(),
   gone: Set<Text> = Set(),
   pub readonly renumberings: Renumberings = Renumberings.of([]),
 }
 
 pub data Move { from: Text, to: Text }
 
-spec fn lead_into(paths: Map<Text, Text>, now: Tree) -> Bool {
-  every origin, path in paths { path == origin or now.entries.has(path) }
+spec fn lead_into(moves: Moves, now: Tree) -> Bool {
+  (every origin, path in moves.pairs.paths { path == origin or now.entries.has(path) })
+    and every origin, path in moves.merged { path == origin or now.entries.has(path) }
 }
 
 spec fn has_stayed(origin: Text, trails: Tracker, now: Tree) -> Bool {
-  trails.places.get(origin) == origin
+  trails.places.paths.get(origin) == origin
     and trails.identities.get(origin)?.is_folder == false
     and not now.is_folder(origin)
     and may_be_at(trails, origin, origin, now)
 }
 
-spec fn keep_what_stayed(paths: Map<Text, Text>, trails: Tracker, now: Tree) -> Bool {
+spec fn keep_what_stayed(moves: Moves, trails: Tracker, now: Tree) -> Bool {
   every origin: Text {
-    if has_stayed(origin, trails, now) { paths.get(origin) == origin }
+    if has_stayed(origin, trails, now) { moves.path_of(origin) == origin }
   }
 }
 
 // `unlisted` has files that left earlier, if their links haven't been listed as broken yet.
 pub fn decide(trails: Tracker, now: Tree, unlisted: [Text] = []) -> Moves {
   // Nothing moves to a name that the scan left out, such as a backup's.
-  claim lead_into(result.paths, now)
+  claim lead_into(result, now)
 
   // A file whose trail ends at its old name hasn't moved, wherever its backup is.
-  claim keep_what_stayed(result.paths, trails, now)
+  claim keep_what_stayed(result, trails, now)
 
-  var moves = Moves { paths: Map(), origins: Map() }
+  var moves = Moves {}
   paths_by_identity = Map.of_pairs(now.entries.map((path, entry) => (entry.identity, path)))
   prove every _, path in paths_by_identity { now.entries.has(path) }
 
   // Editors don't save folders, so for a folder the identity counts before the trail.
   for origin, identity in trails.identities {
-    invariant lead_into(moves.paths, now)
+    invariant lead_into(moves, now)
     invariant every name: Text {
-      if has_stayed(name, trails, now) { not moves.paths.has(name) and not moves.origins.has(name) }
+      if has_stayed(name, trails, now) {
+        not moves.pairs.paths.has(name) and not moves.pairs.origins.has(name)
+      }
     }
 
     path = paths_by_identity.get(identity) else continue
-    if identity.is_folder and now.is_folder(path) { moves.add(origin, path) }
+    if identity.is_folder and now.is_folder(path) { moves.pairs.add(origin, path) }
   }
 
-  for origin, place in trails.places {
-    invariant lead_into(moves.paths, now)
+  for origin, place in trails.places.paths {
+    invariant lead_into(moves, now)
     invariant every name: Text {
       if has_stayed(name, trails, now) {
         if _rest.has(name) {
-          not moves.paths.has(name) and not moves.origins.has(name)
+          not moves.pairs.paths.has(name) and not moves.pairs.origins.has(name)
         } else {
-          moves.paths.get(name) == name
+          moves.pairs.paths.get(name) == name
         }
       }
     }
 
-    if may_be_at(trails, origin, place, now) { moves.add(origin, place) }
+    if may_be_at(trails, origin, place, now) { moves.pairs.add(origin, place) }
   }
 
   for origin, _ in trails.identities {
-    invariant lead_into(moves.paths, now) and keep_what_stayed(moves.paths, trails, now)
+    invariant lead_into(moves, now) and keep_what_stayed(moves, trails, now)
 
-    if moves.paths.has(origin) { continue }
-    if may_be_at(trails, origin, origin, now) { moves.add(origin, origin) }
+    if moves.pairs.paths.has(origin) { continue }
+    if may_be_at(trails, origin, origin, now) { moves.pairs.add(origin, origin) }
     if trails.latest(origin) is some(latest) and paths_by_identity.get(latest) is some(path) {
-      moves.add(origin, path)
+      moves.pairs.add(origin, path)
     }
   }
 
   // A page that was saved unseen is still known by its name, if its folder was found.
   for origin, _ in trails.identities {
-    invariant lead_into(moves.paths, now) and keep_what_stayed(moves.paths, trails, now)
+    invariant lead_into(moves, now) and keep_what_stayed(moves, trails, now)
 
-    if moves.paths.has(origin) { continue }
+    if moves.pairs.paths.has(origin) { continue }
     path = moves.new_path(origin)
-    if may_be_at(trails, origin, path, now) { moves.add(origin, path) }
+    if may_be_at(trails, origin, path, now) { moves.pairs.add(origin, path) }
   }
 
   moves.keep_folders_of_saved_files(trails, trails.unlinked)
   moves.gone = Set.of(trails.identities.keys().filter(origin => moves.has_lost(origin, trails)))
   moves.gone.extend(unlisted)
-  moves.renumberings = renumberings_in(moves.paths)
+  moves.renumberings = Renumberings.of(moves.all())
   moves
 }
 
@@ -111,20 +116,18 @@ pub fn Moves.revise(
   now: Tree,
   unlinked: Set<Text>,
 ) -> Moves {
-  claim lead_into(result.paths, now)
+  claim lead_into(result, now)
 
-  var moves = Moves { paths: Map(), origins: Map() }
+  var moves = Moves {}
   for origin, path in found {
-    if not now.entries.has(path) { continue }
-    moves.paths[origin] = path
-    moves.origins[path] = origin
+    if now.entries.has(path) { moves.hand_over(origin, path) }
   }
 
   moves.keep_folders_of_saved_files(trails, unlinked)
   for origin in replaceable { moves.find_new_version(origin, now, unlinked) }
-  moves.gone =
-    Set.of((@paths.keys() + @gone.keys() + sought).filter(origin => not moves.paths.has(origin)))
-  moves.renumberings = renumberings_in(moves.paths)
+  known = @pairs.paths.keys() + @merged.keys() + @gone.keys() + sought
+  moves.gone = Set.of(known.filter(origin => moves.path_of(origin) is none))
+  moves.renumberings = Renumberings.of(moves.all())
   moves
 }
 
@@ -132,14 +135,15 @@ pub fn Moves.revise(
 // leads there too, since a link to that may just have been added.
 fn Moves.find_new_version(edit self, origin: Str, now: Tree, unlinked: Set<Text>) {
   path = @new_path(origin)
-  version = @origins.get(path) else return
-  if not unlinked.has(version) or not now.entries.has(path) { return }
-  @paths[origin] = path
-  @origins[path] = origin
+  version = @pairs.origins.get(path) else return
+  if unlinked.has(version) and now.entries.has(path) { @hand_over(origin, path) }
 }
 
-fn renumberings_in(paths: Map<Text, Text>) -> Renumberings {
-  Renumberings.of(paths.filter_map((from, to) => if from == to { none } else { Move { from, to } }))
+// The files that aren't at their old paths, even those that only went along with their folders.
+fn Moves.all(self) -> List<Move> { moves_in(@pairs.paths) + moves_in(@merged) }
+
+fn moves_in(paths: Map<Text, Text>) -> List<Move> {
+  paths.filter_map((from, to) => if from == to { none } else { Move { from, to } })
 }
 
 fn may_be_at(trails: Tracker, origin: Str, path: Str, now: Tree) -> Bool {
@@ -149,57 +153,59 @@ fn may_be_at(trails: Tracker, origin: Str, path: Str, now: Tree) -> Bool {
 // A file isn't lost if an unlinked one has its name, and for all we know was moved straight over
 // it.
 fn Moves.has_lost(self, origin: Str, trails: Tracker) -> Bool {
-  if @paths.has(origin) { return false }
-  other = @origins.get(@new_path(origin)) else return true
+  if @path_of(origin) is not none { return false }
+  other = @pairs.origins.get(@new_path(origin)) else return true
   trails.has_vanished(origin) or not trails.unlinked.has(other)
 }
 
-// The first answer for an origin, or for a path, is the one that counts.
-fn Moves.add(edit self, origin: Str, path: Str) {
-  if @paths.has(origin) or @origins.has(path) { return }
-  @paths[origin] = path
-  @origins[path] = origin
+// Any other file that has this path still leads there, but is no longer the one that's found there.
+fn Moves.hand_over(edit self, origin: Str, path: Str) {
+  if @pairs.origins.get(path) is some(holder) { @merged[holder] = path }
+  @merged.swap_remove(origin)
+  @pairs.put(origin, path)
 }
 
 // A folder's name has come back only if one of its files' names has, as when a generator puts a new
 // copy in its place. An empty folder of the same name doesn't undo a move, and nor does one that
 // was already in the tree.
 fn Moves.keep_folders_of_saved_files(edit self, trails: Tracker, unlinked: Set<Text>) {
-  claim every origin, path in @paths { path == origin or (old @paths).get(origin) == path }
-  claim every origin, path in old @paths {
-    if path == origin { @paths.get(origin) == origin }
+  claim every origin: Text {
+    @path_of(origin) == origin or @path_of(origin) == (old self).path_of(origin)
   }
 
-  var kept = Set<Text>()
-  for origin, path in @paths {
-    if origin == path and not unlinked.has(origin) and parent_of(path) is some(folder) {
-      kept.add(folder)
-    }
+  claim every origin: Text {
+    if (old self).path_of(origin) == origin { @path_of(origin) == origin }
   }
 
+  var kept = folders_of_unmoved(@pairs.paths, unlinked)
+  kept.add_all(folders_of_unmoved(@merged, unlinked))
   for innermost in kept.keys() {
     kept.extend(routes.ancestors_of(innermost).map(folder => copy folder))
   }
 
   kept.retain(folder => {
-    holder = @origins.get(folder) else return true
+    holder = @pairs.origins.get(folder) else return true
     holder == folder or trails.is_new_folder(holder)
   })
 
-  for folder in kept {
-    if @paths.get(folder) is some(path) and @origins.get(path) == folder {
-      @origins.swap_remove(path)
-    }
+  for folder in kept { @hand_over(folder, folder) }
+}
 
-    @paths[folder] = folder
-    @origins[folder] = folder
+fn folders_of_unmoved(paths: Map<Text, Text>, unlinked: Set<Text>) -> Set<Text> {
+  var folders = Set<Text>()
+  for origin, path in paths {
+    if origin == path and not unlinked.has(origin) and parent_of(path) is some(folder) {
+      folders.add(folder)
+    }
   }
+
+  folders
 }
 
 // Returns what `path` has become. What isn't tracked, or is gone, goes along with its folder.
 pub fn Moves.new_path(self, path: Str) -> Text {
-  claim if @paths.get(path) is some(moved) { result == moved }
-  claim if not @paths.has(path) { name_of(result) == name_of(path) }
+  claim if @path_of(path) is some(moved) { result == moved }
+  claim if @path_of(path) is none { name_of(result) == name_of(path) }
 
   var next: Str? = path
   while next is some(prefix) {
@@ -207,7 +213,7 @@ pub fn Moves.new_path(self, path: Str) -> Text {
       part == path or (path.starts_with(part) and path.get(part.size) == '/')
     }
 
-    if @paths.get(prefix) is some(moved) {
+    if @path_of(prefix) is some(moved) {
       below = path.trim_prefix(prefix)
       new = "{moved}{below}"
       prove if prefix != path { name_of(new) == name_of(path) } by {
@@ -231,7 +237,7 @@ pub fn Moves.own_new_path(self, path: Str) -> Text? {
 
 // True if the file that was at `path` is gone, and another has moved into its place.
 pub fn Moves.is_displaced(self, path: Str) -> Bool {
-  @gone.has(path) and @origins.has(@new_path(path))
+  @gone.has(path) and @pairs.origins.has(@new_path(path))
 }
 
 // Returns where the files that are gone would be, if nothing has their names.
@@ -240,19 +246,20 @@ pub fn Moves.gaps(self, now: Tree) -> List<Text> {
 }
 
 // Returns none if the file that was at `origin` wasn't found.
-pub fn Moves.path_of(self, origin: Str) -> Str? { try @paths.get(origin) }
+pub fn Moves.path_of(self, origin: Str) -> Str? {
+  if @pairs.paths.get(origin) is some(path) { return path }
+  try @merged.get(origin)
+}
 
 // Returns none if the file at `path` is new.
-pub fn Moves.origin_of(self, path: Str) -> Str? { try @origins.get(path) }
+pub fn Moves.origin_of(self, path: Str) -> Str? { try @pairs.origins.get(path) }
 
 // Leaves out the files that only went along with their folders, or are back at their old paths.
 pub fn Moves.list(self) -> List<Move> {
-  var listed = List<Move>()
-  for from, to in @paths {
-    folder = parent_of(from) else ""
-    carried = "{@new_path(folder)}{from.trim_prefix(folder)}"
-    if to != carried and to != from { listed.push(Move { from, to }) }
-  }
+  listed = @all().filter(move => {
+    folder = parent_of(move.from) else ""
+    move.to != "{@new_path(folder)}{move.from.trim_prefix(folder)}"
+  })
 
   listed.sorted_by(move => move.from[..])
 }

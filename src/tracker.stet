@@ -6,6 +6,7 @@
 import system
 import unix
 import ./names
+import ./pairs { Pairs }
 
 part proofs/saving
 
@@ -40,8 +41,7 @@ pub type Tracker {
   // The origins whose files were seen to become backups, or new versions of others.
   pub readonly superseded: Set<Text> = Set(),
   unidentified: Set<Text> = Set(),  // the origins that were saved, and may have a new successor
-  pub readonly places: Map<Text, Text>,  // by origin, for the files that are still in sight
-  pub readonly origins: Map<Text, Text>,  // the reverse
+  pub readonly places: Pairs,       // for the files that are still in sight
   vacancies: Map<Text, Vacancy> = Map(),
   exits: Map<Text, Exit> = Map(),  // by origin
   // The names of another kind that each file has left since it last had one of its first kind.
@@ -61,9 +61,6 @@ pub type Tracker {
   // If this hasn't changed, every file is still where it was, apart from unlinked ones.
   pub readonly disturbances: Int = 0,
 }
-  // No two files are ever thought to be in one place.
-  claim every origin, place in @places { @origins.get(place) == origin }
-  claim every place, origin in @origins { @places.get(origin) == place }
   // A page's save is never undone.
   claim every origin, _ in @stand_ins { not names.is_page(origin) }
 
@@ -74,14 +71,14 @@ pub fn Tracker.new(
   take newcomers: Map<Text, MonotonicTime> = Map(),
   take unlinked: Set<Text> = Set(),
 ) -> Tracker {
-  places = Map.of(identities.keys(), path => (path, path))
+  places = Pairs.unmoved(identities.keys())
   var owners = Map<Identity, Text>()
   for path, identity in identities {
     // Hard links share an identity, and it's the one with links that has to be recognized.
     if not (owners.has(identity) and unlinked.has(path)) { owners[identity] = path }
   }
 
-  Tracker { wait, identities, owners, newcomers, unlinked, places, origins: places }
+  Tracker { wait, identities, owners, newcomers, unlinked, places }
 }
 
 // Returns when no more names can come back, or none if there are none to wait for.
@@ -128,7 +125,7 @@ fn Tracker.has_expired(self, vacancy: Vacancy) -> Bool {
 
 // Returns the origin of the file that has this name, or has left it and would get it back.
 spec fn Tracker.holder_of(self, path: Str) -> Text? {
-  origin = @vacancies.get(path)?.origin else return try @origins.get(path)
+  origin = @vacancies.get(path)?.origin else return try @places.origins.get(path)
   is_on_detour = @detours.get(origin)?.has(path) == true and @exits.get(origin) != :out_of_sight
   if not @unlinked.has(origin) and (names.are_of_one_kind(origin, path) or is_on_detour) {
     origin
@@ -157,7 +154,7 @@ spec fn keeps_other_names(before: Tracker, after: Tracker, path: Str) -> Bool {
 // A file that's new to us may be a saved version of this one, but another tracked file isn't.
 pub fn Tracker.may_be(self, origin: Str, identity: Identity) -> Bool {
   if @identities.get(origin) == identity { return true }
-  if @unlinked.has(origin) and not @places.has(origin) { return false }
+  if @unlinked.has(origin) and not @places.paths.has(origin) { return false }
 
   // A successor is identified a moment late, and may be wrong, so a whole trail counts for more.
   if @lost_events_at is not none and @successor_owners.get(identity) is some(owner) {
@@ -234,7 +231,9 @@ fn Tracker.was_only_renamed(self, scanned: Map<Text, Identity>) -> Bool {
 
     // An unlinked file of any age may have been swapped in as a page's new version.
     is_version = @unlinked.has(owner) and @outdated.has(owner)
-    if is_version and @origins.get(path) is some(origin) and names.is_page(origin) { return false }
+    if is_version and @places.origins.get(path) is some(origin) and names.is_page(origin) {
+      return false
+    }
   }
 
   @identities.all((origin, identity) => {
@@ -253,8 +252,8 @@ fn Tracker.go_by_identities(edit self, scanned: Map<Text, Identity>) {
     if identity.is_folder or @unlinked.has(origin) { continue }
 
     // Hard links share an identity, so one that's at the end of its trail is left there.
-    is_claimed = @origins.get(path) is some(holder) and @identities[holder] == identity
-    is_placed = @places.get(origin) is some(place) and scanned.get(place) == identity
+    is_claimed = @places.origins.get(path) is some(holder) and @identities[holder] == identity
+    is_placed = @places.paths.get(origin) is some(place) and scanned.get(place) == identity
     if not is_claimed and not is_placed { @settle_at(origin, path) }
   }
 }
@@ -279,7 +278,9 @@ fn Tracker.note(
     :removed => {
       // A successor may be so new that the next file to be made gets its inode and its time.
       // But if the trail is only a guess, it may be another file that has gone.
-      if @origins.get(path) is some(origin) and @successors.has(origin) and not @unsure.has(path) {
+      if @places.origins.get(path) is some(origin)
+          and @successors.has(origin)
+          and not @unsure.has(path) {
         @disown(copy origin)
       }
 
@@ -308,7 +309,7 @@ fn Tracker.note(
     }
     // On a disk with no birth times, an edit changes a file's identity.
     :closed_after_write if not change.was_listed => {
-      if @origins.get(path) is some(origin) { @saved.add(origin) }
+      if @places.origins.get(path) is some(origin) { @saved.add(origin) }
       @note_save(path)
     }
     :written | :closed_after_write | :metadata_changed | :watch_ended | :unreadable => {}
@@ -317,26 +318,26 @@ fn Tracker.note(
 
 fn Tracker.put_aside(edit self, origin: Str, path: Str) {
   @set_aside[path] = origin
-  if not @places.has(origin) { @exits[origin] = :set_aside }
+  if not @places.paths.has(origin) { @exits[origin] = :set_aside }
 }
 
 // A file that was set aside is moving on. Unless a new file took its name, it wasn't a backup.
 fn Tracker.pick_up(edit self, origin: Str, now: MonotonicTime) -> Bool {
-  if @places.get(origin) is some(place) and not @stand_ins.has(origin) {
+  if @places.paths.get(origin) is some(place) and not @stand_ins.has(origin) {
     if @suspects.get(place) == false { return false }
 
     // If the unknown file that took its name was new after all, the scan will find it there.
     _ = @leave(copy place, now)
   }
 
-  if not @places.has(origin) { @exits[origin] = :out_of_sight }
+  if not @places.paths.has(origin) { @exits[origin] = :out_of_sight }
   if not @unlinked.has(origin) { @disturbances += 1 }
   true
 }
 
 // Records the file that a repair has put in the place of the page at `path`.
 pub fn Tracker.note_repair(edit self, path: Str, identity: Identity) {
-  origin = copy (@origins.get(path) else return)
+  origin = copy (@places.origins.get(path) else return)
   @forget_successor(origin)
   @outdated.swap_remove(origin)
   @identities[origin] = identity
@@ -346,7 +347,7 @@ pub fn Tracker.note_repair(edit self, path: Str, identity: Identity) {
 // Links mustn't follow the page's old file from now on, even if the new one is never seen.
 fn Tracker.note_new_file(edit self, path: Str) {
   if not names.is_ignored(path, false) { @has_new_file = true }
-  if @origins.get(path) is some(origin) { @disown(copy origin) }
+  if @places.origins.get(path) is some(origin) { @disown(copy origin) }
 }
 
 // Stops knowing a page by any file that it has been.
@@ -358,14 +359,14 @@ fn Tracker.disown(edit self, origin: Str) {
 }
 
 fn Tracker.note_save(edit self, path: Str) {
-  if @origins.get(path) is some(origin) { @unidentified.add(origin) }
+  if @places.origins.get(path) is some(origin) { @unidentified.add(origin) }
 }
 
 // Looks for each saved page's new file at the end of its trail, since another may have the path
 // where it was saved by now. One that has moved on again is looked for after the next batch.
 fn Tracker.identify_saved_files(edit self, identify: fn(Str) -> Identity?) {
   for origin in @unidentified.keys() {
-    if @places.get(origin) is some(place) and identify(place) is some(identity) {
+    if @places.paths.get(origin) is some(place) and identify(place) is some(identity) {
       @note_successor(origin, identity)
     }
   }
@@ -380,7 +381,7 @@ fn Tracker.note_successor(edit self, origin: Str, identity: Identity) {
   // A page that was seen to be saved takes the file from one that was found with it earlier, if
   // that was only a guess or can be looked for again.
   if @successor_owners.get(identity) is some(other) and other != origin {
-    if not @saved.has(origin) or (@saved.has(other) and not @places.has(other)) { return }
+    if not @saved.has(origin) or (@saved.has(other) and not @places.paths.has(other)) { return }
     @unidentified.add(other)
     @forget_successor(copy other)
   }
@@ -408,9 +409,9 @@ fn Tracker.is_suspect(self, path: Str) -> Bool {
 
 fn Tracker.vacate(edit self, path: Str, is_folder: Bool, now: MonotonicTime) -> Map<Text, Text> {
   claim if not is_folder {
-    if (old @origins).get(path) is some(origin) {
+    if (old @places.origins).get(path) is some(origin) {
       @vacancies.get(path) == Vacancy { origin, since: now }
-        and not @places.has(origin)
+        and not @places.paths.has(origin)
         and (@unlinked.has(origin) or @may_come_back(origin, path))
         and result.size == 1
         and result.get("") == origin
@@ -424,7 +425,7 @@ fn Tracker.vacate(edit self, path: Str, is_folder: Bool, now: MonotonicTime) -> 
   if is_folder {
     prefix = "{path}/"
     var inside = List<Text>()
-    for place, _ in @origins {
+    for place, _ in @places.origins {
       if place.starts_with(prefix) { inside.push(place) }
     }
 
@@ -439,8 +440,7 @@ fn Tracker.vacate(edit self, path: Str, is_folder: Bool, now: MonotonicTime) -> 
 
 // Returns the origin of the file that was at `place`.
 fn Tracker.leave(edit self, place: Str, now: MonotonicTime) -> Text? {
-  origin = try @origins.swap_remove(place)
-  @places.swap_remove(origin)
+  origin = try @places.vacate(place)
   @vacancies[place] = Vacancy { origin, since: now }
   @exits[origin] = :out_of_sight  // until the rest of the change is taken in
   if not names.are_of_one_kind(origin, place) { @detours.get_or_insert(origin, Set()).add(place) }
@@ -448,13 +448,10 @@ fn Tracker.leave(edit self, place: Str, now: MonotonicTime) -> Text? {
 }
 
 fn Tracker.settle_at(edit self, origin: Str, place: Str) {
-  claim @places.get(origin) == place
+  claim @places.paths.get(origin) == place
   claim keeps_other_names(old self, self, place)
 
-  if @places.get(origin) is some(previous) { @origins.swap_remove(previous) }
-  if @origins.get(place) is some(replaced) { @places.swap_remove(replaced) }
-  @places[origin] = place
-  @origins[place] = origin
+  @places.put(origin, place)
   @vacancies.swap_remove(place)
   @exits.swap_remove(origin)
   if names.are_of_one_kind(origin, place) { @detours.swap_remove(origin) }
@@ -474,7 +471,7 @@ fn Tracker.finish_rename(
       and (old self).may_come_back(origin, departure.from)
       and departure.carried.get("") == origin
       and (every below, _ in departure.carried { below == "" })
-      and not (old @places).has(origin)
+      and not (old @places.paths).has(origin)
       and not is_folder
       and to != departure.from
       and not names.is_draft(departure.from)
@@ -494,7 +491,7 @@ fn Tracker.finish_rename(
       and not names.is_draft(to)
       and (old self).is_in_time(to)
       and (old self).holder_of(to) is some(origin) {
-    @origins.get(to) == origin
+    @places.origins.get(to) == origin
   }
 
   previous = @overwrite.take()
@@ -551,13 +548,13 @@ fn Tracker.follow_move(
 ) {
   claim if departure.carried.get("") is some(origin)
       and (every below, _ in departure.carried { below == "" })
-      and not (old @places).has(origin)
+      and not (old @places.paths).has(origin)
       and not (old self).has_stand_in_from(origin, to) {
     keeps_other_names(old self, self, to) and not @exits.has(origin)
   }
 
   @release_stand_in(departure, to, identify)
-  if @origins.get(to) is some(other) {
+  if @places.origins.get(to) is some(other) {
     if @may_be_swapping_in(departure, other, now) {
       if @is_newcomer(other, now) { @has_new_file = true }
       @disown(copy other)
@@ -584,7 +581,7 @@ fn Tracker.follow_move(
 // True if what's renamed was only just made, and takes the name of something older. That's a save,
 // whether or not a scan happened to see its temporary file.
 fn Tracker.is_new_version(self, departure: Departure, to: Str, now: MonotonicTime) -> Bool {
-  (older, left_at) = match (@origins.get(to), @vacancies.get(to)) {
+  (older, left_at) = match (@places.origins.get(to), @vacancies.get(to)) {
     (some(origin), _) => (origin, now)
     (none, some(vacancy)) if not @has_expired(vacancy) => (vacancy.origin, vacancy.since)
     else => return false
@@ -607,8 +604,8 @@ fn Tracker.is_unlinked(self, departure: Departure) -> Bool {
 // An unlinked file of any age is a new version of one that it's moved straight over, or that left
 // the name for a backup. Returns the origins of the old version and the new.
 fn Tracker.replaced_by(self, departure: Departure, to: Str) -> (Text, Text)? {
-  older = try (@origins.get(to) else @vacancies.get(to)?.origin)
-  if not @origins.has(to) and @exits.get(older) != :set_aside { return none }
+  older = try (@places.origins.get(to) else @vacancies.get(to)?.origin)
+  if not @places.origins.has(to) and @exits.get(older) != :set_aside { return none }
   if @unlinked.has(older) or not @is_unlinked(departure) { return none }
   (older, try departure.carried.get(""))
 }
@@ -638,8 +635,8 @@ fn Tracker.release_stand_in(
   origin = departure.carried.get("") else return
   stand_in = copy (@stand_ins.get(origin) else return)
   is_swap = @has_stand_in_from(origin, to) and identify(to) != @identities.get(stand_in)
-  if not @places.has(origin) and not is_swap { return }
-  place = copy (@places.get(origin) else departure.from)
+  if not @places.paths.has(origin) and not is_swap { return }
+  place = copy (@places.paths.get(origin) else departure.from)
   @settle_at(stand_in, place)
   @disown(origin)
   @unidentified.add(origin)
@@ -671,7 +668,7 @@ fn Tracker.note_stranger(edit self, path: Str, is_suspect: Bool, identity: Ident
   claim if not is_suspect
       and (old self).is_in_time(path)
       and (old self).holder_of(path) is some(origin) {
-    @origins.get(path) == origin
+    @places.origins.get(path) == origin
   }
 
   if is_suspect {
@@ -679,7 +676,7 @@ fn Tracker.note_stranger(edit self, path: Str, is_suspect: Bool, identity: Ident
     if identity is some(found) and @owner_of(found) is not none { return }
 
     // It has already moved on, so there's no telling. A page that's in sight keeps its trail.
-    if identity is none and @vacancies.get(path) is some(left) and @places.has(left.origin) {
+    if identity is none and @vacancies.get(path) is some(left) and @places.paths.has(left.origin) {
       return
     }
   }
@@ -689,11 +686,11 @@ fn Tracker.note_stranger(edit self, path: Str, is_suspect: Bool, identity: Ident
 
   // If the save is only a guess, a page keeps the file that it's known by, unless the disk shows
   // one that's new.
-  if is_suspect and identity is none and @origins.get(path) is some(origin) {
+  if is_suspect and identity is none and @places.origins.get(path) is some(origin) {
     if @successors.has(origin) { @unidentified.swap_remove(origin) }
   }
 
-  if not @origins.has(path) { @unsure.add(path) }
+  if not @places.origins.has(path) { @unsure.add(path) }
 }
 
 // Handles a file that came from nowhere that the watch could see. It may still be one of ours:
@@ -722,11 +719,11 @@ fn Tracker.recognize(
   origin = copy (@owner_at(path, identity, identify) else {
     if is_folder { return }
     @welcome(path)
-    if @origins.get(path) is some(saved) { @note_successor(copy saved, identity) }
+    if @places.origins.get(path) is some(saved) { @note_successor(copy saved, identity) }
     return
   })
 
-  if @places.get(origin) is some(place) {
+  if @places.paths.get(origin) is some(place) {
     if identify(place) == identity { return }  // It hasn't moved, or this is a hard link to it.
     _ = @vacate(copy place, false, now)
   }
@@ -738,7 +735,9 @@ fn Tracker.recognize(
 // page, though that one's path has its backup, or a new file with the same identity.
 fn Tracker.owner_at(self, path: Str, identity: Identity, identify: fn(Str) -> Identity?) -> Str? {
   origin = try @owner_of(identity)
-  if @origins.has(path) and @places.get(origin) is some(place) and identify(place) is some(found) {
+  if @places.origins.has(path)
+      and @places.paths.get(origin) is some(place)
+      and identify(place) is some(found) {
     if @owner_of(found) is none { return none }
   }
 
@@ -755,7 +754,7 @@ fn Tracker.owner_of(self, identity: Identity) -> Str? {
 // Handles a new file. If its name was only just left, that was a save and not a move.
 fn Tracker.welcome(edit self, path: Str) {
   claim if (old self).is_in_time(path) and (old self).holder_of(path) is some(origin) {
-    @origins.get(path) == origin
+    @places.origins.get(path) == origin
   }
 
   claim keeps_other_names(old self, self, path)
@@ -766,7 +765,7 @@ fn Tracker.welcome(edit self, path: Str) {
     is_out_of_sight = @exits.get(vacancy.origin) == :out_of_sight
     if is_out_of_sight and not names.are_of_one_kind(vacancy.origin, path) { return }
 
-    if not @has_expired(vacancy) or not @places.has(vacancy.origin) {
+    if not @has_expired(vacancy) or not @places.paths.has(vacancy.origin) {
       if @exits.get(vacancy.origin) != :removed { @superseded.add(vacancy.origin) }
       @settle_at(copy vacancy.origin, path)
     }

@@ -251,7 +251,7 @@ fn Watcher.may_hide_file(self, change: unix.Change, scanned: Tree) -> Bool {
 fn Watcher.add_missed_files(self, edit scanned: Tree, since_scan: [unix.Change]) {
   for change in since_scan {
     path = system.decode_file_name(change.name)
-    origin = @changes.trails.origins.get(path) else continue
+    origin = @changes.trails.places.origins.get(path) else continue
     if change.kind is :moved_here
         and @changes.trails.unlinked.has(origin)
         and not scanned.has(path) {
