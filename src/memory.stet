@@ -202,9 +202,9 @@ fn upheld_trails(
 fn Memory.sought(self, seen: Moves, trails: Tracker, present: Files) -> Files {
   identities = Set.of(present.map((_, marks) => marks.identity))
   var sought = copy @known.files
-  for origin, identity in trails.identities {
-    is_backup = trails.latest(origin) != identity and identities.has(identity)
-    if (is_backup or trails.superseded.has(origin)) and seen.path_of(origin) is none {
+  for origin, identity in trails.versions.first_files {
+    is_backup = trails.versions.latest(origin) != identity and identities.has(identity)
+    if (is_backup or trails.versions.is_superseded(origin)) and seen.path_of(origin) is none {
       sought.swap_remove(origin)
     }
   }
@@ -420,7 +420,7 @@ pub fn Memory.choose_versions(
 
 // Takes in the new files that the repairs have made.
 pub fn Memory.note_repairs(edit self, trails: Tracker) {
-  for path, identity in trails.identities {
+  for path, identity in trails.versions.first_files {
     edit marks = @known.files[path]
     if identity == marks.identity { continue }
     marks = Marks {

@@ -28,7 +28,7 @@ spec fn lead_into(moves: Moves, now: Tree) -> Bool {
 
 spec fn has_stayed(origin: Text, trails: Tracker, now: Tree) -> Bool {
   trails.places.paths.get(origin) == origin
-    and trails.identities.get(origin)?.is_folder == false
+    and trails.versions.first_files.get(origin)?.is_folder == false
     and not now.is_folder(origin)
     and may_be_at(trails, origin, origin, now)
 }
@@ -52,7 +52,7 @@ pub fn decide(trails: Tracker, now: Tree, unlisted: [Text] = []) -> Moves {
   prove every _, path in paths_by_identity { now.entries.has(path) }
 
   // Editors don't save folders, so for a folder the identity counts before the trail.
-  for origin, identity in trails.identities {
+  for origin, identity in trails.versions.first_files {
     invariant lead_into(moves, now)
     invariant every name: Text {
       if has_stayed(name, trails, now) {
@@ -79,18 +79,19 @@ pub fn decide(trails: Tracker, now: Tree, unlisted: [Text] = []) -> Moves {
     if may_be_at(trails, origin, place, now) { moves.pairs.add(origin, place) }
   }
 
-  for origin, _ in trails.identities {
+  for origin, _ in trails.versions.first_files {
     invariant lead_into(moves, now) and keep_what_stayed(moves, trails, now)
 
     if moves.pairs.paths.has(origin) { continue }
     if may_be_at(trails, origin, origin, now) { moves.pairs.add(origin, origin) }
-    if trails.latest(origin) is some(latest) and paths_by_identity.get(latest) is some(path) {
+    if trails.versions.latest(origin) is some(latest)
+        and paths_by_identity.get(latest) is some(path) {
       moves.pairs.add(origin, path)
     }
   }
 
   // A page that was saved unseen is still known by its name, if its folder was found.
-  for origin, _ in trails.identities {
+  for origin, _ in trails.versions.first_files {
     invariant lead_into(moves, now) and keep_what_stayed(moves, trails, now)
 
     if moves.pairs.paths.has(origin) { continue }
@@ -99,7 +100,8 @@ pub fn decide(trails: Tracker, now: Tree, unlisted: [Text] = []) -> Moves {
   }
 
   moves.keep_folders_of_saved_files(trails, trails.unlinked)
-  moves.gone = Set.of(trails.identities.keys().filter(origin => moves.has_lost(origin, trails)))
+  moves.gone =
+    Set.of(trails.versions.first_files.keys().filter(origin => moves.has_lost(origin, trails)))
   moves.gone.extend(unlisted)
   moves.renumberings = Renumberings.of(moves.all())
   moves

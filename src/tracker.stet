@@ -7,6 +7,7 @@ import system
 import unix
 import ./names
 import ./pairs { Pairs }
+import ./tracker/versions { Versions }
 
 part proofs/saving
 
@@ -27,21 +28,10 @@ data Departure { from: Text, carried: Map<Text, Text> }
 
 pub type Tracker {
   wait: Duration,
-  pub readonly identities: Map<Text, Identity>,  // by origin
-  owners: Map<Identity, Text>,  // the reverse
+  pub readonly versions: Versions,
   newcomers: Map<Text, MonotonicTime>,  // when each file that may be a temporary one was first seen
   pub readonly unlinked: Set<Text>,
-  // The unlinked files that were moved in as new versions of others, by the origins of those.
-  stand_ins: Map<Text, Text> = Map(),
-  // An editor's save may put a new file in a page's place. These are the latest ones, by origin.
-  successors: Map<Text, Identity> = Map(),
-  successor_owners: Map<Identity, Text> = Map(),
-  outdated: Set<Text> = Set(),  // the origins whose first files were seen to be replaced
-  saved: Set<Text> = Set(),     // those, and the ones that were seen to be written in place
-  // The origins whose files were seen to become backups, or new versions of others.
-  pub readonly superseded: Set<Text> = Set(),
-  unidentified: Set<Text> = Set(),  // the origins that were saved, and may have a new successor
-  pub readonly places: Pairs,       // for the files that are still in sight
+  pub readonly places: Pairs,  // for the files that are still in sight
   vacancies: Map<Text, Vacancy> = Map(),
   exits: Map<Text, Exit> = Map(),  // by origin
   // The names of another kind that each file has left since it last had one of its first kind.
@@ -50,7 +40,6 @@ pub type Tracker {
   set_aside: Map<Text, Text> = Map(),
   // Whether the file that last came to each name may be a tracked one, whatever the trails say.
   suspects: Map<Text, Bool> = Map(),
-  has_new_file: Bool = false,  // One was seen to be made or saved, so it hasn't all been renames.
   departures: Map<Int, Departure> = Map(),  // by the number that both halves of a rename share
   overwrite: Overwrite? = none,  // the last rename, if it may be the first half of a swap
   unsure: Set<Text> = Set(),  // paths to look at after this batch, as no trail accounts for them
@@ -61,8 +50,6 @@ pub type Tracker {
   // If this hasn't changed, every file is still where it was, apart from unlinked ones.
   pub readonly disturbances: Int = 0,
 }
-  // A page's save is never undone.
-  claim every origin, _ in @stand_ins { not names.is_page(origin) }
 
 // Tracks the files at these paths. A name counts as having come back if it does so within `wait`.
 pub fn Tracker.new(
@@ -72,13 +59,8 @@ pub fn Tracker.new(
   take unlinked: Set<Text> = Set(),
 ) -> Tracker {
   places = Pairs.unmoved(identities.keys())
-  var owners = Map<Identity, Text>()
-  for path, identity in identities {
-    // Hard links share an identity, and it's the one with links that has to be recognized.
-    if not (owners.has(identity) and unlinked.has(path)) { owners[identity] = path }
-  }
-
-  Tracker { wait, identities, owners, newcomers, unlinked, places }
+  versions = Versions(identities, unlinked)
+  Tracker { wait, versions, newcomers, unlinked, places }
 }
 
 // Returns when no more names can come back, or none if there are none to wait for.
@@ -153,27 +135,15 @@ spec fn keeps_other_names(before: Tracker, after: Tracker, path: Str) -> Bool {
 
 // A file that's new to us may be a saved version of this one, but another tracked file isn't.
 pub fn Tracker.may_be(self, origin: Str, identity: Identity) -> Bool {
-  if @identities.get(origin) == identity { return true }
+  if @versions.first_files.get(origin) == identity { return true }
   if @unlinked.has(origin) and not @places.paths.has(origin) { return false }
 
   // A successor is identified a moment late, and may be wrong, so a whole trail counts for more.
-  if @lost_events_at is not none and @successor_owners.get(identity) is some(owner) {
+  if @lost_events_at is not none and @versions.successor_owner_of(identity) is some(owner) {
     return owner == origin
   }
 
-  not @is_taken(identity)
-}
-
-// A page that has been saved has let go of its file. A new one can get the same identity, since a
-// disk's times are coarse.
-fn Tracker.is_taken(self, identity: Identity) -> Bool {
-  @owners.get(identity) is some(origin) and not (@outdated.has(origin) or @successors.has(origin))
-}
-
-// Returns the file that a page was last known to be, or none if that has been replaced since.
-pub fn Tracker.latest(self, origin: Str) -> Identity? {
-  if @successors.get(origin) is some(successor) { return successor }
-  if @outdated.has(origin) { none } else { try @identities.get(origin) }
+  not @versions.is_taken(identity)
 }
 
 // Takes in changes that were reported together. `identify` says which file has a path now, which
@@ -211,7 +181,7 @@ pub fn Tracker.note_scan(edit self, scanned: Map<Text, Identity>) {
   for path in @vacancies.keys() {
     identity = scanned.get(path) else continue
     origin = copy @vacancies[path].origin
-    is_new = @owner_of(identity) is none or @successors.get(origin) == identity
+    is_new = @versions.owner_of(identity) is none or @versions.successor_of(origin) == identity
     if is_new and not identity.is_folder and @may_come_back(origin, path) {
       @settle_at(origin, path)
     }
@@ -222,37 +192,35 @@ pub fn Tracker.note_scan(edit self, scanned: Map<Text, Identity>) {
 
 // True if the scan found no new file, and every page and linked file as it was.
 fn Tracker.was_only_renamed(self, scanned: Map<Text, Identity>) -> Bool {
-  if @has_new_file { return false }
+  if @versions.has_new_file { return false }
   var found = Set<Identity>()
   for path, identity in scanned {
     if identity.is_folder { continue }
-    owner = @owners.get(identity) else return false
+    owner = @versions.first_owner_of(identity) else return false
     found.add(identity)
 
     // An unlinked file of any age may have been swapped in as a page's new version.
-    is_version = @unlinked.has(owner) and @outdated.has(owner)
+    is_version = @unlinked.has(owner) and @versions.is_replaced(owner)
     if is_version and @places.origins.get(path) is some(origin) and names.is_page(origin) {
       return false
     }
   }
 
-  @identities.all((origin, identity) => {
+  @versions.first_files.all((origin, identity) => {
     identity.is_folder or @unlinked.has(origin) or found.has(identity)
   })
 }
 
 // A trail with a gap can make one file seem to be another, or to replace it. This undoes all that.
 fn Tracker.go_by_identities(edit self, scanned: Map<Text, Identity>) {
-  for origin in @successors.keys() { @forget_successor(origin) }
-  @outdated = Set()
-  @stand_ins = Map()
-  @superseded.retain(origin => @identities[origin].is_folder)
+  @versions.forget_replacements()
   for path, identity in scanned {
-    origin = copy (@owners.get(identity) else continue)
+    origin = copy (@versions.first_owner_of(identity) else continue)
     if identity.is_folder or @unlinked.has(origin) { continue }
 
     // Hard links share an identity, so one that's at the end of its trail is left there.
-    is_claimed = @places.origins.get(path) is some(holder) and @identities[holder] == identity
+    is_claimed =
+      @places.origins.get(path) is some(holder) and @versions.first_files[holder] == identity
     is_placed = @places.paths.get(origin) is some(place) and scanned.get(place) == identity
     if not is_claimed and not is_placed { @settle_at(origin, path) }
   }
@@ -279,9 +247,9 @@ fn Tracker.note(
       // A successor may be so new that the next file to be made gets its inode and its time.
       // But if the trail is only a guess, it may be another file that has gone.
       if @places.origins.get(path) is some(origin)
-          and @successors.has(origin)
+          and @versions.successor_of(origin) is not none
           and not @unsure.has(path) {
-        @disown(copy origin)
+        @versions.disown(copy origin)
       }
 
       for _, origin in @vacate(path, false, now) { @exits[origin] = :removed }
@@ -309,7 +277,7 @@ fn Tracker.note(
     }
     // On a disk with no birth times, an edit changes a file's identity.
     :closed_after_write if not change.was_listed => {
-      if @places.origins.get(path) is some(origin) { @saved.add(origin) }
+      if @places.origins.get(path) is some(origin) { @versions.note_write(origin) }
       @note_save(path)
     }
     :written | :closed_after_write | :metadata_changed | :watch_ended | :unreadable => {}
@@ -323,7 +291,7 @@ fn Tracker.put_aside(edit self, origin: Str, path: Str) {
 
 // A file that was set aside is moving on. Unless a new file took its name, it wasn't a backup.
 fn Tracker.pick_up(edit self, origin: Str, now: MonotonicTime) -> Bool {
-  if @places.paths.get(origin) is some(place) and not @stand_ins.has(origin) {
+  if @places.paths.get(origin) is some(place) and @versions.stand_in_of(origin) is none {
     if @suspects.get(place) == false { return false }
 
     // If the unknown file that took its name was new after all, the scan will find it there.
@@ -338,66 +306,31 @@ fn Tracker.pick_up(edit self, origin: Str, now: MonotonicTime) -> Bool {
 // Records the file that a repair has put in the place of the page at `path`.
 pub fn Tracker.note_repair(edit self, path: Str, identity: Identity) {
   origin = copy (@places.origins.get(path) else return)
-  @forget_successor(origin)
-  @outdated.swap_remove(origin)
-  @identities[origin] = identity
-  @owners[identity] = origin
+  @versions.note_repair(origin, identity)
 }
 
 // Links mustn't follow the page's old file from now on, even if the new one is never seen.
 fn Tracker.note_new_file(edit self, path: Str) {
-  if not names.is_ignored(path, false) { @has_new_file = true }
-  if @places.origins.get(path) is some(origin) { @disown(copy origin) }
-}
-
-// Stops knowing a page by any file that it has been.
-fn Tracker.disown(edit self, origin: Str) {
-  @forget_successor(origin)
-  @stand_ins.swap_remove(origin)
-  @outdated.add(origin)
-  @saved.add(origin)
+  if not names.is_ignored(path, false) { @versions.note_new_file() }
+  if @places.origins.get(path) is some(origin) { @versions.disown(copy origin) }
 }
 
 fn Tracker.note_save(edit self, path: Str) {
-  if @places.origins.get(path) is some(origin) { @unidentified.add(origin) }
+  if @places.origins.get(path) is some(origin) { @versions.look_for_successor(origin) }
 }
 
 // Looks for each saved page's new file at the end of its trail, since another may have the path
 // where it was saved by now. One that has moved on again is looked for after the next batch.
 fn Tracker.identify_saved_files(edit self, identify: fn(Str) -> Identity?) {
-  for origin in @unidentified.keys() {
+  for origin in @versions.to_identify.keys() {
     if @places.paths.get(origin) is some(place) and identify(place) is some(identity) {
       @note_successor(origin, identity)
     }
   }
 }
 
-// A look may come too late and find another page's file. Then this page stays unidentified.
 fn Tracker.note_successor(edit self, origin: Str, identity: Identity) {
-  if not @owners.has(identity) { @has_new_file = true }
-  is_first_file = @identities.get(origin) == identity
-  if @is_taken(identity) and not is_first_file { return }
-
-  // A page that was seen to be saved takes the file from one that was found with it earlier, if
-  // that was only a guess or can be looked for again.
-  if @successor_owners.get(identity) is some(other) and other != origin {
-    if not @saved.has(origin) or (@saved.has(other) and not @places.paths.has(other)) { return }
-    @unidentified.add(other)
-    @forget_successor(copy other)
-  }
-
-  @unidentified.swap_remove(origin)
-  @forget_successor(origin)
-  if is_first_file {
-    @outdated.swap_remove(origin)
-  } else {
-    @successors[origin] = identity
-    @successor_owners[identity] = origin
-  }
-}
-
-fn Tracker.forget_successor(edit self, origin: Str) {
-  if @successors.swap_remove(origin) is some(previous) { @successor_owners.swap_remove(previous) }
+  @versions.note_successor(origin, identity, other => @places.paths.has(other))
 }
 
 // True if the file at `path` may be a tracked one. "" stands for somewhere out of sight. A file can
@@ -531,9 +464,12 @@ fn Tracker.note_new_version(edit self, departure: Departure, to: Str, is_folder:
   claim keeps_other_names(old self, self, to)
   claim if departure.carried.get("") is some(temporary) { @exits.get(temporary) == :removed }
 
-  for _, temporary in departure.carried { @disown(temporary) }
-  @superseded.extend(departure.carried.values())
-  if departure.carried.size > 1 { @has_new_file = true }  // It's a folder with files in it.
+  for _, temporary in departure.carried {
+    @versions.disown(temporary)
+    @versions.supersede(temporary)
+  }
+
+  if departure.carried.size > 1 { @versions.note_new_file() }  // It's a folder with files in it.
   if not is_folder { @note_stranger(to, false, none) }
   if departure.carried.get("") is some(temporary) { @exits[temporary] = :removed }
 }
@@ -556,8 +492,8 @@ fn Tracker.follow_move(
   @release_stand_in(departure, to, identify)
   if @places.origins.get(to) is some(other) {
     if @may_be_swapping_in(departure, other, now) {
-      if @is_newcomer(other, now) { @has_new_file = true }
-      @disown(copy other)
+      if @is_newcomer(other, now) { @versions.note_new_file() }
+      @versions.disown(copy other)
     } else if not is_folder {
       @overwrite = Overwrite { from: departure.from, to, origin: other }
     }
@@ -610,18 +546,14 @@ fn Tracker.replaced_by(self, departure: Departure, to: Str) -> (Text, Text)? {
   (older, try departure.carried.get(""))
 }
 
-// For a page, that's a save. Two pictures may yet turn out to be trading names.
 fn Tracker.stand_in_for(edit self, origin: Str, stand_in: Str, place: Str) {
-  @disown(stand_in)
-  @superseded.add(stand_in)
-  @disown(origin)
+  @versions.note_stand_in(origin, stand_in)
   @settle_at(origin, place)
-  @unidentified.add(origin)
-  if names.is_page(origin) { @suspects[place] = false } else { @stand_ins[origin] = stand_in }
+  if names.is_page(origin) { @suspects[place] = false }
 }
 
 fn Tracker.has_stand_in_from(self, origin: Str, path: Str) -> Bool {
-  @stand_ins.get(origin) is some(stand_in) and @vacancies.get(path)?.origin == stand_in
+  @versions.stand_in_of(origin) is some(stand_in) and @vacancies.get(path)?.origin == stand_in
 }
 
 // A file wasn't replaced after all if it moves on from its backup name, or if this is the second
@@ -633,14 +565,14 @@ fn Tracker.release_stand_in(
   identify: fn(Str) -> Identity?,
 ) {
   origin = departure.carried.get("") else return
-  stand_in = copy (@stand_ins.get(origin) else return)
-  is_swap = @has_stand_in_from(origin, to) and identify(to) != @identities.get(stand_in)
+  stand_in = copy (@versions.stand_in_of(origin) else return)
+  is_swap = @has_stand_in_from(origin, to) and identify(to) != @versions.first_files.get(stand_in)
   if not @places.paths.has(origin) and not is_swap { return }
   place = copy (@places.paths.get(origin) else departure.from)
   @settle_at(stand_in, place)
-  @disown(origin)
-  @unidentified.add(origin)
-  @unidentified.add(stand_in)
+  @versions.disown(origin)
+  @versions.look_for_successor(origin)
+  @versions.look_for_successor(stand_in)
 }
 
 fn Tracker.are_newcomers(self, departure: Departure, time: MonotonicTime) -> Bool {
@@ -654,7 +586,7 @@ pub fn Tracker.has_left_as_newcomer(self, origin: Str) -> Bool {
 
 // True if the folder was renamed so soon after it was made that it may be another's new version.
 pub fn Tracker.is_new_folder(self, origin: Str) -> Bool {
-  @superseded.has(origin) or @has_left_as_newcomer(origin)
+  @versions.is_superseded(origin) or @has_left_as_newcomer(origin)
 }
 
 fn Tracker.is_newcomer(self, origin: Str, time: MonotonicTime) -> Bool {
@@ -673,7 +605,7 @@ fn Tracker.note_stranger(edit self, path: Str, is_suspect: Bool, identity: Ident
 
   if is_suspect {
     @unsure.add(path)
-    if identity is some(found) and @owner_of(found) is not none { return }
+    if identity is some(found) and @versions.owner_of(found) is not none { return }
 
     // It has already moved on, so there's no telling. A page that's in sight keeps its trail.
     if identity is none and @vacancies.get(path) is some(left) and @places.paths.has(left.origin) {
@@ -687,7 +619,7 @@ fn Tracker.note_stranger(edit self, path: Str, is_suspect: Bool, identity: Ident
   // If the save is only a guess, a page keeps the file that it's known by, unless the disk shows
   // one that's new.
   if is_suspect and identity is none and @places.origins.get(path) is some(origin) {
-    if @successors.has(origin) { @unidentified.swap_remove(origin) }
+    if @versions.successor_of(origin) is not none { @versions.stop_looking(origin) }
   }
 
   if not @places.origins.has(path) { @unsure.add(path) }
@@ -704,7 +636,7 @@ fn Tracker.recognize(
 ) {
   identity = identify(path) else return
   if names.is_ignored(path, is_folder) {
-    aside = copy (@owner_of(identity) else return)
+    aside = copy (@versions.owner_of(identity) else return)
     went_unseen = @exits.get(aside) == :out_of_sight
     @put_aside(aside, path)
 
@@ -734,21 +666,14 @@ fn Tracker.recognize(
 // A page that has a new file where its trail ends was saved there. So it hasn't moved over another
 // page, though that one's path has its backup, or a new file with the same identity.
 fn Tracker.owner_at(self, path: Str, identity: Identity, identify: fn(Str) -> Identity?) -> Str? {
-  origin = try @owner_of(identity)
+  origin = try @versions.owner_of(identity)
   if @places.origins.has(path)
       and @places.paths.get(origin) is some(place)
       and identify(place) is some(found) {
-    if @owner_of(found) is none { return none }
+    if @versions.owner_of(found) is none { return none }
   }
 
   origin
-}
-
-// Once a page has been saved, the file that it used to be is only a backup.
-fn Tracker.owner_of(self, identity: Identity) -> Str? {
-  if @successor_owners.get(identity) is some(origin) { return origin }
-  origin = try @owners.get(identity)
-  if @latest(origin) == identity { origin } else { none }
 }
 
 // Handles a new file. If its name was only just left, that was a save and not a move.
@@ -766,7 +691,7 @@ fn Tracker.welcome(edit self, path: Str) {
     if is_out_of_sight and not names.are_of_one_kind(vacancy.origin, path) { return }
 
     if not @has_expired(vacancy) or not @places.paths.has(vacancy.origin) {
-      if @exits.get(vacancy.origin) != :removed { @superseded.add(vacancy.origin) }
+      if @exits.get(vacancy.origin) != :removed { @versions.supersede(vacancy.origin) }
       @settle_at(copy vacancy.origin, path)
     }
   }

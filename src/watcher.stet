@@ -385,7 +385,10 @@ fn read_in_place(path: Str, root: io.Folder, edit changes: Feed) -> List<u8> {
   found = survey.identify(root, path) else fail Interrupted {}
 
   // Only the reports can say whether a new file is this page's save, or another's that has moved.
-  if changes.trails.identities.get(path) != found or source != found { _ = changes.catch_up(root) }
+  if changes.trails.versions.first_files.get(path) != found or source != found {
+    _ = changes.catch_up(root)
+  }
+
   is_same_page = changes.trails.disturbances == 0
     and changes.trails.may_be(path, source)
     and changes.trails.may_be(path, found)
