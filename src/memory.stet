@@ -144,12 +144,13 @@ pub fn Memory.complete(
 
   // A temporary file mustn't seem old because an earlier one had its name.
   found.retain((origin, path) => {
-    origin != path or not trails.unlinked.has(origin) or seen.path_of(origin) == path
+    origin != path or not trails.places.unlinked.has(origin) or seen.path_of(origin) == path
   })
 
   // For all we know, another file was moved straight over one that wasn't seen to leave.
   replaceable = @known.files.filter_map((origin, marks) => {
-    is_ruled_out = marks.identity.is_folder or unlinked.has(origin) or trails.has_vanished(origin)
+    is_ruled_out =
+      marks.identity.is_folder or unlinked.has(origin) or trails.places.has_vanished(origin)
     if is_ruled_out or found.has(origin) { none } else { copy origin }
   })
 

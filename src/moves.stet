@@ -27,7 +27,7 @@ spec fn lead_into(moves: Moves, now: Tree) -> Bool {
 }
 
 spec fn has_stayed(origin: Text, trails: Tracker, now: Tree) -> Bool {
-  trails.places.paths.get(origin) == origin
+  trails.places.of(origin) == origin
     and trails.versions.first_files.get(origin)?.is_folder == false
     and not now.is_folder(origin)
     and may_be_at(trails, origin, origin, now)
@@ -64,7 +64,7 @@ pub fn decide(trails: Tracker, now: Tree, unlisted: [Text] = []) -> Moves {
     if identity.is_folder and now.is_folder(path) { moves.pairs.add(origin, path) }
   }
 
-  for origin, place in trails.places.paths {
+  for origin, place in trails.places.in_sight.paths {
     invariant lead_into(moves, now)
     invariant every name: Text {
       if has_stayed(name, trails, now) {
@@ -99,7 +99,7 @@ pub fn decide(trails: Tracker, now: Tree, unlisted: [Text] = []) -> Moves {
     if may_be_at(trails, origin, path, now) { moves.pairs.add(origin, path) }
   }
 
-  moves.keep_folders_of_saved_files(trails, trails.unlinked)
+  moves.keep_folders_of_saved_files(trails, trails.places.unlinked)
   moves.gone =
     Set.of(trails.versions.first_files.keys().filter(origin => moves.has_lost(origin, trails)))
   moves.gone.extend(unlisted)
@@ -157,7 +157,7 @@ fn may_be_at(trails: Tracker, origin: Str, path: Str, now: Tree) -> Bool {
 fn Moves.has_lost(self, origin: Str, trails: Tracker) -> Bool {
   if @path_of(origin) is not none { return false }
   other = @pairs.origins.get(@new_path(origin)) else return true
-  trails.has_vanished(origin) or not trails.unlinked.has(other)
+  trails.places.has_vanished(origin) or not trails.places.unlinked.has(other)
 }
 
 // Any other file that has this path still leads there, but is no longer the one that's found there.

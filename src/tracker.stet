@@ -6,7 +6,7 @@
 import system
 import unix
 import ./names
-import ./pairs { Pairs }
+import ./tracker/places { Places, keeps_other_names }
 import ./tracker/versions { Versions }
 
 part proofs/saving
@@ -14,36 +14,21 @@ part proofs/saving
 // What stays the same when a file is renamed. A disk reuses inodes, so it includes a time.
 pub data Identity { device: Int, inode: Int, born: system.FileTime, is_folder: Bool = false }
 
-// A name that a tracked file has left, and that may yet come back.
-data Vacancy { origin: Text, since: MonotonicTime }
-
 // A rename over the file with this origin.
 data Overwrite { from: Text, to: Text, origin: Text }
-
-// How a file that has no place was seen to leave its last one.
-type Exit = removed | out_of_sight | set_aside
 
 // The first half of a rename. `carried` has each file's origin, by its path below the renamed one.
 data Departure { from: Text, carried: Map<Text, Text> }
 
 pub type Tracker {
-  wait: Duration,
+  pub readonly places: Places,
   pub readonly versions: Versions,
   newcomers: Map<Text, MonotonicTime>,  // when each file that may be a temporary one was first seen
-  pub readonly unlinked: Set<Text>,
-  pub readonly places: Pairs,  // for the files that are still in sight
-  vacancies: Map<Text, Vacancy> = Map(),
-  exits: Map<Text, Exit> = Map(),  // by origin
-  // The names of another kind that each file has left since it last had one of its first kind.
-  detours: Map<Text, Set<Text>> = Map(),
-  // The origins of the files that were renamed to hidden or backup names, by those names.
-  set_aside: Map<Text, Text> = Map(),
   // Whether the file that last came to each name may be a tracked one, whatever the trails say.
   suspects: Map<Text, Bool> = Map(),
   departures: Map<Int, Departure> = Map(),  // by the number that both halves of a rename share
   overwrite: Overwrite? = none,  // the last rename, if it may be the first half of a swap
   unsure: Set<Text> = Set(),  // paths to look at after this batch, as no trail accounts for them
-  caught_up_at: MonotonicTime? = none,  // every change before this time has been taken in
   lost_events_at: MonotonicTime? = none,
   // When another file last took a name that was missed. That may leave no vacancy to wait for.
   name_taken_at: MonotonicTime? = none,
@@ -58,85 +43,34 @@ pub fn Tracker.new(
   take newcomers: Map<Text, MonotonicTime> = Map(),
   take unlinked: Set<Text> = Set(),
 ) -> Tracker {
-  places = Pairs.unmoved(identities.keys())
-  versions = Versions(identities, unlinked)
-  Tracker { wait, versions, newcomers, unlinked, places }
+  places = Places(identities.keys(), wait, unlinked)
+  versions = Versions(identities, places.unlinked)
+  Tracker { places, versions, newcomers }
 }
 
 // Returns when no more names can come back, or none if there are none to wait for.
 pub fn Tracker.undecided_until(self) -> MonotonicTime? {
-  claim every _, vacancy in @vacancies {
-    if not @unlinked.has(vacancy.origin) or @exits.get(vacancy.origin) == :set_aside {
-      result is some(time) and time >= vacancy.since + @wait
+  claim every _, vacancy in @places.vacancies {
+    if not @places.unlinked.has(vacancy.origin) or @places.exits.get(vacancy.origin) == :set_aside {
+      result is some(time) and time >= vacancy.since + @places.wait
     }
   }
 
   var latest = @lost_events_at
   if @name_taken_at is some(time) { latest = max(latest else time, time) }
-  for _, vacancy in @vacancies {
-    if @is_missed(vacancy.origin) { latest = max(latest else vacancy.since, vacancy.since) }
+  for _, vacancy in @places.vacancies {
+    if @places.is_missed(vacancy.origin) { latest = max(latest else vacancy.since, vacancy.since) }
   }
 
-  latest.map(time => time + @wait)
+  latest.map(time => time + @places.wait)
 }
 
-// Unlinked files may come and go all the time, so one's name is only awaited while it's set aside.
-fn Tracker.is_missed(self, origin: Str) -> Bool {
-  not @unlinked.has(origin) or @exits.get(origin) == :set_aside
-}
-
-// A page that went on from a name such as `tmp` to a page's name wasn't being saved there.
-fn Tracker.may_come_back(self, origin: Str, path: Str) -> Bool {
-  @is_missed(origin)
-    and (names.are_of_one_kind(origin, path) or @detours.get(origin)?.has(path) == true)
-}
-
-// True if the file was seen to be removed, or to be moved out of sight.
-pub fn Tracker.has_vanished(self, origin: Str) -> Bool {
-  @exits.get(origin) is some(:removed | :out_of_sight)
-}
-
-// Records that no change from before `time` is still to be reported.
-pub fn Tracker.note_caught_up(edit self, time: MonotonicTime) { @caught_up_at = time }
-
-// Reports carry no times, and this process may be held up. So a name only comes back too late if
-// it was seen to be still missing after its wait.
-fn Tracker.has_expired(self, vacancy: Vacancy) -> Bool {
-  @caught_up_at is some(time) and time - vacancy.since > @wait
-}
-
-// Returns the origin of the file that has this name, or has left it and would get it back.
-spec fn Tracker.holder_of(self, path: Str) -> Text? {
-  origin = @vacancies.get(path)?.origin else return try @places.origins.get(path)
-  is_on_detour = @detours.get(origin)?.has(path) == true and @exits.get(origin) != :out_of_sight
-  if not @unlinked.has(origin) and (names.are_of_one_kind(origin, path) or is_on_detour) {
-    origin
-  } else {
-    none
-  }
-}
-
-spec fn Tracker.is_in_time(self, path: Str) -> Bool {
-  if @vacancies.get(path) is some(vacancy) and @caught_up_at is some(time) {
-    time - vacancy.since <= @wait
-  }
-}
-
-// What happened at `path` left other names as they were, apart from ending detours to its kind.
-spec fn keeps_other_names(before: Tracker, after: Tracker, path: Str) -> Bool {
-  (every name: Text {
-    name == path or after.vacancies.get(name) == before.vacancies.get(name)
-  })
-    and (every origin: Text {
-      names.are_of_one_kind(origin, path)
-        or identical(after.detours.get(origin), before.detours.get(origin))
-    })
-}
+pub fn Tracker.note_caught_up(edit self, time: MonotonicTime) { @places.note_caught_up(time) }
 
 // A file that's new to us may be a saved version of this one, but another tracked file isn't.
 pub fn Tracker.may_be(self, origin: Str, identity: Identity) -> Bool {
   if @versions.first_files.get(origin) == identity { return true }
-  if @unlinked.has(origin) and not @places.paths.has(origin) { return false }
+  if @places.unlinked.has(origin) and not @places.has(origin) { return false }
 
   // A successor is identified a moment late, and may be wrong, so a whole trail counts for more.
   if @lost_events_at is not none and @versions.successor_owner_of(identity) is some(owner) {
@@ -178,12 +112,12 @@ pub fn Tracker.note_batch(
 // A swap is reported as two renames, and the second seems to leave a name that's still there. So a
 // name has come back if a scan finds a new file there that no report accounts for.
 pub fn Tracker.note_scan(edit self, scanned: Map<Text, Identity>) {
-  for path in @vacancies.keys() {
+  for path in @places.vacancies.keys() {
     identity = scanned.get(path) else continue
-    origin = copy @vacancies[path].origin
+    origin = copy @places.vacancies[path].origin
     is_new = @versions.owner_of(identity) is none or @versions.successor_of(origin) == identity
-    if is_new and not identity.is_folder and @may_come_back(origin, path) {
-      @settle_at(origin, path)
+    if is_new and not identity.is_folder and @places.may_come_back(origin, path) {
+      @places.settle_at(origin, path)
     }
   }
 
@@ -200,14 +134,14 @@ fn Tracker.was_only_renamed(self, scanned: Map<Text, Identity>) -> Bool {
     found.add(identity)
 
     // An unlinked file of any age may have been swapped in as a page's new version.
-    is_version = @unlinked.has(owner) and @versions.is_replaced(owner)
-    if is_version and @places.origins.get(path) is some(origin) and names.is_page(origin) {
+    is_version = @places.unlinked.has(owner) and @versions.is_replaced(owner)
+    if is_version and @places.origin_at(path) is some(origin) and names.is_page(origin) {
       return false
     }
   }
 
   @versions.first_files.all((origin, identity) => {
-    identity.is_folder or @unlinked.has(origin) or found.has(identity)
+    identity.is_folder or @places.unlinked.has(origin) or found.has(identity)
   })
 }
 
@@ -216,13 +150,13 @@ fn Tracker.go_by_identities(edit self, scanned: Map<Text, Identity>) {
   @versions.forget_replacements()
   for path, identity in scanned {
     origin = copy (@versions.first_owner_of(identity) else continue)
-    if identity.is_folder or @unlinked.has(origin) { continue }
+    if identity.is_folder or @places.unlinked.has(origin) { continue }
 
     // Hard links share an identity, so one that's at the end of its trail is left there.
     is_claimed =
-      @places.origins.get(path) is some(holder) and @versions.first_files[holder] == identity
-    is_placed = @places.paths.get(origin) is some(place) and scanned.get(place) == identity
-    if not is_claimed and not is_placed { @settle_at(origin, path) }
+      @places.origin_at(path) is some(holder) and @versions.first_files[holder] == identity
+    is_placed = @places.of(origin) is some(place) and scanned.get(place) == identity
+    if not is_claimed and not is_placed { @places.settle_at(origin, path) }
   }
 }
 
@@ -233,7 +167,7 @@ fn Tracker.note(
   identify: fn(Str) -> Identity?,
 ) {
   path = system.decode_file_name(change.name)
-  set_aside = @set_aside.swap_remove(path)  // After any change but a rename, it's another file.
+  set_aside = @places.forget_aside(path)  // After any change but a rename, it's another file.
   match change.kind {
     :moved_away => {
       var carried = @vacate(path, change.is_folder, now)
@@ -246,13 +180,13 @@ fn Tracker.note(
     :removed => {
       // A successor may be so new that the next file to be made gets its inode and its time.
       // But if the trail is only a guess, it may be another file that has gone.
-      if @places.origins.get(path) is some(origin)
+      if @places.origin_at(path) is some(origin)
           and @versions.successor_of(origin) is not none
           and not @unsure.has(path) {
         @versions.disown(copy origin)
       }
 
-      for _, origin in @vacate(path, false, now) { @exits[origin] = :removed }
+      for _, origin in @vacate(path, false, now) { @places.note_exit(origin, :removed) }
     }
     :moved_here => {
       departure = @departures.swap_remove(change.move_id)
@@ -271,66 +205,61 @@ fn Tracker.note(
     :events_lost => {
       @lost_events_at = now
       @disturbances += 1
-      for vacant in @vacancies.keys() {
+      for vacant in @places.vacancies.keys() {
         if identify(vacant) is not none { @welcome(vacant) }
       }
     }
     // On a disk with no birth times, an edit changes a file's identity.
     :closed_after_write if not change.was_listed => {
-      if @places.origins.get(path) is some(origin) { @versions.note_write(origin) }
+      if @places.origin_at(path) is some(origin) { @versions.note_write(origin) }
       @note_save(path)
     }
     :written | :closed_after_write | :metadata_changed | :watch_ended | :unreadable => {}
   }
 }
 
-fn Tracker.put_aside(edit self, origin: Str, path: Str) {
-  @set_aside[path] = origin
-  if not @places.paths.has(origin) { @exits[origin] = :set_aside }
-}
-
 // A file that was set aside is moving on. Unless a new file took its name, it wasn't a backup.
 fn Tracker.pick_up(edit self, origin: Str, now: MonotonicTime) -> Bool {
-  if @places.paths.get(origin) is some(place) and @versions.stand_in_of(origin) is none {
+  if @places.of(origin) is some(place) and @versions.stand_in_of(origin) is none {
     if @suspects.get(place) == false { return false }
 
     // If the unknown file that took its name was new after all, the scan will find it there.
-    _ = @leave(copy place, now)
+    _ = @places.leave(copy place, now)
   }
 
-  if not @places.paths.has(origin) { @exits[origin] = :out_of_sight }
-  if not @unlinked.has(origin) { @disturbances += 1 }
+  if not @places.has(origin) { @places.note_exit(origin, :out_of_sight) }
+  if not @places.unlinked.has(origin) { @disturbances += 1 }
   true
 }
 
 // Records the file that a repair has put in the place of the page at `path`.
 pub fn Tracker.note_repair(edit self, path: Str, identity: Identity) {
-  origin = copy (@places.origins.get(path) else return)
+  origin = copy (@places.origin_at(path) else return)
   @versions.note_repair(origin, identity)
 }
 
 // Links mustn't follow the page's old file from now on, even if the new one is never seen.
 fn Tracker.note_new_file(edit self, path: Str) {
   if not names.is_ignored(path, false) { @versions.note_new_file() }
-  if @places.origins.get(path) is some(origin) { @versions.disown(copy origin) }
+  if @places.origin_at(path) is some(origin) { @versions.disown(copy origin) }
 }
 
 fn Tracker.note_save(edit self, path: Str) {
-  if @places.origins.get(path) is some(origin) { @versions.look_for_successor(origin) }
+  if @places.origin_at(path) is some(origin) { @versions.look_for_successor(origin) }
 }
 
 // Looks for each saved page's new file at the end of its trail, since another may have the path
 // where it was saved by now. One that has moved on again is looked for after the next batch.
 fn Tracker.identify_saved_files(edit self, identify: fn(Str) -> Identity?) {
   for origin in @versions.to_identify.keys() {
-    if @places.paths.get(origin) is some(place) and identify(place) is some(identity) {
+    if @places.of(origin) is some(place) and identify(place) is some(identity) {
       @note_successor(origin, identity)
     }
   }
 }
 
 fn Tracker.note_successor(edit self, origin: Str, identity: Identity) {
-  @versions.note_successor(origin, identity, other => @places.paths.has(other))
+  @versions.note_successor(origin, identity, other => @places.has(other))
 }
 
 // True if the file at `path` may be a tracked one. "" stands for somewhere out of sight. A file can
@@ -341,53 +270,9 @@ fn Tracker.is_suspect(self, path: Str) -> Bool {
 }
 
 fn Tracker.vacate(edit self, path: Str, is_folder: Bool, now: MonotonicTime) -> Map<Text, Text> {
-  claim if not is_folder {
-    if (old @places.origins).get(path) is some(origin) {
-      @vacancies.get(path) == Vacancy { origin, since: now }
-        and not @places.paths.has(origin)
-        and (@unlinked.has(origin) or @may_come_back(origin, path))
-        and result.size == 1
-        and result.get("") == origin
-    } else {
-      result.is_empty() and identical(@vacancies, old @vacancies)
-    }
-  }
-
-  var carried = Map<Text, Text>()
-  if @leave(path, now) is some(origin) { carried[""] = origin }
-  if is_folder {
-    prefix = "{path}/"
-    var inside = List<Text>()
-    for place, _ in @places.origins {
-      if place.starts_with(prefix) { inside.push(place) }
-    }
-
-    for place in inside {
-      if @leave(place, now) is some(origin) { carried[place.trim_prefix(path)] = origin }
-    }
-  }
-
-  if carried.any((_, origin) => not @unlinked.has(origin)) { @disturbances += 1 }
+  carried = @places.vacate(path, is_folder, now)
+  if carried.any((_, origin) => not @places.unlinked.has(origin)) { @disturbances += 1 }
   carried
-}
-
-// Returns the origin of the file that was at `place`.
-fn Tracker.leave(edit self, place: Str, now: MonotonicTime) -> Text? {
-  origin = try @places.vacate(place)
-  @vacancies[place] = Vacancy { origin, since: now }
-  @exits[origin] = :out_of_sight  // until the rest of the change is taken in
-  if not names.are_of_one_kind(origin, place) { @detours.get_or_insert(origin, Set()).add(place) }
-  origin
-}
-
-fn Tracker.settle_at(edit self, origin: Str, place: Str) {
-  claim @places.paths.get(origin) == place
-  claim keeps_other_names(old self, self, place)
-
-  @places.put(origin, place)
-  @vacancies.swap_remove(place)
-  @exits.swap_remove(origin)
-  if names.are_of_one_kind(origin, place) { @detours.swap_remove(origin) }
 }
 
 fn Tracker.finish_rename(
@@ -399,19 +284,19 @@ fn Tracker.finish_rename(
   identify: fn(Str) -> Identity?,
 ) {
   // A file keeps its hold on the name that it has just left.
-  claim if (old @vacancies).get(departure.from)?.origin is some(origin)
-      and not @unlinked.has(origin)
-      and (old self).may_come_back(origin, departure.from)
+  claim if (old @places.vacancies).get(departure.from)?.origin is some(origin)
+      and not @places.unlinked.has(origin)
+      and (old @places).may_come_back(origin, departure.from)
       and departure.carried.get("") == origin
       and (every below, _ in departure.carried { below == "" })
-      and not (old @places.paths).has(origin)
+      and not (old @places).has(origin)
       and not is_folder
       and to != departure.from
       and not names.is_draft(departure.from)
       and (old self).may_be_backup(origin, departure.from, to) {
-    @holder_of(departure.from) == origin
-      and (if @vacancies.has(departure.from) {
-        @vacancies.get(departure.from) == (old @vacancies).get(departure.from)
+    @places.holder_of(departure.from) == origin
+      and (if @places.vacancies.has(departure.from) {
+        @places.vacancies.get(departure.from) == (old @places.vacancies).get(departure.from)
       })
   }
 
@@ -422,9 +307,9 @@ fn Tracker.finish_rename(
       and not names.is_draft(departure.from)
       and not names.is_ignored(to, false)
       and not names.is_draft(to)
-      and (old self).is_in_time(to)
-      and (old self).holder_of(to) is some(origin) {
-    @places.origins.get(to) == origin
+      and (old @places).is_in_time(to)
+      and (old @places).holder_of(to) is some(origin) {
+    @places.origin_at(to) == origin
   }
 
   previous = @overwrite.take()
@@ -435,10 +320,10 @@ fn Tracker.finish_rename(
   if names.is_draft(to) {
     // A repair swapped the page with its draft, which Linux reports as two renames.
     origin = departure.carried.get("") else return
-    @settle_at(origin, departure.from)
+    @places.settle_at(origin, departure.from)
     @disturbances -= 1
   } else if names.is_ignored(to, is_folder) {
-    if departure.carried.get("") is some(origin) { @put_aside(origin, to) }
+    if departure.carried.get("") is some(origin) { @places.put_aside(origin, to) }
     if is_unseen { @unsure.add(to) }
   } else if names.is_draft(departure.from) {
     return
@@ -446,8 +331,8 @@ fn Tracker.finish_rename(
     if not is_folder { @note_stranger(to, is_suspect, identify(to)) }
   } else if previous is some(first) and first.from == to and first.to == departure.from {
     // A swap is reported as a rename there and back. The disk will show if it really was just that.
-    @settle_at(first.origin, to)
-    if departure.carried.get("") is some(origin) { @settle_at(origin, departure.from) }
+    @places.settle_at(first.origin, to)
+    if departure.carried.get("") is some(origin) { @places.settle_at(origin, departure.from) }
     @unsure.add(to)
   } else if @is_new_version(departure, to, now) {
     @note_new_version(departure, to, is_folder)
@@ -461,8 +346,8 @@ fn Tracker.finish_rename(
 }
 
 fn Tracker.note_new_version(edit self, departure: Departure, to: Str, is_folder: Bool) {
-  claim keeps_other_names(old self, self, to)
-  claim if departure.carried.get("") is some(temporary) { @exits.get(temporary) == :removed }
+  claim keeps_other_names(old @places, @places, to)
+  claim if departure.carried.get("") is some(temporary) { @places.exits.get(temporary) == :removed }
 
   for _, temporary in departure.carried {
     @versions.disown(temporary)
@@ -471,7 +356,7 @@ fn Tracker.note_new_version(edit self, departure: Departure, to: Str, is_folder:
 
   if departure.carried.size > 1 { @versions.note_new_file() }  // It's a folder with files in it.
   if not is_folder { @note_stranger(to, false, none) }
-  if departure.carried.get("") is some(temporary) { @exits[temporary] = :removed }
+  if departure.carried.get("") is some(temporary) { @places.note_exit(temporary, :removed) }
 }
 
 fn Tracker.follow_move(
@@ -484,13 +369,13 @@ fn Tracker.follow_move(
 ) {
   claim if departure.carried.get("") is some(origin)
       and (every below, _ in departure.carried { below == "" })
-      and not (old @places.paths).has(origin)
+      and not (old @places).has(origin)
       and not (old self).has_stand_in_from(origin, to) {
-    keeps_other_names(old self, self, to) and not @exits.has(origin)
+    keeps_other_names(old @places, @places, to) and not @places.exits.has(origin)
   }
 
   @release_stand_in(departure, to, identify)
-  if @places.origins.get(to) is some(other) {
+  if @places.origin_at(to) is some(other) {
     if @may_be_swapping_in(departure, other, now) {
       if @is_newcomer(other, now) { @versions.note_new_file() }
       @versions.disown(copy other)
@@ -499,61 +384,65 @@ fn Tracker.follow_move(
     }
   }
 
-  if @vacancies.get(to) is some(left) and @is_missed(left.origin) {
+  if @places.vacancies.get(to) is some(left) and @places.is_missed(left.origin) {
     if departure.carried.get("") != left.origin { @name_taken_at = now }
   }
 
-  spec before = self
+  spec before = @places
   for below, origin in departure.carried {
     invariant if (every name, _ in departure.carried { name == "" }) {
-      keeps_other_names(before, self, to)
-        and (if departure.carried.get("") is some(moved) { _rest.has("") or not @exits.has(moved) })
+      keeps_other_names(before, @places, to)
+        and (if departure.carried.get("") is some(moved) {
+          _rest.has("") or not @places.exits.has(moved)
+        })
     }
 
-    @settle_at(origin, "{to}{below}")
+    @places.settle_at(origin, "{to}{below}")
   }
 }
 
 // True if what's renamed was only just made, and takes the name of something older. That's a save,
 // whether or not a scan happened to see its temporary file.
 fn Tracker.is_new_version(self, departure: Departure, to: Str, now: MonotonicTime) -> Bool {
-  (older, left_at) = match (@places.origins.get(to), @vacancies.get(to)) {
+  (older, left_at) = match (@places.origin_at(to), @places.vacancies.get(to)) {
     (some(origin), _) => (origin, now)
-    (none, some(vacancy)) if not @has_expired(vacancy) => (vacancy.origin, vacancy.since)
+    (none, some(vacancy)) if not @places.has_expired(vacancy) => (vacancy.origin, vacancy.since)
     else => return false
   }
 
   @are_newcomers(departure, left_at)
-    and (@is_unlinked(departure) or not (@is_newcomer(older, left_at) or @unlinked.has(older)))
+    and (@is_unlinked(departure)
+      or not (@is_newcomer(older, left_at) or @places.unlinked.has(older)))
 }
 
 // True if a rename over `other` may be half of a swap that makes that the file's new version.
 fn Tracker.may_be_swapping_in(self, departure: Departure, other: Str, now: MonotonicTime) -> Bool {
   (@is_newcomer(other, now) and not @are_newcomers(departure, now))
-    or (@unlinked.has(other) and names.is_page(departure.from))
+    or (@places.unlinked.has(other) and names.is_page(departure.from))
 }
 
 fn Tracker.is_unlinked(self, departure: Departure) -> Bool {
-  departure.carried.all((_, origin) => @unlinked.has(origin))
+  departure.carried.all((_, origin) => @places.unlinked.has(origin))
 }
 
 // An unlinked file of any age is a new version of one that it's moved straight over, or that left
 // the name for a backup. Returns the origins of the old version and the new.
 fn Tracker.replaced_by(self, departure: Departure, to: Str) -> (Text, Text)? {
-  older = try (@places.origins.get(to) else @vacancies.get(to)?.origin)
-  if not @places.origins.has(to) and @exits.get(older) != :set_aside { return none }
-  if @unlinked.has(older) or not @is_unlinked(departure) { return none }
+  older = try (@places.origin_at(to) else @places.vacancies.get(to)?.origin)
+  if @places.origin_at(to) is none and @places.exits.get(older) != :set_aside { return none }
+  if @places.unlinked.has(older) or not @is_unlinked(departure) { return none }
   (older, try departure.carried.get(""))
 }
 
 fn Tracker.stand_in_for(edit self, origin: Str, stand_in: Str, place: Str) {
   @versions.note_stand_in(origin, stand_in)
-  @settle_at(origin, place)
+  @places.settle_at(origin, place)
   if names.is_page(origin) { @suspects[place] = false }
 }
 
 fn Tracker.has_stand_in_from(self, origin: Str, path: Str) -> Bool {
-  @versions.stand_in_of(origin) is some(stand_in) and @vacancies.get(path)?.origin == stand_in
+  @versions.stand_in_of(origin) is some(stand_in)
+    and @places.vacancies.get(path)?.origin == stand_in
 }
 
 // A file wasn't replaced after all if it moves on from its backup name, or if this is the second
@@ -567,9 +456,9 @@ fn Tracker.release_stand_in(
   origin = departure.carried.get("") else return
   stand_in = copy (@versions.stand_in_of(origin) else return)
   is_swap = @has_stand_in_from(origin, to) and identify(to) != @versions.first_files.get(stand_in)
-  if not @places.paths.has(origin) and not is_swap { return }
-  place = copy (@places.paths.get(origin) else departure.from)
-  @settle_at(stand_in, place)
+  if not @places.has(origin) and not is_swap { return }
+  place = copy (@places.of(origin) else departure.from)
+  @places.settle_at(stand_in, place)
   @versions.disown(origin)
   @versions.look_for_successor(origin)
   @versions.look_for_successor(stand_in)
@@ -581,7 +470,7 @@ fn Tracker.are_newcomers(self, departure: Departure, time: MonotonicTime) -> Boo
 
 // True if the file left its name so soon that it may have been a save's temporary file.
 pub fn Tracker.has_left_as_newcomer(self, origin: Str) -> Bool {
-  @vacancies.get(origin) is some(vacancy) and @is_newcomer(origin, vacancy.since)
+  @places.vacancies.get(origin) is some(vacancy) and @is_newcomer(origin, vacancy.since)
 }
 
 // True if the folder was renamed so soon after it was made that it may be another's new version.
@@ -590,17 +479,17 @@ pub fn Tracker.is_new_folder(self, origin: Str) -> Bool {
 }
 
 fn Tracker.is_newcomer(self, origin: Str, time: MonotonicTime) -> Bool {
-  @newcomers.get(origin) is some(first_seen) and time - first_seen <= @wait
+  @newcomers.get(origin) is some(first_seen) and time - first_seen <= @places.wait
 }
 
 // Handles the rename of a file that isn't on any trail. It's usually an editor's temporary file,
 // but a suspect may be a page of ours whose trail has a gap, and then no name has come back.
 fn Tracker.note_stranger(edit self, path: Str, is_suspect: Bool, identity: Identity?) {
-  claim keeps_other_names(old self, self, path)
+  claim keeps_other_names(old @places, @places, path)
   claim if not is_suspect
-      and (old self).is_in_time(path)
-      and (old self).holder_of(path) is some(origin) {
-    @places.origins.get(path) == origin
+      and (old @places).is_in_time(path)
+      and (old @places).holder_of(path) is some(origin) {
+    @places.origin_at(path) == origin
   }
 
   if is_suspect {
@@ -608,7 +497,7 @@ fn Tracker.note_stranger(edit self, path: Str, is_suspect: Bool, identity: Ident
     if identity is some(found) and @versions.owner_of(found) is not none { return }
 
     // It has already moved on, so there's no telling. A page that's in sight keeps its trail.
-    if identity is none and @vacancies.get(path) is some(left) and @places.paths.has(left.origin) {
+    if identity is none and @places.vacancies.get(path) is some(left) and @places.has(left.origin) {
       return
     }
   }
@@ -618,11 +507,11 @@ fn Tracker.note_stranger(edit self, path: Str, is_suspect: Bool, identity: Ident
 
   // If the save is only a guess, a page keeps the file that it's known by, unless the disk shows
   // one that's new.
-  if is_suspect and identity is none and @places.origins.get(path) is some(origin) {
+  if is_suspect and identity is none and @places.origin_at(path) is some(origin) {
     if @versions.successor_of(origin) is not none { @versions.stop_looking(origin) }
   }
 
-  if not @places.origins.has(path) { @unsure.add(path) }
+  if @places.origin_at(path) is none { @unsure.add(path) }
 }
 
 // Handles a file that came from nowhere that the watch could see. It may still be one of ours:
@@ -637,12 +526,12 @@ fn Tracker.recognize(
   identity = identify(path) else return
   if names.is_ignored(path, is_folder) {
     aside = copy (@versions.owner_of(identity) else return)
-    went_unseen = @exits.get(aside) == :out_of_sight
-    @put_aside(aside, path)
+    went_unseen = @places.exits.get(aside) == :out_of_sight
+    @places.put_aside(aside, path)
 
     // A page may have ended its detour on the way here.
-    if went_unseen and names.is_page(aside) and @detours.has(aside) {
-      @exits[aside] = :out_of_sight
+    if went_unseen and names.is_page(aside) and @places.detours.has(aside) {
+      @places.note_exit(aside, :out_of_sight)
     }
 
     return
@@ -651,24 +540,24 @@ fn Tracker.recognize(
   origin = copy (@owner_at(path, identity, identify) else {
     if is_folder { return }
     @welcome(path)
-    if @places.origins.get(path) is some(saved) { @note_successor(copy saved, identity) }
+    if @places.origin_at(path) is some(saved) { @note_successor(copy saved, identity) }
     return
   })
 
-  if @places.paths.get(origin) is some(place) {
+  if @places.of(origin) is some(place) {
     if identify(place) == identity { return }  // It hasn't moved, or this is a hard link to it.
     _ = @vacate(copy place, false, now)
   }
 
-  @settle_at(origin, path)
+  @places.settle_at(origin, path)
 }
 
 // A page that has a new file where its trail ends was saved there. So it hasn't moved over another
 // page, though that one's path has its backup, or a new file with the same identity.
 fn Tracker.owner_at(self, path: Str, identity: Identity, identify: fn(Str) -> Identity?) -> Str? {
   origin = try @versions.owner_of(identity)
-  if @places.origins.has(path)
-      and @places.paths.get(origin) is some(place)
+  if @places.origin_at(path) is not none
+      and @places.of(origin) is some(place)
       and identify(place) is some(found) {
     if @versions.owner_of(found) is none { return none }
   }
@@ -678,24 +567,24 @@ fn Tracker.owner_at(self, path: Str, identity: Identity, identify: fn(Str) -> Id
 
 // Handles a new file. If its name was only just left, that was a save and not a move.
 fn Tracker.welcome(edit self, path: Str) {
-  claim if (old self).is_in_time(path) and (old self).holder_of(path) is some(origin) {
-    @places.origins.get(path) == origin
+  claim if (old @places).is_in_time(path) and (old @places).holder_of(path) is some(origin) {
+    @places.origin_at(path) == origin
   }
 
-  claim keeps_other_names(old self, self, path)
+  claim keeps_other_names(old @places, @places, path)
 
-  if @vacancies.get(path) is some(vacancy) and @may_come_back(vacancy.origin, path) {
+  if @places.vacancies.get(path) is some(vacancy) and @places.may_come_back(vacancy.origin, path) {
     // It may have gone on unseen to a name of its first kind, so that's left for the scan to
     // decide.
-    is_out_of_sight = @exits.get(vacancy.origin) == :out_of_sight
+    is_out_of_sight = @places.exits.get(vacancy.origin) == :out_of_sight
     if is_out_of_sight and not names.are_of_one_kind(vacancy.origin, path) { return }
 
-    if not @has_expired(vacancy) or not @places.paths.has(vacancy.origin) {
-      if @exits.get(vacancy.origin) != :removed { @versions.supersede(vacancy.origin) }
-      @settle_at(copy vacancy.origin, path)
+    if not @places.has_expired(vacancy) or not @places.has(vacancy.origin) {
+      if @places.exits.get(vacancy.origin) != :removed { @versions.supersede(vacancy.origin) }
+      @places.settle_at(copy vacancy.origin, path)
     }
   }
 
-  @vacancies.swap_remove(path)
+  @places.stop_awaiting(path)
   @note_save(path)
 }

@@ -38,7 +38,7 @@ fn Scene.wait(edit self, time: Duration) {
   @tracker.note_caught_up(@now)
 }
 
-fn Scene.place(self, origin: Str) -> Str { @tracker.places.paths.get(origin) else "nowhere" }
+fn Scene.place(self, origin: Str) -> Str { @tracker.places.of(origin) else "nowhere" }
 
 test "a page is followed from rename to rename, and the wait runs from the last" {
   var scene = Scene()

@@ -186,7 +186,7 @@ fn Watcher.settle(edit self, edit findings: Findings) -> Moves? {
 
   @changes.trails.note_scan(found.tree.identities())
   var moved = moves.decide(@changes.trails, found.tree, @unlisted)
-  unlinked = @recall?.unlinked(@book) else @changes.trails.unlinked
+  unlinked = @recall?.unlinked(@book) else @changes.trails.places.unlinked
   if edit @recall is some(recall) {
     moved = recall.complete(moved, @changes.trails, found.tree, @book, unlinked)
     if recall.starts_wait(moved, found.tree, @book, unlinked) and @changes.put_off(@wait) {
@@ -251,9 +251,9 @@ fn Watcher.may_hide_file(self, change: unix.Change, scanned: Tree) -> Bool {
 fn Watcher.add_missed_files(self, edit scanned: Tree, since_scan: [unix.Change]) {
   for change in since_scan {
     path = system.decode_file_name(change.name)
-    origin = @changes.trails.places.origins.get(path) else continue
+    origin = @changes.trails.places.origin_at(path) else continue
     if change.kind is :moved_here
-        and @changes.trails.unlinked.has(origin)
+        and @changes.trails.places.unlinked.has(origin)
         and not scanned.has(path) {
       scanned.add(path, @book.tree.entries[origin])
     }

@@ -18,16 +18,16 @@ pub fn save_keeps_its_place(
 
   var trails = tracker
   (path, to) = (system.decode_file_name(page), system.decode_file_name(backup))
-  origin = copy (trails.places.origins.get(path) else return true)
-  if back_at - left_at > trails.wait or names.is_ignored(path, false) { return true }
-  if to == path or names.is_draft(path) or trails.unlinked.has(origin) { return true }
+  origin = copy (trails.places.origin_at(path) else return true)
+  if back_at - left_at > trails.places.wait or names.is_ignored(path, false) { return true }
+  if to == path or names.is_draft(path) or trails.places.unlinked.has(origin) { return true }
   if not trails.may_be_backup(origin, path, to) { return true }
 
   trails.note(unix.Change { id: 1, kind: :moved_away, move_id: 1, name: page }, left_at, identify)
-  prove trails.may_come_back(origin, path) and trails.may_be_backup(origin, path, to)
+  prove trails.places.may_come_back(origin, path) and trails.may_be_backup(origin, path, to)
   trails.note(unix.Change { id: 1, kind: :moved_here, move_id: 1, name: backup }, left_at, identify)
   trails.note_caught_up(back_at)
-  prove trails.holder_of(path) == origin and trails.is_in_time(path)
+  prove trails.places.holder_of(path) == origin and trails.places.is_in_time(path)
 
   if temporary is some(name) {
     if not trails.is_temporary(system.decode_file_name(name)) { return true }
@@ -40,12 +40,12 @@ pub fn save_keeps_its_place(
       and not names.is_draft(departure.from)
 
     trails.note(unix.Change { id: 1, kind: :moved_here, move_id: 2, name: page }, back_at, identify)
-    prove trails.places.origins.get(path) == origin
+    prove trails.places.origin_at(path) == origin
   } else {
     trails.note(unix.Change { id: 1, kind: :created, name: page }, back_at, identify)
   }
 
-  trails.places.paths.get(origin) == path
+  trails.places.of(origin) == path
 }
 
 // The rename isn't a repair's swap, or a picture's swap with an unlinked file. Nor does it take the
@@ -60,8 +60,8 @@ fn Tracker.may_be_backup(self, origin: Str, from: Str, to: Str) -> Bool {
 
 // It isn't a repair's draft, or a name that may hold a tracked file.
 fn Tracker.is_temporary(self, path: Str) -> Bool {
-  not (@places.origins.has(path)
-    or @set_aside.has(path)
+  not (@places.in_sight.origins.has(path)
+    or @places.set_aside.has(path)
     or @is_suspect(path)
     or names.is_draft(path))
 }
