@@ -6,6 +6,7 @@
 import system
 import unix
 import ./names
+import ./tracker/occupants { Occupants }
 import ./tracker/places { Places, keeps_other_names }
 import ./tracker/versions { Versions }
 
@@ -23,12 +24,10 @@ data Departure { from: Text, carried: Map<Text, Text> }
 pub type Tracker {
   pub readonly places: Places,
   pub readonly versions: Versions,
+  occupants: Occupants = Occupants(),
   newcomers: Map<Text, MonotonicTime>,  // when each file that may be a temporary one was first seen
-  // Whether the file that last came to each name may be a tracked one, whatever the trails say.
-  suspects: Map<Text, Bool> = Map(),
   departures: Map<Int, Departure> = Map(),  // by the number that both halves of a rename share
   overwrite: Overwrite? = none,  // the last rename, if it may be the first half of a swap
-  unsure: Set<Text> = Set(),  // paths to look at after this batch, as no trail accounts for them
   lost_events_at: MonotonicTime? = none,
   // When another file last took a name that was missed. That may leave no vacancy to wait for.
   name_taken_at: MonotonicTime? = none,
@@ -106,7 +105,7 @@ pub fn Tracker.note_batch(
     if change.was_listed { @note(change, now, identify) }
   }
 
-  for path in replace(edit @unsure, Set()) { @recognize(path, false, now, identify) }
+  for path in @occupants.take_unchecked() { @recognize(path, false, now, identify) }
 }
 
 // A swap is reported as two renames, and the second seems to leave a name that's still there. So a
@@ -182,7 +181,7 @@ fn Tracker.note(
       // But if the trail is only a guess, it may be another file that has gone.
       if @places.origin_at(path) is some(origin)
           and @versions.successor_of(origin) is not none
-          and not @unsure.has(path) {
+          and @occupants.at(path) is not :unseen {
         @versions.disown(copy origin)
       }
 
@@ -194,11 +193,11 @@ fn Tracker.note(
       @finish_rename(departure, path, change.is_folder, now, identify)
     }
     :created if change.was_listed => {
-      @suspects[path] = true
+      @occupants.note_maybe_tracked(path)
       @recognize(path, change.is_folder, now, identify)
     }
     :created => if not change.is_folder {
-      @suspects[path] = false
+      @occupants.note_new(path)
       @welcome(path)
       @note_new_file(path)
     }
@@ -221,7 +220,7 @@ fn Tracker.note(
 // A file that was set aside is moving on. Unless a new file took its name, it wasn't a backup.
 fn Tracker.pick_up(edit self, origin: Str, now: MonotonicTime) -> Bool {
   if @places.of(origin) is some(place) and @versions.stand_in_of(origin) is none {
-    if @suspects.get(place) == false { return false }
+    if @occupants.was_reported_new(place) { return false }
 
     // If the unknown file that took its name was new after all, the scan will find it there.
     _ = @places.leave(copy place, now)
@@ -262,13 +261,6 @@ fn Tracker.note_successor(edit self, origin: Str, identity: Identity) {
   @versions.note_successor(origin, identity, other => @places.has(other))
 }
 
-// True if the file at `path` may be a tracked one. "" stands for somewhere out of sight. A file can
-// reach an ordinary name with no report or listing, so one there is only new if it was seen to be.
-fn Tracker.is_suspect(self, path: Str) -> Bool {
-  if path.is_empty() or @unsure.has(path) { return true }
-  @suspects.get(path) else (not names.is_ignored(path, false))
-}
-
 fn Tracker.vacate(edit self, path: Str, is_folder: Bool, now: MonotonicTime) -> Map<Text, Text> {
   carried = @places.vacate(path, is_folder, now)
   if carried.any((_, origin) => not @places.unlinked.has(origin)) { @disturbances += 1 }
@@ -303,7 +295,7 @@ fn Tracker.finish_rename(
   // A file that's surely new brings back a name that's awaited.
   claim if not is_folder
       and departure.carried.is_empty()
-      and not (old self).is_suspect(departure.from)
+      and (old @occupants).at(departure.from) is :new
       and not names.is_draft(departure.from)
       and not names.is_ignored(to, false)
       and not names.is_draft(to)
@@ -313,9 +305,12 @@ fn Tracker.finish_rename(
   }
 
   previous = @overwrite.take()
-  is_unseen = departure.from.is_empty() or @unsure.has(departure.from)
-  is_suspect = @is_suspect(departure.from)
-  @suspects[to] = is_suspect or names.is_draft(departure.from)  // A repaired page isn't new.
+  occupant = @occupants.at(departure.from)
+  if occupant is :new and not names.is_draft(departure.from) {
+    @occupants.note_new(to)
+  } else {
+    @occupants.note_maybe_tracked(to)  // A repaired page isn't new.
+  }
 
   if names.is_draft(to) {
     // A repair swapped the page with its draft, which Linux reports as two renames.
@@ -324,16 +319,16 @@ fn Tracker.finish_rename(
     @disturbances -= 1
   } else if names.is_ignored(to, is_folder) {
     if departure.carried.get("") is some(origin) { @places.put_aside(origin, to) }
-    if is_unseen { @unsure.add(to) }
+    if occupant is :unseen { @occupants.check_later(to) }
   } else if names.is_draft(departure.from) {
     return
   } else if departure.carried.is_empty() {
-    if not is_folder { @note_stranger(to, is_suspect, identify(to)) }
+    if not is_folder { @note_stranger(to, occupant is not :new, identify(to)) }
   } else if previous is some(first) and first.from == to and first.to == departure.from {
     // A swap is reported as a rename there and back. The disk will show if it really was just that.
     @places.settle_at(first.origin, to)
     if departure.carried.get("") is some(origin) { @places.settle_at(origin, departure.from) }
-    @unsure.add(to)
+    @occupants.check_later(to)
   } else if @is_new_version(departure, to, now) {
     @note_new_version(departure, to, is_folder)
   } else if @replaced_by(departure, to) is some((older, stand_in)) {
@@ -341,7 +336,7 @@ fn Tracker.finish_rename(
     @stand_in_for(older, stand_in, to)
   } else {
     @follow_move(departure, to, is_folder, now, identify)
-    if is_unseen { @unsure.add(to) }
+    if occupant is :unseen { @occupants.check_later(to) }
   }
 }
 
@@ -437,7 +432,7 @@ fn Tracker.replaced_by(self, departure: Departure, to: Str) -> (Text, Text)? {
 fn Tracker.stand_in_for(edit self, origin: Str, stand_in: Str, place: Str) {
   @versions.note_stand_in(origin, stand_in)
   @places.settle_at(origin, place)
-  if names.is_page(origin) { @suspects[place] = false }
+  if names.is_page(origin) { @occupants.note_new(place) }
 }
 
 fn Tracker.has_stand_in_from(self, origin: Str, path: Str) -> Bool {
@@ -493,7 +488,7 @@ fn Tracker.note_stranger(edit self, path: Str, is_suspect: Bool, identity: Ident
   }
 
   if is_suspect {
-    @unsure.add(path)
+    @occupants.check_later(path)
     if identity is some(found) and @versions.owner_of(found) is not none { return }
 
     // It has already moved on, so there's no telling. A page that's in sight keeps its trail.
@@ -511,7 +506,7 @@ fn Tracker.note_stranger(edit self, path: Str, is_suspect: Bool, identity: Ident
     if @versions.successor_of(origin) is not none { @versions.stop_looking(origin) }
   }
 
-  if @places.origin_at(path) is none { @unsure.add(path) }
+  if @places.origin_at(path) is none { @occupants.check_later(path) }
 }
 
 // Handles a file that came from nowhere that the watch could see. It may still be one of ours:

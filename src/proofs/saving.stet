@@ -36,7 +36,7 @@ pub fn save_keeps_its_place(
     // What's being renamed is surely a new file.
     prove trails.departures.get(2) is some(departure)
       and departure.carried.is_empty()
-      and not trails.is_suspect(departure.from)
+      and trails.occupants.at(departure.from) is :new
       and not names.is_draft(departure.from)
 
     trails.note(unix.Change { id: 1, kind: :moved_here, move_id: 2, name: page }, back_at, identify)
@@ -62,6 +62,6 @@ fn Tracker.may_be_backup(self, origin: Str, from: Str, to: Str) -> Bool {
 fn Tracker.is_temporary(self, path: Str) -> Bool {
   not (@places.in_sight.origins.has(path)
     or @places.set_aside.has(path)
-    or @is_suspect(path)
+    or @occupants.at(path) is not :new
     or names.is_draft(path))
 }
