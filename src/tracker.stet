@@ -6,20 +6,17 @@
 import system
 import unix
 import ./names
-import ./tracker/occupants { Occupants }
+import ./tracker/occupants { Occupant, Occupants }
 import ./tracker/places { Places, keeps_other_names }
 import ./tracker/versions { Versions }
 
-part proofs/saving
+part tracker/renames, proofs/saving
 
 // What stays the same when a file is renamed. A disk reuses inodes, so it includes a time.
 pub data Identity { device: Int, inode: Int, born: system.FileTime, is_folder: Bool = false }
 
-// A rename over the file with this origin.
-data Overwrite { from: Text, to: Text, origin: Text }
-
 // The first half of a rename. `carried` has each file's origin, by its path below the renamed one.
-data Departure { from: Text, carried: Map<Text, Text> }
+data Departure { from: Text = "", carried: Map<Text, Text> = Map() }
 
 pub type Tracker {
   pub readonly places: Places,
@@ -31,8 +28,8 @@ pub type Tracker {
   lost_events_at: MonotonicTime? = none,
   // When another file last took a name that was missed. That may leave no vacancy to wait for.
   name_taken_at: MonotonicTime? = none,
-  // If this hasn't changed, every file is still where it was, apart from unlinked ones.
-  pub readonly disturbances: Int = 0,
+  disturbed: Int = 0,  // how often a page, a folder or a linked file may have moved or left
+  unfinished: Set<Int> = Set(),  // the `departures` of those, which may yet prove to be a repair's
 }
 
 // Tracks the files at these paths. A name counts as having come back if it does so within `wait`.
@@ -63,6 +60,9 @@ pub fn Tracker.undecided_until(self) -> MonotonicTime? {
 
   latest.map(time => time + @places.wait)
 }
+
+// If this hasn't changed, every file is still where it was, apart from unlinked ones.
+pub fn Tracker.disturbances(self) -> Int { @disturbed + @unfinished.size }
 
 pub fn Tracker.note_caught_up(edit self, time: MonotonicTime) { @places.note_caught_up(time) }
 
@@ -169,11 +169,12 @@ fn Tracker.note(
   set_aside = @places.forget_aside(path)  // After any change but a rename, it's another file.
   match change.kind {
     :moved_away => {
-      var carried = @vacate(path, change.is_folder, now)
+      var carried = @places.vacate(path, change.is_folder, now)
       if set_aside is some(origin) and carried.is_empty() and @pick_up(origin, now) {
         carried[""] = origin
       }
 
+      if @has_linked(carried) { @unfinished.add(change.move_id) }
       @departures[change.move_id] = Departure { from: path, carried }
     }
     :removed => {
@@ -185,12 +186,12 @@ fn Tracker.note(
         @versions.disown(copy origin)
       }
 
-      for _, origin in @vacate(path, false, now) { @places.note_exit(origin, :removed) }
+      for _, origin in @vacate(path, now) { @places.note_exit(origin, :removed) }
     }
     :moved_here => {
-      departure = @departures.swap_remove(change.move_id)
-        else Departure { from: "", carried: Map() }
-      @finish_rename(departure, path, change.is_folder, now, identify)
+      @unfinished.swap_remove(change.move_id)
+      Departure { from, carried } = (@departures.swap_remove(change.move_id) else Departure {})
+      @finish_rename(Rename { from, to: path, is_folder: change.is_folder, carried }, now, identify)
     }
     :created if change.was_listed => {
       @occupants.note_maybe_tracked(path)
@@ -199,11 +200,12 @@ fn Tracker.note(
     :created => if not change.is_folder {
       @occupants.note_new(path)
       @welcome(path)
-      @note_new_file(path)
+      @disown_at(path)
+      if not names.is_ignored(path, false) { @versions.note_new_file() }
     }
     :events_lost => {
       @lost_events_at = now
-      @disturbances += 1
+      @disturbed += 1
       for vacant in @places.vacancies.keys() {
         if identify(vacant) is not none { @welcome(vacant) }
       }
@@ -227,7 +229,6 @@ fn Tracker.pick_up(edit self, origin: Str, now: MonotonicTime) -> Bool {
   }
 
   if not @places.has(origin) { @places.note_exit(origin, :out_of_sight) }
-  if not @places.unlinked.has(origin) { @disturbances += 1 }
   true
 }
 
@@ -238,8 +239,7 @@ pub fn Tracker.note_repair(edit self, path: Str, identity: Identity) {
 }
 
 // Links mustn't follow the page's old file from now on, even if the new one is never seen.
-fn Tracker.note_new_file(edit self, path: Str) {
-  if not names.is_ignored(path, false) { @versions.note_new_file() }
+fn Tracker.disown_at(edit self, path: Str) {
   if @places.origin_at(path) is some(origin) { @versions.disown(copy origin) }
 }
 
@@ -261,206 +261,15 @@ fn Tracker.note_successor(edit self, origin: Str, identity: Identity) {
   @versions.note_successor(origin, identity, other => @places.has(other))
 }
 
-fn Tracker.vacate(edit self, path: Str, is_folder: Bool, now: MonotonicTime) -> Map<Text, Text> {
-  carried = @places.vacate(path, is_folder, now)
-  if carried.any((_, origin) => not @places.unlinked.has(origin)) { @disturbances += 1 }
+// Takes a file from its place, other than by a rename.
+fn Tracker.vacate(edit self, path: Str, now: MonotonicTime) -> Map<Text, Text> {
+  carried = @places.vacate(path, false, now)
+  if @has_linked(carried) { @disturbed += 1 }
   carried
 }
 
-fn Tracker.finish_rename(
-  edit self,
-  departure: Departure,
-  to: Str,
-  is_folder: Bool,
-  now: MonotonicTime,
-  identify: fn(Str) -> Identity?,
-) {
-  // A file keeps its hold on the name that it has just left.
-  claim if (old @places.vacancies).get(departure.from)?.origin is some(origin)
-      and not @places.unlinked.has(origin)
-      and (old @places).may_come_back(origin, departure.from)
-      and departure.carried.get("") == origin
-      and (every below, _ in departure.carried { below == "" })
-      and not (old @places).has(origin)
-      and not is_folder
-      and to != departure.from
-      and not names.is_draft(departure.from)
-      and (old self).may_be_backup(origin, departure.from, to) {
-    @places.holder_of(departure.from) == origin
-      and (if @places.vacancies.has(departure.from) {
-        @places.vacancies.get(departure.from) == (old @places.vacancies).get(departure.from)
-      })
-  }
-
-  // A file that's surely new brings back a name that's awaited.
-  claim if not is_folder
-      and departure.carried.is_empty()
-      and (old @occupants).at(departure.from) is :new
-      and not names.is_draft(departure.from)
-      and not names.is_ignored(to, false)
-      and not names.is_draft(to)
-      and (old @places).is_in_time(to)
-      and (old @places).holder_of(to) is some(origin) {
-    @places.origin_at(to) == origin
-  }
-
-  previous = @overwrite.take()
-  occupant = @occupants.at(departure.from)
-  if occupant is :new and not names.is_draft(departure.from) {
-    @occupants.note_new(to)
-  } else {
-    @occupants.note_maybe_tracked(to)  // A repaired page isn't new.
-  }
-
-  if names.is_draft(to) {
-    // A repair swapped the page with its draft, which Linux reports as two renames.
-    origin = departure.carried.get("") else return
-    @places.settle_at(origin, departure.from)
-    @disturbances -= 1
-  } else if names.is_ignored(to, is_folder) {
-    if departure.carried.get("") is some(origin) { @places.put_aside(origin, to) }
-    if occupant is :unseen { @occupants.check_later(to) }
-  } else if names.is_draft(departure.from) {
-    return
-  } else if departure.carried.is_empty() {
-    if not is_folder { @note_stranger(to, occupant is not :new, identify(to)) }
-  } else if previous is some(first) and first.from == to and first.to == departure.from {
-    // A swap is reported as a rename there and back. The disk will show if it really was just that.
-    @places.settle_at(first.origin, to)
-    if departure.carried.get("") is some(origin) { @places.settle_at(origin, departure.from) }
-    @occupants.check_later(to)
-  } else if @is_new_version(departure, to, now) {
-    @note_new_version(departure, to, is_folder)
-  } else if @replaced_by(departure, to) is some((older, stand_in)) {
-    @name_taken_at = now
-    @stand_in_for(older, stand_in, to)
-  } else {
-    @follow_move(departure, to, is_folder, now, identify)
-    if occupant is :unseen { @occupants.check_later(to) }
-  }
-}
-
-fn Tracker.note_new_version(edit self, departure: Departure, to: Str, is_folder: Bool) {
-  claim keeps_other_names(old @places, @places, to)
-  claim if departure.carried.get("") is some(temporary) { @places.exits.get(temporary) == :removed }
-
-  for _, temporary in departure.carried {
-    @versions.disown(temporary)
-    @versions.supersede(temporary)
-  }
-
-  if departure.carried.size > 1 { @versions.note_new_file() }  // It's a folder with files in it.
-  if not is_folder { @note_stranger(to, false, none) }
-  if departure.carried.get("") is some(temporary) { @places.note_exit(temporary, :removed) }
-}
-
-fn Tracker.follow_move(
-  edit self,
-  departure: Departure,
-  to: Str,
-  is_folder: Bool,
-  now: MonotonicTime,
-  identify: fn(Str) -> Identity?,
-) {
-  claim if departure.carried.get("") is some(origin)
-      and (every below, _ in departure.carried { below == "" })
-      and not (old @places).has(origin)
-      and not (old self).has_stand_in_from(origin, to) {
-    keeps_other_names(old @places, @places, to) and not @places.exits.has(origin)
-  }
-
-  @release_stand_in(departure, to, identify)
-  if @places.origin_at(to) is some(other) {
-    if @may_be_swapping_in(departure, other, now) {
-      if @is_newcomer(other, now) { @versions.note_new_file() }
-      @versions.disown(copy other)
-    } else if not is_folder {
-      @overwrite = Overwrite { from: departure.from, to, origin: other }
-    }
-  }
-
-  if @places.vacancies.get(to) is some(left) and @places.is_missed(left.origin) {
-    if departure.carried.get("") != left.origin { @name_taken_at = now }
-  }
-
-  spec before = @places
-  for below, origin in departure.carried {
-    invariant if (every name, _ in departure.carried { name == "" }) {
-      keeps_other_names(before, @places, to)
-        and (if departure.carried.get("") is some(moved) {
-          _rest.has("") or not @places.exits.has(moved)
-        })
-    }
-
-    @places.settle_at(origin, "{to}{below}")
-  }
-}
-
-// True if what's renamed was only just made, and takes the name of something older. That's a save,
-// whether or not a scan happened to see its temporary file.
-fn Tracker.is_new_version(self, departure: Departure, to: Str, now: MonotonicTime) -> Bool {
-  (older, left_at) = match (@places.origin_at(to), @places.vacancies.get(to)) {
-    (some(origin), _) => (origin, now)
-    (none, some(vacancy)) if not @places.has_expired(vacancy) => (vacancy.origin, vacancy.since)
-    else => return false
-  }
-
-  @are_newcomers(departure, left_at)
-    and (@is_unlinked(departure)
-      or not (@is_newcomer(older, left_at) or @places.unlinked.has(older)))
-}
-
-// True if a rename over `other` may be half of a swap that makes that the file's new version.
-fn Tracker.may_be_swapping_in(self, departure: Departure, other: Str, now: MonotonicTime) -> Bool {
-  (@is_newcomer(other, now) and not @are_newcomers(departure, now))
-    or (@places.unlinked.has(other) and names.is_page(departure.from))
-}
-
-fn Tracker.is_unlinked(self, departure: Departure) -> Bool {
-  departure.carried.all((_, origin) => @places.unlinked.has(origin))
-}
-
-// An unlinked file of any age is a new version of one that it's moved straight over, or that left
-// the name for a backup. Returns the origins of the old version and the new.
-fn Tracker.replaced_by(self, departure: Departure, to: Str) -> (Text, Text)? {
-  older = try (@places.origin_at(to) else @places.vacancies.get(to)?.origin)
-  if @places.origin_at(to) is none and @places.exits.get(older) != :set_aside { return none }
-  if @places.unlinked.has(older) or not @is_unlinked(departure) { return none }
-  (older, try departure.carried.get(""))
-}
-
-fn Tracker.stand_in_for(edit self, origin: Str, stand_in: Str, place: Str) {
-  @versions.note_stand_in(origin, stand_in)
-  @places.settle_at(origin, place)
-  if names.is_page(origin) { @occupants.note_new(place) }
-}
-
-fn Tracker.has_stand_in_from(self, origin: Str, path: Str) -> Bool {
-  @versions.stand_in_of(origin) is some(stand_in)
-    and @places.vacancies.get(path)?.origin == stand_in
-}
-
-// A file wasn't replaced after all if it moves on from its backup name, or if this is the second
-// half of a swap. Then its stand-in is itself again, and both files are looked at afresh.
-fn Tracker.release_stand_in(
-  edit self,
-  departure: Departure,
-  to: Str,
-  identify: fn(Str) -> Identity?,
-) {
-  origin = departure.carried.get("") else return
-  stand_in = copy (@versions.stand_in_of(origin) else return)
-  is_swap = @has_stand_in_from(origin, to) and identify(to) != @versions.first_files.get(stand_in)
-  if not @places.has(origin) and not is_swap { return }
-  place = copy (@places.of(origin) else departure.from)
-  @places.settle_at(stand_in, place)
-  @versions.disown(origin)
-  @versions.look_for_successor(origin)
-  @versions.look_for_successor(stand_in)
-}
-
-fn Tracker.are_newcomers(self, departure: Departure, time: MonotonicTime) -> Bool {
-  departure.carried.all((_, origin) => @is_newcomer(origin, time))
+fn Tracker.has_linked(self, carried: Map<Text, Text>) -> Bool {
+  carried.any((_, origin) => not @places.unlinked.has(origin))
 }
 
 // True if the file left its name so soon that it may have been a save's temporary file.
@@ -475,38 +284,6 @@ pub fn Tracker.is_new_folder(self, origin: Str) -> Bool {
 
 fn Tracker.is_newcomer(self, origin: Str, time: MonotonicTime) -> Bool {
   @newcomers.get(origin) is some(first_seen) and time - first_seen <= @places.wait
-}
-
-// Handles the rename of a file that isn't on any trail. It's usually an editor's temporary file,
-// but a suspect may be a page of ours whose trail has a gap, and then no name has come back.
-fn Tracker.note_stranger(edit self, path: Str, is_suspect: Bool, identity: Identity?) {
-  claim keeps_other_names(old @places, @places, path)
-  claim if not is_suspect
-      and (old @places).is_in_time(path)
-      and (old @places).holder_of(path) is some(origin) {
-    @places.origin_at(path) == origin
-  }
-
-  if is_suspect {
-    @occupants.check_later(path)
-    if identity is some(found) and @versions.owner_of(found) is not none { return }
-
-    // It has already moved on, so there's no telling. A page that's in sight keeps its trail.
-    if identity is none and @places.vacancies.get(path) is some(left) and @places.has(left.origin) {
-      return
-    }
-  }
-
-  @welcome(path)
-  if not is_suspect { @note_new_file(path) }
-
-  // If the save is only a guess, a page keeps the file that it's known by, unless the disk shows
-  // one that's new.
-  if is_suspect and identity is none and @places.origin_at(path) is some(origin) {
-    if @versions.successor_of(origin) is not none { @versions.stop_looking(origin) }
-  }
-
-  if @places.origin_at(path) is none { @occupants.check_later(path) }
 }
 
 // Handles a file that came from nowhere that the watch could see. It may still be one of ours:
@@ -541,7 +318,7 @@ fn Tracker.recognize(
 
   if @places.of(origin) is some(place) {
     if identify(place) == identity { return }  // It hasn't moved, or this is a hard link to it.
-    _ = @vacate(copy place, false, now)
+    _ = @vacate(copy place, now)
   }
 
   @places.settle_at(origin, path)

@@ -125,7 +125,18 @@ test "a repair's own swap disturbs nothing" {
   scene.rename(".relink-1", "a.md")
   scene.rename("a.md", ".relink-1")
   expect scene.place("a.md") == "a.md"
-  expect scene.tracker.disturbances == 0 and scene.tracker.undecided_until() is none
+  expect scene.tracker.disturbances() == 0 and scene.tracker.undecided_until() is none
+}
+
+test "a rename disturbs from its first half on, unless its file is unlinked" {
+  is_unlinked = each(false, true)
+  files = Map.of_pairs<Text, Identity>([("a.png", identity(1))])
+  unlinked = if is_unlinked { Set.of(files.keys()) } else { Set() }
+  var scene = Scene { tracker: Tracker(files, 1s, unlinked: unlinked) }
+  for (kind, name) in [(unix.ChangeKind.moved_away, "a.png"), (:moved_here, "b.png")] {
+    scene.report(kind, name)
+    expect scene.tracker.disturbances() == if is_unlinked { 0 } else { 1 }
+  }
 }
 
 test "a repair's swap doesn't bring back a page that has moved since" {

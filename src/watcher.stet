@@ -157,7 +157,7 @@ fn Watcher.try_to_remember(edit self) {
 // Brings the handbook up to date with the disk. Returns none, and leaves it as it was, if something
 // moved meanwhile, since the scan may then have missed a file or read the wrong one.
 fn Watcher.settle(edit self, edit findings: Findings) -> Moves? {
-  (disturbances, wait_end) = (@changes.trails.disturbances, @changes.trails.undecided_until())
+  (disturbances, wait_end) = (@changes.trails.disturbances(), @changes.trails.undecided_until())
   @unread.add_all(@changes.take_changes())
   var found = survey.scan(@root, @book.tree, @unread)
   (contents, unread) = @read_changed_pages(found.tree, edit findings)
@@ -167,7 +167,7 @@ fn Watcher.settle(edit self, edit findings: Findings) -> Moves? {
 
   since_scan = @changes.catch_up(@root)
   has_departures = since_scan.any(change => is_departure(change, found.tree))
-  if has_departures or @changes.trails.disturbances != disturbances { return none }
+  if has_departures or @changes.trails.disturbances() != disturbances { return none }
   if @changes.trails.undecided_until() != wait_end { return none }
   if @rescans < max_rescans and since_scan.any(change => @may_hide_file(change, found.tree)) {
     @rescans += 1
@@ -379,7 +379,7 @@ fn repair_page(edit page: Page, root: io.Folder, edit changes: Feed, moved: Move
 // yet, so it also checks that the path still names this page and not another.
 fn read_in_place(path: Str, root: io.Folder, edit changes: Feed) -> List<u8> {
   _ = changes.wait(root, 0s)
-  if changes.trails.disturbances > 0 { fail Interrupted {} }
+  if changes.trails.disturbances() > 0 { fail Interrupted {} }
 
   (bytes, source) = survey.read_identified(root, path)
   found = survey.identify(root, path) else fail Interrupted {}
@@ -389,7 +389,7 @@ fn read_in_place(path: Str, root: io.Folder, edit changes: Feed) -> List<u8> {
     _ = changes.catch_up(root)
   }
 
-  is_same_page = changes.trails.disturbances == 0
+  is_same_page = changes.trails.disturbances() == 0
     and changes.trails.may_be(path, source)
     and changes.trails.may_be(path, found)
   if not is_same_page { fail Interrupted {} }

@@ -27,6 +27,12 @@ pub fn Occupants.was_reported_new(self, path: Str) -> Bool { @arrivals.get(path)
 pub fn Occupants.note_new(edit self, path: Str) { @arrivals[path] = :new }
 pub fn Occupants.note_maybe_tracked(edit self, path: Str) { @arrivals[path] = :maybe_tracked }
 
+// A draft is a new file, but the page that it repairs isn't.
+pub fn Occupants.note_rename(edit self, from: Str, to: Str) {
+  is_new = @at(from) is :new and not names.is_draft(from)
+  @arrivals[to] = if is_new { :new } else { :maybe_tracked }
+}
+
 // No trail accounts for this path, so the disk has to be asked which file has it.
 pub fn Occupants.check_later(edit self, path: Str) { @to_check.add(path) }
 
