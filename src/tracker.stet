@@ -1,8 +1,11 @@
 // Follows files through the renames that the system reports, and tells a move from a save.
 //
 // A file's *origin* is its path when the tree was last settled, and its *place* is its path now.
-// An *unlinked* file isn't a page or a link's target. It's only followed to tell it from a new
-// file.
+// Its *trail* is what the reports say of the way between the two. An *unlinked* file isn't a page
+// or a link's target. It's only followed to tell it from a new file.
+//
+// `places` knows where each file is, `versions` which file on the disk it is, and `occupants` what
+// else may have a name. This file hands each report on to those.
 import system
 import unix
 import ./names
@@ -10,7 +13,7 @@ import ./tracker/occupants { Occupant, Occupants }
 import ./tracker/places { Places, keeps_other_names }
 import ./tracker/versions { Versions }
 
-part tracker/renames, proofs/saving
+part tracker/renames, tracker/looks, proofs/saving
 
 // What stays the same when a file is renamed. A disk reuses inodes, so it includes a time.
 pub data Identity { device: Int, inode: Int, born: system.FileTime, is_folder: Bool = false }
@@ -108,57 +111,6 @@ pub fn Tracker.note_batch(
   for path in @occupants.take_unchecked() { @recognize(path, false, now, identify) }
 }
 
-// A swap is reported as two renames, and the second seems to leave a name that's still there. So a
-// name has come back if a scan finds a new file there that no report accounts for.
-pub fn Tracker.note_scan(edit self, scanned: Map<Text, Identity>) {
-  for path in @places.vacancies.keys() {
-    identity = scanned.get(path) else continue
-    origin = copy @places.vacancies[path].origin
-    is_new = @versions.owner_of(identity) is none or @versions.successor_of(origin) == identity
-    if is_new and not identity.is_folder and @places.may_come_back(origin, path) {
-      @places.settle_at(origin, path)
-    }
-  }
-
-  if @was_only_renamed(scanned) { @go_by_identities(scanned) }
-}
-
-// True if the scan found no new file, and every page and linked file as it was.
-fn Tracker.was_only_renamed(self, scanned: Map<Text, Identity>) -> Bool {
-  if @versions.has_new_file { return false }
-  var found = Set<Identity>()
-  for path, identity in scanned {
-    if identity.is_folder { continue }
-    owner = @versions.first_owner_of(identity) else return false
-    found.add(identity)
-
-    // An unlinked file of any age may have been swapped in as a page's new version.
-    is_version = @places.unlinked.has(owner) and @versions.is_replaced(owner)
-    if is_version and @places.origin_at(path) is some(origin) and names.is_page(origin) {
-      return false
-    }
-  }
-
-  @versions.first_files.all((origin, identity) => {
-    identity.is_folder or @places.unlinked.has(origin) or found.has(identity)
-  })
-}
-
-// A trail with a gap can make one file seem to be another, or to replace it. This undoes all that.
-fn Tracker.go_by_identities(edit self, scanned: Map<Text, Identity>) {
-  @versions.forget_replacements()
-  for path, identity in scanned {
-    origin = copy (@versions.first_owner_of(identity) else continue)
-    if identity.is_folder or @places.unlinked.has(origin) { continue }
-
-    // Hard links share an identity, so one that's at the end of its trail is left there.
-    is_claimed =
-      @places.origin_at(path) is some(holder) and @versions.first_files[holder] == identity
-    is_placed = @places.of(origin) is some(place) and scanned.get(place) == identity
-    if not is_claimed and not is_placed { @places.settle_at(origin, path) }
-  }
-}
-
 fn Tracker.note(
   edit self,
   change: unix.Change,
@@ -238,6 +190,30 @@ pub fn Tracker.note_repair(edit self, path: Str, identity: Identity) {
   @versions.note_repair(origin, identity)
 }
 
+// Handles a new file. If its name was only just left, that was a save and not a move.
+fn Tracker.welcome(edit self, path: Str) {
+  claim if (old @places).is_in_time(path) and (old @places).holder_of(path) is some(origin) {
+    @places.origin_at(path) == origin
+  }
+
+  claim keeps_other_names(old @places, @places, path)
+
+  if @places.vacancies.get(path) is some(vacancy) and @places.may_come_back(vacancy.origin, path) {
+    // It may have gone on unseen to a name of its first kind, so that's left for the scan to
+    // decide.
+    is_out_of_sight = @places.exits.get(vacancy.origin) == :out_of_sight
+    if is_out_of_sight and not names.are_of_one_kind(vacancy.origin, path) { return }
+
+    if not @places.has_expired(vacancy) or not @places.has(vacancy.origin) {
+      if @places.exits.get(vacancy.origin) != :removed { @versions.supersede(vacancy.origin) }
+      @places.settle_at(copy vacancy.origin, path)
+    }
+  }
+
+  @places.stop_awaiting(path)
+  @note_save(path)
+}
+
 // Links mustn't follow the page's old file from now on, even if the new one is never seen.
 fn Tracker.disown_at(edit self, path: Str) {
   if @places.origin_at(path) is some(origin) { @versions.disown(copy origin) }
@@ -245,20 +221,6 @@ fn Tracker.disown_at(edit self, path: Str) {
 
 fn Tracker.note_save(edit self, path: Str) {
   if @places.origin_at(path) is some(origin) { @versions.look_for_successor(origin) }
-}
-
-// Looks for each saved page's new file at the end of its trail, since another may have the path
-// where it was saved by now. One that has moved on again is looked for after the next batch.
-fn Tracker.identify_saved_files(edit self, identify: fn(Str) -> Identity?) {
-  for origin in @versions.to_identify.keys() {
-    if @places.of(origin) is some(place) and identify(place) is some(identity) {
-      @note_successor(origin, identity)
-    }
-  }
-}
-
-fn Tracker.note_successor(edit self, origin: Str, identity: Identity) {
-  @versions.note_successor(origin, identity, other => @places.has(other))
 }
 
 // Takes a file from its place, other than by a rename.
@@ -284,79 +246,4 @@ pub fn Tracker.is_new_folder(self, origin: Str) -> Bool {
 
 fn Tracker.is_newcomer(self, origin: Str, time: MonotonicTime) -> Bool {
   @newcomers.get(origin) is some(first_seen) and time - first_seen <= @places.wait
-}
-
-// Handles a file that came from nowhere that the watch could see. It may still be one of ours:
-// after `mkdir x; mv a.md x`, the second half of the rename is lost if x wasn't watched yet.
-fn Tracker.recognize(
-  edit self,
-  path: Str,
-  is_folder: Bool,
-  now: MonotonicTime,
-  identify: fn(Str) -> Identity?,
-) {
-  identity = identify(path) else return
-  if names.is_ignored(path, is_folder) {
-    aside = copy (@versions.owner_of(identity) else return)
-    went_unseen = @places.exits.get(aside) == :out_of_sight
-    @places.put_aside(aside, path)
-
-    // A page may have ended its detour on the way here.
-    if went_unseen and names.is_page(aside) and @places.detours.has(aside) {
-      @places.note_exit(aside, :out_of_sight)
-    }
-
-    return
-  }
-
-  origin = copy (@owner_at(path, identity, identify) else {
-    if is_folder { return }
-    @welcome(path)
-    if @places.origin_at(path) is some(saved) { @note_successor(copy saved, identity) }
-    return
-  })
-
-  if @places.of(origin) is some(place) {
-    if identify(place) == identity { return }  // It hasn't moved, or this is a hard link to it.
-    _ = @vacate(copy place, now)
-  }
-
-  @places.settle_at(origin, path)
-}
-
-// A page that has a new file where its trail ends was saved there. So it hasn't moved over another
-// page, though that one's path has its backup, or a new file with the same identity.
-fn Tracker.owner_at(self, path: Str, identity: Identity, identify: fn(Str) -> Identity?) -> Str? {
-  origin = try @versions.owner_of(identity)
-  if @places.origin_at(path) is not none
-      and @places.of(origin) is some(place)
-      and identify(place) is some(found) {
-    if @versions.owner_of(found) is none { return none }
-  }
-
-  origin
-}
-
-// Handles a new file. If its name was only just left, that was a save and not a move.
-fn Tracker.welcome(edit self, path: Str) {
-  claim if (old @places).is_in_time(path) and (old @places).holder_of(path) is some(origin) {
-    @places.origin_at(path) == origin
-  }
-
-  claim keeps_other_names(old @places, @places, path)
-
-  if @places.vacancies.get(path) is some(vacancy) and @places.may_come_back(vacancy.origin, path) {
-    // It may have gone on unseen to a name of its first kind, so that's left for the scan to
-    // decide.
-    is_out_of_sight = @places.exits.get(vacancy.origin) == :out_of_sight
-    if is_out_of_sight and not names.are_of_one_kind(vacancy.origin, path) { return }
-
-    if not @places.has_expired(vacancy) or not @places.has(vacancy.origin) {
-      if @places.exits.get(vacancy.origin) != :removed { @versions.supersede(vacancy.origin) }
-      @places.settle_at(copy vacancy.origin, path)
-    }
-  }
-
-  @places.stop_awaiting(path)
-  @note_save(path)
 }
