@@ -80,6 +80,10 @@ pub fn ancestors_of(path: Str) -> List<Str> {
   ancestors
 }
 
+pub fn is_at_or_below(path: Str, places: Set<Text>) -> Bool {
+  places.has(path) or ancestors_of(path).any(folder => places.has(folder))
+}
+
 pub fn is_outside(path: Str) -> Bool { path == ".." or path.starts_with("../") }
 
 // The top folder of the tree. It knows its own absolute path, because a link such as
