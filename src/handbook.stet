@@ -14,17 +14,18 @@ pub type Handbook {
 
 pub fn Handbook.empty(top: Top) -> Handbook { Handbook { tree: Tree(top), pages: [] } }
 
-// Brings it up to date. `contents` has the bytes of the pages that may have changed. Those that are
-// `unfinished` may be only half there, so they can gain links but not lose any. Returns the pages
-// that are no longer in the tree.
+// What a round has found on the disk. `contents` has the bytes of the pages that may have changed.
+// Those that are `unfinished` couldn't be read whole, so they can gain links but not lose any.
+pub data Scan { tree: Tree, contents: Map<Text, List<u8>>, unfinished: Set<Text> }
+
+// Brings it up to date, and returns the pages that are no longer in the tree.
 pub fn Handbook.update(
   edit self,
-  take now: Tree,
+  take scan: Scan,
   moved: Moves,
-  contents: Map<Text, List<u8>>,
-  unfinished: Set<Text>,
   exists: fn(Tree, Str) -> Bool?,
 ) -> List<Page> {
+  Scan { tree: now, contents, unfinished } = take scan
   var earlier = Map<Text, Page>()
   for page in take replace(edit @pages, []) { earlier.put(copy page.path, page) }
 
@@ -39,6 +40,7 @@ pub fn Handbook.update(
       }
     }
 
+    page.keep_working_links(gaps, now, name => exists(now, name))
     @pages.push(page)
   }
 

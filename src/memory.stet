@@ -1,13 +1,18 @@
-// What's known of the tree from one run to the next, and the moves that it shows.
+// What's known of the tree from one run to the next. A round calls these steps, in this order:
+// 1. `examine` reads the files of a scan.
+// 2. `decide` says what has moved. The round may then be put off, and start again.
+// 3. `update` takes in the moves. Until then, what's remembered is still about the old tree.
+// 4. `plan_repairs` and `save` record what's about to be changed, before any page is.
+// 5. `note_repairs` and `save` record what was.
 import io
 import sha256
-import ./handbook { Handbook }
+import ./handbook { Handbook, Scan }
 import ./matching { Content, Digest, Files, Marks }
 import ./memory/contents { Contents }
 import ./memory/search { Search }
 import ./memory/waits { Waits }
 import ./memory_file { Knowledge, MemoryFile, Mount }
-import ./moves { Moves }
+import ./moves { Decision, Moves }
 import ./names
 import ./nesting { Side }
 import ./pages { Page }
@@ -66,56 +71,43 @@ fn read_short_links(edit known: Knowledge, edit known_pages: List<Page>, root: i
   known.has_read_short_links = true
 }
 
-// Reads the files that are new, have changed or were `touched`. The pages have been read already.
-pub fn Memory.examine(
-  edit self,
-  root: io.Folder,
-  now: Tree,
-  page_bytes: Map<Text, List<u8>>,
-  unfinished: Set<Text>,
-  touched: Set<Text>,
-) {
-  @contents.examine(root, now, page_bytes, unfinished, touched)
+// Reads the files that are new, have changed or were `touched`. It's part of the scan, so that a
+// move that's made meanwhile drops both.
+pub fn Memory.examine(edit self, root: io.Folder, scan: Scan, touched: Set<Text>) {
+  @contents.examine(root, scan, touched)
 }
 
 // Adds what the memory shows to the moves that were `seen` by the trails.
-pub fn Memory.complete(
-  self,
+pub fn Memory.decide(
+  edit self,
   seen: Moves,
   trails: Tracker,
-  now: Tree,
+  scan: Scan,
   book: Handbook,
-  unlinked: Set<Text>,
-) -> Moves {
-  @search(now, book, unlinked).complete(seen, trails)
-}
-
-fn Memory.search(self, now: Tree, book: Handbook, unlinked: Set<Text>) -> Search {
-  Search {
+) -> Decision {
+  unlinked = @unlinked(book)
+  search = Search {
     known: @known,
     unrepaired: @unrepaired,
-    present: @contents.files_in(now),
-    now,
     book,
     unlinked,
+    now: scan.tree,
+    present: @contents.files_in(scan.tree),
   }
-}
 
-pub fn Memory.starts_wait(
-  edit self,
-  moved: Moves,
-  now: Tree,
-  book: Handbook,
-  unlinked: Set<Text>,
-) -> Bool {
-  var waits = copy @waits
-  starts = waits.starts_wait(moved, @search(now, book, unlinked))
-  @waits = waits
-  starts
+  moved = search.complete(seen, trails)
+  starts_wait = @waits.starts_wait(moved, search)
+
+  // A page that hasn't changed is still a new one if its twin has moved on, so it has to be read.
+  pages_to_read = handbook.page_paths(scan.tree).filter(path => {
+    moved.origin_of(path) is none and not scan.contents.has(path) and not scan.unfinished.has(path)
+  })
+
+  Decision { moved, unlinked, starts_wait, pages_to_read }
 }
 
 // The remembered files that aren't pages, and have no links to them.
-pub fn Memory.unlinked(self, book: Handbook) -> Set<Text> {
+fn Memory.unlinked(self, book: Handbook) -> Set<Text> {
   book.unlinked_among(@all_files().filter_map(file => {
     if file.value.identity.is_folder { none } else { copy file.key }
   }))
@@ -125,9 +117,58 @@ fn Memory.all_files(self) -> List<MapEntry<Text, Marks>> {
   @known.departed.entry_list() + @known.files.entry_list()
 }
 
-// Give these back to the handbook before it's updated, in case they've been found.
-pub fn Memory.take_departed_pages(edit self) -> List<Page> {
-  replace(edit @known.departed_pages, [])
+// Brings both the handbook and the memory up to date.
+pub fn Memory.update(
+  edit self,
+  edit book: Handbook,
+  take scan: Scan,
+  moved: Moves,
+  exists: fn(Tree, Str) -> Bool?,
+) {
+  @choose_versions(edit book.pages, scan, moved)
+  book.pages.append(replace(edit @known.departed_pages, []))  // They may have been found.
+  dropped = book.update(scan, moved, exists)
+  @keep_departed(edit book, moved, dropped)
+
+  if @saved_names.any(name => (moved.origin_of(name) else name) != name) { @has_reused_name = true }
+  @known.files = @contents.files_in(book.tree)
+  @contents.keep_only(book.tree)
+  @waits.end_round()
+  @unrepaired = Map()
+}
+
+// A page may be found as it was before its repair, or after one that a killed run never recorded.
+// Its links have to be that version's before they follow any later moves.
+fn Memory.choose_versions(self, edit known_pages: List<Page>, scan: Scan, moved: Moves) {
+  now = scan.tree
+  for edit page in known_pages {
+    path = moved.path_of(page.path) else continue
+    bytes = scan.contents.get(path) else continue
+    marks = @known.files[page.path]
+    if @unrepaired.get(page.path) is some(version) {
+      if path != page.path and version.digest == sha256.sha256(bytes) { page = version.page }
+    } else if marks.other_version is some(planned)
+        and now.entries[path].identity != marks.identity {
+      // It may have been edited since, too.
+      repaired = page.as_repaired()
+      looks_repaired =
+        repaired.has_links_in_order(bytes, now.top) and not page.has_links_in_order(bytes, now.top)
+      if looks_repaired or planned == sha256.sha256(bytes) { page = repaired }
+    }
+  }
+}
+
+// `dropped` has the pages that the handbook has just let go of.
+fn Memory.keep_departed(edit self, edit book: Handbook, moved: Moves, take dropped: List<Page>) {
+  @known.departed = @departed_after(moved, edit book)
+  var kept = dropped
+  for edit page in kept {
+    page.follow(moved.new_path(page.path), moved, book.tree.top)
+    page.review(book.tree)
+  }
+
+  kept.retain(page => @known.departed.has(page.path))
+  @known.departed_pages = kept
 }
 
 // What has left is looked for while its name is empty and linked to, or its folder's is. A short
@@ -154,25 +195,6 @@ fn Memory.departed_after(self, moved: Moves, edit book: Handbook) -> Files {
   missing
 }
 
-// Call this when the handbook has been brought up to date, with the pages that it has dropped.
-pub fn Memory.update(edit self, edit book: Handbook, moved: Moves, take dropped: List<Page>) {
-  @known.departed = @departed_after(moved, edit book)
-  var kept = dropped
-  for edit page in kept {
-    page.follow(moved.new_path(page.path), moved, book.tree.top)
-    page.review(book.tree)
-  }
-
-  kept.retain(page => @known.departed.has(page.path))
-  @known.departed_pages = kept
-
-  if @saved_names.any(name => (moved.origin_of(name) else name) != name) { @has_reused_name = true }
-  @known.files = @contents.files_in(book.tree)
-  @contents.keep_only(book.tree)
-  @waits.end_round()
-  @unrepaired = Map()
-}
-
 // A repair makes its page a new file with other bytes. If the run is killed just after that, only
 // these bytes tell the next one which page it is.
 pub fn Memory.plan_repairs(edit self, root: io.Folder, book: Handbook, moved: Moves) {
@@ -187,32 +209,6 @@ pub fn Memory.plan_repairs(edit self, root: io.Folder, book: Handbook, moved: Mo
     repair = current.repair(bytes, book.tree) catch _ { continue }
     @known.files[page.path].other_version = sha256.sha256(repair.bytes)
     @unrepaired[page.path] = Version { page: current, digest: sha256.sha256(bytes) }
-  }
-}
-
-// A page may be found as it was before its repair, or after one that a killed run never recorded.
-// Its links have to be that version's before they follow any later moves.
-pub fn Memory.choose_versions(
-  self,
-  edit known_pages: List<Page>,
-  moved: Moves,
-  now: Tree,
-  page_bytes: Map<Text, List<u8>>,
-) {
-  for edit page in known_pages {
-    path = moved.path_of(page.path) else continue
-    bytes = page_bytes.get(path) else continue
-    marks = @known.files[page.path]
-    if @unrepaired.get(page.path) is some(version) {
-      if path != page.path and version.digest == sha256.sha256(bytes) { page = version.page }
-    } else if marks.other_version is some(planned)
-        and now.entries[path].identity != marks.identity {
-      // It may have been edited since, too.
-      repaired = page.as_repaired()
-      looks_repaired =
-        repaired.has_links_in_order(bytes, now.top) and not page.has_links_in_order(bytes, now.top)
-      if looks_repaired or planned == sha256.sha256(bytes) { page = repaired }
-    }
   }
 }
 

@@ -21,6 +21,15 @@ pub type Moves {
 
 pub data Move { from: Text, to: Text }
 
+// What a round has found to have moved. The moves of the `unlinked` files aren't logged. With a
+// memory, it may have to be judged again after a wait, or once some more pages have been read.
+pub data Decision {
+  moved: Moves,
+  unlinked: Set<Text>,
+  starts_wait: Bool = false,
+  pages_to_read: List<Text> = [],
+}
+
 spec fn lead_into(moves: Moves, now: Tree) -> Bool {
   (every origin, path in moves.pairs.paths { path == origin or now.entries.has(path) })
     and every origin, path in moves.merged { path == origin or now.entries.has(path) }

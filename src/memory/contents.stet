@@ -1,6 +1,7 @@
 // What each file holds, so that a file is only read once, even if its scan is dropped.
 import io
 import sha256
+import ../handbook { Scan }
 import ../matching { Content, Files, Marks }
 import ../names
 import ../tree { Entry, Tree }
@@ -20,18 +21,11 @@ pub fn Contents.of(files: Files) -> Contents {
 }
 
 // Reads the files that are new, have changed or were `touched`. The pages have been read already.
-pub fn Contents.examine(
-  edit self,
-  root: io.Folder,
-  now: Tree,
-  page_bytes: Map<Text, List<u8>>,
-  unfinished: Set<Text>,
-  touched: Set<Text>,
-) {
-  for path, entry in now.entries {
+pub fn Contents.examine(edit self, root: io.Folder, scan: Scan, touched: Set<Text>) {
+  for path, entry in scan.tree.entries {
     if entry.stat.kind is not :file { continue }
     if names.is_page(path) {
-      if page_bytes.get(path) is some(bytes) and not unfinished.has(path) {
+      if scan.contents.get(path) is some(bytes) and not scan.unfinished.has(path) {
         @by_entry[entry] = if bytes.is_empty() { :nothing } else { :bytes(sha256.sha256(bytes)) }
       }
     } else if touched.has(path) or not @by_entry.has(entry) {
