@@ -47,7 +47,7 @@ pub fn open(path: Path, root: io.Folder, top_path: Str) -> (Memory, List<Page>) 
   })
 
   var known = saved, known_pages = saved_pages
-  if not known.has_read_short_links { read_short_links(edit known, edit known_pages, root) }
+  if not known.has_read_short_links { upgrade_to_short_links(edit known, edit known_pages, root) }
   known.remount(top)
   known.top_path = top_path
 
@@ -55,9 +55,10 @@ pub fn open(path: Path, root: io.Folder, top_path: Str) -> (Memory, List<Page>) 
   (Memory { file, known, contents }, known_pages)
 }
 
-// Their pages may have moved since, so the links are read against the files as they were then. A
-// memory has no backups, so the disk is asked about those.
-fn read_short_links(edit known: Knowledge, edit known_pages: List<Page>, root: io.Folder) {
+// Earlier versions took short links for links to missing files. Their pages may have moved since,
+// so they're read against the files as they were then. A memory has no backups, so the disk is
+// asked about those.
+fn upgrade_to_short_links(edit known: Knowledge, edit known_pages: List<Page>, root: io.Folder) {
   var short_paths = Set<Text>()
   for page in known_pages.map(page => page.path) + known.departed_pages.map(page => page.path) {
     path = page.strip_suffix(".md") else continue
@@ -66,8 +67,8 @@ fn read_short_links(edit known: Knowledge, edit known_pages: List<Page>, root: i
   }
 
   for path in known.unlisted { short_paths.swap_remove(path) }
-  for edit page in known_pages { page.find_short_links(path => short_paths.has(path)) }
-  for edit page in known.departed_pages { page.find_short_links(path => short_paths.has(path)) }
+  for edit page in known_pages { page.review_by(path => short_paths.has(path)) }
+  for edit page in known.departed_pages { page.review_by(path => short_paths.has(path)) }
   known.has_read_short_links = true
 }
 
@@ -181,7 +182,7 @@ fn Memory.departed_after(self, moved: Moves, edit book: Handbook) -> Files {
 
   if missing.is_empty() { return missing }
   for edit page in book.pages {
-    page.find_short_links(path => {
+    page.review_by(path => {
       not book.tree.is_taken(path)
         and not missing.has(path)
         and missing.get("{path}.md")?.identity.is_folder == false

@@ -19,7 +19,7 @@ pub data Link {
   route: Route,
   reaches: Text,              // where it leads, as it's written
   target: Text,               // where it should lead
-  is_short: Bool = false,     // It was written without its target's .md.
+  is_short: Bool = false,     // It was written without its target's .md (see short_links.stet).
   stays_short: Bool = false,  // So would its repair be.
 }
 

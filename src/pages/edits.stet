@@ -1,4 +1,11 @@
 // Matches an edited page's links with those that it had, so that each keeps its target.
+//
+// After a renumbering, a link that the writer has repaired may look just as another did. Two tests
+// keep it from being repaired twice:
+// - `already_renumbered` is README.md's rule, and comes first. It judges a whole renumbering of the
+//   tree, allows for added links, and also keeps those links from being listed.
+// - `repaired_chains` is a guess, for when the links can't be matched in order. It goes by the
+//   page's own links alone, so it can tell a part of a renumbering that's done from one that isn't.
 part of pages
 
 spec fn is_target(path: Text, links: [Link]) -> Bool {
@@ -30,7 +37,7 @@ pub fn Page.reread(edit self, bytes: [u8], moves: Moves, now: Tree, exists: fn(S
 
   var links = parse(now.top, @path, bytes)
   is_untouched = are_untouched(@links, links)
-  @read_short_links(edit links, is_untouched, moves, now)
+  @review_edit(edit links, is_untouched, moves, now)
   prove is_untouched == are_untouched(@links, links)
   earlier = Earlier.of(@links, links)
   is_in_step = is_untouched or are_in_step(@links, links)
@@ -96,28 +103,29 @@ fn are_in_step(before: [Link], after: [Link]) -> Bool {
   }
 }
 
-// After chapters are renumbered, a repaired link may look just like the next one did. It shows only
-// in the whole run: no link leads to the first old name, and each new name has its share of links.
-// Returns the targets in such runs.
-fn renumbered_targets(before: [Link], after: [Link]) -> Set<Text> {
-  var wanted = Map<Text, Int>(), found = Map<Text, Int>(), renumbered = Set<Text>()
+// A *chain* is a series of the page's stale links, each of which has the path that the one before
+// it should have. Repairing one shows only in the whole: no link leads to its first old name, and
+// each new name has just its share of links. Returns the targets in the chains that the writer
+// repaired.
+fn repaired_chains(before: [Link], after: [Link]) -> Set<Text> {
+  var wanted = Map<Text, Int>(), found = Map<Text, Int>(), repaired = Set<Text>()
   var next = Map.of(before.filter(link => link.is_stale()), link => (link.reaches, link.target))
   for link in before { wanted.increment(link.target) }
   for link in after { found.increment(link.reaches) }
 
   for first in next.keys() {
     if found.has(first) { continue }
-    var run: List<Text> = [first]
-    while next.swap_remove(run[run.size - 1]) is some(target) { run.push(target) }
-    if run[1..].all(name => found.get(name) == wanted.get(name)) { renumbered.extend(run[1..]) }
+    var chain: List<Text> = [first]
+    while next.swap_remove(chain[chain.size - 1]) is some(target) { chain.push(target) }
+    if chain[1..].all(name => found.get(name) == wanted.get(name)) { repaired.extend(chain[1..]) }
   }
 
-  renumbered
+  repaired
 }
 
 // A page's links before it was edited.
 type Earlier {
-  renumbered: Set<Text>,
+  in_repaired_chains: Set<Text>,
   by_lead_and_path: Map<(List<u8>, List<u8>), Text>,
   leads_and_targets: Set<(List<u8>, Text)>,
   by_path: Map<List<u8>, Text>,  // only those that may have been reworded
@@ -135,7 +143,7 @@ fn Earlier.of(links: [Link], current: [Link]) -> Earlier {
   }
 
   Earlier {
-    renumbered: renumbered_targets(links, current),
+    in_repaired_chains: repaired_chains(links, current),
     by_lead_and_path: Map.of(links, link => ((link.lead, link.path), link.target)),
     leads_and_targets: Set.of(links.map(link => (link.lead, link.target))),
     by_path,
@@ -143,7 +151,7 @@ fn Earlier.of(links: [Link], current: [Link]) -> Earlier {
 }
 
 fn Earlier.target_of(self, link: Link) -> Text? {
-  if @renumbered.has(link.reaches) { return link.reaches }
+  if @in_repaired_chains.has(link.reaches) { return link.reaches }
   if @by_lead_and_path.get((link.lead, link.path)) is some(target) { return target }
 
   // The writer or their editor has already repaired it. After chapters are renumbered, its new path

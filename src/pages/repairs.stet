@@ -29,15 +29,9 @@ pub fn Page.repair(self, bytes: [u8], now: Tree) -> Repair {
   Repair { bytes: repaired, links }
 }
 
-// Only a link whose page is missing needs the old one to say that it's short.
 fn Page.parse_repair(self, bytes: [u8], now: Tree) -> List<Link> {
   var links = parse(now.top, @path, bytes)
-  for at, edit link in links {
-    link.is_short = now.is_short(link.reaches) or @links.get(at)?.stays_short == true
-    link.read_in(now)
-    link.aim_at(link.reaches, now)
-  }
-
+  @review_repair(edit links, now)
   links
 }
 

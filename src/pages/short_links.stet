@@ -1,4 +1,11 @@
-// Decides which links are short, and what those reach.
+// Decides which links are short. A link `is_short` if it's meant for the page that its path names
+// once .md is added. A scan, an edit or a repair can change that, and each has its review here:
+// - `review`: a link turns short when its own file is missing and such a page is there.
+//   `review_by` does the same for a page that the tree can't show.
+// - `review_edit`: a path that the page had is meant as it was, and a new one as it reads.
+// - `review_repair`: a repaired link is short if it reads so, or its repair was meant to be.
+//
+// Given that, `read_in` says what a link reaches, and `aim_at` which form its repair would take.
 part of pages
 
 // Where it would lead from the page at `page`, if it's read as it was meant.
@@ -61,14 +68,6 @@ fn Link.aim_at(edit self, take target: Text, now: Tree) {
   @stays_short = @is_short and now.can_shorten(@target)
 }
 
-// True if its target is missing, and it reads as a short link, or will once it's repaired. A repair
-// keeps a final slash, but not final dots.
-fn Link.turns_short(self, now: Tree) -> Bool {
-  if not now.is_short(@target) { return false }
-  urls.ends_in_name(@path)
-    or (@is_stale() and not now.is_taken(@reaches) and not @path.ends_with("/"))
-}
-
 // Call this after `follow`, since what a path reaches depends on which names are taken `now`.
 // `gaps` has the places of the files that have just left the tree.
 pub fn Page.review(edit self, now: Tree, gaps: Set<Text> = Set()) {
@@ -89,18 +88,26 @@ pub fn Page.review(edit self, now: Tree, gaps: Set<Text> = Set()) {
     if not link.is_short and not link.is_stale() and now.has(link.target) { continue }
     link.read_in(now)
     link.aim_at(link.target, now)
-    if link.stays_short or not link.turns_short(now) { continue }
-
-    if gaps.has(link.target) { @displaced.add(link.path) }
-    link.is_short = true
-    link.read_in(now)
-    link.aim_at("{link.target}.md", now)
+    has_left = gaps.has(link.target)
+    if link.turn_short(now) and has_left { @displaced.add(link.path) }
   }
 }
 
-// Takes each link for a short one if `is_short` says so of its target. That's for pages which the
-// tree can't show, since they've moved or left.
-pub fn Page.find_short_links(edit self, is_short: fn(Str) -> Bool) {
+// Makes this a link to the page, if its target is missing and it reads as a short link, or will
+// once it's repaired. A repair keeps a final slash, but not final dots. Returns true if it does.
+fn Link.turn_short(edit self, now: Tree) -> Bool {
+  if @stays_short or not now.is_short(@target) { return false }
+  loses_dots = @is_stale() and not now.is_taken(@reaches) and not @path.ends_with("/")
+  if not urls.ends_in_name(@path) and not loses_dots { return false }
+  @is_short = true
+  @read_in(now)
+  @aim_at("{@target}.md", now)
+  true
+}
+
+// Takes each link for a short one if `is_short` says so of its target. That's for a page that has
+// left, or whose links have to be read against the tree as it was.
+pub fn Page.review_by(edit self, is_short: fn(Str) -> Bool) {
   for edit link in @links {
     if link.is_short or not is_short(link.target) or not urls.ends_in_name(link.path) { continue }
     link.reaches = "{link.named()}.md"
@@ -117,14 +124,8 @@ pub fn Page.find_short_links(edit self, is_short: fn(Str) -> Bool) {
   }
 }
 
-// Finds the short ones among the `current` links. A path that the page had is meant as it was.
-fn Page.read_short_links(
-  self,
-  edit current: List<Link>,
-  is_untouched: Bool,
-  moves: Moves,
-  now: Tree,
-) {
+// `current` has the links that were just read from the page.
+fn Page.review_edit(self, edit current: List<Link>, is_untouched: Bool, moves: Moves, now: Tree) {
   claim current.size == (old current).size
   claim every i, link in old current {
     current[i] == Link { ..link, reaches: current[i].reaches, is_short: current[i].is_short }
@@ -132,22 +133,36 @@ fn Page.read_short_links(
 
   were_short = if is_untouched { Map() } else { Map.of(@links, link => (link.path, link.is_short)) }
   for at, edit link in current {
-    is_exact = now.is_taken(link.reaches)
-    link.is_short = if is_untouched {
-      @links[at].is_short
+    was_short = if is_untouched {
+      some(@links[at].is_short)
     } else {
-      were_short.get(link.path) else (not is_exact and @is_new_link_short(link, moves, now))
+      copy were_short.get(link.path)
     }
 
-    if not is_exact { link.read_in(now) }
+    if now.is_taken(link.reaches) {
+      link.is_short = was_short == true
+    } else {
+      link.is_short = was_short else @is_meant_short(link, moves, now)
+      link.read_in(now)
+    }
   }
 }
 
-// This is for a link whose path names nothing. It may have been written before a move.
-fn Page.is_new_link_short(self, link: Link, moves: Moves, now: Tree) -> Bool {
+// This is for a link that's new to the page, and whose path names nothing. An editor may have
+// written it back, or it may have been written before a move.
+fn Page.is_meant_short(self, link: Link, moves: Moves, now: Tree) -> Bool {
   if not urls.ends_in_name(link.path) { return false }
   if now.is_short(link.reaches) { return true }
   if @replaced.has(link.label_and_path()) { return @replaced_short.has(link.label_and_path()) }
   before = now.top.resolve(@origin, link.route)
   not now.is_taken(moves.new_path(before)) and now.is_file(moves.new_path("{before}.md"))
+}
+
+// Only a link whose page is missing needs the one that it repairs to say that it's short.
+fn Page.review_repair(self, edit repaired: List<Link>, now: Tree) {
+  for at, edit link in repaired {
+    link.is_short = now.is_short(link.reaches) or @links.get(at)?.stays_short == true
+    link.read_in(now)
+    link.aim_at(link.reaches, now)
+  }
 }
