@@ -1,5 +1,6 @@
 // Finds remembered files and folders in the tree as it is now, with no reports to go by.
 import io
+import ./homes { Homes }
 import ./pairs { Pairs }
 import ./routes { name_of }
 import ./tracker { Identity }
@@ -237,18 +238,18 @@ fn find_folders(
   files: Map<Text, Text>,
 ) -> Map<Text, Text> {
   by_identity = folders_by_identity(present)
-  homes = homes_of_files(known, files)
+  (homes, filled) = (Homes.by_all_files(files), folders_with_files(known))
   var found = Map<Text, Text>(), heirs = Map<Text, List<Text>>()
   var occupied = Set<Text>(), namesakes = Set<Text>()
   for folder, marks in known {
     if not marks.identity.is_folder { continue }
-    home = only_home(homes, folder)
+    home = homes.of(folder)?.path
     if (seen.get(folder) else by_identity.get(marks.identity)) is some(path) {
       found[folder] = path
-      if homes.has(folder) { occupied.add(path) }
+      if filled.has(folder) { occupied.add(path) }
     } else if present.get(folder)?.identity.is_folder == true {
       found[folder] = folder
-      if not homes.has(folder) { continue }
+      if not filled.has(folder) { continue }
       namesakes.add(folder)
       if (home else folder) == folder { occupied.add(folder) }
     } else if home is some(path) and not present.has(folder) {
@@ -268,22 +269,11 @@ fn find_folders(
   found
 }
 
-// For each folder that had files, where each found one has kept its place, or none if it hasn't.
-fn homes_of_files(known: Files, files: Map<Text, Text>) -> Map<Text, Set<Text?>> {
-  var homes = Map<Text, Set<Text?>>()
-  for origin, marks in known {
-    if marks.identity.is_folder { continue }
-    for folder in routes.ancestors_of(origin) {
-      edit places = homes.get_or_insert(folder, Set())
-      path = files.get(origin) else continue
-      places.add(path.strip_suffix(origin.trim_prefix(folder)))
-    }
+fn folders_with_files(files: Files) -> Set<Str> {
+  var folders = Set<Str>()
+  for path, marks in files {
+    if not marks.identity.is_folder { folders.extend(routes.ancestors_of(path)) }
   }
 
-  homes
-}
-
-fn only_home(homes: Map<Text, Set<Text?>>, folder: Str) -> Text? {
-  [home] = (try homes.get(folder)).keys() else return none
-  home
+  folders
 }

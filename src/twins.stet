@@ -1,11 +1,9 @@
 // Follows the folders whose files arrive as copies, as they do from git. A *twin* is a file that
 // its bytes don't tell from others, since it's empty or another has them too. The *rest* have bytes
 // of their own, and show where their folders went.
+import ./homes { Home, Homes }
 import ./matching { Content, Files }
 import ./routes
-
-// Where the rest of a folder went, or none if it was scattered.
-data Home { path: Text?, is_copy: Bool }
 
 // `found` has the files that the other rules found, and `renamed` those files and folders that
 // really were renamed.
@@ -52,8 +50,6 @@ pub fn follow(
   moved
 }
 
-fn folder_of(path: Str) -> Str { routes.parent_of(path) else "" }
-
 fn Scene.has_file(self, path: Str) -> Bool { @present.get(path)?.identity.is_folder == false }
 
 fn Scene.has_bytes(self, path: Str, of: Str) -> Bool {
@@ -78,43 +74,19 @@ fn Scene.sort_out(self) -> (List<List<Text>>, List<Text>) {
   (groups, rest)
 }
 
-// A folder goes by the rest that's directly in it, or else by that of the folders inside it.
-fn Scene.homes(self, rest: [Text]) -> Map<Text, Home> {
-  var homes = Map<Text, Home>()
+fn Scene.homes(self, rest: [Text]) -> Homes {
+  var voters = List<(Str, Home)>()
   for origin in rest {
     path = @found.get(origin) else continue
-    add_vote(edit homes, origin, path, is_copy: path != origin and not @renamed.has(origin))
+    voters.push((origin, Home { path, is_copy: path != origin and not @renamed.has(origin) }))
   }
 
-  decided = Set.of(homes.keys())
-  folders = @known.keys().filter(path => @known[path].identity.is_folder)
-  for folder in folders.sorted_by(path => -path.size) {
-    Home { path, is_copy } = copy (homes.get(folder) else continue)
-    if path is some(home) and not decided.has(folder_of(folder)) {
-      add_vote(edit homes, folder, home, is_copy)
-    }
-  }
-
-  homes
-}
-
-fn add_vote(edit homes: Map<Text, Home>, origin: Str, path: Str, is_copy: Bool) {
-  edit home = homes.get_or_insert(folder_of(origin), Home { path: folder_of(path), is_copy })
-  if home.path != folder_of(path) { home.path = none }
-  home.is_copy = home.is_copy or is_copy
-}
-
-// Returns where this would be if it went along with the nearest folder that has any of the rest.
-fn carried(origin: Str, homes: Map<Text, Home>) -> Home {
-  folder = routes.ancestors_of(origin).first_where(ancestor => homes.has(ancestor)) else ""
-  home = homes.get(folder) else return Home { path: origin, is_copy: false }
-  below = origin.trim_prefix(folder).trim_prefix("/")
-  Home { ..home, path: home.path.map(path => copy "{path}/{below}".trim_prefix("/")) }
+  Homes.by_nearest_files(voters, @known.keys().filter(path => @known[path].identity.is_folder))
 }
 
 // A twin that's still the same file, at its own name, only leaves if its folder was copied.
-fn Scene.place_of(self, twin: Str, homes: Map<Text, Home>) -> Text? {
-  home = carried(twin, homes)
+fn Scene.place_of(self, twin: Str, homes: Homes) -> Text? {
+  home = homes.carry(twin)
   is_same_file = @present.get(twin)?.identity == @known[twin].identity
   may_leave = not is_same_file or (home.is_copy and @has_bytes(twin, of: twin))
   if may_leave and home.path is some(path) and @has_bytes(path, of: twin) { return path }
@@ -123,14 +95,9 @@ fn Scene.place_of(self, twin: Str, homes: Map<Text, Home>) -> Text? {
 
 // Returns none unless each of the group gets a place of its own. `owners` is the reverse of
 // `found`.
-fn Scene.places_of(
-  self,
-  group: [Text],
-  homes: Map<Text, Home>,
-  owners: Map<Text, Text>,
-) -> Map<Text, Text>? {
+fn Scene.places_of(self, group: [Text], homes: Homes, owners: Map<Text, Text>) -> Map<Text, Text>? {
   // With no sign of a copy, new files at the old names are saves.
-  if group.all(twin => @has_file(twin) and not carried(twin, homes).is_copy) { return none }
+  if group.all(twin => @has_file(twin) and not homes.carry(twin).is_copy) { return none }
 
   members = Set.of(group)
   var places = Map<Text, Text>(), taken = Set<Text>()
@@ -146,7 +113,7 @@ fn Scene.places_of(
 
 // A name that's still a folder's hides that folder's move from the other rules. So this returns the
 // folders that were copied whole, and took a name from another or left theirs to one.
-fn Scene.renumbered_folders(self, homes: Map<Text, Home>) -> Map<Text, Text> {
+fn Scene.renumbered_folders(self, homes: Homes) -> Map<Text, Text> {
   var occupied = Set<Str>(), copied = Map<Text, Text>(), arrivals = Map<Text, Int>()
   for origin, path in @found {
     if origin == path { occupied.extend(routes.ancestors_of(origin)) }
@@ -154,7 +121,7 @@ fn Scene.renumbered_folders(self, homes: Map<Text, Home>) -> Map<Text, Text> {
 
   for folder, marks in @known {
     if not marks.identity.is_folder or @renamed.has(folder) { continue }
-    home = homes.get(folder) else carried(folder, homes)
+    home = homes.of(folder) else homes.carry(folder)
     Home { path: some(path), is_copy: true } = home else continue
     is_free = @present.get(path)?.identity.is_folder == true and not occupied.has(path)
     if is_free and path != folder and not occupied.has(folder) { copied[folder] = path }
