@@ -359,7 +359,7 @@ const block_tags = """
 
 // If the line begins a block of HTML, returns what will end that.
 fn start_html(text: [u8], follows_text: Bool) -> HtmlEnd? {
-  if text.starts_with("<!--") { return :text("-->") }
+  if tags.opens_comment(text, 0) { return :text("-->") }
   if text.starts_with("<?") { return :text("?>") }
   if text.starts_with("<![CDATA[") { return :text("]]>") }
   if text.starts_with("<!") and text.get(2)?.is_letter() == true { return :text(">") }

@@ -145,9 +145,7 @@ fn Finder.skip_reference(self, text: [u8], opener: Opener, at: Size) -> Size? {
 
 // A passage's comments, scripts and tags with a slip are still read as a browser reads them.
 fn Finder.read_html(edit self, text: [u8], start: Size) -> Size? {
-  if text[start..].starts_with("<!--") {
-    return start + 5 + (text[start + 2..].find_bytes("-->") else return text.size)
-  }
+  if tags.opens_comment(text, start) { return tags.skip_comment(text, start) else text.size }
 
   tag = try tags.read_tag(text, start, :loose)
   if tag.links.is_empty() and not tags.holds_plain_text(tag) { return none }
@@ -156,8 +154,8 @@ fn Finder.read_html(edit self, text: [u8], start: Size) -> Size? {
 }
 
 fn Finder.read_angle_bracket(edit self, text: [u8], start: Size) -> Size {
-  if text[start..].starts_with("<!--") and not @has_unclosed_comment {
-    if text[start + 2..].find_bytes("-->") is some(distance) { return start + distance + 5 }
+  if tags.opens_comment(text, start) and not @has_unclosed_comment {
+    if tags.skip_comment(text, start) is some(end) { return end }
     @has_unclosed_comment = true
   }
 

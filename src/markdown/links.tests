@@ -84,6 +84,11 @@ test "HTML has links of its own, and hides Markdown's in a block" {
   expect links("[a](a.md) <img src=\"b.png\">\n\n<p>\n[c](c.md) <a href=d.md>") == "a.md|b.png|d.md"
 }
 
+test "a comment ends at its first -->, in a paragraph, a block of HTML or a passage" {
+  comment = each("<!-->", "<!--->", "<!---->", "<!-- <a href=no> -- > -->")
+  expect links("{each("a ", "<div>", "<div markdown>")}{comment}<a href=a.md> -->") == "a.md"
+}
+
 test "the Markdown in an element ends with it, or with its block" {
   expect links("<div markdown>\n[a]: a.md\n[b](b.md)\n\n<p>\n[c](no)\n</div>") == "a.md|b.md"
   expect links("> <div markdown>\n> x<y [a](a.md) z>\n> <!-- [b](no)") == "a.md"

@@ -119,14 +119,23 @@ pub fn next_tag(text: [u8], from: Size) -> (Size, Tag)? {
   var at = from
   loop {
     start = at + try text[at..].find('<')
-    if text[start..].starts_with("<!--") {
-      at = start + 2 + try text[start + 2..].find_bytes("-->")
+    if opens_comment(text, start) {
+      at = try skip_comment(text, start)
     } else if read_tag(text, start, :loose) is some(tag) {
       return (start, tag)
     } else {
       at = start + 1
     }
   }
+}
+
+pub fn opens_comment(text: [u8], start: Size) -> Bool { text[start..].starts_with("<!--") }
+
+// Returns the end of the comment that opens at `start`, or none if nothing closes it.
+pub fn skip_comment(text: [u8], start: Size) -> Size? {
+  // The two marks may share their dashes, so <!--> and <!---> are whole comments.
+  dashes = start + "<!".size
+  dashes + (try text[dashes..].find_bytes("-->")) + "-->".size
 }
 
 // Skips the tag, and all of a script or the like that it opens.
