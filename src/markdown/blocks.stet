@@ -224,42 +224,46 @@ fn find_closing_line(page: [u8], start: Size, quote_count: Size) -> Size? {
 // cells.
 fn Parser.start_table(edit self, line: Line) -> Bool {
   if line.indent() >= code_indent or line.rest()[0] is not '|' | '-' | ':' { return false }
-  delimiters = cells_of(line.rest())
-  if not delimiters.all(cell => is_delimiter(cell)) { return false }
+  delimiters = cells_of(Block { kind: :row, start: line.at, end: line.text.size }, line.text)
+  if not delimiters.all(cell => is_delimiter(line.text[cell.start..cell.end])) { return false }
 
   edit paragraph = @outline.blocks[@outline.blocks.size - 1]
   (start, end) = (paragraph.start, paragraph.end)
   header_start =
     start + (@outline.text[start..end].find_last_where(byte => line_ends.has(byte)) else 0)
-  if cells_of(@outline.text[header_start..end]).size != delimiters.size { return false }
+  header = Block { kind: :row, start: header_start, end }
+  if cells_of(header, @outline.text).size != delimiters.size { return false }
 
   paragraph.end = header_start
   if header_start == start { _ = @outline.blocks.pop() }
-  @outline.blocks.push(Block { kind: :row, start: header_start, end })
+  @outline.blocks.push(header)
   @open = :rows
   true
 }
 
-// Splits a row into its cells. Every | ends one, even in code, unless it's written \|.
-pub fn split_row(row: Block, text: [u8]) -> List<Block> {
+// Splits a row into its cells. Every | ends one, even in code,
+// unless it's written \|. One at either end of the row is only a border.
+pub fn cells_of(row: Block, text: [u8]) -> List<Block> {
   var cells = List<Block>(), start = row.start
   for at in row.start..row.end {
     if text[at] != '|' or text[start..at].ends_with(`\`) { continue }
-    cells.push(Block { ..row, start, end: at })
+    if start > row.start or not text[start..at].trim().is_empty() {
+      cells.push(Block { ..row, start, end: at })
+    }
+
     start = at + 1
   }
 
-  cells.push(Block { ..row, start })
+  if cells.is_empty() or not text[start..row.end].trim().is_empty() {
+    cells.push(Block { ..row, start })
+  }
+
   cells
 }
 
-fn cells_of(row: [u8]) -> List<Text> {
-  text = row.utf8_lossy().replace(`\|`, "&#124;")
-  text.trim().trim_prefix("|").trim_suffix("|").split('|').map(cell => copy cell.trim())
-}
-
-fn is_delimiter(cell: Str) -> Bool {
-  dashes = cell.trim_prefix(":").trim_suffix(":")
+fn is_delimiter(cell: [u8]) -> Bool {
+  text = cell.utf8() else return false
+  dashes = text.trim().trim_prefix(":").trim_suffix(":")
   not dashes.is_empty() and dashes.bytes.all(byte => byte == '-')
 }
 

@@ -59,7 +59,7 @@ pub fn find(page: [u8]) -> List<Destination> {
 fn parts_of(block: Block, text: [u8]) -> List<Block> {
   match block.kind {
     :html => passages.split(text[..block.end], block.start)
-    :row => blocks.split_row(block, text)
+    :row => blocks.cells_of(block, text)
     :paragraph | :heading | :note_title | :passage => [block]
   }
 }
