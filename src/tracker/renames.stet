@@ -24,6 +24,10 @@ fn Rename.origin(self) -> Str? { try @carried.get("") }
 
 // The first meaning that fits is the one that counts.
 fn Tracker.meaning_of(self, rename: Rename, now: MonotonicTime) -> Meaning {
+  claim if result is :stand_in(_, stand_in) {
+    rename.origin() == stand_in and @places.unlinked.has(stand_in)
+  }
+
   if names.is_draft(rename.to) { return :into_draft(rename.origin() else return :of_draft) }
   if names.is_ignored(rename.to, rename.is_folder) { return :aside }
   if names.is_draft(rename.from) { return :of_draft }
@@ -207,6 +211,12 @@ fn Tracker.has_stand_in_from(self, origin: Str, path: Str) -> Bool {
 // A file wasn't replaced after all if it moves on from its backup name, or if this is the second
 // half of a swap. Then its stand-in is itself again, and both files are looked at afresh.
 fn Tracker.release_stand_in(edit self, rename: Rename, identify: fn(Str) -> Identity?) {
+  claim if rename.origin() is some(origin)
+      and not (old @places).has(origin)
+      and (names.is_page(origin) or not (old self).has_stand_in_from(origin, rename.to)) {
+    identical(@places, old @places)
+  }
+
   origin = rename.origin() else return
   stand_in = @versions.stand_in_of(origin) else return
   is_swap = @has_stand_in_from(origin, rename.to)
