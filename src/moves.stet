@@ -173,7 +173,9 @@ fn Moves.has_lost(self, origin: Str, trails: Tracker) -> Bool {
 // Any other file that has this path still leads there, but is no longer the one that's found there.
 fn Moves.hand_over(edit self, origin: Str, path: Str) {
   claim @path_of(origin) == path
-  claim every other: Text { other == origin or @path_of(other) == (old self).path_of(other) }
+  claim every other: Text {
+    other == origin or @path_of(other) == (old self).path_of(other)
+  }
 
   if @pairs.origins.get(path) is some(holder) { @merged[holder] = path }
   @merged.swap_remove(origin)
@@ -227,6 +229,7 @@ pub fn Moves.new_path(self, path: Str) -> Text {
     invariant if next is some(part) {
       part == path or (path.starts_with(part) and path.get(part.size) == '/')
     }
+
     invariant next == path or @path_of(path) is none
 
     if @path_of(prefix) is some(moved) {

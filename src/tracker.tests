@@ -66,6 +66,20 @@ test "a name doesn't come back with a file that's on no trail and that nothing s
   expect scene.place("a.md") == "z.md"
 }
 
+test "a name comes back with a file that wasn't seen to be made, once the disk shows that it's new" {
+  var scene = Scene()
+  scene.rename("a.md", each("a.md~", "a-old.md", "d/a.md"))
+  is_shown_at_once = each(true, false)
+  if is_shown_at_once { scene.inodes["a.md"] = 9 }
+  if each("tmp1", "d/t.md", none) is some(temporary) { scene.report(:moved_away, temporary) }
+  scene.report(:moved_here, "a.md")
+  if not is_shown_at_once {
+    scene.tracker.note_scan(Map.of_pairs([("a.md", identity(9))]))
+  }
+
+  expect scene.place("a.md") == "a.md"
+}
+
 test "a new page that takes the old name later is another page" {
   var scene = Scene()
   scene.rename("a.md", "z.md")

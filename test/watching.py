@@ -44,6 +44,19 @@ def save_unseen_in_a_moved_folder():
     wait_for_line("docs/manual/style.md", "[Setup](../first%20steps/setup.md)")
 
 
+def save_from_a_new_folder():
+    """The temporary file isn't seen to be made, so only the disk shows that it's new."""
+    write_files("docs", {"a.md": "A", "faq.md": "[a](a.md) [scanned](before-save)"})
+    wait_for_line("log", "broken faq.md:1: before-save")
+    logged = read("log")
+    with held_up(watcher):
+        shell("mkdir w; echo B > w/tmp1; mv a.md a-old.md; mv w/tmp1 a.md", "docs")
+        write("docs/marker.md", "[Scanned](after-save)")
+    wait_for_line("log", "broken marker.md:1: after-save")
+    assert read("log") == logged + "broken marker.md:1: after-save\n"
+    assert read("docs/faq.md").startswith("[a](a.md)")
+
+
 def restore_from_a_copy():
     """What's restored may get its old inode, size and time, but it's a new file. The first restore
     takes the lowest free inodes, so that the second is likely to get them again."""
@@ -104,6 +117,7 @@ with open("log", "w") as log:
         keep_a_pages_mode()
         move_into_a_new_folder()
         save_unseen_in_a_moved_folder()
+        save_from_a_new_folder()
         restore_from_a_copy()
         leave_an_open_page_until_it_is_closed()
         list_a_link_whose_page_leaves()

@@ -1,7 +1,11 @@
 // An editor's save, under a watcher, isn't a move.
 import io
+import sim
 import server/scenarios { write_file }
-import ./book { Report, Witness, book_folder, give, log, move, page, with_book, with_watcher_of }
+import ./book {
+  Report, Witness, book_folder, give, log, move, page, watch, watch_with_memory, with_book,
+  with_watcher_of,
+}
 import ./sample { index, setup, style, with_two_targets, with_watcher }
 
 test "a save changes no links, whatever its backup is called" with scenarios {
@@ -207,6 +211,34 @@ test "links end at a file's new name, whatever its kind, and however it's then s
     scenarios.wait(100ms)
     if temporary != name { move(temporary, name) }
     expect not log(process).contains("broken") and page("index.md") == "[a]({name})"
+  })
+}
+
+test "a save changes no links if its temporary file is made in a folder that isn't watched yet"
+    with scenarios {
+  with_book([("index.md", "[a](a.md)"), ("a.md", "A")], () => {
+    (temporary, backup) = (each("w/tmp1", "w/a.md", "w/x/tmp1"), each("a-old.md", "a.md~", "w/old"))
+    save = "echo B > {temporary}; mv a.md {backup}; mv {temporary} a.md"
+    expect each(Witness.all).observe(() => give(save)) == Report { log: "" }
+    expect page("index.md") == "[a](a.md)" and page("a.md") == "B"
+  })
+}
+
+test "a save from a new folder changes no links, whichever of the watcher's steps it comes between"
+    with scenarios {
+  with_book([("index.md", "[a](a.md)"), ("a.md", "A")], () => {
+    process = if each(true, false) { watch() } else { watch_with_memory() }
+    (_, renamed) = sim.pause_at_file_operation(
+      each(1..=20),
+      1m,
+      () => {
+        give("echo B > w/tmp1")
+        scenarios.wait(2s)
+      },
+      _ => give("mv a.md a-old.md; mv w/tmp1 a.md"),
+    )
+
+    expect renamed is not none and log(process) == "" and page("index.md") == "[a](a.md)"
   })
 }
 

@@ -2,14 +2,17 @@
 // backup name, whatever the tracker has seen before.
 part of tracker
 
-// The page is renamed to `backup`, and at most a wait later a new file gets its name. That file is
-// made there, or is renamed from `temporary`. Returns true if the page's trail ends at its own
-// name, or if this isn't such a save.
+// How the new file gets the page's name. It may come from a folder that isn't watched yet, and then
+// only the second half of its rename is reported.
+pub type Arrival = made | renamed(temporary: List<u8>) | from_out_of_sight
+
+// The page is renamed to `backup`, and at most a wait later a new file gets its name. Returns true
+// if the page's trail ends at its own name, or if this isn't such a save.
 pub fn save_keeps_its_place(
   take tracker: Tracker,
   page: List<u8>,
   backup: List<u8>,
-  temporary: List<u8>?,
+  arrival: Arrival,
   left_at: MonotonicTime,
   back_at: MonotonicTime,
   identify: fn(Str) -> Identity?,
@@ -24,28 +27,45 @@ pub fn save_keeps_its_place(
   if not trails.may_be_backup(origin, path, to) { return true }
 
   trails.note(unix.Change { id: 1, kind: :moved_away, move_id: 1, name: page }, left_at, identify)
+  prove not trails.places.unlinked.has(origin)
+  prove trails.places.vacancies.get(path)?.origin == origin
   prove trails.places.may_come_back(origin, path) and trails.may_be_backup(origin, path, to)
   trails.note(unix.Change { id: 1, kind: :moved_here, move_id: 1, name: backup }, left_at, identify)
   trails.note_caught_up(back_at)
   prove trails.places.holder_of(path) == origin and trails.places.is_in_time(path)
 
-  if temporary is some(name) {
-    if not trails.is_temporary(system.decode_file_name(name)) { return true }
-    trails.note(unix.Change { id: 1, kind: :moved_away, move_id: 2, name }, back_at, identify)
-
-    // What's being renamed is surely a new file.
-    prove trails.departures.get(2) is some(departure)
-      and departure.carried.is_empty()
-      and trails.occupants.at(departure.from) is :new
-      and not names.is_draft(departure.from)
-
-    trails.note(unix.Change { id: 1, kind: :moved_here, move_id: 2, name: page }, back_at, identify)
-    prove trails.places.origin_at(path) == origin
-  } else {
+  if arrival is :made {
     trails.note(unix.Change { id: 1, kind: :created, name: page }, back_at, identify)
+    return trails.places.of(origin) == path
   }
 
+  var from = ""
+  if arrival is :renamed(name) {
+    from = system.decode_file_name(name)
+    if not trails.is_temporary(from) { return true }
+    trails.note(unix.Change { id: 1, kind: :moved_away, move_id: 2, name }, back_at, identify)
+  } else if trails.departures.has(2) {
+    return true
+  }
+
+  // Either the reports or the disk have to show that the file is new.
+  if trails.occupants.at(from) is not :new and not trails.is_unknown(identify(path)) { return true }
+  prove trails.places.holder_of(path) == origin and trails.places.is_in_time(path)
+  prove if trails.departures.get(2) is some(departure) {
+    departure.carried.is_empty() and departure.from == from
+  } else {
+    from == ""
+  }
+
+  prove not names.is_draft(from)
+  trails.note(unix.Change { id: 1, kind: :moved_here, move_id: 2, name: page }, back_at, identify)
+  prove trails.places.origin_at(path) == origin
   trails.places.of(origin) == path
+}
+
+// The disk shows a file, and it's no tracked one.
+fn Tracker.is_unknown(self, identity: Identity?) -> Bool {
+  identity is some(found) and @versions.owner_of(found) is none
 }
 
 // The rename isn't a repair's swap, or a picture's swap with an unlinked file. Nor does it take the
@@ -58,10 +78,7 @@ fn Tracker.may_be_backup(self, origin: Str, from: Str, to: Str) -> Bool {
       or names.is_ignored(to, false))
 }
 
-// It isn't a repair's draft, or a name that may hold a tracked file.
+// It isn't a repair's draft, and no trail ends there.
 fn Tracker.is_temporary(self, path: Str) -> Bool {
-  not (@places.in_sight.origins.has(path)
-    or @places.set_aside.has(path)
-    or @occupants.at(path) is not :new
-    or names.is_draft(path))
+  @places.origin_at(path) is none and not @places.set_aside.has(path) and not names.is_draft(path)
 }

@@ -41,6 +41,20 @@ fn Tracker.meaning_of(self, rename: Rename, now: MonotonicTime) -> Meaning {
   :stand_in(older, rename.origin() else return :move)
 }
 
+// If a file that's on no trail comes in time to an ordinary name, returns the one that it's for.
+spec fn Tracker.awaiting(self, rename: Rename) -> Text? {
+  if not rename.is_folder
+      and rename.carried.is_empty()
+      and not names.is_draft(rename.from)
+      and not names.is_ignored(rename.to, false)
+      and not names.is_draft(rename.to)
+      and @places.is_in_time(rename.to) {
+    @places.holder_of(rename.to)
+  } else {
+    none
+  }
+}
+
 fn Tracker.finish_rename(
   edit self,
   rename: Rename,
@@ -65,14 +79,14 @@ fn Tracker.finish_rename(
   }
 
   // A file that's surely new brings back a name that's awaited.
-  claim if not rename.is_folder
-      and rename.carried.is_empty()
-      and (old @occupants).at(rename.from) is :new
-      and not names.is_draft(rename.from)
-      and not names.is_ignored(rename.to, false)
-      and not names.is_draft(rename.to)
-      and (old @places).is_in_time(rename.to)
-      and (old @places).holder_of(rename.to) is some(origin) {
+  claim if (old self).awaiting(rename) is some(origin)
+      and (old @occupants).at(rename.from) is :new {
+    @places.origin_at(rename.to) == origin
+  }
+
+  // So does one that only the disk shows to be new. This one supposes that the disk stays as it is.
+  claim if (old self).awaiting(rename) is some(origin)
+      and (old self).is_unknown(identify(rename.to)) {
     @places.origin_at(rename.to) == origin
   }
 
@@ -122,7 +136,7 @@ fn Tracker.shows_new_file(
 // may be a page of ours whose trail has a gap, and then no name has come back.
 fn Tracker.note_stranger(edit self, path: Str, is_suspect: Bool, identity: Identity?) {
   claim keeps_other_names(old @places, @places, path)
-  claim if not is_suspect
+  claim if (not is_suspect or (old self).is_unknown(identity))
       and (old @places).is_in_time(path)
       and (old @places).holder_of(path) is some(origin) {
     @places.origin_at(path) == origin
