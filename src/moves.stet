@@ -7,7 +7,7 @@ import ./names
 import ./pairs { Pairs }
 import ./renumberings { Renumberings }
 import ./routes { name_of, parent_of }
-import ./tracker { Identity, Tracker }
+import ./tracker { Tracker }
 import ./tree { Tree }
 
 // `pairs` has the new path of each tracked file that's still in the tree, even if it didn't move.
@@ -235,6 +235,8 @@ pub fn Moves.new_path(self, path: Str) -> Text {
     if @path_of(prefix) is some(moved) {
       below = path.trim_prefix(prefix)
       new = "{moved}{below}"
+
+      // A file that only goes along with a folder keeps its name.
       prove if prefix != path { name_of(new) == name_of(path) } by {
         routes.name_is_kept(new, below)
       }

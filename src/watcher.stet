@@ -150,8 +150,7 @@ fn Watcher.try_to_remember(edit self) {
 // Brings the handbook up to date with the disk, and logs the moves. Returns none, and leaves it as
 // it was, if the round has to start again.
 fn Watcher.settle(edit self, edit findings: Findings) -> Moves? {
-  // The memory decides by what it has examined, and nothing is updated by a decision that's put
-  // off.
+  // The memory examines before it decides, and a decision that's put off isn't acted on.
   claim before Memory.decide(_, _, _, _, _) { Memory.examine called }
   claim before Watcher.update(_, _, _) { last Watcher.puts_off returned false }
 

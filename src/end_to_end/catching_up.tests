@@ -4,9 +4,7 @@ import codec
 import file_details
 import io
 import sim
-import server/scenarios {
-  CommandResult, HostProcess, read_file, run_command, start_command, write_file,
-}
+import server/scenarios { CommandResult, run_command, start_command, write_file }
 import ./book { cut_run_short, give, log, page, run, watch_with_memory, with_book, with_files }
 
 const handbook: List<(Str, Str)> = [

@@ -1,5 +1,5 @@
 // The writer moves files and then edits index.md. It has to end the same, whoever sees that.
-import server/scenarios { CommandResult, start_command, write_file }
+import server/scenarios { CommandResult, write_file }
 import ./book { Witness, cut_run_short, give, log, page, run, with_book }
 
 const up = "mv 2.png 3.png; mv 1.png 2.png"

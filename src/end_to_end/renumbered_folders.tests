@@ -1,5 +1,5 @@
 // Whole folders are renumbered, under a watcher or between two runs.
-import server/scenarios { CommandResult, start_command }
+import server/scenarios { start_command }
 import ./book { Witness, give, log, page, run, with_book }
 import ../routes
 

@@ -8,10 +8,10 @@ data Rename { from: Text, to: Text, is_folder: Bool, carried: Map<Text, Text> }
 // A rename over the file with this origin.
 data Overwrite { from: Text, to: Text, origin: Text }
 
-// Each of these holds the origins of the files that it's about.
+// Each Text is a file's origin. A repair swaps a page with its draft, in two renames.
 type Meaning =
-  | into_draft(Text)      // A repair swaps a page with its draft. Linux reports two renames,
-  | of_draft              // and the other one changes nothing.
+  | into_draft(Text)      // The page goes to its draft's name, so it's really still in place.
+  | of_draft              // It's any other rename to or from a draft's name, and moves nothing.
   | aside                 // The file goes to a hidden or backup name.
   | stranger              // It isn't on any trail.
   | swap_back(Text)       // It goes straight back from over another, as in a swap.
